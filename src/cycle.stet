@@ -1,0 +1,48 @@
+// The rule for which engine cycles are used.
+import ./strength { Strength, is_low, strengths_of }
+
+// One cylinder's share of a cycle: how many humps peak in it, and how high the current rises there.
+pub data Slot { humps: Size, height: Size }
+
+// A cycle that's fit to use, with a strength for each slot. Only `Cycle.of` makes one.
+pub type Cycle { pub readonly strengths: List<Strength> }
+
+// Why a cycle was left out.
+pub table Flaw | phrase: Str {
+  extra_hump   | "with an extra hump"
+  unclear_hump | "with a slot that's neither a hump nor flat"
+  no_humps     | "with no humps"
+}
+
+// A slot stands for one cylinder if it has one hump, or if it has none and so counts as a weak one.
+spec fn is_one_cylinder(slot: Slot, strength: Int) -> Bool {
+  slot.humps == 1 or (slot.humps == 0 and strength < 800)
+}
+
+fn heights(slots: [Slot]) -> List<Size> { slots.map(slot => slot.height) }
+
+pub fn Cycle.of(slots: [Slot]) -> Cycle {
+  claim if succeeds { result.strengths == strengths_of(heights(slots)) }
+  claim if succeeds {
+    every at, slot in slots { is_one_cylinder(slot, result.strengths[at]) }
+  }
+
+  // A dead cylinder never gets its cycle thrown away.
+  claim if slots.any(slot => slot.height > 0)
+      and slots.all(
+        slot => slot.humps == 1
+          or (slot.humps == 0 and slots.any(other => 4 * slot.height < other.height))
+      ) {
+    succeeds
+  }
+
+  if slots.any(slot => slot.humps > 1) { fail Flaw.extra_hump }
+  if slots.all(slot => slot.height == 0) { fail Flaw.no_humps }
+
+  strengths = strengths_of(heights(slots))
+  for at, slot in slots {
+    if slot.humps == 0 and not is_low(strengths[at]) { fail Flaw.unclear_hump }
+  }
+
+  Cycle { strengths }
+}

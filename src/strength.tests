@@ -1,0 +1,16 @@
+test "a small engine is measured against its tallest hump" {
+  expect strengths_of([40, 50, 25, 0]) == [800, 1000, 500, 0]
+  expect strengths_of([60, 100, 60, 60, 60]) == [600, 1000, 600, 600, 600]
+}
+
+test "the tall hump after a V8's dead cylinder doesn't make the rest look weak" {
+  expect strengths_of([50, 0, 100, 50, 50, 50, 50, 50])
+    == [1000, 0, 2000, 1000, 1000, 1000, 1000, 1000]
+  expect strengths_of([50, 0, 90, 50, 0, 90]) == [1000, 0, 1800, 1000, 0, 1800]
+}
+
+test "flat slots are low even if nearly all are flat" {
+  expect strengths_of([1, 2, 90, 1, 0, 2]) == [33, 66, 3000, 33, 0, 66]
+}
+
+test "low means under 80%" { expect is_low(799) and not is_low(800) }
