@@ -1,0 +1,36 @@
+test "headings are optional, and so is the pulse" {
+  expect parse("0,150\n0.5,160\n") == Recording { times: [0, 0.5], currents: [150, 160] }
+  expect parse("time,current,pulse\n0,150,0\n0.5,160,5")
+    == Recording { times: [0, 0.5], currents: [150, 160], pulse: [0, 5] }
+}
+
+test "exports from different tools read the same" {
+  text = each(
+    "Time,Channel A\r\n(ms),(A)\r\n\r\n-500,1.5\r\n0,2\r\n",
+    "Bench log\ntime_us\tamps\n1000000\t1.5\n1500000\t2\n",
+    "Zeit [s];Strom [A]\n0,0;1,5\n0,5;2\n",
+    "\u{feff}0, 1.5,\n5e-1, +2,\n,,\n",
+    "\"Time (µs)\",\"Current\"\n\"0\",\"1.5\"\n\"500000\",\"2\"\n",
+  )
+  expect parse(text) == Recording { times: [0, 0.5], currents: [1.5, 2] }
+}
+
+test "a bad cell is reported with its line" {
+  cell = each("", "over", "NaN", "inf", "9.9e37")
+  expect parse("t,i\n0,1\n1,{cell}\n") fails :bad_number(3, :current)
+  expect parse("0,1,0\n1,1,{cell}\n") fails :bad_number(2, :pulse)
+  expect parse("0,1\n\n{cell},1\n") fails :bad_number(3, :time)
+}
+
+test "a row that's cut short is refused" {
+  expect parse("0,1,0\n1,1") fails :bad_number(2, :pulse)
+  expect parse("0\n1\n") fails :bad_number(1, :current)
+  expect parse("0,1\n1,\"1") fails :not_csv(_)
+}
+
+test "a rounded time may repeat, but time can't go back" {
+  expect parse("0,1\n0,2\n").currents == [1, 2]
+  expect parse("0,1\n2,1\n1,1\n") fails :time_goes_back(3)
+}
+
+test "a file with no numbers is refused" { expect parse(each("", "time,current\n")) fails :no_rows }
