@@ -1,0 +1,62 @@
+// Finds the part of a trace in which the starter turns the engine steadily, after its first surge.
+import ./trace { Trace }
+
+// All in seconds. The load is the current averaged over long enough to bridge the humps.
+const load_width = 0.5
+const longer_than_a_surge = 1.0
+const noise_width = 0.02
+
+// The starter is on while the load is above this share of its working load. The ignition and the
+// lamps draw far less.
+const on_share = 0.3
+
+// A current clamp that's on backwards reads negative. Squaring keeps a small offset during a long
+// idle from outvoting the starter.
+fn upright(trace: Trace) -> Trace {
+  if trace.values.sum(value => value * value.abs()) >= 0 { return trace }
+  Trace { ..trace, values: trace.values.map(value => -value) }
+}
+
+// Returns the first index and the end of the longest run of values above the threshold.
+fn longest_run(values: [F64], threshold: F64) -> (Int, Int) {
+  var longest = (0, 0), first = 0
+  for at, value in values {
+    if value <= threshold {
+      first = at + 1
+    } else if at + 1 - first > longest.1 - longest.0 {
+      longest = (first, at + 1)
+    }
+  }
+
+  longest
+}
+
+// Returns the longest time for which the key was held.
+fn longest_attempt(trace: Trace) -> Trace? {
+  load = trace.smoothed(load_width).values
+  working_load = try load.sorted().get(load.size - 1 - trace.steps_in(longer_than_a_surge))
+  (first, run_end) = longest_run(load, on_share * working_load)
+
+  // Averaging carries the load on past the key's release, where the drop could pass for a flat
+  // slot.
+  end = if run_end < load.size { run_end - trace.steps_in(load_width / 2) } else { run_end }
+  if first < end { trace.part(first, end) } else { none }
+}
+
+// The surge has nearly gone when the current first falls to the average of what follows. Half as
+// long again lets its tail die away.
+fn after_surge(attempt: Trace) -> Trace? {
+  current = attempt.smoothed(noise_width).values
+  average = attempt.smoothed(longer_than_a_surge).values
+  ahead = attempt.steps_in(longer_than_a_surge / 2)
+
+  peak = try current.first_items(attempt.steps_in(load_width)).find_max_by(value => value)
+  var fallen = peak
+  while current[fallen] > (try average.get(fallen + ahead)) { fallen += 1 }
+
+  first = fallen + (fallen - peak) / 2
+  if first < current.size { attempt.part(first, current.size) } else { none }
+}
+
+// Returns none if the starter never settles to a steady load.
+pub fn steady_part(trace: Trace) -> Trace? { after_surge(try longest_attempt(upright(trace))) }

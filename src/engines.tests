@@ -1,0 +1,68 @@
+// Made-up recordings for the tests, with humps whose true heights are known.
+import math { pi }
+import random
+import ./recording { Recording }
+import ./trace { Trace }
+
+pub data Engine {
+  heights: List<F64>,  // Of each hump in firing order, where a sound one is 1.
+  rpm: F64 = 200,
+  ripple: F64 = 40,         // Amps in a sound hump.
+  surge: F64 = 400,         // Amps.
+  surge_decay: F64 = 0.12,  // Seconds.
+  sag: F64 = 0.1,           // The share of the current and of the speed that's lost by the end.
+  noise: F64 = 0,           // Amps.
+  idle: F64 = 0.5,          // Seconds before and after cranking.
+  seconds: F64 = 6,         // Of cranking.
+  rate: Int = 500,          // Rows a second.
+  pulse_lead: F64? = 0.1,   // Slots from the pulse to cylinder 1's peak, or none for no pulse.
+  seed: Int = 1,
+}
+
+pub data Row { time: F64, current: F64, pulse: F64 }
+
+// How many slots have gone by. Cylinder 1 peaks at 0.5.
+fn Engine.slots_turned(self, elapsed: F64) -> F64 {
+  slots_a_second = @rpm / 120 * F64(@heights.size)
+  1.3 + slots_a_second * elapsed * (1 - @sag * elapsed / @seconds / 2)
+}
+
+fn Engine.row(self, time: F64) -> Row {
+  elapsed = time - @idle
+  if elapsed < 0 or elapsed > @seconds { return Row { time, current: 0, pulse: 0 } }
+
+  count = F64(@heights.size)
+  turned = @slots_turned(elapsed)
+  slot = turned.floor_mod(count).floor().to_int() else panic("it's small")
+  hump = @ripple * @heights[slot] * (pi * turned).sin().powi(2)
+  surge = @surge * (-elapsed / @surge_decay).exp()
+  is_pulse = @pulse_lead is some(lead) and (turned - 0.5 + lead).floor_mod(count) < 0.02 * count
+  Row {
+    time,
+    current: (130 + hump) * (1 - @sag * elapsed / @seconds) + surge,
+    pulse: if is_pulse { 5 } else { 0 },
+  }
+}
+
+pub fn Engine.rows(self) -> List<Row> {
+  var rng = random.new(@seed), rows = List<Row>()
+  count = ((@seconds + 2 * @idle) * F64(@rate)).to_int() else panic("it's small")
+  for at in 0..count {
+    row = @row(F64(at) / F64(@rate))
+    rows.push(Row { ..row, current: row.current + @noise * rng.normal() })
+  }
+
+  rows
+}
+
+pub fn to_csv(rows: [Row]) -> Text {
+  "time,current,pulse\n" + rows.map(row => "{row.time},{row.current},{row.pulse}\n").join("")
+}
+
+pub fn to_recording(rows: [Row]) -> Recording {
+  recording.parse(to_csv(rows)) catch e { panic("{e.message()}") }
+}
+
+pub fn to_trace(rows: [Row]) -> Trace {
+  Trace.resample(rows.map(row => row.time), rows.map(row => row.current))
+}

@@ -1,0 +1,71 @@
+// Current at evenly spaced times.
+import sorted
+
+// A stretch of a recording, in seconds from its first row.
+pub data Span { start: F64, end: F64 }
+
+pub fn Span.length(self) -> F64 { @end - @start }
+pub fn Span.has(self, time: F64) -> Bool { @start <= time < @end }
+
+// `values[i]` is the current at `start + i * step` seconds.
+pub data Trace { start: F64, step: F64, values: List<F64> } where values.size > 0
+
+// A hump lasts tens of milliseconds, so anything finer than this is only noise.
+const finest_step = 0.001
+
+// Averages the rows that fall on each step. A step that has no row repeats the one before.
+pub fn Trace.resample(times: [F64], currents: [F64]) -> Trace {
+  require times.size > 0 and times.size == currents.size
+
+  duration = times[times.size - 1] - times[0]
+  step = max(finest_step, duration / F64(max(times.size - 1, 1)))
+  var values = List<F64>(), row = 0
+  while row < times.size {
+    bin_end = times[0] + (F64(values.size) + 0.5) * step
+    first = row
+    while row < times.size and times[row] < bin_end { row += 1 }
+    values.push(if row > first { mean(currents[first..row]) } else { values[values.size - 1] })
+  }
+
+  Trace { start: times[0], step, values }
+}
+
+pub fn Trace.time_of(self, index: Int) -> F64 { @start + F64(index) * @step }
+
+pub fn Trace.span(self) -> Span { Span { start: @start, end: @time_of(@values.size - 1) } }
+
+// How many steps are in this many seconds, to the nearest.
+pub fn Trace.steps_in(self, seconds: F64) -> Int {
+  (seconds / @step).round().to_int() else panic("a stretch of a trace has a countable size")
+}
+
+pub fn Trace.part(self, first: Int, end: Int) -> Trace {
+  Trace { start: @time_of(first), step: @step, values: @values[first..end] }
+}
+
+// A moving average, `width` seconds wide. It's centered, so it doesn't move a hump, and near
+// either end it averages what there is.
+pub fn Trace.smoothed(self, width: F64) -> Trace {
+  reach = @steps_in(width) / 2
+  var sums: List<F64> = [0]
+  for at, value in @values { sums.push(sums[at] + value) }
+
+  values = List.filled_by(@values.size, at => {
+    first = max(at - reach, 0)
+    end = min(at + reach + 1, @values.size)
+    (sums[end] - sums[first]) / F64(end - first)
+  })
+
+  Trace { start: @start, step: @step, values }
+}
+
+pub fn mean(numbers: [F64]) -> F64 { numbers.sum() / F64(numbers.size) }
+
+// The value that has this fraction of the numbers below it.
+pub fn quantile(numbers: [F64], fraction: F64) -> F64 {
+  require numbers.size > 0
+
+  (sorted.quantiles(numbers, [fraction]) else panic("the numbers are finite"))[0]
+}
+
+pub fn median(numbers: [F64]) -> F64 { quantile(numbers, 0.5) }

@@ -1,0 +1,18 @@
+test "evenly spaced rows are kept as they are" {
+  expect Trace.resample([0, 0.25, 0.5], [1, 5, 3])
+    == Trace { start: 0, step: 0.25, values: [1, 5, 3] }
+}
+
+test "rows less than a millisecond apart are averaged" {
+  expect Trace.resample([0, 0.0004, 0.0008, 0.0012], [1, 3, 10, 20]).values == [2, 15]
+  expect Trace.resample([0, 0], [1, 3]).values == [2]
+}
+
+test "a step with no row repeats the one before" {
+  expect Trace.resample([0, 0.1, 2.9, 3], [1, 3, 7, 9]).values == [2, 2, 2, 8]
+}
+
+test "smoothing spreads a spike without moving it" {
+  spike = Trace { start: 0, step: 1, values: [0, 0, 9, 0, 0] }
+  expect spike.smoothed(3).values == [0, 3, 3, 3, 0]
+}
