@@ -39,6 +39,9 @@ pub fn Trace.steps_in(self, seconds: F64) -> Int {
   (seconds / @step).round().to_int() else panic("a stretch of a trace has a countable size")
 }
 
+// The current at the nearest step to a time within the trace.
+pub fn Trace.at(self, time: F64) -> F64 { @values[@steps_in(time - @start)] }
+
 pub fn Trace.part(self, first: Int, end: Int) -> Trace {
   Trace { start: @time_of(first), step: @step, values: @values[first..end] }
 }
