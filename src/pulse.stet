@@ -1,0 +1,77 @@
+// Finds the timing pulses from cylinder 1.
+import ./recording { Recording }
+import ./trace { Span, median }
+
+// All in seconds. A spark rings for a few milliseconds, and the next is a whole cycle away.
+const ringing_time = 0.05
+const slowest_cycle = 2.0
+
+// A pulse has to be this many times the channel's usual noise.
+const min_signal_to_noise = 10.0
+
+// A cycle's length is within this share of the median, even as the battery sags.
+const length_tolerance = 0.25
+
+pub data Pulses { times: List<F64>, cycle_length: F64 }
+
+// A missed pulse doubles the time between two, and a stray one shortens it.
+pub fn Pulses.is_one_cycle(self, length: F64) -> Bool {
+  (length - @cycle_length).abs() <= length_tolerance * @cycle_length
+}
+
+pub fn intervals(times: [F64]) -> List<F64> {
+  List.filled_by(max(times.size - 1, 0), at => times[at + 1] - times[at])
+}
+
+// Each part has a pulse in it, so the median of their tallest isn't misled by one great spike.
+fn usual_pulse_height(swings: [F64], duration: F64) -> F64 {
+  parts = (duration / slowest_cycle).to_int_clamped(1, swings.size)
+  tallest =
+    swings.chunks(swings.size.ceil_div(parts)).map(part => part.max() else panic("it has rows"))
+  tallest.sorted()[(tallest.size - 1) / 2]
+}
+
+// Returns when each pulse begins. A pulse may go either way from the channel's resting level.
+fn leading_edges(times: [F64], levels: [F64]) -> List<F64> {
+  if levels.is_empty() { return [] }
+
+  resting = median(levels)
+  swings = levels.map(level => (level - resting).abs())
+  height = usual_pulse_height(swings, times[times.size - 1] - times[0])
+  if height <= min_signal_to_noise * median(swings) { return [] }
+
+  // A signal that's on for nearly half of the time doesn't show which of its edges leads.
+  if 3 * swings.count(swing => swing > height / 2) > swings.size { return [] }
+
+  // A pulse that's under way as the rows begin has no edge to go by.
+  var edges = List<F64>(), last_on: F64? = none
+  for at, swing in swings {
+    if swing <= height / 2 { continue }
+    if at > 0 and not (last_on is some(before) and times[at] - before <= ringing_time) {
+      edges.push(times[at])
+    }
+
+    last_on = times[at]
+  }
+
+  edges
+}
+
+// Returns none unless the recording has a steady pulse during `span`. It reads the rows themselves,
+// since a spark can be briefer than a step of the resampled trace.
+pub fn find(recording: Recording, span: Span) -> Pulses? {
+  if recording.pulse.is_empty() { return none }
+
+  first = recording.times.partition_point(time => time < span.start)
+  end = recording.times.partition_point(time => time <= span.end)
+  times = leading_edges(recording.times[first..end], recording.pulse[first..end])
+  lengths = intervals(times)
+  if lengths.is_empty() { return none }
+
+  pulses = Pulses { times, cycle_length: median(lengths) }
+  if 2 * lengths.count(length => pulses.is_one_cycle(length)) > lengths.size {
+    pulses
+  } else {
+    none
+  }
+}
