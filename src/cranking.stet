@@ -10,6 +10,9 @@ const noise_width = 0.02
 // lamps draw far less.
 const on_share = 0.3
 
+// A sagging battery can keep the current a little above what follows for as long as it's cranked.
+const settled_ratio = 1.05
+
 // A current clamp that's on backwards reads negative. Squaring keeps a small offset during a long
 // idle from outvoting the starter.
 fn upright(trace: Trace) -> Trace {
@@ -43,8 +46,8 @@ fn longest_attempt(trace: Trace) -> Trace? {
   if first < end { trace.part(first, end) } else { none }
 }
 
-// The surge has nearly gone when the current first falls to the average of what follows. Half as
-// long again lets its tail die away.
+// The surge has nearly gone when the current first falls close to the average of what follows.
+// Half as long again lets its tail die away.
 fn after_surge(attempt: Trace) -> Trace? {
   current = attempt.smoothed(noise_width).values
   average = attempt.smoothed(longer_than_a_surge).values
@@ -52,7 +55,7 @@ fn after_surge(attempt: Trace) -> Trace? {
 
   peak = try current.first_items(attempt.steps_in(load_width)).find_max_by(value => value)
   var fallen = peak
-  while current[fallen] > (try average.get(fallen + ahead)) { fallen += 1 }
+  while current[fallen] > settled_ratio * (try average.get(fallen + ahead)) { fallen += 1 }
 
   first = fallen + (fallen - peak) / 2
   if first < current.size { attempt.part(first, current.size) } else { none }

@@ -31,3 +31,7 @@ test "a starter that's off, or only blipped, has no steady part" {
   expect steady_part(to_trace(four.rows().map(row => Row { ..row, current: 0 }))) is none
   expect steady_part(to_trace(Engine { ..four, seconds: 0.2, idle: 0.1 }.rows())) is none
 }
+
+test "a steep sag under a small ripple isn't taken for the surge" {
+  expect steady(Engine { ..four, sag: 0.3, ripple: 3 }.rows()).span().length() > 4.5
+}

@@ -12,6 +12,9 @@ pub table Flaw | phrase: Str {
   extra_hump   | "with an extra hump"
   unclear_hump | "with a slot that's neither a hump nor flat"
   no_humps     | "with no humps"
+  few_humps    | "with too few humps"
+  out_of_step  | "with a hump out of step"
+  wrong_length | "with a missed or stray pulse"
 }
 
 // A slot stands for one cylinder if it has one hump, or if it has none and so counts as a weak one.

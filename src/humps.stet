@@ -49,8 +49,8 @@ pub fn find(trace: Trace, slot_length: F64) -> List<F64> {
 }
 
 // How far the current at `time` stands above the line between the two ends of a slot around it. A
-// dip has no height.
+// dip's height is negative.
 pub fn height(trace: Trace, time: F64, slot_length: F64) -> F64 {
   base = (trace.at(time - slot_length / 2) + trace.at(time + slot_length / 2)) / 2
-  max(trace.at(time) - base, 0)
+  trace.at(time) - base
 }

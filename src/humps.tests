@@ -29,6 +29,6 @@ test "a sloping baseline doesn't change a hump's height" {
   expect height(Trace { start: 5, step: 1, values }, 6, 2) == 40
 }
 
-test "a dip has no height" {
-  expect height(Trace { start: 0, step: 1, values: [9, 1, 9] }, 1, 2) == 0
+test "a dip has a negative height" {
+  expect height(Trace { start: 0, step: 1, values: [9, 1, 9] }, 1, 2) == -8
 }

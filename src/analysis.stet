@@ -1,0 +1,95 @@
+// Takes one recording all the way to a finding for each slot.
+import ./cranking
+import ./cycle { Cycle, Flaw }
+import ./pulse { Pulses }
+import ./recording { Recording }
+import ./slots { Ripple }
+import ./timed
+import ./trace { Span, Trace, mean, median }
+import ./verdict { Finding }
+
+// Only if it's `timed` is the first slot known to be cylinder 1.
+pub type Timing = timed | between_humps
+
+pub data Analysis {
+  timing: Timing,
+  steady: Span,
+  rpm: F64,
+  used: Size,
+  left_out: List<Flaw>,
+  findings: List<Finding>,
+}
+
+// Why a recording can't be judged.
+pub type Refusal =
+  | too_coarse(step: F64)
+  | not_cranking
+  | no_pulse
+  | humps_do_not_fit(humps_per_pulse: F64)
+  | too_few_cycles(used: Size, left_out: List<Flaw>)
+
+// With fewer steps than this to a slot, a hump's height depends on where the rows happen to fall.
+const min_steps_per_slot = 6.0
+
+// In seconds. No engine's humps can be followed in steps that are longer.
+const coarsest_step = 0.1
+
+// The cycles that were found in a trace, before any is judged.
+data Candidates { timing: Timing, ripple: Ripple, cycles: List<Span>, left_out: List<Flaw> }
+
+fn ripple_of(steady: Trace, slot_length: F64) -> Ripple {
+  if slot_length < min_steps_per_slot * steady.step { fail Refusal.too_coarse(steady.step) }
+  Ripple.of(steady, slot_length)
+}
+
+fn timed_candidates(steady: Trace, pulses: Pulses, cylinders: Size) -> Candidates {
+  ripple = ripple_of(steady, pulses.cycle_length / F64(cylinders))
+  framing = timed.frame(ripple, pulses, cylinders) else {
+    counts = timed.between_pulses(pulses).map(span => F64(ripple.peaks_in(span).size))
+    fail Refusal.humps_do_not_fit(median(counts))
+  }
+
+  cycles = framing.cycles.filter(span => pulses.is_one_cycle(span.length()))
+  Candidates {
+    timing: if framing.begins_at_cylinder_one { :timed } else { :between_humps },
+    left_out: List.filled(framing.cycles.size - cycles.size, Flaw.wrong_length),
+    ripple,
+    cycles,
+  }
+}
+
+fn judge(candidates: Candidates, cylinders: Size) -> Analysis {
+  ripple = candidates.ripple
+  var cycles = List<Cycle>(), lengths = List<F64>(), left_out = copy candidates.left_out
+  for span in candidates.cycles {
+    if not ripple.covers(span, cylinders) { continue }
+    cycles.push(ripple.read_cycle(span, cylinders) catch flaw {
+      left_out.push(flaw)
+      continue
+    })
+
+    lengths.push(span.length())
+  }
+
+  findings =
+    verdict.judge(cycles, cylinders) else fail Refusal.too_few_cycles(cycles.size, left_out)
+  Analysis {
+    timing: candidates.timing,
+    steady: ripple.trace.span(),
+    rpm: 2 * 60 / mean(lengths),  // A four-stroke turns twice in a cycle.
+    used: cycles.size,
+    left_out,
+    findings,
+  }
+}
+
+pub fn analyze(recording: Recording, cylinders: Size) -> Analysis {
+  require cylinders >= 2
+
+  whole = Trace.resample(recording.times, recording.currents)
+  if whole.step > coarsest_step { fail Refusal.too_coarse(whole.step) }
+
+  steady = cranking.steady_part(whole) else fail Refusal.not_cranking
+  pulses = pulse.find(recording, steady.span()) else fail Refusal.no_pulse
+  judge(timed_candidates(steady, pulses, cylinders), cylinders)
+}

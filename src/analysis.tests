@@ -1,0 +1,82 @@
+import ./engines { Engine, Row, to_recording }
+
+const sound_four = Engine { heights: [1, 1, 1, 1] }
+const weak_four = Engine { heights: [1, 1, 0.6, 1] }
+
+fn analyzed(rows: [Row], cylinders: Size = 4) -> Analysis { analyze(to_recording(rows), cylinders) }
+
+fn Analysis.weak_slots(self) -> List<Int> {
+  List.filled_by(@findings.size, slot => slot).filter(slot => @findings[slot].is_weak)
+}
+
+// The tolerance is in thousandths.
+fn Analysis.matches(self, heights: [F64], tolerance: F64) -> Bool {
+  List
+    .filled_by(heights.size, slot => F64(@findings[slot].strength) - 1000 * heights[slot])
+    .all(error => error.abs() <= tolerance)
+}
+
+// Changes the rows in a stretch of time.
+fn changed(rows: [Row], start: F64, end: F64, change: fn(Row) -> Row) -> List<Row> {
+  rows.map(row => if start <= row.time < end { change(row) } else { row })
+}
+
+test "each cylinder's strength is recovered" {
+  heights: List<F64> = each([1, 0.5], [0, 1, 0.9], [1, 0.7, 0.85, 0], [1, 1, 1, 0.3, 1, 1, 0.9, 1])
+  analysis = analyzed(Engine { heights, noise: 1 }.rows(), heights.size)
+  expect analysis.timing == :timed and analysis.left_out == []
+  expect analysis.matches(heights, tolerance: 30)
+  expect analysis.rpm.is_near(190, 3)
+}
+
+test "neither the surge nor the sag makes a sound cylinder look weak" {
+  engine = Engine {
+    ..sound_four,
+    surge: each(0.0, 800.0),
+    surge_decay: each(0.05, 0.3),
+    sag: each(0.0, 0.3),
+    ripple: each(10.0, 100.0),
+  }
+
+  analysis = analyzed(engine.rows())
+  expect analysis.findings.all(finding => finding.low_cycles == 0)
+  expect analysis.matches(engine.heights, tolerance: 40)
+}
+
+test "the pulse may come a little before or after cylinder 1's peak" {
+  analysis = analyzed(Engine { ..weak_four, pulse_lead: each(-0.25, 0.0, 0.3, 0.5) }.rows())
+  expect analysis.timing == :timed and analysis.weak_slots() == [2]
+}
+
+test "a pulse that could belong to either of two humps isn't trusted" {
+  expect analyzed(Engine { ..weak_four, pulse_lead: 0.65 }.rows()).timing == :between_humps
+}
+
+test "a cycle with an extra hump is left out" {
+  rows = changed(weak_four.rows(), 3.045, 3.075, row => Row { ..row, current: row.current + 60 })
+  analysis = analyzed(rows)
+  expect analysis.left_out == [:extra_hump]
+  expect analysis.used == analyzed(weak_four.rows()).used - 1
+  expect analysis.matches(weak_four.heights, tolerance: 20)
+}
+
+test "a missed or a stray pulse costs only the cycles beside it" {
+  missed = analyzed(changed(weak_four.rows(), 2.5, 3.1, row => Row { ..row, pulse: 0 }))
+  expect missed.left_out == [:wrong_length] and missed.weak_slots() == [2]
+
+  stray = analyzed(changed(weak_four.rows(), 3.1, 3.11, row => Row { ..row, pulse: 5 }))
+  expect stray.left_out == [:wrong_length, :wrong_length] and stray.weak_slots() == [2]
+}
+
+test "the wrong number of cylinders is refused" {
+  actual = each(2, 3, 4, 6, 8)
+  given = each(2, 3, 4, 5, 6, 8, 12)
+  if actual == given { return }
+  expect analyzed(Engine { heights: List.filled(actual, 1.0) }.rows(), given) fails Refusal
+}
+
+test "a short, slow or rippleless recording is refused" {
+  expect analyzed(Engine { ..sound_four, seconds: 2.5 }.rows()) fails :too_few_cycles(_, [])
+  expect analyzed(Engine { ..sound_four, rate: each(5, 30) }.rows()) fails Refusal
+  expect analyzed(Engine { ..sound_four, ripple: 0, noise: each(0.0, 3.0) }.rows()) fails Refusal
+}
