@@ -1,0 +1,34 @@
+// What each slot is called in a report. Nothing else turns a slot into a cylinder's number.
+import ./analysis { Timing }
+import ./firing_order { FiringOrder }
+
+// A position is only a place in the cycle, counted from wherever the analysis began.
+pub type Label = cylinder(Int) | position(Size)
+
+pub fn label_of(slot: Size, order: FiringOrder, timing: Timing) -> Label {
+  require slot < order.size()
+  claim (result is :cylinder(_)) == (timing == :timed)
+  claim if result is :cylinder(number) { number == order.cylinders[slot] }
+
+  // The hump at the pulse is never blamed on another cylinder.
+  claim if slot == 0 and result is :cylinder(number) { number == 1 }
+
+  if timing == :timed { :cylinder(order.cylinders[slot]) } else { :position(slot) }
+}
+
+// Positions get letters, so that nobody takes one for a cylinder's number. After Z comes AA.
+fn letters(position: Size) -> Text {
+  last = "ABCDEFGHIJKLMNOPQRSTUVWXYZ".char_list()[position % 26]
+  if position < 26 { "{last}" } else { "{letters(position / 26 - 1)}{last}" }
+}
+
+pub fn Label.name(self) -> Text {
+  match self {
+    :cylinder(number) => "Cylinder {number}"
+    :position(position) => "Hump {letters(position)}"
+  }
+}
+
+expect label_of(2, FiringOrder.parse("4213"), :timed).name() == "Cylinder 4"
+expect label_of(2, FiringOrder.parse("4213"), :between_humps).name() == "Hump C"
+expect [25, 26, 52].map(position => letters(position)) == ["Z", "AA", "BA"]

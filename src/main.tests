@@ -1,0 +1,72 @@
+// These tests run the real main on a simulated machine.
+import server/scenarios { CommandResult, run_command }
+import ./engines { Engine, to_csv }
+
+const weak_four = Engine { heights: [1, 0.9, 0.6, 1], rate: 200 }
+
+// Runs a test's commands on a machine that has a recording of each engine.
+fn with_recordings(files: [(Str, Engine)], scene: fn()) {
+  scenarios.run(main, autostart: false, () => {
+    for (name, engine) in files { scenarios.write_file(name, to_csv(engine.rows())) }
+    scene()
+  })
+}
+
+fn refusal(exit_code: u8, message: Str) -> CommandResult {
+  CommandResult { exit_code, stderr: "compression: {message}\n" }
+}
+
+// The sag shrinks these humps by 1% within each cycle, which shows in the last two rows.
+test "the weak cylinder is named by the firing order" with scenarios {
+  with_recordings([("dry", weak_four)], () => {
+    expect run_command("dry --order 1-3-4-2") == CommandResult {
+      stdout: """
+        Steady cranking from 1.1 s to 6.3 s, at 189 rpm.
+        Averaged 7 cycles.
+
+                    Strength  Low in
+        Cylinder 1      100%  0 of 7  ####################
+        Cylinder 3       90%  0 of 7  ##################
+        Cylinder 4       59%  7 of 7  ############ weak
+        Cylinder 2       99%  0 of 7  ####################
+
+        Cylinder 4 is weak: it was low in 7 of 7 cycles.
+
+        """,
+    }
+
+    expect run_command("dry --order 2-4-3-1").stdout.contains("Cylinder 4 is weak")
+    expect run_command("dry --order 1-4-3-2").stdout.contains("Cylinder 3 is weak")
+  })
+}
+
+test "a sound engine has no weak cylinder" with scenarios {
+  with_recordings([("dry", Engine { ..weak_four, heights: [1, 0.9, 0.85, 1] })], () => {
+    expect run_command("dry --order 1342").stdout
+      .ends_with("\n\nNothing is low in most cycles, so no cylinder is called weak.\n")
+  })
+}
+
+test "a trace that can't be judged exits with 1" with scenarios {
+  with_recordings([("dry", weak_four), ("short", Engine { ..weak_four, seconds: 2.7 })], () => {
+    expect run_command("short --order 1342")
+      == refusal(1, "short: found 2 usable cycles, and 3 are needed. Crank for longer.")
+    expect run_command("dry --order 153624") == refusal(
+      1,
+      "dry: the humps don't fall into 6 even slots, and there are about 4 from one pulse to the "
+        + "next. Check the firing order.",
+    )
+  })
+}
+
+test "a bad file or firing order exits with 2" with scenarios {
+  with_recordings([], () => {
+    scenarios.write_file("bad", "0,1\n1,x\n")
+    expect run_command("bad --order 12")
+      == refusal(2, "bad: line 2: the current isn't a number in range")
+    expect run_command("gone --order 12") == refusal(2, "gone: no such file or folder")
+    expect run_command("bad --order 1")
+      == refusal(2, "--order needs at least two cylinders to compare")
+    expect run_command("bad").exit_code == 2
+  })
+}

@@ -1,0 +1,107 @@
+// Puts an analysis, or a refusal, into words.
+import unicode
+import ./analysis { Analysis, Refusal, Timing }
+import ./cycle { Flaw }
+import ./firing_order { FiringOrder }
+import ./labels { label_of }
+import ./strength { Strength, sound }
+import ./verdict { Finding, min_cycles }
+
+const full_bar = 20
+
+// A hump this strong is as far above a sound one as a low one is below.
+const high_limit = 1250
+
+fn percent(strength: Strength) -> Int { (strength + 5) / 10 }
+
+fn bar(strength: Strength) -> Text { "#".repeat((strength * full_bar + sound / 2) / sound) }
+
+// Returns a sentence with a space before it, or nothing if no cycle was left out.
+fn left_out_text(flaws: [Flaw]) -> Text {
+  if flaws.is_empty() { return "" }
+  counts = Flaw.all
+    .filter(flaw => flaws.has(flaw))
+    .map(flaw => { "{flaws.count(other => other == flaw)} {flaw.phrase}" })
+  " Left out {counts.join(", ")}."
+}
+
+table timing_warning(timing: Timing) -> Str {
+  :timed         => ""
+  :between_humps => "The timing pulse falls between two humps, so no cylinder is named.\n"
+}
+
+fn strength_table(analysis: Analysis, names: [Text]) -> Text {
+  var rows: List<List<Text>> = [["", "Strength", "Low in"]]
+  for slot, finding in analysis.findings {
+    rows.push([
+      names[slot],
+      "{percent(finding.strength)}%",
+      "{finding.low_cycles} of {analysis.used}",
+      bar(finding.strength) + if finding.is_weak { " weak" } else { "" },
+    ])
+  }
+
+  unicode.format_table(rows, [:left, :right, :right])
+}
+
+fn conclusions(analysis: Analysis, names: [Text]) -> Text {
+  findings = analysis.findings
+  var text = ""
+  for slot, finding in findings {
+    if finding.is_weak {
+      text.add(
+        "{names[slot]} is weak: it was low in {finding.low_cycles} of {analysis.used} cycles.\n"
+      )
+    }
+  }
+
+  if text.is_empty() {
+    text.add("Nothing is low in most cycles, so no cylinder is called weak.\n")
+    if 2 * findings.sum(finding => finding.low_cycles) > analysis.used {
+      text.add(
+        "But there were many low humps, in changing places. Check the firing order's length,\n"
+      )
+      text.add("and record again.\n")
+    }
+  }
+
+  if findings.any(finding => finding.strength > high_limit) {
+    text.add(
+      "A hump reads well over 100% if it follows a weak one, or if most of the others are worn.\n"
+    )
+  }
+
+  text
+}
+
+pub fn describe(analysis: Analysis, order: FiringOrder) -> Text {
+  names = List.filled_by(order.size(), slot => label_of(slot, order, analysis.timing).name())
+  steady = analysis.steady
+  "Steady cranking from {steady.start.to_fixed(1)} s to {steady.end.to_fixed(1)} s, "
+    + "at {analysis.rpm.to_fixed(0)} rpm.\n"
+    + "Averaged {analysis.used} cycles.{left_out_text(analysis.left_out)}\n"
+    + timing_warning(analysis.timing)
+    + "\n{strength_table(analysis, names)}\n{conclusions(analysis, names)}"
+}
+
+pub fn explain(refusal: Refusal, order: FiringOrder) -> Text {
+  match refusal {
+    :too_coarse(step) => "the rows are {step.to_fixed(3)} s apart, which is too far to follow the "
+      + "humps. Record faster or, if the times are in milliseconds, put (ms) in their heading."
+    :not_cranking => "found no steady cranking. Crank for at least five seconds."
+    :no_pulse => "found no steady timing pulse."
+    :humps_do_not_fit(count) =>
+      "the humps don't fall into {order.size()} even slots, and there are "
+        + "about {count.to_fixed(0)} from one pulse to the next. Check the firing order."
+    :too_few_cycles(used, left_out) => {
+      advice = if left_out.size > used {
+        "Check the firing order, and that the pulse comes once in each cycle."
+      } else {
+        "Crank for longer."
+      }
+
+      "found {used.with_noun("usable cycle", "usable cycles")}, and {min_cycles} are needed."
+        + "{left_out_text(left_out)} {advice}"
+    }
+  }
+}
