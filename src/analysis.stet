@@ -6,10 +6,11 @@ import ./recording { Recording }
 import ./slots { Ripple }
 import ./timed
 import ./trace { Span, Trace, mean, median }
+import ./untimed
 import ./verdict { Finding }
 
 // Only if it's `timed` is the first slot known to be cylinder 1.
-pub type Timing = timed | between_humps
+pub type Timing = timed | between_humps | no_pulse
 
 pub data Analysis {
   timing: Timing,
@@ -24,7 +25,7 @@ pub data Analysis {
 pub type Refusal =
   | too_coarse(step: F64)
   | not_cranking
-  | no_pulse
+  | no_regular_humps
   | humps_do_not_fit(humps_per_pulse: F64)
   | too_few_cycles(used: Size, left_out: List<Flaw>)
 
@@ -58,6 +59,17 @@ fn timed_candidates(steady: Trace, pulses: Pulses, cylinders: Size) -> Candidate
   }
 }
 
+fn untimed_candidates(steady: Trace, cylinders: Size) -> Candidates {
+  slot_length = untimed.slot_length(steady, cylinders) else fail Refusal.no_regular_humps
+  ripple = ripple_of(steady, slot_length)
+  Candidates {
+    timing: :no_pulse,
+    cycles: untimed.frame(ripple, slot_length, cylinders),
+    ripple,
+    left_out: [],
+  }
+}
+
 fn judge(candidates: Candidates, cylinders: Size) -> Analysis {
   ripple = candidates.ripple
   var cycles = List<Cycle>(), lengths = List<F64>(), left_out = copy candidates.left_out
@@ -85,11 +97,16 @@ fn judge(candidates: Candidates, cylinders: Size) -> Analysis {
 
 pub fn analyze(recording: Recording, cylinders: Size) -> Analysis {
   require cylinders >= 2
+  claim if succeeds and recording.pulse.is_empty() { result.timing == :no_pulse }
 
   whole = Trace.resample(recording.times, recording.currents)
   if whole.step > coarsest_step { fail Refusal.too_coarse(whole.step) }
 
   steady = cranking.steady_part(whole) else fail Refusal.not_cranking
-  pulses = pulse.find(recording, steady.span()) else fail Refusal.no_pulse
-  judge(timed_candidates(steady, pulses, cylinders), cylinders)
+  candidates = match pulse.find(recording, steady.span()) {
+    some(pulses) => timed_candidates(steady, pulses, cylinders)
+    none => untimed_candidates(steady, cylinders)
+  }
+
+  judge(candidates, cylinders)
 }

@@ -80,3 +80,28 @@ test "a short, slow or rippleless recording is refused" {
   expect analyzed(Engine { ..sound_four, rate: each(5, 30) }.rows()) fails Refusal
   expect analyzed(Engine { ..sound_four, ripple: 0, noise: each(0.0, 3.0) }.rows()) fails Refusal
 }
+
+test "without the pulse, the same strengths are found from some starting place" {
+  heights: List<F64> = each([1, 0.5], [0, 1, 0.9], [1, 0.7, 0.85, 0], [1, 1, 1, 0.3, 1, 1, 0.9, 1])
+  engine = Engine { heights, noise: 1, sag: each(0.0, 0.25), pulse_lead: none }
+  analysis = analyzed(engine.rows(), heights.size)
+  expect analysis.timing == :no_pulse and analysis.left_out == []
+
+  rotations = List.filled_by(heights.size, first => heights[first..] + heights[..first])
+  expect rotations.any(rotated => analysis.matches(rotated, tolerance: 30))
+}
+
+test "without the pulse, an extra hump doesn't shift the cycles after it" {
+  // The first spike is on the edge between two cycles, so it also raises the baseline of one hump
+  // in the cycle that's kept.
+  (time, disturbed) = each((3.06, 1), (3.215, 0), (3.37, 0))
+  rows = Engine { ..weak_four, pulse_lead: none }.rows()
+  analysis = analyzed(changed(rows, time - 0.015, time + 0.015, row => Row {
+    ..row,
+    current: row.current + 60,
+  }))
+
+  expect analysis.left_out == [:extra_hump]
+  expect analysis.findings.map(finding => finding.low_cycles).sorted()
+    == [0, 0, disturbed, analysis.used]
+}

@@ -70,3 +70,26 @@ test "a bad file or firing order exits with 2" with scenarios {
     expect run_command("bad").exit_code == 2
   })
 }
+
+const untimed_four = Engine { ..weak_four, pulse_lead: none }
+
+test "without a pulse that can be trusted, no cylinder is named" with scenarios {
+  between = Engine { ..weak_four, pulse_lead: 0.65 }
+  with_recordings([("silent", untimed_four), ("between", between)], () => {
+    two_columns = untimed_four.rows().map(row => "{row.time},{row.current}\n").join("")
+    scenarios.write_file("absent", two_columns)
+    for name in ["silent", "between", "absent"] {
+      printed = run_command("{name} --order 1342").stdout
+      expect printed.contains("so no cylinder is named") and printed.count(" is weak") == 1
+      expect not printed.contains("Cylinder")
+    }
+  })
+}
+
+test "without the pulse, a clean result comes with its warnings" with scenarios {
+  halved = Engine { ..untimed_four, heights: [1, 0, 1, 0], seconds: 9 }
+  with_recordings([("halved", halved), ("four", untimed_four)], () => {
+    expect run_command("halved --order 1342").stdout.contains("at half the speed")
+    expect run_command("four --order 12453").stdout.contains("in changing places")
+  })
+}

@@ -2,9 +2,11 @@
 import ./recording { Recording }
 import ./trace { Span, median }
 
-// All in seconds. A spark rings for a few milliseconds, and the next is a whole cycle away.
+// In seconds. A spark rings for a few milliseconds, and the next is a whole cycle away.
 const ringing_time = 0.05
-const slowest_cycle = 2.0
+
+// In seconds, which is 60 rpm.
+pub const slowest_cycle = 2.0
 
 // A pulse has to be this many times the channel's usual noise.
 const min_signal_to_noise = 10.0
@@ -60,6 +62,8 @@ fn leading_edges(times: [F64], levels: [F64]) -> List<F64> {
 // Returns none unless the recording has a steady pulse during `span`. It reads the rows themselves,
 // since a spark can be briefer than a step of the resampled trace.
 pub fn find(recording: Recording, span: Span) -> Pulses? {
+  claim if recording.pulse.is_empty() { result is none }
+
   if recording.pulse.is_empty() { return none }
 
   first = recording.times.partition_point(time => time < span.start)

@@ -28,6 +28,7 @@ fn left_out_text(flaws: [Flaw]) -> Text {
 table timing_warning(timing: Timing) -> Str {
   :timed         => ""
   :between_humps => "The timing pulse falls between two humps, so no cylinder is named.\n"
+  :no_pulse      => "There's no steady timing pulse, so no cylinder is named.\n"
 }
 
 fn strength_table(analysis: Analysis, names: [Text]) -> Text {
@@ -57,6 +58,13 @@ fn conclusions(analysis: Analysis, names: [Text]) -> Text {
 
   if text.is_empty() {
     text.add("Nothing is low in most cycles, so no cylinder is called weak.\n")
+    if analysis.timing == :no_pulse {
+      text.add(
+        "Check that the speed above is right. Without the pulse, an engine with every second\n"
+      )
+      text.add("cylinder dead looks like a sound one that turns at half the speed.\n")
+    }
+
     if 2 * findings.sum(finding => finding.low_cycles) > analysis.used {
       text.add(
         "But there were many low humps, in changing places. Check the firing order's length,\n"
@@ -89,7 +97,7 @@ pub fn explain(refusal: Refusal, order: FiringOrder) -> Text {
     :too_coarse(step) => "the rows are {step.to_fixed(3)} s apart, which is too far to follow the "
       + "humps. Record faster or, if the times are in milliseconds, put (ms) in their heading."
     :not_cranking => "found no steady cranking. Crank for at least five seconds."
-    :no_pulse => "found no steady timing pulse."
+    :no_regular_humps => "found no steady timing pulse, and no regular humps in the current."
     :humps_do_not_fit(count) =>
       "the humps don't fall into {order.size()} even slots, and there are "
         + "about {count.to_fixed(0)} from one pulse to the next. Check the firing order."

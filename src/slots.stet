@@ -4,7 +4,7 @@ import ./humps
 import ./trace { Span, Trace }
 
 // How far a peak may be from the middle of its slot, in slots. An engine never turns evenly.
-const max_drift = 0.3
+pub const max_drift = 0.3
 
 // A slot is a dip, and not flat, if it's this deep as a share of the tallest hump.
 const dip_depth = 0.3
