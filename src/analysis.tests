@@ -1,4 +1,5 @@
 import ./engines { Engine, Row, to_recording }
+import ./physics { crank }
 
 const sound_four = Engine { heights: [1, 1, 1, 1] }
 const weak_four = Engine { heights: [1, 1, 0.6, 1] }
@@ -104,4 +105,44 @@ test "without the pulse, an extra hump doesn't shift the cycles after it" {
   expect analysis.left_out == [:extra_hump]
   expect analysis.findings.map(finding => finding.low_cycles).sorted()
     == [0, 0, disturbed, analysis.used]
+}
+
+fn seals_with(cylinders: Size, leaking: [Int], seal: F64) -> List<F64> {
+  List.filled_by(cylinders, slot => if leaking.has(slot) { seal } else { 1 })
+}
+
+test "in a simulated engine, the leaking cylinder is found and no other" {
+  cylinders = each(2, 3, 4, 6, 8, 12)
+  seal = each(1.0, 0.6, 0.0)
+  rows = crank(seals_with(cylinders, [1], seal), flywheel: each(0.15, 0.4))
+  analysis = analyzed(rows, cylinders)
+  expect analysis.timing == :timed
+  expect analysis.weak_slots() == if seal < 1 { [1] } else { [] }
+}
+
+test "in a simulated engine, several dead cylinders are found and no other" {
+  cylinders = each(4, 6, 8)
+  dead: List<Int> = each([1, 2], [1, 3], [1, 2, 3])
+  rows = crank(seals_with(cylinders, dead, 0), flywheel: each(0.15, 0.4))
+  expect analyzed(rows, cylinders).weak_slots() == dead
+}
+
+test "in a simulated engine with no pulse, as many humps are weak as cylinders are dead" {
+  cylinders = each(3, 4, 6, 8)
+  dead: List<Int> = each([], [1], [1, 2])
+  if dead.size == cylinders - 1 { return }  // One hump a cycle can't be told from a slow engine.
+  rows = crank(seals_with(cylinders, dead, 0), flywheel: each(0.15, 0.4), has_pulse: false)
+  expect analyzed(rows, cylinders).weak_slots().size == dead.size
+}
+
+test "a wasted spark isn't taken for dead cylinders" {
+  rows = crank([1, 1, 1, 1], flywheel: each(0.15, 0.4))
+  sparks = rows.filter(row => row.pulse > 0).map(row => row.time)
+  half_cycle = 60 / analyzed(rows).rpm
+  doubled = rows.map(row => {
+    is_wasted = sparks.any(spark => (row.time - spark - half_cycle).abs() < 0.001)
+    if is_wasted { Row { ..row, pulse: 5 } } else { row }
+  })
+
+  expect analyzed(doubled) fails Refusal
 }

@@ -42,10 +42,14 @@ fn peaks(values: [F64], prominence: F64) -> List<Int> {
   found
 }
 
+// The fewest amps that count as a hump, in a denoised trace.
+pub fn least_hump(trace: Trace, slot_length: F64) -> F64 {
+  min_prominence * usual_ripple(trace, slot_length)
+}
+
 // Returns the time of each hump's peak, in a denoised trace.
 pub fn find(trace: Trace, slot_length: F64) -> List<F64> {
-  peaks(trace.values, min_prominence * usual_ripple(trace, slot_length))
-    .map(at => trace.time_of(at))
+  peaks(trace.values, least_hump(trace, slot_length)).map(at => trace.time_of(at))
 }
 
 // How far the current at `time` stands above the line between the two ends of a slot around it. A

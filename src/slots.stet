@@ -13,11 +13,15 @@ const dip_depth = 0.3
 const tallest_height = 1_000_000
 
 // A denoised trace of steady cranking, and the times of its humps.
-pub data Ripple { trace: Trace, peaks: List<F64> }
+pub data Ripple { trace: Trace, peaks: List<F64>, least_hump: F64 }
 
 pub fn Ripple.of(steady: Trace, slot_length: F64) -> Ripple {
   trace = humps.denoised(steady, slot_length)
-  Ripple { peaks: humps.find(trace, slot_length), trace }
+  Ripple {
+    peaks: humps.find(trace, slot_length),
+    least_hump: humps.least_hump(trace, slot_length),
+    trace,
+  }
 }
 
 pub fn Ripple.peaks_in(self, span: Span) -> [F64] {
@@ -44,9 +48,13 @@ fn Ripple.read_slot(self, slot: Span) -> Reading {
   middle = (slot.start + slot.end) / 2
   peaks = @peaks_in(slot)
   time = if peaks is [only] { only } else { middle }
+  amps = humps.height(@trace, time, slot.length())
+
+  // On the steep slope beside a V12's dead cylinder, a sound hump is a bulge with no peak.
+  is_bulge = peaks.is_empty() and amps > @least_hump
   Reading {
-    humps: peaks.size,
-    amps: humps.height(@trace, time, slot.length()),
+    humps: if is_bulge { 1 } else { peaks.size },
+    amps,
     drift: (time - middle).abs() / slot.length(),
   }
 }

@@ -9,11 +9,35 @@ pub const low_limit = 800
 pub fn is_low(strength: Strength) -> Bool { strength < low_limit }
 
 // From six cylinders up, compression strokes overlap. The engine gains speed through a weak one,
-// which can make the next hump twice as tall, so the tallest humps aren't a fair standard.
+// which can make a hump beside it twice as tall, so the tallest humps aren't a fair standard.
 const overlapping_cylinders = 6
 
-// Returns the height that stands for a sound cylinder. In a small engine that's the tallest. In a
-// large one it's the tallest after the top third, unless nearly all of the others are flat.
+// The tallest height that's left after the top third.
+fn upper_height(heights: [Size]) -> Size {
+  require heights.size > 0
+  claim heights.has(result)
+
+  heights.sorted()[heights.size - 1 - heights.size / 3]
+}
+
+// A large engine's standard comes from the humps that have no very weak one beside them, if any.
+fn undisturbed_height(heights: [Size]) -> Size {
+  require heights.size > 0
+  claim heights.has(result)
+
+  rough = upper_height(heights)
+  count = heights.size
+  var undisturbed = List<Size>()
+  for at, height in heights {
+    least = min(height, min(heights[(at + count - 1) % count], heights[(at + 1) % count]))
+    if 2 * least >= rough { undisturbed.push(height) }
+  }
+
+  if undisturbed.is_empty() { rough } else { upper_height(undisturbed) }
+}
+
+// Returns the height that stands for a sound cylinder. It's at least a third of the tallest, so
+// that flat slots never set the standard.
 fn sound_height(heights: [Size]) -> Size {
   require heights.size > 0
   claim every height in heights { height <= 3 * result }
@@ -22,10 +46,9 @@ fn sound_height(heights: [Size]) -> Size {
     every height in heights { height <= result }
   }
 
-  rising = heights.sorted()
-  last = rising.size - 1
-  passed_over = if heights.size < overlapping_cylinders { 0 } else { heights.size / 3 }
-  max(rising[last - passed_over], rising[last].ceil_div(3))
+  tallest = heights.max() else panic("there are heights")
+  if heights.size < overlapping_cylinders { return tallest }
+  max(undisturbed_height(heights), tallest.ceil_div(3))
 }
 
 // The heights can be in any unit, so long as it's the same for all.

@@ -9,6 +9,14 @@ test "the tall hump after a V8's dead cylinder doesn't make the rest look weak" 
   expect strengths_of([50, 0, 90, 50, 0, 90]) == [1000, 0, 1800, 1000, 0, 1800]
 }
 
+test "nor do the four tall humps beside two dead cylinders" {
+  expect strengths_of([65, 0, 90, 0, 75, 50, 50, 50]) == [1300, 0, 1800, 0, 1500, 1000, 1000, 1000]
+}
+
+test "half of a large engine can be low" {
+  expect strengths_of([100, 70, 100, 70, 100, 70]) == [1000, 700, 1000, 700, 1000, 700]
+}
+
 test "flat slots are low even if nearly all are flat" {
   expect strengths_of([1, 2, 90, 1, 0, 2]) == [33, 66, 3000, 33, 0, 66]
 }

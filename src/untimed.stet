@@ -7,18 +7,24 @@ import ./trace { Span, Trace, mean, median, quantile }
 // In seconds. A V12's slot takes this long at 330 rpm, and mains hum is quicker.
 const first_guess = 0.03
 const guess_growth = 1.5
+const spacing_tolerance = 0.1
 
 // Smoothed noise has peaks too, but they're about half of the guessed slot apart.
 const min_share_of_guess = 0.8
 
 // Humps are regular if this share of the gaps between them are near a whole number of slots.
 const regular_share = 0.8
-const gap_tolerance = 0.25
 
 // How much of a hump's lateness is taken as a shift of the slots, and how much as a change of
 // speed.
 const shift_gain = 0.7
 const speed_gain = 0.15
+
+// An engine speeds up through flat slots, so a longer gap is allowed to be further out.
+fn is_near_whole(slots: F64) -> Bool {
+  whole = max(slots.round(), 1)
+  (slots - whole).abs() <= 0.1 + 0.15 * whole
+}
 
 // A flat slot makes a gap of two slots or more, so the length is taken from the shorter gaps.
 fn regular_spacing(peaks: [F64]) -> F64? {
@@ -27,22 +33,28 @@ fn regular_spacing(peaks: [F64]) -> F64? {
 
   short = quantile(gaps, 0.25)
   spacing = median(gaps.filter(gap => gap < 1.5 * short))
-  regular =
-    gaps.count(gap => (gap / spacing - max((gap / spacing).round(), 1)).abs() <= gap_tolerance)
+  regular = gaps.count(gap => is_near_whole(gap / spacing))
   if F64(regular) >= regular_share * F64(gaps.size) { spacing } else { none }
 }
 
-// Smooths the trace more and more, until what's left has regular humps.
+fn spacing_at(steady: Trace, guess: F64) -> F64? { regular_spacing(Ripple.of(steady, guess).peaks) }
+
+// Smooths the trace more and more, until what's left has regular humps. Real ones keep their
+// spacing through one more round, and those that noise made don't.
 pub fn slot_length(steady: Trace, cylinders: Size) -> F64? {
   longest = slowest_cycle / F64(cylinders)
-  var guess = first_guess
+  var guess = first_guess, found = spacing_at(steady, guess)
   while guess <= longest {
-    if regular_spacing(Ripple.of(steady, guess).peaks) is some(spacing)
-        and min_share_of_guess * guess <= spacing <= longest {
+    smoother = spacing_at(steady, guess * guess_growth)
+    if found is some(spacing)
+        and smoother is some(again)
+        and min_share_of_guess * guess <= spacing <= longest
+        and again.is_near(spacing, spacing_tolerance * spacing) {
       return spacing
     }
 
     guess *= guess_growth
+    found = smoother
   }
 
   none
