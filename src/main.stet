@@ -1,4 +1,4 @@
-// compression TRACE --order ORDER
+// compression TRACE --order ORDER [--oil TRACE]
 import cli
 import io
 import system
@@ -12,9 +12,12 @@ import ./report
 data Options {
   trace: cli.File,  // the recording to judge
   order: Text,      // the firing order, as in 1-3-4-2
+  oil: cli.File?,   // a second recording, made with oil in the cylinders
 }
 
-Options is cli.Cli { trace as "TRACE", order as "--order ORDER" }
+Options is cli.Cli {
+  trace as "TRACE", order as "--order ORDER", oil as "--oil TRACE"
+}
 
 table Trouble  | exit_code: u8 {
   cannot_judge | 1
@@ -50,7 +53,12 @@ fn run(options: Options) {
     fail Failure { trouble: :bad_input, message: "--order {problem.message}" }
   }
 
-  text = report.describe(analyze_file(options.trace, order), order)
+  dry = analyze_file(options.trace, order)
+  text = match options.oil {
+    some(file) => report.describe_both(dry, analyze_file(file, order), order)
+    none => report.describe(dry, order)
+  }
+
   io.with_stdout(print => print(text)) catch e {
     fail Failure { trouble: :output_lost, message: "the report is incomplete: {e}" }
   }

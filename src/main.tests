@@ -93,3 +93,40 @@ test "without the pulse, a clean result comes with its warnings" with scenarios 
     expect run_command("four --order 12453").stdout.contains("in changing places")
   })
 }
+
+// Smoothing lets each hump take about a point from each of its neighbors.
+test "the oil test tells rings from valves" with scenarios {
+  dry = Engine { ..weak_four, heights: [1, 0.5, 0.6, 1], sag: 0 }
+  oiled = Engine { ..dry, heights: [1, 0.95, 0.6, 1], ripple: 50, rpm: 180 }
+  with_recordings([("dry", dry), ("oiled", oiled)], () => {
+    (_, compared) = run_command("dry --order 1342 --oil oiled").stdout.cut_text("COMPARED\n")
+    expect compared == """
+                   Dry  With oil  Change
+      Cylinder 1  100%       99%      -1
+      Cylinder 3   49%       95%     +46
+      Cylinder 4   59%       58%      -1
+      Cylinder 2  100%      100%       0
+
+      Cylinder 3 recovers with oil, which points to worn rings or a worn bore.
+      Cylinder 4 is still weak with oil, which points to a valve, the head gasket or a holed piston.
+
+      """
+  })
+}
+
+test "the tests aren't matched unless both have the pulse" with scenarios {
+  with_recordings([("timed", weak_four), ("untimed", untimed_four)], () => {
+    for (dry, oiled) in [("timed", "untimed"), ("untimed", "timed"), ("untimed", "untimed")] {
+      expect run_command("{dry} --order 1342 --oil {oiled}").stdout.ends_with(
+        "COMPARED\nThe tests can't be matched cylinder by cylinder unless both have the timing pulse.\n"
+      )
+    }
+  })
+}
+
+test "an oil test that can't be judged is refused by its name" with scenarios {
+  with_recordings([("dry", weak_four), ("short", Engine { ..weak_four, seconds: 2.7 })], () => {
+    expect run_command("dry --order 1342 --oil short")
+      == refusal(1, "short: found 2 usable cycles, and 3 are needed. Crank for longer.")
+  })
+}

@@ -4,6 +4,7 @@ import ./analysis { Analysis, Refusal, Timing }
 import ./cycle { Flaw }
 import ./firing_order { FiringOrder }
 import ./labels { label_of }
+import ./oil { Change }
 import ./strength { Strength, sound }
 import ./verdict { Finding, min_cycles }
 
@@ -82,14 +83,41 @@ fn conclusions(analysis: Analysis, names: [Text]) -> Text {
   text
 }
 
+fn slot_names(order: FiringOrder, timing: Timing) -> List<Text> {
+  List.filled_by(order.size(), slot => label_of(slot, order, timing).name())
+}
+
 pub fn describe(analysis: Analysis, order: FiringOrder) -> Text {
-  names = List.filled_by(order.size(), slot => label_of(slot, order, analysis.timing).name())
+  names = slot_names(order, analysis.timing)
   steady = analysis.steady
   "Steady cranking from {steady.start.to_fixed(1)} s to {steady.end.to_fixed(1)} s, "
     + "at {analysis.rpm.to_fixed(0)} rpm.\n"
     + "Averaged {analysis.used} cycles.{left_out_text(analysis.left_out)}\n"
     + timing_warning(analysis.timing)
     + "\n{strength_table(analysis, names)}\n{conclusions(analysis, names)}"
+}
+
+fn comparison(changes: [Change], names: [Text]) -> Text {
+  var rows: List<List<Text>> = [["", "Dry", "With oil", "Change"]], effects = ""
+  for slot, change in changes {
+    before = percent(change.dry.strength)
+    after = percent(change.oiled.strength)
+    sign = if after > before { "+" } else { "" }
+    rows.push([names[slot], "{before}%", "{after}%", "{sign}{after - before}"])
+    if change.effect is some(effect) { effects.add("{names[slot]} {effect.meaning}.\n") }
+  }
+
+  if effects.is_empty() { effects = "No cylinder is weak in either test.\n" }
+  "{unicode.format_table(rows, [:left, :right, :right, :right])}\n{effects}"
+}
+
+pub fn describe_both(dry: Analysis, oiled: Analysis, order: FiringOrder) -> Text {
+  compared = match oil.compare(dry, oiled) {
+    some(changes) => comparison(changes, slot_names(order, dry.timing))
+    none => "The tests can't be matched cylinder by cylinder unless both have the timing pulse.\n"
+  }
+
+  "DRY\n{describe(dry, order)}\nWITH OIL\n{describe(oiled, order)}\nCOMPARED\n{compared}"
 }
 
 pub fn explain(refusal: Refusal, order: FiringOrder) -> Text {
