@@ -1,6 +1,7 @@
 // Takes one recording all the way to a finding for each slot.
 import ./cranking
 import ./cycle { Cycle, Flaw }
+import ./defects
 import ./pulse { Pulses }
 import ./recording { Recording }
 import ./slots { Ripple }
@@ -25,6 +26,7 @@ pub data Analysis {
 pub type Refusal =
   | too_coarse(step: F64)
   | not_cranking
+  | clipped
   | no_regular_humps
   | humps_do_not_fit(humps_per_pulse: F64)
   | too_few_cycles(used: Size, left_out: List<Flaw>)
@@ -70,11 +72,16 @@ fn untimed_candidates(steady: Trace, cylinders: Size) -> Candidates {
   }
 }
 
-fn judge(candidates: Candidates, cylinders: Size) -> Analysis {
+fn judge(recording: Recording, candidates: Candidates, cylinders: Size) -> Analysis {
   ripple = candidates.ripple
   var cycles = List<Cycle>(), lengths = List<F64>(), left_out = copy candidates.left_out
   for span in candidates.cycles {
     if not ripple.covers(span, cylinders) { continue }
+    if defects.has_gap(recording, span, cylinders) {
+      left_out.push(:gap)
+      continue
+    }
+
     cycles.push(ripple.read_cycle(span, cylinders) catch flaw {
       left_out.push(flaw)
       continue
@@ -103,10 +110,12 @@ pub fn analyze(recording: Recording, cylinders: Size) -> Analysis {
   if whole.step > coarsest_step { fail Refusal.too_coarse(whole.step) }
 
   steady = cranking.steady_part(whole) else fail Refusal.not_cranking
+  if defects.is_clipped(recording, steady.span()) { fail Refusal.clipped }
+
   candidates = match pulse.find(recording, steady.span()) {
     some(pulses) => timed_candidates(steady, pulses, cylinders)
     none => untimed_candidates(steady, cylinders)
   }
 
-  judge(candidates, cylinders)
+  judge(recording, candidates, cylinders)
 }

@@ -146,3 +146,17 @@ test "a wasted spark isn't taken for dead cylinders" {
 
   expect analyzed(doubled) fails Refusal
 }
+
+test "a cycle in which the logger stalled is left out" {
+  engine = Engine { ..sound_four, pulse_lead: each(some(0.1), none) }
+  analysis = analyzed(engine.rows().filter(row => not (3.08 < row.time < 3.18)))
+  expect analysis.left_out == [:gap]
+  expect analysis.findings.all(finding => finding.low_cycles == 0)
+}
+
+test "humps that were cut off are refused, but a surge that was is harmless" {
+  rows = Engine { ..weak_four, sag: 0, noise: 1 }.rows()
+  expect analyzed(rows.map(row => Row { ..row, current: min(row.current, 155) })) fails :clipped
+  expect analyzed(rows.map(row => Row { ..row, current: min(row.current, 200) })).weak_slots()
+    == [2]
+}

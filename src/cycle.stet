@@ -15,6 +15,7 @@ pub table Flaw | phrase: Str {
   few_humps    | "with too few humps"
   out_of_step  | "with a hump out of step"
   wrong_length | "with a missed or stray pulse"
+  gap          | "with a gap in the rows"
 }
 
 // A slot stands for one cylinder if it has one hump, or if it has none and so counts as a weak one.

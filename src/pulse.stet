@@ -1,6 +1,6 @@
 // Finds the timing pulses from cylinder 1.
 import ./recording { Recording }
-import ./trace { Span, median }
+import ./trace { Span, intervals, median }
 
 // In seconds. A spark rings for a few milliseconds, and the next is a whole cycle away.
 const ringing_time = 0.05
@@ -19,10 +19,6 @@ pub data Pulses { times: List<F64>, cycle_length: F64 }
 // A missed pulse doubles the time between two, and a stray one shortens it.
 pub fn Pulses.is_one_cycle(self, length: F64) -> Bool {
   (length - @cycle_length).abs() <= length_tolerance * @cycle_length
-}
-
-pub fn intervals(times: [F64]) -> List<F64> {
-  List.filled_by(max(times.size - 1, 0), at => times[at + 1] - times[at])
 }
 
 // Each part has a pulse in it, so the median of their tallest isn't misled by one great spike.
@@ -66,8 +62,7 @@ pub fn find(recording: Recording, span: Span) -> Pulses? {
 
   if recording.pulse.is_empty() { return none }
 
-  first = recording.times.partition_point(time => time < span.start)
-  end = recording.times.partition_point(time => time <= span.end)
+  (first, end) = recording.rows_in(span)
   times = leading_edges(recording.times[first..end], recording.pulse[first..end])
   lengths = intervals(times)
   if lengths.is_empty() { return none }

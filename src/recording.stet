@@ -1,6 +1,7 @@
 // Reads a recording as an oscilloscope or a logger exports it: rows of time, current and,
 // optionally, the timing pulse.
 import csv
+import ./trace { Span }
 
 // Times are in seconds from the first row, and never go back. `pulse` is empty if the file has no
 // third column.
@@ -8,6 +9,14 @@ pub type Recording {
   pub readonly times: List<F64> = [],
   pub readonly currents: List<F64> = [],
   pub readonly pulse: List<F64> = [],
+}
+
+// Returns the index of the first row in a span, and of the first one after it.
+pub fn Recording.rows_in(self, span: Span) -> (Int, Int) {
+  (
+    @times.partition_point(time => time < span.start),
+    @times.partition_point(time => time < span.end),
+  )
 }
 
 pub type Problem =

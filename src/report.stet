@@ -125,6 +125,9 @@ pub fn explain(refusal: Refusal, order: FiringOrder) -> Text {
     :too_coarse(step) => "the rows are {step.to_fixed(3)} s apart, which is too far to follow the "
       + "humps. Record faster or, if the times are in milliseconds, put (ms) in their heading."
     :not_cranking => "found no steady cranking. Crank for at least five seconds."
+    :clipped =>
+      "the current is stuck at its highest reading, so the humps are cut off. Use a higher "
+        + "range on the clamp or the logger."
     :no_regular_humps => "found no steady timing pulse, and no regular humps in the current."
     :humps_do_not_fit(count) =>
       "the humps don't fall into {order.size()} even slots, and there are "

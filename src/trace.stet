@@ -62,6 +62,10 @@ pub fn Trace.smoothed(self, width: F64) -> Trace {
   Trace { start: @start, step: @step, values }
 }
 
+pub fn intervals(times: [F64]) -> List<F64> {
+  List.filled_by(max(times.size - 1, 0), at => times[at + 1] - times[at])
+}
+
 pub fn mean(numbers: [F64]) -> F64 { numbers.sum() / F64(numbers.size) }
 
 // The value that has this fraction of the numbers below it.

@@ -1,8 +1,8 @@
 // Marks out engine cycles by counting humps, for a recording that has no timing pulse. Each cycle
 // begins at the same cylinder, but nothing says which one that is.
-import ./pulse { intervals, slowest_cycle }
+import ./pulse { slowest_cycle }
 import ./slots { Ripple, max_drift }
-import ./trace { Span, Trace, mean, median, quantile }
+import ./trace { Span, Trace, intervals, mean, median, quantile }
 
 // In seconds. A V12's slot takes this long at 330 rpm, and mains hum is quicker.
 const first_guess = 0.03
