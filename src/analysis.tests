@@ -160,3 +160,54 @@ test "humps that were cut off are refused, but a surge that was is harmless" {
   expect analyzed(rows.map(row => Row { ..row, current: min(row.current, 200) })).weak_slots()
     == [2]
 }
+
+type Cylinders = Int where 2 <= it <= 12
+type Rpm = Int where 120 <= it <= 320
+type Percent = Int where 0 <= it <= 100
+
+test "in any engine, one weak cylinder is found and no other" (
+  cylinders: Cylinders,
+  rpm: Rpm,
+  weak: u8,
+  depth: Percent,
+  sag: Percent,
+  has_pulse: Bool,
+  seed: u16,
+) {
+  slot = Int(weak) % cylinders
+  engine = Engine {
+    heights: seals_with(cylinders, [slot], 0.7 * F64(depth) / 100),
+    rpm: F64(rpm),
+    sag: 0.25 * F64(sag) / 100,
+    noise: 1,
+    seconds: 8,
+    pulse_lead: if has_pulse { 0.1 } else { none },
+    seed,
+  }
+
+  // Without the pulse, a twin with a flat slot can't be told from a slow engine (NOTES.md).
+  if cylinders == 2 and not has_pulse and engine.heights[slot] < 0.3 { return }
+
+  found = analyzed(engine.rows(), cylinders).weak_slots()
+  if has_pulse { expect found == [slot] } else { expect found.size == 1 }
+}
+
+// Holds the current and the pulse at a level, for a number of rows.
+data Damage { at: u16, rows: u8, current: i16, pulse: i8 }
+
+test "a damaged recording is judged or refused, and never panics" (
+  damages: List<Damage>,
+  cylinders: Cylinders,
+  cut: u16,
+) {
+  var rows = Engine { ..weak_four, rate: 100 }.rows()
+  for damage in damages {
+    first = Int(damage.at) % rows.size
+    for edit row in rows[first..min(first + Int(damage.rows), rows.size)] {
+      row = Row { ..row, current: F64(damage.current), pulse: F64(damage.pulse) }
+    }
+  }
+
+  rows.truncate(rows.size - Int(cut) % rows.size)
+  _ = analyzed(rows, cylinders) catch _ { return }
+}
