@@ -1,0 +1,37 @@
+#!/bin/sh
+# Runs the built program, $PROGRAM, on the README's examples and on a large recording.
+set -eu
+examples=$(dirname "$0")/../examples
+
+expect_text() {
+  grep -qF -- "$1" out || { echo "expected '$1', but got: $(cat out)"; exit 1; }
+}
+
+"$PROGRAM" "$examples/dry.csv" --order 1-3-4-2 --oil "$examples/oiled.csv" > out
+expect_text 'Cylinder 4 is weak'
+expect_text 'Cylinder 4 recovers with oil'
+
+cut -d, -f1,2 "$examples/dry.csv" > untimed.csv
+"$PROGRAM" untimed.csv --order 1-3-4-2 > out
+expect_text 'no cylinder is named'
+expect_text 'is weak: it was low'
+
+code=0
+"$PROGRAM" "$examples/dry.csv" --order 1-3-4-2 > /dev/full 2> out || code=$?
+[ "$code" = 3 ] || { echo "expected exit code 3 for lost output, but got $code"; exit 1; }
+
+# A scope's export of a V8: 20 s at 100,000 rows a second, with sparks of a tenth of a millisecond.
+awk 'BEGIN {
+  print "Time,Channel A,Channel B\n(ms),(A),(V)\n"
+  for (row = 0; row < 2000000; row++) {
+    t = row / 100000
+    slots = row / 7500
+    hump = (int(slots) % 8 == 5 ? 20 : 40) * sin(3.14159265 * slots) ^ 2
+    current = 180 - t + hump + 500 * exp(-t / 0.1) + 20 * rand()
+    printf "%.2f,%.2f,%d\n", t * 1000, current, ((row + 57000) % 60000 < 10 ? -9 : 0)
+  }
+}' > large.csv
+"$PROGRAM" large.csv --order 1-8-4-3-6-5-7-2 > out
+expect_text 'at 200 rpm'
+expect_text 'Cylinder 5 is weak'
+[ "$(grep -c 'is weak' out)" = 1 ]
