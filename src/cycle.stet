@@ -31,7 +31,7 @@ pub fn Cycle.of(slots: [Slot]) -> Cycle {
     every at, slot in slots { is_one_cylinder(slot, result.strengths[at]) }
   }
 
-  // A dead cylinder never gets its cycle thrown away.
+  // This rule never throws a cycle away for having a flat slot.
   claim if slots.any(slot => slot.height > 0)
       and slots.all(
         slot => slot.humps == 1
