@@ -1,15 +1,5 @@
 # Notes
 
-## Open questions about the spec
-
-- **Should a trace with no pulse be judged at all, when evenly spaced dead cylinders can hide in it?**
-  A twin with one dead, or a four with two alternate ones dead, looks like a sound engine at half the
-  speed. For now it's judged, and a result with nothing weak always carries a warning that says so.
-- **How low is low?** The spec gives no figure. A hump is low when it's under 80% of a sound one.
-- **Which hump is cylinder 1's?** The pulse is taken to be its spark, which comes close to the top
-  of its compression stroke. A pulse from elsewhere, such as a cam sensor, would shift the names.
-- **Are the cylinders evenly spaced?** They're taken to be. An odd-fire engine isn't catered for.
-
 ## Rules that must always hold
 
 1. A cycle is used only if it has exactly one hump for each cylinder, and a flat slot counts as a
@@ -26,7 +16,7 @@
 - Cells are split by commas, semicolons, tabs or bars, and may have decimal commas. Rows before the
   first that begins with a number are headings. A later row that isn't numbers refuses the file.
 - If the key was turned more than once, only the longest attempt is used.
-- Times in a report count from the file's first row, and its rpm assumes a four-stroke.
+- Times in a report count from the file's first row.
 - Cylinder 1's hump is the one that peaks from 0.3 of a slot before the pulse to 0.6 after it. If the
   pulse falls between those, or isn't steady, the recording is judged with no cylinder named.
 - With a steady pulse, a firing order of the wrong length is refused, and so is a wasted spark.
@@ -36,6 +26,8 @@
   troughs as humps. The report counts these by reason. Part cycles at either end aren't counted.
 - A recording is refused if it has under six rows to a slot, or if over a tenth of its steady rows
   are at its highest reading, which means that it was clipped.
+- A recording with no pulse is judged. Evenly spaced dead cylinders look like a sound engine at half
+  the speed there, so a result with nothing weak always carries a warning that says so.
 - Without the pulse, cranking has to be 60 rpm or faster, and only the longest stretch in which the
   count of humps was kept is used.
 - Oil has helped a weak cylinder if its strength gains 10 points or more. If either recording is

@@ -39,6 +39,9 @@ and these columns in this order:
 2. **Current,** in any unit and either way around. It has to be DC coupled.
 3. **The timing pulse,** once in each cycle. Without it the humps get letters, and no cylinder is named.
 
+The pulse has to be cylinder 1's spark. One from elsewhere, such as a cam sensor, would shift the
+names. The engine has to be an evenly firing four-stroke.
+
 ## Reading the report
 
 A hump is *low* in a cycle if it's under 80% of a sound one, and a cylinder is *weak* if it's low in
