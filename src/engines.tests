@@ -66,3 +66,24 @@ pub fn to_recording(rows: [Row]) -> Recording {
 pub fn to_trace(rows: [Row]) -> Trace {
   Trace.resample(rows.map(row => row.time), rows.map(row => row.current))
 }
+
+const dry_csv: Str = embed "../examples/dry.csv"
+const oiled_csv: Str = embed "../examples/oiled.csv"
+
+fn rows_of(text: Str) -> List<Row> {
+  parsed = recording.parse(text) catch e { panic("{e.message()}") }
+  List.filled_by(parsed.times.size, at => Row {
+    time: parsed.times[at],
+    current: parsed.currents[at],
+    pulse: parsed.pulse[at],
+  })
+}
+
+// The README's engine, in which the third to fire is weak, and recovers with oil.
+pub fn dry_example() -> List<Row> { rows_of(dry_csv) }
+pub fn oiled_example() -> List<Row> { rows_of(oiled_csv) }
+
+// What a sensor reads if it rests at `rest`, and moves by `gain` for each amp.
+pub fn sensed(rows: [Row], rest: F64, gain: F64) -> List<Row> {
+  rows.map(row => Row { ..row, current: rest + gain * row.current })
+}

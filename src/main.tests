@@ -1,6 +1,6 @@
 // These tests run the real main on a simulated machine.
 import server/scenarios { CommandResult, run_command }
-import ./engines { Engine, to_csv }
+import ./engines { Engine, dry_example, oiled_example, sensed, to_csv }
 
 const weak_four = Engine { heights: [1, 0.9, 0.6, 1], rate: 200 }
 
@@ -128,5 +128,39 @@ test "an oil test that can't be judged is refused by its name" with scenarios {
   with_recordings([("dry", weak_four), ("short", Engine { ..weak_four, seconds: 2.7 })], () => {
     expect run_command("dry --order 1342 --oil short")
       == refusal(1, "short: found 2 usable cycles, and 3 are needed. Crank for longer.")
+  })
+}
+
+const example_report = """
+  Steady cranking from 0.4 s to 5.3 s, at 228 rpm.
+  Averaged 8 cycles.
+
+              Strength  Low in
+  Cylinder 1       98%  0 of 8  ####################
+  Cylinder 3       95%  0 of 8  ###################
+  Cylinder 4       52%  8 of 8  ########## weak
+  Cylinder 2      100%  0 of 8  ####################
+
+  Cylinder 4 is weak: it was low in 8 of 8 cycles.
+
+  """
+
+test "a reversed sensor that doesn't rest at zero gives the same report" with scenarios {
+  with_recordings([], () => {
+    scenarios.write_file("volts", to_csv(sensed(dry_example(), rest: 2.5, gain: -0.004)))
+    expect run_command("volts --order 1342") == CommandResult { stdout: example_report }
+  })
+}
+
+test "the dry and the oil test may come from different sensors" with scenarios {
+  with_recordings([], () => {
+    scenarios.write_file("amps", to_csv(dry_example()))
+    scenarios.write_file("counts", to_csv(sensed(dry_example(), rest: 512, gain: -1)))
+    scenarios.write_file("oiled", to_csv(oiled_example()))
+    compared = run_command("counts --order 1342 --oil oiled")
+    expect compared == run_command("amps --order 1342 --oil oiled")
+    expect compared.stdout.ends_with(
+      "\n\nCylinder 4 recovers with oil, which points to worn rings or a worn bore.\n"
+    )
   })
 }
