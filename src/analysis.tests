@@ -1,4 +1,4 @@
-import ./engines { Engine, Row, to_recording }
+import ./engines { Engine, Row, sensed, to_recording }
 import ./physics { crank }
 
 const sound_four = Engine { heights: [1, 1, 1, 1] }
@@ -190,6 +190,52 @@ test "in any engine, one weak cylinder is found and no other" (
 
   found = analyzed(engine.rows(), cylinders).weak_slots()
   if has_pulse { expect found == [slot] } else { expect found.size == 1 }
+}
+
+// Any engine with one weak cylinder, recorded from before the key is turned.
+data Session {
+  cylinders: Cylinders,
+  rpm: Rpm,
+  weak: u8,
+  sag: Percent,
+  wait: Percent,
+  has_pulse: Bool,
+  has_release: Bool,
+  seed: u16,
+}
+
+fn Session.slot(self) -> Int { Int(@weak) % @cylinders }
+
+fn Session.rows(self) -> List<Row> {
+  engine = Engine {
+    heights: seals_with(@cylinders, [@slot()], 0.5),
+    rpm: F64(@rpm),
+    sag: 0.15 * F64(@sag) / 100,
+    noise: 1,
+    seconds: 8,
+    idle: 0.01 + 12 * (F64(@wait) / 100).powi(3),
+    pulse_lead: if @has_pulse { 0.1 } else { none },
+    seed: @seed,
+  }
+
+  engine.rows().filter(row => @has_release or row.time < engine.idle + engine.seconds)
+}
+
+fn Session.is_found_in(self, analysis: Analysis) -> Bool {
+  if @has_pulse { analysis.weak_slots() == [@slot()] } else { analysis.weak_slots().size == 1 }
+}
+
+test "no sensor's resting level, unit or direction changes the findings" (session: Session) {
+  rest_in_amps = each(60.0, 625.0, -3000.0)
+  gain = each(1000.0, -0.004)
+  rows = session.rows()
+  in_amps = analyzed(rows, session.cylinders)
+  analysis = analyzed(sensed(rows, rest_in_amps * gain.abs(), gain), session.cylinders)
+  expect session.is_found_in(analysis)
+
+  // The resting level is measured in noise, which can gain or lose the cycle at the very end.
+  heights = in_amps.findings.map(finding => F64(finding.strength) / 1000)
+  expect analysis.matches(heights, tolerance: 10)
 }
 
 // Holds the current and the pulse at a level, for a number of rows.
