@@ -9,12 +9,15 @@
 4. When a cylinder is named, it's the right one for the firing order.
 5. Neither the starting surge nor a sagging battery makes a sound cylinder look weak.
 6. A trace that can't be judged is refused with a reason, and never reported as a healthy engine.
+7. If a recording begins before the key is turned, neither the sensor's resting level nor its
+   direction changes which cylinders are called weak.
 
 ## Other rules
 
 - A firing order can be written 1-3-4-2, 1,3,4,2, "1 3 4 2" or 1342, and can begin at any cylinder.
 - Cells are split by commas, semicolons, tabs or bars, and may have decimal commas. Rows before the
   first that begins with a number are headings. A later row that isn't numbers refuses the file.
+- The dry and the oil test may come from different sensors.
 - If the key was turned more than once, only the longest attempt is used.
 - Times in a report count from the file's first row.
 - Cylinder 1's hump is the one that peaks from 0.3 of a slot before the pulse to 0.6 after it. If the

@@ -32,15 +32,22 @@ It exits with 0 after any report, 1 if a recording can't be judged, 2 for a bad 
 ## Making a recording
 
 Stop the engine from firing, put a current clamp on the battery cable and a pickup on cylinder 1's
-plug lead, and crank for five seconds or more. Export a CSV file with 200 rows a second or more,
-and these columns in this order:
+plug lead. Start recording a second or two before you turn the key, crank for five seconds or more,
+and stop recording after you let go. Export a CSV file with 200 rows a second or more, and these
+columns in this order:
 
 1. **Time,** in seconds, unless its heading says `ms` or `us`, as in `Time (ms)`.
-2. **Current,** in any unit and either way around. It has to be DC coupled.
+2. **Current,** in any unit, from any resting level and either way around. It has to be DC coupled.
 3. **The timing pulse,** once in each cycle. Without it the humps get letters, and no cylinder is named.
 
 The pulse has to be cylinder 1's spark. One from elsewhere, such as a cam sensor, would shift the
 names. The engine has to be an evenly firing four-stroke.
+
+The sensor's resting level and direction are found from the moment that the key is turned. If a
+recording doesn't show that clearly, the sensor is taken to rest at zero, and to be on backwards
+only if it reads negative. That's wrong for one whose reading falls from 2.5 V, and can blame a sound
+cylinder, so do start recording first. A moment is enough if the whole surge is recorded, but a slow
+sensor whose surge is cut off needs the full second.
 
 ## Reading the report
 
@@ -65,7 +72,7 @@ Proved, given the humps that were counted and measured in each slot:
 - The oil test is matched only if both recordings are timed. A valve is suggested only for a
   cylinder that's weak in both, and a recovery only for one that gained 10 points and isn't weak.
 
-Only tested: reading the file, removing the surge and the sag, finding and measuring the humps,
-trusting a pulse and matching it to its hump, the averages, and the report's text. The tests use
-made-up traces with known heights, and a simulation of a starter turning 2 to 12 cylinders. Nothing
-has been tried on a recording of a real engine.
+Only tested: reading the file, finding the sensor's resting level and direction, removing the surge
+and the sag, finding and measuring the humps, trusting a pulse and matching it to its hump, the
+averages, and the report's text. The tests use made-up traces with known heights, and a simulation
+of a starter turning 2 to 12 cylinders. Nothing has been tried on a recording of a real engine.

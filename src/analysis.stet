@@ -4,6 +4,7 @@ import ./cycle { Cycle, Flaw }
 import ./defects
 import ./pulse { Pulses }
 import ./recording { Recording }
+import ./sensor { Sensor }
 import ./slots { Ripple }
 import ./timed
 import ./trace { Span, Trace, mean, median }
@@ -106,9 +107,11 @@ pub fn analyze(recording: Recording, cylinders: Size) -> Analysis {
   require cylinders >= 2
   claim if succeeds and recording.pulse.is_empty() { result.timing == :no_pulse }
 
-  whole = Trace.resample(recording.times, recording.currents)
-  if whole.step > coarsest_step { fail Refusal.too_coarse(whole.step) }
+  readings = Trace.resample(recording.times, recording.currents)
+  if readings.step > coarsest_step { fail Refusal.too_coarse(readings.step) }
 
+  sensor = Sensor.of(readings)
+  whole = sensor.currents(readings)
   steady = cranking.steady_part(whole) else fail Refusal.not_cranking
   if defects.is_clipped(recording, steady.span()) { fail Refusal.clipped }
 

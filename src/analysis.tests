@@ -226,7 +226,7 @@ fn Session.is_found_in(self, analysis: Analysis) -> Bool {
 }
 
 test "no sensor's resting level, unit or direction changes the findings" (session: Session) {
-  rest_in_amps = each(60.0, 625.0, -3000.0)
+  rest_in_amps = each(60.0, 181.0, 625.0, -3000.0)
   gain = each(1000.0, -0.004)
   rows = session.rows()
   in_amps = analyzed(rows, session.cylinders)

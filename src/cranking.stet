@@ -3,8 +3,8 @@ import ./trace { Trace }
 
 // All in seconds. The load is the current averaged over long enough to bridge the humps.
 const load_width = 0.5
-const longer_than_a_surge = 1.0
-const noise_width = 0.02
+pub const longer_than_a_surge = 1.0
+pub const noise_width = 0.02
 
 // The starter is on while the load is above this share of its working load. The ignition and the
 // lamps draw far less.
@@ -12,13 +12,6 @@ const on_share = 0.3
 
 // A sagging battery can keep the current a little above what follows for as long as it's cranked.
 const settled_ratio = 1.05
-
-// A current clamp that's on backwards reads negative. Squaring keeps a small offset during a long
-// idle from outvoting the starter.
-fn upright(trace: Trace) -> Trace {
-  if trace.values.sum(value => value * value.abs()) >= 0 { return trace }
-  Trace { ..trace, values: trace.values.map(value => -value) }
-}
 
 // Returns the first index and the end of the longest run of values above the threshold.
 fn longest_run(values: [F64], threshold: F64) -> (Int, Int) {
@@ -61,5 +54,6 @@ fn after_surge(attempt: Trace) -> Trace? {
   if first < current.size { attempt.part(first, current.size) } else { none }
 }
 
-// Returns none if the starter never settles to a steady load.
-pub fn steady_part(trace: Trace) -> Trace? { after_surge(try longest_attempt(upright(trace))) }
+// The current has to rise from 0 at rest. Returns none if the starter never settles to a steady
+// load.
+pub fn steady_part(trace: Trace) -> Trace? { after_surge(try longest_attempt(trace)) }

@@ -15,11 +15,6 @@ test "a recording that begins after the surge loses little" {
   expect steady(Engine { ..four, surge: 0, idle: 0 }.rows()).span().length() > 5.3
 }
 
-test "a clamp that's on backwards gives the same trace" {
-  rows = Engine { ..four, idle: each(0.5, 400.0), rate: 100 }.rows()
-  expect steady(rows.map(row => Row { ..row, current: -row.current })) == steady(rows)
-}
-
 test "of two attempts, the longer is used" {
   short = Engine { ..four, seconds: 2 }.rows()
   long = four.rows().map(row => Row { ..row, time: row.time + 3 })

@@ -39,8 +39,10 @@ pub fn Trace.steps_in(self, seconds: F64) -> Int {
   (seconds / @step).round().to_int() else panic("a stretch of a trace has a countable size")
 }
 
+pub fn Trace.index_of(self, time: F64) -> Int { @steps_in(time - @start) }
+
 // The current at the nearest step to a time within the trace.
-pub fn Trace.at(self, time: F64) -> F64 { @values[@steps_in(time - @start)] }
+pub fn Trace.at(self, time: F64) -> F64 { @values[@index_of(time)] }
 
 pub fn Trace.part(self, first: Int, end: Int) -> Trace {
   Trace { start: @time_of(first), step: @step, values: @values[first..end] }
@@ -62,6 +64,20 @@ pub fn Trace.smoothed(self, width: F64) -> Trace {
   Trace { start: @start, step: @step, values }
 }
 
+// A moving median of five steps, which takes out a stray one or two and keeps an edge sharp. Two
+// steps are lost at each end, unless the trace is too short for it.
+pub fn Trace.without_strays(self) -> Trace {
+  if @values.size < 5 { return self }
+
+  values = List.filled_by(@values.size - 4, at => {
+    var five = [@values[at], @values[at + 1], @values[at + 2], @values[at + 3], @values[at + 4]]
+    five.sort()
+    five[2]
+  })
+
+  Trace { start: @time_of(2), step: @step, values }
+}
+
 pub fn intervals(times: [F64]) -> List<F64> {
   List.filled_by(max(times.size - 1, 0), at => times[at + 1] - times[at])
 }
@@ -76,3 +92,6 @@ pub fn quantile(numbers: [F64], fraction: F64) -> F64 {
 }
 
 pub fn median(numbers: [F64]) -> F64 { quantile(numbers, 0.5) }
+
+// The highest of the numbers, but for a few strays.
+pub fn top(numbers: [F64]) -> F64 { quantile(numbers, 0.99) }

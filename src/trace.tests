@@ -16,3 +16,8 @@ test "smoothing spreads a spike without moving it" {
   spike = Trace { start: 0, step: 1, values: [0, 0, 9, 0, 0] }
   expect spike.smoothed(3).values == [0, 3, 3, 3, 0]
 }
+
+test "a stray step or two is taken out, and an edge stays where it was" {
+  spiky = Trace { start: 0, step: 1, values: [0, 0, 9, 9, 0, 0, 0, 5, 5, 5] }
+  expect spiky.without_strays() == Trace { start: 2, step: 1, values: [0, 0, 0, 0, 0, 5] }
+}

@@ -1,0 +1,116 @@
+// Works out what a sensor reads when no current flows, and which way the current moves it.
+import ./cranking { longer_than_a_surge, noise_width }
+import ./trace { Trace, median, quantile, top }
+
+pub data Sensor { rest: F64, is_reversed: Bool }
+
+// The current in the sensor's own unit, which is 0 at rest and rises as the starter draws more.
+pub fn Sensor.current(self, reading: F64) -> F64 {
+  if @is_reversed { @rest - reading } else { reading - @rest }
+}
+
+pub fn Sensor.currents(self, readings: Trace) -> Trace {
+  Trace { ..readings, values: readings.values.map(reading => @current(reading)) }
+}
+
+// Two shares of the farthest that the reading ever gets from its opening level. Within the first
+// it's at rest. Beyond the second, it's the starter that's on, and not just the ignition.
+const resting_share = 0.05
+const starter_share = 1.0 / 3
+
+// Within `surge_time` seconds of the key, any start reaches `least_start` times the cranking
+// current, and a surge that isn't cut off passes `least_surge` times the tops of the humps.
+const surge_time = 0.1
+const least_start = 0.7
+const least_surge = 1.2
+
+// In `switch_time` seconds, the key switches on more than this share of the cranking current.
+const switch_time = 0.005
+const switched_share = 0.3
+
+// The current, supposing that the trace opens at rest and that the key is turned at the index
+// `key`. If it really opens in the surge or among the humps, this won't look like a start.
+data Start { trace: Trace, key: Int, steady: Trace }
+
+// How far the values move in each stretch of this many steps.
+fn changes(values: [F64], steps: Int) -> List<F64> {
+  List.filled_by(values.size, at => (values[at] - values[max(at - steps, 0)]).abs())
+}
+
+// The side of a hump and the fall of a surge are both more gradual than the key.
+fn Start.is_sudden(self) -> Bool {
+  steps = max(@trace.steps_in(switch_time), 1)
+  least = max(switched_share * median(@steady.values), 2 * top(changes(@steady.values, steps)))
+  across_key = @trace.values.first_items(@key + steps).last_items(2 * steps)
+  changes(across_key, steps).any(change => change > least)
+}
+
+fn spread(values: [F64]) -> F64 { quantile(values, 0.95) - quantile(values, 0.05) }
+
+// A short wait could be a flat slot or a cut-off top, so it has to end suddenly. A long one has to
+// be stiller than what follows, or it's cranking, and the jump that ends it is the key's release.
+fn Start.waits_for_key(self) -> Bool {
+  first = @key - @trace.steps_in(longer_than_a_surge)
+  if first < 0 { return @is_sudden() }
+
+  waiting = spread(@trace.values[first..@key])
+  ripple = spread(@steady.values)
+  waiting < ripple / 2 or (waiting < ripple and @is_sudden())
+}
+
+// Whether the trace ends at the level that it waited at, and cranking keeps well clear of that.
+fn Start.returns_to_rest(self) -> Bool {
+  troughs = quantile(@steady.values, 0.1)
+  wait: List<F64> = [0] + @trace.values[..@key / 2]
+  troughs > top(@steady.values) / 4
+    and spread(wait) < troughs / 10
+    and @trace.values[@trace.values.size - 1].abs() < troughs / 10
+}
+
+fn Start.is_believable(self) -> Bool {
+  cranking_current = median(@steady.values)
+  lowest = quantile(@trace.smoothed(noise_width).values, 0)
+  surge = quantile(@trace.values[@key..].first_items(@trace.steps_in(surge_time)), 1)
+
+  // A starter only adds to the current. It comes on soon after the key, and not before.
+  if lowest <= -cranking_current / 2 { return false }
+  if surge < least_start * cranking_current or @steady.start < @trace.time_of(@key) { return false }
+
+  // The surge is the surest sign, but a sensor at the end of its range doesn't show it.
+  surge > least_surge * top(@steady.values) or @waits_for_key() or @returns_to_rest()
+}
+
+// Returns none unless the readings rest near `opening` until the key is turned.
+fn resting_at(opening: F64, readings: Trace) -> Sensor? {
+  distances = readings.values.map(reading => (reading - opening).abs())
+  farthest = try distances.max()
+  key = try distances.find_where(distance => distance > starter_share * farthest)
+  resting = [opening]
+    + readings.values[..key].filter(reading => reading.is_near(opening, resting_share * farthest))
+
+  // If zero is within the noise, the sensor was zeroed, and that's more exact than a median.
+  is_zeroed = quantile(resting, 0) <= 0 <= quantile(resting, 1)
+  sensor = Sensor {
+    rest: if is_zeroed { 0 } else { median(resting) },
+    is_reversed: readings.values[key] < opening,
+  }
+
+  trace = sensor.currents(readings)
+  start = Start { steady: try cranking.steady_part(trace), trace, key }
+  if start.is_believable() { sensor } else { none }
+}
+
+// The first row or two may be strays, or may be all that was recorded before the key.
+fn shown_by_key(readings: Trace) -> Sensor? {
+  clean = readings.without_strays()
+  resting_at(clean.values[0], clean) else resting_at(readings.values[0], clean)
+}
+
+// Unless the key shows otherwise, a sensor rests at zero, and is on backwards if it reads negative.
+// Squaring keeps a small offset during a long idle from outvoting the starter.
+pub fn Sensor.of(readings: Trace) -> Sensor {
+  shown_by_key(readings) else Sensor {
+    rest: 0,
+    is_reversed: readings.values.sum(reading => reading * reading.abs()) < 0,
+  }
+}

@@ -1,0 +1,55 @@
+import ./engines { Engine, Row, dry_example, sensed, to_trace }
+
+const four = Engine { heights: [1, 1, 0.6, 1], noise: 1, rate: 200 }
+const zeroed = Sensor { rest: 0, is_reversed: false }
+
+fn sensor_of(rows: [Row]) -> Sensor { Sensor.of(to_trace(rows)) }
+
+fn with_currents(rows: [Row], current: fn(Row) -> F64) -> List<Row> {
+  rows.map(row => Row { ..row, current: current(row) })
+}
+
+// Whether a logger whose counts fall from 512 is recognized in these rows.
+fn shows_its_sensor(rows: [Row]) -> Bool {
+  found = sensor_of(sensed(rows, rest: 512, gain: -1))
+  found.is_reversed and found.rest.is_near(512, 10)
+}
+
+test "a clamp that's on backwards gives the same trace" {
+  rows = Engine { ..four, noise: 0, idle: each(0.0, 0.5, 400.0), rate: 100 }.rows()
+  backwards = to_trace(sensed(rows, rest: 0, gain: -1))
+  expect Sensor.of(backwards).currents(backwards) == to_trace(rows)
+}
+
+test "one row before the key is enough, even if the surge is cut off" {
+  limit = each(130.0, 250.0, 999.0)
+  rows = with_currents(dry_example(), row => min(row.current, limit))
+  expect shows_its_sensor(rows[each(0, 27, 28, 29, 30)..])
+}
+
+test "a slow sensor with a cut-off surge is recognized by a long wait, or by the release" {
+  (idle, end) = each((1.5, 7.0), (0.5, 9.0))
+  rows = Engine { ..four, idle }.rows().filter(row => row.time < end)
+  expect shows_its_sensor(with_currents(rows, row => {
+    min(row.current, 190) * ((row.time - idle) / 0.06).clamp(0, 1)
+  }))
+}
+
+test "neither the ignition, a stray first row nor a false start hides the key" {
+  rows = Engine { ..four, idle: 3 }.rows()
+  (start, end, amps) = each((2.5, 99.0, 8.0), (0.0, 0.007, -900.0), (1.0, 1.2, 450.0))
+  expect shows_its_sensor(with_currents(rows, row => {
+    if start <= row.time < end { row.current + amps } else { row.current }
+  }))
+}
+
+test "a recording that begins after the key is taken to rest at zero" {
+  limit = each(130.0, 250.0, 999.0)
+  rows = with_currents(dry_example(), row => min(row.current, limit))
+  for first in 31..200 by 3 { expect sensor_of(rows[first..]) == zeroed }
+}
+
+test "letting go of the key isn't taken for turning it" {
+  rows = Engine { ..four, ripple: each(5.0, 40.0), sag: each(0.0, 0.25), idle: 8 }.rows()
+  for first in 1800..1920 by 8 { expect sensor_of(rows[first..]) == zeroed }
+}
