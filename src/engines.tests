@@ -87,3 +87,9 @@ pub fn oiled_example() -> List<Row> { rows_of(oiled_csv) }
 pub fn sensed(rows: [Row], rest: F64, gain: F64) -> List<Row> {
   rows.map(row => Row { ..row, current: rest + gain * row.current })
 }
+
+// What a logger that adds up to `noise` amps either way reads from a clamp that stops at `limit`.
+pub fn limited(rows: [Row], limit: F64, noise: F64 = 0.5) -> List<Row> {
+  var rng = random.new(rows.size)
+  rows.map(row => Row { ..row, current: min(row.current, limit) + noise * (2 * rng.float() - 1) })
+}

@@ -1,6 +1,6 @@
 // These tests run the real main on a simulated machine.
 import server/scenarios { CommandResult, run_command }
-import ./engines { Engine, dry_example, oiled_example, sensed, to_csv }
+import ./engines { Engine, dry_example, limited, oiled_example, sensed, to_csv }
 
 const weak_four = Engine { heights: [1, 0.9, 0.6, 1], rate: 200 }
 
@@ -162,5 +162,25 @@ test "the dry and the oil test may come from different sensors" with scenarios {
     expect compared.stdout.ends_with(
       "\n\nCylinder 4 recovers with oil, which points to worn rings or a worn bore.\n"
     )
+  })
+}
+
+const cut_off = "the current is stuck at its highest reading, so the humps are cut off. Use a "
+  + "higher range on the clamp or the logger."
+
+test "a clamp at the end of its range is refused, in spite of noise" with scenarios {
+  (limit, rest, gain) = each((130.0, 0.0, 1.0), (100.0, 0.0, 1.0), (130.0, 2.5, -0.004))
+  with_recordings([], () => {
+    scenarios.write_file("dry", to_csv(dry_example()))
+    scenarios.write_file("cut", to_csv(sensed(limited(dry_example(), limit), rest, gain)))
+    expect run_command("cut --order 1342") == refusal(1, "cut: {cut_off}")
+    expect run_command("dry --order 1342 --oil cut") == refusal(1, "cut: {cut_off}")
+  })
+}
+
+test "a recording is still judged if only its surge is cut off" with scenarios {
+  with_recordings([], () => {
+    scenarios.write_file("cut", to_csv(limited(dry_example(), 250)))
+    expect run_command("cut --order 1342") == CommandResult { stdout: example_report }
   })
 }
