@@ -1,4 +1,4 @@
-import ./engines { Engine, Row, sensed, to_recording }
+import ./engines { Engine, Row, limited, sensed, to_recording }
 import ./physics { crank }
 
 const sound_four = Engine { heights: [1, 1, 1, 1] }
@@ -236,6 +236,47 @@ test "no sensor's resting level, unit or direction changes the findings" (sessio
   // The resting level is measured in noise, which can gain or lose the cycle at the very end.
   heights = in_amps.findings.map(finding => F64(finding.strength) / 1000)
   expect analysis.matches(heights, tolerance: 10)
+}
+
+// The current that this share of a session's rows are above, once the surge is over.
+fn level_exceeded_by(rows: [Row], share: F64) -> F64 {
+  cranked = rows.map(row => row.current).filter(current => current > 50)
+  trace.quantile(cranked[cranked.size / 8..], 1 - share)
+}
+
+// Puts up to two rows, side by side, far above any limit.
+fn Session.with_strays(self, take rows: List<Row>) -> List<Row> {
+  first = Int(@seed) * 7919 % (rows.size - 2)
+  for edit row in rows[first..first + Int(@seed) % 3] { row.current = 900 }
+  rows
+}
+
+test "humps that are cut off are refused, whatever the limit and the sensor" (session: Session) {
+  (rest, gain) = each((0.0, 1.0), (2.5, -0.004))
+  rows = session.rows()
+  limit = level_exceeded_by(rows, each(0.2, 0.6, 1.0))
+  cut = session.with_strays(limited(rows, limit, noise: each(0.0, 0.5)))
+  expect analyzed(sensed(cut, rest, gain), session.cylinders) fails :clipped
+}
+
+test "a limit that's above the humps doesn't hide the weak cylinder" (session: Session) {
+  (rest, gain) = each((0.0, 1.0), (2.5, -0.004))
+  rows = session.rows()
+  cut = limited(rows, level_exceeded_by(rows, 0) + each(5.0, 100.0))
+  expect session.is_found_in(analyzed(sensed(cut, rest, gain), session.cylinders))
+}
+
+test "flat slots, a small ripple and coarse steps aren't taken for clipping" {
+  (heights, weak): (List<F64>, List<Int>) = each(([1, 1, 1, 1], []), ([1, 0, 0, 0], [1, 2, 3]))
+  (ripple, step) = each((4.0, 0.01), (40.0, 0.01), (40.0, 8.0))
+  engine = Engine { heights, ripple, sag: each(0.0, 0.1), noise: 0.2 }
+
+  // With the whole surge, with its top cut off, and with none of it.
+  (limit, start) = each((999.0, 0.0), (200.0, 0.0), (999.0, 2.0))
+  rows = limited(engine.rows(), limit, noise: 0)
+    .filter(row => row.time >= start)
+    .map(row => Row { ..row, current: step * (row.current / step).round() })
+  expect analyzed(rows).weak_slots() == weak
 }
 
 // Holds the current and the pulse at a level, for a number of rows.
