@@ -11,6 +11,7 @@
 6. A trace that can't be judged is refused with a reason, and never reported as a healthy engine.
 7. If a recording begins before the key is turned, neither the sensor's resting level nor its
    direction changes which cylinders are called weak.
+8. A recording whose humps are plainly cut off is refused, and never passes or condemns a cylinder.
 
 ## Other rules
 
@@ -27,8 +28,7 @@
 - A cycle is also left out if a peak is over 0.3 of a slot from its place, if its pulses are over 25%
   further apart or closer than usual, if a quarter of a slot has no rows, or if it has as many deep
   troughs as humps. The report counts these by reason. Part cycles at either end aren't counted.
-- A recording is refused if it has under six rows to a slot, or if over a tenth of its steady rows
-  are at its highest reading, which means that it was clipped.
+- A recording is refused if it has under six rows to a slot.
 - A recording with no pulse is judged. Evenly spaced dead cylinders look like a sound engine at half
   the speed there, so a result with nothing weak always carries a warning that says so.
 - Without the pulse, cranking has to be 60 rpm or faster, and only the longest stretch in which the

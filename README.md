@@ -49,6 +49,13 @@ only if it reads negative. That's wrong for one whose reading falls from 2.5 V, 
 cylinder, so do start recording first. A moment is enough if the whole surge is recorded, but a slow
 sensor whose surge is cut off needs the full second.
 
+Choose a range that covers the humps. It's harmless if only the starting surge is cut off, but a
+recording is refused if over a tenth of its steady rows are piled up at the sensor's limit. Noise and
+a stray row or two don't hide that, so long as the noise, from its lowest to its highest, and the
+logger's steps are under about a tenth of what's left of the humps. Beyond that, a recording that
+shows no pile is judged as if it weren't cut off. One with no surge above its humps may also be
+refused just because its steps are that coarse.
+
 ## Reading the report
 
 A hump is *low* in a cycle if it's under 80% of a sound one, and a cylinder is *weak* if it's low in
@@ -72,7 +79,8 @@ Proved, given the humps that were counted and measured in each slot:
 - The oil test is matched only if both recordings are timed. A valve is suggested only for a
   cylinder that's weak in both, and a recovery only for one that gained 10 points and isn't weak.
 
-Only tested: reading the file, finding the sensor's resting level and direction, removing the surge
-and the sag, finding and measuring the humps, trusting a pulse and matching it to its hump, the
-averages, and the report's text. The tests use made-up traces with known heights, and a simulation
-of a starter turning 2 to 12 cylinders. Nothing has been tried on a recording of a real engine.
+Only tested: reading the file, finding the sensor's resting level and direction, noticing clipping,
+removing the surge and the sag, finding and measuring the humps, trusting a pulse and matching it to
+its hump, the averages, and the report's text. The tests use made-up traces with known heights, and
+a simulation of a starter turning 2 to 12 cylinders. Nothing has been tried on a recording of a real
+engine.

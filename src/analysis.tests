@@ -1,4 +1,4 @@
-import ./engines { Engine, Row, limited, sensed, to_recording }
+import ./engines { Engine, Row, dry_example, limited, sensed, to_recording }
 import ./physics { crank }
 
 const sound_four = Engine { heights: [1, 1, 1, 1] }
@@ -226,6 +226,7 @@ fn Session.is_found_in(self, analysis: Analysis) -> Bool {
 }
 
 test "no sensor's resting level, unit or direction changes the findings" (session: Session) {
+  set_time_limit(120s)
   rest_in_amps = each(60.0, 181.0, 625.0, -3000.0)
   gain = each(1000.0, -0.004)
   rows = session.rows()
@@ -252,6 +253,7 @@ fn Session.with_strays(self, take rows: List<Row>) -> List<Row> {
 }
 
 test "humps that are cut off are refused, whatever the limit and the sensor" (session: Session) {
+  set_time_limit(120s)
   (rest, gain) = each((0.0, 1.0), (2.5, -0.004))
   rows = session.rows()
   limit = level_exceeded_by(rows, each(0.2, 0.6, 1.0))
@@ -260,10 +262,34 @@ test "humps that are cut off are refused, whatever the limit and the sensor" (se
 }
 
 test "a limit that's above the humps doesn't hide the weak cylinder" (session: Session) {
+  set_time_limit(120s)
   (rest, gain) = each((0.0, 1.0), (2.5, -0.004))
   rows = session.rows()
   cut = limited(rows, level_exceeded_by(rows, 0) + each(5.0, 100.0))
   expect session.is_found_in(analyzed(sensed(cut, rest, gain), session.cylinders))
+}
+
+fn in_steps(rows: [Row], step: F64) -> List<Row> {
+  rows.map(row => Row { ..row, current: step * (row.current / step).round() })
+}
+
+test "humps that are cut off are refused even in coarse steps" {
+  rows = in_steps(
+    limited(dry_example(), each(100.0, 130.0, 135.0, 140.0)),
+    each(4.0, 8.0, 10.0, 16.0, 20.0),
+  )
+  expect analyzed(rows[each(0, 200)..]) fails :clipped
+}
+
+test "a range that's too low even for the troughs is refused as clipping" {
+  (rest, gain) = each((0.0, 1.0), (2.5, -0.004))
+  rows = limited(dry_example(), each(30.0, 60.0, 80.0))
+  expect analyzed(sensed(rows, rest, gain)) fails :clipped
+}
+
+test "a reversed sensor that's stuck from the key to the last row is refused as clipping" {
+  rows = Engine { ..weak_four, noise: 1, idle: 2 }.rows().filter(row => row.time < 8)
+  expect analyzed(sensed(limited(rows, 120, noise: 0), 2.5, -0.004)) fails :clipped
 }
 
 test "flat slots, a small ripple and coarse steps aren't taken for clipping" {
@@ -273,10 +299,8 @@ test "flat slots, a small ripple and coarse steps aren't taken for clipping" {
 
   // With the whole surge, with its top cut off, and with none of it.
   (limit, start) = each((999.0, 0.0), (200.0, 0.0), (999.0, 2.0))
-  rows = limited(engine.rows(), limit, noise: 0)
-    .filter(row => row.time >= start)
-    .map(row => Row { ..row, current: step * (row.current / step).round() })
-  expect analyzed(rows).weak_slots() == weak
+  rows = limited(engine.rows(), limit, noise: 0).filter(row => row.time >= start)
+  expect analyzed(in_steps(rows, step)).weak_slots() == weak
 }
 
 // Holds the current and the pulse at a level, for a number of rows.

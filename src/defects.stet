@@ -1,17 +1,95 @@
 // Faults of the recording itself, which could pass for the engine's.
 import ./recording { Recording }
-import ./trace { Span, intervals }
+import ./sensor { Sensor }
+import ./trace { Span, Trace, intervals, mean, median, quantile, top }
 
 // A hump's tip is brief. If this share of the rows are at the very top, the tips were cut off.
 const clipped_share = 0.1
 
+// Noise spreads a cut-off top over a band. These widths are tried, as shares of the humps' swing.
+const widest_band = 0.25
+const bands: List<F64> = [0, 0.01, 0.02, 0.04, 0.08, 0.12, 0.18, widest_band]
+
+// Rounded tips put at most 1 / (√2 - 1), or 2.4 times, as many rows in the top band as in the next.
+const piled_ratio = 3.0
+
+// Humps have to be this many of a logger's steps high for their tops to have a shape. They need
+// more if noise shares the tops between two steps.
+const fewest_steps = 4.5
+const fewest_flickering_steps = 7.5
+
+// In seconds. A surge stays above the humps for longer than this, and a glitch doesn't.
+const longest_glitch = 0.02
+
+// In seconds. Cranking has a trough in any stretch that's this long.
+const trough_spacing = 0.5
+
+// A current that's stuck at the limit is within this share of it, even with noise.
+const stuck_share = 0.1
+
+// The highest current that the sensor is known to be able to show.
+fn highest_shown(whole: Trace) -> F64 {
+  currents = whole.without_strays().values
+  quantile(currents, 1 - F64(whole.steps_in(longest_glitch)) / F64(currents.size))
+}
+
+// Whether far more rows are within `width` of the tops than in the next band of that width. That
+// one begins at a row, so that it can't fall between two of a logger's coarse steps.
+fn is_piled_up(rows: [F64], tops: F64, width: F64) -> Bool {
+  lower = rows.filter(row => row < tops - width)
+  next = lower.max() else return true
+  piled = F64(rows.size - lower.size)
+  beneath = F64(lower.count(row => row >= next - width))
+  piled > piled_ratio * beneath and piled - beneath > clipped_share * F64(rows.size)
+}
+
+fn flickers(at_limit: [Bool]) -> Bool {
+  for row in 2..at_limit.size {
+    if at_limit[row - 2] and not at_limit[row - 1] and at_limit[row] { return true }
+  }
+
+  false
+}
+
+// Whether too many rows read exactly `limit`, but for the rounding of an average. If no surge shows
+// that it is a limit, it may be just the top step, so this counts only if the steps are too coarse
+// to give the tops a shape.
+fn sits_on(rows: [F64], limit: F64, swing: F64, has_surge: Bool) -> Bool {
+  rounding = 1e-9 * limit.abs()
+  next = rows.filter(row => row < limit - rounding).max() else return true
+  at_limit = rows.map(row => row.is_near(limit, rounding))
+  if F64(at_limit.count(is_at => is_at)) <= clipped_share * F64(rows.size) { return false }
+
+  steps = if flickers(at_limit) { fewest_flickering_steps } else { fewest_steps }
+  has_surge or swing < steps * (limit - next)
+}
+
+// Whether most rows are within their own noise of `limit`. This tells where no humps are left.
+fn is_stuck_at(rows: [F64], limit: F64) -> Bool {
+  noise = mean(intervals(rows).map(change => change.abs()))
+  limit - median(rows) <= min(2 * noise, stuck_share * limit)
+}
+
 // Whether the clamp or the logger was at the end of its range, which makes unequal humps look
-// equal.
-pub fn is_clipped(recording: Recording, span: Span) -> Bool {
-  limit = recording.currents.map(current => current.abs()).max() else return false
-  (first, end) = recording.rows_in(span)
-  at_limit = recording.currents[first..end].count(current => current.abs() == limit)
-  F64(at_limit) > clipped_share * F64(end - first)
+// equal. `whole` and its `steady` part are the sensor's currents.
+pub fn is_clipped(recording: Recording, sensor: Sensor, whole: Trace, steady: Trace) -> Bool {
+  troughs = steady.values.chunks(steady.steps_in(trough_spacing)).map(part => quantile(part, 0))
+  (first, end) = recording.rows_in(steady.span())
+  rows = recording.currents[first..end].map(reading => sensor.current(reading))
+  if rows.size < 2 { return false }
+
+  tops = top(rows)
+  swing = tops - median(troughs)
+
+  // If the sensor showed the surge well above the humps, it had range to spare for them.
+  highest = highest_shown(whole)
+  if highest > tops + widest_band * swing { return false }
+
+  // A recording that begins at rest has a surge in it, which must have been cut off at `highest`.
+  has_surge = whole.values[0] < tops / 10
+  bands.any(band => is_piled_up(rows, tops, band * swing))
+    or sits_on(rows, highest, swing, has_surge)
+    or (has_surge and is_stuck_at(rows, highest))
 }
 
 // A stall that's longer than this share of a slot could hide a hump's tip.

@@ -30,7 +30,7 @@ const switched_share = 0.3
 
 // The current, supposing that the trace opens at rest and that the key is turned at the index
 // `key`. If it really opens in the surge or among the humps, this won't look like a start.
-data Start { trace: Trace, key: Int, steady: Trace }
+data Start { sensor: Sensor, trace: Trace, key: Int, steady: Trace }
 
 // How far the values move in each stretch of this many steps.
 fn changes(values: [F64], steps: Int) -> List<F64> {
@@ -55,7 +55,12 @@ fn Start.waits_for_key(self) -> Bool {
 
   waiting = spread(@trace.values[first..@key])
   ripple = spread(@steady.values)
-  waiting < ripple / 2 or (waiting < ripple and @is_sudden())
+  if waiting < ripple / 2 { return true }
+
+  // A sensor that's stuck at its limit is as still as one at rest, but is less likely to read zero.
+  level = median(@steady.values)
+  is_stuck = waiting < level / 10 and not level.is_near(@sensor.current(0), level / 10)
+  (waiting < ripple or is_stuck) and @is_sudden()
 }
 
 // Whether the trace ends at the level that it waited at, and cranking keeps well clear of that.
@@ -96,7 +101,7 @@ fn resting_at(opening: F64, readings: Trace) -> Sensor? {
   }
 
   trace = sensor.currents(readings)
-  start = Start { steady: try cranking.steady_part(trace), trace, key }
+  start = Start { steady: try cranking.steady_part(trace), sensor, trace, key }
   if start.is_believable() { sensor } else { none }
 }
 
