@@ -46,8 +46,8 @@ names. The engine has to be an evenly firing four-stroke.
 The sensor's resting level and direction are found from the moment that the key is turned. If a
 recording doesn't show that clearly, the sensor is taken to rest at zero, and to be on backwards
 only if it reads negative. That's wrong for one whose reading falls from 2.5 V, and can blame a sound
-cylinder, so do start recording first. A moment is enough if the whole surge is recorded, but a slow
-sensor whose surge is cut off needs the full second.
+cylinder, so do start recording first. A moment is usually enough, but a slow sensor, or one that
+cuts off the surge, may need the full second.
 
 Choose a range that covers the humps. It's harmless if only the starting surge is cut off, but a
 recording is refused if over a tenth of its steady rows are piled up at the sensor's limit. Noise and
