@@ -1,4 +1,4 @@
-import ./engines { Engine, Row, dry_example, limited, sensed, to_recording }
+import ./engines { Engine, Row, dry_example, lagged, limited, sensed, to_recording }
 import ./physics { crank }
 
 const sound_four = Engine { heights: [1, 1, 1, 1] }
@@ -206,16 +206,17 @@ data Session {
 
 fn Session.slot(self) -> Int { Int(@weak) % @cylinders }
 
-fn Session.rows(self) -> List<Row> {
+fn Session.rows(self, least_wait: F64 = 0.01, rate: Int = 500) -> List<Row> {
   engine = Engine {
     heights: seals_with(@cylinders, [@slot()], 0.5),
     rpm: F64(@rpm),
     sag: 0.15 * F64(@sag) / 100,
     noise: 1,
     seconds: 8,
-    idle: 0.01 + 12 * (F64(@wait) / 100).powi(3),
+    idle: least_wait + 12 * (F64(@wait) / 100).powi(3),
     pulse_lead: if @has_pulse { 0.1 } else { none },
     seed: @seed,
+    rate,
   }
 
   engine.rows().filter(row => @has_release or row.time < engine.idle + engine.seconds)
@@ -267,6 +268,52 @@ test "a limit that's above the humps doesn't hide the weak cylinder" (session: S
   rows = session.rows()
   cut = limited(rows, level_exceeded_by(rows, 0) + each(5.0, 100.0))
   expect session.is_found_in(analyzed(sensed(cut, rest, gain), session.cylinders))
+}
+
+fn is_refused_as_clipped(rows: [Row], cylinders: Size) -> Bool {
+  _ = analyzed(rows, cylinders) catch refusal { return refusal is :clipped }
+  false
+}
+
+// In milliseconds. Beyond this, little is left of a large engine's humps.
+type Lag = Int where 1 <= it <= 40
+
+test "a second before the key is enough for a sensor that's slow and may cut off the surge" (
+  session: Session,
+  lag: Lag,
+) {
+  set_time_limit(120s)
+  (rest, gain) = each((2.5, -0.004), (-3000.0, 1.0))
+  rows = session.rows(least_wait: 1, rate: 200)
+  room = each(5.0, 999.0)
+
+  // Cutting before the lag hides the key better than cutting after it, which leaves a steep edge.
+  slow = lagged(limited(rows, level_exceeded_by(rows, 0) + room), F64(lag) / 1000)
+  readings = sensed(slow, rest, gain)
+
+  // If the rows keep in step with the humps, those at the tips can look like a pile to a sensor
+  // that shows so little of the surge. It's then refused in amps too.
+  expect if room == 5 and is_refused_as_clipped(slow, session.cylinders) {
+    is_refused_as_clipped(readings, session.cylinders)
+  } else {
+    session.is_found_in(analyzed(readings, session.cylinders))
+  }
+}
+
+test "without the pulse, humps that are 7 or 8 rows apart are regular" {
+  engine = Engine {
+    heights: seals_with(10, [0], 0.5),
+    rpm: 320,
+    sag: 0,
+    noise: 1,
+    seconds: 8,
+    idle: 1,
+    rate: 200,
+    pulse_lead: none,
+  }
+
+  rows = lagged(limited(engine.rows().filter(row => row.time < 9), 9999), 0.001)
+  expect analyzed(rows, 10).weak_slots().size == 1
 }
 
 fn in_steps(rows: [Row], step: F64) -> List<Row> {

@@ -93,3 +93,14 @@ pub fn limited(rows: [Row], limit: F64, noise: F64 = 0.5) -> List<Row> {
   var rng = random.new(rows.size)
   rows.map(row => Row { ..row, current: min(row.current, limit) + noise * (2 * rng.float() - 1) })
 }
+
+// What a slow sensor reads, if it covers 63% of a sudden change in `lag` seconds.
+pub fn lagged(take rows: List<Row>, lag: F64) -> List<Row> {
+  for at in 1..rows.size {
+    before = rows[at - 1]
+    left = ((before.time - rows[at].time) / lag).exp()
+    rows[at].current += left * (before.current - rows[at].current)
+  }
+
+  rows
+}

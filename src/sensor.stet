@@ -1,5 +1,5 @@
 // Works out what a sensor reads when no current flows, and which way the current moves it.
-import ./cranking { longer_than_a_surge, noise_width }
+import ./cranking { noise_width }
 import ./trace { Trace, median, quantile, top }
 
 pub data Sensor { rest: F64, is_reversed: Bool }
@@ -28,6 +28,9 @@ const least_surge = 1.2
 const switch_time = 0.005
 const switched_share = 0.3
 
+// In seconds. README.md asks for a full one, of which the first rows are lost as possible strays.
+const long_wait = 0.95
+
 // The current, supposing that the trace opens at rest and that the key is turned at the index
 // `key`. If it really opens in the surge or among the humps, this won't look like a start.
 data Start { sensor: Sensor, trace: Trace, key: Int, steady: Trace }
@@ -50,7 +53,7 @@ fn spread(values: [F64]) -> F64 { quantile(values, 0.95) - quantile(values, 0.05
 // A short wait could be a flat slot or a cut-off top, so it has to end suddenly. A long one has to
 // be stiller than what follows, or it's cranking, and the jump that ends it is the key's release.
 fn Start.waits_for_key(self) -> Bool {
-  first = @key - @trace.steps_in(longer_than_a_surge)
+  first = @key - @trace.steps_in(long_wait)
   if first < 0 { return @is_sudden() }
 
   waiting = spread(@trace.values[first..@key])

@@ -1,4 +1,4 @@
-import ./engines { Engine, Row, dry_example, sensed, to_trace }
+import ./engines { Engine, Row, dry_example, lagged, limited, sensed, to_trace }
 
 const four = Engine { heights: [1, 1, 0.6, 1], noise: 1, rate: 200 }
 const zeroed = Sensor { rest: 0, is_reversed: false }
@@ -33,6 +33,12 @@ test "a slow sensor with a cut-off surge is recognized by a long wait, or by the
   expect shows_its_sensor(with_currents(rows, row => {
     min(row.current, 190) * ((row.time - idle) / 0.06).clamp(0, 1)
   }))
+}
+
+test "a wait of exactly one second is a long one" {
+  engine = Engine { ..four, idle: 1, rate: each(200, 500, 1000) }
+  rows = limited(engine.rows().filter(row => row.time < 7), 180)
+  for lag in 1..=40 { expect shows_its_sensor(lagged(rows, F64(lag) / 1000)) }
 }
 
 test "neither the ignition, a stray first row nor a false start hides the key" {
