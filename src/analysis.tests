@@ -1,5 +1,6 @@
+import random
 import ./engines { Engine, Row, dry_example, lagged, limited, sensed, to_recording }
-import ./physics { crank }
+import ./physics { crank, with_idle }
 
 const sound_four = Engine { heights: [1, 1, 1, 1] }
 const weak_four = Engine { heights: [1, 1, 0.6, 1] }
@@ -348,6 +349,58 @@ test "flat slots, a small ripple and coarse steps aren't taken for clipping" {
   (limit, start) = each((999.0, 0.0), (200.0, 0.0), (999.0, 2.0))
   rows = limited(engine.rows(), limit, noise: 0).filter(row => row.time >= start)
   expect analyzed(in_steps(rows, step)).weak_slots() == weak
+}
+
+// Any simulated engine. As in a real one, its sound cylinders aren't all alike.
+data Rig {
+  cylinders: Cylinders,
+  leaking: u8,
+  flywheel: Percent,
+  wait: Percent,
+  has_release: Bool,
+  seed: u16,
+}
+
+fn Rig.slot(self) -> Int { Int(@leaking) % @cylinders }
+
+// The leaking cylinder holds `seal` of its pressure, and each other from 95% to 100%.
+fn Rig.seals(self, seal: F64) -> List<F64> {
+  var rng = random.new(@seed)
+  var seals = List.filled_by(@cylinders, _ => 1 - 0.05 * rng.float())
+  seals[@slot()] = min(seals[@slot()], seal)
+  seals
+}
+
+fn Rig.rows(self, seals: [F64], has_pulse: Bool = true, least_wait: F64 = 0) -> List<Row> {
+  with_idle(
+    crank(seals, flywheel: 0.15 + 0.25 * F64(@flywheel) / 100, has_pulse),
+    before: least_wait + F64(@wait) / 100,
+    after: if @has_release { 0.5 } else { 0 },
+  )
+}
+
+// From ten cylinders up, a leak also lowers the second and third humps after its own. One of those
+// that was a little low already can then be called weak too (README.md).
+fn Rig.is_found_in(self, analysis: Analysis) -> Bool {
+  distances = analysis.weak_slots().map(slot => (slot - @slot()).floor_mod(@cylinders)).sorted()
+  analysis.timing == :timed and (distances == [0] or (@cylinders >= 10 and distances is [0, 2 | 3]))
+}
+
+test "in a simulated engine that's sound but uneven, nothing is weak" (rig: Rig, has_pulse: Bool) {
+  set_time_limit(120s)
+  expect analyzed(rig.rows(rig.seals(1), has_pulse), rig.cylinders).weak_slots() == []
+}
+
+test "in an uneven simulated engine, the leaking cylinder is found" (rig: Rig) {
+  set_time_limit(120s)
+  expect rig.is_found_in(analyzed(rig.rows(rig.seals(each(0.6, 0.3, 0.0))), rig.cylinders))
+}
+
+test "in a simulated twelve, a dead cylinder can take a nearly sound one with it" {
+  var seals = List.filled(12, 1.0)
+  seals[1] = 0
+  seals[3] = 0.95
+  expect analyzed(crank(seals, flywheel: 0.25), 12).weak_slots() == [1, 3]
 }
 
 // Holds the current and the pulse at a level, for a number of rows.

@@ -58,3 +58,17 @@ pub fn crank(seals: [F64], flywheel: F64, has_pulse: Bool = true) -> List<Row> {
 
   rows
 }
+
+// Adds the rows from before the key is turned, and from after it's let go.
+pub fn with_idle(rows: [Row], before: F64, after: F64) -> List<Row> {
+  var rng = random.new(2), all = List<Row>()
+  step = rows[1].time - rows[0].time
+  first = (before / step).round().to_int() else panic("it's small")
+  end = rows.size + ((after / step).round().to_int() else panic("it's small"))
+  for at in -first..end {
+    row = rows.get(at) else Row { time: 0, current: 3 * rng.normal(), pulse: 0 }
+    all.push(Row { ..row, time: F64(first + at) * step })
+  }
+
+  all
+}
