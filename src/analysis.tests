@@ -1,5 +1,6 @@
 import random
 import ./engines { Engine, Row, dry_example, lagged, limited, sensed, to_recording }
+import ./oil { Effect }
 import ./physics { crank, with_idle }
 
 const sound_four = Engine { heights: [1, 1, 1, 1] }
@@ -401,6 +402,56 @@ test "in a simulated twelve, a dead cylinder can take a nearly sound one with it
   seals[1] = 0
   seals[3] = 0.95
   expect analyzed(crank(seals, flywheel: 0.25), 12).weak_slots() == [1, 3]
+}
+
+test "in a simulated engine, oil tells worn rings from a valve" (rig: Rig, apart: u8) {
+  set_time_limit(120s)
+  (has_rings, has_valve) = each((true, false), (false, true), (true, true))
+  if has_rings and has_valve and rig.cylinders == 2 { return }  // None is left to compare with.
+
+  rings = rig.slot()
+  valve = (rings + 1 + Int(apart) % (rig.cylinders - 1)) % rig.cylinders
+  var dry = rig.seals(if has_rings { 0.5 } else { 1 })
+  var oiled = rig.seals(1).map(seal => 1.05 * seal)  // Oil helps the sound cylinders a little too.
+  if has_valve {
+    dry[valve] = 0.5
+    oiled[valve] = 1.05 * 0.5
+  }
+
+  changes =
+    oil.compare(analyzed(rig.rows(dry), rig.cylinders), analyzed(rig.rows(oiled), rig.cylinders))
+  for slot, change in changes else panic("both have the pulse") {
+    follows_leak = [2, 3].any(back => dry[(slot - back).floor_mod(rig.cylinders)] == 0.5)
+    if has_rings and slot == rings {
+      expect change.effect == Effect.recovered
+    } else if has_valve and slot == valve {
+      expect change.effect == Effect.unchanged
+    } else if rig.cylinders < 10 or not follows_leak {
+      expect change.effect is none
+    }
+  }
+}
+
+test "in a simulated engine, no sensor's resting level or direction hides the leak" (rig: Rig) {
+  set_time_limit(120s)
+  (rest, gain) = each((0.0, -1.0), (2.5, -0.004), (-3000.0, 1.0))
+  rows = rig.rows(rig.seals(0.5), least_wait: 0.01)
+  expect rig.is_found_in(analyzed(sensed(rows, rest, gain), rig.cylinders))
+}
+
+test "in a simulated engine, a second before the key is enough for a slow, cut-off sensor" (
+  rig: Rig,
+  lag: Lag,
+) {
+  set_time_limit(120s)
+  rows = rig.rows(rig.seals(0.5), least_wait: 1)
+  slow = lagged(limited(rows, level_exceeded_by(rows, 0) + 20), F64(lag) / 1000)
+  in_amps = analyzed(slow, rig.cylinders)
+  analysis = analyzed(sensed(slow, rest: 2.5, gain: -0.004), rig.cylinders)
+  expect analysis.findings[rig.slot()].is_weak
+
+  // A slow sensor smears the humps, so it's the same sensor in amps that says what to expect.
+  expect analysis.matches(in_amps.findings.map(finding => F64(finding.strength) / 1000), 30)
 }
 
 // Holds the current and the pulse at a level, for a number of rows.
