@@ -113,7 +113,7 @@ pub fn analyze(recording: Recording, cylinders: Size) -> Analysis {
   sensor = Sensor.of(readings)
   whole = sensor.currents(readings)
   steady = cranking.steady_part(whole) else fail Refusal.not_cranking
-  if defects.is_clipped(recording, sensor, whole, steady) { fail Refusal.clipped }
+  if defects.is_clipped(recording, sensor, whole, steady, cylinders) { fail Refusal.clipped }
 
   candidates = match pulse.find(recording, steady.span()) {
     some(pulses) => timed_candidates(steady, pulses, cylinders)

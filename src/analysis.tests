@@ -446,12 +446,47 @@ test "in a simulated engine, a second before the key is enough for a slow, cut-o
   set_time_limit(120s)
   rows = rig.rows(rig.seals(0.5), least_wait: 1)
   slow = lagged(limited(rows, level_exceeded_by(rows, 0) + 20), F64(lag) / 1000)
+  readings = sensed(slow, rest: 2.5, gain: -0.004)
+
+  // The lag can merge a twelve's two tallest humps into what looks like a cut-off top.
+  is_refused = rig.cylinders >= 10 and is_refused_as_clipped(slow, rig.cylinders)
+  expect is_refused_as_clipped(readings, rig.cylinders) == is_refused
+  if is_refused { return }
+
   in_amps = analyzed(slow, rig.cylinders)
-  analysis = analyzed(sensed(slow, rest: 2.5, gain: -0.004), rig.cylinders)
+  analysis = analyzed(readings, rig.cylinders)
   expect analysis.findings[rig.slot()].is_weak
 
   // A slow sensor smears the humps, so it's the same sensor in amps that says what to expect.
   expect analysis.matches(in_amps.findings.map(finding => F64(finding.strength) / 1000), 30)
+}
+
+test "a simulated engine's cut-off humps are refused, but not its cut-off surge" (rig: Rig) {
+  set_time_limit(120s)
+  (rest, gain) = each((0.0, 1.0), (2.5, -0.004))
+  rows = rig.rows(rig.seals(0.5), least_wait: 0.01)
+  cut = limited(rows, level_exceeded_by(rows, each(0.2, 0.6)))
+  expect analyzed(sensed(cut, rest, gain), rig.cylinders) fails :clipped
+
+  spared = limited(rows, level_exceeded_by(rows, 0) + 5)
+  expect rig.is_found_in(analyzed(sensed(spared, rest, gain), rig.cylinders))
+}
+
+type CutPercent = Int where 1 <= it <= 15
+
+test "a limit that's too slight to be refused changes no verdict" (rig: Rig, cut: CutPercent) {
+  set_time_limit(120s)
+  rows = rig.rows(rig.seals(each(0.6, 0.0)), least_wait: 0.01)
+  limit = level_exceeded_by(rows, F64(cut) / 100)
+  analysis = analyzed(limited(rows, limit), rig.cylinders) catch :clipped { return }
+  expect rig.is_found_in(analysis)
+}
+
+test "one hump that's cut flat is refused, though it's under a tenth of the rows" {
+  cylinders = each(2, 5, 6, 8, 12)
+  rows = with_idle(crank(seals_with(cylinders, [1], 0.3), flywheel: 0.25), before: 1, after: 0.5)
+  cut = limited(rows, level_exceeded_by(rows, 0.08), noise: each(0.0, 0.5))
+  expect analyzed(cut, cylinders) fails :clipped
 }
 
 // Holds the current and the pulse at a level, for a number of rows.

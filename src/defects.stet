@@ -1,10 +1,20 @@
 // Faults of the recording itself, which could pass for the engine's.
+import ./cranking { longer_than_a_surge }
 import ./recording { Recording }
 import ./sensor { Sensor }
 import ./trace { Span, Trace, intervals, mean, median, quantile, top }
 
 // A hump's tip is brief. If this share of the rows are at the very top, the tips were cut off.
 const clipped_share = 0.1
+
+// The hump after a weak one can stand far above the rest, and be cut flat in fewer rows than that.
+// It then reads low, so this share of a single slot is too many as well.
+const clipped_share_of_slot = 0.25
+
+// That's kept between these shares of the rows. A twelve that nearly stalls after a dead cylinder
+// makes a small pile by itself, and a twin's humps are much narrower than its slots.
+const least_hump_share = 0.03
+const greatest_hump_share = 0.06
 
 // Noise spreads a cut-off top over a band. These widths are tried, as shares of the humps' swing.
 const widest_band = 0.25
@@ -35,12 +45,12 @@ fn highest_shown(whole: Trace) -> F64 {
 
 // Whether far more rows are within `width` of the tops than in the next band of that width. That
 // one begins at a row, so that it can't fall between two of a logger's coarse steps.
-fn is_piled_up(rows: [F64], tops: F64, width: F64) -> Bool {
+fn is_piled_up(rows: [F64], tops: F64, width: F64, share: F64) -> Bool {
   lower = rows.filter(row => row < tops - width)
   next = lower.max() else return true
   piled = F64(rows.size - lower.size)
   beneath = F64(lower.count(row => row >= next - width))
-  piled > piled_ratio * beneath and piled - beneath > clipped_share * F64(rows.size)
+  piled > piled_ratio * beneath and piled - beneath > share * F64(rows.size)
 }
 
 fn flickers(at_limit: [Bool]) -> Bool {
@@ -72,7 +82,13 @@ fn is_stuck_at(rows: [F64], limit: F64) -> Bool {
 
 // Whether the clamp or the logger was at the end of its range, which makes unequal humps look
 // equal. `whole` and its `steady` part are the sensor's currents.
-pub fn is_clipped(recording: Recording, sensor: Sensor, whole: Trace, steady: Trace) -> Bool {
+pub fn is_clipped(
+  recording: Recording,
+  sensor: Sensor,
+  whole: Trace,
+  steady: Trace,
+  cylinders: Size,
+) -> Bool {
   troughs = steady.values.chunks(steady.steps_in(trough_spacing)).map(part => quantile(part, 0))
   (first, end) = recording.rows_in(steady.span())
   rows = recording.currents[first..end].map(reading => sensor.current(reading))
@@ -87,7 +103,15 @@ pub fn is_clipped(recording: Recording, sensor: Sensor, whole: Trace, steady: Tr
 
   // A recording that begins at rest has a surge in it, which must have been cut off at `highest`.
   has_surge = whole.values[0] < tops / 10
-  bands.any(band => is_piled_up(rows, tops, band * swing))
+
+  // The end of a cut-off surge can be among the first steady rows, and would make a small pile.
+  later = rows.last_items(
+    recording.times[first..end].count(time => time > steady.start + longer_than_a_surge)
+  )
+  one_hump = (clipped_share_of_slot / F64(cylinders)).clamp(least_hump_share, greatest_hump_share)
+
+  bands.any(band => is_piled_up(rows, tops, band * swing, clipped_share))
+    or (later.size > 0 and bands.any(band => is_piled_up(later, tops, band * swing, one_hump)))
     or sits_on(rows, highest, swing, has_surge)
     or (has_surge and is_stuck_at(rows, highest))
 }
