@@ -70,7 +70,12 @@ fn Start.waits_for_key(self) -> Bool {
 fn Start.returns_to_rest(self) -> Bool {
   troughs = quantile(@steady.values, 0.1)
   wait: List<F64> = [0] + @trace.values[..@key / 2]
+
+  // If a hump reaches that level, it's the sensor's limit and not its rest. The later rows can't
+  // show this, since they may run on past the key's release.
+  nearest = quantile(@steady.values[..@steady.values.size.ceil_div(2)], 0)
   troughs > top(@steady.values) / 4
+    and nearest > troughs / 10
     and spread(wait) < troughs / 10
     and @trace.values[@trace.values.size - 1].abs() < troughs / 10
 }

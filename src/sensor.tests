@@ -1,4 +1,5 @@
 import ./engines { Engine, Row, dry_example, lagged, limited, sensed, to_trace }
+import ./physics { crank }
 
 const four = Engine { heights: [1, 1, 0.6, 1], noise: 1, rate: 200 }
 const zeroed = Sensor { rest: 0, is_reversed: false }
@@ -53,6 +54,14 @@ test "a recording that begins after the key is taken to rest at zero" {
   limit = each(130.0, 250.0, 999.0)
   rows = with_currents(dry_example(), row => min(row.current, limit))
   for first in 31..200 by 3 { expect sensor_of(rows[first..]) == zeroed }
+}
+
+test "a cut-off surge isn't taken for rest because the last hump is cut off too" {
+  seals = List.filled_by(each(2, 8, 12), slot => if slot == 1 { 0.0 } else { 1.0 })
+  rows = crank(seals, flywheel: each(0.15, 0.25, 0.4))
+  limit = quantile(rows[750..].map(row => row.current), each(0.995, 0.98, 0.95))
+  last = rows.find_last_where(row => row.current > limit) else panic("a hump is cut off")
+  expect sensor_of(limited(rows[..last + 1], limit)) == zeroed
 }
 
 test "letting go of the key isn't taken for turning it" {
