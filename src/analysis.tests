@@ -1,5 +1,5 @@
 import random
-import ./engines { Engine, Row, dry_example, lagged, limited, sensed, to_recording }
+import ./engines { Engine, Lapse, Row, dry_example, lagged, limited, sensed, to_recording }
 import ./oil { Effect }
 import ./physics { crank, with_idle }
 
@@ -192,6 +192,48 @@ test "in any engine, one weak cylinder is found and no other" (
 
   found = analyzed(engine.rows(), cylinders).weak_slots()
   if has_pulse { expect found == [slot] } else { expect found.size == 1 }
+}
+
+test "a cylinder that comes and goes is weak only if it's low in over half of the cycles" (
+  cylinders: Cylinders,
+  rpm: Rpm,
+  weak: u8,
+  depth: Percent,
+  has_pulse: Bool,
+  seed: u16,
+) {
+  set_time_limit(120s)
+  slot = Int(weak) % cylinders
+  sound = Engine {
+    heights: List.filled(cylinders, 1.0),
+    rpm: F64(rpm),
+    noise: 1,
+    seconds: 12,
+    pulse_lead: if has_pulse { 0.1 } else { none },
+    seed,
+  }
+
+  // The lapses are put in any of the cycles that are sure to be used. One in the first second
+  // could move the end of the surge.
+  usual = analyzed(sound.rows(), cylinders)
+  first = sound.cycle_at(usual.steady.start + 1) + 1
+  var cycles = List.filled_by(sound.cycle_at(usual.steady.end) - 1 - first, at => first + at)
+  var rng = random.new(seed)
+  rng.shuffle(edit cycles)
+
+  times_low = usual.used / 2 + each(0, 1)
+  height = 0.7 * F64(depth) / 100
+  lapses = cycles[..times_low].map(cycle => Lapse { cycle, slot, height })
+  analysis = analyzed(Engine { ..sound, lapses }.rows(), cylinders)
+
+  // Without the pulse, the count may begin at another hump, and so fit in one cycle more or fewer.
+  expect analysis.left_out == []
+    and (analysis.used - usual.used).abs() <= if has_pulse { 0 } else { 1 }
+
+  low = List.filled_by(cylinders, at => at).filter(at => analysis.findings[at].low_cycles > 0)
+  expect low.size == 1 and (low == [slot] or not has_pulse)
+  expect analysis.findings[low[0]].low_cycles == times_low
+  expect analysis.weak_slots() == if 2 * times_low > analysis.used { low } else { [] }
 }
 
 // Any engine with one weak cylinder, recorded from before the key is turned.

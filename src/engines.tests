@@ -17,7 +17,11 @@ pub data Engine {
   rate: Int = 500,          // Rows a second.
   pulse_lead: F64? = 0.1,   // Slots from the pulse to cylinder 1's peak, or none for no pulse.
   seed: Int = 1,
+  lapses: List<Lapse> = [],
 }
+
+// One hump that doesn't have its usual height, as when a valve sticks now and then.
+pub data Lapse { cycle: Int, slot: Int, height: F64 }
 
 pub data Row { time: F64, current: F64, pulse: F64 }
 
@@ -27,6 +31,11 @@ fn Engine.slots_turned(self, elapsed: F64) -> F64 {
   1.3 + slots_a_second * elapsed * (1 - @sag * elapsed / @seconds / 2)
 }
 
+// Which cycle is under way at a time in the recording.
+pub fn Engine.cycle_at(self, time: F64) -> Int {
+  (@slots_turned(time - @idle) / F64(@heights.size)).floor().to_int() else panic("it's small")
+}
+
 fn Engine.row(self, time: F64) -> Row {
   elapsed = time - @idle
   if elapsed < 0 or elapsed > @seconds { return Row { time, current: 0, pulse: 0 } }
@@ -34,7 +43,8 @@ fn Engine.row(self, time: F64) -> Row {
   count = F64(@heights.size)
   turned = @slots_turned(elapsed)
   slot = turned.floor_mod(count).floor().to_int() else panic("it's small")
-  hump = @ripple * @heights[slot] * (pi * turned).sin().powi(2)
+  lapse = @lapses.first_where(each => each.slot == slot and each.cycle == @cycle_at(time))
+  hump = @ripple * (lapse?.height else @heights[slot]) * (pi * turned).sin().powi(2)
   surge = @surge * (-elapsed / @surge_decay).exp()
   is_pulse = @pulse_lead is some(lead) and (turned - 0.5 + lead).floor_mod(count) < 0.02 * count
   Row {

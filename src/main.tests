@@ -1,6 +1,6 @@
 // These tests run the real main on a simulated machine.
 import server/scenarios { CommandResult, run_command }
-import ./engines { Engine, dry_example, limited, oiled_example, sensed, to_csv }
+import ./engines { Engine, Lapse, dry_example, limited, oiled_example, sensed, to_csv }
 
 const weak_four = Engine { heights: [1, 0.9, 0.6, 1], rate: 200 }
 
@@ -44,6 +44,24 @@ test "a sound engine has no weak cylinder" with scenarios {
   with_recordings([("dry", Engine { ..weak_four, heights: [1, 0.9, 0.85, 1] })], () => {
     expect run_command("dry --order 1342").stdout
       .ends_with("\n\nNothing is low in most cycles, so no cylinder is called weak.\n")
+  })
+}
+
+// Cylinder 4 has this height in some of the 8 cycles that are used, and is sound in the rest.
+fn lapsing(cycles: Int, height: F64) -> Engine {
+  lapses = List.filled_by(cycles, at => Lapse { cycle: 3 + at, slot: 2, height })
+  Engine { heights: [1, 1, 1, 1], rate: 200, sag: 0, seconds: 6.6, lapses }
+}
+
+test "it's the count of low cycles that makes a cylinder weak, and not its average" with scenarios {
+  with_recordings([("half", lapsing(4, 0)), ("most", lapsing(5, 0.75))], () => {
+    half = run_command("half --order 1342").stdout
+    expect half.contains("\nCylinder 4       50%  4 of 8  ##########\n")
+    expect half.ends_with("\n\nNothing is low in most cycles, so no cylinder is called weak.\n")
+
+    most = run_command("most --order 1342").stdout
+    expect most.contains("\nCylinder 4       84%  5 of 8  ################# weak\n")
+    expect most.ends_with("\n\nCylinder 4 is weak: it was low in 5 of 8 cycles.\n")
   })
 }
 
