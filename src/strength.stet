@@ -12,23 +12,53 @@ pub fn is_low(strength: Strength) -> Bool { strength < low_limit }
 // which can make a hump beside it twice as tall, so the tallest humps aren't a fair standard.
 const overlapping_cylinders = 6
 
+// More than a third of the humps reach `level`, and no more than a third pass it.
+spec fn is_upper_third(heights: [Size], level: Int) -> Bool {
+  3 * heights.count(height => height > level) <= heights.size
+    and 3 * heights.count(height => height >= level) > heights.size
+}
+
+proof fn low_by_count(heights: [Size], standard: Int, height: Int) {
+  require is_upper_third(heights, standard)
+  claim (5 * height < 4 * standard)
+    == (3 * heights.count(other => 5 * height < 4 * other) > heights.size)
+
+  if 5 * height < 4 * standard {
+    prove heights.count(other => other >= standard)
+      <= heights.count(other => 5 * height < 4 * other)
+  } else {
+    prove heights.count(other => 5 * height < 4 * other) <= heights.count(other => other > standard)
+  }
+}
+
 // The tallest height that's left after the top third.
 fn upper_height(heights: [Size]) -> Size {
   require heights.size > 0
   claim heights.has(result)
+  claim is_upper_third(heights, result)
 
   heights.sorted()[heights.size - 1 - heights.size / 3]
+}
+
+// No hump is under half of another.
+spec fn has_no_deep_dip(heights: [Size]) -> Bool {
+  every height in heights {
+    every other in heights { 2 * height >= other }
+  }
 }
 
 // A large engine's standard comes from the humps that have no very weak one beside them, if any.
 fn undisturbed_height(heights: [Size]) -> Size {
   require heights.size > 0
   claim heights.has(result)
+  claim if has_no_deep_dip(heights) { is_upper_third(heights, result) }
 
   rough = upper_height(heights)
   count = heights.size
   var undisturbed = List<Size>()
   for at, height in heights {
+    invariant if has_no_deep_dip(heights) { undisturbed == heights[..at] }
+
     least = min(height, min(heights[(at + count - 1) % count], heights[(at + 1) % count]))
     if 2 * least >= rough { undisturbed.push(height) }
   }
@@ -45,6 +75,8 @@ fn sound_height(heights: [Size]) -> Size {
   claim if heights.size < 6 {
     every height in heights { height <= result }
   }
+
+  claim if heights.size >= 6 and has_no_deep_dip(heights) { is_upper_third(heights, result) }
 
   tallest = heights.max() else panic("there are heights")
   if heights.size < overlapping_cylinders { return tallest }
@@ -66,6 +98,47 @@ pub fn strengths_of(heights: [Size]) -> List<Strength> {
     if heights.any(other => 4 * height < other) { result[at] < 800 }
   }
 
+  // Up to five cylinders, a strength is the share of the tallest hump, so a hump is low exactly
+  // when it's under four fifths of another.
+  claim if heights.size < 6 {
+    heights.max() is some(tallest)
+      and every at, height in heights { result[at] == 1000 * height / tallest }
+  }
+
+  claim if heights.size < 6 {
+    every at, height in heights {
+      (result[at] < 800) == heights.any(other => 5 * height < 4 * other)
+    }
+  }
+
+  // From six up, it has to be under four fifths of more than a third of the humps. A deep dip lifts
+  // its neighbors, so those are then passed over, and this says nothing.
+  claim if heights.size >= 6 and has_no_deep_dip(heights) {
+    every at, height in heights {
+      (result[at] < 800) == (3 * heights.count(other => 5 * height < 4 * other) > heights.size)
+    }
+  }
+
+  // In any engine, a hump is never blamed while a shorter one passes.
+  claim every at, height in heights {
+    every other_at, other in heights {
+      if height >= other { result[at] >= result[other_at] }
+    }
+  }
+
   standard = sound_height(heights)
+  prove every height in heights {
+    (height * 1000 / standard < 800) == (5 * height < 4 * standard)
+  }
+
+  prove every height in heights {
+    if is_upper_third(heights, standard) {
+      (5 * height < 4 * standard)
+        == (3 * heights.count(other => 5 * height < 4 * other) > heights.size)
+    }
+  } by {
+    low_by_count(heights, standard, height)
+  }
+
   heights.map(height => height * sound / standard)
 }
