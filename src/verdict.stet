@@ -12,6 +12,10 @@ spec fn times_low(cycles: [Cycle], slot: Int) -> Int {
   cycles.count(cycle => (cycle.strengths.get(slot) else 1000) < 800)
 }
 
+spec fn total(cycles: [Cycle], slot: Int) -> Int {
+  cycles.sum(cycle => cycle.strengths.get(slot) else 0)
+}
+
 // Returns a finding for each slot, or none if there are too few cycles to judge by.
 pub fn judge(cycles: [Cycle], slot_count: Size) -> List<Finding>? {
   require cycles.all(cycle => cycle.strengths.size == slot_count)
@@ -31,11 +35,40 @@ pub fn judge(cycles: [Cycle], slot_count: Size) -> List<Finding>? {
     }
   }
 
+  // The averages are measured against each other just as one cycle's humps are.
+  claim if result is some(findings) {
+    any totals: List<Size> {
+      totals.size == slot_count
+        and every slot in 0..slot_count { totals[slot] == total(cycles, slot) }
+        and findings.map(finding => finding.strength) == strengths_of(totals)
+    }
+  }
+
+  // So up to five cylinders, a strength is the slot's share of the best average.
+  claim if result is some(findings) and slot_count < 6 {
+    any best in 0..slot_count {
+      total(cycles, best) > 0 and every slot, finding in findings {
+        total(cycles, slot) <= total(cycles, best)
+          and finding.strength == 1000 * total(cycles, slot) / total(cycles, best)
+      }
+    }
+  }
+
+  // A slot with the better average is never shown as the weaker.
+  claim if result is some(findings) {
+    every slot, finding in findings {
+      every other_slot, other in findings {
+        if total(cycles, slot) >= total(cycles, other_slot) { finding.strength >= other.strength }
+      }
+    }
+  }
+
   if cycles.size < min_cycles { return none }
 
   // Each cycle is already relative to its own sound hump, so a sagging battery doesn't make the
   // later ones count for less.
   totals = List.filled_by(slot_count, slot => Size(cycles.sum(cycle => cycle.strengths[slot])))
+  prove every slot in 0..slot_count { totals[slot] == total(cycles, slot) }
   averages = strengths_of(totals)
 
   List.filled_by(slot_count, slot => {
