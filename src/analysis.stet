@@ -9,19 +9,27 @@ import ./slots { Ripple }
 import ./timed
 import ./trace { Span, Trace, mean, median }
 import ./untimed
-import ./verdict { Finding }
+import ./verdict { Finding, times_low }
 
 // Only if it's `timed` is the first slot known to be cylinder 1.
 pub type Timing = timed | between_humps | no_pulse
 
-pub data Analysis {
-  timing: Timing,
-  steady: Span,
-  rpm: F64,
-  used: Size,
-  left_out: List<Flaw>,
-  findings: List<Finding>,
+// It keeps the cycles that were used, so that its findings can't say anything that they don't.
+pub type Analysis {
+  pub readonly timing: Timing,
+  pub readonly steady: Span,
+  pub readonly rpm: F64,
+  pub readonly cycles: List<Cycle>,
+  pub readonly left_out: List<Flaw>,
+  pub readonly findings: List<Finding>,
 }
+  claim @cycles.size >= 3 and every cycle in @cycles { cycle.slots.size == @findings.size }
+  claim every slot, finding in @findings {
+    finding.low_cycles == times_low(@cycles, slot)
+      and finding.is_weak == (2 * times_low(@cycles, slot) > @cycles.size)
+  }
+
+pub fn Analysis.used(self) -> Size { @cycles.size }
 
 // Why a recording can't be judged.
 pub type Refusal =
@@ -74,6 +82,13 @@ fn untimed_candidates(steady: Trace, cylinders: Size) -> Candidates {
 }
 
 fn judge(recording: Recording, candidates: Candidates, cylinders: Size) -> Analysis {
+  // No cycle is dropped without being counted, unless it wasn't all recorded.
+  claim if succeeds {
+    result.cycles.size + result.left_out.size
+      == candidates.left_out.size
+        + candidates.cycles.count(span => candidates.ripple.covers(span, cylinders))
+  }
+
   ripple = candidates.ripple
   var cycles = List<Cycle>(), lengths = List<F64>(), left_out = copy candidates.left_out
   for span in candidates.cycles {
@@ -97,7 +112,7 @@ fn judge(recording: Recording, candidates: Candidates, cylinders: Size) -> Analy
     timing: candidates.timing,
     steady: ripple.trace.span(),
     rpm: 2 * 60 / mean(lengths),  // A four-stroke turns twice in a cycle.
-    used: cycles.size,
+    cycles,
     left_out,
     findings,
   }
@@ -106,6 +121,24 @@ fn judge(recording: Recording, candidates: Candidates, cylinders: Size) -> Analy
 pub fn analyze(recording: Recording, cylinders: Size) -> Analysis {
   require cylinders >= 2
   claim if succeeds and recording.pulse.is_empty() { result.timing == :no_pulse }
+
+  // There's a finding for each cylinder, and all that it says comes from the cycles that were used.
+  claim if succeeds { result.findings.size == cylinders }
+  claim if succeeds { verdict.judge(result.cycles, cylinders) == result.findings }
+
+  // A cycle that's fit to use is used, however low its humps are.
+  claim if succeeds {
+    every Ripple.read_cycle(_, _, _) returned read { result.cycles.has(read) }
+  }
+
+  // It's timed only if a steady pulse was found, and that was matched to a hump.
+  claim if succeeds and result.timing == :timed {
+    pulse.find returned some(_)
+      and any timed.frame(_, _, _) returned some(framing) { framing.begins_at_cylinder_one }
+  }
+
+  // Nothing is judged unless it has passed the check for clipping.
+  claim if succeeds { defects.is_clipped returned false }
 
   readings = Trace.resample(recording.times, recording.currents)
   if readings.step > coarsest_step { fail Refusal.too_coarse(readings.step) }

@@ -59,7 +59,7 @@ test "a cycle with an extra hump is left out" {
   rows = changed(weak_four.rows(), 3.045, 3.075, row => Row { ..row, current: row.current + 60 })
   analysis = analyzed(rows)
   expect analysis.left_out == [:extra_hump]
-  expect analysis.used == analyzed(weak_four.rows()).used - 1
+  expect analysis.used() == analyzed(weak_four.rows()).used() - 1
   expect analysis.matches(weak_four.heights, tolerance: 20)
 }
 
@@ -106,7 +106,7 @@ test "without the pulse, an extra hump doesn't shift the cycles after it" {
 
   expect analysis.left_out == [:extra_hump]
   expect analysis.findings.map(finding => finding.low_cycles).sorted()
-    == [0, 0, disturbed, analysis.used]
+    == [0, 0, disturbed, analysis.used()]
 }
 
 fn seals_with(cylinders: Size, leaking: [Int], seal: F64) -> List<F64> {
@@ -221,19 +221,19 @@ test "a cylinder that comes and goes is weak only if it's low in over half of th
   var rng = random.new(seed)
   rng.shuffle(edit cycles)
 
-  times_low = usual.used / 2 + each(0, 1)
+  times_low = usual.used() / 2 + each(0, 1)
   height = 0.7 * F64(depth) / 100
   lapses = cycles[..times_low].map(cycle => Lapse { cycle, slot, height })
   analysis = analyzed(Engine { ..sound, lapses }.rows(), cylinders)
 
   // Without the pulse, the count may begin at another hump, and so fit in one cycle more or fewer.
   expect analysis.left_out == []
-    and (analysis.used - usual.used).abs() <= if has_pulse { 0 } else { 1 }
+    and (analysis.used() - usual.used()).abs() <= if has_pulse { 0 } else { 1 }
 
   low = List.filled_by(cylinders, at => at).filter(at => analysis.findings[at].low_cycles > 0)
   expect low.size == 1 and (low == [slot] or not has_pulse)
   expect analysis.findings[low[0]].low_cycles == times_low
-  expect analysis.weak_slots() == if 2 * times_low > analysis.used { low } else { [] }
+  expect analysis.weak_slots() == if 2 * times_low > analysis.used() { low } else { [] }
 }
 
 // Any engine with one weak cylinder, recorded from before the key is turned.

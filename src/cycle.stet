@@ -5,7 +5,9 @@ import ./strength { Strength, is_low, strengths_of }
 pub data Slot { humps: Size, height: Size }
 
 // A cycle that's fit to use, with a strength for each slot. Only `Cycle.of` makes one.
-pub type Cycle { pub readonly strengths: List<Strength> }
+pub type Cycle { pub readonly slots: List<Slot>, pub readonly strengths: List<Strength> }
+  claim @slots.size == @strengths.size
+    and every at, slot in @slots { is_one_cylinder(slot, @strengths[at]) }
 
 // Why a cycle was left out.
 pub table Flaw | phrase: Str {
@@ -26,6 +28,7 @@ spec fn is_one_cylinder(slot: Slot, strength: Int) -> Bool {
 fn heights(slots: [Slot]) -> List<Size> { slots.map(slot => slot.height) }
 
 pub fn Cycle.of(slots: [Slot]) -> Cycle {
+  claim if succeeds { result.slots == slots }
   claim if succeeds { result.strengths == strengths_of(heights(slots)) }
   claim if succeeds {
     every at, slot in slots { is_one_cylinder(slot, result.strengths[at]) }
@@ -48,5 +51,5 @@ pub fn Cycle.of(slots: [Slot]) -> Cycle {
     if slot.humps == 0 and not is_low(strengths[at]) { fail Flaw.unclear_hump }
   }
 
-  Cycle { strengths }
+  Cycle { slots, strengths }
 }

@@ -38,7 +38,7 @@ fn strength_table(analysis: Analysis, names: [Text]) -> Text {
     rows.push([
       names[slot],
       "{percent(finding.strength)}%",
-      "{finding.low_cycles} of {analysis.used}",
+      "{finding.low_cycles} of {analysis.used()}",
       bar(finding.strength) + if finding.is_weak { " weak" } else { "" },
     ])
   }
@@ -52,7 +52,7 @@ fn conclusions(analysis: Analysis, names: [Text]) -> Text {
   for slot, finding in findings {
     if finding.is_weak {
       text.add(
-        "{names[slot]} is weak: it was low in {finding.low_cycles} of {analysis.used} cycles.\n"
+        "{names[slot]} is weak: it was low in {finding.low_cycles} of {analysis.used()} cycles.\n"
       )
     }
   }
@@ -66,7 +66,7 @@ fn conclusions(analysis: Analysis, names: [Text]) -> Text {
       text.add("cylinder dead looks like a sound one that turns at half the speed.\n")
     }
 
-    if 2 * findings.sum(finding => finding.low_cycles) > analysis.used {
+    if 2 * findings.sum(finding => finding.low_cycles) > analysis.used() {
       text.add(
         "But there were many low humps, in changing places. Check the firing order's length,\n"
       )
@@ -92,7 +92,7 @@ pub fn describe(analysis: Analysis, order: FiringOrder) -> Text {
   steady = analysis.steady
   "Steady cranking from {steady.start.to_fixed(1)} s to {steady.end.to_fixed(1)} s, "
     + "at {analysis.rpm.to_fixed(0)} rpm.\n"
-    + "Averaged {analysis.used} cycles.{left_out_text(analysis.left_out)}\n"
+    + "Averaged {analysis.used()} cycles.{left_out_text(analysis.left_out)}\n"
     + timing_warning(analysis.timing)
     + "\n{strength_table(analysis, names)}\n{conclusions(analysis, names)}"
 }

@@ -8,7 +8,7 @@ pub const min_cycles = 3
 // What all the cycles say about one slot.
 pub data Finding { strength: Strength, low_cycles: Size, is_weak: Bool }
 
-spec fn times_low(cycles: [Cycle], slot: Int) -> Int {
+pub spec fn times_low(cycles: [Cycle], slot: Int) -> Int {
   cycles.count(cycle => (cycle.strengths.get(slot) else 1000) < 800)
 }
 
