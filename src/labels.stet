@@ -17,9 +17,20 @@ pub fn label_of(slot: Size, order: FiringOrder, timing: Timing) -> Label {
 }
 
 // Positions get letters, so that nobody takes one for a cylinder's number. After Z comes AA.
-fn letters(position: Size) -> Text {
+pub fn letters(position: Size) -> Text {
+  claim result.size > 0 and result.bytes.all(byte => 'A' <= byte <= 'Z')
+
   last = "ABCDEFGHIJKLMNOPQRSTUVWXYZ".char_list()[position % 26]
   if position < 26 { "{last}" } else { "{letters(position / 26 - 1)}{last}" }
+}
+
+// Whether a report may call a slot by this name.
+pub spec fn is_name_of(name: Str, slot: Size, order: FiringOrder, timing: Timing) -> Bool {
+  if timing == :timed {
+    order.cylinders.get(slot) is some(number) and name == "Cylinder {number}"
+  } else {
+    name == "Hump {letters(slot)}"
+  }
 }
 
 pub fn Label.name(self) -> Text {

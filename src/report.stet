@@ -3,7 +3,7 @@ import unicode
 import ./analysis { Analysis, Refusal, Timing }
 import ./cycle { Flaw }
 import ./firing_order { FiringOrder }
-import ./labels { label_of }
+import ./labels { is_name_of, label_of }
 import ./oil { Change }
 import ./strength { Strength, sound }
 import ./verdict { Finding, min_cycles }
@@ -32,7 +32,16 @@ table timing_warning(timing: Timing) -> Str {
   :no_pulse      => "There's no steady timing pulse, so no cylinder is named.\n"
 }
 
-fn strength_table(analysis: Analysis, names: [Text]) -> Text {
+fn strength_rows(analysis: Analysis, names: [Text]) -> List<List<Text>> {
+  // Each slot has its own row, which is marked weak only if the slot is.
+  claim result.size == analysis.findings.size + 1 and every slot, finding in analysis.findings {
+    result[slot + 1] is [name, strength, low, mark]
+      and name == names[slot]
+      and strength == "{(finding.strength + 5) / 10}%"
+      and low == "{finding.low_cycles} of {analysis.cycles.size}"
+      and mark.ends_with(" weak") == finding.is_weak
+  }
+
   var rows: List<List<Text>> = [["", "Strength", "Low in"]]
   for slot, finding in analysis.findings {
     rows.push([
@@ -43,13 +52,35 @@ fn strength_table(analysis: Analysis, names: [Text]) -> Text {
     ])
   }
 
-  unicode.format_table(rows, [:left, :right, :right])
+  rows
+}
+
+// A line for each weak slot before `end`, and nothing else.
+spec fn weak_lines(analysis: Analysis, names: [Text], end: Int) -> [u8] {
+  range_list(0, end).flat_map(slot => {
+    if analysis.findings.get(slot) is some(finding)
+        and finding.is_weak
+        and names.get(slot) is some(name) {
+      "{name} is weak: it was low in {finding.low_cycles} of {analysis.cycles.size} cycles.\n".bytes
+    } else {
+      []
+    }
+  })
 }
 
 fn conclusions(analysis: Analysis, names: [Text]) -> Text {
-  findings = analysis.findings
+  require names.size == analysis.findings.size
+  claim if analysis.findings.any(finding => finding.is_weak) {
+    result.bytes == weak_lines(analysis, names, names.size)
+  } else {
+    result == "Nothing is low in most cycles, so no cylinder is called weak.\n"
+  }
+
   var text = ""
-  for slot, finding in findings {
+  for slot, finding in analysis.findings {
+    invariant text.bytes == weak_lines(analysis, names, slot)
+    invariant text.is_empty() == analysis.findings[..slot].all(earlier => not earlier.is_weak)
+
     if finding.is_weak {
       text.add(
         "{names[slot]} is weak: it was low in {finding.low_cycles} of {analysis.used()} cycles.\n"
@@ -58,7 +89,21 @@ fn conclusions(analysis: Analysis, names: [Text]) -> Text {
   }
 
   if text.is_empty() {
-    text.add("Nothing is low in most cycles, so no cylinder is called weak.\n")
+    "Nothing is low in most cycles, so no cylinder is called weak.\n"
+  } else {
+    text
+  }
+}
+
+// These are given no names, so they can't blame a cylinder.
+fn cautions(analysis: Analysis) -> Text {
+  claim if analysis.timing == :no_pulse and analysis.findings.all(finding => not finding.is_weak) {
+    result.starts_with("Check that the speed above is right.")
+  }
+
+  findings = analysis.findings
+  var text = ""
+  if findings.all(finding => not finding.is_weak) {
     if analysis.timing == :no_pulse {
       text.add(
         "Check that the speed above is right. Without the pulse, an engine with every second\n"
@@ -84,17 +129,40 @@ fn conclusions(analysis: Analysis, names: [Text]) -> Text {
 }
 
 fn slot_names(order: FiringOrder, timing: Timing) -> List<Text> {
+  claim result.size == order.size()
+    and every slot, name in result { is_name_of(name, slot, order, timing) }
+
   List.filled_by(order.size(), slot => label_of(slot, order, timing).name())
 }
 
-pub fn describe(analysis: Analysis, order: FiringOrder) -> Text {
-  names = slot_names(order, analysis.timing)
+fn heading(analysis: Analysis) -> Text {
   steady = analysis.steady
   "Steady cranking from {steady.start.to_fixed(1)} s to {steady.end.to_fixed(1)} s, "
     + "at {analysis.rpm.to_fixed(0)} rpm.\n"
     + "Averaged {analysis.used()} cycles.{left_out_text(analysis.left_out)}\n"
     + timing_warning(analysis.timing)
-    + "\n{strength_table(analysis, names)}\n{conclusions(analysis, names)}"
+}
+
+pub fn describe(analysis: Analysis, order: FiringOrder) -> Text {
+  require analysis.findings.size == order.size()
+
+  // The table and the conclusions are printed whole, and no other part is given the names.
+  spec named = slot_names(order, analysis.timing)
+  claim result
+    == "{heading(analysis)}\n"
+      + unicode.format_table(strength_rows(analysis, named), [:left, :right, :right])
+      + "\n{conclusions(analysis, named)}{cautions(analysis)}"
+
+  names = slot_names(order, analysis.timing)
+  strengths = unicode.format_table(strength_rows(analysis, names), [:left, :right, :right])
+  "{heading(analysis)}\n{strengths}\n{conclusions(analysis, names)}{cautions(analysis)}"
+}
+
+// Without the pulse, a report can't give away a cylinder, since it's the same for any firing order.
+pub proof fn order_is_unused(analysis: Analysis, order: FiringOrder, other: FiringOrder) {
+  require analysis.timing != :timed
+  require order.size() == other.size() == analysis.findings.size
+  claim describe(analysis, order) == describe(analysis, other)
 }
 
 fn comparison(changes: [Change], names: [Text]) -> Text {
