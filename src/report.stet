@@ -165,26 +165,83 @@ pub proof fn order_is_unused(analysis: Analysis, order: FiringOrder, other: Firi
   claim describe(analysis, order) == describe(analysis, other)
 }
 
-fn comparison(changes: [Change], names: [Text]) -> Text {
-  var rows: List<List<Text>> = [["", "Dry", "With oil", "Change"]], effects = ""
+fn comparison_rows(changes: [Change], names: [Text]) -> List<List<Text>> {
+  claim result.size == changes.size + 1 and every slot, change in changes {
+    result[slot + 1] is [name, dry, oiled, _]
+      and name == names[slot]
+      and dry == "{(change.dry.strength + 5) / 10}%"
+      and oiled == "{(change.oiled.strength + 5) / 10}%"
+  }
+
+  var rows: List<List<Text>> = [["", "Dry", "With oil", "Change"]]
   for slot, change in changes {
     before = percent(change.dry.strength)
     after = percent(change.oiled.strength)
     sign = if after > before { "+" } else { "" }
     rows.push([names[slot], "{before}%", "{after}%", "{sign}{after - before}"])
-    if change.effect is some(effect) { effects.add("{names[slot]} {effect.meaning}.\n") }
   }
 
-  if effects.is_empty() { effects = "No cylinder is weak in either test.\n" }
-  "{unicode.format_table(rows, [:left, :right, :right, :right])}\n{effects}"
+  rows
+}
+
+// A line for each slot before `end` that's weak in either test, and nothing else.
+spec fn effect_lines(changes: [Change], names: [Text], end: Int) -> [u8] {
+  range_list(0, end).flat_map(slot => {
+    if changes.get(slot) is some(change)
+        and change.effect is some(effect)
+        and names.get(slot) is some(name) {
+      "{name} {effect.meaning}.\n".bytes
+    } else {
+      []
+    }
+  })
+}
+
+fn diagnoses(changes: [Change], names: [Text]) -> Text {
+  require names.size == changes.size
+  claim if changes.any(change => change.effect is not none) {
+    result.bytes == effect_lines(changes, names, names.size)
+  } else {
+    result == "No cylinder is weak in either test.\n"
+  }
+
+  var text = ""
+  for slot, change in changes {
+    invariant text.bytes == effect_lines(changes, names, slot)
+    invariant text.is_empty() == changes[..slot].all(earlier => earlier.effect is none)
+
+    if change.effect is some(effect) { text.add("{names[slot]} {effect.meaning}.\n") }
+  }
+
+  if text.is_empty() { "No cylinder is weak in either test.\n" } else { text }
+}
+
+const unmatched =
+  "The tests can't be matched cylinder by cylinder unless both have the timing pulse.\n"
+
+fn comparison(dry: Analysis, oiled: Analysis, order: FiringOrder) -> Text {
+  claim if dry.timing != :timed or oiled.timing != :timed { result == unmatched }
+
+  spec named = slot_names(order, :timed)
+  claim if oil.compare(dry, oiled) is some(changes) {
+    result
+      == unicode.format_table(comparison_rows(changes, named), [:left, :right, :right, :right])
+        + "\n{diagnoses(changes, named)}"
+  }
+
+  changes = oil.compare(dry, oiled) else return unmatched
+  names = slot_names(order, dry.timing)
+  figures = unicode.format_table(comparison_rows(changes, names), [:left, :right, :right, :right])
+  "{figures}\n{diagnoses(changes, names)}"
 }
 
 pub fn describe_both(dry: Analysis, oiled: Analysis, order: FiringOrder) -> Text {
-  compared = match oil.compare(dry, oiled) {
-    some(changes) => comparison(changes, slot_names(order, dry.timing))
-    none => "The tests can't be matched cylinder by cylinder unless both have the timing pulse.\n"
-  }
+  // The two tests never change places.
+  claim result
+    == "DRY\n{describe(dry, order)}\nWITH OIL\n{describe(oiled, order)}"
+      + "\nCOMPARED\n{comparison(dry, oiled, order)}"
 
+  compared = comparison(dry, oiled, order)
   "DRY\n{describe(dry, order)}\nWITH OIL\n{describe(oiled, order)}\nCOMPARED\n{compared}"
 }
 
