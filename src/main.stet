@@ -39,6 +39,14 @@ fn read_recording(file: cli.File) -> Recording {
 }
 
 fn analyze_file(file: cli.File, order: FiringOrder) -> Analysis {
+  claim if succeeds {
+    any read_recording(read) returned rows {
+      identical(read, file) and any analysis.analyze(given, cylinders) returned analyzed {
+        identical(given, rows) and cylinders == order.size() and identical(analyzed, result)
+      }
+    }
+  }
+
   recorded = read_recording(file)
   analysis.analyze(recorded, order.size()) catch refusal {
     fail Failure {
@@ -49,6 +57,23 @@ fn analyze_file(file: cli.File, order: FiringOrder) -> Analysis {
 }
 
 fn run(options: Options) {
+  // All that's printed is the report on the files that were named, in the order that was given.
+  claim if succeeds {
+    any FiringOrder.parse(text) returned order {
+      text == options.order and any analyze_file(trace, _) returned dry {
+        identical(trace, options.trace) and match options.oil {
+          some(oil) => any analyze_file(file, _) returned oiled {
+            identical(file, oil) and io.printed() == report.describe_both(dry, oiled, order).bytes
+          }
+          none => io.printed() == report.describe(dry, order).bytes
+        }
+      }
+    }
+  }
+
+  // If either recording is refused, there's no report.
+  claim if analyze_file failed _ { fails and io.with_stdout never called }
+
   order = FiringOrder.parse(options.order) catch problem {
     fail Failure { trouble: :bad_input, message: "--order {problem.message}" }
   }
@@ -65,6 +90,9 @@ fn run(options: Options) {
 }
 
 fn main() -> u8 {
+  // A refusal never exits as a report does.
+  claim if run failed _ { result != 0 }
+
   options = cli.read<Options>("compression") catch e { return cli.report(e) }
   run(options) catch failure {
     return io.report(
