@@ -47,12 +47,14 @@ test "neither the surge nor the sag makes a sound cylinder look weak" {
 }
 
 test "the pulse may come a little before or after cylinder 1's peak" {
-  analysis = analyzed(Engine { ..weak_four, pulse_lead: each(-0.25, 0.0, 0.3, 0.5) }.rows())
+  analysis =
+    analyzed(Engine { ..weak_four, pulse_lead: each(-0.28, -0.25, 0.0, 0.3, 0.5, 0.58) }.rows())
   expect analysis.timing == :timed and analysis.weak_slots() == [2]
 }
 
 test "a pulse that could belong to either of two humps isn't trusted" {
-  expect analyzed(Engine { ..weak_four, pulse_lead: 0.65 }.rows()).timing == :between_humps
+  pulse_lead = each(-0.32, 0.62, 0.65)
+  expect analyzed(Engine { ..weak_four, pulse_lead }.rows()).timing == :between_humps
 }
 
 test "a cycle with an extra hump is left out" {
@@ -82,6 +84,18 @@ test "a short, slow or rippleless recording is refused" {
   expect analyzed(Engine { ..sound_four, seconds: 2.5 }.rows()) fails :too_few_cycles(_, [])
   expect analyzed(Engine { ..sound_four, rate: each(5, 30) }.rows()) fails Refusal
   expect analyzed(Engine { ..sound_four, ripple: 0, noise: each(0.0, 3.0) }.rows()) fails Refusal
+}
+
+test "a slot needs six rows" {
+  steady = Trace { start: 0, step: 1, values: List.filled(50, 1.0) }
+  expect ripple_of(steady, slot_length: 6) succeeds
+  expect ripple_of(steady, slot_length: 5.9) fails :too_coarse(_)
+}
+
+test "without the pulse, cranking has to be 60 rpm or faster" {
+  slow = Engine { ..weak_four, rpm: 62, sag: 0, seconds: 14, pulse_lead: none }
+  expect analyzed(slow.rows()).weak_slots().size == 1
+  expect analyzed(Engine { ..slow, rpm: 58 }.rows()) fails :no_regular_humps
 }
 
 test "without the pulse, the same strengths are found from some starting place" {
@@ -161,6 +175,18 @@ test "humps that were cut off are refused, but a surge that was is harmless" {
   expect analyzed(rows.map(row => Row { ..row, current: min(row.current, 155) })) fails :clipped
   expect analyzed(rows.map(row => Row { ..row, current: min(row.current, 200) })).weak_slots()
     == [2]
+}
+
+// A recording that stays at the limit for this long after the key. That's so near the small humps
+// that it passes for steady cranking.
+fn stuck_for(seconds: F64) -> List<Row> {
+  rows = Engine { ..weak_four, ripple: 8, surge: 0, sag: 0, noise: 0.2 }.rows()
+  limited(changed(rows, 0.5, 0.5 + seconds, row => Row { ..row, current: 999 }), 139, noise: 0.1)
+}
+
+test "a cut-off surge is harmless until it's a tenth of the steady rows" {
+  expect analyzed(stuck_for(0.7)).weak_slots() == [2]
+  expect analyzed(stuck_for(0.85)) fails :clipped
 }
 
 type Cylinders = Int where 2 <= it <= 12

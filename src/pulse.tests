@@ -44,3 +44,8 @@ test "an uneven pulse or a square wave isn't trusted" {
   expect found_in(ms => if [100, 300, 1500, 2000, 5000].has(ms) { 1 } else { 0 }) is none
   expect found_in(ms => if ms % 1000 < 480 { 1 } else { 0 }) is none
 }
+
+test "a cycle may be a quarter longer or shorter than usual" {
+  expect each_second.is_one_cycle(each(0.75, 1.25))
+  expect not each_second.is_one_cycle(each(0.74, 1.26))
+}

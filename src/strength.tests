@@ -22,3 +22,8 @@ test "flat slots are low even if nearly all are flat" {
 }
 
 test "low means under 80%" { expect is_low(799) and not is_low(800) }
+
+test "a hump is passed over as the standard only beside one that's under half of it" {
+  expect strengths_of([120, 49, 120, 100, 90, 90, 90])[4] == 1000
+  expect strengths_of([120, 50, 120, 100, 90, 90, 90])[4] == 900
+}
