@@ -65,6 +65,14 @@ test "it's the count of low cycles that makes a cylinder weak, and not its avera
   })
 }
 
+test "a large engine with one sound cylinder left isn't passed without a caution" with scenarios {
+  with_recordings([("worn", Engine { heights: [1, 0.5, 0.5, 0.5, 0.5, 0.5] })], () => {
+    expect run_command("worn --order 153624").stdout.ends_with(
+      "A hump reads well over 100% if it follows a weak one, or if most of the others are worn.\n"
+    )
+  })
+}
+
 test "a trace that can't be judged exits with 1" with scenarios {
   with_recordings([("dry", weak_four), ("short", Engine { ..weak_four, seconds: 2.7 })], () => {
     expect run_command("short --order 1342")

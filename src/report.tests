@@ -16,3 +16,19 @@ test "each effect of the oil is put into its own words" {
 
     """
 }
+
+test "the cycles that were left out are counted by reason" {
+  expect left_out_text([:gap, :extra_hump, :gap])
+    == " Left out 1 with an extra hump, 2 with a gap in the rows."
+}
+
+test "a refusal says what's wrong, and what to do" {
+  order = FiringOrder.parse("1342")
+  expect explain(:too_coarse(0.05), order).starts_with("the rows are 0.050 s apart")
+  expect explain(:not_cranking, order).starts_with("found no steady cranking.")
+  expect explain(:no_regular_humps, order).ends_with("no regular humps in the current.")
+  expect explain(:too_few_cycles(1, [:gap]), order)
+    == "found 1 usable cycle, and 3 are needed. Left out 1 with a gap in the rows. Crank for longer."
+  expect explain(:too_few_cycles(1, [:gap, :few_humps]), order)
+    .ends_with("Check the firing order, and that the pulse comes once in each cycle.")
+}
