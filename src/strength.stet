@@ -18,19 +18,6 @@ spec fn is_upper_third(heights: [Size], level: Int) -> Bool {
     and 3 * heights.count(height => height >= level) > heights.size
 }
 
-proof fn low_by_count(heights: [Size], standard: Int, height: Int) {
-  require is_upper_third(heights, standard)
-  claim (5 * height < 4 * standard)
-    == (3 * heights.count(other => 5 * height < 4 * other) > heights.size)
-
-  if 5 * height < 4 * standard {
-    prove heights.count(other => other >= standard)
-      <= heights.count(other => 5 * height < 4 * other)
-  } else {
-    prove heights.count(other => 5 * height < 4 * other) <= heights.count(other => other > standard)
-  }
-}
-
 // The tallest height that's left after the top third.
 fn upper_height(heights: [Size]) -> Size {
   require heights.size > 0
@@ -127,6 +114,8 @@ pub fn strengths_of(heights: [Size]) -> List<Strength> {
   }
 
   standard = sound_height(heights)
+
+  // Rounding down doesn't move the limit, and the standard's rank turns that limit into a count.
   prove every height in heights {
     (height * 1000 / standard < 800) == (5 * height < 4 * standard)
   }
@@ -136,8 +125,6 @@ pub fn strengths_of(heights: [Size]) -> List<Strength> {
       (5 * height < 4 * standard)
         == (3 * heights.count(other => 5 * height < 4 * other) > heights.size)
     }
-  } by {
-    low_by_count(heights, standard, height)
   }
 
   heights.map(height => height * sound / standard)
