@@ -1,5 +1,17 @@
 # Notes
 
+## Open questions
+
+- Rule 7 has no exception, but the program falls short of it in three ways. With under a second
+  before the key, a sensor that's slow and cuts off the surge can be taken to rest at zero. So can
+  one whose noise is as large as the humps, after any wait. And since the resting level is measured
+  in noise, a cylinder that's right at 80% can go either way. Should a recording that doesn't show the
+  key be refused? That would close the first two, but would also refuse every recording that begins
+  after the key, so for now they're judged, and README.md says to start a second or two early.
+- From ten cylinders up, a bad leak can make a nearly sound cylinder that fires two or three places
+  later read as weak too. Its hump really is low, so rule 2 holds. Should the report warn of this, or
+  allow for overlapping strokes? Either would change today's reports, so for now README.md warns.
+
 ## Rules that must always hold
 
 1. A cycle is used only if it has exactly one hump for each cylinder, and a flat slot counts as a

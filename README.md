@@ -47,14 +47,19 @@ The sensor's resting level and direction are found from the moment that the key 
 recording doesn't show that clearly, the sensor is taken to rest at zero, and to be on backwards
 only if it reads negative. That's wrong for one whose reading falls from 2.5 V, and can blame a sound
 cylinder, so do start recording first. A moment is usually enough, but a slow sensor, or one that
-cuts off the surge, may need the full second.
+cuts off the surge, may need the full second. That's been tested with sensors that lag by up to
+40 ms, and may not do if the noise is as large as the humps. Prefer one that lags by 5 ms or less,
+since a slower one smears the humps and can blame a sound cylinder near a weak one.
 
-Choose a range that covers the humps. It's harmless if only the starting surge is cut off, but a
-recording is refused if over a tenth of its steady rows are piled up at the sensor's limit. Noise and
-a stray row or two don't hide that, so long as the noise, from its lowest to its highest, and the
-logger's steps are under about a tenth of what's left of the humps. Beyond that, a recording that
-shows no pile is judged as if it weren't cut off. One with no surge above its humps may also be
-refused just because its steps are that coarse.
+Choose a range that covers the humps, with a quarter of their height to spare. It's then harmless if
+the starting surge is cut off. A recording is refused if over a tenth of its steady rows are piled up
+at the sensor's limit. After the first second, a quarter of one cylinder's share of the rows is enough
+(kept between 3% and 6%), since one tall hump that's cut flat reads as a weak one. Noise and a stray
+row or two don't hide a pile, so long as the noise, from its lowest to its highest, and the logger's
+steps are under about a tenth of what's left of the humps. Near that limit, a sagging battery can hide
+a small one. A recording that shows no pile is judged as if it weren't cut off. One with no surge well
+above its humps is sometimes refused though they're whole: if its steps are that coarse, its sensor is
+slow, or its rows keep in step with the humps.
 
 ## Reading the report
 
@@ -63,24 +68,54 @@ more than half of the usable cycles. At least three are needed. Up to five cylin
 tallest hump. From six up it's a typical good one, since the humps beside a weak one read high.
 
 The figures are hump heights and not pressures. They exaggerate a leak in an engine of many
-cylinders, and an engine that's evenly worn looks sound. Confirm a finding with a gauge.
+cylinders. From ten up, a bad leak can make the second or third cylinder to fire after it read weak
+too, though that one is within 5% of the best. An engine that's evenly worn looks sound, and from six
+up so can one that's mostly worn, whose good cylinders then read well over 100%. Confirm a finding
+with a gauge.
 
 ## What's proved, and what's tested
 
-Proved, given the humps that were counted and measured in each slot:
+The proofs begin at the humps that were counted and measured in each slot, and end at what's printed.
+They say nothing of a run that panics.
 
-- A cycle is used only if each slot has one hump, or has none and counts as low.
-- A hump within a fifth of every other is never low, and one under a quarter of another always is.
+Proved of the analysis:
+
+- A cycle is used only if it has a slot for each cylinder, and each has one hump, or has none and
+  counts as low. A cycle that's been read and found fit is always used.
+- Up to five cylinders, a hump is low exactly when it's under four fifths of another. From six up,
+  it's low exactly when it's under four fifths of more than a third of the humps, so long as none is
+  under half of another. If one is, all that's proved is that a hump within a fifth of every other is
+  never low, that one under a quarter of another always is, and that none is low while a shorter one
+  isn't.
 - A cylinder is called weak exactly when it's low in more than half of three or more cycles.
-- A recording with no pulse column is never treated as timed. A slot is given a cylinder's number
-  only in a timed recording, and it's the number at that place in the firing order.
+- A cylinder's strength is its average over all of those cycles, measured against the other averages
+  by the same rule as a hump. Up to five cylinders, that's its share of the best one.
+- A recording is judged only after the check for clipping has passed it. It's treated as timed only
+  if it has a pulse column, a steady pulse was found, and that was matched to a hump. Whether those
+  three checks answer rightly is only tested.
 - A list of numbers is accepted as a firing order exactly when it has each of two or more
   cylinders, and it's only rotated, to begin at 1.
 - The oil test is matched only if both recordings are timed. A valve is suggested only for a
   cylinder that's weak in both, and a recovery only for one that gained 10 points and isn't weak.
 
-Only tested: reading the file, finding the sensor's resting level and direction, noticing clipping,
-removing the surge and the sag, finding and measuring the humps, trusting a pulse and matching it to
-its hump, the averages, and the report's text. The tests use made-up traces with known heights, and
-a simulation of a starter turning 2 to 12 cylinders. Nothing has been tried on a recording of a real
+Proved of the report:
+
+- Each slot has a row with its own strength and count of low cycles. The row is marked "weak", and a
+  sentence says so, exactly when the analysis found it weak. Each finding of the oil test is also
+  given under its own cylinder's name.
+- In a timed recording, a slot's name is the cylinder at that place in the firing order. Otherwise
+  it's letters, and that recording's report is the same for any firing order of that length.
+- With no pulse, a result with nothing weak always carries its warning.
+- What's printed is the report on the files that were named, with the dry and the oil test the right
+  way around. If either is refused, no report is printed, and the exit code isn't 0.
+
+Only tested: reading the file and the firing order's text, finding the sensor's resting level and
+direction, noticing clipping and gaps, removing the surge and the sag, finding and measuring the
+humps, trusting a pulse and matching it to its hump, and a large engine's choice of a sound hump when
+one is under half of another. So are the report's layout, its opening lines, its other warnings, the
+wording of the oil's effects, its column of changes, and the reasons for a refusal.
+
+The tests use made-up traces with known heights, some with a cylinder that comes and goes. They also
+use a simulation of a starter turning 2 to 12 cylinders whose sound ones differ by up to 5%, with the
+oil test and with reversed, slow and cut-off sensors. Nothing has been tried on a recording of a real
 engine.
