@@ -163,6 +163,12 @@ test "a wasted spark isn't taken for dead cylinders" {
   expect analyzed(doubled) fails Refusal
 }
 
+test "a wasted spark doesn't condemn a sound three or five" {
+  cylinders = each(3, 5)
+  rows = crank(List.filled(cylinders, 1.0), flywheel: 0.25, wastes_spark: true)
+  expect analyzed(rows, cylinders) fails Refusal
+}
+
 test "a cycle in which the logger stalled is left out" {
   engine = Engine { ..sound_four, pulse_lead: each(some(0.1), none) }
   analysis = analyzed(engine.rows().filter(row => not (3.08 < row.time < 3.18)))

@@ -1,6 +1,7 @@
 // These tests run the real main on a simulated machine.
 import server/scenarios { CommandResult, run_command }
 import ./engines { Engine, Lapse, dry_example, limited, oiled_example, sensed, to_csv }
+import ./physics { crank }
 
 const weak_four = Engine { heights: [1, 0.9, 0.6, 1], rate: 200 }
 
@@ -70,6 +71,13 @@ test "a large engine with one sound cylinder left isn't passed without a caution
     expect run_command("worn --order 153624").stdout.ends_with(
       "A hump reads well over 100% if it follows a weak one, or if most of the others are worn.\n"
     )
+  })
+}
+
+test "a sound twin with a wasted spark isn't condemned without a warning" with scenarios {
+  with_recordings([], () => {
+    scenarios.write_file("twin", to_csv(crank([1, 1], flywheel: 0.25, wastes_spark: true)))
+    expect run_command("twin --order 12").stdout.contains("wasted spark")
   })
 }
 

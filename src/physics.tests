@@ -27,7 +27,14 @@ fn air_torque(crank_angle: F64) -> F64 {
 
 // Cranks for 6 s. `seals` is the share of its pressure that each cylinder holds, in firing order,
 // and `flywheel` is a four's inertia in kg m². A larger engine gets more of everything.
-pub fn crank(seals: [F64], flywheel: F64, has_pulse: Bool = true) -> List<Row> {
+// A wasted spark comes at the top of the exhaust stroke too.
+pub fn crank(
+  seals: [F64],
+  flywheel: F64,
+  has_pulse: Bool = true,
+  wastes_spark: Bool = false,
+) -> List<Row> {
+  between_sparks = if wastes_spark { tau } else { 2 * tau }
   count = F64(seals.size)
   scale = max(count / 5, 1)
   liters = if seals.size <= 6 { 0.45 } else { 0.6 }
@@ -46,7 +53,7 @@ pub fn crank(seals: [F64], flywheel: F64, has_pulse: Bool = true) -> List<Row> {
     speed = max(speed + torque / (flywheel * scale) * tick, 0)
     angle += speed * tick
 
-    is_spark = has_pulse and (angle + spark_advance).floor_mod(2 * tau) < 0.1
+    is_spark = has_pulse and (angle + spark_advance).floor_mod(between_sparks) < 0.1
     if at % 2 == 0 {
       rows.push(Row {
         time,
