@@ -1,7 +1,9 @@
 import random
 import ./engines { Engine, Lapse, Row, dry_example, lagged, limited, sensed, to_recording }
+import ./firing_order { FiringOrder }
 import ./oil { Effect }
 import ./physics { crank, with_idle }
+import ./report
 
 const sound_four = Engine { heights: [1, 1, 1, 1] }
 const weak_four = Engine { heights: [1, 1, 0.6, 1] }
@@ -446,9 +448,11 @@ fn Rig.seals(self, seal: F64) -> List<F64> {
   seals
 }
 
+fn Rig.inertia(self) -> F64 { 0.15 + 0.25 * F64(@flywheel) / 100 }
+
 fn Rig.rows(self, seals: [F64], has_pulse: Bool = true, least_wait: F64 = 0) -> List<Row> {
   with_idle(
-    crank(seals, flywheel: 0.15 + 0.25 * F64(@flywheel) / 100, has_pulse),
+    crank(seals, @inertia(), has_pulse),
     before: least_wait + F64(@wait) / 100,
     after: if @has_release { 0.5 } else { 0 },
   )
@@ -469,6 +473,32 @@ test "in a simulated engine that's sound but uneven, nothing is weak" (rig: Rig,
 test "in an uneven simulated engine, the leaking cylinder is found" (rig: Rig) {
   set_time_limit(120s)
   expect rig.is_found_in(analyzed(rig.rows(rig.seals(each(0.6, 0.3, 0.0))), rig.cylinders))
+}
+
+test "any engine with a wasted spark is refused, or if it's a twin, has a warning" (rig: Rig) {
+  set_time_limit(120s)
+  rows = crank(rig.seals(each(1.0, 0.5, 0.0)), rig.inertia(), wastes_spark: true)
+  analysis = analyzed(rows, rig.cylinders) catch _ { return }
+
+  // A twin's then looks just like one that has a dead cylinder, which has to be reported.
+  expect rig.cylinders == 2
+  expect report.describe(analysis, FiringOrder.parse("12")).contains("wasted spark")
+}
+
+test "dead cylinders aren't taken for a wasted spark" {
+  seals: List<F64> = each(
+    [1, 0],
+    [0, 1],
+    [1, 0, 0],
+    [1, 0, 1, 0],
+    [0, 0, 1, 0],
+    [1, 0, 1, 0, 0],
+    [1, 0, 1, 0, 1, 0],
+    [1, 0, 1, 0, 1, 0, 1, 1],
+  )
+
+  dead = List.filled_by(seals.size, slot => slot).filter(slot => seals[slot] == 0)
+  expect analyzed(crank(seals, flywheel: each(0.15, 0.4)), seals.size).weak_slots() == dead
 }
 
 test "in a simulated twelve, a dead cylinder can take a nearly sound one with it" {
