@@ -35,8 +35,10 @@
 - Times in a report count from the file's first row.
 - Cylinder 1's hump is the one that peaks from 0.3 of a slot before the pulse to 0.6 after it. If the
   pulse falls between those, or isn't steady, the recording is judged with no cylinder named.
-- With a steady pulse, a firing order of the wrong length is refused, and so is a wasted spark.
-  Without one the length can't be checked, but low humps in changing places get a warning.
+- With a steady pulse, a wasted spark is refused, and so is a firing order of the wrong length, unless
+  it looks just like dead cylinders, as a twin's wasted spark does. So a report in which every second
+  cylinder is under 30% carries a warning. Without the pulse the length can't be checked, but low
+  humps in changing places get a warning.
 - A cycle is also left out if a peak is over 0.3 of a slot from its place, if its pulses are over 25%
   further apart or closer than usual, if a quarter of a slot has no rows, or if it has as many deep
   troughs as humps. The report counts these by reason. Part cycles at either end aren't counted.

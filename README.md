@@ -41,7 +41,8 @@ columns in this order:
 3. **The timing pulse,** once in each cycle. Without it the humps get letters, and no cylinder is named.
 
 The pulse has to be cylinder 1's spark. One from elsewhere, such as a cam sensor, would shift the
-names. The engine has to be an evenly firing four-stroke.
+names. If the engine has a wasted spark, which comes twice in each cycle, leave that column out. The
+engine has to be an evenly firing four-stroke.
 
 The sensor's resting level and direction are found from the moment that the key is turned. If a
 recording doesn't show that clearly, the sensor is taken to rest at zero, and to be on backwards

@@ -38,6 +38,7 @@ pub type Refusal =
   | clipped
   | no_regular_humps
   | humps_do_not_fit(humps_per_pulse: F64)
+  | wasted_spark
   | too_few_cycles(used: Size, left_out: List<Flaw>)
 
 // With fewer steps than this to a slot, a hump's height depends on where the rows happen to fall.
@@ -60,6 +61,8 @@ fn timed_candidates(steady: Trace, pulses: Pulses, cylinders: Size) -> Candidate
     counts = timed.between_pulses(pulses).map(span => F64(ripple.peaks_in(span).size))
     fail Refusal.humps_do_not_fit(median(counts))
   }
+
+  if framing.is_wasted_spark(ripple, pulses, cylinders) { fail Refusal.wasted_spark }
 
   cycles = framing.cycles.filter(span => pulses.is_one_cycle(span.length()))
   Candidates {

@@ -168,7 +168,18 @@ test "a wasted spark isn't taken for dead cylinders" {
 test "a wasted spark doesn't condemn a sound three or five" {
   cylinders = each(3, 5)
   rows = crank(List.filled(cylinders, 1.0), flywheel: 0.25, wastes_spark: true)
-  expect analyzed(rows, cylinders) fails Refusal
+  expect analyzed(rows, cylinders) fails :wasted_spark
+}
+
+test "a wasted spark is noticed even if every second pulse is early" {
+  rows = crank([1, 0.3, 1], flywheel: 0.06, wastes_spark: true)
+  expect analyzed(with_idle(rows, before: 1, after: 0.5), 3) fails :wasted_spark
+}
+
+test "a wasted spark is refused even if noise puts peaks in the troughs" {
+  cylinders = each(3, 8, 12)
+  rows = crank(List.filled(cylinders, 1.0), flywheel: 0.4, wastes_spark: true)
+  expect analyzed(limited(rows, 9999, noise: 30), cylinders) fails Refusal
 }
 
 test "a cycle in which the logger stalled is left out" {

@@ -13,6 +13,9 @@ const full_bar = 20
 // A hump this strong is as far above a sound one as a low one is below.
 const high_limit = 1250
 
+// The gap between two humps can read as high as this, if it's given a slot of its own.
+const gap_limit = 300
+
 fn percent(strength: Strength) -> Int { (strength + 5) / 10 }
 
 fn bar(strength: Strength) -> Text { "#".repeat((strength * full_bar + sound / 2) / sound) }
@@ -95,6 +98,10 @@ fn conclusions(analysis: Analysis, names: [Text]) -> Text {
   }
 }
 
+fn is_every_second_flat(findings: [Finding]) -> Bool {
+  findings.chunks(2).all(pair => pair is [_, second] and second.strength < gap_limit)
+}
+
 // These are given no names, so they can't blame a cylinder.
 fn cautions(analysis: Analysis) -> Text {
   claim if analysis.timing == :no_pulse and analysis.findings.all(finding => not finding.is_weak) {
@@ -117,6 +124,11 @@ fn cautions(analysis: Analysis) -> Text {
       )
       text.add("and record again.\n")
     }
+  }
+
+  if analysis.timing != :no_pulse and is_every_second_flat(findings) {
+    text.add("But a sound engine can read like this if it has a wasted spark, which doubles the\n")
+    text.add("speed above, or if the firing order is too long. Check both.\n")
   }
 
   if findings.any(finding => finding.strength > high_limit) {
@@ -257,6 +269,8 @@ pub fn explain(refusal: Refusal, order: FiringOrder) -> Text {
     :humps_do_not_fit(count) =>
       "the humps don't fall into {order.size()} even slots, and there are "
         + "about {count.to_fixed(0)} from one pulse to the next. Check the firing order."
+    :wasted_spark => "only every second slot has a hump, as with a wasted spark. If the engine has "
+      + "one, leave out the pulse's column. If not, check the firing order's length."
     :too_few_cycles(used, left_out) => {
       advice = if left_out.size > used {
         "Check the firing order, and that the pulse comes once in each cycle."

@@ -27,6 +27,7 @@ test "a refusal says what's wrong, and what to do" {
   expect explain(:too_coarse(0.05), order).starts_with("the rows are 0.050 s apart")
   expect explain(:not_cranking, order).starts_with("found no steady cranking.")
   expect explain(:no_regular_humps, order).ends_with("no regular humps in the current.")
+  expect explain(:wasted_spark, order).contains("leave out the pulse's column")
   expect explain(:too_few_cycles(1, [:gap]), order)
     == "found 1 usable cycle, and 3 are needed. Left out 1 with a gap in the rows. Crank for longer."
   expect explain(:too_few_cycles(1, [:gap, :few_humps]), order)

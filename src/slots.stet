@@ -70,8 +70,8 @@ pub fn Ripple.read_cycle(self, span: Span, cylinders: Size) -> Cycle {
   usable = Cycle.of(readings.map(reading => reading.slot(tallest)))
   if readings.any(reading => reading.drift > max_drift) { fail Flaw.out_of_step }
 
-  // If a pulse comes twice a cycle, as a wasted spark does, each hump is spread over two slots. The
-  // troughs between them would pass for dead cylinders, except that they aren't flat.
+  // If there are more slots than cylinders, each hump is spread over two or more. The troughs
+  // between them would pass for dead cylinders, except that they aren't flat.
   dips = readings.count(reading => reading.amps < -dip_depth * tallest)
   if dips >= readings.count(reading => reading.humps > 0) { fail Flaw.few_humps }
 

@@ -1,5 +1,6 @@
 // Marks out engine cycles by the timing pulse.
 import math { tau }
+import ./humps
 import ./pulse { Pulses }
 import ./slots { Ripple }
 import ./trace { Span, mean }
@@ -47,4 +48,35 @@ pub fn frame(ripple: Ripple, pulses: Pulses, cylinders: Size) -> Framing? {
   })
 
   Framing { cycles, begins_at_cylinder_one: delay <= latest_peak }
+}
+
+// Adds up the heights in the even slots and in the odd ones, counting on from cycle to cycle.
+fn Framing.alternate_heights(self, ripple: Ripple, pulses: Pulses, cylinders: Size) -> [F64; 2] {
+  var totals = [0.0, 0.0], slots_passed = 0
+  for span in @cycles {
+    if pulses.is_one_cycle(span.length()) and ripple.covers(span, cylinders) {
+      slot_length = span.length() / F64(cylinders)
+      for slot in 0..cylinders {
+        middle = span.start + (F64(slot) + 0.5) * slot_length
+        totals[(slots_passed + slot) % 2] += humps.height(ripple.trace, middle, slot_length)
+      }
+    }
+
+    cycles = (span.length() / pulses.cycle_length).round().to_int() else panic("there are few")
+    slots_passed += cycles * cylinders
+  }
+
+  totals
+}
+
+// Troughs are deeper than this share of the humps' height, and dead cylinders' slots aren't.
+const trough_depth = 0.4
+
+// A pulse that comes twice a cycle puts a trough in every second slot. If the number of cylinders
+// is even, dead ones can keep to those slots too, so the troughs have to be deep. A twin's are
+// flat, which is why its report has a warning.
+pub fn Framing.is_wasted_spark(self, ripple: Ripple, pulses: Pulses, cylinders: Size) -> Bool {
+  [even, odd] = @alternate_heights(ripple, pulses, cylinders)
+  depth = if cylinders % 2 == 0 { trough_depth } else { 0.0 }
+  min(even, odd) < -depth * max(even, odd)
 }
