@@ -212,6 +212,17 @@ test "a clamp at the end of its range is refused, in spite of noise" with scenar
   })
 }
 
+test "the sparks' interference doesn't let an overloaded clamp pass a weak cylinder"
+    with scenarios {
+  var rows = limited(dry_example(), each(130.0, 140.0))
+  for at in 78..rows.size by 26 { rows[at].current += 40 }  // One row for each spark.
+
+  with_recordings([], () => {
+    scenarios.write_file("cut", to_csv(rows))
+    expect run_command("cut --order 1342") == refusal(1, "cut: {cut_off}")
+  })
+}
+
 test "a recording is still judged if only its surge is cut off" with scenarios {
   with_recordings([], () => {
     scenarios.write_file("cut", to_csv(limited(dry_example(), 250)))
