@@ -1,5 +1,7 @@
 import random
-import ./engines { Engine, Lapse, Row, dry_example, lagged, limited, sensed, to_recording }
+import ./engines {
+  Engine, Lapse, Row, dry_example, lagged, limited, sensed, to_recording, with_spikes,
+}
 import ./firing_order { FiringOrder }
 import ./oil { Effect }
 import ./physics { crank, with_idle }
@@ -357,6 +359,32 @@ test "a limit that's above the humps doesn't hide the weak cylinder" (session: S
   rows = session.rows()
   cut = limited(rows, level_exceeded_by(rows, 0) + each(5.0, 100.0))
   expect session.is_found_in(analyzed(sensed(cut, rest, gain), session.cylinders))
+}
+
+// What the logger's leads pick up from the ignition, whatever the clamp reads.
+data Interference { amps: SpikeAmps, milliseconds: SpikeLength, per_second: SpikeRate }
+
+type SpikeAmps = Int where 10 <= it <= 300
+type SpikeLength = Int where 1 <= it <= 5
+type SpikeRate = Int where 1 <= it <= 20
+
+fn Interference.added_to(self, rows: [Row]) -> List<Row> {
+  with_spikes(rows, F64(@amps), F64(@milliseconds) / 1000, spacing: 1 / F64(@per_second))
+}
+
+test "no brief spikes hide humps that are cut off" (session: Session, spikes: Interference) {
+  set_time_limit(120s)
+  (rest, gain) = each((0.0, 1.0), (2.5, -0.004))
+  rows = session.rows(least_wait: 1, rate: each(200, 1000))
+  cut = spikes.added_to(limited(rows, level_exceeded_by(rows, each(0.2, 0.6))))
+  expect analyzed(sensed(cut, rest, gain), session.cylinders) fails :clipped
+}
+
+test "no brief spikes make whole humps look cut off" (session: Session, spikes: Interference) {
+  set_time_limit(120s)
+  rows = session.rows(least_wait: 1)
+  spared = limited(rows, level_exceeded_by(rows, 0) + 20)
+  expect not is_refused_as_clipped(spikes.added_to(spared), session.cylinders)
 }
 
 fn is_refused_as_clipped(rows: [Row], cylinders: Size) -> Bool {

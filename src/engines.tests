@@ -114,3 +114,13 @@ pub fn lagged(take rows: List<Row>, lag: F64) -> List<Row> {
 
   rows
 }
+
+// Adds a spike of `amps` that lasts `length` seconds, or one row, in every `spacing` seconds.
+pub fn with_spikes(take rows: List<Row>, amps: F64, length: F64, spacing: F64) -> List<Row> {
+  lasts = max(length, rows[1].time - rows[0].time)
+  for edit row in rows {
+    if row.time.floor_mod(spacing) >= spacing - lasts { row.current += amps }
+  }
+
+  rows
+}
