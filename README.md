@@ -55,8 +55,8 @@ since a slower one smears the humps and can blame a sound cylinder near a weak o
 Choose a range that covers the humps, with a quarter of their height to spare. It's then harmless if
 the starting surge is cut off. A recording is refused if over a tenth of its steady rows are piled up
 at the sensor's limit. After the first second, a quarter of one cylinder's share of the rows is enough
-(kept between 3% and 6%), since one tall hump that's cut flat reads as a weak one. Noise and a stray
-row or two don't hide a pile, so long as the noise, from its lowest to its highest, and the logger's
+(kept between 3% and 6%), since one tall hump that's cut flat reads as a weak one. Noise and brief
+spikes don't hide a pile, so long as the noise, from its lowest to its highest, and the logger's
 steps are under about a tenth of what's left of the humps. Near that limit, a sagging battery can hide
 a small one. A recording that shows no pile is judged as if it weren't cut off. One with no surge well
 above its humps is sometimes refused though they're whole: if its steps are that coarse, its sensor is

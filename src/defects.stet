@@ -31,16 +31,40 @@ const fewest_flickering_steps = 7.5
 // In seconds. A surge stays above the humps for longer than this, and a glitch doesn't.
 const longest_glitch = 0.02
 
+// A row is a spike if it's this share of the swing above any current that lasts. Less is noise.
+const spike_share = 0.1
+
 // In seconds. Cranking has a trough in any stretch that's this long.
 const trough_spacing = 0.5
 
 // A current that's stuck at the limit is within this share of it, even with noise.
 const stuck_share = 0.1
 
+// The current above which there are only spikes. The logger's leads pick those up from the
+// ignition, so they say nothing of the clamp's range.
+fn spike_level(trace: Trace, troughs: F64) -> F64 {
+  steps = max(trace.steps_in(longest_glitch), 5)
+  parts = List.filled_by(max(trace.values.size / steps, 1), at => {
+    median(trace.values[at * steps..].first_items(steps))
+  })
+
+  lasting = quantile(parts, 1)
+  lasting + spike_share * (lasting - troughs).abs()
+}
+
 // The highest current that the sensor is known to be able to show.
-fn highest_shown(whole: Trace) -> F64 {
-  currents = whole.without_strays().values
+fn highest_shown(whole: Trace, troughs: F64) -> F64 {
+  spikes = spike_level(whole, troughs)
+  currents = whole.without_strays().values.filter(current => current <= spikes)
   quantile(currents, 1 - F64(whole.steps_in(longest_glitch)) / F64(currents.size))
+}
+
+// The current in each row of a span, but for those above the level of spikes.
+fn currents_in(recording: Recording, sensor: Sensor, span: Span, spikes: F64) -> List<F64> {
+  (first, end) = recording.rows_in(span)
+  recording.currents[first..end]
+    .map(reading => sensor.current(reading))
+    .filter(row => row <= spikes)
 }
 
 // Whether far more rows are within `width` of the tops than in the next band of that width. That
@@ -89,25 +113,26 @@ pub fn is_clipped(
   steady: Trace,
   cylinders: Size,
 ) -> Bool {
-  troughs = steady.values.chunks(steady.steps_in(trough_spacing)).map(part => quantile(part, 0))
-  (first, end) = recording.rows_in(steady.span())
-  rows = recording.currents[first..end].map(reading => sensor.current(reading))
+  troughs =
+    median(steady.values.chunks(steady.steps_in(trough_spacing)).map(part => quantile(part, 0)))
+  spikes = spike_level(steady, troughs)
+  span = steady.span()
+  rows = currents_in(recording, sensor, span, spikes)
   if rows.size < 2 { return false }
 
   tops = top(rows)
-  swing = tops - median(troughs)
+  swing = tops - troughs
 
   // If the sensor showed the surge well above the humps, it had range to spare for them.
-  highest = highest_shown(whole)
+  highest = highest_shown(whole, troughs)
   if highest > tops + widest_band * swing { return false }
 
   // A recording that begins at rest has a surge in it, which must have been cut off at `highest`.
   has_surge = whole.values[0] < tops / 10
 
   // The end of a cut-off surge can be among the first steady rows, and would make a small pile.
-  later = rows.last_items(
-    recording.times[first..end].count(time => time > steady.start + longer_than_a_surge)
-  )
+  settled = Span { ..span, start: min(span.start + longer_than_a_surge, span.end) }
+  later = currents_in(recording, sensor, settled, spikes)
   one_hump = (clipped_share_of_slot / F64(cylinders)).clamp(least_hump_share, greatest_hump_share)
 
   bands.any(band => is_piled_up(rows, tops, band * swing, clipped_share))
