@@ -331,6 +331,12 @@ test "no sensor's resting level, unit or direction changes the findings" (sessio
   expect analysis.matches(heights, tolerance: 10)
 }
 
+test "moving a reversed clamp after the key is let go doesn't blame a sound cylinder" {
+  rows = with_idle(crank([1, 1, 0.5, 1], flywheel: 0.25), before: 2, after: 0.5)
+  moved = changed(rows, 8.3, 8.5, row => Row { ..row, current: row.current - 100 })
+  expect analyzed(sensed(moved, rest: 2.5, gain: -0.004)).weak_slots() == [2]
+}
+
 // The current that this share of a session's rows are above, once the surge is over.
 fn level_exceeded_by(rows: [Row], share: F64) -> F64 {
   cranked = rows.map(row => row.current).filter(current => current > 50)
