@@ -1,6 +1,6 @@
 import random
 import ./engines {
-  Engine, Lapse, Row, dry_example, lagged, limited, sensed, to_recording, with_spikes,
+  Engine, Lapse, Row, dry_example, lagged, limited, sensed, to_recording, to_trace, with_spikes,
 }
 import ./firing_order { FiringOrder }
 import ./oil { Effect }
@@ -335,6 +335,32 @@ test "moving a reversed clamp after the key is let go doesn't blame a sound cyli
   rows = with_idle(crank([1, 1, 0.5, 1], flywheel: 0.25), before: 2, after: 0.5)
   moved = changed(rows, 8.3, 8.5, row => Row { ..row, current: row.current - 100 })
   expect analyzed(sensed(moved, rest: 2.5, gain: -0.004)).weak_slots() == [2]
+}
+
+// Something other than the starter that moves the reading.
+type Disturbance = glitch_in_wait | load_before_key | jolt_after_release
+
+type Amps = Int where -600 <= it <= 600
+
+test "after a second's wait, nothing else that moves the reading makes the sensor matter" (
+  session: Session,
+  amps: Amps,
+) {
+  set_time_limit(120s)
+  (rest, gain) = each((2.5, -0.004), (-3000.0, 1.0))
+  rows = Session { ..session, has_release: true }.rows(least_wait: 4)
+  key = (rows.first_where(row => row.current > 50) else panic("it's cranked")).time
+  release = (rows.last_where(row => row.current > 50) else panic("it's cranked")).time
+  glitch = F64(session.seed % 4) * 0.3
+  (start, end, change) = match each(Disturbance.all) {
+    :glitch_in_wait => (glitch, glitch + 0.03, F64(amps))
+    :load_before_key => (1.0, key, F64(amps.abs()) / 6)
+    :jolt_after_release => (release + 1, release + 1.3, F64(amps))
+  }
+
+  disturbed = changed(rows, start, end, row => Row { ..row, current: row.current + change })
+  found = Sensor.of(to_trace(sensed(disturbed, rest, gain)))
+  expect found.is_reversed == (gain < 0) and found.rest.is_near(rest, gain.abs())
 }
 
 // The current that this share of a session's rows are above, once the surge is over.
