@@ -44,8 +44,9 @@ The pulse has to be cylinder 1's spark. One from elsewhere, such as a cam sensor
 names. If the engine has a wasted spark, which comes twice in each cycle, leave that column out. The
 engine has to be an evenly firing four-stroke.
 
-The sensor's resting level and direction are found from the moment that the key is turned. If a
-recording doesn't show that clearly, the sensor is taken to rest at zero, and to be on backwards
+The sensor's resting level and direction are found from the first second, if nothing is switched on
+or moved in it, or else from the moment that the key is turned. If a
+recording shows neither clearly, the sensor is taken to rest at zero, and to be on backwards
 only if it reads negative. That's wrong for one whose reading falls from 2.5 V, and can blame a sound
 cylinder, so do start recording first. A moment is usually enough, but a slow sensor, or one that
 cuts off the surge, may need the full second. That's been tested with sensors that lag by up to

@@ -332,7 +332,8 @@ test "no sensor's resting level, unit or direction changes the findings" (sessio
 }
 
 test "moving a reversed clamp after the key is let go doesn't blame a sound cylinder" {
-  rows = with_idle(crank([1, 1, 0.5, 1], flywheel: 0.25), before: 2, after: 0.5)
+  // With the lighter flywheel, the troughs reach zero.
+  rows = with_idle(crank([1, 1, 0.5, 1], flywheel: each(0.25, 0.1)), before: 2, after: 0.5)
   moved = changed(rows, 8.3, 8.5, row => Row { ..row, current: row.current - 100 })
   expect analyzed(sensed(moved, rest: 2.5, gain: -0.004)).weak_slots() == [2]
 }

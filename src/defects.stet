@@ -2,7 +2,7 @@
 import ./cranking { longer_than_a_surge }
 import ./recording { Recording }
 import ./sensor { Sensor }
-import ./trace { Span, Trace, intervals, mean, median, quantile, top }
+import ./trace { Span, Trace, intervals, longest_glitch, mean, median, quantile, top }
 
 // A hump's tip is brief. If this share of the rows are at the very top, the tips were cut off.
 const clipped_share = 0.1
@@ -28,9 +28,6 @@ const piled_ratio = 3.0
 const fewest_steps = 4.5
 const fewest_flickering_steps = 7.5
 
-// In seconds. A surge stays above the humps for longer than this, and a glitch doesn't.
-const longest_glitch = 0.02
-
 // A row is a spike if it's this share of the swing above any current that lasts. Less is noise.
 const spike_share = 0.1
 
@@ -43,12 +40,7 @@ const stuck_share = 0.1
 // The current above which there are only spikes. The logger's leads pick those up from the
 // ignition, so they say nothing of the clamp's range.
 fn spike_level(trace: Trace, troughs: F64) -> F64 {
-  steps = max(trace.steps_in(longest_glitch), 5)
-  parts = List.filled_by(max(trace.values.size / steps, 1), at => {
-    median(trace.values[at * steps..].first_items(steps))
-  })
-
-  lasting = quantile(parts, 1)
+  lasting = quantile(trace.lasting().values, 1)
   lasting + spike_share * (lasting - troughs).abs()
 }
 

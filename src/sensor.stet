@@ -1,6 +1,6 @@
 // Works out what a sensor reads when no current flows, and which way the current moves it.
 import ./cranking { noise_width }
-import ./trace { Trace, median, quantile, top }
+import ./trace { Trace, mean, median, quantile, top }
 
 pub data Sensor { rest: F64, is_reversed: Bool }
 
@@ -48,7 +48,10 @@ fn Start.is_sudden(self) -> Bool {
   changes(across_key, steps).any(change => change > least)
 }
 
-fn spread(values: [F64]) -> F64 { quantile(values, 0.95) - quantile(values, 0.05) }
+// How far the values range, but for this share of them at each end.
+fn spread(values: [F64], ignored: F64 = 0.05) -> F64 {
+  quantile(values, 1 - ignored) - quantile(values, ignored)
+}
 
 // A short wait could be a flat slot or a cut-off top, so it has to end suddenly. A long one has to
 // be stiller than what follows, or it's cranking, and the jump that ends it is the key's release.
@@ -119,10 +122,50 @@ fn shown_by_key(readings: Trace) -> Sensor? {
   resting_at(clean.values[0], clean) else resting_at(readings.values[0], clean)
 }
 
-// Unless the key shows otherwise, a sensor rests at zero, and is on backwards if it reads negative.
-// Squaring keeps a small offset during a long idle from outvoting the starter.
+// A wait is still if no more than this share of it is disturbed.
+const disturbed_share = 0.1
+
+// Whether the starter was switched on between a wait and the second that begins at `cranked`. A
+// surge that's cut off can be as still as a wait, but the current only creeps away from that.
+fn is_switched_on(currents: Trace, cranked: Int) -> Bool {
+  second = currents.steps_in(long_wait)
+  tops = top(currents.values[cranked..cranked + second])
+  start = currents.values[second..cranked]
+  if start.any(current => current > least_surge * tops) { return true }
+
+  // With no surge to show, it still has to go straight from rest to near the tops of the humps.
+  reached = start.find_where(current => current > 0.9 * tops) else return false
+  earlier = currents.values[..second + reached - currents.steps_in(2 * surge_time)]
+  mean(earlier.last_items(second / 2)) < tops / 10
+}
+
+// A trace that opens with a still second rests at that level, and the starter is the first thing
+// that keeps it rippling well away from there. So no glitch, other load or later jolt matters.
+fn shown_by_wait(readings: Trace) -> Sensor? {
+  lasting = readings.lasting()
+  second = lasting.steps_in(long_wait)
+  seconds = lasting.values.chunks(second).list()
+  rest = median(seconds[0])
+  stillness = spread(seconds[0], disturbed_share)
+  farthest = try lasting.values.map(reading => (reading - rest).abs()).max()
+
+  // A second is all cranking only if those on both sides of it ripple too.
+  for at in 2..seconds.size - 1 {
+    ripples = seconds[at - 1..at + 2].all(each => spread(each, disturbed_share) > 2 * stillness)
+    load = median(seconds[at]) - rest
+    if ripples and load.abs() > resting_share * farthest {
+      sensor = Sensor { rest, is_reversed: load < 0 }
+      if is_switched_on(sensor.currents(lasting), cranked: at * second) { return sensor }
+    }
+  }
+
+  none
+}
+
+// Unless the wait or the key shows otherwise, a sensor rests at zero, and is on backwards if it
+// reads negative. Squaring keeps a small offset during a long idle from outvoting the starter.
 pub fn Sensor.of(readings: Trace) -> Sensor {
-  shown_by_key(readings) else Sensor {
+  shown_by_wait(readings) else shown_by_key(readings) else Sensor {
     rest: 0,
     is_reversed: readings.values.sum(reading => reading * reading.abs()) < 0,
   }

@@ -68,3 +68,10 @@ test "letting go of the key isn't taken for turning it" {
   rows = Engine { ..four, ripple: each(5.0, 40.0), sag: each(0.0, 0.25), idle: 8 }.rows()
   for first in 1800..1920 by 8 { expect sensor_of(rows[first..]) == zeroed }
 }
+
+test "a surge that's cut off for a whole second isn't taken for the wait" {
+  rows = Engine { ..four, ripple: 10, surge_decay: 0.3, sag: each(0.0, 0.2), idle: 1 }.rows()
+  cut = limited(rows, each(145.0, 150.0))
+  expect sensor_of(cut.filter(row => row.time > 1.02)) == zeroed
+  expect shows_its_sensor(cut.filter(row => row.time > 0.95))
+}

@@ -78,6 +78,19 @@ pub fn Trace.without_strays(self) -> Trace {
   Trace { start: @time_of(2), step: @step, values }
 }
 
+// In seconds. A surge stays above the humps for longer than this, and a glitch doesn't.
+pub const longest_glitch = 0.02
+
+// The median of each stretch that's longer than a glitch. It's coarse, but no spike shows in it.
+pub fn Trace.lasting(self) -> Trace {
+  steps = max(@steps_in(longest_glitch), 5)
+  values = List.filled_by(max(@values.size / steps, 1), at => {
+    median(@values[at * steps..].first_items(steps))
+  })
+
+  Trace { start: @time_of(steps / 2), step: F64(steps) * @step, values }
+}
+
 pub fn intervals(times: [F64]) -> List<F64> {
   List.filled_by(max(times.size - 1, 0), at => times[at + 1] - times[at])
 }

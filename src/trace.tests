@@ -21,3 +21,8 @@ test "a stray step or two is taken out, and an edge stays where it was" {
   spiky = Trace { start: 0, step: 1, values: [0, 0, 9, 9, 0, 0, 0, 5, 5, 5] }
   expect spiky.without_strays() == Trace { start: 2, step: 1, values: [0, 0, 0, 0, 0, 5] }
 }
+
+test "a spike doesn't last, and nor does a part stretch at the end" {
+  spiky = Trace { start: 0, step: 1, values: [0, 9, 9, 0, 0, 5, 5, 0, 5, 5, 9] }
+  expect spiky.lasting() == Trace { start: 2, step: 5, values: [0, 5] }
+}
