@@ -1,6 +1,7 @@
 import random
 import ./engines {
-  Engine, Lapse, Row, dry_example, lagged, limited, sensed, to_recording, to_trace, with_spikes,
+  Engine, Lapse, Row, dry_example, joined, lagged, limited, sensed, to_recording, to_trace,
+  with_spikes,
 }
 import ./firing_order { FiringOrder }
 import ./oil { Effect }
@@ -125,6 +126,13 @@ test "without the pulse, an extra hump doesn't shift the cycles after it" {
   expect analysis.left_out == [:extra_hump]
   expect analysis.findings.map(finding => finding.low_cycles).sorted()
     == [0, 0, disturbed, analysis.used()]
+}
+
+test "without the pulse, a quick second try doesn't share the weak hump between two slots" {
+  first = Engine { ..weak_four, sag: 0, seconds: 4.2, idle: 0.1, pulse_lead: none }
+  analysis = analyzed(joined(first.rows(), first.rows()))
+  expect analysis.weak_slots().size == 1
+  expect analysis.findings.map(finding => finding.low_cycles).sorted() == [0, 0, 0, analysis.used()]
 }
 
 fn seals_with(cylinders: Size, leaking: [Int], seal: F64) -> List<F64> {

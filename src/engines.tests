@@ -124,3 +124,9 @@ pub fn with_spikes(take rows: List<Row>, amps: F64, length: F64, spacing: F64) -
 
   rows
 }
+
+// One recording that goes on into another.
+pub fn joined(first: [Row], second: [Row]) -> List<Row> {
+  later = first[first.size - 1].time + first[1].time - first[0].time
+  first + second.map(row => Row { ..row, time: row.time + later })
+}
