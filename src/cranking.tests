@@ -1,4 +1,5 @@
-import ./engines { Engine, Row, to_trace }
+import ./engines { Engine, Row, joined, to_trace }
+import ./physics { crank }
 
 const four = Engine { heights: [1, 1, 1, 1] }
 
@@ -20,6 +21,33 @@ test "of two attempts, the longer is used" {
   long = four.rows().map(row => Row { ..row, time: row.time + 3 })
   span = steady(short + long).span()
   expect 3.5 < span.start < 4.2 and 9.2 < span.end < 9.5
+}
+
+// In milliseconds.
+type Pause = Int where 100 <= it <= 1000
+type Attempt = Int where 1000 <= it <= 5000
+
+test "after any pause, the steady part is all within the longer attempt" (
+  pause: Pause,
+  shorter: Attempt,
+  is_short_first: Bool,
+) {
+  long = Engine { ..four, noise: 1, surge: each(0.0, 400.0), idle: F64(pause) / 2000 }
+  short = Engine { ..long, seconds: F64(shorter) / 1000 }
+  rows = if is_short_first {
+    joined(short.rows(), long.rows())
+  } else {
+    joined(long.rows(), short.rows())
+  }
+
+  key = long.idle + if is_short_first { short.seconds + 2 * short.idle } else { 0.0 }
+  span = steady(rows).span()
+  expect key <= span.start < key + 1 and key + 5.5 < span.end <= key + 6
+}
+
+test "an engine that runs ahead of its starter after each hump isn't taken for a pause" {
+  seals = List.filled(each(2, 3, 4, 8), 1.0)
+  expect steady(crank(seals, flywheel: each(0.06, 0.1))).span().length() > 5
 }
 
 test "a starter that's off, or only blipped, has no steady part" {
