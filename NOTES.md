@@ -31,7 +31,8 @@
 - Cells are split by commas, semicolons, tabs or bars, and may have decimal commas. Rows before the
   first that begins with a number are headings. A later row that isn't numbers refuses the file.
 - The dry and the oil test may come from different sensors.
-- If the key was turned more than once, only the longest attempt is used.
+- If the key was turned more than once, only the longest attempt is used. A pause of under a tenth of a
+  second may not be noticed.
 - Times in a report count from the file's first row.
 - Cylinder 1's hump is the one that peaks from 0.3 of a slot before the pulse to 0.6 after it. If the
   pulse falls between those, or isn't steady, the recording is judged with no cylinder named.

@@ -10,6 +10,11 @@ pub const noise_width = 0.02
 // lamps draw far less.
 const on_share = 0.3
 
+// The key was let go if the current stays under this share of the working load for this many
+// seconds. An engine that runs ahead of its starter after a hump does so for about half as long.
+const off_share = 0.15
+const shortest_pause = 0.075
+
 // A sagging battery can keep the current a little above what follows for as long as it's cranked.
 const settled_ratio = 1.05
 
@@ -27,11 +32,38 @@ fn longest_run(values: [F64], threshold: F64) -> (Int, Int) {
   longest
 }
 
+// Returns the first index and the end of each pause that has current on both sides of it.
+fn pauses(trace: Trace, working_load: F64) -> List<(Int, Int)> {
+  current = trace.smoothed(noise_width).values
+  off = off_share * working_load
+  var found = List<(Int, Int)>(), first = 0
+  for run in current.chunks_by(value => value < off) {
+    end = first + run.size
+    is_inside = first > 0 and end < current.size
+    if is_inside and run[0] < off and run.size >= trace.steps_in(shortest_pause) {
+      found.push((first, end))
+    }
+
+    first = end
+  }
+
+  found
+}
+
 // Returns the longest time for which the key was held.
 fn longest_attempt(trace: Trace) -> Trace? {
-  load = trace.smoothed(load_width).values
+  var load = trace.smoothed(load_width).values
   working_load = try load.sorted().get(load.size - 1 - trace.steps_in(longer_than_a_surge))
-  (first, run_end) = longest_run(load, on_share * working_load)
+  on = on_share * working_load
+
+  // Averaging bridges a short pause too, and the engine may start again at any cylinder.
+  for (start, end) in pauses(trace, working_load) {
+    if load[start..end].all(value => value > on) {
+      for edit value in load[start..end] { value = 0 }
+    }
+  }
+
+  (first, run_end) = longest_run(load, on)
 
   // Averaging carries the load on past the key's release, where the drop could pass for a flat
   // slot.

@@ -42,7 +42,10 @@ test "after any pause, the steady part is all within the longer attempt" (
 
   key = long.idle + if is_short_first { short.seconds + 2 * short.idle } else { 0.0 }
   span = steady(rows).span()
-  expect key <= span.start < key + 1 and key + 5.5 < span.end <= key + 6
+
+  // A moment's rest at the very end of a recording may be kept, as it is in the README's example.
+  end = key + 6 + if is_short_first and long.idle < 0.2 { long.idle } else { 0.0 }
+  expect key <= span.start < key + 1 and key + 5.5 < span.end <= end
 }
 
 test "an engine that runs ahead of its starter after each hump isn't taken for a pause" {
