@@ -15,6 +15,15 @@ test "exports from different tools read the same" {
   expect parse(text) == Recording { times: [0, 0.5], currents: [1.5, 2] }
 }
 
+test "a unit in a line above the headings isn't the time's" {
+  expect parse("Timebase 500 ms/div\nTime (s),Current\n0,1.5\n0.5,2\n").times == [0, 0.5]
+}
+
+test "a title may have an inch mark, and a long one doesn't hide the separator" {
+  expect parse("Bore 3.16\"\n0,1.5\n0.5,2\n").currents == [1.5, 2]
+  expect parse("Setting: on\n".repeat(25) + "0;1.5\n0.5;2\n").currents == [1.5, 2]
+}
+
 test "a bad cell is reported with its line" {
   cell = each("", "over", "NaN", "inf", "9.9e37")
   expect parse("t,i\n0,1\n1,{cell}\n") fails :bad_number(3, :current)
