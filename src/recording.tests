@@ -24,6 +24,40 @@ test "a title may have an inch mark, and a long one doesn't hide the separator" 
   expect parse("Setting: on\n".repeat(25) + "0;1.5\n0.5;2\n").currents == [1.5, 2]
 }
 
+table Title | line: Str {
+  blank     | ""
+  timebase  | "Timebase 500 ms/div"
+  interval  | "Sample interval (us),2000"
+  car       | "US spec MGB, dry; cold"
+  bore      | "Bore 3.16\""
+  nickname  | "\"Big\" Healey"
+  tabbed    | "Range (ms)\t10"
+  date      | "2027-01-08 10:30"
+}
+
+type Repeats = Int where 1 <= it <= 30
+
+test "no lines above the columns' headings change what's read" (
+  titles: List<Title>,
+  repeats: Repeats,
+) {
+  separator = each(",", ";", "\t", "|")
+  (heading, half_second) = each(("Time", "0.5"), ("t (s)", "0.5"), ("time-ms", "500"))
+  above = titles.map(title => "{title.line}\n").join("").repeat(repeats)
+  rows = "{heading},Current\n0,1.5\n{half_second},2\n".replace(",", separator)
+  expect parse(above + rows) == Recording { times: [0, 0.5], currents: [1.5, 2] }
+
+  line = titles.size * repeats + 4
+  for bad_row in ["x", "\"x"] {
+    _ = parse(above + rows + bad_row) catch problem {
+      expect problem.message().starts_with("line {line}: ")
+      continue
+    }
+
+    panic("it's refused")
+  }
+}
+
 test "a bad cell is reported with its line" {
   cell = each("", "over", "NaN", "inf", "9.9e37")
   expect parse("t,i\n0,1\n1,{cell}\n") fails :bad_number(3, :current)
