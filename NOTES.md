@@ -30,6 +30,8 @@
 - A firing order can be written 1-3-4-2, 1,3,4,2, "1 3 4 2" or 1342, and can begin at any cylinder.
 - Cells are split by commas, semicolons, tabs or bars, and may have decimal commas. Rows before the
   first that begins with a number are headings. A later row that isn't numbers refuses the file.
+- The time's unit comes from the last heading row of two or more cells whose first names a unit or
+  says "time".
 - The dry and the oil test may come from different sensors.
 - If the key was turned more than once, only the longest attempt is used. A pause of under a tenth of a
   second may not be noticed.

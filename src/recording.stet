@@ -47,41 +47,86 @@ fn parse_number(row: [Text], column: Column) -> F64? {
   if number.abs() <= max_magnitude { number } else { none }
 }
 
-const word_breaks = ascii_set(" _()[]/")
+const word_breaks = ascii_set(" _-.,:()[]<>/\"")
 
-// Finds the unit in a heading such as "Time (ms)" or "time_us".
+// Finds the unit in a heading such as "Time (ms)" or "time_us". A plain "Time" is in seconds.
 fn units_per_second(heading: Str) -> F64? {
+  var found: F64? = none
   for word in heading.lower_ascii().split_in(word_breaks) {
     match word {
       "ms" | "millis" | "milliseconds" => return 1e3
       "us" | "µs" | "μs" | "micros" | "microseconds" => return 1e6
+      "s" | "seconds" | "time" => found = 1
       else => {}
     }
   }
 
-  none
+  found
 }
 
-// Rows before the first that begins with a number are headings.
-fn parse_rows(text: Str) -> Recording fails Problem | csv.ParseError {
-  var rows = csv.reader(text, csv.guess_separator(text)), recording = Recording {}
-  var per_second = 1.0, first_time = 0.0, has_pulse = false
+const separators = ascii_set(",;\t|")
+const before_digits = ascii_set(" \t\"+-.")
+
+// Only the first few lines are used for a guess, so it has to begin where the numbers do.
+fn guess_separator(text: Str) -> csv.Separator {
+  var rest = text
+  while rest.cut('\n') is (line, some(after)) {
+    if line.trim_chars(before_digits).get(0) is some('0'..='9')
+        and line.find_in(separators) is not none {
+      break
+    }
+
+    rest = after
+  }
+
+  csv.guess_separator(rest)
+}
+
+// A title is free text, so it needn't be valid CSV.
+fn cells_of(line: Str, separator: csv.Separator) -> List<Text> {
+  var reader = csv.reader(line, separator)
+  _ = reader.next() catch _ { return line.split(separator).map(cell => "{cell}") }
+  reader.row
+}
+
+// What follows a file's headings, and what those said.
+data Body { text: Str, lines_above: Int = 0, per_second: F64 = 1 }
+
+// Lines before the first that begins with a number are headings. Titles and settings come before
+// the columns' own, so the last word on the time's unit is the one that counts.
+fn after_headings(text: Str, separator: csv.Separator) -> Body {
+  var body = Body { text }
+  while not body.text.is_empty() {
+    (line, after) = body.text.cut('\n')
+    cells = cells_of(line.trim_suffix("\r"), separator)
+    if parse_number(cells, :time) is not none { break }
+
+    if cells is [first, _, ..] {
+      body.per_second = units_per_second(first) else body.per_second
+    }
+
+    body.text = after else ""
+    body.lines_above += 1
+  }
+
+  body
+}
+
+fn parse_rows(body: Body, separator: csv.Separator) -> Recording fails Problem | csv.ParseError {
+  var rows = csv.reader(body.text, separator), recording = Recording {}
+  var first_time = 0.0, has_pulse = false
   while rows.next() {
     row = rows.row
-    line = rows.line
+    line = body.lines_above + rows.line
     if row.all(cell => cell.is_blank()) { continue }
 
+    time = parse_number(row, :time) else fail Problem.bad_number(line, :time)
     if recording.times.is_empty() {
-      first_time = parse_number(row, :time) else {
-        per_second = units_per_second(row[0]) else per_second
-        continue
-      }
-
+      first_time = time
       has_pulse = row.size > 2 and not row[2].is_blank()
     }
 
-    time = parse_number(row, :time) else fail Problem.bad_number(line, :time)
-    seconds = (time - first_time) / per_second
+    seconds = (time - first_time) / body.per_second
     if recording.times.last() is some(before) and seconds < before {
       fail Problem.time_goes_back(line)
     }
@@ -100,5 +145,9 @@ fn parse_rows(text: Str) -> Recording fails Problem | csv.ParseError {
 }
 
 pub fn parse(text: Str) -> Recording {
-  parse_rows(text) catch csv.ParseError(error) { fail Problem.not_csv(error) }
+  separator = guess_separator(text)
+  body = after_headings(text, separator)
+  parse_rows(body, separator) catch csv.ParseError(error) {
+    fail Problem.not_csv(csv.ParseError { ..error, line: body.lines_above + error.line })
+  }
 }
