@@ -98,8 +98,11 @@ fn after_headings(text: Str, separator: csv.Separator) -> Body {
   var body = Body { text }
   while not body.text.is_empty() {
     (line, after) = body.text.cut('\n')
-    cells = cells_of(line.trim_suffix("\r"), separator)
-    if parse_number(cells, :time) is not none { break }
+    heading = line.trim_suffix("\r")
+    cells = cells_of(heading, separator)
+
+    // Lines that end in a CR alone would all pass for one title. The reader says what's wrong.
+    if parse_number(cells, :time) is not none or heading.has('\r') { break }
 
     if cells is [first, _, ..] {
       body.per_second = units_per_second(first) else body.per_second

@@ -77,3 +77,7 @@ test "a rounded time may repeat, but time can't go back" {
 }
 
 test "a file with no numbers is refused" { expect parse(each("", "time,current\n")) fails :no_rows }
+
+test "lines that end in a CR alone are refused as such" {
+  expect parse("time,current\r0,1\r1,2\r") fails :not_csv(_)
+}
