@@ -70,6 +70,19 @@ test "a cycle with an extra hump is left out" {
   expect analysis.matches(weak_four.heights, tolerance: 20)
 }
 
+// Adds to the current in the first row of each pulse, as the pickup's lead can.
+fn with_crosstalk(rows: [Row], amps: F64) -> List<Row> {
+  List.filled_by(rows.size, at => {
+    is_edge = at > 0 and rows[at].pulse > rows[at - 1].pulse
+    Row { ..rows[at], current: rows[at].current + if is_edge { amps } else { 0.0 } }
+  })
+}
+
+test "a spike from cylinder 1's spark doesn't condemn the other three" {
+  rows = Engine { ..sound_four, rate: 200, noise: 1 }.rows()
+  expect analyzed(with_crosstalk(rows, 100)).weak_slots() == []
+}
+
 test "a missed or a stray pulse costs only the cycles beside it" {
   missed = analyzed(changed(weak_four.rows(), 2.5, 3.1, row => Row { ..row, pulse: 0 }))
   expect missed.left_out == [:wrong_length] and missed.weak_slots() == [2]
