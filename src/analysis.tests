@@ -385,6 +385,19 @@ test "after a second's wait, nothing else that moves the reading makes the senso
   expect found.is_reversed == (gain < 0) and found.rest.is_near(rest, gain.abs())
 }
 
+test "no spike at the pulse, of any size, changes which cylinder is weak" (
+  session: Session,
+  amps: Amps,
+) {
+  set_time_limit(120s)
+  timed_session = Session { ..session, has_pulse: true }
+
+  // In fewer rows than these, a hump itself is little more than a spike.
+  rate = each(max(200, 50 * session.cylinders), 1000)
+  rows = with_crosstalk(timed_session.rows(least_wait: 1, rate), F64(amps))
+  expect timed_session.is_found_in(analyzed(rows, session.cylinders))
+}
+
 // The current that this share of a session's rows are above, once the surge is over.
 fn level_exceeded_by(rows: [Row], share: F64) -> F64 {
   cranked = rows.map(row => row.current).filter(current => current > 50)
