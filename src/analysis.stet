@@ -151,9 +151,11 @@ pub fn analyze(recording: Recording, cylinders: Size) -> Analysis {
   steady = cranking.steady_part(whole) else fail Refusal.not_cranking
   if defects.is_clipped(recording, sensor, whole, steady, cylinders) { fail Refusal.clipped }
 
+  // A spark's spike comes at the same place in every cycle, so averaging wouldn't take it out.
+  clean = steady.without_spikes()
   candidates = match pulse.find(recording, steady.span()) {
-    some(pulses) => timed_candidates(steady, pulses, cylinders)
-    none => untimed_candidates(steady, cylinders)
+    some(pulses) => timed_candidates(clean, pulses, cylinders)
+    none => untimed_candidates(clean, cylinders)
   }
 
   judge(recording, candidates, cylinders)

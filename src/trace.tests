@@ -26,3 +26,8 @@ test "a spike doesn't last, and nor does a part stretch at the end" {
   spiky = Trace { start: 0, step: 1, values: [0, 9, 9, 0, 0, 5, 5, 0, 5, 5, 9] }
   expect spiky.lasting() == Trace { start: 2, step: 5, values: [0, 5] }
 }
+
+test "a spike is taken out, and the tip of a hump isn't" {
+  spiky = Trace { start: 0, step: 1, values: [0, 1, 2, 3, 2, 1, 0, 1, 2, 50, 2, 1, 0, 1] }
+  expect spiky.without_spikes().values == [0, 1, 2, 3, 2, 1, 0, 1, 2, 2, 2, 1, 0, 1]
+}
