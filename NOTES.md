@@ -2,15 +2,25 @@
 
 ## Open questions
 
-- Rule 7 has no exception, but the program falls short of it in three ways. With under a second
-  before the key, a sensor that's slow and cuts off the surge can be taken to rest at zero. So can
-  one whose noise is as large as the humps, after any wait. And since the resting level is measured
-  in noise, a cylinder that's right at 80% can go either way. Should a recording that doesn't show the
-  key be refused? That would close the first two, but would also refuse every recording that begins
-  after the key, so for now they're judged, and README.md says to start a second or two early.
-- From ten cylinders up, a bad leak can make a nearly sound cylinder that fires two or three places
-  later read as weak too. Its hump really is low, so rule 2 holds. Should the report warn of this, or
-  allow for overlapping strokes? Either would change today's reports, so for now README.md warns.
+- Should a recording be refused if it shows neither a still first second nor the key? Its sensor is
+  taken to rest at zero, which can blame a sound cylinder, against rule 7. That happens with under a
+  second's wait, if the sensor is slow and cuts off the surge or if something else moves the reading.
+  After any wait, it can happen in noise as large as the humps, or with both a cut-off surge and a
+  heavy load before the key. Refusing would close these, but would also refuse every recording that
+  begins after the key, so for now they're judged, and README.md says to start a second or two early.
+  Either way, a cylinder that's right at 80% may be called weak by one sensor and not by another.
+- Should a large engine that's mostly worn be measured against its best cylinders? A six with four at
+  half pressure is told that no cylinder is called weak, with only a caution about its two 215% humps.
+  The best humps aren't the standard because a leak makes the next hump tall.
+- Should the report warn that a bad leak can make a sound cylinder after it read as weak? From ten
+  cylinders up it's the second or third after. From five up it's the next, with a very light flywheel
+  or at about 100 rpm. Its hump really is low, so rule 2 holds, and for now README.md warns.
+- Should there be an option to say that the engine has a wasted spark? A twin's can't be told from a
+  dead cylinder 2, which the spec wants reported, so it gets a warning and not a refusal. And an engine
+  of eight or more with bad leaks in most alternate places is refused as having one.
+- Should a twelve's cylinders be named at all without knowing the spark's timing? With a very light
+  flywheel and a spark 15° after the top, the names are one place out, against rule 4.
+- Should an oil test be refused if it's the same recording as the dry one? It now points to a valve.
 
 ## Rules that must always hold
 
@@ -38,10 +48,10 @@
 - Times in a report count from the file's first row.
 - Cylinder 1's hump is the one that peaks from 0.3 of a slot before the pulse to 0.6 after it. If the
   pulse falls between those, or isn't steady, the recording is judged with no cylinder named.
-- With a steady pulse, a wasted spark is refused, and so is a firing order of the wrong length, unless
-  it looks just like dead cylinders, as a twin's wasted spark does. So a report in which every second
-  cylinder is under 30% carries a warning. Without the pulse the length can't be checked, but low
-  humps in changing places get a warning.
+- With a steady pulse, a wasted spark is refused, except in a twin. So is a firing order of the wrong
+  length, unless the humps happen to fit it, as a twin's fit a four with two dead cylinders. A report
+  in which every second cylinder is under 30% warns of both. Without the pulse the length can't be
+  checked, but low humps in changing places get a warning.
 - A cycle is also left out if a peak is over 0.3 of a slot from its place, if its pulses are over 25%
   further apart or closer than usual, if a quarter of a slot has no rows, or if it has as many deep
   troughs as humps. The report counts these by reason. Part cycles at either end aren't counted.

@@ -44,14 +44,18 @@ The pulse has to be cylinder 1's spark. One from elsewhere, such as a cam sensor
 names. If the engine has a wasted spark, which comes twice in each cycle, leave that column out. The
 engine has to be an evenly firing four-stroke.
 
-The sensor's resting level and direction are found from the first second, if nothing is switched on
-or moved in it, or else from the moment that the key is turned. If a
-recording shows neither clearly, the sensor is taken to rest at zero, and to be on backwards
-only if it reads negative. That's wrong for one whose reading falls from 2.5 V, and can blame a sound
+The sensor's resting level and direction are found from the first second, so switch nothing on and
+leave the clamp alone in it. Failing that, they're found from the moment that the key is turned. If a
+recording shows neither clearly, the sensor is taken to rest at zero, and to be on backwards only if
+it reads negative. That's wrong for one whose reading falls from 2.5 V, and can blame a sound
 cylinder, so do start recording first. A moment is usually enough, but a slow sensor, or one that
 cuts off the surge, may need the full second. That's been tested with sensors that lag by up to
 40 ms, and may not do if the noise is as large as the humps. Prefer one that lags by 5 ms or less,
 since a slower one smears the humps and can blame a sound cylinder near a weak one.
+
+Keep the pickup's lead away from the clamp's. Spikes of a row or two, or of about 2 ms, are taken out,
+but a longer one at each spark counts as part of a hump. Each hump needs about 15 rows for that, so
+from five cylinders up, record 50 rows a second for each cylinder.
 
 Choose a range that covers the humps, with a quarter of their height to spare. It's then harmless if
 the starting surge is cut off. A recording is refused if over a tenth of its steady rows are piled up
@@ -71,14 +75,16 @@ tallest hump. From six up it's a typical good one, since the humps beside a weak
 
 The figures are hump heights and not pressures. They exaggerate a leak in an engine of many
 cylinders. From ten up, a bad leak can make the second or third cylinder to fire after it read weak
-too, though that one is within 5% of the best. An engine that's evenly worn looks sound, and from six
-up so can one that's mostly worn, whose good cylinders then read well over 100%. Confirm a finding
-with a gauge.
+too, though that one is within 5% of the best. From five up, it can do that to the very next one if
+the flywheel is very light or the cranking is slow, so charge the battery first. An engine that's
+evenly worn looks sound, and from six up so can one that's mostly worn, whose good cylinders then read
+well over 100%. Confirm a finding with a gauge.
 
 ## What's proved, and what's tested
 
 The proofs begin at the humps that were counted and measured in each slot, and end at what's printed.
-They say nothing of a run that panics.
+They say nothing of a run that panics. So it's only tested that a good recording isn't refused, that a
+low hump means a leak, and that the first slot really is cylinder 1's.
 
 Proved of the analysis:
 
@@ -112,10 +118,11 @@ Proved of the report:
   way around. If either is refused, no report is printed, and the exit code isn't 0.
 
 Only tested: reading the file and the firing order's text, finding the sensor's resting level and
-direction, noticing clipping and gaps, removing the surge and the sag, finding and measuring the
-humps, trusting a pulse and matching it to its hump, and a large engine's choice of a sound hump when
-one is under half of another. So are the report's layout, its opening lines, its other warnings, the
-wording of the oil's effects, its column of changes, and the reasons for a refusal.
+direction, noticing clipping, gaps, pauses and a wasted spark, removing spikes, the surge and the sag,
+finding and measuring the humps, trusting a pulse and matching it to its hump, and a large engine's
+choice of a sound hump when one is under half of another. So are the report's layout, its opening
+lines, its other warnings, the wording of the oil's effects, its column of changes, and the reasons
+for a refusal.
 
 The tests use made-up traces with known heights, some with a cylinder that comes and goes. They also
 use a simulation of a starter turning 2 to 12 cylinders whose sound ones differ by up to 5%, with the
