@@ -74,6 +74,43 @@ test "a large engine with one sound cylinder left isn't passed without a caution
   })
 }
 
+// The humps of a six in which four cylinders hold about a quarter of their pressure.
+const worn_six = Engine { heights: [1, 0.29, 0.35, 0.34, 0.34, 0.86], noise: 1, idle: 1 }
+
+test "a six's four worn cylinders are weak, and recover with oil" with scenarios {
+  oiled = Engine { ..worn_six, heights: [0.99, 0.92, 0.95, 0.93, 0.95, 1] }
+  with_recordings([("six", worn_six), ("oiled", oiled)], () => {
+    expect run_command("six --order 1-5-3-6-2-4").stdout.ends_with("""
+
+
+      Cylinder 5 is weak: it was low in 7 of 7 cycles.
+      Cylinder 3 is weak: it was low in 7 of 7 cycles.
+      Cylinder 6 is weak: it was low in 7 of 7 cycles.
+      Cylinder 2 is weak: it was low in 7 of 7 cycles.
+      A hump reads well over 100% if it follows a weak one, or if most of the others are worn.
+
+      """)
+
+    expect run_command("six --order 1-5-3-6-2-4 --oil oiled").stdout.ends_with("""
+
+
+      Cylinder 5 recovers with oil, which points to worn rings or a worn bore.
+      Cylinder 3 recovers with oil, which points to worn rings or a worn bore.
+      Cylinder 6 recovers with oil, which points to worn rings or a worn bore.
+      Cylinder 2 recovers with oil, which points to worn rings or a worn bore.
+
+      """)
+  })
+}
+
+test "the tall hump after an eight's dead cylinder condemns no other" with scenarios {
+  eight = Engine { ..worn_six, heights: [0.99, 1, 1.13, 0, 1.54, 0.97, 1, 1] }
+  with_recordings([("eight", eight)], () => {
+    printed = run_command("eight --order 1-8-4-3-6-5-7-2").stdout
+    expect printed.count(" is weak") == 1 and printed.contains("Cylinder 3 is weak")
+  })
+}
+
 test "a sound twin with a wasted spark isn't condemned without a warning" with scenarios {
   with_recordings([], () => {
     scenarios.write_file("twin", to_csv(crank([1, 1], flywheel: 0.25, wastes_spark: true)))
