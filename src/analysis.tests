@@ -262,6 +262,31 @@ test "in any engine, one weak cylinder is found and no other" (
   if has_pulse { expect found == [slot] } else { expect found.size == 1 }
 }
 
+type UpToNine = Int where 2 <= it <= 9
+
+test "up to nine cylinders, the worn ones are found however many they are" (
+  cylinders: UpToNine,
+  sound_count: u8,
+  has_pulse: Bool,
+  seed: u16,
+) {
+  set_time_limit(120s)
+  var rng = random.new(seed)
+  var heights = List.filled_by(cylinders, at => {
+    if at <= Int(sound_count) % cylinders {
+      1 - 0.05 * rng.float()
+    } else {
+      0.3 + 0.2 * rng.float()
+    }
+  })
+
+  rng.shuffle(edit heights)
+  engine = Engine { heights, noise: 1, seconds: 8, pulse_lead: if has_pulse { 0.1 } else { none } }
+  found = analyzed(engine.rows(), cylinders).weak_slots()
+  worn = List.filled_by(cylinders, slot => slot).filter(slot => heights[slot] < 0.6)
+  if has_pulse { expect found == worn } else { expect found.size == worn.size }
+}
+
 test "a cylinder that comes and goes is weak only if it's low in over half of the cycles" (
   cylinders: Cylinders,
   rpm: Rpm,

@@ -70,6 +70,17 @@ fn sound_height(heights: [Size]) -> Size {
   max(undisturbed_height(heights), tallest.ceil_div(3))
 }
 
+// A hump is over five times the one before it. The first slot comes after the last.
+spec fn is_lifted(heights: [Size], at: Int) -> Bool {
+  before = if at == 0 { heights.size - 1 } else { at - 1 }
+  (heights.get(at) else 0) > 5 * (heights.get(before) else 0)
+}
+
+// The height is under 60% of a hump that no bad leak has lifted.
+spec fn is_outdone(height: Int, heights: [Size]) -> Bool {
+  any at, other in heights { 5 * height < 3 * other and not is_lifted(heights, at) }
+}
+
 // The heights can be in any unit, so long as it's the same for all.
 pub fn strengths_of(heights: [Size]) -> List<Strength> {
   require heights.any(height => height > 0)
@@ -83,6 +94,13 @@ pub fn strengths_of(heights: [Size]) -> List<Strength> {
 
   claim every at, height in heights {
     if heights.any(other => 4 * height < other) { result[at] < 800 }
+  }
+
+  // Up to nine cylinders, worn ones can't pass by being in the majority.
+  claim if heights.size <= 9 {
+    every at, height in heights {
+      if is_outdone(height, heights) { result[at] < 800 }
+    }
   }
 
   // Up to five cylinders, a strength is the share of the tallest hump, so a hump is low exactly
