@@ -9,9 +9,6 @@
   heavy load before the key. Refusing would close these, but would also refuse every recording that
   begins after the key, so for now they're judged, and README.md says to start a second or two early.
   Either way, a cylinder that's right at 80% may be called weak by one sensor and not by another.
-- Should a large engine that's mostly worn be measured against its best cylinders? A six with four at
-  half pressure is told that no cylinder is called weak, with only a caution about its two 215% humps.
-  The best humps aren't the standard because a leak makes the next hump tall.
 - Should the report warn that a bad leak can make a sound cylinder after it read as weak? From ten
   cylinders up it's the second or third after. From five up it's the next, with a very light flywheel
   or at about 100 rpm. Its hump really is low, so rule 2 holds, and for now README.md warns.
@@ -34,6 +31,8 @@
 7. If a recording begins before the key is turned, neither the sensor's resting level nor its
    direction changes which cylinders are called weak.
 8. A recording whose humps are plainly cut off is refused, and never passes or condemns a cylinder.
+9. Up to nine cylinders, a hump under 60% of another is low, unless that other is over five times the
+   hump before it. The first slot's hump comes after the last slot's.
 
 ## Other rules
 

@@ -71,14 +71,23 @@ slow, or its rows keep in step with the humps.
 
 A hump is *low* in a cycle if it's under 80% of a sound one, and a cylinder is *weak* if it's low in
 more than half of the usable cycles. At least three are needed. Up to five cylinders, 100% is the
-tallest hump. From six up it's a typical good one, since the humps beside a weak one read high.
+tallest hump. From six up it's a typical good one, since the humps beside a weak one read high. But
+from six to nine it's at least three quarters of the tallest, leaving aside any hump that's over five
+times the one before it, since a bad leak lifts the next.
 
 The figures are hump heights and not pressures. They exaggerate a leak in an engine of many
 cylinders. From ten up, a bad leak can make the second or third cylinder to fire after it read weak
 too, though that one is within 5% of the best. From five up, it can do that to the very next one if
-the flywheel is very light or the cranking is slow, so charge the battery first. An engine that's
-evenly worn looks sound, and from six up so can one that's mostly worn, whose good cylinders then read
-well over 100%. Confirm a finding with a gauge.
+the flywheel is very light or the cranking is slow, so charge the battery first.
+
+Some wear can be missed, so confirm a finding with a gauge:
+
+- An engine that's evenly worn looks sound.
+- From six to nine cylinders, if most are worn, those whose humps are 60% of the tallest or more can
+  pass. In the simulation, that's about 70% of full pressure or more. If each good hump is over five
+  times the one before it, humps down to about a quarter of the tallest can pass.
+- From ten up, an engine that's mostly worn can look sound, apart from good cylinders that read well
+  over 100%.
 
 ## What's proved, and what's tested
 
@@ -91,10 +100,12 @@ Proved of the analysis:
 - A cycle is used only if it has a slot for each cylinder, and each has one hump, or has none and
   counts as low. A cycle that's been read and found fit is always used.
 - Up to five cylinders, a hump is low exactly when it's under four fifths of another. From six up,
-  it's low exactly when it's under four fifths of more than a third of the humps, so long as none is
-  under half of another. If one is, all that's proved is that a hump within a fifth of every other is
-  never low, that one under a quarter of another always is, and that none is low while a shorter one
-  isn't.
+  it's low exactly when it's under four fifths of more than a third of the humps or, up to nine, under
+  60% of one, so long as none is under half of another. If one is, it's still proved that a hump within
+  a fifth of every other is never low, that one under a quarter of another always is, and that none is
+  low while a shorter one isn't.
+- Up to nine cylinders, a hump under 60% of another is low, unless that other is over five times the
+  hump before it.
 - A cylinder is called weak exactly when it's low in more than half of three or more cycles.
 - A cylinder's strength is its average over all of those cycles, measured against the other averages
   by the same rule as a hump. Up to five cylinders, that's its share of the best one.

@@ -12,6 +12,9 @@ pub fn is_low(strength: Strength) -> Bool { strength < low_limit }
 // which can make a hump beside it twice as tall, so the tallest humps aren't a fair standard.
 const overlapping_cylinders = 6
 
+// From ten up, they overlap so far that sound cylinders' humps can be nearly two to one.
+const many_cylinders = 10
+
 // More than a third of the humps reach `level`, and no more than a third pass it.
 spec fn is_upper_third(heights: [Size], level: Int) -> Bool {
   3 * heights.count(height => height > level) <= heights.size
@@ -53,9 +56,9 @@ fn undisturbed_height(heights: [Size]) -> Size {
   if undisturbed.is_empty() { rough } else { upper_height(undisturbed) }
 }
 
-// Returns the height that stands for a sound cylinder. It's at least a third of the tallest, so
-// that flat slots never set the standard.
-fn sound_height(heights: [Size]) -> Size {
+// Returns the height of a typical good hump. It's at least a third of the tallest, so that flat
+// slots never set the standard.
+fn good_height(heights: [Size]) -> Size {
   require heights.size > 0
   claim every height in heights { height <= 3 * result }
   claim any height in heights { result <= height }
@@ -79,6 +82,28 @@ spec fn is_lifted(heights: [Size], at: Int) -> Bool {
 // The height is under 60% of a hump that no bad leak has lifted.
 spec fn is_outdone(height: Int, heights: [Size]) -> Bool {
   any at, other in heights { 5 * height < 3 * other and not is_lifted(heights, at) }
+}
+
+fn tallest_unlifted(heights: [Size]) -> Size {
+  claim every at, height in heights { is_lifted(heights, at) or height <= result }
+  claim result == 0 or any at, height in heights { height == result and not is_lifted(heights, at) }
+
+  var tallest = 0
+  for at, height in heights {
+    before = heights[if at == 0 { heights.size - 1 } else { at - 1 }]
+    if height <= 5 * before { tallest = max(tallest, height) }
+  }
+
+  tallest
+}
+
+// Returns the height that counts as 100%, in quarters so that nothing is rounded. If most cylinders
+// are worn, a typical good hump is worn too, so three quarters of the tallest is the least.
+fn sound_quarters(heights: [Size]) -> Int {
+  require heights.size > 0
+
+  good = 4 * good_height(heights)
+  if heights.size < many_cylinders { max(good, 3 * tallest_unlifted(heights)) } else { good }
 }
 
 // The heights can be in any unit, so long as it's the same for all.
@@ -116,11 +141,21 @@ pub fn strengths_of(heights: [Size]) -> List<Strength> {
     }
   }
 
-  // From six up, it has to be under four fifths of more than a third of the humps. A deep dip lifts
-  // its neighbors, so those are then passed over, and this says nothing.
+  // From six up, it has to be under four fifths of more than a third of the humps or, up to nine,
+  // under 60% of one. A deep dip lifts its neighbors, so those are then passed over, and this says
+  // nothing.
   claim if heights.size >= 6 and has_no_deep_dip(heights) {
     every at, height in heights {
-      (result[at] < 800) == (3 * heights.count(other => 5 * height < 4 * other) > heights.size)
+      (result[at] < 800)
+        == (3 * heights.count(other => 5 * height < 4 * other) > heights.size
+          or (heights.size <= 9 and is_outdone(height, heights)))
+    }
+  }
+
+  // A hump that a leak has lifted never raises the standard above a typical good one.
+  claim every at, height in heights {
+    if 5 * height >= 4 * good_height(heights) and not is_outdone(height, heights) {
+      result[at] >= 800
     }
   }
 
@@ -131,19 +166,19 @@ pub fn strengths_of(heights: [Size]) -> List<Strength> {
     }
   }
 
-  standard = sound_height(heights)
+  quarters = sound_quarters(heights)
+  spec good = good_height(heights)
 
   // Rounding down doesn't move the limit, and the standard's rank turns that limit into a count.
   prove every height in heights {
-    (height * 1000 / standard < 800) == (5 * height < 4 * standard)
+    (4 * height * 1000 / quarters < 800) == (5 * height < quarters)
   }
 
   prove every height in heights {
-    if is_upper_third(heights, standard) {
-      (5 * height < 4 * standard)
-        == (3 * heights.count(other => 5 * height < 4 * other) > heights.size)
+    if is_upper_third(heights, good) {
+      (5 * height < 4 * good) == (3 * heights.count(other => 5 * height < 4 * other) > heights.size)
     }
   }
 
-  heights.map(height => height * sound / standard)
+  heights.map(height => 4 * height * sound / quarters)
 }

@@ -27,3 +27,18 @@ test "a hump is passed over as the standard only beside one that's under half of
   expect strengths_of([120, 49, 120, 100, 90, 90, 90])[4] == 1000
   expect strengths_of([120, 50, 120, 100, 90, 90, 90])[4] == 900
 }
+
+test "from six to nine cylinders, 100% is at least three quarters of the tallest hump" {
+  cylinders = each(6..=9)
+  expect strengths_of([101] + List.filled(cylinders - 1, 60))
+    == [1333] + List.filled(cylinders - 1, 792)
+  expect strengths_of([5] + List.filled(cylinders - 1, 3))[1] == 800
+  expect strengths_of([100] + List.filled(9, 50))[1] == 1000
+}
+
+test "that tallest is never one that's over five times the hump before it" {
+  expect strengths_of([20, 100, 50, 50, 50, 50])[3] == 666
+  expect strengths_of([20, 101, 50, 50, 50, 50])[3] == 1000
+  expect strengths_of([101, 50, 50, 50, 50, 20])[3] == 1000
+  expect strengths_of([101, 20, 50, 50, 50, 50])[3] == 660
+}
