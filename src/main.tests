@@ -1,7 +1,7 @@
 // These tests run the real main on a simulated machine.
 import server/scenarios { CommandResult, run_command }
-import ./engines { Engine, Lapse, dry_example, limited, oiled_example, sensed, to_csv }
-import ./physics { crank }
+import ./engines { Engine, Lapse, Row, dry_example, limited, oiled_example, sensed, to_csv }
+import ./physics { crank, with_idle }
 
 const weak_four = Engine { heights: [1, 0.9, 0.6, 1], rate: 200 }
 
@@ -108,6 +108,39 @@ test "the tall hump after an eight's dead cylinder condemns no other" with scena
   with_recordings([("eight", eight)], () => {
     printed = run_command("eight --order 1-8-4-3-6-5-7-2").stdout
     expect printed.count(" is weak") == 1 and printed.contains("Cylinder 3 is weak")
+  })
+}
+
+const twelve_order = "1-7-5-11-3-9-6-12-2-8-4-10"
+
+const exaggerated =
+  "With this many cylinders the figures exaggerate, so a hump is low only under 50%.\n"
+
+// A simulated twelve in which each cylinder holds 88% or more, but for the third to fire.
+fn uneven_twelve(third: F64, has_pulse: Bool = true) -> List<Row> {
+  seals = [1, 0.88, third, 1, 0.95, 0.97, 0.94, 0.93, 1, 0.98, 0.88, 0.96]
+  with_idle(crank(seals, flywheel: 0.25, has_pulse), before: 1, after: 0.5)
+}
+
+test "a twelve that's sound but uneven has no weak cylinder" with scenarios {
+  with_recordings([], () => {
+    scenarios.write_file("twelve", to_csv(uneven_twelve(third: 0.93)))
+    printed = run_command("twelve --order {twelve_order}").stdout
+    expect printed.contains("\nCylinder 7        66%  0 of 6  #############\n")
+    expect printed.ends_with(
+      "\n\nNothing is low in most cycles, so no cylinder is called weak.\n{exaggerated}"
+    )
+  })
+}
+
+test "a twelve's one leak takes no sound cylinder with it" with scenarios {
+  with_recordings([], () => {
+    scenarios.write_file("twelve", to_csv(uneven_twelve(third: 0)))
+    expect run_command("twelve --order {twelve_order}").stdout.ends_with(
+      "\n\nCylinder 5 is weak: it was low in 6 of 6 cycles.\n"
+        + "A hump reads well over 100% if it follows a weak one, or if most of the others are worn.\n"
+        + exaggerated
+    )
   })
 }
 
