@@ -571,10 +571,10 @@ data Rig {
 
 fn Rig.slot(self) -> Int { Int(@leaking) % @cylinders }
 
-// The leaking cylinder holds `seal` of its pressure, and each other from 95% to 100%.
-fn Rig.seals(self, seal: F64) -> List<F64> {
+// The leaking cylinder holds `seal` of its pressure, and each other has lost up to `wear` of it.
+fn Rig.seals(self, seal: F64, wear: F64 = 0.05) -> List<F64> {
   var rng = random.new(@seed)
-  var seals = List.filled_by(@cylinders, _ => 1 - 0.05 * rng.float())
+  var seals = List.filled_by(@cylinders, _ => 1 - wear * rng.float())
   seals[@slot()] = min(seals[@slot()], seal)
   seals
 }
@@ -589,11 +589,8 @@ fn Rig.rows(self, seals: [F64], has_pulse: Bool = true, least_wait: F64 = 0) -> 
   )
 }
 
-// From ten cylinders up, a leak also lowers the second and third humps after its own. One of those
-// that was a little low already can then be called weak too (README.md).
 fn Rig.is_found_in(self, analysis: Analysis) -> Bool {
-  distances = analysis.weak_slots().map(slot => (slot - @slot()).floor_mod(@cylinders)).sorted()
-  analysis.timing == :timed and (distances == [0] or (@cylinders >= 10 and distances is [0, 2 | 3]))
+  analysis.timing == :timed and analysis.weak_slots() == [@slot()]
 }
 
 test "in a simulated engine that's sound but uneven, nothing is weak" (rig: Rig, has_pulse: Bool) {
@@ -604,6 +601,14 @@ test "in a simulated engine that's sound but uneven, nothing is weak" (rig: Rig,
 test "in an uneven simulated engine, the leaking cylinder is found" (rig: Rig) {
   set_time_limit(120s)
   expect rig.is_found_in(analyzed(rig.rows(rig.seals(each(0.6, 0.3, 0.0))), rig.cylinders))
+}
+
+test "from ten cylinders up, none that holds 88% of its pressure is called weak" (rig: Rig) {
+  set_time_limit(120s)
+  large = Rig { ..rig, cylinders: 10 + rig.cylinders % 3 }
+  seal = each(1.0, 0.6, 0.0)
+  analysis = analyzed(large.rows(large.seals(seal, wear: 0.12)), large.cylinders)
+  expect analysis.weak_slots() == if seal < 1 { [large.slot()] } else { [] }
 }
 
 test "any engine with a wasted spark is refused, or if it's a twin, has a warning" (rig: Rig) {
@@ -656,12 +661,11 @@ test "in a simulated engine, oil tells worn rings from a valve" (rig: Rig, apart
   changes =
     oil.compare(analyzed(rig.rows(dry), rig.cylinders), analyzed(rig.rows(oiled), rig.cylinders))
   for slot, change in changes else panic("both have the pulse") {
-    follows_leak = [2, 3].any(back => dry[(slot - back).floor_mod(rig.cylinders)] == 0.5)
     if has_rings and slot == rings {
       expect change.effect == Effect.recovered
     } else if has_valve and slot == valve {
       expect change.effect == Effect.unchanged
-    } else if rig.cylinders < 10 or not follows_leak {
+    } else {
       expect change.effect is none
     }
   }
