@@ -9,9 +9,11 @@
   heavy load before the key. Refusing would close these, but would also refuse every recording that
   begins after the key, so for now they're judged, and README.md says to start a second or two early.
   Either way, a cylinder that's right at 80% may be called weak by one sensor and not by another.
-- Should the report warn that a bad leak can make a sound cylinder after it read as weak? From ten
-  cylinders up it's the second or third after. From five up it's the next, with a very light flywheel
-  or at about 100 rpm. Its hump really is low, so rule 2 holds, and for now README.md warns.
+- From ten cylinders up, is a slot with no hump flat if it reads from 50% to 80%? It isn't low, so it
+  can't count as a weak hump, and for now its cycle is left out, as a smaller engine's is from 80%. In
+  simulations it was nearly always a sound cylinder near bad leaks, so calling it flat would blame
+  that. The cost is that about 1% of tens and twelves with three or four bad leaks are refused, and so
+  can be a sixteen with two.
 - Should there be an option to say that the engine has a wasted spark? A twin's can't be told from a
   dead cylinder 2, which the spec wants reported, so it gets a warning and not a refusal. And an engine
   of eight or more with bad leaks in most alternate places is refused as having one.
@@ -54,6 +56,8 @@
 - A cycle is also left out if a peak is over 0.3 of a slot from its place, if its pulses are over 25%
   further apart or closer than usual, if a quarter of a slot has no rows, or if it has as many deep
   troughs as humps. The report counts these by reason. Part cycles at either end aren't counted.
+- A slot with no hump is flat only if it's low. Otherwise its cycle is left out.
+- From ten cylinders up, each recording's report ends with a line that gives the limit for low.
 - A recording is refused if it has under six rows to a slot.
 - A recording with no pulse is judged. Evenly spaced dead cylinders look like a sound engine at half
   the speed there, so a result with nothing weak always carries a warning that says so.

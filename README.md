@@ -69,16 +69,18 @@ slow, or its rows keep in step with the humps.
 
 ## Reading the report
 
-A hump is *low* in a cycle if it's under 80% of a sound one, and a cylinder is *weak* if it's low in
-more than half of the usable cycles. At least three are needed. Up to five cylinders, 100% is the
-tallest hump. From six up it's a typical good one, since the humps beside a weak one read high. But
-from six to nine it's at least three quarters of the tallest, leaving aside any hump that's over five
-times the one before it, since a bad leak lifts the next.
+A hump is *low* in a cycle if it's under 80% of a sound one or, from ten cylinders up, under 50%. A
+cylinder is *weak* if it's low in more than half of the usable cycles. At least three are needed.
+
+Up to five cylinders, 100% is the tallest hump. From six up it's a typical good one, since the humps
+beside a weak one read high. But from six to nine it's at least three quarters of the tallest, leaving
+aside any hump that's over five times the one before it, since a bad leak lifts the next.
 
 The figures are hump heights and not pressures. They exaggerate a leak in an engine of many
-cylinders. From ten up, a bad leak can make the second or third cylinder to fire after it read weak
-too, though that one is within 5% of the best. From five up, it can do that to the very next one if
-the flywheel is very light or the cranking is slow, so charge the battery first.
+cylinders: in a simulated twelve, 88% of full pressure reads as about 65%. From five up, a bad leak can
+make the very next cylinder to fire read weak too, if the flywheel is very light or the cranking is
+slow, so charge the battery first. From ten up, several bad leaks can make a sound cylinder read weak,
+or get the recording refused.
 
 Some wear can be missed, so confirm a finding with a gauge:
 
@@ -99,14 +101,17 @@ Proved of the analysis:
 
 - A cycle is used only if it has a slot for each cylinder, and each has one hump, or has none and
   counts as low. A cycle that's been read and found fit is always used.
-- Up to five cylinders, a hump is low exactly when it's under four fifths of another. From six up,
-  it's low exactly when it's under four fifths of more than a third of the humps or, up to nine, under
-  60% of one, so long as none is under half of another. If one is, it's still proved that a hump within
-  a fifth of every other is never low, that one under a quarter of another always is, and that none is
-  low while a shorter one isn't.
+- A hump is low exactly when it reads under 80% or, from ten cylinders up, under 50%.
+- Up to five cylinders, a hump reads under 80% exactly when it's under four fifths of another. From six
+  up, it does exactly when it's under four fifths of more than a third of the humps or, up to nine,
+  under 60% of one, so long as none is under half of another.
+- In any engine, a hump within a fifth of every other is never low, one under a quarter of another
+  always is, and none is low while a shorter one isn't. From ten up, the first two shares are a half
+  and a sixth.
 - Up to nine cylinders, a hump under 60% of another is low, unless that other is over five times the
   hump before it.
-- A cylinder is called weak exactly when it's low in more than half of three or more cycles.
+- A cylinder is called weak exactly when it's low in more than half of three or more cycles. One whose
+  slot is flat in more than half of them always is.
 - A cylinder's strength is its average over all of those cycles, measured against the other averages
   by the same rule as a hump. Up to five cylinders, that's its share of the best one.
 - A recording is judged only after the check for clipping has passed it. It's treated as timed only
@@ -124,7 +129,8 @@ Proved of the report:
   given under its own cylinder's name.
 - In a timed recording, a slot's name is the cylinder at that place in the firing order. Otherwise
   it's letters, and that recording's report is the same for any firing order of that length.
-- With no pulse, a result with nothing weak always carries its warning.
+- With no pulse, a result with nothing weak always carries its warning. From ten cylinders up,
+  each recording's report ends with the line about 50%.
 - What's printed is the report on the files that were named, with the dry and the oil test the right
   way around. If either is refused, no report is printed, and the exit code isn't 0.
 
@@ -136,6 +142,6 @@ lines, its other warnings, the wording of the oil's effects, its column of chang
 for a refusal.
 
 The tests use made-up traces with known heights, some with a cylinder that comes and goes. They also
-use a simulation of a starter turning 2 to 12 cylinders whose sound ones differ by up to 5%, with the
-oil test and with reversed, slow and cut-off sensors. Nothing has been tried on a recording of a real
-engine.
+use a simulation of a starter turning 2 to 12 cylinders whose sound ones differ by up to 5%, or from
+ten up by 12%, with the oil test and with reversed, slow and cut-off sensors. Nothing has been tried
+on a recording of a real engine.

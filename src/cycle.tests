@@ -17,6 +17,13 @@ test "a slot that's high without a hump isn't flat" {
   expect Cycle.of([hump(50), flat(45), hump(50)]) fails :unclear_hump
 }
 
+test "from ten cylinders up, a slot with no hump is flat only under 50%" {
+  nine = List.filled(9, hump(100))
+  expect Cycle.of(nine + [flat(49)]).strengths[9] == 490
+  expect Cycle.of(nine + [flat(50)]) fails :unclear_hump
+  expect Cycle.of(nine[1..] + [flat(79)]).strengths[8] == 790
+}
+
 test "a cycle of flat slots isn't used" {
   expect Cycle.of([flat(0), flat(0)]) fails :no_humps
   expect Cycle.of([flat(1), flat(2)]) fails :unclear_hump

@@ -113,7 +113,7 @@ test "the tall hump after an eight's dead cylinder condemns no other" with scena
 
 const twelve_order = "1-7-5-11-3-9-6-12-2-8-4-10"
 
-const exaggerated =
+const limit_line =
   "With this many cylinders the figures exaggerate, so a hump is low only under 50%.\n"
 
 // A simulated twelve in which each cylinder holds 88% or more, but for the third to fire.
@@ -128,7 +128,7 @@ test "a twelve that's sound but uneven has no weak cylinder" with scenarios {
     printed = run_command("twelve --order {twelve_order}").stdout
     expect printed.contains("\nCylinder 7        66%  0 of 6  #############\n")
     expect printed.ends_with(
-      "\n\nNothing is low in most cycles, so no cylinder is called weak.\n{exaggerated}"
+      "\n\nNothing is low in most cycles, so no cylinder is called weak.\n{limit_line}"
     )
   })
 }
@@ -139,7 +139,23 @@ test "a twelve's one leak takes no sound cylinder with it" with scenarios {
     expect run_command("twelve --order {twelve_order}").stdout.ends_with(
       "\n\nCylinder 5 is weak: it was low in 6 of 6 cycles.\n"
         + "A hump reads well over 100% if it follows a weak one, or if most of the others are worn.\n"
-        + exaggerated
+        + limit_line
+    )
+  })
+}
+
+test "from ten cylinders up, each recording's report ends with the limit" with scenarios {
+  nine = Engine { heights: List.filled(9, 1.0) }
+  ten = Engine { heights: [1, 1, 0.3, 1, 1, 0.6, 1, 1, 1, 1] }
+  oiled = Engine { ..ten, heights: [1, 1, 0.6, 1, 1, 0.6, 1, 1, 1, 1] }
+  with_recordings([("nine", nine), ("ten", ten), ("oiled", oiled)], () => {
+    expect run_command("nine --order 123456789").stdout.ends_with("no cylinder is called weak.\n")
+
+    printed = run_command("ten --order 1-2-3-4-5-6-7-8-9-10 --oil oiled").stdout
+    expect printed.contains("{limit_line}\nWITH OIL\n")
+    expect printed.contains("{limit_line}\nCOMPARED\n")
+    expect printed.ends_with(
+      "\n\nCylinder 3 recovers with oil, which points to worn rings or a worn bore.\n"
     )
   })
 }

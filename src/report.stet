@@ -5,12 +5,12 @@ import ./cycle { Flaw }
 import ./firing_order { FiringOrder }
 import ./labels { is_name_of, label_of }
 import ./oil { Change }
-import ./strength { Strength, sound }
+import ./strength { Strength, many_cylinders, sound }
 import ./verdict { Finding, min_cycles }
 
 const full_bar = 20
 
-// A hump this strong is as far above a sound one as a low one is below.
+// A hump this strong is as far above a sound one as 80% is below.
 const high_limit = 1250
 
 // The gap between two humps can read as high as this, if it's given a slot of its own.
@@ -102,11 +102,16 @@ fn is_every_second_flat(findings: [Finding]) -> Bool {
   findings.chunks(2).all(pair => pair is [_, second] and second.strength < gap_limit)
 }
 
+const exaggerated =
+  "With this many cylinders the figures exaggerate, so a hump is low only under 50%.\n"
+
 // These are given no names, so they can't blame a cylinder.
 fn cautions(analysis: Analysis) -> Text {
   claim if analysis.timing == :no_pulse and analysis.findings.all(finding => not finding.is_weak) {
     result.starts_with("Check that the speed above is right.")
   }
+
+  claim if analysis.findings.size >= 10 { result.ends_with(exaggerated) }
 
   findings = analysis.findings
   var text = ""
@@ -136,6 +141,8 @@ fn cautions(analysis: Analysis) -> Text {
       "A hump reads well over 100% if it follows a weak one, or if most of the others are worn.\n"
     )
   }
+
+  if findings.size >= many_cylinders { text.add(exaggerated) }
 
   text
 }

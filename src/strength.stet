@@ -4,16 +4,22 @@
 pub type Strength = Size
 
 pub const sound = 1000
-pub const low_limit = 800
-
-pub fn is_low(strength: Strength) -> Bool { strength < low_limit }
 
 // From six cylinders up, compression strokes overlap. The engine gains speed through a weak one,
 // which can make a hump beside it twice as tall, so the tallest humps aren't a fair standard.
 const overlapping_cylinders = 6
 
 // From ten up, they overlap so far that sound cylinders' humps can be nearly two to one.
-const many_cylinders = 10
+pub const many_cylinders = 10
+
+// Claims use this, so that a slip in `is_low` can't change them too.
+pub spec fn low_limit(cylinders: Int) -> Int {
+  if cylinders <= 9 { 800 } else { 500 }
+}
+
+pub fn is_low(strength: Strength, cylinders: Size) -> Bool {
+  strength < if cylinders < many_cylinders { 800 } else { 500 }
+}
 
 // More than a third of the humps reach `level`, and no more than a third pass it.
 spec fn is_upper_third(heights: [Size], level: Int) -> Bool {
@@ -111,14 +117,20 @@ pub fn strengths_of(heights: [Size]) -> List<Strength> {
   require heights.any(height => height > 0)
   claim result.size == heights.size
 
-  // A hump within a fifth of every other is never low, and one under a quarter of another always
-  // is.
+  // A hump within a fifth of every other is never low. Up to nine cylinders, one under a quarter of
+  // another always is.
   claim every at, height in heights {
     if heights.all(other => 5 * height >= 4 * other) { result[at] >= 800 }
   }
 
   claim every at, height in heights {
     if heights.any(other => 4 * height < other) { result[at] < 800 }
+  }
+
+  // From ten up, where low is under 500, those shares are a half and a sixth.
+  claim every at, height in heights {
+    (if heights.all(other => 2 * height >= other) { result[at] >= 500 })
+      and (if heights.any(other => 6 * height < other) { result[at] < 500 })
   }
 
   // Up to nine cylinders, worn ones can't pass by being in the majority.
@@ -141,9 +153,9 @@ pub fn strengths_of(heights: [Size]) -> List<Strength> {
     }
   }
 
-  // From six up, it has to be under four fifths of more than a third of the humps or, up to nine,
-  // under 60% of one. A deep dip lifts its neighbors, so those are then passed over, and this says
-  // nothing.
+  // From six up, a hump reads under 80% if it's under four fifths of more than a third of the humps
+  // or, up to nine, under 60% of one. A deep dip lifts its neighbors, so those are then passed
+  // over, and this says nothing.
   claim if heights.size >= 6 and has_no_deep_dip(heights) {
     every at, height in heights {
       (result[at] < 800)
@@ -169,7 +181,11 @@ pub fn strengths_of(heights: [Size]) -> List<Strength> {
   quarters = sound_quarters(heights)
   spec good = good_height(heights)
 
-  // Rounding down doesn't move the limit, and the standard's rank turns that limit into a count.
+  // Rounding down doesn't move a limit, and the standard's rank turns that limit into a count.
+  prove every height in heights {
+    (4 * height * 1000 / quarters < 500) == (8 * height < quarters)
+  }
+
   prove every height in heights {
     (4 * height * 1000 / quarters < 800) == (5 * height < quarters)
   }

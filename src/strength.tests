@@ -21,7 +21,10 @@ test "flat slots are low even if nearly all are flat" {
   expect strengths_of([1, 2, 90, 1, 0, 2]) == [33, 66, 3000, 33, 0, 66]
 }
 
-test "low means under 80%" { expect is_low(799) and not is_low(800) }
+test "low means under 80%, or from ten cylinders up, under 50%" {
+  (cylinders, limit) = each((2, 800), (9, 800), (10, 500), (16, 500))
+  expect is_low(limit - 1, cylinders) and not is_low(limit, cylinders)
+}
 
 test "a hump is passed over as the standard only beside one that's under half of it" {
   expect strengths_of([120, 49, 120, 100, 90, 90, 90])[4] == 1000

@@ -1,6 +1,6 @@
 // Averages the usable cycles, and decides which slots are weak.
 import ./cycle { Cycle }
-import ./strength { Strength, is_low, strengths_of }
+import ./strength { Strength, is_low, low_limit, strengths_of }
 
 // With fewer cycles than this, "most cycles" would mean very little.
 pub const min_cycles = 3
@@ -9,7 +9,11 @@ pub const min_cycles = 3
 pub data Finding { strength: Strength, low_cycles: Size, is_weak: Bool }
 
 pub spec fn times_low(cycles: [Cycle], slot: Int) -> Int {
-  cycles.count(cycle => (cycle.strengths.get(slot) else 1000) < 800)
+  cycles.count(cycle => (cycle.strengths.get(slot) else 1000) < low_limit(cycle.strengths.size))
+}
+
+spec fn times_flat(cycles: [Cycle], slot: Int) -> Int {
+  cycles.count(cycle => cycle.slots.get(slot) is some(read) and read.humps == 0)
 }
 
 spec fn total(cycles: [Cycle], slot: Int) -> Int {
@@ -32,6 +36,13 @@ pub fn judge(cycles: [Cycle], slot_count: Size) -> List<Finding>? {
     every slot, finding in findings {
       (if times_low(cycles, slot) <= 1 { not finding.is_weak })
         and (if times_low(cycles, slot) >= cycles.size - 1 { finding.is_weak })
+    }
+  }
+
+  // In an engine of any size, a slot that's flat in most cycles is weak.
+  claim if result is some(findings) {
+    every slot, finding in findings {
+      if 2 * times_flat(cycles, slot) > cycles.size { finding.is_weak }
     }
   }
 
@@ -69,10 +80,11 @@ pub fn judge(cycles: [Cycle], slot_count: Size) -> List<Finding>? {
   // later ones count for less.
   totals = List.filled_by(slot_count, slot => Size(cycles.sum(cycle => cycle.strengths[slot])))
   prove every slot in 0..slot_count { totals[slot] == total(cycles, slot) }
+  prove every slot in 0..slot_count { times_flat(cycles, slot) <= times_low(cycles, slot) }
   averages = strengths_of(totals)
 
   List.filled_by(slot_count, slot => {
-    low_cycles = cycles.count(cycle => is_low(cycle.strengths[slot]))
+    low_cycles = cycles.count(cycle => is_low(cycle.strengths[slot], slot_count))
     Finding { strength: averages[slot], low_cycles, is_weak: 2 * low_cycles > cycles.size }
   })
 }
