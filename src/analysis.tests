@@ -485,6 +485,24 @@ test "no brief spikes make whole humps look cut off" (session: Session, spikes: 
   expect not is_refused_as_clipped(spikes.added_to(spared), session.cylinders)
 }
 
+test "spikes that rise from the troughs to just above the humps aren't cut-off tops" {
+  session = Session {
+    cylinders: 12,
+    rpm: 120,
+    weak: 4,
+    sag: 0,
+    wait: 14,
+    has_pulse: false,
+    has_release: false,
+    seed: 20,
+  }
+
+  rows = session.rows(least_wait: 1)
+  spikes = Interference { amps: 47, milliseconds: 3, per_second: 20 }
+  spared = limited(rows, level_exceeded_by(rows, 0) + 20)
+  expect not is_refused_as_clipped(spikes.added_to(spared), session.cylinders)
+}
+
 fn is_refused_as_clipped(rows: [Row], cylinders: Size) -> Bool {
   _ = analyzed(rows, cylinders) catch refusal { return refusal is :clipped }
   false
