@@ -127,8 +127,14 @@ pub fn is_clipped(
   later = currents_in(recording, sensor, settled, spikes)
   one_hump = (clipped_share_of_slot / F64(cylinders)).clamp(least_hump_share, greatest_hump_share)
 
+  // It also lets taller spikes count as rows, so it's the later humps that have to near the limit.
+  later_humps = steady.part(steady.index_of(settled.start), steady.values.size)
+  nears_limit = highest <= spike_level(later_humps, troughs) + widest_band * swing
+
   bands.any(band => is_piled_up(rows, tops, band * swing, clipped_share))
-    or (later.size > 0 and bands.any(band => is_piled_up(later, tops, band * swing, one_hump)))
+    or (later.size > 0
+      and nears_limit
+      and bands.any(band => is_piled_up(later, tops, band * swing, one_hump)))
     or sits_on(rows, highest, swing, has_surge)
     or (has_surge and is_stuck_at(rows, highest))
 }
