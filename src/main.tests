@@ -285,6 +285,39 @@ test "the dry and the oil test may come from different sensors" with scenarios {
   })
 }
 
+fn same_recording(dry: Str, oiled: Str) -> CommandResult {
+  refusal(2, "{dry} and {oiled} are the same recording. Record again with oil in the cylinders.")
+}
+
+test "the dry recording is refused as the oil test" with scenarios {
+  with_recordings([], () => {
+    scenarios.write_file("dry.csv", to_csv(dry_example()))
+    scenarios.write_file("copy.csv", "With oil\n" + to_csv(dry_example()))
+    for oiled in ["copy.csv", "dry.csv"] {
+      expect run_command("dry.csv --order 1-3-4-2 --oil {oiled}")
+        == same_recording("dry.csv", oiled)
+    }
+  })
+}
+
+test "a file that's given twice is first reported as bad, or as one that can't be judged"
+    with scenarios {
+  with_recordings([("short", Engine { ..weak_four, seconds: 2.7 })], () => {
+    scenarios.write_file("bad", "0,1\n1,x\n")
+    expect run_command("bad --order 1342 --oil bad")
+      == refusal(2, "bad: line 2: the current isn't a number in range")
+    expect run_command("short --order 1342 --oil short")
+      == refusal(1, "short: found 2 usable cycles, and 3 are needed. Crank for longer.")
+    expect run_command("short --order 1342 --oil bad").exit_code == 1
+
+    // It's the same rows, but this heading makes them too brief to judge.
+    scenarios.write_file("dry", to_csv(dry_example()))
+    scenarios.write_file("ms", to_csv(dry_example()).replace("time", "time (ms)"))
+    expect run_command("dry --order 1342 --oil ms")
+      == refusal(1, "ms: found no steady cranking. Crank for at least five seconds.")
+  })
+}
+
 const cut_off = "the current is stuck at its highest reading, so the humps are cut off. Use a "
   + "higher range on the clamp or the logger."
 
