@@ -300,6 +300,53 @@ test "the dry recording is refused as the oil test" with scenarios {
   })
 }
 
+// How another tool might save the same rows.
+data Export { has_title: Bool, has_headings: Bool, has_decimal_commas: Bool, has_crlf: Bool }
+
+fn Export.of(self, rows: [Row]) -> Text {
+  var text = rows
+    .map(row => "{row.time.to_fixed(4)},{row.current.to_fixed(3)},{row.pulse.to_fixed(1)}\n")
+    .join("")
+
+  if @has_headings { text = "t (s),amps,spark\n" + text }
+  if @has_title { text = "With oil\n\n" + text }
+  if @has_decimal_commas { text = text.replace(",", ";").replace(".", ",") }
+  if @has_crlf { text.replace("\n", "\r\n") } else { text }
+}
+
+type Difference = nothing | sign_of_zero | one_time | one_current | one_pulse | every_time
+
+test "an oil test is refused exactly when its numbers are the dry test's" (
+  export: Export,
+  at: u16,
+  has_pulse: Bool,
+) with scenarios {
+  set_time_limit(120s)
+  dry = dry_example().map(row => Row { ..row, pulse: if has_pulse { row.pulse } else { 0 } })
+  var oiled = copy dry
+  changed = Int(at) % dry.size
+  difference = each(Difference.all)
+  match difference {
+    :nothing => {}
+    :sign_of_zero => oiled[0].pulse = -0.0
+    :one_time => oiled[changed].time += 0.0001
+    :one_current => oiled[changed].current += 0.001
+    :one_pulse => oiled[changed].pulse += 0.1
+    :every_time => for edit row in oiled { row.time += 10 }
+  }
+
+  with_recordings([], () => {
+    scenarios.write_file("dry", to_csv(dry))
+    scenarios.write_file("oiled", export.of(oiled))
+    ended = run_command("dry --order 1342 --oil oiled")
+    if difference is :nothing | :sign_of_zero {
+      expect ended == same_recording("dry", "oiled")
+    } else {
+      expect ended.exit_code == 0 and ended.stdout.contains("\nCOMPARED\n")
+    }
+  })
+}
+
 test "a file that's given twice is first reported as bad, or as one that can't be judged"
     with scenarios {
   with_recordings([("short", Engine { ..weak_four, seconds: 2.7 })], () => {
