@@ -19,7 +19,6 @@
   of eight or more with bad leaks in most alternate places is refused as having one.
 - Should a twelve's cylinders be named at all without knowing the spark's timing? With a very light
   flywheel and a spark 15° after the top, the names are one place out, against rule 4.
-- Should an oil test be refused if it's the same recording as the dry one? It now points to a valve.
 
 ## Rules that must always hold
 
@@ -44,6 +43,9 @@
 - The time's unit comes from the last heading row of two or more cells whose first names a unit or
   says "time".
 - The dry and the oil test may come from different sensors.
+- They're refused as the same recording if every time, current and pulse is the same number, however
+  it's written. Further columns aren't read. A copy with its times shifted, or in another unit, is
+  judged. A file that's bad or can't be judged is reported as that first.
 - If the key was turned more than once, only the longest attempt is used. A pause of under a tenth of a
   second may not be noticed.
 - Times in a report count from the file's first row.

@@ -27,7 +27,8 @@ Add a second recording, made with a little oil in each cylinder, to tell rings f
     Cylinder 4 recovers with oil, which points to worn rings or a worn bore.
 
 It exits with 0 after any report, 1 if a recording can't be judged, 2 for a bad file or option, and
-3 if the report couldn't be written.
+3 if the report couldn't be written. An oil test that has the same rows of numbers as the dry one is a
+bad file.
 
 ## Making a recording
 
@@ -133,6 +134,8 @@ Proved of the report:
   each recording's report ends with the line about 50%.
 - What's printed is the report on the files that were named, with the dry and the oil test the right
   way around. If either is refused, no report is printed, and the exit code isn't 0.
+- A dry and an oil test are reported only after the check that their rows differ. Whether that check
+  answers rightly is only tested.
 
 Only tested: reading the file and the firing order's text, finding the sensor's resting level and
 direction, noticing clipping, gaps, pauses and a wasted spark, removing spikes, the surge and the sag,

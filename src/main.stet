@@ -38,34 +38,44 @@ fn read_recording(file: cli.File) -> Recording {
   }
 }
 
-fn analyze_file(file: cli.File, order: FiringOrder) -> Analysis {
+data Judged { recorded: Recording, analysis: Analysis }
+
+fn analyze_file(file: cli.File, order: FiringOrder) -> Judged {
   claim if succeeds {
     any read_recording(read) returned rows {
       identical(read, file) and any analysis.analyze(given, cylinders) returned analyzed {
-        identical(given, rows) and cylinders == order.size() and identical(analyzed, result)
+        identical(given, rows)
+          and cylinders == order.size()
+          and identical(rows, result.recorded)
+          and identical(analyzed, result.analysis)
       }
     }
   }
 
   recorded = read_recording(file)
-  analysis.analyze(recorded, order.size()) catch refusal {
+  analyzed = analysis.analyze(recorded, order.size()) catch refusal {
     fail Failure {
       trouble: :cannot_judge,
       message: "{file.text()}: {report.explain(refusal, order)}",
     }
   }
+
+  Judged { recorded, analysis: analyzed }
 }
 
 fn run(options: Options) {
   // All that's printed is the report on the files that were named, in the order that was given.
+  // A recording is never compared with itself.
   claim if succeeds {
     any FiringOrder.parse(text) returned order {
       text == options.order and any analyze_file(trace, _) returned dry {
         identical(trace, options.trace) and match options.oil {
           some(oil) => any analyze_file(file, _) returned oiled {
-            identical(file, oil) and io.printed() == report.describe_both(dry, oiled, order).bytes
+            identical(file, oil)
+              and not dry.recorded.has_same_rows(oiled.recorded)
+              and io.printed() == report.describe_both(dry.analysis, oiled.analysis, order).bytes
           }
-          none => io.printed() == report.describe(dry, order).bytes
+          none => io.printed() == report.describe(dry.analysis, order).bytes
         }
       }
     }
@@ -80,8 +90,19 @@ fn run(options: Options) {
 
   dry = analyze_file(options.trace, order)
   text = match options.oil {
-    some(file) => report.describe_both(dry, analyze_file(file, order), order)
-    none => report.describe(dry, order)
+    some(file) => {
+      oiled = analyze_file(file, order)
+      if dry.recorded.has_same_rows(oiled.recorded) {
+        fail Failure {
+          trouble: :bad_input,
+          message: "{options.trace.text()} and {file.text()} are the same recording. "
+            + "Record again with oil in the cylinders.",
+        }
+      }
+
+      report.describe_both(dry.analysis, oiled.analysis, order)
+    }
+    none => report.describe(dry.analysis, order)
   }
 
   io.with_stdout(print => print(text)) catch e {

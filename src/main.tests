@@ -235,8 +235,9 @@ test "the oil test tells rings from valves" with scenarios {
 }
 
 test "the tests aren't matched unless both have the pulse" with scenarios {
-  with_recordings([("timed", weak_four), ("untimed", untimed_four)], () => {
-    for (dry, oiled) in [("timed", "untimed"), ("untimed", "timed"), ("untimed", "untimed")] {
+  again = Engine { ..untimed_four, rpm: 190 }
+  with_recordings([("timed", weak_four), ("untimed", untimed_four), ("again", again)], () => {
+    for (dry, oiled) in [("timed", "untimed"), ("untimed", "timed"), ("untimed", "again")] {
       expect run_command("{dry} --order 1342 --oil {oiled}").stdout.ends_with(
         "COMPARED\nThe tests can't be matched cylinder by cylinder unless both have the timing pulse.\n"
       )

@@ -3,12 +3,17 @@
 import csv
 import ./trace { Span }
 
-// Times are in seconds from the first row, and never go back. `pulse` is empty if the file has no
-// third column.
+// Times are in seconds from the first row, and never go back. `stamps` has them as the file does.
+// `pulse` is empty if the file has no third column.
 pub type Recording {
   pub readonly times: List<F64> = [],
+  pub readonly stamps: List<F64> = [],
   pub readonly currents: List<F64> = [],
   pub readonly pulse: List<F64> = [],
+}
+
+pub fn Recording.has_same_rows(self, other: Recording) -> Bool {
+  @stamps == other.stamps and @currents == other.currents and @pulse == other.pulse
 }
 
 // Returns the index of the first row in a span, and of the first one after it.
@@ -135,6 +140,7 @@ fn parse_rows(body: Body, separator: csv.Separator) -> Recording fails Problem |
     }
 
     recording.times.push(seconds)
+    recording.stamps.push(time)
     recording.currents.push(
       parse_number(row, :current) else fail Problem.bad_number(line, :current)
     )

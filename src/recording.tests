@@ -1,7 +1,11 @@
+// What's read of a file, apart from how it wrote the times.
+fn measured(text: Str) -> Recording { Recording { ..parse(text), stamps: [] } }
+
 test "headings are optional, and so is the pulse" {
-  expect parse("0,150\n0.5,160\n") == Recording { times: [0, 0.5], currents: [150, 160] }
+  expect parse("0,150\n0.5,160\n")
+    == Recording { times: [0, 0.5], stamps: [0, 0.5], currents: [150, 160] }
   expect parse("time,current,pulse\n0,150,0\n0.5,160,5")
-    == Recording { times: [0, 0.5], currents: [150, 160], pulse: [0, 5] }
+    == Recording { times: [0, 0.5], stamps: [0, 0.5], currents: [150, 160], pulse: [0, 5] }
 }
 
 test "exports from different tools read the same" {
@@ -12,7 +16,7 @@ test "exports from different tools read the same" {
     "\u{feff}0, 1.5,\n5e-1, +2,\n,,\n",
     "\"Time (µs)\",\"Current\"\n\"0\",\"1.5\"\n\"500000\",\"2\"\n",
   )
-  expect parse(text) == Recording { times: [0, 0.5], currents: [1.5, 2] }
+  expect measured(text) == Recording { times: [0, 0.5], currents: [1.5, 2] }
 }
 
 test "a unit in a line above the headings isn't the time's" {
@@ -45,7 +49,7 @@ test "no lines above the columns' headings change what's read" (
   (heading, half_second) = each(("Time", "0.5"), ("t (s)", "0.5"), ("time-ms", "500"))
   above = titles.map(title => "{title.line}\n").join("").repeat(repeats)
   rows = "{heading},Current\n0,1.5\n{half_second},2\n".replace(",", separator)
-  expect parse(above + rows) == Recording { times: [0, 0.5], currents: [1.5, 2] }
+  expect measured(above + rows) == Recording { times: [0, 0.5], currents: [1.5, 2] }
 
   line = titles.size * repeats + 4
   for bad_row in ["x", "\"x"] {
