@@ -286,6 +286,50 @@ test "the dry and the oil test may come from different sensors" with scenarios {
   })
 }
 
+const guess_line =
+  "The sensor wasn't seen at rest, so it's taken to rest at zero. Record before turning the key.\n"
+
+const late_report =
+  "Steady cranking from 0.1 s to 4.8 s, at 227 rpm.\nAveraged 7 cycles.\n" + guess_line + """
+
+                Strength  Low in
+    Cylinder 1       98%  0 of 7  ####################
+    Cylinder 3       95%  0 of 7  ###################
+    Cylinder 4       52%  7 of 7  ########## weak
+    Cylinder 2      100%  0 of 7  ####################
+
+    Cylinder 4 is weak: it was low in 7 of 7 cycles.
+
+    """
+
+test "a recording that begins after the key says that its sensor is a guess" with scenarios {
+  with_recordings([], () => {
+    scenarios.write_file("late", to_csv(dry_example()[100..]))
+    scenarios.write_file("dry", to_csv(dry_example()))
+    expect run_command("late --order 1342") == CommandResult { stdout: late_report }
+
+    // With an oil test, it's only said of that recording.
+    expect run_command("late --order 1342 --oil dry").stdout
+      .starts_with("DRY\n{late_report}\nWITH OIL\n{example_report}\nCOMPARED\n")
+    expect run_command("dry --order 1342 --oil late").stdout
+      .starts_with("DRY\n{example_report}\nWITH OIL\n{late_report}\nCOMPARED\n")
+  })
+}
+
+test "the guess comes after the line about the pulse, and a twelve's limit after its cautions"
+    with scenarios {
+  with_recordings([], () => {
+    scenarios.write_file("late", to_csv(uneven_twelve(third: 0.93, has_pulse: false)[1800..]))
+    printed = run_command("late --order {twelve_order}").stdout
+    expect printed.contains(
+      " cycles.\nThere's no steady timing pulse, so no cylinder is named.\n{guess_line}\n"
+    )
+
+    expect printed.contains("\nNothing is low in most cycles, so no cylinder is called weak.\n")
+    expect printed.ends_with("turns at half the speed.\n{limit_line}")
+  })
+}
+
 fn same_recording(dry: Str, oiled: Str) -> CommandResult {
   refusal(2, "{dry} and {oiled} are the same recording. Record again with oil in the cylinders.")
 }
