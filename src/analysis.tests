@@ -383,6 +383,34 @@ test "no sensor's resting level, unit or direction changes the findings" (sessio
   expect analysis.matches(heights, tolerance: 10)
 }
 
+fn Analysis.warns_of_guess(self) -> Bool {
+  order = FiringOrder.of(List.filled_by(@findings.size, slot => slot + 1)) catch _ {
+    panic("it's whole")
+  }
+
+  report.describe(self, order).contains("The sensor wasn't seen at rest")
+}
+
+test "wherever a recording begins, no sensor changes the findings without a warning" (
+  session: Session,
+  skipped: Percent,
+) {
+  set_time_limit(120s)
+  (rest, gain) = each((0.0, -1.0), (2.5, -0.004), (-3000.0, 1.0))
+  rows = Session { ..session, wait: 0 }.rows(least_wait: 1.5)
+
+  // It begins from a second and a half before the key to a second after it.
+  begins = 2.5 * F64(skipped) / 100
+  readings = sensed(rows.filter(row => row.time >= begins), rest, gain)
+  analysis = analyzed(readings, session.cylinders) catch _ {
+    expect begins >= 1.5
+    return
+  }
+
+  expect analysis.warns_of_guess() == (begins >= 1.5)
+  expect analysis.warns_of_guess() or session.is_found_in(analysis)
+}
+
 test "moving a reversed clamp after the key is let go doesn't blame a sound cylinder" {
   // With the lighter flywheel, the troughs reach zero.
   rows = with_idle(crank([1, 1, 0.5, 1], flywheel: each(0.25, 0.1)), before: 2, after: 0.5)
