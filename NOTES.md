@@ -2,13 +2,6 @@
 
 ## Open questions
 
-- Should a recording be refused if it shows neither a still first second nor the key? Its sensor is
-  taken to rest at zero, which can blame a sound cylinder, against rule 7. That happens with under a
-  second's wait, if the sensor is slow and cuts off the surge or if something else moves the reading.
-  After any wait, it can happen in noise as large as the humps, or with both a cut-off surge and a
-  heavy load before the key. Refusing would close these, but would also refuse every recording that
-  begins after the key, so for now they're judged, and README.md says to start a second or two early.
-  Either way, a cylinder that's right at 80% may be called weak by one sensor and not by another.
 - From ten cylinders up, is a slot with no hump flat if it reads from 50% to 80%? It isn't low, so it
   can't count as a weak hump, and for now its cycle is left out, as a smaller engine's is from 80%. In
   simulations it was nearly always a sound cylinder near bad leaks, so calling it flat would blame
@@ -29,8 +22,9 @@
 4. When a cylinder is named, it's the right one for the firing order.
 5. Neither the starting surge nor a sagging battery makes a sound cylinder look weak.
 6. A trace that can't be judged is refused with a reason, and never reported as a healthy engine.
-7. If a recording begins before the key is turned, neither the sensor's resting level nor its
-   direction changes which cylinders are called weak.
+7. Unless the report says that the sensor wasn't seen at rest, neither the sensor's resting level nor
+   its direction changes which cylinders are called weak, apart from any that's right at the limit for
+   low.
 8. A recording whose humps are plainly cut off is refused, and never passes or condemns a cylinder.
 9. Up to nine cylinders, a hump under 60% of another is low, unless that other is over five times the
    hump before it. The first slot's hump comes after the last slot's.
@@ -43,7 +37,9 @@
 - The time's unit comes from the last heading row of two or more cells whose first names a unit or
   says "time".
 - The dry and the oil test may come from different sensors.
-- They're refused as the same recording if every time, current and pulse is the same number, however
+- The line about a sensor that wasn't seen at rest follows the "Averaged" line and any about the pulse.
+  With an oil test, it's only in that recording's part.
+- Two files are refused as the same recording if every time, current and pulse is the same number, however
   it's written. Further columns aren't read. A copy with its times shifted, or in another unit, is
   judged. A file that's bad or can't be judged is reported as that first.
 - If the key was turned more than once, only the longest attempt is used. A pause of under a tenth of a

@@ -49,7 +49,8 @@ The sensor's resting level and direction are found from the first second, so swi
 leave the clamp alone in it. Failing that, they're found from the moment that the key is turned. If a
 recording shows neither clearly, the sensor is taken to rest at zero, and to be on backwards only if
 it reads negative. That's wrong for one whose reading falls from 2.5 V, and can blame a sound
-cylinder, so do start recording first. A moment is usually enough, but a slow sensor, or one that
+cylinder, so the report then says that the sensor wasn't seen at rest. Do start recording first.
+A moment is usually enough, but a slow sensor, or one that
 cuts off the surge, may need the full second. That's been tested with sensors that lag by up to
 40 ms, and may not do if the noise is as large as the humps. Prefer one that lags by 5 ms or less,
 since a slower one smears the humps and can blame a sound cylinder near a weak one.
@@ -132,6 +133,7 @@ Proved of the report:
   it's letters, and that recording's report is the same for any firing order of that length.
 - With no pulse, a result with nothing weak always carries its warning. From ten cylinders up,
   each recording's report ends with the line about 50%.
+- If the sensor's resting level was marked as a guess, that recording's report says so.
 - What's printed is the report on the files that were named, with the dry and the oil test the right
   way around. If either is refused, no report is printed, and the exit code isn't 0.
 - A dry and an oil test are reported only after the check that their rows differ. Whether that check

@@ -17,6 +17,7 @@ pub type Timing = timed | between_humps | no_pulse
 // It keeps the cycles that were used, so that its findings can't say anything that they don't.
 pub type Analysis {
   pub readonly timing: Timing,
+  pub readonly is_sensor_guessed: Bool,
   pub readonly steady: Span,
   pub readonly rpm: F64,
   pub readonly cycles: List<Cycle>,
@@ -84,7 +85,12 @@ fn untimed_candidates(steady: Trace, cylinders: Size) -> Candidates {
   }
 }
 
-fn judge(recording: Recording, candidates: Candidates, cylinders: Size) -> Analysis {
+fn judge(
+  recording: Recording,
+  sensor: Sensor,
+  candidates: Candidates,
+  cylinders: Size,
+) -> Analysis {
   // No cycle is dropped without being counted, unless it wasn't all recorded.
   claim if succeeds {
     result.cycles.size + result.left_out.size
@@ -113,6 +119,7 @@ fn judge(recording: Recording, candidates: Candidates, cylinders: Size) -> Analy
     verdict.judge(cycles, cylinders) else fail Refusal.too_few_cycles(cycles.size, left_out)
   Analysis {
     timing: candidates.timing,
+    is_sensor_guessed: sensor.is_guess,
     steady: ripple.trace.span(),
     rpm: 2 * 60 / mean(lengths),  // A four-stroke turns twice in a cycle.
     cycles,
@@ -143,6 +150,11 @@ pub fn analyze(recording: Recording, cylinders: Size) -> Analysis {
   // Nothing is judged unless it has passed the check for clipping.
   claim if succeeds { defects.is_clipped returned false }
 
+  // A guess about the sensor is always passed on.
+  claim if succeeds {
+    any Sensor.of(_) returned found { result.is_sensor_guessed == found.is_guess }
+  }
+
   readings = Trace.resample(recording.times, recording.currents)
   if readings.step > coarsest_step { fail Refusal.too_coarse(readings.step) }
 
@@ -158,5 +170,5 @@ pub fn analyze(recording: Recording, cylinders: Size) -> Analysis {
     none => untimed_candidates(clean, cylinders)
   }
 
-  judge(recording, candidates, cylinders)
+  judge(recording, sensor, candidates, cylinders)
 }

@@ -154,12 +154,18 @@ fn slot_names(order: FiringOrder, timing: Timing) -> List<Text> {
   List.filled_by(order.size(), slot => label_of(slot, order, timing).name())
 }
 
+const sensor_warning =
+  "The sensor wasn't seen at rest, so it's taken to rest at zero. Record before turning the key.\n"
+
 fn heading(analysis: Analysis) -> Text {
+  claim if analysis.is_sensor_guessed { result.ends_with(sensor_warning) }
+
   steady = analysis.steady
   "Steady cranking from {steady.start.to_fixed(1)} s to {steady.end.to_fixed(1)} s, "
     + "at {analysis.rpm.to_fixed(0)} rpm.\n"
     + "Averaged {analysis.used()} cycles.{left_out_text(analysis.left_out)}\n"
     + timing_warning(analysis.timing)
+    + if analysis.is_sensor_guessed { sensor_warning } else { "" }
 }
 
 pub fn describe(analysis: Analysis, order: FiringOrder) -> Text {

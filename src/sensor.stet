@@ -2,7 +2,8 @@
 import ./cranking { noise_width }
 import ./trace { Trace, mean, median, quantile, top }
 
-pub data Sensor { rest: F64, is_reversed: Bool }
+// It's a guess if the recording didn't show the sensor at rest.
+pub data Sensor { rest: F64, is_reversed: Bool, is_guess: Bool = false }
 
 // The current in the sensor's own unit, which is 0 at rest and rises as the starter draws more.
 pub fn Sensor.current(self, reading: F64) -> F64 {
@@ -168,5 +169,6 @@ pub fn Sensor.of(readings: Trace) -> Sensor {
   shown_by_wait(readings) else shown_by_key(readings) else Sensor {
     rest: 0,
     is_reversed: readings.values.sum(reading => reading * reading.abs()) < 0,
+    is_guess: true,
   }
 }

@@ -2,7 +2,7 @@ import ./engines { Engine, Row, dry_example, lagged, limited, sensed, to_trace }
 import ./physics { crank }
 
 const four = Engine { heights: [1, 1, 0.6, 1], noise: 1, rate: 200 }
-const zeroed = Sensor { rest: 0, is_reversed: false }
+const zeroed = Sensor { rest: 0, is_reversed: false, is_guess: true }
 
 fn sensor_of(rows: [Row]) -> Sensor { Sensor.of(to_trace(rows)) }
 
