@@ -663,6 +663,21 @@ test "from ten cylinders up, none that holds 88% of its pressure is called weak"
   expect analysis.weak_slots() == if seal < 1 { [large.slot()] } else { [] }
 }
 
+// The spark comes `degrees` before the top of the stroke.
+fn sparked(seals: [F64], flywheel: F64, volts: F64, degrees: Int) -> List<Row> {
+  crank(seals, flywheel, spark_advance: F64(degrees).to_radians(), volts: volts)
+}
+
+test "a spark 5° late doesn't put a lurching six's leak on the cylinder before" {
+  rows = sparked(seals_with(6, [1], 0.6), flywheel: 0.03, volts: 9.5, degrees: -5)
+  expect analyzed(rows, 6).timing == :between_humps
+}
+
+test "a spark 30° early doesn't put a twelve's dead last cylinder on cylinder 1" {
+  rows = sparked(seals_with(12, [11], 0), flywheel: 0.2, volts: 11, degrees: 30)
+  expect analyzed(lagged(rows, 0.005), 12).timing == :between_humps
+}
+
 test "any engine with a wasted spark is refused, or if it's a twin, has a warning" (rig: Rig) {
   set_time_limit(120s)
   rows = crank(rig.seals(each(1.0, 0.5, 0.0)), rig.inertia(), wastes_spark: true)

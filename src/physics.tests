@@ -5,9 +5,8 @@ import random
 import ./engines { Row }
 
 const compression_ratio = 8.5
-const valve_closes = 2.3    // Radians before the top of the stroke.
-const spark_advance = 0.14  // Radians.
-const tick = 0.0005         // Seconds.
+const valve_closes = 2.3  // Radians before the top of the stroke.
+const tick = 0.0005       // Seconds.
 
 // As a share of the swept volume, at an angle from the top of the stroke.
 fn volume(angle: F64) -> F64 {
@@ -33,6 +32,8 @@ pub fn crank(
   flywheel: F64,
   has_pulse: Bool = true,
   wastes_spark: Bool = false,
+  spark_advance: F64 = 0.14,  // Radians before the top of the stroke.
+  volts: F64 = 11,
 ) -> List<Row> {
   between_sparks = if wastes_spark { tau } else { 2 * tau }
   count = F64(seals.size)
@@ -44,7 +45,7 @@ pub fn crank(
   var rng = random.new(1), rows = List<Row>(), angle = 1.0, speed = 0.0
   for at in 0..12_000 {
     time = F64(at) * tick
-    current = max((11 - 0.15 * time - torque_per_amp * speed) / ohms, 0)
+    current = max((volts - 0.15 * time - torque_per_amp * speed) / ohms, 0)
     var torque = torque_per_amp * current - 35 * scale
     for slot, seal in seals {
       torque += seal * liters * air_torque(angle - F64(slot) * 4 * pi / count)
