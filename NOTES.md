@@ -2,6 +2,11 @@
 
 ## Open questions
 
+- Should a recording need a longer wait before the key to count as showing it? If one begins within
+  about 5 ms after the key, and its surge is gone in about 20 ms, the surge's fall passes for a reversed
+  sensor's start. It's then read upside down with no warning, against rule 4. That took a simulated
+  engine of eight or more with a very light flywheel. Asking for a wait would lose the sensors that are
+  rightly found from a row or two, and the ticket says to judge these as today.
 - From ten cylinders up, is a slot with no hump flat if it reads from 50% to 80%? It isn't low, so it
   can't count as a weak hump, and for now its cycle is left out, as a smaller engine's is from 80%. In
   simulations it was nearly always a sound cylinder near bad leaks, so calling it flat would blame

@@ -665,7 +665,8 @@ test "from ten cylinders up, none that holds 88% of its pressure is called weak"
 
 // The spark comes `degrees` before the top of the stroke.
 fn sparked(seals: [F64], flywheel: F64, volts: F64, degrees: Int) -> List<Row> {
-  crank(seals, flywheel, spark_advance: F64(degrees).to_radians(), volts: volts)
+  rows = crank(seals, flywheel, spark_advance: F64(degrees).to_radians(), volts: volts)
+  with_idle(rows, before: 1, after: 0)
 }
 
 test "a spark 5° late doesn't put a lurching six's leak on the cylinder before" {
@@ -676,6 +677,37 @@ test "a spark 5° late doesn't put a lurching six's leak on the cylinder before"
 test "a spark 30° early doesn't put a twelve's dead last cylinder on cylinder 1" {
   rows = sparked(seals_with(12, [11], 0), flywheel: 0.2, volts: 11, degrees: 30)
   expect analyzed(lagged(rows, 0.005), 12).timing == :between_humps
+}
+
+type SparkDegrees = Int where -5 <= it <= 30
+
+test "with the spark from 30° early to 5° late, names are right or withheld" (
+  rig: Rig,
+  drawn: SparkDegrees,
+) {
+  set_time_limit(120s)
+  rows = sparked(rig.seals(each(0.6, 0.0)), rig.inertia(), volts: 11, degrees: each(-5, drawn, 30))
+  analysis = analyzed(lagged(rows, 0.005), rig.cylinders)
+  expect rig.is_found_in(analysis) or analysis.timing == :between_humps
+}
+
+test "at either end of the spark's range, an ordinary engine of any size is named" {
+  set_time_limit(120s)
+  cylinders = each(2..=12)
+  rows = sparked(seals_with(cylinders, [1], 0.6), each(0.15, 0.4), volts: 11, degrees: each(-5, 30))
+  analysis = analyzed(rows, cylinders)
+  expect analysis.timing == :timed and analysis.weak_slots() == [1]
+}
+
+test "at either end of the spark's range, a slow or lurching engine's leak is never misnamed" {
+  set_time_limit(120s)
+  cylinders = each(2..=12)
+  leaking = each(0, 1, cylinders - 1)
+  (seal, flywheel) = each((0.6, 0.03), (0.0, 0.2))
+  rows =
+    sparked(seals_with(cylinders, [leaking], seal), flywheel, volts: 9.5, degrees: each(-5, 30))
+  analysis = analyzed(rows, cylinders) catch _ { return }  // Some of these stall.
+  expect analysis.timing != :timed or analysis.findings[leaking].is_weak
 }
 
 test "any engine with a wasted spark is refused, or if it's a twin, has a warning" (rig: Rig) {
