@@ -2,6 +2,10 @@
 
 ## Open questions
 
+- Should an engine of ten or more with a dead cylinder be named at all? Even with the spark in
+  README.md's range, its names can be one place out, against rule 4, if it cranks at under about
+  130 rpm or has other bad leaks too. That was 25 of 16,000 simulated engines with the spark at either
+  end of the range, most of them at 30°. The ticket wants such a twelve named, so README.md warns.
 - Should a recording need a longer wait before the key to count as showing it? If one begins within
   about 5 ms after the key, and its surge is gone in about 20 ms, the surge's fall passes for a reversed
   sensor's start. It's then read upside down with no warning, against rule 4. That took a simulated
@@ -12,11 +16,6 @@
   simulations it was nearly always a sound cylinder near bad leaks, so calling it flat would blame
   that. The cost is that about 1% of tens and twelves with three or four bad leaks are refused, and so
   can be a sixteen with two.
-- Should there be an option to say that the engine has a wasted spark? A twin's can't be told from a
-  dead cylinder 2, which the spec wants reported, so it gets a warning and not a refusal. And an engine
-  of eight or more with bad leaks in most alternate places is refused as having one.
-- Should a twelve's cylinders be named at all without knowing the spark's timing? With a very light
-  flywheel and a spark 15° after the top, the names are one place out, against rule 4.
 
 ## Rules that must always hold
 
@@ -24,7 +23,8 @@
    weak hump and not as a missing one.
 2. A cylinder is called weak only when it's low in most cycles. One bad cycle condemns nothing.
 3. Without the timing pulse, no cylinder is named, and the oil test is matched to none.
-4. When a cylinder is named, it's the right one for the firing order.
+4. When a cylinder is named, it's the right one for the firing order, so long as the spark is between
+   30° before the top and 5° after it.
 5. Neither the starting surge nor a sagging battery makes a sound cylinder look weak.
 6. A trace that can't be judged is refused with a reason, and never reported as a healthy engine.
 7. Unless the report says that the sensor wasn't seen at rest, neither the sensor's resting level nor
@@ -44,14 +44,18 @@
 - The dry and the oil test may come from different sensors.
 - The line about a sensor that wasn't seen at rest follows the "Averaged" line and any about the pulse.
   With an oil test, it's only in that recording's part.
-- Two files are refused as the same recording if every time, current and pulse is the same number, however
-  it's written. Further columns aren't read. A copy with its times shifted, or in another unit, is
-  judged. A file that's bad or can't be judged is reported as that first.
+- Two files are refused as the same recording if every time, current and pulse is the same number,
+  however it's written. Further columns aren't read. A copy with its times shifted, or in another unit,
+  is judged. A file that's bad or can't be judged is reported as that first.
 - If the key was turned more than once, only the longest attempt is used. A pause of under a tenth of a
   second may not be noticed.
 - Times in a report count from the file's first row.
 - Cylinder 1's hump is the one that peaks from 0.3 of a slot before the pulse to 0.6 after it. If the
-  pulse falls between those, or isn't steady, the recording is judged with no cylinder named.
+  pulse falls between those, or isn't steady, the recording is judged with no cylinder named. So it is
+  if the next slot's hump also peaks by 0.6, or if the engine lurches and the hump peaks after 0.45. It
+  lurches if the current's swings in a cycle add up to over six times its average.
+- There's no option for a wasted spark. An engine of eight or more with bad leaks in most alternate
+  places is refused as having one.
 - With a steady pulse, a wasted spark is refused, except in a twin. So is a firing order of the wrong
   length, unless the humps happen to fit it, as a twin's fit a four with two dead cylinders. A report
   in which every second cylinder is under 30% warns of both. Without the pulse the length can't be

@@ -45,15 +45,20 @@ The pulse has to be cylinder 1's spark. One from elsewhere, such as a cam sensor
 names. If the engine has a wasted spark, which comes twice in each cycle, leave that column out. The
 engine has to be an evenly firing four-stroke.
 
+Set the spark between 30° before the top and 5° after it, or the names can be one place out. Within
+that range they're right, or they're withheld because the pulse falls between two humps. The exception
+is an engine of ten or more with a dead cylinder, if it cranks at under about 130 rpm or has other bad
+leaks too. Its names can be one place out, chiefly near 30°, so for a large engine stay near 10°.
+
 The sensor's resting level and direction are found from the first second, so switch nothing on and
 leave the clamp alone in it. Failing that, they're found from the moment that the key is turned. If a
 recording shows neither clearly, the sensor is taken to rest at zero, and to be on backwards only if
 it reads negative. That's wrong for one whose reading falls from 2.5 V, and can blame a sound
 cylinder, so the report then says that the sensor wasn't seen at rest. Do start recording first.
-A moment is usually enough, but a slow sensor, or one that
-cuts off the surge, may need the full second. That's been tested with sensors that lag by up to
-40 ms, and may not do if the noise is as large as the humps. Prefer one that lags by 5 ms or less,
-since a slower one smears the humps and can blame a sound cylinder near a weak one.
+A moment is usually enough, but a slow sensor, or one that cuts off the surge, may need the full
+second. That's been tested with sensors that lag by up to 40 ms, and may not do if the noise is as
+large as the humps. Prefer one that lags by 5 ms or less, since a slower one smears the humps and can
+blame a sound cylinder near a weak one.
 
 Keep the pickup's lead away from the clamp's. Spikes of a row or two, or of about 2 ms, are taken out,
 but a longer one at each spark counts as part of a hump. Each hump needs about 15 rows for that, so
@@ -148,5 +153,5 @@ for a refusal.
 
 The tests use made-up traces with known heights, some with a cylinder that comes and goes. They also
 use a simulation of a starter turning 2 to 12 cylinders whose sound ones differ by up to 5%, or from
-ten up by 12%, with the oil test and with reversed, slow and cut-off sensors. Nothing has been tried
-on a recording of a real engine.
+ten up by 12%, with the oil test, with reversed, slow and cut-off sensors, and with the spark from 30°
+early to 5° late. Nothing has been tried on a recording of a real engine.

@@ -39,6 +39,44 @@ fn peak_delay(ripple: Ripple, pulses: Pulses, cylinders: Size) -> F64? {
   earliest_peak + (y.atan2(x) / tau - earliest_peak).floor_mod(1)
 }
 
+// Whether most cycles have a peak from `first` to `last` slots after their pulse.
+fn usually_peaks(ripple: Ripple, pulses: Pulses, cylinders: Size, first: F64, last: F64) -> Bool {
+  if first >= last { return false }
+
+  spans = between_pulses(pulses).filter(span => pulses.is_one_cycle(span.length()))
+  peaked = spans.count(span => {
+    slot_length = span.length() / F64(cylinders)
+    window = Span { start: span.start + first * slot_length, end: span.start + last * slot_length }
+    not ripple.peaks_in(window).is_empty()
+  })
+
+  2 * peaked > spans.size
+}
+
+// An engine lurches if the current's swings in one cycle add up to this many times its average. A
+// very light flywheel or slow cranking does that. Each hump then peaks so early that cylinder 1's
+// can come before `earliest_peak`, and the next as soon as `latest_lurching_peak`.
+const lurching_swings = 6.0
+const latest_lurching_peak = 0.45
+
+fn lurches(ripple: Ripple, pulses: Pulses, cylinders: Size) -> Bool {
+  swing = humps.usual_ripple(ripple.trace, pulses.cycle_length / F64(cylinders))
+  F64(cylinders) * swing > lurching_swings * mean(ripple.trace.values)
+}
+
+// Whether the slot whose middle is `delay` slots after the pulse is plainly cylinder 1's.
+fn is_cylinder_one(delay: F64, ripple: Ripple, pulses: Pulses, cylinders: Size) -> Bool {
+  if delay > latest_peak { return false }
+
+  // The engine hurries through a dead cylinder, so the humps near it aren't where the delay says.
+  // If the next slot's hump peaks where cylinder 1's could, this slot may be the last cylinder's.
+  if usually_peaks(ripple, pulses, cylinders, delay + 0.5, latest_peak) { return false }
+
+  delay <= latest_lurching_peak
+    or not lurches(ripple, pulses, cylinders)
+    or usually_peaks(ripple, pulses, cylinders, delay - 0.5, latest_lurching_peak)
+}
+
 // Returns a cycle for each two pulses, shifted to put the humps in the middle of their slots.
 pub fn frame(ripple: Ripple, pulses: Pulses, cylinders: Size) -> Framing? {
   delay = try peak_delay(ripple, pulses, cylinders)
@@ -47,7 +85,7 @@ pub fn frame(ripple: Ripple, pulses: Pulses, cylinders: Size) -> Framing? {
     Span { start: span.start + shift, end: span.end + shift }
   })
 
-  Framing { cycles, begins_at_cylinder_one: delay <= latest_peak }
+  Framing { cycles, begins_at_cylinder_one: is_cylinder_one(delay, ripple, pulses, cylinders) }
 }
 
 // Adds up the heights in the even slots and in the odd ones, counting on from cycle to cycle.
