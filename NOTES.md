@@ -2,20 +2,10 @@
 
 ## Open questions
 
-- Should an engine of ten or more with a dead cylinder be named at all? Even with the spark in
-  README.md's range, its names can be one place out, against rule 4, if it cranks at under about
-  130 rpm or has other bad leaks too. That was 25 of 16,000 simulated engines with the spark at either
-  end of the range, most of them at 30°. The ticket wants such a twelve named, so README.md warns.
-- Should a recording need a longer wait before the key to count as showing it? If one begins within
-  about 5 ms after the key, and its surge is gone in about 20 ms, the surge's fall passes for a reversed
-  sensor's start. It's then read upside down with no warning, against rule 4. That took a simulated
-  engine of eight or more with a very light flywheel. Asking for a wait would lose the sensors that are
-  rightly found from a row or two, and the ticket says to judge these as today.
-- From ten cylinders up, is a slot with no hump flat if it reads from 50% to 80%? It isn't low, so it
-  can't count as a weak hump, and for now its cycle is left out, as a smaller engine's is from 80%. In
-  simulations it was nearly always a sound cylinder near bad leaks, so calling it flat would blame
-  that. The cost is that about 1% of tens and twelves with three or four bad leaks are refused, and so
-  can be a sixteen with two.
+- Should every report with `--wasted-spark` and nothing weak carry a warning about its speed? If the
+  pickup sees only one of each cycle's two sparks, and every second cylinder is dead, the engine looks
+  like a sound one at half the speed, against rule 6. A twin with one dead cylinder is enough. The
+  ticket gives the report's lines, so there's no warning, and README.md says to check the speed.
 
 ## Rules that must always hold
 
@@ -24,46 +14,65 @@
 2. A cylinder is called weak only when it's low in most cycles. One bad cycle condemns nothing.
 3. Without the timing pulse, no cylinder is named, and the oil test is matched to none.
 4. When a cylinder is named, it's the right one for the firing order, so long as the spark is between
-   30° before the top and 5° after it.
+   30° before the top and 5° after it. There are two exceptions. One is an engine of ten or more with a
+   dead cylinder, if it cranks at under about 130 rpm or has other bad leaks too. The other is a
+   recording that's read upside down, because it begins within about 5 ms after the key and its surge
+   is gone in about 20 ms.
 5. Neither the starting surge nor a sagging battery makes a sound cylinder look weak.
 6. A trace that can't be judged is refused with a reason, and never reported as a healthy engine.
 7. Unless the report says that the sensor wasn't seen at rest, neither the sensor's resting level nor
    its direction changes which cylinders are called weak, apart from any that's right at the limit for
-   low.
+   low, and from rule 4's recording that's read upside down.
 8. A recording whose humps are plainly cut off is refused, and never passes or condemns a cylinder.
 9. Up to nine cylinders, a hump under 60% of another is low, unless that other is over five times the
    hump before it. The first slot's hump comes after the last slot's.
+10. With `--wasted-spark`, no cylinder is named alone, and a hump's true cylinder is one of its two
+    names, within rule 4's limits.
+11. A missed or stray pulse never swaps a cycle's halves, so it can't hide a weak cylinder or blame its
+    partner.
+12. Neither the choice of columns nor the pickup's number changes any figure or verdict, only what's
+    read and the names.
 
 ## Other rules
 
 - A firing order can be written 1-3-4-2, 1,3,4,2, "1 3 4 2" or 1342, and can begin at any cylinder.
 - Cells are split by commas, semicolons, tabs or bars, and may have decimal commas. Rows before the
   first that begins with a number are headings. A later row that isn't numbers refuses the file.
+- A column that an option names has to be in the first row of numbers, even if it's the default one.
+  `--pulse 2` needs a `--current`, since that's the current's column otherwise.
 - The time's unit comes from the last heading row of two or more cells whose first names a unit or
   says "time".
 - The dry and the oil test may come from different sensors.
 - The line about a sensor that wasn't seen at rest follows the "Averaged" line and any about the pulse.
   With an oil test, it's only in that recording's part.
 - Two files are refused as the same recording if every time, current and pulse is the same number,
-  however it's written. Further columns aren't read. A copy with its times shifted, or in another unit,
+  however it's written. Other columns aren't read. A copy with its times shifted, or in another unit,
   is judged. A file that's bad or can't be judged is reported as that first.
 - If the key was turned more than once, only the longest attempt is used. A pause of under a tenth of a
   second may not be noticed.
 - Times in a report count from the file's first row.
-- Cylinder 1's hump is the one that peaks from 0.3 of a slot before the pulse to 0.6 after it. If the
+- The pickup's hump is the one that peaks from 0.3 of a slot before the pulse to 0.6 after it. If the
   pulse falls between those, or isn't steady, the recording is judged with no cylinder named. So it is
   if the next slot's hump also peaks by 0.6, or if the engine lurches and the hump peaks after 0.45. It
   lurches if the current's swings in a cycle add up to over six times its average.
-- There's no option for a wasted spark. An engine of eight or more with bad leaks in most alternate
-  places is refused as having one.
-- With a steady pulse, a wasted spark is refused, except in a twin. So is a firing order of the wrong
-  length, unless the humps happen to fit it, as a twin's fit a four with two dead cylinders. A report
-  in which every second cylinder is under 30% warns of both. Without the pulse the length can't be
-  checked, but low humps in changing places get a warning.
+- An engine of eight or more with bad leaks in most alternate places is refused as if its spark were
+  wasted, or its firing order too long.
+- With a steady pulse, a wasted spark is refused without its option, except in a twin. So is a firing
+  order of the wrong length, unless the humps happen to fit it, as a twin's fit a four with two dead
+  cylinders. A report in which every second cylinder is under 30% warns of both or, with the option,
+  only of the length. Without the pulse the length can't be checked, but low humps in changing places
+  get a warning.
+- With `--wasted-spark`, every second pulse begins a cycle, counting from the first in steady cranking.
+  A stray pulse or a missed one in mid-cycle costs nothing. Where a break leaves the count in doubt,
+  only the longest stretch is used, and the cycles outside it aren't counted as left out.
+- With `--wasted-spark`, the weakest hump goes in the table's first half. That, and which of a pair is
+  the weaker, go by strengths in tenths of a percent, so two that print alike needn't be a tie. Humps
+  that get letters aren't moved.
 - A cycle is also left out if a peak is over 0.3 of a slot from its place, if its pulses are over 25%
   further apart or closer than usual, if a quarter of a slot has no rows, or if it has as many deep
   troughs as humps. The report counts these by reason. Part cycles at either end aren't counted.
-- A slot with no hump is flat only if it's low. Otherwise its cycle is left out.
+- A slot with no hump is flat only if it's low. Otherwise its cycle is left out. From ten cylinders up,
+  that includes one that reads from 50% to 80%.
 - From ten cylinders up, each recording's report ends with a line that gives the limit for low.
 - A recording is refused if it has under six rows to a slot.
 - A recording with no pulse is judged. Evenly spaced dead cylinders look like a sound engine at half

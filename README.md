@@ -55,6 +55,8 @@ leave the clamp alone in it. Failing that, they're found from the moment that th
 recording shows neither clearly, the sensor is taken to rest at zero, and to be on backwards only if
 it reads negative. That's wrong for one whose reading falls from 2.5 V, and can blame a sound
 cylinder, so the report then says that the sensor wasn't seen at rest. Do start recording first.
+One that begins within about 5 ms after the key can be read upside down with no such warning, if its
+surge is gone in about 20 ms, as with eight or more cylinders and a very light flywheel.
 A moment is usually enough, but a slow sensor, or one that cuts off the surge, may need the full
 second. That's been tested with sensors that lag by up to 40 ms, and may not do if the noise is as
 large as the humps. Prefer one that lags by 5 ms or less, since a slower one smears the humps and can
@@ -87,7 +89,9 @@ The figures are hump heights and not pressures. They exaggerate a leak in an eng
 cylinders: in a simulated twelve, 88% of full pressure reads as about 65%. From five up, a bad leak can
 make the very next cylinder to fire read weak too, if the flywheel is very light or the cranking is
 slow, so charge the battery first. From ten up, several bad leaks can make a sound cylinder read weak,
-or get the recording refused.
+or get the recording refused. That's because a cycle is left out if a slot has no hump but reads 50% or
+more. It refuses about 1% of simulated tens and twelves with three or four bad leaks, and can refuse a
+sixteen with two.
 
 Some wear can be missed, so confirm a finding with a gauge:
 
