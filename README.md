@@ -41,6 +41,10 @@ columns in this order:
 2. **Current,** in any unit, from any resting level and either way around. It has to be DC coupled.
 3. **The timing pulse,** once in each cycle. Without it the humps get letters, and no cylinder is named.
 
+If yours are elsewhere, `--current N` and `--pulse N` choose the columns of both recordings, counting
+from 1. Time stays first, and other columns are ignored. `--pulse none` reads no pulse, which is also
+the default with `--current 3`.
+
 The pulse has to be cylinder 1's spark. One from elsewhere, such as a cam sensor, would shift the
 names. If the engine has a wasted spark, which comes twice in each cycle, leave that column out. The
 engine has to be an evenly firing four-stroke.

@@ -1,8 +1,9 @@
-// compression TRACE --order ORDER [--oil TRACE]
+// compression TRACE --order ORDER [--oil TRACE] [--current N] [--pulse N]
 import cli
 import io
 import system
 import ./analysis { Analysis }
+import ./columns { Columns }
 import ./firing_order { FiringOrder }
 import ./recording { Recording }
 import ./report
@@ -13,10 +14,16 @@ data Options {
   trace: cli.File,  // the recording to judge
   order: Text,      // the firing order, as in 1-3-4-2
   oil: cli.File?,   // a second recording, made with oil in the cylinders
+  current: Text?,   // the current's column, counting from 1 (default: 2)
+  pulse: Text?,     // the pulse's column, or none (default: 3, or none if that's the current's)
 }
 
 Options is cli.Cli {
-  trace as "TRACE", order as "--order ORDER", oil as "--oil TRACE"
+  trace as "TRACE",
+  order as "--order ORDER",
+  oil as "--oil TRACE",
+  current as "--current N",
+  pulse as "--pulse N"
 }
 
 table Trouble  | exit_code: u8 {
@@ -27,32 +34,34 @@ table Trouble  | exit_code: u8 {
 
 type Failure { trouble: Trouble, message: Text }
 
-fn read_recording(file: cli.File) -> Recording {
+fn read_recording(file: cli.File, columns: Columns) -> Recording {
   bytes = io.read(file.path()) catch e {
     fail Failure { trouble: :bad_input, message: "{e.unquoted()}" }
   }
 
   // Only a heading can hold anything but ASCII, and loggers write those in many encodings.
-  recording.parse(bytes.utf8_lossy()) catch problem {
+  recording.parse(bytes.utf8_lossy(), columns) catch problem {
     fail Failure { trouble: :bad_input, message: "{file.text()}: {problem.message()}" }
   }
 }
 
 data Judged { recorded: Recording, analysis: Analysis }
 
-fn analyze_file(file: cli.File, order: FiringOrder) -> Judged {
+fn analyze_file(file: cli.File, columns: Columns, order: FiringOrder) -> Judged {
   claim if succeeds {
-    any read_recording(read) returned rows {
-      identical(read, file) and any analysis.analyze(given, cylinders) returned analyzed {
-        identical(given, rows)
-          and cylinders == order.size()
-          and identical(rows, result.recorded)
-          and identical(analyzed, result.analysis)
-      }
+    any read_recording(read, chosen) returned rows {
+      identical(read, file)
+        and chosen == columns
+        and any analysis.analyze(given, cylinders) returned analyzed {
+          identical(given, rows)
+            and cylinders == order.size()
+            and identical(rows, result.recorded)
+            and identical(analyzed, result.analysis)
+        }
     }
   }
 
-  recorded = read_recording(file)
+  recorded = read_recording(file, columns)
   analyzed = analysis.analyze(recorded, order.size()) catch refusal {
     fail Failure {
       trouble: :cannot_judge,
@@ -68,9 +77,9 @@ fn run(options: Options) {
   // A recording is never compared with itself.
   claim if succeeds {
     any FiringOrder.parse(text) returned order {
-      text == options.order and any analyze_file(trace, _) returned dry {
+      text == options.order and any analyze_file(trace, _, _) returned dry {
         identical(trace, options.trace) and match options.oil {
-          some(oil) => any analyze_file(file, _) returned oiled {
+          some(oil) => any analyze_file(file, _, _) returned oiled {
             identical(file, oil)
               and not dry.recorded.has_same_rows(oiled.recorded)
               and io.printed() == report.describe_both(dry.analysis, oiled.analysis, order).bytes
@@ -81,6 +90,13 @@ fn run(options: Options) {
     }
   }
 
+  // Both files are read by the columns that were chosen.
+  claim before analyze_file(_, used, _) {
+    any Columns.choose(current, pulse) returned chosen {
+      current == options.current and pulse == options.pulse and chosen == used
+    }
+  }
+
   // If either recording is refused, there's no report.
   claim if analyze_file failed _ { fails and io.with_stdout never called }
 
@@ -88,10 +104,14 @@ fn run(options: Options) {
     fail Failure { trouble: :bad_input, message: "--order {problem.message}" }
   }
 
-  dry = analyze_file(options.trace, order)
+  columns = Columns.choose(options.current, options.pulse) catch problem {
+    fail Failure { trouble: :bad_input, message: problem.message }
+  }
+
+  dry = analyze_file(options.trace, columns, order)
   text = match options.oil {
     some(file) => {
-      oiled = analyze_file(file, order)
+      oiled = analyze_file(file, columns, order)
       if dry.recorded.has_same_rows(oiled.recorded) {
         fail Failure {
           trouble: :bad_input,

@@ -2,6 +2,7 @@
 import server/scenarios { CommandResult, run_command }
 import ./engines { Engine, Lapse, Row, dry_example, limited, oiled_example, sensed, to_csv }
 import ./physics { crank, with_idle }
+import ./samples
 
 const weak_four = Engine { heights: [1, 0.9, 0.6, 1], rate: 200 }
 
@@ -438,5 +439,113 @@ test "a recording is still judged if only its surge is cut off" with scenarios {
   with_recordings([], () => {
     scenarios.write_file("cut", to_csv(limited(dry_example(), 250)))
     expect run_command("cut --order 1342") == CommandResult { stdout: example_report }
+  })
+}
+
+// Writes the time first, the current and the pulse in their columns, and `filler` in all the rest.
+fn in_columns(rows: [Row], current: Int, pulse: Int, filler: Str) -> Text {
+  rows
+    .map(row => {
+      var cells = List.filled_by(max(current, pulse) + 1, _ => "{filler}")
+      cells[0] = "{row.time}"
+      cells[current - 1] = "{row.current}"
+      cells[pulse - 1] = "{row.pulse}"
+      "{cells.join(",")}\n"
+    })
+    .join("")
+}
+
+test "a scope's columns are read where they are" with scenarios {
+  with_recordings([], () => {
+    rows = in_columns(samples.four(), current: 3, pulse: 4, filler: "12.6")
+    scenarios.write_file("scope.csv", "Time,Battery,Clamp,Pickup\n(s),(V),(A),(V)\n\n{rows}")
+    expect run_command("scope.csv --order 1-3-4-2 --current 3 --pulse 4") == CommandResult {
+      stdout: """
+        Steady cranking from 1.8 s to 7.0 s, at 189 rpm.
+        Averaged 7 cycles.
+
+                    Strength  Low in
+        Cylinder 1       95%  0 of 7  ###################
+        Cylinder 3      100%  0 of 7  ####################
+        Cylinder 4       49%  7 of 7  ########## weak
+        Cylinder 2      100%  0 of 7  ####################
+
+        Cylinder 4 is weak: it was low in 7 of 7 cycles.
+
+        """,
+    }
+  })
+}
+
+test "with the current in column 3, no pulse is read unless it's named" with scenarios {
+  with_recordings([], () => {
+    rows = samples.four().map(row => "{row.time},{row.pulse},{row.current}\n").join("")
+    scenarios.write_file("swapped.csv", "Time,Pickup,Clamp\n{rows}")
+    expect run_command("swapped.csv --order 1-3-4-2 --current 3") == CommandResult {
+      stdout: """
+        Steady cranking from 1.8 s to 7.0 s, at 190 rpm.
+        Averaged 7 cycles.
+        There's no steady timing pulse, so no cylinder is named.
+
+                Strength  Low in
+        Hump A       49%  7 of 7  ########## weak
+        Hump B      100%  0 of 7  ####################
+        Hump C       95%  0 of 7  ###################
+        Hump D       99%  0 of 7  ####################
+
+        Hump A is weak: it was low in 7 of 7 cycles.
+
+        """,
+    }
+
+    expect run_command("swapped.csv --order 1-3-4-2 --current 3 --pulse 4")
+      == refusal(2, "swapped.csv: line 2: column 4 is missing or blank")
+  })
+}
+
+type ColumnNumber = Int where 2 <= it <= 6
+
+test "no choice of columns changes a report" (current: ColumnNumber, pulse: ColumnNumber)
+    with scenarios {
+  set_time_limit(120s)
+  filler = each("", "12.6", "over")
+  with_recordings([], () => {
+    moved = "--order 1342 --current {current} --pulse {pulse}"
+    if current == pulse {
+      expect run_command("gone {moved}")
+        == refusal(2, "--current and --pulse can't be the same column. By default they're 2 and 3")
+      return
+    }
+
+    for (name, rows) in [("dry", dry_example()), ("oiled", oiled_example())] {
+      scenarios.write_file(name, to_csv(rows))
+      scenarios.write_file("{name}_moved", in_columns(rows, current, pulse, filler))
+    }
+
+    usual = run_command("dry --oil oiled --order 1342")
+    expect usual.exit_code == 0 and run_command("dry_moved --oil oiled_moved {moved}") == usual
+  })
+}
+
+test "columns that aren't read don't make a recording another one" with scenarios {
+  with_recordings([], () => {
+    rows = dry_example()
+    scenarios.write_file("dry", in_columns(rows, current: 4, pulse: 2, filler: "12.6"))
+    scenarios.write_file("volts", in_columns(rows, current: 4, pulse: 2, filler: "11.9"))
+    scenarios.write_file("pulse", in_columns(rows, current: 4, pulse: 3, filler: "0"))
+    expect run_command("dry --order 1342 --oil volts --current 4 --pulse 2")
+      == same_recording("dry", "volts")
+    expect run_command("dry --order 1342 --oil pulse --current 4 --pulse none")
+      == same_recording("dry", "pulse")
+  })
+}
+
+test "a bad column is refused before any file is read" with scenarios {
+  column = each("1", "-3", "2.5", "B")
+  with_recordings([], () => {
+    expect run_command("gone --order 1342 --current {column}")
+      == refusal(2, "--current should be a whole number from 2 up")
+    expect run_command("gone --order 1342 --pulse {column}")
+      == refusal(2, "--pulse should be a whole number from 2 up, or none")
   })
 }

@@ -1,10 +1,11 @@
 // Reads a recording as an oscilloscope or a logger exports it: rows of time, current and,
 // optionally, the timing pulse.
 import csv
+import ./columns { Columns, usual_columns }
 import ./trace { Span }
 
 // Times are in seconds from the first row, and never go back. `stamps` has them as the file does.
-// `pulse` is empty if the file has no third column.
+// `pulse` is empty if no column was read for it.
 pub type Recording {
   pub readonly times: List<F64> = [],
   pub readonly stamps: List<F64> = [],
@@ -28,6 +29,7 @@ pub type Problem =
   | no_rows
   | not_csv(csv.ParseError)
   | bad_number(line: Int, column: Column)
+  | missing_column(line: Int, number: Int)
   | time_goes_back(line: Int)
 
 pub type Column = time | current | pulse
@@ -37,6 +39,7 @@ pub fn Problem.message(self) -> Text {
     :no_rows => "there are no rows of numbers, which should be time, current and timing pulse"
     :not_csv(error) => "line {error.line}: {error.kind.message()}"
     :bad_number(line, column) => "line {line}: the {column.name} isn't a number in range"
+    :missing_column(line, number) => "line {line}: column {number} is missing or blank"
     :time_goes_back(line) => "line {line}: the time is earlier than the row before"
   }
 }
@@ -45,9 +48,16 @@ pub fn Problem.message(self) -> Text {
 // a Unix time in microseconds.
 const max_magnitude = 1e18
 
+// Columns count from 1.
+const time_column = 1
+
+fn has_cell(row: [Text], column: Int) -> Bool {
+  row.get(column - 1) is some(cell) and not cell.is_blank()
+}
+
 // Returns none for a missing cell too.
-fn parse_number(row: [Text], column: Column) -> F64? {
-  cell = (try row.get(Int(column))).trim()
+fn parse_number(row: [Text], column: Int) -> F64? {
+  cell = (try row.get(column - 1)).trim()
   number = try (cell.to_float() else cell.replace(",", ".").to_float())
   if number.abs() <= max_magnitude { number } else { none }
 }
@@ -107,7 +117,7 @@ fn after_headings(text: Str, separator: csv.Separator) -> Body {
     cells = cells_of(heading, separator)
 
     // Lines that end in a CR alone would all pass for one title. The reader says what's wrong.
-    if parse_number(cells, :time) is not none or heading.has('\r') { break }
+    if parse_number(cells, time_column) is not none or heading.has('\r') { break }
 
     if cells is [first, _, ..] {
       body.per_second = units_per_second(first) else body.per_second
@@ -120,18 +130,23 @@ fn after_headings(text: Str, separator: csv.Separator) -> Body {
   body
 }
 
-fn parse_rows(body: Body, separator: csv.Separator) -> Recording fails Problem | csv.ParseError {
+fn parse_rows(body: Body, separator: csv.Separator, columns: Columns) -> Recording
+    fails Problem | csv.ParseError {
   var rows = csv.reader(body.text, separator), recording = Recording {}
-  var first_time = 0.0, has_pulse = false
+  var first_time = 0.0, pulse_column: Int? = none
   while rows.next() {
     row = rows.row
     line = body.lines_above + rows.line
     if row.all(cell => cell.is_blank()) { continue }
 
-    time = parse_number(row, :time) else fail Problem.bad_number(line, :time)
+    time = parse_number(row, time_column) else fail Problem.bad_number(line, :time)
     if recording.times.is_empty() {
       first_time = time
-      has_pulse = row.size > 2 and not row[2].is_blank()
+      for column in columns.named {
+        if not has_cell(row, column) { fail Problem.missing_column(line, column) }
+      }
+
+      if columns.pulse is some(column) and has_cell(row, column) { pulse_column = column }
     }
 
     seconds = (time - first_time) / body.per_second
@@ -142,10 +157,10 @@ fn parse_rows(body: Body, separator: csv.Separator) -> Recording fails Problem |
     recording.times.push(seconds)
     recording.stamps.push(time)
     recording.currents.push(
-      parse_number(row, :current) else fail Problem.bad_number(line, :current)
+      parse_number(row, columns.current) else fail Problem.bad_number(line, :current)
     )
-    if has_pulse {
-      recording.pulse.push(parse_number(row, :pulse) else fail Problem.bad_number(line, :pulse))
+    if pulse_column is some(column) {
+      recording.pulse.push(parse_number(row, column) else fail Problem.bad_number(line, :pulse))
     }
   }
 
@@ -153,10 +168,10 @@ fn parse_rows(body: Body, separator: csv.Separator) -> Recording fails Problem |
   recording
 }
 
-pub fn parse(text: Str) -> Recording {
+pub fn parse(text: Str, columns: Columns = usual_columns) -> Recording {
   separator = guess_separator(text)
   body = after_headings(text, separator)
-  parse_rows(body, separator) catch csv.ParseError(error) {
+  parse_rows(body, separator, columns) catch csv.ParseError(error) {
     fail Problem.not_csv(csv.ParseError { ..error, line: body.lines_above + error.line })
   }
 }

@@ -85,3 +85,16 @@ test "a file with no numbers is refused" { expect parse(each("", "time,current\n
 test "lines that end in a CR alone are refused as such" {
   expect parse("time,current\r0,1\r1,2\r") fails :not_csv(_)
 }
+
+test "only the chosen columns are read" {
+  text = "0,on,150,0,\n0.5,,160,5,over\n"
+  expect parse(text, Columns.choose("3", "4")) == parse("0,150,0\n0.5,160,5\n")
+  expect parse(text, Columns.choose("3", each(none, some("none")))) == parse("0,150\n0.5,160\n")
+}
+
+test "a column that's named has to be in the first row of numbers" {
+  expect parse("t,i,p\n0,1\n1,1,0\n", Columns.choose(none, "3")) fails :missing_column(2, 3)
+  expect parse("0, ,1\n1,1,0\n", Columns.choose("2", none)) fails :missing_column(1, 2)
+  expect parse("0,1,1\n1,1\n", Columns.choose("3", none)) fails :bad_number(2, :current)
+  expect parse("0,1,,7\n", Columns.choose("4", none)) == parse("0,7\n")
+}
