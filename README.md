@@ -45,7 +45,8 @@ If yours are elsewhere, `--current N` and `--pulse N` choose the columns of both
 from 1. Time stays first, and other columns are ignored. `--pulse none` reads no pulse, which is also
 the default with `--current 3`.
 
-The pulse has to be cylinder 1's spark. One from elsewhere, such as a cam sensor, would shift the
+The pulse has to be a spark. If it isn't cylinder 1's, say whose with `--pickup C`, and the tables begin
+at that cylinder. A pulse from elsewhere, such as a cam sensor, would shift the
 names. If the engine has a wasted spark, which comes twice in each cycle, leave that column out. The
 engine has to be an evenly firing four-stroke.
 
@@ -110,7 +111,7 @@ Some wear can be missed, so confirm a finding with a gauge:
 
 The proofs begin at the humps that were counted and measured in each slot, and end at what's printed.
 They say nothing of a run that panics. So it's only tested that a good recording isn't refused, that a
-low hump means a leak, and that the first slot really is cylinder 1's.
+low hump means a leak, and that the first slot really is the pickup's.
 
 Proved of the analysis:
 
@@ -133,7 +134,7 @@ Proved of the analysis:
   if it has a pulse column, a steady pulse was found, and that was matched to a hump. Whether those
   three checks answer rightly is only tested.
 - A list of numbers is accepted as a firing order exactly when it has each of two or more
-  cylinders, and it's only rotated, to begin at 1.
+  cylinders, and the pickup is one of them. It's only rotated, to begin at the pickup.
 - The oil test is matched only if both recordings are timed. A valve is suggested only for a
   cylinder that's weak in both, and a recovery only for one that gained 10 points and isn't weak.
 

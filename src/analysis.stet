@@ -11,7 +11,7 @@ import ./trace { Span, Trace, mean, median }
 import ./untimed
 import ./verdict { Finding, times_low }
 
-// Only if it's `timed` is the first slot known to be cylinder 1.
+// Only if it's `timed` is the first slot known to be the pickup's cylinder.
 pub type Timing = timed | between_humps | no_pulse
 
 // It keeps the cycles that were used, so that its findings can't say anything that they don't.
@@ -67,7 +67,7 @@ fn timed_candidates(steady: Trace, pulses: Pulses, cylinders: Size) -> Candidate
 
   cycles = framing.cycles.filter(span => pulses.is_one_cycle(span.length()))
   Candidates {
-    timing: if framing.begins_at_cylinder_one { :timed } else { :between_humps },
+    timing: if framing.begins_at_pickup { :timed } else { :between_humps },
     left_out: List.filled(framing.cycles.size - cycles.size, Flaw.wrong_length),
     ripple,
     cycles,
@@ -144,7 +144,7 @@ pub fn analyze(recording: Recording, cylinders: Size) -> Analysis {
   // It's timed only if a steady pulse was found, and that was matched to a hump.
   claim if succeeds and result.timing == :timed {
     pulse.find returned some(_)
-      and any timed.frame(_, _, _) returned some(framing) { framing.begins_at_cylinder_one }
+      and any timed.frame(_, _, _) returned some(framing) { framing.begins_at_pickup }
   }
 
   // Nothing is judged unless it has passed the check for clipping.

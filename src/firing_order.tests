@@ -7,6 +7,11 @@ test "an order is rotated to begin at cylinder 1" {
   expect FiringOrder.parse("4-2-1-3").cylinders == [1, 3, 4, 2]
 }
 
+test "an order is rotated to begin at the pickup, which has to be in it" {
+  expect FiringOrder.parse("4-2-1-3", pickup: 3).cylinders == [3, 4, 2, 1]
+  expect FiringOrder.parse("1-3-4-2", pickup: each(-1, 0, 5)) fails :no_such_pickup
+}
+
 test "a twelve has numbers of two digits" {
   expect FiringOrder.parse("1-7-5-11-3-9-6-12-2-8-4-10").cylinders[3] == 11
 }

@@ -10,9 +10,6 @@ pub fn label_of(slot: Size, order: FiringOrder, timing: Timing) -> Label {
   claim (result is :cylinder(_)) == (timing == :timed)
   claim if result is :cylinder(number) { number == order.cylinders[slot] }
 
-  // The hump at the pulse is never blamed on another cylinder.
-  claim if slot == 0 and result is :cylinder(number) { number == 1 }
-
   if timing == :timed { :cylinder(order.cylinders[slot]) } else { :position(slot) }
 }
 

@@ -1,4 +1,4 @@
-// compression TRACE --order ORDER [--oil TRACE] [--current N] [--pulse N]
+// compression TRACE --order ORDER [--oil TRACE] [--current N] [--pulse N] [--pickup C]
 import cli
 import io
 import system
@@ -9,13 +9,14 @@ import ./recording { Recording }
 import ./report
 
 // Finds a weak cylinder from the starter's current while the engine is cranked.
-// A trace is a CSV file with rows of time, current and, optionally, cylinder 1's timing pulse.
+// A trace is a CSV file with rows of time, current and, optionally, a cylinder's timing pulse.
 data Options {
   trace: cli.File,  // the recording to judge
   order: Text,      // the firing order, as in 1-3-4-2
   oil: cli.File?,   // a second recording, made with oil in the cylinders
   current: Text?,   // the current's column, counting from 1 (default: 2)
   pulse: Text?,     // the pulse's column, or none (default: 3, or none if that's the current's)
+  pickup: Int = 1,  // the cylinder whose spark the pulse is
 }
 
 Options is cli.Cli {
@@ -23,7 +24,8 @@ Options is cli.Cli {
   order as "--order ORDER",
   oil as "--oil TRACE",
   current as "--current N",
-  pulse as "--pulse N"
+  pulse as "--pulse N",
+  pickup as "--pickup C"
 }
 
 table Trouble  | exit_code: u8 {
@@ -76,18 +78,25 @@ fn run(options: Options) {
   // All that's printed is the report on the files that were named, in the order that was given.
   // A recording is never compared with itself.
   claim if succeeds {
-    any FiringOrder.parse(text) returned order {
-      text == options.order and any analyze_file(trace, _, _) returned dry {
-        identical(trace, options.trace) and match options.oil {
-          some(oil) => any analyze_file(file, _, _) returned oiled {
-            identical(file, oil)
-              and not dry.recorded.has_same_rows(oiled.recorded)
-              and io.printed() == report.describe_both(dry.analysis, oiled.analysis, order).bytes
+    any FiringOrder.parse(text, pickup) returned order {
+      text == options.order
+        and pickup == options.pickup
+        and any analyze_file(trace, _, _) returned dry {
+          identical(trace, options.trace) and match options.oil {
+            some(oil) => any analyze_file(file, _, _) returned oiled {
+              identical(file, oil)
+                and not dry.recorded.has_same_rows(oiled.recorded)
+                and io.printed() == report.describe_both(dry.analysis, oiled.analysis, order).bytes
+            }
+            none => io.printed() == report.describe(dry.analysis, order).bytes
           }
-          none => io.printed() == report.describe(dry.analysis, order).bytes
         }
-      }
     }
+  }
+
+  // The hump at the pulse is never blamed on another cylinder than the pickup's.
+  claim if succeeds {
+    every FiringOrder.parse(_, _) returned order { order.cylinders[0] == options.pickup }
   }
 
   // Both files are read by the columns that were chosen.
@@ -100,8 +109,8 @@ fn run(options: Options) {
   // If either recording is refused, there's no report.
   claim if analyze_file failed _ { fails and io.with_stdout never called }
 
-  order = FiringOrder.parse(options.order) catch problem {
-    fail Failure { trouble: :bad_input, message: "--order {problem.message}" }
+  order = FiringOrder.parse(options.order, options.pickup) catch problem {
+    fail Failure { trouble: :bad_input, message: problem.message }
   }
 
   columns = Columns.choose(options.current, options.pulse) catch problem {

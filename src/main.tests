@@ -549,3 +549,54 @@ test "a bad column is refused before any file is read" with scenarios {
       == refusal(2, "--pulse should be a whole number from 2 up, or none")
   })
 }
+
+test "the table begins at the pickup's cylinder" with scenarios {
+  with_recordings([], () => {
+    scenarios.write_file("six.csv", to_csv(samples.six()))
+    expect run_command("six.csv --order 1-5-3-6-2-4 --pickup 6") == CommandResult {
+      stdout: """
+        Steady cranking from 1.7 s to 7.0 s, at 189 rpm.
+        Averaged 7 cycles.
+
+                    Strength  Low in
+        Cylinder 6      100%  0 of 7  ####################
+        Cylinder 2      100%  0 of 7  ####################
+        Cylinder 4      100%  0 of 7  ####################
+        Cylinder 1      100%  0 of 7  ####################
+        Cylinder 5       48%  7 of 7  ########## weak
+        Cylinder 3       95%  0 of 7  ###################
+
+        Cylinder 5 is weak: it was low in 7 of 7 cycles.
+
+        """,
+    }
+  })
+}
+
+test "the pickup's number changes only the names, in both recordings" with scenarios {
+  (pickup, names) = each((1, "1342"), (3, "3421"), (4, "4213"), (2, "2134"))
+  with_recordings([], () => {
+    scenarios.write_file("dry", to_csv(dry_example()))
+    scenarios.write_file("oiled", to_csv(oiled_example()))
+
+    // With the order 1234, each cylinder is named for its place after the pulse.
+    var renamed = run_command("dry --order 1234 --oil oiled").stdout.replace("Cylinder ", "Place ")
+    for at, name in names.char_list() {
+      renamed = renamed.replace("Place {at + 1}", "Cylinder {name}")
+    }
+
+    expect renamed.contains("\nCylinder {names.char_list()[2]} recovers with oil")
+    expect run_command("dry --order 1342 --oil oiled --pickup {pickup}")
+      == CommandResult { stdout: renamed }
+  })
+}
+
+test "a pickup that isn't in the firing order is refused before any file is read" with scenarios {
+  with_recordings([], () => {
+    expect run_command("gone --order 1342 --pickup {each(0, 5)}")
+      == refusal(2, "--pickup should be a cylinder in the firing order")
+
+    not_a_number = run_command("gone --order 1342 --pickup A")
+    expect not_a_number.exit_code == 2 and not_a_number.stderr.contains("--pickup")
+  })
+}

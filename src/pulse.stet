@@ -1,4 +1,4 @@
-// Finds the timing pulses from cylinder 1.
+// Finds the timing pulses from the pickup's cylinder.
 import ./recording { Recording }
 import ./trace { Span, intervals, median }
 

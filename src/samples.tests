@@ -3,6 +3,7 @@
 import ./engines { Row }
 
 const four_text: Str = embed "../test/recordings/four.txt"
+const six_text: Str = embed "../test/recordings/six.txt"
 
 fn unpacked(text: Str, rate: F64) -> List<Row> {
   words = text.words().list()
@@ -15,3 +16,6 @@ fn unpacked(text: Str, rate: F64) -> List<Row> {
 
 // A four with one pulse in each cycle, whose third to fire is weak.
 pub fn four() -> List<Row> { unpacked(four_text, rate: 200) }
+
+// A six whose fifth to fire, counting from the pulse, is weak.
+pub fn six() -> List<Row> { unpacked(six_text, rate: 500) }

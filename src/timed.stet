@@ -15,7 +15,7 @@ const latest_peak = 0.6
 // another number of cylinders, they're spread all around, and it's near 0.
 const min_agreement = 0.5
 
-pub data Framing { cycles: List<Span>, begins_at_cylinder_one: Bool }
+pub data Framing { cycles: List<Span>, begins_at_pickup: Bool }
 
 pub fn between_pulses(pulses: Pulses) -> List<Span> {
   times = pulses.times
@@ -54,7 +54,7 @@ fn usually_peaks(ripple: Ripple, pulses: Pulses, cylinders: Size, first: F64, la
 }
 
 // An engine lurches if the current's swings in one cycle add up to this many times its average. A
-// very light flywheel or slow cranking does that. Each hump then peaks so early that cylinder 1's
+// very light flywheel or slow cranking does that. Each hump then peaks so early that the pickup's
 // can come before `earliest_peak`, and the next as soon as `latest_lurching_peak`.
 const lurching_swings = 6.0
 const latest_lurching_peak = 0.45
@@ -64,12 +64,12 @@ fn lurches(ripple: Ripple, pulses: Pulses, cylinders: Size) -> Bool {
   F64(cylinders) * swing > lurching_swings * mean(ripple.trace.values)
 }
 
-// Whether the slot whose middle is `delay` slots after the pulse is plainly cylinder 1's.
-fn is_cylinder_one(delay: F64, ripple: Ripple, pulses: Pulses, cylinders: Size) -> Bool {
+// Whether the slot whose middle is `delay` slots after the pulse is plainly the pickup's.
+fn is_pickup_slot(delay: F64, ripple: Ripple, pulses: Pulses, cylinders: Size) -> Bool {
   if delay > latest_peak { return false }
 
   // The engine hurries through a dead cylinder, so the humps near it aren't where the delay says.
-  // If the next slot's hump peaks where cylinder 1's could, this slot may be the last cylinder's.
+  // If the next slot's hump peaks where the pickup's could, this slot may be the one before.
   if usually_peaks(ripple, pulses, cylinders, delay + 0.5, latest_peak) { return false }
 
   delay <= latest_lurching_peak
@@ -85,7 +85,7 @@ pub fn frame(ripple: Ripple, pulses: Pulses, cylinders: Size) -> Framing? {
     Span { start: span.start + shift, end: span.end + shift }
   })
 
-  Framing { cycles, begins_at_cylinder_one: is_cylinder_one(delay, ripple, pulses, cylinders) }
+  Framing { cycles, begins_at_pickup: is_pickup_slot(delay, ripple, pulses, cylinders) }
 }
 
 // Adds up the heights in the even slots and in the odd ones, counting on from cycle to cycle.
