@@ -12,13 +12,21 @@ pub const slowest_cycle = 2.0
 const min_signal_to_noise = 10.0
 
 // A cycle's length is within this share of the median, even as the battery sags.
-const length_tolerance = 0.25
+pub const length_tolerance = 0.25
 
 pub data Pulses { times: List<F64>, cycle_length: F64 }
 
 // A missed pulse doubles the time between two, and a stray one shortens it.
-pub fn Pulses.is_one_cycle(self, length: F64) -> Bool {
-  (length - @cycle_length).abs() <= length_tolerance * @cycle_length
+fn is_usual(length: F64, usual: F64) -> Bool { (length - usual).abs() <= length_tolerance * usual }
+
+pub fn Pulses.is_one_cycle(self, length: F64) -> Bool { is_usual(length, @cycle_length) }
+
+// Whether most of the lengths are about the same.
+pub fn is_steady(lengths: [F64]) -> Bool {
+  if lengths.is_empty() { return false }
+
+  usual = median(lengths)
+  2 * lengths.count(length => is_usual(length, usual)) > lengths.size
 }
 
 // Each part has a pulse in it, so the median of their tallest isn't misled by one great spike.
@@ -65,12 +73,5 @@ pub fn find(recording: Recording, span: Span) -> Pulses? {
   (first, end) = recording.rows_in(span)
   times = leading_edges(recording.times[first..end], recording.pulse[first..end])
   lengths = intervals(times)
-  if lengths.is_empty() { return none }
-
-  pulses = Pulses { times, cycle_length: median(lengths) }
-  if 2 * lengths.count(length => pulses.is_one_cycle(length)) > lengths.size {
-    pulses
-  } else {
-    none
-  }
+  if is_steady(lengths) { Pulses { times, cycle_length: median(lengths) } } else { none }
 }
