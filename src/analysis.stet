@@ -2,7 +2,7 @@
 import ./cranking
 import ./cycle { Cycle, Flaw }
 import ./defects
-import ./pulse { Pulses }
+import ./pulse { Pulses, Spark }
 import ./recording { Recording }
 import ./sensor { Sensor }
 import ./slots { Ripple }
@@ -11,12 +11,14 @@ import ./trace { Span, Trace, mean, median }
 import ./untimed
 import ./verdict { Finding, times_low }
 
-// Only if it's `timed` is the first slot known to be the pickup's cylinder.
+// Only if it's `timed` is the first slot known to be the pickup's cylinder or, with a wasted spark,
+// either that or its partner.
 pub type Timing = timed | between_humps | no_pulse
 
 // It keeps the cycles that were used, so that its findings can't say anything that they don't.
 pub type Analysis {
   pub readonly timing: Timing,
+  pub readonly spark: Spark,
   pub readonly is_sensor_guessed: Bool,
   pub readonly steady: Span,
   pub readonly rpm: F64,
@@ -25,12 +27,16 @@ pub type Analysis {
   pub readonly findings: List<Finding>,
 }
   claim @cycles.size >= 3 and every cycle in @cycles { cycle.slots.size == @findings.size }
+  claim if @spark == :wasted { @findings.size >= 2 and @findings.size % 2 == 0 }
   claim every slot, finding in @findings {
     finding.low_cycles == times_low(@cycles, slot)
       and finding.is_weak == (2 * times_low(@cycles, slot) > @cycles.size)
   }
 
 pub fn Analysis.used(self) -> Size { @cycles.size }
+
+// Whether each hump is known to be one of two cylinders.
+pub fn Analysis.is_paired(self) -> Bool { @timing == :timed and @spark == :wasted }
 
 // Why a recording can't be judged.
 pub type Refusal =
@@ -90,7 +96,10 @@ fn judge(
   sensor: Sensor,
   candidates: Candidates,
   cylinders: Size,
+  spark: Spark,
 ) -> Analysis {
+  require if spark == :wasted { cylinders >= 2 and cylinders % 2 == 0 }
+
   // No cycle is dropped without being counted, unless it wasn't all recorded.
   claim if succeeds {
     result.cycles.size + result.left_out.size
@@ -119,6 +128,7 @@ fn judge(
     verdict.judge(cycles, cylinders) else fail Refusal.too_few_cycles(cycles.size, left_out)
   Analysis {
     timing: candidates.timing,
+    spark,
     is_sensor_guessed: sensor.is_guess,
     steady: ripple.trace.span(),
     rpm: 2 * 60 / mean(lengths),  // A four-stroke turns twice in a cycle.
@@ -128,8 +138,9 @@ fn judge(
   }
 }
 
-pub fn analyze(recording: Recording, cylinders: Size) -> Analysis {
-  require cylinders >= 2
+pub fn analyze(recording: Recording, cylinders: Size, spark: Spark = :once) -> Analysis {
+  require cylinders >= 2 and (spark == :once or cylinders % 2 == 0)
+  claim if succeeds { result.spark == spark }
   claim if succeeds and recording.pulse.is_empty() { result.timing == :no_pulse }
 
   // There's a finding for each cylinder, and all that it says comes from the cycles that were used.
@@ -165,10 +176,10 @@ pub fn analyze(recording: Recording, cylinders: Size) -> Analysis {
 
   // A spark's spike comes at the same place in every cycle, so averaging wouldn't take it out.
   clean = steady.without_spikes()
-  candidates = match pulse.find(recording, steady.span()) {
+  candidates = match pulse.find(recording, steady.span(), spark) {
     some(pulses) => timed_candidates(clean, pulses, cylinders)
     none => untimed_candidates(clean, cylinders)
   }
 
-  judge(recording, sensor, candidates, cylinders)
+  judge(recording, sensor, candidates, cylinders, spark)
 }

@@ -16,6 +16,7 @@ pub data Engine {
   seconds: F64 = 6,         // Of cranking.
   rate: Int = 500,          // Rows a second.
   pulse_lead: F64? = 0.1,   // Slots from the pulse to cylinder 1's peak, or none for no pulse.
+  wastes_spark: Bool = false,
   seed: Int = 1,
   lapses: List<Lapse> = [],
 }
@@ -46,7 +47,9 @@ fn Engine.row(self, time: F64) -> Row {
   lapse = @lapses.first_where(each => each.slot == slot and each.cycle == @cycle_at(time))
   hump = @ripple * (lapse?.height else @heights[slot]) * (pi * turned).sin().powi(2)
   surge = @surge * (-elapsed / @surge_decay).exp()
-  is_pulse = @pulse_lead is some(lead) and (turned - 0.5 + lead).floor_mod(count) < 0.02 * count
+  between_sparks = if @wastes_spark { count / 2 } else { count }
+  is_pulse =
+    @pulse_lead is some(lead) and (turned - 0.5 + lead).floor_mod(between_sparks) < 0.02 * count
   Row {
     time,
     current: (130 + hump) * (1 - @sag * elapsed / @seconds) + surge,

@@ -1,8 +1,12 @@
 // Finds the timing pulses from the pickup's cylinder.
 import ./recording { Recording }
 import ./trace { Span, intervals, median }
+import ./wasted_spark
 
-// In seconds. A spark rings for a few milliseconds, and the next is a whole cycle away.
+// A wasted spark comes twice in each cycle.
+pub type Spark = once | wasted
+
+// In seconds. A spark rings for a few milliseconds, and the next is at least half a cycle away.
 const ringing_time = 0.05
 
 // In seconds, which is 60 rpm.
@@ -14,6 +18,7 @@ const min_signal_to_noise = 10.0
 // A cycle's length is within this share of the median, even as the battery sags.
 pub const length_tolerance = 0.25
 
+// Each of the times begins a cycle.
 pub data Pulses { times: List<F64>, cycle_length: F64 }
 
 // A missed pulse doubles the time between two, and a stray one shortens it.
@@ -65,13 +70,15 @@ fn leading_edges(times: [F64], levels: [F64]) -> List<F64> {
 
 // Returns none unless the recording has a steady pulse during `span`. It reads the rows themselves,
 // since a spark can be briefer than a step of the resampled trace.
-pub fn find(recording: Recording, span: Span) -> Pulses? {
+pub fn find(recording: Recording, span: Span, spark: Spark = :once) -> Pulses? {
   claim if recording.pulse.is_empty() { result is none }
 
   if recording.pulse.is_empty() { return none }
 
   (first, end) = recording.rows_in(span)
   times = leading_edges(recording.times[first..end], recording.pulse[first..end])
+  if spark == :wasted { return wasted_spark.cycle_starts(times) }
+
   lengths = intervals(times)
   if is_steady(lengths) { Pulses { times, cycle_length: median(lengths) } } else { none }
 }

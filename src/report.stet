@@ -5,6 +5,8 @@ import ./cycle { Flaw }
 import ./firing_order { FiringOrder }
 import ./labels { is_name_of, label_of }
 import ./oil { Change }
+import ./pairs { in_table_order }
+import ./pulse { Spark }
 import ./strength { Strength, many_cylinders, sound }
 import ./verdict { Finding, min_cycles }
 
@@ -29,28 +31,29 @@ fn left_out_text(flaws: [Flaw]) -> Text {
   " Left out {counts.join(", ")}."
 }
 
-table timing_warning(timing: Timing) -> Str {
-  :timed         => ""
-  :between_humps => "The timing pulse falls between two humps, so no cylinder is named.\n"
-  :no_pulse      => "There's no steady timing pulse, so no cylinder is named.\n"
+table timing_warning(timing: Timing, spark: Spark) -> Str {
+  :timed         | :once   => ""
+  :timed         | :wasted => "With a wasted spark, either every first number is right, or every second one is.\n"
+  :between_humps | _       => "The timing pulse falls between two humps, so no cylinder is named.\n"
+  :no_pulse      | _       => "There's no steady timing pulse, so no cylinder is named.\n"
 }
 
-fn strength_rows(analysis: Analysis, names: [Text]) -> List<List<Text>> {
+fn strength_rows(findings: [Finding], used: Size, names: [Text]) -> List<List<Text>> {
   // Each slot has its own row, which is marked weak only if the slot is.
-  claim result.size == analysis.findings.size + 1 and every slot, finding in analysis.findings {
+  claim result.size == findings.size + 1 and every slot, finding in findings {
     result[slot + 1] is [name, strength, low, mark]
       and name == names[slot]
       and strength == "{(finding.strength + 5) / 10}%"
-      and low == "{finding.low_cycles} of {analysis.cycles.size}"
+      and low == "{finding.low_cycles} of {used}"
       and mark.ends_with(" weak") == finding.is_weak
   }
 
   var rows: List<List<Text>> = [["", "Strength", "Low in"]]
-  for slot, finding in analysis.findings {
+  for slot, finding in findings {
     rows.push([
       names[slot],
       "{percent(finding.strength)}%",
-      "{finding.low_cycles} of {analysis.used()}",
+      "{finding.low_cycles} of {used}",
       bar(finding.strength) + if finding.is_weak { " weak" } else { "" },
     ])
   }
@@ -59,35 +62,31 @@ fn strength_rows(analysis: Analysis, names: [Text]) -> List<List<Text>> {
 }
 
 // A line for each weak slot before `end`, and nothing else.
-spec fn weak_lines(analysis: Analysis, names: [Text], end: Int) -> [u8] {
+spec fn weak_lines(findings: [Finding], used: Size, names: [Text], end: Int) -> [u8] {
   range_list(0, end).flat_map(slot => {
-    if analysis.findings.get(slot) is some(finding)
-        and finding.is_weak
-        and names.get(slot) is some(name) {
-      "{name} is weak: it was low in {finding.low_cycles} of {analysis.cycles.size} cycles.\n".bytes
+    if findings.get(slot) is some(finding) and finding.is_weak and names.get(slot) is some(name) {
+      "{name} is weak: it was low in {finding.low_cycles} of {used} cycles.\n".bytes
     } else {
       []
     }
   })
 }
 
-fn conclusions(analysis: Analysis, names: [Text]) -> Text {
-  require names.size == analysis.findings.size
-  claim if analysis.findings.any(finding => finding.is_weak) {
-    result.bytes == weak_lines(analysis, names, names.size)
+fn conclusions(findings: [Finding], used: Size, names: [Text]) -> Text {
+  require names.size == findings.size
+  claim if findings.any(finding => finding.is_weak) {
+    result.bytes == weak_lines(findings, used, names, names.size)
   } else {
     result == "Nothing is low in most cycles, so no cylinder is called weak.\n"
   }
 
   var text = ""
-  for slot, finding in analysis.findings {
-    invariant text.bytes == weak_lines(analysis, names, slot)
-    invariant text.is_empty() == analysis.findings[..slot].all(earlier => not earlier.is_weak)
+  for slot, finding in findings {
+    invariant text.bytes == weak_lines(findings, used, names, slot)
+    invariant text.is_empty() == findings[..slot].all(earlier => not earlier.is_weak)
 
     if finding.is_weak {
-      text.add(
-        "{names[slot]} is weak: it was low in {finding.low_cycles} of {analysis.used()} cycles.\n"
-      )
+      text.add("{names[slot]} is weak: it was low in {finding.low_cycles} of {used} cycles.\n")
     }
   }
 
@@ -147,11 +146,11 @@ fn cautions(analysis: Analysis) -> Text {
   text
 }
 
-fn slot_names(order: FiringOrder, timing: Timing) -> List<Text> {
+fn slot_names(order: FiringOrder, timing: Timing, spark: Spark) -> List<Text> {
   claim result.size == order.size()
-    and every slot, name in result { is_name_of(name, slot, order, timing) }
+    and every slot, name in result { is_name_of(name, slot, order, timing, spark) }
 
-  List.filled_by(order.size(), slot => label_of(slot, order, timing).name())
+  List.filled_by(order.size(), slot => label_of(slot, order, timing, spark).name())
 }
 
 const sensor_warning =
@@ -164,7 +163,7 @@ fn heading(analysis: Analysis) -> Text {
   "Steady cranking from {steady.start.to_fixed(1)} s to {steady.end.to_fixed(1)} s, "
     + "at {analysis.rpm.to_fixed(0)} rpm.\n"
     + "Averaged {analysis.used()} cycles.{left_out_text(analysis.left_out)}\n"
-    + timing_warning(analysis.timing)
+    + timing_warning(analysis.timing, analysis.spark)
     + if analysis.is_sensor_guessed { sensor_warning } else { "" }
 }
 
@@ -172,15 +171,22 @@ pub fn describe(analysis: Analysis, order: FiringOrder) -> Text {
   require analysis.findings.size == order.size()
 
   // The table and the conclusions are printed whole, and no other part is given the names.
-  spec named = slot_names(order, analysis.timing)
+  spec named = slot_names(order, analysis.timing, analysis.spark)
+  spec shown = in_table_order(analysis)
   claim result
     == "{heading(analysis)}\n"
-      + unicode.format_table(strength_rows(analysis, named), [:left, :right, :right])
-      + "\n{conclusions(analysis, named)}{cautions(analysis)}"
+      + unicode.format_table(strength_rows(shown, analysis.cycles.size, named), [
+        :left,
+        :right,
+        :right,
+      ])
+      + "\n{conclusions(shown, analysis.cycles.size, named)}{cautions(analysis)}"
 
-  names = slot_names(order, analysis.timing)
-  strengths = unicode.format_table(strength_rows(analysis, names), [:left, :right, :right])
-  "{heading(analysis)}\n{strengths}\n{conclusions(analysis, names)}{cautions(analysis)}"
+  names = slot_names(order, analysis.timing, analysis.spark)
+  findings = in_table_order(analysis)
+  strengths =
+    unicode.format_table(strength_rows(findings, analysis.used(), names), [:left, :right, :right])
+  "{heading(analysis)}\n{strengths}\n{conclusions(findings, analysis.used(), names)}{cautions(analysis)}"
 }
 
 // Without the pulse, a report can't give away a cylinder, since it's the same for any firing order.
@@ -247,7 +253,7 @@ const unmatched =
 fn comparison(dry: Analysis, oiled: Analysis, order: FiringOrder) -> Text {
   claim if dry.timing != :timed or oiled.timing != :timed { result == unmatched }
 
-  spec named = slot_names(order, :timed)
+  spec named = slot_names(order, :timed, dry.spark)
   claim if oil.compare(dry, oiled) is some(changes) {
     result
       == unicode.format_table(comparison_rows(changes, named), [:left, :right, :right, :right])
@@ -255,7 +261,7 @@ fn comparison(dry: Analysis, oiled: Analysis, order: FiringOrder) -> Text {
   }
 
   changes = oil.compare(dry, oiled) else return unmatched
-  names = slot_names(order, dry.timing)
+  names = slot_names(order, dry.timing, dry.spark)
   figures = unicode.format_table(comparison_rows(changes, names), [:left, :right, :right, :right])
   "{figures}\n{diagnoses(changes, names)}"
 }

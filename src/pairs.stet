@@ -1,0 +1,42 @@
+// A wasted spark fires two cylinders at once, which are half the firing order apart. So a hump is
+// known to be one of a pair, and the cycle could as well begin at its other half.
+import ./analysis { Analysis }
+import ./verdict { Finding }
+
+pub fn partner(slot: Size, count: Size) -> Size {
+  require slot < count and count % 2 == 0
+  claim result < count and 2 * (result - slot).abs() == count
+
+  if slot < count / 2 { slot + count / 2 } else { slot - count / 2 }
+}
+
+pub fn halves_swapped(findings: [Finding]) -> List<Finding> {
+  require findings.size % 2 == 0
+  claim result.size == findings.size
+    and every slot, finding in result { finding == findings[partner(slot, findings.size)] }
+
+  List.filled_by(findings.size, slot => findings[partner(slot, findings.size)])
+}
+
+spec fn has_weakest_early(findings: [Finding]) -> Bool {
+  any slot in 0..findings.size / 2 {
+    every other in findings { findings[slot].strength <= other.strength }
+  }
+}
+
+// Returns the findings as the report's table has them.
+pub fn in_table_order(analysis: Analysis) -> List<Finding> {
+  claim result.size == analysis.findings.size
+  claim if analysis.is_paired() {
+    (result == analysis.findings or result == halves_swapped(analysis.findings))
+      and has_weakest_early(result)
+  } else {
+    result == analysis.findings
+  }
+
+  findings = analysis.findings
+  if not analysis.is_paired() { return findings }
+
+  weakest = findings.find_min_by(finding => finding.strength) else panic("there are cylinders")
+  if weakest < findings.size / 2 { findings } else { halves_swapped(findings) }
+}

@@ -1,0 +1,69 @@
+import ./engines { Engine, to_recording }
+import ./firing_order { FiringOrder }
+import ./physics { crank, with_idle }
+import ./report
+
+fn wasted(engine: Engine) -> Analysis {
+  rows = Engine { ..engine, wastes_spark: true }.rows()
+  analysis.analyze(to_recording(rows), engine.heights.size, :wasted)
+}
+
+fn weak_rows(analyzed: Analysis) -> List<Int> {
+  findings = in_table_order(analyzed)
+  List.filled_by(findings.size, row => row).filter(row => findings[row].is_weak)
+}
+
+test "the weakest hump goes in the first half, and the rest keep their places around it" {
+  heights: List<F64> = each([1, 0.3, 1, 0.6, 1, 1], [0.6, 1, 1, 1, 0.3, 1])
+  expect weak_rows(wasted(Engine { heights })) == [1, 3]
+}
+
+test "rows and sentences are named for a cylinder and its partner" {
+  printed = report.describe(
+    wasted(Engine { heights: [1, 1, 1, 1, 1, 0.4] }),
+    FiringOrder.parse("153624", pickup: 5),
+  )
+
+  names = printed.lines().filter(line => line.contains("%")).map(line => "{line[9..15]}")
+  expect names == ["5 or 2", "3 or 4", "6 or 1", "2 or 5", "4 or 3", "1 or 6"]
+  expect printed.ends_with("\n\nCylinder 6 or 1 is weak: it was low in 7 of 7 cycles.\n")
+}
+
+test "the line about the names comes before the one about the sensor" {
+  late = wasted(Engine { heights: [1, 0.5], idle: 0, surge: 0 })
+  lines = report.describe(late, FiringOrder.parse("12")).lines()
+  expect lines[1].starts_with("Averaged") and lines[3].starts_with("The sensor wasn't seen at rest")
+  expect lines[2]
+    == "With a wasted spark, either every first number is right, or every second one is."
+}
+
+test "where names are withheld, humps get letters, and aren't moved" {
+  pulse_lead = each(some(0.65), none)
+  analyzed = wasted(Engine { heights: each([1, 0.5, 1, 1], [1, 1, 1, 0.5]), pulse_lead })
+  printed = report.describe(analyzed, FiringOrder.parse("1342"))
+  expect in_table_order(analyzed) == analyzed.findings and weak_rows(analyzed).size == 1
+  expect printed.contains("so no cylinder is named.\n") and printed.contains("\nHump D")
+  expect not printed.contains("Cylinder") and not printed.contains("wasted")
+}
+
+type Pairs = Int where 1 <= it <= 6
+type SparkDegrees = Int where -5 <= it <= 30
+
+test "in a simulated engine, the leaking cylinder is one of the weak hump's two names" (
+  pair_count: Pairs,
+  leaking: u8,
+  degrees: SparkDegrees,
+) {
+  set_time_limit(120s)
+  cylinders = 2 * pair_count
+  slot = Int(leaking) % cylinders
+  (seal, flywheel) = each((0.6, 0.15), (0.0, 0.15), (0.0, 0.4))
+  seals = List.filled_by(cylinders, at => if at == slot { seal } else { 1 })
+  rows = crank(seals, flywheel, wastes_spark: true, spark_advance: F64(degrees).to_radians())
+  recorded = to_recording(with_idle(rows, before: 1, after: 0))
+  analyzed = analysis.analyze(recorded, cylinders, :wasted)
+
+  // Only a large engine's dead cylinder puts a pulse in this range between two humps.
+  if analyzed.timing == :between_humps and cylinders >= 10 and seal == 0 { return }
+  expect analyzed.is_paired() and weak_rows(analyzed) == [slot % pair_count]
+}
