@@ -57,6 +57,11 @@ pub fn Label.name(self) -> Text {
   }
 }
 
+// What a sentence calls a slot's cylinder and its partner together.
+pub fn pair_name(slot: Size, order: FiringOrder) -> Text {
+  "Cylinders {order.cylinders[slot]} and {order.cylinders[partner(slot, order.size())]}"
+}
+
 expect label_of(2, FiringOrder.parse("4213"), :timed, :once).name() == "Cylinder 4"
 expect label_of(2, FiringOrder.parse("4213"), :timed, :wasted).name() == "Cylinder 4 or 1"
 expect label_of(2, FiringOrder.parse("4213"), :between_humps, :once).name() == "Hump C"

@@ -1,6 +1,7 @@
 // Compares the dry test with one made with oil in the cylinders. Oil seals worn rings for a few
 // turns, but does nothing for a valve or a gasket.
 import ./analysis { Analysis }
+import ./pairs { in_table_order, matched_to, partner }
 import ./verdict { Finding }
 
 // In thousandths. A smaller gain could be just the difference between two runs.
@@ -12,11 +13,13 @@ pub table Effect | meaning: Str {
   unchanged      | "is still weak with oil, which points to a valve, the head gasket or a holed piston"
   borderline     | "isn't weak with oil, but gains too little to say why. Repeat both tests"
   newly_weak     | "is weak only with oil. It may have had less oil than the rest, so repeat the test"
+  both_weak      | "are both weak, and the oil test can't tell them apart"
 }
 
 // Returns none for a cylinder that's weak in neither test.
 fn effect_on(dry: Finding, oiled: Finding) -> Effect? {
   claim (result is none) == (not dry.is_weak and not oiled.is_weak)
+  claim result != :both_weak
   claim (result == :recovered or result == :improved)
     == (dry.is_weak and oiled.strength >= dry.strength + 100)
 
@@ -36,14 +39,34 @@ fn effect_on(dry: Finding, oiled: Finding) -> Effect? {
   }
 }
 
+// If both of a pair are weak dry, nothing says which of them is the one that's still weak. That's
+// said once, at the first of their rows.
+fn paired_effect(dry: [Finding], oiled: [Finding], row: Size) -> Effect? {
+  require row < dry.size and dry.size == oiled.size and dry.size % 2 == 0
+
+  spec mate = (row + dry.size / 2) % dry.size
+  claim if dry[row].is_weak and dry[mate].is_weak and (oiled[row].is_weak or oiled[mate].is_weak) {
+    if 2 * row < dry.size { result == :both_weak } else { result is none }
+  } else {
+    result == effect_on(dry[row], oiled[row])
+  }
+
+  other = partner(row, dry.size)
+  if dry[row].is_weak and dry[other].is_weak and (oiled[row].is_weak or oiled[other].is_weak) {
+    return if row < other { :both_weak } else { none }
+  }
+
+  effect_on(dry[row], oiled[row])
+}
+
 pub data Change { dry: Finding, oiled: Finding, effect: Effect? }
 
-// Returns a change for each slot. Without a pulse in both tests, the same slot may be a different
-// cylinder in each, so there's nothing to compare.
+// Returns a change for each row of the dry test's table. Without a pulse in both tests, the same
+// slot may be a different cylinder in each, so there's nothing to compare.
 pub fn compare(dry: Analysis, oiled: Analysis) -> List<Change>? {
-  require dry.findings.size == oiled.findings.size
+  require dry.findings.size == oiled.findings.size and dry.spark == oiled.spark
   claim (result is not none) == (dry.timing == :timed and oiled.timing == :timed)
-  claim if result is some(changes) {
+  claim if result is some(changes) and dry.spark == :once {
     changes.size == dry.findings.size and every slot, change in changes {
       change.dry == dry.findings[slot]
         and change.oiled == oiled.findings[slot]
@@ -51,11 +74,29 @@ pub fn compare(dry: Analysis, oiled: Analysis) -> List<Change>? {
     }
   }
 
+  claim if result is some(changes) and dry.spark == :wasted {
+    rows = in_table_order(dry)
+    matched = matched_to(in_table_order(oiled), rows)
+    changes.size == rows.size and every row, change in changes {
+      change.dry == rows[row]
+        and change.oiled == matched[row]
+        and change.effect == paired_effect(rows, matched, row)
+    }
+  }
+
   if dry.timing != :timed or oiled.timing != :timed { return none }
 
-  List.filled_by(dry.findings.size, slot => {
-    before = dry.findings[slot]
-    after = oiled.findings[slot]
-    Change { dry: before, oiled: after, effect: effect_on(before, after) }
+  // With a wasted spark, the oil test may be half a cycle out. It's assumed that the weaker of a
+  // pair is the same cylinder in both tests.
+  before = in_table_order(dry)
+  after = if dry.is_paired() { matched_to(in_table_order(oiled), before) } else { oiled.findings }
+  List.filled_by(before.size, row => Change {
+    dry: before[row],
+    oiled: after[row],
+    effect: if dry.is_paired() {
+      paired_effect(before, after, row)
+    } else {
+      effect_on(before[row], after[row])
+    },
   })
 }

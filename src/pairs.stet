@@ -40,3 +40,31 @@ pub fn in_table_order(analysis: Analysis) -> List<Finding> {
   weakest = findings.find_min_by(finding => finding.strength) else panic("there are cylinders")
   if weakest < findings.size / 2 { findings } else { halves_swapped(findings) }
 }
+
+// In a tie, the earlier row is the weaker.
+fn is_weaker(findings: [Finding], row: Size) -> Bool {
+  other = partner(row, findings.size)
+  (findings[row].strength, row) < (findings[other].strength, other)
+}
+
+// Puts each pair of `findings` the same way around as that pair is in `model`.
+pub fn matched_to(findings: [Finding], model: [Finding]) -> List<Finding> {
+  require findings.size == model.size and findings.size % 2 == 0
+  claim result.size == findings.size
+
+  // Each pair keeps its own two humps, and the weaker goes where the model's weaker is.
+  claim every row in 0..findings.size / 2 {
+    later = row + findings.size / 2
+    if (findings[row].strength <= findings[later].strength)
+        == (model[row].strength <= model[later].strength) {
+      result[row] == findings[row] and result[later] == findings[later]
+    } else {
+      result[row] == findings[later] and result[later] == findings[row]
+    }
+  }
+
+  List.filled_by(findings.size, row => {
+    is_alike = is_weaker(findings, row) == is_weaker(model, row)
+    findings[if is_alike { row } else { partner(row, findings.size) }]
+  })
+}

@@ -67,3 +67,54 @@ test "in a simulated engine, the leaking cylinder is one of the weak hump's two 
   if analyzed.timing == :between_humps and cylinders >= 10 and seal == 0 { return }
   expect analyzed.is_paired() and weak_rows(analyzed) == [slot % pair_count]
 }
+
+fn of_strength(strength: Size, low_cycles: Size = 0) -> Finding {
+  Finding { strength, low_cycles, is_weak: strength < 800 }
+}
+
+test "each pair is matched by itself, the weaker with the weaker" {
+  dry = [400, 1000, 950, 600].map(strength => of_strength(strength))
+  oiled = [1000, 900, 450, 620].map(strength => of_strength(strength))
+  expect matched_to(oiled, dry).map(finding => finding.strength) == [450, 900, 1000, 620]
+}
+
+test "in a tie, the earlier row is the weaker" {
+  tied = [of_strength(900, low_cycles: 1), of_strength(900, low_cycles: 2)]
+  falling = [of_strength(1000), of_strength(850)]
+  expect matched_to(falling, tied) == falling.reversed()
+  expect matched_to(tied, falling) == tied.reversed()
+}
+
+// The sentences that end the comparison of two sixes.
+fn oil_sentences(dry: List<F64>, oiled: List<F64>) -> List<Text> {
+  printed = report.describe_both(
+    wasted(Engine { heights: dry }),
+    wasted(Engine { heights: oiled }),
+    FiringOrder.parse("153624"),
+  )
+
+  (printed.split_text("\n\n").last() else panic("it has text")).lines().map(line => "{line}")
+}
+
+const recovers = "recovers with oil, which points to worn rings or a worn bore."
+
+test "it makes no difference if the oil test is half a cycle out" {
+  oiled: List<F64> = each([1, 0.9, 0.5, 1, 1, 1], [1, 1, 1, 1, 0.9, 0.5])
+  expect oil_sentences([1, 0.4, 0.5, 1, 1, 1], oiled) == [
+    "Cylinder 5 or 2 {recovers}",
+    "Cylinder 3 or 4 is still weak with oil, which points to a valve, the head gasket or a holed piston.",
+  ]
+}
+
+test "a pair that's weak dry gets one sentence, unless both recover" {
+  dry: List<F64> = [0.6, 0.4, 0.6, 1, 0.5, 1]
+  (first, second) = each((0.4, 1.0), (1.0, 0.5), (0.6, 0.6))
+  expect oil_sentences(dry, [1, first, 1, 1, second, 1]) == [
+    "Cylinder 1 or 6 {recovers}",
+    "Cylinders 5 and 2 are both weak, and the oil test can't tell them apart.",
+    "Cylinder 3 or 4 {recovers}",
+  ]
+
+  expect oil_sentences(dry, List.filled(6, 1.0))
+    == ["1 or 6", "5 or 2", "3 or 4", "2 or 5"].map(names => "Cylinder {names} {recovers}")
+}

@@ -3,7 +3,7 @@ import unicode
 import ./analysis { Analysis, Refusal, Timing }
 import ./cycle { Flaw }
 import ./firing_order { FiringOrder }
-import ./labels { is_name_of, label_of }
+import ./labels { is_name_of, label_of, pair_name }
 import ./oil { Change }
 import ./pairs { in_table_order }
 import ./pulse { Spark }
@@ -215,7 +215,7 @@ fn comparison_rows(changes: [Change], names: [Text]) -> List<List<Text>> {
   rows
 }
 
-// A line for each slot before `end` that's weak in either test, and nothing else.
+// A line for each slot before `end` on which the oil had an effect, and nothing else.
 spec fn effect_lines(changes: [Change], names: [Text], end: Int) -> [u8] {
   range_list(0, end).flat_map(slot => {
     if changes.get(slot) is some(change)
@@ -247,6 +247,18 @@ fn diagnoses(changes: [Change], names: [Text]) -> Text {
   if text.is_empty() { "No cylinder is weak in either test.\n" } else { text }
 }
 
+// Returns whom each row's sentence is about.
+fn subjects(changes: [Change], names: [Text], order: FiringOrder) -> List<Text> {
+  require names.size == changes.size
+  claim result.size == names.size and every row, change in changes {
+    result[row] == if change.effect == :both_weak { pair_name(row, order) } else { names[row] }
+  }
+
+  List.filled_by(changes.size, row => {
+    if changes[row].effect == :both_weak { pair_name(row, order) } else { names[row] }
+  })
+}
+
 const unmatched =
   "The tests can't be matched cylinder by cylinder unless both have the timing pulse.\n"
 
@@ -257,13 +269,13 @@ fn comparison(dry: Analysis, oiled: Analysis, order: FiringOrder) -> Text {
   claim if oil.compare(dry, oiled) is some(changes) {
     result
       == unicode.format_table(comparison_rows(changes, named), [:left, :right, :right, :right])
-        + "\n{diagnoses(changes, named)}"
+        + "\n{diagnoses(changes, subjects(changes, named, order))}"
   }
 
   changes = oil.compare(dry, oiled) else return unmatched
   names = slot_names(order, dry.timing, dry.spark)
   figures = unicode.format_table(comparison_rows(changes, names), [:left, :right, :right, :right])
-  "{figures}\n{diagnoses(changes, names)}"
+  "{figures}\n{diagnoses(changes, subjects(changes, names, order))}"
 }
 
 pub fn describe_both(dry: Analysis, oiled: Analysis, order: FiringOrder) -> Text {
