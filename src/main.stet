@@ -1,22 +1,25 @@
 // compression TRACE --order ORDER [--oil TRACE] [--current N] [--pulse N] [--pickup C]
+// [--wasted-spark]
 import cli
 import io
 import system
 import ./analysis { Analysis }
 import ./columns { Columns }
 import ./firing_order { FiringOrder }
+import ./pulse { Spark }
 import ./recording { Recording }
 import ./report
 
 // Finds a weak cylinder from the starter's current while the engine is cranked.
 // A trace is a CSV file with rows of time, current and, optionally, a cylinder's timing pulse.
 data Options {
-  trace: cli.File,  // the recording to judge
-  order: Text,      // the firing order, as in 1-3-4-2
-  oil: cli.File?,   // a second recording, made with oil in the cylinders
-  current: Text?,   // the current's column, counting from 1 (default: 2)
-  pulse: Text?,     // the pulse's column, or none (default: 3, or none if that's the current's)
-  pickup: Int = 1,  // the cylinder whose spark the pulse is
+  trace: cli.File,     // the recording to judge
+  order: Text,         // the firing order, as in 1-3-4-2
+  oil: cli.File?,      // a second recording, made with oil in the cylinders
+  current: Text?,      // the current's column, counting from 1 (default: 2)
+  pulse: Text?,        // the pulse's column, or none (default: 3, or none if that's the current's)
+  pickup: Int = 1,     // the cylinder whose spark the pulse is
+  wasted_spark: Bool,  // the pulse comes twice in each cycle, for that cylinder and its partner
 }
 
 Options is cli.Cli {
@@ -49,14 +52,15 @@ fn read_recording(file: cli.File, columns: Columns) -> Recording {
 
 data Judged { recorded: Recording, analysis: Analysis }
 
-fn analyze_file(file: cli.File, columns: Columns, order: FiringOrder) -> Judged {
+fn analyze_file(file: cli.File, columns: Columns, order: FiringOrder, spark: Spark) -> Judged {
   claim if succeeds {
     any read_recording(read, chosen) returned rows {
       identical(read, file)
         and chosen == columns
-        and any analysis.analyze(given, cylinders) returned analyzed {
+        and any analysis.analyze(given, cylinders, sparked) returned analyzed {
           identical(given, rows)
             and cylinders == order.size()
+            and sparked == spark
             and identical(rows, result.recorded)
             and identical(analyzed, result.analysis)
         }
@@ -64,7 +68,7 @@ fn analyze_file(file: cli.File, columns: Columns, order: FiringOrder) -> Judged 
   }
 
   recorded = read_recording(file, columns)
-  analyzed = analysis.analyze(recorded, order.size()) catch refusal {
+  analyzed = analysis.analyze(recorded, order.size(), spark) catch refusal {
     fail Failure {
       trouble: :cannot_judge,
       message: "{file.text()}: {report.explain(refusal, order)}",
@@ -81,9 +85,9 @@ fn run(options: Options) {
     any FiringOrder.parse(text, pickup) returned order {
       text == options.order
         and pickup == options.pickup
-        and any analyze_file(trace, _, _) returned dry {
+        and any analyze_file(trace, _, _, _) returned dry {
           identical(trace, options.trace) and match options.oil {
-            some(oil) => any analyze_file(file, _, _) returned oiled {
+            some(oil) => any analyze_file(file, _, _, _) returned oiled {
               identical(file, oil)
                 and not dry.recorded.has_same_rows(oiled.recorded)
                 and io.printed() == report.describe_both(dry.analysis, oiled.analysis, order).bytes
@@ -100,10 +104,15 @@ fn run(options: Options) {
   }
 
   // Both files are read by the columns that were chosen.
-  claim before analyze_file(_, used, _) {
+  claim before analyze_file(_, used, _, _) {
     any Columns.choose(current, pulse) returned chosen {
       current == options.current and pulse == options.pulse and chosen == used
     }
+  }
+
+  // The option for a wasted spark applies to both recordings.
+  claim every analyze_file(_, _, _, _) returned judged {
+    (judged.analysis.spark == :wasted) == options.wasted_spark
   }
 
   // If either recording is refused, there's no report.
@@ -117,10 +126,18 @@ fn run(options: Options) {
     fail Failure { trouble: :bad_input, message: problem.message }
   }
 
-  dry = analyze_file(options.trace, columns, order)
+  spark: Spark = if options.wasted_spark { :wasted } else { :once }
+  if spark == :wasted and order.size() % 2 != 0 {
+    fail Failure {
+      trouble: :bad_input,
+      message: "--wasted-spark needs an even number of cylinders",
+    }
+  }
+
+  dry = analyze_file(options.trace, columns, order, spark)
   text = match options.oil {
     some(file) => {
-      oiled = analyze_file(file, columns, order)
+      oiled = analyze_file(file, columns, order, spark)
       if dry.recorded.has_same_rows(oiled.recorded) {
         fail Failure {
           trouble: :bad_input,

@@ -600,3 +600,138 @@ test "a pickup that isn't in the firing order is refused before any file is read
     expect not_a_number.exit_code == 2 and not_a_number.stderr.contains("--pickup")
   })
 }
+
+test "with a wasted spark, each hump has two names" with scenarios {
+  with_recordings([], () => {
+    scenarios.write_file("wasted.csv", to_csv(samples.wasted()))
+    expect run_command("wasted.csv --order 1-3-4-2 --wasted-spark") == CommandResult {
+      stdout: """
+        Steady cranking from 1.8 s to 7.0 s, at 213 rpm.
+        Averaged 8 cycles.
+        With a wasted spark, either every first number is right, or every second one is.
+
+                         Strength  Low in
+        Cylinder 1 or 4      100%  0 of 8  ####################
+        Cylinder 3 or 2       42%  8 of 8  ######## weak
+        Cylinder 4 or 1       95%  0 of 8  ###################
+        Cylinder 2 or 3       99%  0 of 8  ####################
+
+        Cylinder 3 or 2 is weak: it was low in 8 of 8 cycles.
+
+        """,
+    }
+  })
+}
+
+test "with a wasted spark, the comparison keeps the dry table's names and order" with scenarios {
+  with_recordings([], () => {
+    scenarios.write_file("dry", to_csv(samples.two_leaks_dry()))
+    scenarios.write_file("oiled", to_csv(samples.two_leaks_oiled()))
+    expect run_command("dry --order 1-3-4-2 --oil oiled --pickup 3 --wasted-spark")
+      == CommandResult {
+        stdout: """
+          DRY
+          Steady cranking from 1.8 s to 7.0 s, at 172 rpm.
+          Averaged 6 cycles.
+          With a wasted spark, either every first number is right, or every second one is.
+
+                           Strength  Low in
+          Cylinder 3 or 2       96%  0 of 6  ###################
+          Cylinder 4 or 1       39%  6 of 6  ######## weak
+          Cylinder 2 or 3       59%  6 of 6  ############ weak
+          Cylinder 1 or 4      100%  0 of 6  ####################
+
+          Cylinder 4 or 1 is weak: it was low in 6 of 6 cycles.
+          Cylinder 2 or 3 is weak: it was low in 6 of 6 cycles.
+
+          WITH OIL
+          Steady cranking from 1.8 s to 7.0 s, at 189 rpm.
+          Averaged 7 cycles.
+          With a wasted spark, either every first number is right, or every second one is.
+
+                           Strength  Low in
+          Cylinder 3 or 2       61%  7 of 7  ############ weak
+          Cylinder 4 or 1      100%  0 of 7  ####################
+          Cylinder 2 or 3       95%  0 of 7  ###################
+          Cylinder 1 or 4       90%  0 of 7  ##################
+
+          Cylinder 3 or 2 is weak: it was low in 7 of 7 cycles.
+
+          COMPARED
+                            Dry  With oil  Change
+          Cylinder 3 or 2   96%       95%      -1
+          Cylinder 4 or 1   39%       90%     +51
+          Cylinder 2 or 3   59%       61%      +2
+          Cylinder 1 or 4  100%      100%       0
+
+          Cylinder 4 or 1 recovers with oil, which points to worn rings or a worn bore.
+          Cylinder 2 or 3 is still weak with oil, which points to a valve, the head gasket or a holed piston.
+
+          """,
+      }
+  })
+}
+
+test "the oil test can't tell a weak pair apart" with scenarios {
+  with_recordings([], () => {
+    scenarios.write_file("dry", to_csv(samples.weak_pair_dry()))
+    scenarios.write_file("oiled", to_csv(samples.weak_pair_oiled()))
+    expect run_command("dry --order 1-3-4-2 --oil oiled --wasted-spark") == CommandResult {
+      stdout: """
+        DRY
+        Steady cranking from 1.8 s to 7.0 s, at 207 rpm.
+        Averaged 8 cycles.
+        With a wasted spark, either every first number is right, or every second one is.
+
+                         Strength  Low in
+        Cylinder 1 or 4      100%  0 of 8  ####################
+        Cylinder 3 or 2       38%  8 of 8  ######## weak
+        Cylinder 4 or 1       95%  0 of 8  ###################
+        Cylinder 2 or 3       58%  8 of 8  ############ weak
+
+        Cylinder 3 or 2 is weak: it was low in 8 of 8 cycles.
+        Cylinder 2 or 3 is weak: it was low in 8 of 8 cycles.
+
+        WITH OIL
+        Steady cranking from 1.8 s to 7.0 s, at 181 rpm.
+        Averaged 7 cycles.
+        With a wasted spark, either every first number is right, or every second one is.
+
+                         Strength  Low in
+        Cylinder 1 or 4       95%  0 of 7  ###################
+        Cylinder 3 or 2       59%  7 of 7  ############ weak
+        Cylinder 4 or 1      100%  0 of 7  ####################
+        Cylinder 2 or 3       89%  0 of 7  ##################
+
+        Cylinder 3 or 2 is weak: it was low in 7 of 7 cycles.
+
+        COMPARED
+                          Dry  With oil  Change
+        Cylinder 1 or 4  100%      100%       0
+        Cylinder 3 or 2   38%       59%     +21
+        Cylinder 4 or 1   95%       95%       0
+        Cylinder 2 or 3   58%       89%     +31
+
+        Cylinders 3 and 2 are both weak, and the oil test can't tell them apart.
+
+        """,
+    }
+  })
+}
+
+test "with no pulse read, a wasted spark changes nothing" with scenarios {
+  with_recordings([], () => {
+    scenarios.write_file("dry", to_csv(samples.two_leaks_dry()))
+    scenarios.write_file("oiled", to_csv(samples.two_leaks_oiled()))
+    lettered = run_command("dry --order 1342 --oil oiled --pulse none")
+    expect lettered.stdout.contains("\nHump A") and lettered.stdout.contains("can't be matched")
+    expect run_command("dry --order 1342 --oil oiled --pulse none --wasted-spark") == lettered
+  })
+}
+
+test "an odd number of cylinders can't have a wasted spark, whatever the file" with scenarios {
+  with_recordings([], () => {
+    expect run_command("gone --order {each("132", "12453")} --wasted-spark")
+      == refusal(2, "--wasted-spark needs an even number of cylinders")
+  })
+}

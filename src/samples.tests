@@ -4,6 +4,11 @@ import ./engines { Row }
 
 const four_text: Str = embed "../test/recordings/four.txt"
 const six_text: Str = embed "../test/recordings/six.txt"
+const wasted_text: Str = embed "../test/recordings/wasted.txt"
+const two_leaks_dry_text: Str = embed "../test/recordings/two_leaks_dry.txt"
+const two_leaks_oiled_text: Str = embed "../test/recordings/two_leaks_oiled.txt"
+const weak_pair_dry_text: Str = embed "../test/recordings/weak_pair_dry.txt"
+const weak_pair_oiled_text: Str = embed "../test/recordings/weak_pair_oiled.txt"
 
 fn unpacked(text: Str, rate: F64) -> List<Row> {
   words = text.words().list()
@@ -19,3 +24,14 @@ pub fn four() -> List<Row> { unpacked(four_text, rate: 200) }
 
 // A six whose fifth to fire, counting from the pulse, is weak.
 pub fn six() -> List<Row> { unpacked(six_text, rate: 500) }
+
+// The rest are fours with a wasted spark. This one has one weak cylinder.
+pub fn wasted() -> List<Row> { unpacked(wasted_text, rate: 250) }
+
+// Each pair has a weak cylinder, and one of those recovers with oil.
+pub fn two_leaks_dry() -> List<Row> { unpacked(two_leaks_dry_text, rate: 250) }
+pub fn two_leaks_oiled() -> List<Row> { unpacked(two_leaks_oiled_text, rate: 250) }
+
+// Both of a pair are weak, and one recovers with oil.
+pub fn weak_pair_dry() -> List<Row> { unpacked(weak_pair_dry_text, rate: 250) }
+pub fn weak_pair_oiled() -> List<Row> { unpacked(weak_pair_oiled_text, rate: 250) }
