@@ -71,7 +71,7 @@ fn analyze_file(file: cli.File, columns: Columns, order: FiringOrder, spark: Spa
   analyzed = analysis.analyze(recorded, order.size(), spark) catch refusal {
     fail Failure {
       trouble: :cannot_judge,
-      message: "{file.text()}: {report.explain(refusal, order)}",
+      message: "{file.text()}: {report.explain(refusal, order, spark)}",
     }
   }
 

@@ -735,3 +735,37 @@ test "an odd number of cylinders can't have a wasted spark, whatever the file" w
       == refusal(2, "--wasted-spark needs an even number of cylinders")
   })
 }
+
+test "a pulse that comes once in each cycle is refused with --wasted-spark" with scenarios {
+  with_recordings([], () => {
+    scenarios.write_file("once.csv", to_csv(samples.four()))
+    expect run_command("once.csv --order 1-3-4-2 --wasted-spark") == refusal(
+      1,
+      "once.csv: the humps don't fall into 4 even slots, and there are about 8 from one pulse to "
+        + "the next but one. Check the firing order, and --wasted-spark, which is for a pulse that "
+        + "comes twice in each cycle.",
+    )
+  })
+}
+
+test "a wasted spark is still refused without the option, which is offered" with scenarios {
+  with_recordings([], () => {
+    scenarios.write_file("wasted", to_csv(samples.wasted()))
+    expect run_command("wasted --order 1342") == refusal(
+      1,
+      "wasted: only every second slot has a hump, as with a wasted spark. If the engine has one, "
+        + "add --wasted-spark. If not, check the firing order's length.",
+    )
+  })
+}
+
+test "with the option, flat slots in every second place only cast doubt on the order's length"
+    with scenarios {
+  heights: List<F64> = each([1, 0], [0, 1], [1, 0, 1, 0], [1, 0, 1, 0, 1, 0], [0, 1, 0, 1, 0, 1])
+  with_recordings([("flat", Engine { heights, wastes_spark: true })], () => {
+    printed = run_command("flat --order {"123456"[..heights.size]} --wasted-spark").stdout
+    expect printed.ends_with(
+      " cycles.\nBut a sound engine can read like this if the firing order is too long. Check its length.\n"
+    )
+  })
+}

@@ -5,7 +5,7 @@ import ./cycle { Flaw }
 import ./firing_order { FiringOrder }
 import ./labels { is_name_of, label_of, pair_name }
 import ./oil { Change }
-import ./pairs { in_table_order }
+import ./pairs { halves_swapped, in_table_order }
 import ./pulse { Spark }
 import ./strength { Strength, many_cylinders, sound }
 import ./verdict { Finding, min_cycles }
@@ -101,6 +101,18 @@ fn is_every_second_flat(findings: [Finding]) -> Bool {
   findings.chunks(2).all(pair => pair is [_, second] and second.strength < gap_limit)
 }
 
+fn flat_slots_caution(findings: [Finding], spark: Spark) -> Text {
+  match spark {
+    :once if is_every_second_flat(findings) =>
+      "But a sound engine can read like this if it has a wasted spark, which doubles the\n"
+        + "speed above, or if the firing order is too long. Check both.\n"
+    // Which half comes first is chance.
+    :wasted if is_every_second_flat(findings) or is_every_second_flat(halves_swapped(findings)) =>
+      "But a sound engine can read like this if the firing order is too long. Check its length.\n"
+    else => ""
+  }
+}
+
 const exaggerated =
   "With this many cylinders the figures exaggerate, so a hump is low only under 50%.\n"
 
@@ -130,10 +142,7 @@ fn cautions(analysis: Analysis) -> Text {
     }
   }
 
-  if analysis.timing != :no_pulse and is_every_second_flat(findings) {
-    text.add("But a sound engine can read like this if it has a wasted spark, which doubles the\n")
-    text.add("speed above, or if the firing order is too long. Check both.\n")
-  }
+  if analysis.timing != :no_pulse { text.add(flat_slots_caution(findings, analysis.spark)) }
 
   if findings.any(finding => finding.strength > high_limit) {
     text.add(
@@ -288,7 +297,26 @@ pub fn describe_both(dry: Analysis, oiled: Analysis, order: FiringOrder) -> Text
   "DRY\n{describe(dry, order)}\nWITH OIL\n{describe(oiled, order)}\nCOMPARED\n{compared}"
 }
 
-pub fn explain(refusal: Refusal, order: FiringOrder) -> Text {
+const check_option =
+  "Check the firing order, and --wasted-spark, which is for a pulse that comes twice in each cycle."
+
+fn wasted_spark_remedy(cylinders: Size) -> Str {
+  if cylinders % 2 == 0 { "add --wasted-spark" } else { "use --pulse none" }
+}
+
+fn misfit(count: F64, cylinders: Size, spark: Spark) -> Text {
+  found = "the humps don't fall into {cylinders} even slots, and there are about {count.to_fixed(0)} from one pulse to the next"
+  if spark == :wasted { return "{found} but one. {check_option}" }
+
+  // A wasted spark halves the count, except that noise adds peaks to a twin's long, flat troughs.
+  if cylinders > 2 and count > F64(cylinders.ceil_div(2)) {
+    return "{found}. Check the firing order."
+  }
+
+  "{found}. Check the firing order. If the engine has a wasted spark, {wasted_spark_remedy(cylinders)}."
+}
+
+pub fn explain(refusal: Refusal, order: FiringOrder, spark: Spark = :once) -> Text {
   match refusal {
     :too_coarse(step) => "the rows are {step.to_fixed(3)} s apart, which is too far to follow the "
       + "humps. Record faster or, if the times are in milliseconds, put (ms) in their heading."
@@ -297,16 +325,17 @@ pub fn explain(refusal: Refusal, order: FiringOrder) -> Text {
       "the current is stuck at its highest reading, so the humps are cut off. Use a higher "
         + "range on the clamp or the logger."
     :no_regular_humps => "found no steady timing pulse, and no regular humps in the current."
-    :humps_do_not_fit(count) =>
-      "the humps don't fall into {order.size()} even slots, and there are "
-        + "about {count.to_fixed(0)} from one pulse to the next. Check the firing order."
+    :humps_do_not_fit(count) => misfit(count, order.size(), spark)
+    :wasted_spark if spark == :wasted => "only every second slot has a hump. {check_option}"
     :wasted_spark => "only every second slot has a hump, as with a wasted spark. If the engine has "
-      + "one, leave out the pulse's column. If not, check the firing order's length."
+      + "one, {wasted_spark_remedy(order.size())}. If not, check the firing order's length."
     :too_few_cycles(used, left_out) => {
-      advice = if left_out.size > used {
-        "Check the firing order, and that the pulse comes once in each cycle."
-      } else {
-        "Crank for longer."
+      // If the option is wrong, each cycle that's counted is really two, so there are few of them.
+      advice = match (spark, left_out.size > used) {
+        (:once, true) => "Check the firing order, and that the pulse comes once in each cycle."
+        (:once, false) => "Crank for longer."
+        (:wasted, true) => check_option
+        (:wasted, false) => "Crank for longer. {check_option}"
       }
 
       "found {used.with_noun("usable cycle", "usable cycles")}, and {min_cycles} are needed."
