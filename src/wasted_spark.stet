@@ -35,14 +35,14 @@ fn repeats(times: [F64], length: F64, tolerance: F64) -> List<Span> {
   })
 }
 
-fn pulses_within(times: [F64], span: Span) -> Int {
-  times.partition_point(time => time < span.end) - times.partition_point(time => time <= span.start)
+fn has_middle_pulse(times: [F64], span: Span) -> Bool {
+  nearest(times, (span.start + span.end) / 2, span.length() / 4) is not none
 }
 
 fn usual_length(spans: [Span]) -> F64 { median(spans.map(span => span.length())) }
 
 // Returns a cycle's length. The pulses also repeat after one and a half cycles, but that's longer,
-// and after half of one, but that seldom has a pulse within it.
+// and after half of one, but that seldom has a pulse in its middle.
 fn usual_cycle(times: [F64]) -> F64? {
   halves = intervals(times)
   pairs = List.filled_by(max(times.size - 2, 0), at => times[at + 2] - times[at])
@@ -51,7 +51,7 @@ fn usual_cycle(times: [F64]) -> F64? {
   gap = median(halves)
   found = List
     .filled_by(guesses, at => repeats(times, gap * guess_growth.powi(at), guess_tolerance))
-    .filter(spans => 3 * spans.count(span => pulses_within(times, span) > 0) > spans.size)
+    .filter(spans => 3 * spans.count(span => has_middle_pulse(times, span)) > spans.size)
   usual_length(try found.max_by(spans => F64(spans.size) / usual_length(spans)))
 }
 

@@ -46,6 +46,11 @@ test "a stray pulse is passed over, even if it comes first" {
   expect starts_in((times + [stray]).sorted()) == all_but(times, mid_cycle)
 }
 
+test "strays in an uneven engine's longer halves don't make those pass for cycles" {
+  times = pulses(share: 0.42)
+  expect starts_in((times + [1.52, 3.9, 6.52]).sorted()) == all_but(times, mid_cycle)
+}
+
 test "strays that keep in step with each other don't take over the count" {
   expect starts_in((pulses() + [-0.25, 0.75, 1.75, 2.75]).sorted()) == all_but(pulses(), mid_cycle)
 }
