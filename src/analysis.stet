@@ -6,6 +6,7 @@ import ./pulse { Pulses, Spark }
 import ./recording { Recording }
 import ./sensor { Sensor }
 import ./slots { Ripple }
+import ./swaps
 import ./timed
 import ./trace { Span, Trace, mean, median }
 import ./untimed
@@ -71,10 +72,11 @@ fn timed_candidates(steady: Trace, pulses: Pulses, cylinders: Size) -> Candidate
 
   if framing.is_wasted_spark(ripple, pulses, cylinders) { fail Refusal.wasted_spark }
 
-  cycles = framing.cycles.filter(span => pulses.is_one_cycle(span.length()))
+  counted = swaps.longest_unswapped(framing.cycles, ripple, pulses, cylinders)
+  cycles = counted.filter(span => pulses.is_one_cycle(span.length()))
   Candidates {
     timing: if framing.begins_at_pickup { :timed } else { :between_humps },
-    left_out: List.filled(framing.cycles.size - cycles.size, Flaw.wrong_length),
+    left_out: List.filled(counted.size - cycles.size, Flaw.wrong_length),
     ripple,
     cycles,
   }

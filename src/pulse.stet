@@ -18,8 +18,9 @@ const min_signal_to_noise = 10.0
 // A cycle's length is within this share of the median, even as the battery sags.
 pub const length_tolerance = 0.25
 
-// Each of the times begins a cycle.
-pub data Pulses { times: List<F64>, cycle_length: F64 }
+// Each of the times begins a cycle. With a wasted spark, `bridged` has the index of each that's
+// followed by a missed or a stray pulse before the next.
+pub data Pulses { times: List<F64>, cycle_length: F64, bridged: List<Int> = [] }
 
 // A missed pulse doubles the time between two, and a stray one shortens it.
 fn is_usual(length: F64, usual: F64) -> Bool { (length - usual).abs() <= length_tolerance * usual }

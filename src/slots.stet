@@ -59,13 +59,23 @@ fn Ripple.read_slot(self, slot: Span) -> Reading {
   }
 }
 
+fn Ripple.read_slots(self, span: Span, cylinders: Size) -> List<Reading> {
+  edges = List.filled_by(cylinders + 1, at => span.start + span.length() * F64(at) / F64(cylinders))
+  List.filled_by(cylinders, at => @read_slot(Span { start: edges[at], end: edges[at + 1] }))
+}
+
+// In amps, whether or not the cycle can be used.
+pub fn Ripple.heights(self, span: Span, cylinders: Size) -> List<F64> {
+  require cylinders > 0 and @covers(span, cylinders)
+
+  @read_slots(span, cylinders).map(reading => reading.amps)
+}
+
 // Fails with a Flaw if the cycle can't be used.
 pub fn Ripple.read_cycle(self, span: Span, cylinders: Size) -> Cycle {
   require cylinders > 0 and @covers(span, cylinders)
 
-  edges = List.filled_by(cylinders + 1, at => span.start + span.length() * F64(at) / F64(cylinders))
-  readings =
-    List.filled_by(cylinders, at => @read_slot(Span { start: edges[at], end: edges[at + 1] }))
+  readings = @read_slots(span, cylinders)
   tallest = readings.map(reading => reading.amps).max() else panic("there are cylinders")
   usable = Cycle.of(readings.map(reading => reading.slot(tallest)))
   if readings.any(reading => reading.drift > max_drift) { fail Flaw.out_of_step }

@@ -95,11 +95,15 @@ fn stretch_from(phases: [F64], first: Int) -> List<Int> {
   if starts.size < 2 { starts } else { follow(phases, starts[1], -1).reversed() + starts[2..] }
 }
 
+fn is_single_cycle(phases: [F64], start: Int, end: Int) -> Bool {
+  (phases[end] - phases[start]).round() == 1
+}
+
 // Returns the length of each step that's a single cycle, in seconds.
 fn single_cycles(starts: [Int], times: [F64], phases: [F64]) -> List<F64> {
   List
     .filled_by(starts.size - 1, at => (starts[at], starts[at + 1]))
-    .filter(((start, end)) => phases[end] - phases[start] <= 1 + due_tolerance)
+    .filter(((start, end)) => is_single_cycle(phases, start, end))
     .map(((start, end)) => times[end] - times[start])
 }
 
@@ -129,8 +133,15 @@ pub fn cycle_starts(times: [F64]) -> Pulses? {
 
   if longest.is_empty() { return none }
 
+  // An unbroken cycle has just the partner's pulse between its two.
+  bridged = List.filled_by(longest.size - 1, at => at).filter(at => {
+    (start, end) = (longest[at], longest[at + 1])
+    end - start != 2 or not is_single_cycle(phases, start, end)
+  })
+
   Pulses {
     times: longest.map(start => times[start]),
     cycle_length: median(single_cycles(longest, times, phases)),
+    bridged,
   }
 }

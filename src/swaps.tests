@@ -1,0 +1,99 @@
+import ./analysis { Analysis }
+import ./engines { Engine, Lapse, Row, to_recording }
+import ./pairs { in_table_order }
+
+fn analyzed(rows: [Row], cylinders: Size = 4) -> Analysis {
+  analysis.analyze(to_recording(rows), cylinders, :wasted)
+}
+
+fn Analysis.low_counts(self) -> List<Int> {
+  in_table_order(self).map(finding => finding.low_cycles)
+}
+
+fn with_pulse(rows: [Row], start: F64, end: F64, pulse: F64) -> List<Row> {
+  rows.map(row => if start <= row.time < end { Row { ..row, pulse } } else { row })
+}
+
+// Its pulses are 0.3 s apart. Of those from 3.065 s on, the first begins a cycle.
+const weak_four = Engine {
+  heights: [1, 0.5, 1, 1],
+  wastes_spark: true,
+  sag: 0,
+  seconds: 8,
+  noise: 1,
+}
+
+test "a stray pulse, or a missed one in mid-cycle, costs nothing" {
+  rows = weak_four.rows()
+  expect analyzed(with_pulse(rows, 3.3, 3.5, 0)) == analyzed(rows)
+
+  stray = each(3.15, 3.25, 3.45, 3.6)
+  expect analyzed(with_pulse(rows, stray, stray + 0.01, 5)) == analyzed(rows)
+}
+
+test "a missed pulse at a cycle's start costs the two cycles beside it" {
+  rows = weak_four.rows()
+  missed = analyzed(with_pulse(rows, 3, 3.2, 0))
+  expect missed.left_out == [:wrong_length] and missed.used() == analyzed(rows).used() - 2
+  expect missed.low_counts() == [0, missed.used(), 0, 0]
+}
+
+// For `lasts` seconds from `start`, no pulse is seen, and the engine takes `delay` longer.
+fn with_labor(rows: [Row], start: F64, lasts: F64, delay: F64) -> List<Row> {
+  with_pulse(rows, start, start + lasts, 0)
+    .map(row => Row { ..row, time: row.time + delay * ((row.time - start) / lasts).clamp(0, 1) })
+}
+
+test "an engine that loses half a cycle while its pulses are missed isn't averaged across that" {
+  start = each(2.5, 2.8, 4.0, 4.3, 6.1, 6.4)
+  slowed = analyzed(with_labor(weak_four.rows(), start, lasts: each(0.5, 0.8, 1.1), delay: 0.3))
+  expect slowed.low_counts() == [0, slowed.used(), 0, 0]
+}
+
+test "a leak that moves to its partner while no pulse is missed is counted in both" {
+  lapses =
+    List.filled_by(14, cycle => Lapse { cycle, slot: if cycle < 7 { 1 } else { 3 }, height: 0.5 })
+  moved = analyzed(Engine { ..weak_four, heights: [1, 1, 1, 1], lapses }.rows())
+
+  // The cycles begin at the third slot, so the one in which it moves has neither leak.
+  expect moved.used() == 11 and moved.low_counts() == [0, 5, 0, 5]
+}
+
+type Pairs = Int where 1 <= it <= 6
+type Milliseconds = Int where 0 <= it <= 8000
+type Fault = missed(Milliseconds) | stray(Milliseconds)
+type Faults = List<Fault> where it.size <= 12
+
+test "no missed or stray pulses hide a weak cylinder or blame its partner" (
+  pair_count: Pairs,
+  weak: u8,
+  faults: Faults,
+) {
+  set_time_limit(120s)
+  cylinders = 2 * pair_count
+  slot = Int(weak) % cylinders
+  heights = List.filled_by(cylinders, at => if at == slot { 0.35 } else { 1.0 })
+  var rows = Engine { ..weak_four, heights, sag: each(0.0, 0.2) }.rows()
+  for fault in faults {
+    rows = match fault {
+      :missed(ms) => with_pulse(rows, F64(ms) / 1000, F64(ms) / 1000 + 0.3, 0)
+      :stray(ms) => with_pulse(rows, F64(ms) / 1000, F64(ms) / 1000 + 0.01, 5)
+    }
+  }
+
+  // With many faults, the pulse may be given up on.
+  found = analyzed(rows, cylinders) catch _ {
+    expect faults.size > 3
+    return
+  }
+
+  findings = in_table_order(found)
+  expect findings.count(finding => finding.is_weak) == 1
+  if not found.is_paired() {
+    expect faults.size > 3
+    return
+  }
+
+  expect findings[slot % pair_count].is_weak
+  expect findings[slot % pair_count + pair_count].low_cycles == 0
+}
