@@ -4,8 +4,8 @@
 
 - Should every report with `--wasted-spark` and nothing weak carry a warning about its speed? If the
   pickup sees only one of each cycle's two sparks, and every second cylinder is dead, the engine looks
-  like a sound one at half the speed, against rule 6. A twin with one dead cylinder is enough. The
-  ticket gives the report's lines, so there's no warning, and README.md says to check the speed.
+  like a sound one at half the speed, against rules 6 and 11. A twin with one dead cylinder is enough.
+  The ticket gives no such line, so for now only a twin or a four that reads under 150 rpm gets it.
 
 ## Rules that must always hold
 
@@ -63,8 +63,13 @@
   only of the length. Without the pulse the length can't be checked, but low humps in changing places
   get a warning.
 - With `--wasted-spark`, every second pulse begins a cycle, counting from the first in steady cranking.
-  A stray pulse or a missed one in mid-cycle costs nothing. Where a break leaves the count in doubt,
-  only the longest stretch is used, and the cycles outside it aren't counted as left out.
+  A stray pulse or a missed one in mid-cycle costs nothing. The count is in doubt if no cycle begins
+  within 0.15 of a cycle from when it's due, three times running. So it is if, across a missed or stray
+  pulse, a hump goes from over 10 points below its partner to over 10 above. Only the longest stretch is
+  then used, and the cycles outside it aren't counted as left out. The count may begin at another pulse
+  if that finds three more cycle starts.
+- With `--wasted-spark`, a twin or a four with nothing weak, at under 150 rpm, gets a warning that its
+  speed may be halved.
 - With `--wasted-spark`, the weakest hump goes in the table's first half. That, and which of a pair is
   the weaker, go by strengths in tenths of a percent, so two that print alike needn't be a tie. Humps
   that get letters aren't moved.

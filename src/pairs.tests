@@ -68,6 +68,20 @@ test "in a simulated engine, the leaking cylinder is one of the weak hump's two 
   expect analyzed.is_paired() and weak_rows(analyzed) == [slot % pair_count]
 }
 
+test "a dead cylinder doesn't pass without a warning if every second spark is missed" {
+  (seals, order): (List<F64>, Str) = each(([1, 0], "12"), ([1, 0, 1, 0], "1342"))
+  rows = with_idle(crank(seals, flywheel: each(0.15, 0.4)), before: 1, after: 0)
+  halved = analysis.analyze(to_recording(rows), seals.size, :wasted)
+  expect report.describe(halved, FiringOrder.parse(order)).ends_with("turns at half the speed.\n")
+}
+
+test "a sound engine gets that warning only if it's a twin or a four, at under 150 rpm" {
+  (order, rpm) = (each("12", "1342", "153624"), each(145.0, 155.0))
+  sound = wasted(Engine { heights: List.filled(order.size, 1.0), rpm, sag: 0 })
+  expect report.describe(sound, FiringOrder.parse(order)).contains("Check that the speed")
+    == (order.size <= 4 and rpm < 150)
+}
+
 fn of_strength(strength: Size, low_cycles: Size = 0) -> Finding {
   Finding { strength, low_cycles, is_weak: strength < 800 }
 }

@@ -113,6 +113,14 @@ fn flat_slots_caution(findings: [Finding], spark: Spark) -> Text {
   }
 }
 
+// If every second spark is missed, a twin with a dead cylinder, or a four with a blown gasket
+// between a pair, looks sound at half its speed. Cranking is seldom faster than twice this, in rpm.
+const halved_rpm = 150.0
+
+fn may_be_halved(analysis: Analysis) -> Bool {
+  analysis.spark == :wasted and analysis.findings.size <= 4 and analysis.rpm < halved_rpm
+}
+
 const exaggerated =
   "With this many cylinders the figures exaggerate, so a hump is low only under 50%.\n"
 
@@ -132,6 +140,11 @@ fn cautions(analysis: Analysis) -> Text {
         "Check that the speed above is right. Without the pulse, an engine with every second\n"
       )
       text.add("cylinder dead looks like a sound one that turns at half the speed.\n")
+    } else if may_be_halved(analysis) {
+      text.add(
+        "Check that the speed above is right. If every second spark was missed, an engine with\n"
+      )
+      text.add("every second cylinder dead looks like a sound one that turns at half the speed.\n")
     }
 
     if 2 * findings.sum(finding => finding.low_cycles) > analysis.used() {
