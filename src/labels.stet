@@ -59,6 +59,11 @@ pub fn Label.name(self) -> Text {
 
 // What a sentence calls a slot's cylinder and its partner together.
 pub fn pair_name(slot: Size, order: FiringOrder) -> Text {
+  claim if 2 * slot < order.cylinders.size {
+    result
+      == "Cylinders {order.cylinders[slot]} and {order.cylinders[slot + order.cylinders.size / 2]}"
+  }
+
   "Cylinders {order.cylinders[slot]} and {order.cylinders[partner(slot, order.size())]}"
 }
 

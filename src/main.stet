@@ -50,28 +50,68 @@ fn read_recording(file: cli.File, columns: Columns) -> Recording {
   }
 }
 
+// How the leads were connected, which is the same for both recordings.
+data Setup { order: FiringOrder, columns: Columns, spark: Spark }
+
+fn setup_of(options: Options) -> Setup {
+  claim if succeeds {
+    any FiringOrder.parse(text, pickup) returned order {
+      text == options.order and pickup == options.pickup and order == result.order
+    }
+  }
+
+  claim if succeeds {
+    any Columns.choose(current, pulse) returned columns {
+      current == options.current and pulse == options.pulse and columns == result.columns
+    }
+  }
+
+  claim if succeeds { (result.spark == :wasted) == options.wasted_spark }
+
+  // The hump at the pulse is never blamed on another cylinder than the pickup's.
+  claim if succeeds { result.order.cylinders[0] == options.pickup }
+
+  order = FiringOrder.parse(options.order, options.pickup) catch problem {
+    fail Failure { trouble: :bad_input, message: problem.message }
+  }
+
+  columns = Columns.choose(options.current, options.pulse) catch problem {
+    fail Failure { trouble: :bad_input, message: problem.message }
+  }
+
+  if options.wasted_spark and order.size() % 2 != 0 {
+    fail Failure {
+      trouble: :bad_input,
+      message: "--wasted-spark needs an even number of cylinders",
+    }
+  }
+
+  Setup { order, columns, spark: if options.wasted_spark { :wasted } else { :once } }
+}
+
 data Judged { recorded: Recording, analysis: Analysis }
 
-fn analyze_file(file: cli.File, columns: Columns, order: FiringOrder, spark: Spark) -> Judged {
+fn analyze_file(file: cli.File, setup: Setup) -> Judged {
+  // The columns only choose the rows, and the analysis is told nothing of the order but its length.
   claim if succeeds {
-    any read_recording(read, chosen) returned rows {
+    any read_recording(read, columns) returned rows {
       identical(read, file)
-        and chosen == columns
-        and any analysis.analyze(given, cylinders, sparked) returned analyzed {
+        and columns == setup.columns
+        and any analysis.analyze(given, cylinders, spark) returned analyzed {
           identical(given, rows)
-            and cylinders == order.size()
-            and sparked == spark
+            and cylinders == setup.order.size()
+            and spark == setup.spark
             and identical(rows, result.recorded)
             and identical(analyzed, result.analysis)
         }
     }
   }
 
-  recorded = read_recording(file, columns)
-  analyzed = analysis.analyze(recorded, order.size(), spark) catch refusal {
+  recorded = read_recording(file, setup.columns)
+  analyzed = analysis.analyze(recorded, setup.order.size(), setup.spark) catch refusal {
     fail Failure {
       trouble: :cannot_judge,
-      message: "{file.text()}: {report.explain(refusal, order, spark)}",
+      message: "{file.text()}: {report.explain(refusal, setup.order, setup.spark)}",
     }
   }
 
@@ -82,62 +122,35 @@ fn run(options: Options) {
   // All that's printed is the report on the files that were named, in the order that was given.
   // A recording is never compared with itself.
   claim if succeeds {
-    any FiringOrder.parse(text, pickup) returned order {
-      text == options.order
-        and pickup == options.pickup
-        and any analyze_file(trace, _, _, _) returned dry {
-          identical(trace, options.trace) and match options.oil {
-            some(oil) => any analyze_file(file, _, _, _) returned oiled {
-              identical(file, oil)
-                and not dry.recorded.has_same_rows(oiled.recorded)
-                and io.printed() == report.describe_both(dry.analysis, oiled.analysis, order).bytes
-            }
-            none => io.printed() == report.describe(dry.analysis, order).bytes
+    any setup_of(_) returned setup {
+      any analyze_file(trace, _) returned dry {
+        identical(trace, options.trace) and match options.oil {
+          some(oil) => any analyze_file(file, _) returned oiled {
+            identical(file, oil)
+              and not dry.recorded.has_same_rows(oiled.recorded)
+              and io.printed()
+                == report.describe_both(dry.analysis, oiled.analysis, setup.order).bytes
           }
+          none => io.printed() == report.describe(dry.analysis, setup.order).bytes
         }
+      }
     }
   }
 
-  // The hump at the pulse is never blamed on another cylinder than the pickup's.
-  claim if succeeds {
-    every FiringOrder.parse(_, _) returned order { order.cylinders[0] == options.pickup }
-  }
-
-  // Both files are read by the columns that were chosen.
-  claim before analyze_file(_, used, _, _) {
-    any Columns.choose(current, pulse) returned chosen {
-      current == options.current and pulse == options.pulse and chosen == used
-    }
-  }
-
-  // The option for a wasted spark applies to both recordings.
-  claim every analyze_file(_, _, _, _) returned judged {
-    (judged.analysis.spark == :wasted) == options.wasted_spark
+  // No file is read until the options have passed, and they apply to both recordings.
+  claim before setup_of(given) { identical(given, options) }
+  claim before analyze_file(_, used) {
+    any setup_of(_) returned setup { setup == used }
   }
 
   // If either recording is refused, there's no report.
   claim if analyze_file failed _ { fails and io.with_stdout never called }
 
-  order = FiringOrder.parse(options.order, options.pickup) catch problem {
-    fail Failure { trouble: :bad_input, message: problem.message }
-  }
-
-  columns = Columns.choose(options.current, options.pulse) catch problem {
-    fail Failure { trouble: :bad_input, message: problem.message }
-  }
-
-  spark: Spark = if options.wasted_spark { :wasted } else { :once }
-  if spark == :wasted and order.size() % 2 != 0 {
-    fail Failure {
-      trouble: :bad_input,
-      message: "--wasted-spark needs an even number of cylinders",
-    }
-  }
-
-  dry = analyze_file(options.trace, columns, order, spark)
+  setup = setup_of(options)
+  dry = analyze_file(options.trace, setup)
   text = match options.oil {
     some(file) => {
-      oiled = analyze_file(file, columns, order, spark)
+      oiled = analyze_file(file, setup)
       if dry.recorded.has_same_rows(oiled.recorded) {
         fail Failure {
           trouble: :bad_input,
@@ -146,9 +159,9 @@ fn run(options: Options) {
         }
       }
 
-      report.describe_both(dry.analysis, oiled.analysis, order)
+      report.describe_both(dry.analysis, oiled.analysis, setup.order)
     }
-    none => report.describe(dry.analysis, order)
+    none => report.describe(dry.analysis, setup.order)
   }
 
   io.with_stdout(print => print(text)) catch e {

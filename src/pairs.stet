@@ -38,7 +38,12 @@ pub fn in_table_order(analysis: Analysis) -> List<Finding> {
   if not analysis.is_paired() { return findings }
 
   weakest = findings.find_min_by(finding => finding.strength) else panic("there are cylinders")
-  if weakest < findings.size / 2 { findings } else { halves_swapped(findings) }
+  if weakest < findings.size / 2 { return findings }
+
+  swapped = halves_swapped(findings)
+  prove swapped[weakest - findings.size / 2] == findings[weakest]
+  prove every other in swapped { findings[weakest].strength <= other.strength }
+  swapped
 }
 
 // In a tie, the earlier row is the weaker.
