@@ -45,10 +45,10 @@ If yours are elsewhere, `--current N` and `--pulse N` choose the columns of both
 from 1. Time stays first, and other columns are ignored. `--pulse none` reads no pulse, which is also
 the default with `--current 3`.
 
-The pulse has to be a spark. If it isn't cylinder 1's, say whose with `--pickup C`, and the tables begin
-at that cylinder. A pulse from elsewhere, such as a cam sensor, would shift the
-names. If the engine has a wasted spark, which comes twice in each cycle, leave that column out. The
-engine has to be an evenly firing four-stroke.
+The pulse has to be a spark. If it isn't cylinder 1's, say whose with `--pickup C`, and the tables
+begin at that cylinder. A pulse from elsewhere, such as a cam sensor, would shift the names. If it
+comes twice in each cycle, see "A wasted spark" below. The engine has to be an evenly firing
+four-stroke.
 
 Set the spark between 30° before the top and 5° after it, or the names can be one place out. Within
 that range they're right, or they're withheld because the pulse falls between two humps. The exception
@@ -107,6 +107,28 @@ Some wear can be missed, so confirm a finding with a gauge:
 - From ten up, an engine that's mostly worn can look sound, apart from good cylinders that read well
   over 100%.
 
+## A wasted spark
+
+A wasted spark comes twice in each cycle: for the pickup's cylinder, and for its partner, half the
+firing order later. With `--wasted-spark`, each hump gets both names, as in `Cylinder 3 or 2`, and
+either every first number is right, or every second one is. The weakest hump goes in the table's first
+half. The option applies to both recordings, and needs an even number of cylinders. With an odd
+number, use `--pulse none`.
+
+The oil test may be half a cycle out, so within each pair the weaker hump is compared with the weaker,
+and the stronger with the stronger. **That matching is an assumption.** It's wrong if oil makes the
+weaker of a pair the stronger. So if both are weak dry, and either is weak with oil, the report says
+that it can't tell them apart.
+
+A stray pulse costs nothing, and nor does a missed one in mid-cycle. If a break leaves the count in
+doubt, only the longest stretch is used. With many missed or stray pulses, the humps get letters or the
+recording is refused.
+
+Check that the pickup sees both sparks, and that the report's speed is right. If it sees only one, the
+recording is nearly always refused. But an engine with every second cylinder dead then looks like a
+sound one at half the speed, so a twin or a four with nothing weak gets a warning under 150 rpm. A
+twelve with several bad leaks can also fit by chance, at half its speed and with the wrong names.
+
 ## What's proved, and what's tested
 
 The proofs begin at the humps that were counted and measured in each slot, and end at what's printed.
@@ -137,14 +159,21 @@ Proved of the analysis:
   cylinders, and the pickup is one of them. It's only rotated, to begin at the pickup.
 - The oil test is matched only if both recordings are timed. A valve is suggested only for a
   cylinder that's weak in both, and a recovery only for one that gained 10 points and isn't weak.
+- With a wasted spark, the table's two halves are kept or swapped whole, and a weakest hump is in the
+  first. The oil test is matched within each pair, the weaker with the weaker. If both are weak dry and
+  either is weak with oil, the pair gets one finding, and no diagnosis.
+- The analysis is given only the rows that were read, the number of cylinders and whether the spark is
+  wasted, so the pickup's number can't change a figure or a verdict. The same options apply to both
+  recordings. That the right columns are read is only tested.
 
 Proved of the report:
 
 - Each slot has a row with its own strength and count of low cycles. The row is marked "weak", and a
   sentence says so, exactly when the analysis found it weak. Each finding of the oil test is also
-  given under its own cylinder's name.
-- In a timed recording, a slot's name is the cylinder at that place in the firing order. Otherwise
-  it's letters, and that recording's report is the same for any firing order of that length.
+  given under its own row's name, or its pair's.
+- In a timed recording, a slot's name is the cylinder at that place in the firing order. With a
+  wasted spark it's that cylinder and its partner, and never one alone. Otherwise it's letters, and
+  that recording's report is the same for any firing order of that length.
 - With no pulse, a result with nothing weak always carries its warning. From ten cylinders up,
   each recording's report ends with the line about 50%.
 - If the sensor's resting level was marked as a guess, that recording's report says so.
@@ -155,12 +184,12 @@ Proved of the report:
 
 Only tested: reading the file and the firing order's text, finding the sensor's resting level and
 direction, noticing clipping, gaps, pauses and a wasted spark, removing spikes, the surge and the sag,
-finding and measuring the humps, trusting a pulse and matching it to its hump, and a large engine's
-choice of a sound hump when one is under half of another. So are the report's layout, its opening
-lines, its other warnings, the wording of the oil's effects, its column of changes, and the reasons
-for a refusal.
+finding and measuring the humps, trusting a pulse and matching it to its hump, counting a wasted
+spark's pulses so that a cycle's halves are never swapped, and a large engine's choice of a sound hump
+when one is under half of another. So are the report's layout, its opening lines, its other warnings,
+the wording of the oil's effects, its column of changes, and the reasons for a refusal.
 
 The tests use made-up traces with known heights, some with a cylinder that comes and goes. They also
 use a simulation of a starter turning 2 to 12 cylinders whose sound ones differ by up to 5%, or from
-ten up by 12%, with the oil test, with reversed, slow and cut-off sensors, and with the spark from 30°
-early to 5° late. Nothing has been tried on a recording of a real engine.
+ten up by 12%, with the oil test, with reversed, slow and cut-off sensors, and with a plain or a wasted
+spark from 30° early to 5° late. Nothing has been tried on a recording of a real engine.

@@ -21,17 +21,25 @@ code=0
 [ "$code" = 3 ] || { echo "expected exit code 3 for lost output, but got $code"; exit 1; }
 
 # A scope's export of a V8: 20 s at 100,000 rows a second, with sparks of a tenth of a millisecond.
+# The last channel has a wasted spark's.
 awk 'BEGIN {
-  print "Time,Channel A,Channel B\n(ms),(A),(V)\n"
+  print "Time,Channel A,Channel B,Channel C\n(ms),(A),(V),(V)\n"
   for (row = 0; row < 2000000; row++) {
     t = row / 100000
     slots = row / 7500
     hump = (int(slots) % 8 == 5 ? 20 : 40) * sin(3.14159265 * slots) ^ 2
     current = 180 - t + hump + 500 * exp(-t / 0.1) + 20 * rand()
-    printf "%.2f,%.2f,%d\n", t * 1000, current, ((row + 57000) % 60000 < 10 ? -9 : 0)
+    spark = (row + 57000) % 60000 < 10 ? -9 : 0
+    wasted = (row + 57000) % 30000 < 10 ? -9 : 0
+    printf "%.2f,%.2f,%d,%d\n", t * 1000, current, spark, wasted
   }
 }' > large.csv
 "$PROGRAM" large.csv --order 1-8-4-3-6-5-7-2 > out
 expect_text 'at 200 rpm'
 expect_text 'Cylinder 5 is weak'
+[ "$(grep -c 'is weak' out)" = 1 ]
+
+"$PROGRAM" large.csv --order 1-8-4-3-6-5-7-2 --pulse 4 --pickup 4 --wasted-spark > out
+expect_text 'at 200 rpm'
+expect_text 'Cylinder 3 or 2 is weak'
 [ "$(grep -c 'is weak' out)" = 1 ]
