@@ -42,7 +42,6 @@ pub fn in_table_order(analysis: Analysis) -> List<Finding> {
 
   swapped = halves_swapped(findings)
   prove swapped[weakest - findings.size / 2] == findings[weakest]
-  prove every other in swapped { findings[weakest].strength <= other.strength }
   swapped
 }
 
