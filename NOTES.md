@@ -65,9 +65,9 @@
 - With `--wasted-spark`, every second pulse begins a cycle, counting from the first in steady cranking.
   A stray pulse or a missed one in mid-cycle costs nothing. The count is in doubt if no cycle begins
   within 0.15 of a cycle from when it's due, three times running. So it is if, across a missed or stray
-  pulse, a hump goes from over 10 points below its partner to over 10 above. Only the longest stretch is
-  then used, and the cycles outside it aren't counted as left out. The count may begin at another pulse
-  if that finds three more cycle starts.
+  pulse, a hump goes from over 10 points below its partner to over 10 above. Only the longest stretch
+  is then used, and the cycles outside it aren't counted as left out. The count may begin at another
+  pulse if that finds three more cycle starts.
 - With `--wasted-spark`, a twin or a four with nothing weak, at under 150 rpm, gets a warning that its
   speed may be halved.
 - With `--wasted-spark`, the weakest hump goes in the table's first half. That, and which of a pair is

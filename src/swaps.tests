@@ -1,3 +1,4 @@
+import random
 import ./analysis { Analysis }
 import ./engines { Engine, Lapse, Row, to_recording }
 import ./pairs { in_table_order }
@@ -59,38 +60,56 @@ test "a leak that moves to its partner while no pulse is missed is counted in bo
   expect moved.used() == 11 and moved.low_counts() == [0, 5, 0, 5]
 }
 
+fn with_faults(take rows: List<Row>, missed: Int, strays: Int, seed: Int) -> List<Row> {
+  var rng = random.new(seed)
+  for fault in 0..missed + strays {
+    time = 0.5 + 8 * rng.float()
+    (lasts, level) = if fault < missed { (0.3, 0.0) } else { (0.01, 5.0) }
+    rows = with_pulse(rows, time, time + lasts, level)
+  }
+
+  rows
+}
+
+test "strays that stand in for missed pulses don't walk the count over to the other half" {
+  twin = Engine { ..weak_four, heights: [0.35, 1], sag: 0.2 }
+  rows = with_faults(twin.rows(), missed: 10, strays: 9, seed: 3)
+  expect analyzed(rows, 2).low_counts() == [3, 0]
+}
+
+test "three strays near the end of a sagging recording don't get it refused" {
+  rows = Engine { ..weak_four, heights: [0.35, 1, 1, 1], sag: 0.2 }.rows()
+  found = analyzed(with_faults(rows, missed: 0, strays: 3, seed: 65535))
+  expect found.low_counts() == analyzed(rows).low_counts()
+}
+
 type Pairs = Int where 1 <= it <= 6
-type Milliseconds = Int where 0 <= it <= 8000
-type Fault = missed(Milliseconds) | stray(Milliseconds)
-type Faults = List<Fault> where it.size <= 12
+type Faults = Int where 0 <= it <= 10
 
 test "no missed or stray pulses hide a weak cylinder or blame its partner" (
   pair_count: Pairs,
   weak: u8,
-  faults: Faults,
+  missed: Faults,
+  strays: Faults,
+  seed: u16,
 ) {
   set_time_limit(120s)
   cylinders = 2 * pair_count
   slot = Int(weak) % cylinders
   heights = List.filled_by(cylinders, at => if at == slot { 0.35 } else { 1.0 })
-  var rows = Engine { ..weak_four, heights, sag: each(0.0, 0.2) }.rows()
-  for fault in faults {
-    rows = match fault {
-      :missed(ms) => with_pulse(rows, F64(ms) / 1000, F64(ms) / 1000 + 0.3, 0)
-      :stray(ms) => with_pulse(rows, F64(ms) / 1000, F64(ms) / 1000 + 0.01, 5)
-    }
-  }
+  rows =
+    with_faults(Engine { ..weak_four, heights, sag: each(0.0, 0.2) }.rows(), missed, strays, seed)
 
   // With many faults, the pulse may be given up on.
   found = analyzed(rows, cylinders) catch _ {
-    expect faults.size > 3
+    expect missed + strays > 3
     return
   }
 
   findings = in_table_order(found)
   expect findings.count(finding => finding.is_weak) == 1
   if not found.is_paired() {
-    expect faults.size > 3
+    expect missed + strays > 3
     return
   }
 

@@ -41,8 +41,15 @@ fn has_middle_pulse(times: [F64], span: Span) -> Bool {
 
 fn usual_length(spans: [Span]) -> F64 { median(spans.map(span => span.length())) }
 
-// Returns a cycle's length. The pulses also repeat after one and a half cycles, but that's longer,
-// and after half of one, but that seldom has a pulse in its middle.
+// The pulses repeat after half a cycle too, but that seldom has another in its middle. The wide
+// tolerance takes in the whole recording, and not just a part where strays are thick.
+fn could_be_cycle(times: [F64], length: F64) -> Bool {
+  spans = repeats(times, length, length_tolerance)
+  3 * spans.count(span => has_middle_pulse(times, span)) > spans.size
+}
+
+// Returns a cycle's length. The pulses also repeat after one and a half cycles, so shorter is
+// better.
 fn usual_cycle(times: [F64]) -> F64? {
   halves = intervals(times)
   pairs = List.filled_by(max(times.size - 2, 0), at => times[at + 2] - times[at])
@@ -50,8 +57,10 @@ fn usual_cycle(times: [F64]) -> F64? {
 
   gap = median(halves)
   found = List
-    .filled_by(guesses, at => repeats(times, gap * guess_growth.powi(at), guess_tolerance))
-    .filter(spans => 3 * spans.count(span => has_middle_pulse(times, span)) > spans.size)
+    .filled_by(guesses, at => gap * guess_growth.powi(at))
+    .filter(guess => could_be_cycle(times, guess))
+    .map(guess => repeats(times, guess, guess_tolerance))
+    .filter(spans => not spans.is_empty())
   usual_length(try found.max_by(spans => F64(spans.size) / usual_length(spans)))
 }
 
@@ -107,6 +116,26 @@ fn single_cycles(starts: [Int], times: [F64], phases: [F64]) -> List<F64> {
     .map(((start, end)) => times[end] - times[start])
 }
 
+// The partner's pulse keeps to its place within this share of a cycle. If it doesn't, one of the
+// three may be a stray.
+const partner_tolerance = 0.05
+
+// Returns each step but those of one cycle that have just the partner's pulse, in its usual place.
+fn bridged_steps(starts: [Int], phases: [F64]) -> List<Int> {
+  places: List<F64?> = List.filled_by(starts.size - 1, at => {
+    (start, end) = (starts[at], starts[at + 1])
+    if end - start != 2 or not is_single_cycle(phases, start, end) { return none }
+    (phases[start + 1] - phases[start]) / (phases[end] - phases[start])
+  })
+
+  steps = List.filled_by(places.size, at => at)
+  known = places.filter_map(place => place)
+  if known.is_empty() { return steps }
+
+  usual = median(known)
+  steps.filter(at => not (places[at] is some(place) and place.is_near(usual, partner_tolerance)))
+}
+
 // A stretch can be counted from either of its first two pulses. The first is used unless it has
 // more than this many fewer.
 const first_pulse_lead = 2
@@ -133,15 +162,9 @@ pub fn cycle_starts(times: [F64]) -> Pulses? {
 
   if longest.is_empty() { return none }
 
-  // An unbroken cycle has just the partner's pulse between its two.
-  bridged = List.filled_by(longest.size - 1, at => at).filter(at => {
-    (start, end) = (longest[at], longest[at + 1])
-    end - start != 2 or not is_single_cycle(phases, start, end)
-  })
-
   Pulses {
     times: longest.map(start => times[start]),
     cycle_length: median(single_cycles(longest, times, phases)),
-    bridged,
+    bridged: bridged_steps(longest, phases),
   }
 }

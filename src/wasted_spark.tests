@@ -67,3 +67,13 @@ test "pulses that are too few or unsteady aren't counted" {
   times: List<F64> = each([], [1], [1, 2], [0.1, 0.3, 1.5, 1.6, 2, 5, 5.2, 5.9])
   expect cycle_starts(times) is none
 }
+
+// In milliseconds. Pulses that are closer are taken for one that rings.
+type Gap = Int where 51 <= it <= 3000
+
+test "whatever the pulses, those that begin a cycle are some of them, in order" (gaps: List<Gap>) {
+  times = List.filled_by(gaps.size, at => F64(gaps[..at + 1].sum()) / 1000)
+  found = cycle_starts(times) else return
+  expect found.times.all(time => times.has(time)) and found.cycle_length > 0
+  expect intervals(found.times).all(length => length > 0)
+}
