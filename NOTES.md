@@ -67,7 +67,7 @@
   within 0.15 of a cycle from when it's due, three times running. So it is if, across a missed or stray
   pulse, a hump goes from over 10 points below its partner to over 10 above. Only the longest stretch
   is then used, and the cycles outside it aren't counted as left out. The count may begin at another
-  pulse if that finds three more cycle starts.
+  pulse if that finds three more on time.
 - With `--wasted-spark`, a twin or a four with nothing weak, at under 150 rpm, gets a warning that its
   speed may be halved.
 - With `--wasted-spark`, the weakest hump goes in the table's first half. That, and which of a pair is

@@ -120,9 +120,10 @@ and the stronger with the stronger. **That matching is an assumption.** It's wro
 weaker of a pair the stronger. So if both are weak dry, and either is weak with oil, the report says
 that it can't tell them apart.
 
-A stray pulse costs nothing, and nor does a missed one in mid-cycle. If a break leaves the count in
-doubt, only the longest stretch is used. With many missed or stray pulses, the humps get letters or the
-recording is refused.
+A missed pulse in mid-cycle costs nothing, and nor does a stray one, unless it's very near a cycle's
+start. If a break leaves the count in doubt, only the longest stretch is used. If the engine loses half
+a cycle during a short break, that's noticed from the humps, so long as some pair's differ by over 10
+points. With many missed or stray pulses, the humps get letters or the recording is refused.
 
 Check that the pickup sees both sparks, and that the report's speed is right. If it sees only one, the
 recording is nearly always refused. But an engine with every second cylinder dead then looks like a

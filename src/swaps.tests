@@ -83,6 +83,12 @@ test "three strays near the end of a sagging recording don't get it refused" {
   expect found.low_counts() == analyzed(rows).low_counts()
 }
 
+test "if strays stand in for one spark's pulses, the count goes by its partner's" {
+  eight = Engine { ..weak_four, heights: [0.35, 1, 1, 1, 1, 1, 1, 1] }
+  found = analyzed(with_faults(eight.rows(), missed: 10, strays: 9, seed: 48), 8)
+  expect found.low_counts() == [found.used(), 0, 0, 0, 0, 0, 0, 0]
+}
+
 type Pairs = Int where 1 <= it <= 6
 type Faults = Int where 0 <= it <= 10
 

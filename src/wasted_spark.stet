@@ -9,6 +9,9 @@ import ./trace { Span, intervals, median }
 // least twice as far off.
 const due_tolerance = 0.15
 
+// A true pulse is nearly always within this share, so one that isn't may be a stray.
+const punctual_tolerance = 0.05
+
 // After this many cycles with no pulse where one is due, the count is in doubt.
 const longest_step = 3
 
@@ -116,10 +119,6 @@ fn single_cycles(starts: [Int], times: [F64], phases: [F64]) -> List<F64> {
     .map(((start, end)) => times[end] - times[start])
 }
 
-// The partner's pulse keeps to its place within this share of a cycle. If it doesn't, one of the
-// three may be a stray.
-const partner_tolerance = 0.05
-
 // Returns each step but those of one cycle that have just the partner's pulse, in its usual place.
 fn bridged_steps(starts: [Int], phases: [F64]) -> List<Int> {
   places: List<F64?> = List.filled_by(starts.size - 1, at => {
@@ -133,16 +132,24 @@ fn bridged_steps(starts: [Int], phases: [F64]) -> List<Int> {
   if known.is_empty() { return steps }
 
   usual = median(known)
-  steps.filter(at => not (places[at] is some(place) and place.is_near(usual, partner_tolerance)))
+  steps.filter(at => not (places[at] is some(place) and place.is_near(usual, punctual_tolerance)))
+}
+
+// A stray that stands in for a missed pulse is seldom just on time, so it adds nothing to this.
+fn punctual_steps(starts: [Int], phases: [F64]) -> Int {
+  intervals(starts.map(start => phases[start]))
+    .count(cycles => cycles.is_near(cycles.round(), punctual_tolerance * cycles))
 }
 
 // A stretch can be counted from either of its first two pulses. The first is used unless it has
-// more than this many fewer.
+// more than this many fewer punctual steps.
 const first_pulse_lead = 2
 
-fn is_longer(later: [Int], earlier: [Int]) -> Bool {
-  overlaps = earlier.last() is some(last) and later[0] < last
-  later.size > earlier.size + if overlaps { first_pulse_lead } else { 0 }
+fn is_better(later: [Int], earlier: [Int], phases: [F64]) -> Bool {
+  last = earlier.last() else return true
+  if later[0] >= last { return later.size > earlier.size }
+
+  punctual_steps(later, phases) > punctual_steps(earlier, phases) + first_pulse_lead
 }
 
 // Returns the pulses that begin a cycle, in the longest stretch in which the count was never lost.
@@ -157,7 +164,7 @@ pub fn cycle_starts(times: [F64]) -> Pulses? {
     for start in starts { is_counted[start] = true }
 
     is_regular = 2 * single_cycles(starts, times, phases).size > starts.size - 1
-    if is_regular and is_longer(starts, longest) { longest = starts }
+    if is_regular and is_better(starts, longest, phases) { longest = starts }
   }
 
   if longest.is_empty() { return none }
