@@ -2,10 +2,9 @@
 
 ## Open questions
 
-- Should every report with `--wasted-spark` and nothing weak carry a warning about its speed? If the
-  pickup sees only one of each cycle's two sparks, and every second cylinder is dead, the engine looks
-  like a sound one at half the speed, against rules 6 and 11. A twin with one dead cylinder is enough.
-  The ticket gives no such line, so for now only a twin or a four that reads under 150 rpm gets it.
+- Should marks that cut off the humps be carried over too? The ticket says to just carry the last
+  reading on, but that flattens a hump, and can pass a weak cylinder or condemn a sound one. Rule 8
+  outranks it, so for now such a recording is refused as cut off.
 
 ## Rules that must always hold
 
@@ -24,6 +23,7 @@
    its direction changes which cylinders are called weak, apart from any that's right at the limit for
    low, and from rule 4's recording that's read upside down.
 8. A recording whose humps are plainly cut off is refused, and never passes or condemns a cylinder.
+   That's so whether they're cut off by a limit or by marks.
 9. Up to nine cylinders, a hump under 60% of another is low, unless that other is over five times the
    hump before it. The first slot's hump comes after the last slot's.
 10. With `--wasted-spark`, no cylinder is named alone, and a hump's true cylinder is one of its two
@@ -32,12 +32,17 @@
     partner.
 12. Neither the choice of columns nor the pickup's number changes any figure or verdict, only what's
     read and the names.
+13. A surge or a spark's spike that goes off the scale doesn't cost the report, or change which
+    cylinders are called weak, apart from any that's right at the limit for low.
+14. How a mark for a current that's off the scale is written never changes the answer.
 
 ## Other rules
 
 - A firing order can be written 1-3-4-2, 1,3,4,2, "1 3 4 2" or 1342, and can begin at any cylinder.
 - Cells are split by commas, semicolons, tabs or bars, and may have decimal commas. Rows before the
-  first that begins with a number are headings. A later row that isn't numbers refuses the file.
+  first that begins with a number are headings. A later row that isn't numbers refuses the file,
+  unless it's only for a mark in the current's column.
+- A file whose currents are all marks is a bad file.
 - A column that an option names has to be in the first row of numbers, even if it's the default one.
   `--pulse 2` needs a `--current`, since that's the current's column otherwise.
 - The time's unit comes from the last heading row of two or more cells whose first names a unit or
@@ -46,8 +51,9 @@
 - The line about a sensor that wasn't seen at rest follows the "Averaged" line and any about the pulse.
   With an oil test, it's only in that recording's part.
 - Two files are refused as the same recording if every time, current and pulse is the same number,
-  however it's written. Other columns aren't read. A copy with its times shifted, or in another unit,
-  is judged. A file that's bad or can't be judged is reported as that first.
+  however it's written. A mark counts as the current that it takes. Other columns aren't read. A copy
+  with its times shifted, or in another unit, is judged. A file that's bad or can't be judged is
+  reported as that first.
 - If the key was turned more than once, only the longest attempt is used. A pause of under a tenth of a
   second may not be noticed.
 - Times in a report count from the file's first row.
@@ -68,8 +74,8 @@
   pulse, a hump goes from over 10 points below its partner to over 10 above. Only the longest stretch
   is then used, and the cycles outside it aren't counted as left out. The count may begin at another
   pulse if that finds three more on time.
-- With `--wasted-spark`, a twin or a four with nothing weak, at under 150 rpm, gets a warning that its
-  speed may be halved.
+- With `--wasted-spark` and nothing weak, a twin at any speed, or a four at under 150 rpm, gets a
+  warning that its speed may be halved.
 - With `--wasted-spark`, the weakest hump goes in the table's first half. That, and which of a pair is
   the weaker, go by strengths in tenths of a percent, so two that print alike needn't be a tie. Humps
   that get letters aren't moved.
