@@ -127,7 +127,8 @@ points. With many missed or stray pulses, the humps get letters or the recording
 
 Check that the pickup sees both sparks, and that the report's speed is right. If it sees only one, the
 recording is nearly always refused. But an engine with every second cylinder dead then looks like a
-sound one at half the speed, so a twin or a four with nothing weak gets a warning under 150 rpm. A
+sound one at half the speed. So with nothing weak, a twin gets a warning at any speed, and a four
+under 150 rpm. A four that really cranks at 300 rpm or more gets none, and nor does a larger engine. A
 twelve with several bad leaks can also fit by chance, at half its speed and with the wrong names.
 
 ## What's proved, and what's tested
@@ -175,8 +176,8 @@ Proved of the report:
 - In a timed recording, a slot's name is the cylinder at that place in the firing order. With a
   wasted spark it's that cylinder and its partner, and never one alone. Otherwise it's letters, and
   that recording's report is the same for any firing order of that length.
-- With no pulse, a result with nothing weak always carries its warning. From ten cylinders up,
-  each recording's report ends with the line about 50%.
+- With no pulse, or for a twin with a wasted spark, a result with nothing weak always carries a warning
+  about its speed. From ten cylinders up, each recording's report ends with the line about 50%.
 - If the sensor's resting level was marked as a guess, that recording's report says so.
 - What's printed is the report on the files that were named, with the dry and the oil test the right
   way around. If either is refused, no report is printed, and the exit code isn't 0.

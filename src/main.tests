@@ -769,3 +769,26 @@ test "with the option, flat slots in every second place only cast doubt on the o
     )
   })
 }
+
+test "a sound twin with a wasted spark gets the warning about its speed, however fast it is"
+    with scenarios {
+  with_recordings([], () => {
+    scenarios.write_file("twin.csv", to_csv(samples.twin()))
+    expect run_command("twin.csv --order 1-2 --wasted-spark") == CommandResult {
+      stdout: """
+        Steady cranking from 1.8 s to 7.0 s, at 340 rpm.
+        Averaged 13 cycles.
+        With a wasted spark, either every first number is right, or every second one is.
+
+                         Strength   Low in
+        Cylinder 1 or 2       95%  0 of 13  ###################
+        Cylinder 2 or 1      100%  0 of 13  ####################
+
+        Nothing is low in most cycles, so no cylinder is called weak.
+        Check that the speed above is right. If every second spark was missed, an engine with
+        every second cylinder dead looks like a sound one that turns at half the speed.
+
+        """,
+    }
+  })
+}

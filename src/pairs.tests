@@ -75,11 +75,18 @@ test "a dead cylinder doesn't pass without a warning if every second spark is mi
   expect report.describe(halved, FiringOrder.parse(order)).ends_with("turns at half the speed.\n")
 }
 
-test "a sound engine gets that warning only if it's a twin or a four, at under 150 rpm" {
-  (order, rpm) = (each("12", "1342", "153624"), each(145.0, 155.0))
+test "a sound engine gets that warning only if it's a twin, or a four at under 150 rpm" {
+  (order, rpm) = (each("12", "1342", "153624"), each(145.0, 155.0, 400.0))
   sound = wasted(Engine { heights: List.filled(order.size, 1.0), rpm, sag: 0 })
   expect report.describe(sound, FiringOrder.parse(order)).contains("Check that the speed")
-    == (order.size <= 4 and rpm < 150)
+    == (order.size == 2 or (order.size == 4 and rpm < 150))
+}
+
+test "a fast twin's dead cylinder doesn't pass without a warning if every second spark is missed" {
+  rows = Engine { heights: [1, 0], rpm: 400 }.rows()
+  halved = analysis.analyze(to_recording(rows), 2, :wasted)
+  expect halved.rpm > 150
+  expect report.describe(halved, FiringOrder.parse("12")).ends_with("turns at half the speed.\n")
 }
 
 fn of_strength(strength: Size, low_cycles: Size = 0) -> Finding {

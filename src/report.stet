@@ -114,11 +114,13 @@ fn flat_slots_caution(findings: [Finding], spark: Spark) -> Text {
 }
 
 // If every second spark is missed, a twin with a dead cylinder, or a four with a blown gasket
-// between a pair, looks sound at half its speed. Cranking is seldom faster than twice this, in rpm.
+// between a pair, looks sound at half its speed. A four seldom cranks faster than twice this, in
+// rpm, but a motorcycle's twin can.
 const halved_rpm = 150.0
 
 fn may_be_halved(analysis: Analysis) -> Bool {
-  analysis.spark == :wasted and analysis.findings.size <= 4 and analysis.rpm < halved_rpm
+  cylinders = analysis.findings.size
+  analysis.spark == :wasted and (cylinders == 2 or (cylinders == 4 and analysis.rpm < halved_rpm))
 }
 
 const exaggerated =
@@ -127,6 +129,13 @@ const exaggerated =
 // These are given no names, so they can't blame a cylinder.
 fn cautions(analysis: Analysis) -> Text {
   claim if analysis.timing == :no_pulse and analysis.findings.all(finding => not finding.is_weak) {
+    result.starts_with("Check that the speed above is right.")
+  }
+
+  // However fast it turns, a twin with a wasted spark isn't passed without a warning.
+  claim if analysis.spark == :wasted
+      and analysis.findings.size == 2
+      and analysis.findings.all(finding => not finding.is_weak) {
     result.starts_with("Check that the speed above is right.")
   }
 

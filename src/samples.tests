@@ -9,6 +9,7 @@ const two_leaks_dry_text: Str = embed "../test/recordings/two_leaks_dry.txt"
 const two_leaks_oiled_text: Str = embed "../test/recordings/two_leaks_oiled.txt"
 const weak_pair_dry_text: Str = embed "../test/recordings/weak_pair_dry.txt"
 const weak_pair_oiled_text: Str = embed "../test/recordings/weak_pair_oiled.txt"
+const twin_text: Str = embed "../test/recordings/twin.txt"
 
 fn unpacked(text: Str, rate: F64) -> List<Row> {
   words = text.words().list()
@@ -24,6 +25,9 @@ pub fn four() -> List<Row> { unpacked(four_text, rate: 200) }
 
 // A six whose fifth to fire, counting from the pulse, is weak.
 pub fn six() -> List<Row> { unpacked(six_text, rate: 500) }
+
+// A motorcycle's sound twin, with a wasted spark.
+pub fn twin() -> List<Row> { unpacked(twin_text, rate: 200) }
 
 // The rest are fours with a wasted spark. This one has one weak cylinder.
 pub fn wasted() -> List<Row> { unpacked(wasted_text, rate: 250) }
