@@ -81,6 +81,14 @@ a small one. A recording that shows no pile is judged as if it weren't cut off. 
 above its humps is sometimes refused though they're whole: if its steps are that coarse, its sensor is
 slow, or its rows keep in step with the humps.
 
+A scope may write a *mark* for a current that's off its scale. These are marks, with or without a sign:
+
+- `∞`, in a UTF-8 file, or `inf` or `infinity` in any letter case.
+- A number beyond ±1e18, such as `9.9E+37`.
+
+A mark takes the nearest ordinary current above it in the file or, if there's none, the nearest below.
+A mark for a time or a pulse makes it a bad file, as does a current that's blank, `NaN` or other text.
+
 ## Reading the report
 
 A hump is *low* in a cycle if it's under 80% of a sound one or, from ten cylinders up, under 50%. A

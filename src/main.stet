@@ -44,7 +44,7 @@ fn read_recording(file: cli.File, columns: Columns) -> Recording {
     fail Failure { trouble: :bad_input, message: "{e.unquoted()}" }
   }
 
-  // Only a heading can hold anything but ASCII, and loggers write those in many encodings.
+  // But for ∞, only a heading holds anything but ASCII, and loggers write those in many encodings.
   recording.parse(bytes.utf8_lossy(), columns) catch problem {
     fail Failure { trouble: :bad_input, message: "{file.text()}: {problem.message()}" }
   }

@@ -792,3 +792,152 @@ test "a sound twin with a wasted spark gets the warning about its speed, however
     }
   })
 }
+
+// An infinite current is printed as `inf`, which is a mark already.
+fn with_marks(rows: [Row], mark: Str) -> Text { to_csv(rows).replace("inf", mark) }
+
+test "a surge that's off the scale doesn't cost the report" with scenarios {
+  with_recordings([], () => {
+    scope = with_marks(samples.surge_four(), "∞")
+      .replace("time,current,pulse", "Time,Channel A,Channel B\n(s),(A),(V)\n")
+    scenarios.write_file("scope.csv", scope)
+    expect run_command("scope.csv --order 1-3-4-2") == CommandResult {
+      stdout: """
+        Steady cranking from 1.7 s to 7.0 s, at 189 rpm.
+        Averaged 7 cycles.
+
+                    Strength  Low in
+        Cylinder 1      100%  0 of 7  ####################
+        Cylinder 3      100%  0 of 7  ####################
+        Cylinder 4       49%  7 of 7  ########## weak
+        Cylinder 2      100%  0 of 7  ####################
+
+        Cylinder 4 is weak: it was low in 7 of 7 cycles.
+
+        """,
+    }
+  })
+}
+
+test "a reversed clamp's marks are read from the column that's chosen" with scenarios {
+  with_recordings([], () => {
+    rows = in_columns(samples.surge_six(), current: 3, pulse: 4, filler: "11.2")
+    scenarios.write_file("reversed.csv", rows.replace("inf", "-9.9E+37"))
+    expect run_command("reversed.csv --order 1-5-3-6-2-4 --current 3 --pulse 4") == CommandResult {
+      stdout: """
+        Steady cranking from 1.7 s to 7.0 s, at 160 rpm.
+        Averaged 6 cycles.
+
+                    Strength  Low in
+        Cylinder 1      100%  0 of 6  ####################
+        Cylinder 5      100%  0 of 6  ####################
+        Cylinder 3       39%  6 of 6  ######## weak
+        Cylinder 6      101%  0 of 6  ####################
+        Cylinder 2      100%  0 of 6  ####################
+        Cylinder 4       99%  0 of 6  ####################
+
+        Cylinder 3 is weak: it was low in 6 of 6 cycles.
+
+        """,
+    }
+  })
+}
+
+test "both recordings may have marks" with scenarios {
+  with_recordings([], () => {
+    scenarios.write_file("dry.csv", with_marks(samples.surge_dry(), "Infinity"))
+    scenarios.write_file("oiled.csv", with_marks(samples.surge_oiled(), "+INF"))
+    expect run_command("dry.csv --order 1-3-4-2 --oil oiled.csv --wasted-spark") == CommandResult {
+      stdout: """
+        DRY
+        Steady cranking from 1.7 s to 7.0 s, at 189 rpm.
+        Averaged 7 cycles.
+        With a wasted spark, either every first number is right, or every second one is.
+
+                         Strength  Low in
+        Cylinder 1 or 4       99%  0 of 7  ####################
+        Cylinder 3 or 2       48%  7 of 7  ########## weak
+        Cylinder 4 or 1      100%  0 of 7  ####################
+        Cylinder 2 or 3       99%  0 of 7  ####################
+
+        Cylinder 3 or 2 is weak: it was low in 7 of 7 cycles.
+
+        WITH OIL
+        Steady cranking from 1.7 s to 7.0 s, at 190 rpm.
+        Averaged 7 cycles.
+        With a wasted spark, either every first number is right, or every second one is.
+
+                         Strength  Low in
+        Cylinder 1 or 4       99%  0 of 7  ####################
+        Cylinder 3 or 2       89%  0 of 7  ##################
+        Cylinder 4 or 1      100%  0 of 7  ####################
+        Cylinder 2 or 3       99%  0 of 7  ####################
+
+        Nothing is low in most cycles, so no cylinder is called weak.
+
+        COMPARED
+                          Dry  With oil  Change
+        Cylinder 1 or 4   99%       99%       0
+        Cylinder 3 or 2   48%       89%     +41
+        Cylinder 4 or 1  100%      100%       0
+        Cylinder 2 or 3   99%       99%       0
+
+        Cylinder 3 or 2 recovers with oil, which points to worn rings or a worn bore.
+
+        """,
+    }
+  })
+}
+
+test "a spark's spike that's off the scale doesn't cost the report" with scenarios {
+  with_recordings([], () => {
+    scenarios.write_file("spikes.csv", with_marks(samples.spikes(), "inf"))
+    expect run_command("spikes.csv --order 1-3-4-2") == CommandResult {
+      stdout: """
+        Steady cranking from 1.8 s to 7.0 s, at 189 rpm.
+        Averaged 7 cycles.
+
+                    Strength  Low in
+        Cylinder 1      100%  0 of 7  ####################
+        Cylinder 3       59%  7 of 7  ############ weak
+        Cylinder 4      100%  0 of 7  ####################
+        Cylinder 2       99%  0 of 7  ####################
+
+        Cylinder 3 is weak: it was low in 7 of 7 cycles.
+
+        """,
+    }
+  })
+}
+
+test "files that differ only in how their marks are written are the same recording" with scenarios {
+  with_recordings([], () => {
+    scenarios.write_file("dry.csv", with_marks(samples.surge_four(), "∞"))
+    scenarios.write_file("copy.csv", with_marks(samples.surge_four(), each("9.9e37", "-∞")))
+    expect run_command("dry.csv --order 1-3-4-2 --oil copy.csv")
+      == same_recording("dry.csv", "copy.csv")
+  })
+}
+
+test "marks don't excuse a bad current, a pulse that's off the scale, or having no current"
+    with scenarios {
+  with_recordings([], () => {
+    for (rows, problem) in [
+      (
+        "0.000,∞,0\n0.005,∞,0\n0.010,240.5,0\n0.015,NaN,0\n0.020,221.0,0\n",
+        "line 5: the current isn't a number in range",
+      ),
+      (
+        "0.000,0.1,0\n0.005,∞,0\n0.010,240.5,∞\n0.015,230.2,0\n",
+        "line 4: the pulse isn't a number in range",
+      ),
+      (
+        "0.000,∞,0\n0.005,∞,0\n",
+        "every current is off the scale. Use a higher range on the clamp or the logger.",
+      ),
+    ] {
+      scenarios.write_file("bad", "time,current,pulse\n{rows}")
+      expect run_command("bad --order 1-3-4-2") == refusal(2, "bad: {problem}")
+    }
+  })
+}

@@ -2,6 +2,7 @@
 // optionally, the timing pulse.
 import csv
 import ./columns { Columns, usual_columns }
+import ./marks { Current }
 import ./trace { Span }
 
 // Times are in seconds from the first row, and never go back. `stamps` has them as the file does.
@@ -27,6 +28,7 @@ pub fn Recording.rows_in(self, span: Span) -> (Int, Int) {
 
 pub type Problem =
   | no_rows
+  | only_marks
   | not_csv(csv.ParseError)
   | bad_number(line: Int, column: Column)
   | missing_column(line: Int, number: Int)
@@ -37,6 +39,7 @@ pub type Column = time | current | pulse
 pub fn Problem.message(self) -> Text {
   match self {
     :no_rows => "there are no rows of numbers, which should be time, current and timing pulse"
+    :only_marks => "every current is off the scale. Use a higher range on the clamp or the logger."
     :not_csv(error) => "line {error.line}: {error.kind.message()}"
     :bad_number(line, column) => "line {line}: the {column.name} isn't a number in range"
     :missing_column(line, number) => "line {line}: column {number} is missing or blank"
@@ -60,6 +63,19 @@ fn parse_number(row: [Text], column: Int) -> F64? {
   cell = (try row.get(column - 1)).trim()
   number = try (cell.to_float() else cell.replace(",", ".").to_float())
   if number.abs() <= max_magnitude { number } else { none }
+}
+
+fn is_mark(cell: Str) -> Bool {
+  unsigned = cell.strip_prefix("+") else cell.strip_prefix("-") else cell
+  if unsigned.lower_ascii() is "∞" | "inf" | "infinity" { return true }
+
+  number = cell.replace(",", ".").parse_float() catch error { return error is :too_large }
+  number.abs() > max_magnitude
+}
+
+fn parse_current(row: [Text], column: Int) -> Current? {
+  if parse_number(row, column) is some(number) { return :ordinary(number) }
+  if is_mark((try row.get(column - 1)).trim()) { :mark } else { none }
 }
 
 const word_breaks = ascii_set(" _-.,:()[]<>/\"")
@@ -133,7 +149,7 @@ fn after_headings(text: Str, separator: csv.Separator) -> Body {
 fn parse_rows(body: Body, separator: csv.Separator, columns: Columns) -> Recording
     fails Problem | csv.ParseError {
   var rows = csv.reader(body.text, separator), recording = Recording {}
-  var first_time = 0.0, pulse_column: Int? = none
+  var currents = List<Current>(), first_time = 0.0, pulse_column: Int? = none
   while rows.next() {
     row = rows.row
     line = body.lines_above + rows.line
@@ -156,15 +172,14 @@ fn parse_rows(body: Body, separator: csv.Separator, columns: Columns) -> Recordi
 
     recording.times.push(seconds)
     recording.stamps.push(time)
-    recording.currents.push(
-      parse_number(row, columns.current) else fail Problem.bad_number(line, :current)
-    )
+    currents.push(parse_current(row, columns.current) else fail Problem.bad_number(line, :current))
     if pulse_column is some(column) {
       recording.pulse.push(parse_number(row, column) else fail Problem.bad_number(line, :pulse))
     }
   }
 
   if recording.times.is_empty() { fail Problem.no_rows }
+  recording.currents = marks.carried(currents) else fail Problem.only_marks
   recording
 }
 

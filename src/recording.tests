@@ -62,9 +62,13 @@ test "no lines above the columns' headings change what's read" (
   }
 }
 
-test "a bad cell is reported with its line" {
-  cell = each("", "over", "NaN", "inf", "9.9e37")
+test "a current that's neither a number nor a mark is reported with its line" {
+  cell = each("", "over", "NaN", "-nan", "+", "+-inf", "--∞", "- inf", "∞∞", "infinit", "1e999x")
   expect parse("t,i\n0,1\n1,{cell}\n") fails :bad_number(3, :current)
+}
+
+test "a bad time or pulse is reported with its line, even if it's a mark" {
+  cell = each("", "over", "NaN", "inf", "9.9e37", "∞", "1e999")
   expect parse("0,1,0\n1,1,{cell}\n") fails :bad_number(2, :pulse)
   expect parse("0,1\n\n{cell},1\n") fails :bad_number(3, :time)
 }
@@ -97,4 +101,64 @@ test "a column that's named has to be in the first row of numbers" {
   expect parse("0, ,1\n1,1,0\n", Columns.choose("2", none)) fails :missing_column(1, 2)
   expect parse("0,1,1\n1,1\n", Columns.choose("3", none)) fails :bad_number(2, :current)
   expect parse("0,1,,7\n", Columns.choose("4", none)) == parse("0,7\n")
+}
+
+test "a mark takes the nearest current above it or, failing that, below" {
+  expect parse("0,∞\n1,∞\n2,5\n3,∞\n4,-∞\n5,7\n6,∞\n").currents == [5, 5, 5, 5, 5, 7, 7]
+}
+
+test "a mark's time and pulse count as usual, in whichever column it is" {
+  marked = parse("0,∞,1,0\n0.5,∞,∞,5\n", Columns.choose("3", "4"))
+  expect marked.has_same_rows(parse("0,1,0\n0.5,1,5\n"))
+  expect parse("1,1\n0,∞\n") fails :time_goes_back(2)
+}
+
+test "a number is a mark only beyond 1e18" {
+  expect parse("0,1\n1,1e18\n2,-1e18\n3,1.000001e18\n4,1e-999\n").currents
+    == [1, 1e18, -1e18, -1e18, 0]
+}
+
+test "a file with no ordinary current is refused" {
+  expect parse("t,i\n0,∞\n1,-inf\n") fails :only_marks
+}
+
+table Spelling | text: Str {
+  symbol       | "∞"
+  short        | "inf"
+  capitals     | "INF"
+  long         | "Infinity"
+  mixed        | "iNfInItY"
+  large        | "9.9E+37"
+  digits       | "99000000000000000000"
+  beyond_float | "1.5e999"
+}
+
+type Sign = unsigned | plus | minus
+type Cell = number(i16) | mark(Spelling, Sign)
+
+fn Cell.text(self) -> Text {
+  match self {
+    :number(amps) => "{amps}.5"
+    :mark(spelling, :unsigned) => "{spelling.text}"
+    :mark(spelling, :plus) => "+{spelling.text}"
+    :mark(spelling, :minus) => "-{spelling.text}"
+  }
+}
+
+test "how the marks are written never changes what's read" (above: List<Cell>, below: List<Cell>) {
+  (separator, point) = each((",", "."), (";", ","), ("\t", ","), ("|", "."))
+  (before, after) = each(("", ""), (" ", " "), ("\"", "\""))
+  cells = above + [Cell.number(7)] + below
+  var plain = "", written = ""
+  for row, cell in cells {
+    plain.add("{row}.5,{if cell is :number(_) { cell.text() } else { "∞" }}\n")
+    written.add("{row}.5{separator}{before}{cell.text()}{after}\n".replace(".", point))
+  }
+
+  expect parse(written) == parse(plain)
+  for row, current in parse(written).currents {
+    ordinary = cells[..row + 1].last_where(cell => cell is :number(_))
+      else cells.first_where(cell => cell is :number(_))
+    expect ordinary?.text().to_float() == current
+  }
 }

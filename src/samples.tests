@@ -1,5 +1,5 @@
 // The recordings from the owner's cases. To keep them small, each file has only the currents, with
-// a star where the pulse is on.
+// a star where the pulse is on, and `inf` for a mark.
 import ./engines { Row }
 
 const four_text: Str = embed "../test/recordings/four.txt"
@@ -10,12 +10,21 @@ const two_leaks_oiled_text: Str = embed "../test/recordings/two_leaks_oiled.txt"
 const weak_pair_dry_text: Str = embed "../test/recordings/weak_pair_dry.txt"
 const weak_pair_oiled_text: Str = embed "../test/recordings/weak_pair_oiled.txt"
 const twin_text: Str = embed "../test/recordings/twin.txt"
+const surge_four_text: Str = embed "../test/recordings/surge_four.txt"
+const surge_six_text: Str = embed "../test/recordings/surge_six.txt"
+const surge_dry_text: Str = embed "../test/recordings/surge_dry.txt"
+const surge_oiled_text: Str = embed "../test/recordings/surge_oiled.txt"
+const spikes_text: Str = embed "../test/recordings/spikes.txt"
+
+fn current_in(word: Str) -> F64 {
+  word.to_float() else word.bytes.to_inf_or_nan() else panic("it's a number or a mark")
+}
 
 fn unpacked(text: Str, rate: F64) -> List<Row> {
   words = text.words().list()
   List.filled_by(words.size, at => Row {
     time: F64(at) / rate,
-    current: words[at].trim_suffix("*").to_float() else panic("it's a number"),
+    current: current_in(words[at].trim_suffix("*")),
     pulse: if words[at].ends_with("*") { 5 } else { 0 },
   })
 }
@@ -29,7 +38,7 @@ pub fn six() -> List<Row> { unpacked(six_text, rate: 500) }
 // A motorcycle's sound twin, with a wasted spark.
 pub fn twin() -> List<Row> { unpacked(twin_text, rate: 200) }
 
-// The rest are fours with a wasted spark. This one has one weak cylinder.
+// These are fours with a wasted spark. This one has one weak cylinder.
 pub fn wasted() -> List<Row> { unpacked(wasted_text, rate: 250) }
 
 // Each pair has a weak cylinder, and one of those recovers with oil.
@@ -39,3 +48,12 @@ pub fn two_leaks_oiled() -> List<Row> { unpacked(two_leaks_oiled_text, rate: 250
 // Both of a pair are weak, and one recovers with oil.
 pub fn weak_pair_dry() -> List<Row> { unpacked(weak_pair_dry_text, rate: 250) }
 pub fn weak_pair_oiled() -> List<Row> { unpacked(weak_pair_oiled_text, rate: 250) }
+
+// In these the surge is off the scale. The last two are one engine, with a wasted spark.
+pub fn surge_four() -> List<Row> { unpacked(surge_four_text, rate: 200) }
+pub fn surge_six() -> List<Row> { unpacked(surge_six_text, rate: 250) }
+pub fn surge_dry() -> List<Row> { unpacked(surge_dry_text, rate: 200) }
+pub fn surge_oiled() -> List<Row> { unpacked(surge_oiled_text, rate: 200) }
+
+// A four in which each spark at the pickup leaves a mark.
+pub fn spikes() -> List<Row> { unpacked(spikes_text, rate: 200) }
