@@ -43,6 +43,9 @@
   first that begins with a number are headings. A later row that isn't numbers refuses the file,
   unless it's only for a mark in the current's column.
 - A file whose currents are all marks is a bad file.
+- Steady cranking begins after the surge's first stretch of marks, whatever reading they take. In
+  finding the sensor's rest and direction, marks that last longer than a spike count as the reading
+  that follows them.
 - A column that an option names has to be in the first row of numbers, even if it's the default one.
   `--pulse 2` needs a `--current`, since that's the current's column otherwise.
 - The time's unit comes from the last heading row of two or more cells whose first names a unit or

@@ -171,9 +171,12 @@ pub fn analyze(recording: Recording, cylinders: Size, spark: Spark = :once) -> A
   readings = Trace.resample(recording.times, recording.currents)
   if readings.step > coarsest_step { fail Refusal.too_coarse(readings.step) }
 
-  sensor = Sensor.of(readings)
+  // A surge comes back onto the scale at its limit, so that shows the key better than the reading
+  // that was carried over it, which could pass for the sensor's rest.
+  off_scale = recording.off_scale()
+  sensor = Sensor.of(readings.filled_from_ends(off_scale))
   whole = sensor.currents(readings)
-  steady = cranking.steady_part(whole) else fail Refusal.not_cranking
+  steady = cranking.steady_part(whole, off_scale) else fail Refusal.not_cranking
   if defects.is_clipped(recording, sensor, whole, steady, cylinders) { fail Refusal.clipped }
 
   // A spark's spike comes at the same place in every cycle, so averaging wouldn't take it out.

@@ -1,6 +1,6 @@
 import random
 import ./engines {
-  Engine, Lapse, Row, dry_example, joined, lagged, limited, sensed, to_recording, to_trace,
+  Engine, Lapse, Row, dry_example, joined, lagged, limited, marked, sensed, to_recording, to_trace,
   with_spikes,
 }
 import ./firing_order { FiringOrder }
@@ -825,6 +825,44 @@ test "one hump that's cut flat is refused, though it's under a tenth of the rows
   rows = with_idle(crank(seals_with(cylinders, [1], 0.3), flywheel: 0.25), before: 1, after: 0.5)
   cut = limited(rows, level_exceeded_by(rows, 0.08), noise: each(0.0, 0.5))
   expect analyzed(cut, cylinders) fails :clipped
+}
+
+// With a slow sensor, the last reading before the marks may be anywhere on the way up.
+test "whatever reading is carried over a surge's marks, they change no verdict" {
+  set_time_limit(120s)
+  (rest, gain) = each((0.0, 1.0), (2.5, -0.004))
+  engine = Engine { ..weak_four, surge_decay: 0.3, noise: 1, idle: each(0.05, 1.2), rate: 200 }
+  var rows = marked(engine.rows(), 190)
+  key = rows.find_where(row => row.current > 190) else panic("it has a surge")
+  rows[key].current = 10 * F64(each(0..=19))
+
+  analysis = analyzed(sensed(rows, rest, gain))
+  expect analysis.weak_slots() == [2] and not analysis.is_sensor_guessed
+
+  // The surge is wholly off the scale for this long.
+  expect analysis.steady.start > engine.idle + 0.55
+}
+
+test "a surge that's off the scale doesn't hide the weak cylinder" (session: Session) {
+  set_time_limit(120s)
+  (rest, gain) = each((0.0, 1.0), (2.5, -0.004))
+  rows = lagged(session.rows(least_wait: 1), each(0.0001, 0.005))
+  cut = marked(rows, level_exceeded_by(rows, 0) + each(10.0, 100.0))
+  analysis = analyzed(sensed(cut, rest, gain), session.cylinders)
+  expect session.is_found_in(analysis) and not analysis.is_sensor_guessed
+}
+
+test "in a simulated engine, a surge that's off the scale doesn't hide the leak" (rig: Rig) {
+  set_time_limit(120s)
+  (rest, gain) = each((0.0, 1.0), (2.5, -0.004))
+  rows = lagged(rig.rows(rig.seals(0.5), least_wait: 0.01), each(0.0001, 0.002))
+  cut = marked(rows, level_exceeded_by(rows, 0) + 10)
+  expect rig.is_found_in(analyzed(sensed(cut, rest, gain), rig.cylinders))
+}
+
+test "a recording may begin among the surge's marks" {
+  rows = marked(Engine { ..weak_four, noise: 1, idle: 0 }.rows(), each(180.0, 300.0))
+  expect analyzed(rows[each(0, 20, 40)..]).weak_slots() == [2]
 }
 
 // Holds the current and the pulse at a level, for a number of rows.

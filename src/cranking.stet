@@ -1,5 +1,5 @@
 // Finds the part of a trace in which the starter turns the engine steadily, after its first surge.
-import ./trace { Trace }
+import ./trace { Span, Trace }
 
 // All in seconds. The load is the current averaged over long enough to bridge the humps.
 const load_width = 0.5
@@ -88,4 +88,19 @@ fn after_surge(attempt: Trace) -> Trace? {
 
 // The current has to rise from 0 at rest. Returns none if the starter never settles to a steady
 // load.
-pub fn steady_part(trace: Trace) -> Trace? { after_surge(try longest_attempt(trace)) }
+pub fn steady_part(trace: Trace, off_scale: [Span] = []) -> Trace? {
+  attempt = try longest_attempt(trace)
+  steady = try after_surge(attempt)
+
+  // The reading that's carried over a surge's marks may be from part of the way up, and so low that
+  // the surge seems to have gone.
+  surge = off_scale.first_where(span => span.end > attempt.start) else return steady
+  if surge.start > attempt.start + load_width or surge.end < steady.start { return steady }
+
+  back = attempt.index_of(surge.end) + 1
+  if back < attempt.values.size {
+    after_surge(attempt.part(back, attempt.values.size))
+  } else {
+    none
+  }
+}

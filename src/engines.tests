@@ -107,6 +107,11 @@ pub fn limited(rows: [Row], limit: F64, noise: F64 = 0.5) -> List<Row> {
   rows.map(row => Row { ..row, current: min(row.current, limit) + noise * (2 * rng.float() - 1) })
 }
 
+// What a scope writes if its scale ends at `limit`. An infinite current is printed as a mark.
+pub fn marked(rows: [Row], limit: F64) -> List<Row> {
+  rows.map(row => if row.current > limit { Row { ..row, current: F64.infinity() } } else { row })
+}
+
 // What a slow sensor reads, if it covers 63% of a sudden change in `lag` seconds.
 pub fn lagged(take rows: List<Row>, lag: F64) -> List<Row> {
   for at in 1..rows.size {

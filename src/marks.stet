@@ -34,3 +34,16 @@ pub fn carried(currents: [Current]) -> List<F64>? {
 
   numbers
 }
+
+// Rows that are all marks, from the index `first` up to `end`.
+pub data Run { first: Int, end: Int }
+
+pub fn runs(currents: [Current]) -> List<Run> {
+  var found = List<Run>(), first = 0
+  for chunk in currents.chunks_by(current => current is :mark) {
+    if chunk[0] is :mark { found.push(Run { first, end: first + chunk.size }) }
+    first += chunk.size
+  }
+
+  found
+}

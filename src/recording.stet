@@ -2,16 +2,17 @@
 // optionally, the timing pulse.
 import csv
 import ./columns { Columns, usual_columns }
-import ./marks { Current }
+import ./marks { Current, Run }
 import ./trace { Span }
 
 // Times are in seconds from the first row, and never go back. `stamps` has them as the file does.
-// `pulse` is empty if no column was read for it.
+// `pulse` is empty if no column was read for it. The currents in `marked` were carried from others.
 pub type Recording {
   pub readonly times: List<F64> = [],
   pub readonly stamps: List<F64> = [],
   pub readonly currents: List<F64> = [],
   pub readonly pulse: List<F64> = [],
+  pub readonly marked: List<Run> = [],
 }
 
 pub fn Recording.has_same_rows(self, other: Recording) -> Bool {
@@ -24,6 +25,21 @@ pub fn Recording.rows_in(self, span: Span) -> (Int, Int) {
     @times.partition_point(time => time < span.start),
     @times.partition_point(time => time < span.end),
   )
+}
+
+// From the time of a run's first mark to that of its last.
+pub fn Recording.span_of(self, run: Run) -> Span {
+  Span { start: @times[run.first], end: @times[run.end - 1] }
+}
+
+// In seconds from the first mark to the last, which is three rows at 200 a second.
+const longest_spike = 0.011
+
+pub fn Recording.is_spike(self, run: Run) -> Bool { @span_of(run).length() <= longest_spike }
+
+// When the current was off the scale for longer than a spike.
+pub fn Recording.off_scale(self) -> List<Span> {
+  @marked.filter(run => not @is_spike(run)).map(run => @span_of(run))
 }
 
 pub type Problem =
@@ -180,6 +196,7 @@ fn parse_rows(body: Body, separator: csv.Separator, columns: Columns) -> Recordi
 
   if recording.times.is_empty() { fail Problem.no_rows }
   recording.currents = marks.carried(currents) else fail Problem.only_marks
+  recording.marked = marks.runs(currents)
   recording
 }
 

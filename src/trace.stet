@@ -48,6 +48,18 @@ pub fn Trace.part(self, first: Int, end: Int) -> Trace {
   Trace { start: @time_of(first), step: @step, values: @values[first..end] }
 }
 
+// Gives each span the value that follows it, if the trace goes on.
+pub fn Trace.filled_from_ends(self, spans: [Span]) -> Trace {
+  var values = copy @values
+  for span in spans {
+    end = @index_of(span.end) + 1
+    after = @values.get(end) else continue
+    for edit value in values[@index_of(span.start)..end] { value = after }
+  }
+
+  Trace { start: @start, step: @step, values }
+}
+
 // A moving average, `width` seconds wide. It's centered, so it doesn't move a hump, and near
 // either end it averages what there is.
 pub fn Trace.smoothed(self, width: F64) -> Trace {
