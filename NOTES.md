@@ -43,6 +43,10 @@
   first that begins with a number are headings. A later row that isn't numbers refuses the file,
   unless it's only for a mark in the current's column.
 - A file whose currents are all marks is a bad file.
+- Marks that span no more than 11 ms are a spike's, and don't count towards humps being cut off, unless
+  a row beside them is within a usual row's change of the file's highest or lowest current. After the
+  first second, the longest stretch of marks counts only as the second longest does. Marks that run
+  past either end of steady cranking don't count.
 - Steady cranking begins after the surge's first stretch of marks, whatever reading they take. In
   finding the sensor's rest and direction, marks that last longer than a spike count as the reading
   that follows them.

@@ -89,6 +89,11 @@ A scope may write a *mark* for a current that's off its scale. These are marks, 
 A mark takes the nearest ordinary current above it in the file or, if there's none, the nearest below.
 A mark for a time or a pulse makes it a bad file, as does a current that's blank, `NaN` or other text.
 
+Marks are for the surge and for spikes. If the humps themselves go off the scale, the recording is
+refused, at the same shares of its rows as for a pile. A spike's marks at a hump's tip take a few
+points off it, so a cylinder near the limit can read weak. They can take 20 points or more if they
+cover three rows, or if a hump has under 15.
+
 ## Reading the report
 
 A hump is *low* in a cycle if it's under 80% of a sound one or, from ten cylinders up, under 50%. A

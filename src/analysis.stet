@@ -160,8 +160,10 @@ pub fn analyze(recording: Recording, cylinders: Size, spark: Spark = :once) -> A
       and any timed.frame(_, _, _) returned some(framing) { framing.begins_at_pickup }
   }
 
-  // Nothing is judged unless it has passed the check for clipping.
-  claim if succeeds { defects.is_clipped returned false }
+  // Nothing is judged unless it has passed the checks for humps cut off by a limit, or by marks.
+  claim if succeeds {
+    defects.is_clipped returned false and defects.is_off_scale returned false
+  }
 
   // A guess about the sensor is always passed on.
   claim if succeeds {
@@ -176,8 +178,14 @@ pub fn analyze(recording: Recording, cylinders: Size, spark: Spark = :once) -> A
   off_scale = recording.off_scale()
   sensor = Sensor.of(readings.filled_from_ends(off_scale))
   whole = sensor.currents(readings)
-  steady = cranking.steady_part(whole, off_scale) else fail Refusal.not_cranking
+  steady = cranking.steady_part(whole, off_scale) else {
+    // If even the troughs are off the scale, the marks hide all of the cranking.
+    is_hidden = off_scale.any(span => span.length() > cranking.longer_than_a_surge)
+    fail if is_hidden { Refusal.clipped } else { Refusal.not_cranking }
+  }
+
   if defects.is_clipped(recording, sensor, whole, steady, cylinders) { fail Refusal.clipped }
+  if defects.is_off_scale(recording, steady.span(), cylinders) { fail Refusal.clipped }
 
   // A spark's spike comes at the same place in every cycle, so averaging wouldn't take it out.
   clean = steady.without_spikes()

@@ -1,7 +1,7 @@
 import random
 import ./engines {
-  Engine, Lapse, Row, dry_example, joined, lagged, limited, marked, sensed, to_recording, to_trace,
-  with_spikes,
+  Engine, Lapse, Row, dry_example, joined, lagged, limited, marked, sensed, to_csv, to_recording,
+  to_trace, with_spikes,
 }
 import ./firing_order { FiringOrder }
 import ./oil { Effect }
@@ -865,8 +865,86 @@ test "a recording may begin among the surge's marks" {
   expect analyzed(rows[each(0, 20, 40)..]).weak_slots() == [2]
 }
 
-// Holds the current and the pulse at a level, for a number of rows.
-data Damage { at: u16, rows: u8, current: i16, pulse: i8 }
+test "humps that go off the scale are refused, whatever the limit and the sensor" (
+  session: Session,
+) {
+  set_time_limit(120s)
+  (rest, gain) = each((0.0, 1.0), (2.5, -0.004))
+  rows = session.rows(least_wait: 1, rate: each(200, 1000))
+  cut = marked(rows, level_exceeded_by(rows, each(0.2, 0.6, 0.9)))
+  expect analyzed(sensed(cut, rest, gain), session.cylinders) fails :clipped
+}
+
+test "a scale that ends below the troughs is refused as clipping" {
+  rows = marked(Engine { ..weak_four, idle: 1 }.rows(), 100)
+  expect analyzed(sensed(rows, rest: each(0.0, 2.5), gain: each(1.0, -0.004))) fails :clipped
+}
+
+test "marks that are too few to be refused change no verdict" (rig: Rig, cut: CutPercent) {
+  set_time_limit(120s)
+  rows = rig.rows(rig.seals(each(0.6, 0.0)), least_wait: 0.01)
+  limit = level_exceeded_by(rows, F64(cut) / 100)
+  analysis = analyzed(marked(rows, limit), rig.cylinders) catch :clipped { return }
+  expect rig.is_found_in(analysis)
+}
+
+test "one hump that goes off the scale is refused, though it's under a tenth of the rows" {
+  cylinders = each(2, 5, 6, 8, 12)
+  rows = with_idle(crank(seals_with(cylinders, [1], 0.3), flywheel: 0.25), before: 1, after: 0.5)
+  expect analyzed(marked(rows, level_exceeded_by(rows, 0.08)), cylinders) fails :clipped
+}
+
+test "troughs that go off the bottom of the scale are refused too" {
+  upside_down = sensed(weak_four.rows().filter(row => 0.5 < row.time < 6.5), rest: 0, gain: -1)
+  expect analyzed(marked(upside_down, -135)) fails :clipped
+}
+
+fn as_mark(row: Row) -> Row { Row { ..row, current: F64.infinity() } }
+
+test "one stretch of marks costs nothing until it's a tenth of the steady rows" {
+  rows = Engine { ..weak_four, noise: 1 }.rows()
+  expect analyzed(changed(rows, 3, 3.45, as_mark)).weak_slots() == [2]
+  expect analyzed(changed(rows, 3, 3.6, as_mark)) fails :clipped
+}
+
+test "no spikes that are off the scale change which cylinder is weak" (
+  session: Session,
+  spikes: Interference,
+) {
+  set_time_limit(120s)
+  (rest, gain) = each((0.0, 1.0), (2.5, -0.004))
+  rows = session.rows(least_wait: 1, rate: each(max(200, 50 * session.cylinders), 1000))
+  spiked = Interference { ..spikes, amps: 300 }.added_to(rows)
+  cut = marked(spiked, level_exceeded_by(rows, 0) + each(10.0, 100.0))
+  expect session.is_found_in(analyzed(sensed(cut, rest, gain), session.cylinders))
+}
+
+// Makes marks of this many rows at each pulse.
+fn with_marked_sparks(take rows: List<Row>, length: Int) -> List<Row> {
+  for at in 1..rows.size - length {
+    if rows[at].pulse > rows[at - 1].pulse {
+      for edit row in rows[at..at + length] { row = as_mark(row) }
+    }
+  }
+
+  rows
+}
+
+test "marks at the pulse change no verdict, though it comes near a hump's tip" (session: Session) {
+  set_time_limit(120s)
+  timed_session = Session { ..session, has_pulse: true }
+  rows = timed_session.rows(least_wait: 1, rate: max(200, 50 * session.cylinders))
+  cut = marked(with_marked_sparks(rows, each(1, 2)), level_exceeded_by(rows, 0) + each(5.0, 999.0))
+  expect timed_session.is_found_in(analyzed(cut, session.cylinders))
+}
+
+test "a spike's marks don't make a pile of the broad hump after a dead cylinder" {
+  rows = with_idle(crank(seals_with(8, [7], 0.3), flywheel: 0.15), before: 1, after: 0)
+  expect analyzed(with_marked_sparks(rows, each(2, 5, 10)), 8).weak_slots() == [7]
+}
+
+// Holds the current at a level or off the scale, and the pulse at a level, for a number of rows.
+data Damage { at: u16, rows: u8, current: i16, pulse: i8, is_marked: Bool }
 
 test "a damaged recording is judged or refused, and never panics" (
   damages: List<Damage>,
@@ -878,9 +956,11 @@ test "a damaged recording is judged or refused, and never panics" (
     first = Int(damage.at) % rows.size
     for edit row in rows[first..min(first + Int(damage.rows), rows.size)] {
       row = Row { ..row, current: F64(damage.current), pulse: F64(damage.pulse) }
+      if damage.is_marked { row = as_mark(row) }
     }
   }
 
   rows.truncate(rows.size - Int(cut) % rows.size)
-  _ = analyzed(rows, cylinders) catch _ { return }
+  parsed = recording.parse(to_csv(rows)) catch :only_marks { return }
+  _ = analyze(parsed, cylinders) catch _ { return }
 }

@@ -1,5 +1,6 @@
 // Faults of the recording itself, which could pass for the engine's.
 import ./cranking { longer_than_a_surge }
+import ./marks { Run }
 import ./recording { Recording }
 import ./sensor { Sensor }
 import ./trace { Span, Trace, intervals, longest_glitch, mean, median, quantile, top }
@@ -15,6 +16,14 @@ const clipped_share_of_slot = 0.25
 // makes a small pile by itself, and a twin's humps are much narrower than its slots.
 const least_hump_share = 0.03
 const greatest_hump_share = 0.06
+
+fn hump_share(cylinders: Size) -> F64 {
+  (clipped_share_of_slot / F64(cylinders)).clamp(least_hump_share, greatest_hump_share)
+}
+
+fn after_first_second(span: Span) -> Span {
+  Span { ..span, start: min(span.start + longer_than_a_surge, span.end) }
+}
 
 // Noise spreads a cut-off top over a band. These widths are tried, as shares of the humps' swing.
 const widest_band = 0.25
@@ -54,9 +63,14 @@ fn highest_shown(whole: Trace, troughs: F64) -> F64 {
 // The current in each row of a span, but for those above the level of spikes.
 fn currents_in(recording: Recording, sensor: Sensor, span: Span, spikes: F64) -> List<F64> {
   (first, end) = recording.rows_in(span)
-  recording.currents[first..end]
-    .map(reading => sensor.current(reading))
-    .filter(row => row <= spikes)
+  var rows = recording.currents[first..end].map(reading => sensor.current(reading))
+
+  // A spike's marks repeat one reading, which would add to a pile.
+  for run in recording.runs_in(span).filter(run => recording.is_spike(run)) {
+    for edit row in rows[run.first - first..run.end - first] { row = F64.infinity() }
+  }
+
+  rows.filter(row => row <= spikes)
 }
 
 // Whether far more rows are within `width` of the tops than in the next band of that width. That
@@ -123,9 +137,9 @@ pub fn is_clipped(
   has_surge = whole.values[0] < tops / 10
 
   // The end of a cut-off surge can be among the first steady rows, and would make a small pile.
-  settled = Span { ..span, start: min(span.start + longer_than_a_surge, span.end) }
+  settled = after_first_second(span)
   later = currents_in(recording, sensor, settled, spikes)
-  one_hump = (clipped_share_of_slot / F64(cylinders)).clamp(least_hump_share, greatest_hump_share)
+  one_hump = hump_share(cylinders)
 
   // It also lets taller spikes count as rows, so it's the later humps that have to near the limit.
   later_humps = steady.part(steady.index_of(settled.start), steady.values.size)
@@ -137,6 +151,38 @@ pub fn is_clipped(
       and bands.any(band => is_piled_up(later, tops, band * swing, one_hump)))
     or sits_on(rows, highest, swing, has_surge)
     or (has_surge and is_stuck_at(rows, highest))
+}
+
+// Whether a row beside the run is within `step` of either end of the scale. A hump climbs to the
+// end, but a spike leaps there.
+fn is_reached(run: Run, currents: [F64], scale: (F64, F64), step: F64) -> Bool {
+  [currents[run.first - 1], currents[run.end]].any(
+    current => current <= scale.0 + step or current >= scale.1 - step
+  )
+}
+
+// Whether the humps go off the scale. That makes no pile, since each run of marks takes a reading
+// of its own, so the marks are counted against a pile's limits.
+pub fn is_off_scale(recording: Recording, steady: Span, cylinders: Size) -> Bool {
+  runs = recording.runs_in(steady)
+  if runs.is_empty() { return false }
+
+  currents = recording.currents
+  (first, end) = recording.rows_in(steady)
+  changes = intervals(currents[first..end]).map(change => change.abs()).filter(change => change > 0)
+  if changes.is_empty() { return true }
+
+  step = quantile(changes, 0.75)
+  scale = (currents.min() else panic("it has rows"), currents.max() else panic("it has rows"))
+  cut = runs.filter(run => not recording.is_spike(run) or is_reached(run, currents, scale, step))
+  if F64(cut.sum(run => run.size())) > clipped_share * F64(end - first) { return true }
+
+  (settled, _) = recording.rows_in(after_first_second(steady))
+  later = cut.filter(run => run.first > settled).map(run => run.size())
+
+  // A hump is cut off in cycle after cycle, so no run counts for more than the second longest.
+  most = later.sorted().get(later.size - 2) else return false
+  F64(later.sum(size => min(size, most))) > hump_share(cylinders) * F64(end - settled)
 }
 
 // A stall that's longer than this share of a slot could hide a hump's tip.

@@ -1,6 +1,6 @@
 // These tests run the real main on a simulated machine.
 import server/scenarios { CommandResult, run_command }
-import ./engines { Engine, Lapse, Row, dry_example, limited, oiled_example, sensed, to_csv }
+import ./engines { Engine, Lapse, Row, dry_example, limited, marked, oiled_example, sensed, to_csv }
 import ./physics { crank, with_idle }
 import ./samples
 
@@ -939,5 +939,14 @@ test "marks don't excuse a bad current, a pulse that's off the scale, or having 
       scenarios.write_file("bad", "time,current,pulse\n{rows}")
       expect run_command("bad --order 1-3-4-2") == refusal(2, "bad: {problem}")
     }
+  })
+}
+
+test "humps that go off the scale are refused, in either recording" with scenarios {
+  with_recordings([], () => {
+    scenarios.write_file("dry", to_csv(dry_example()))
+    scenarios.write_file("cut", with_marks(marked(dry_example(), each(100.0, 130.0, 140.0)), "∞"))
+    expect run_command("cut --order 1342") == refusal(1, "cut: {cut_off}")
+    expect run_command("dry --order 1342 --oil cut") == refusal(1, "cut: {cut_off}")
   })
 }

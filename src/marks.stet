@@ -38,6 +38,8 @@ pub fn carried(currents: [Current]) -> List<F64>? {
 // Rows that are all marks, from the index `first` up to `end`.
 pub data Run { first: Int, end: Int }
 
+pub fn Run.size(self) -> Int { @end - @first }
+
 pub fn runs(currents: [Current]) -> List<Run> {
   var found = List<Run>(), first = 0
   for chunk in currents.chunks_by(current => current is :mark) {

@@ -27,6 +27,12 @@ pub fn Recording.rows_in(self, span: Span) -> (Int, Int) {
   )
 }
 
+// The runs of marks that have a row of the span on both sides.
+pub fn Recording.runs_in(self, span: Span) -> List<Run> {
+  (first, end) = @rows_in(span)
+  @marked.filter(run => first < run.first and run.end < end)
+}
+
 // From the time of a run's first mark to that of its last.
 pub fn Recording.span_of(self, run: Run) -> Span {
   Span { start: @times[run.first], end: @times[run.end - 1] }
