@@ -45,11 +45,9 @@
 - A file whose currents are all marks is a bad file.
 - Marks that span no more than 11 ms are a spike's, and don't count towards humps being cut off, unless
   a row beside them is within a usual row's change of the file's highest or lowest current. After the
-  first second, the longest stretch of marks counts only as the second longest does. Marks that run
-  past either end of steady cranking don't count.
-- Steady cranking begins after the surge's first stretch of marks, whatever reading they take. In
-  finding the sensor's rest and direction, marks that last longer than a spike count as the reading
-  that follows them.
+  first second, the longest stretch of marks counts only as the second longest does.
+- Longer stretches of marks are left out in finding the sensor's rest and direction. Steady cranking
+  begins after the surge's first stretch, and ends before one that lasts to the end of cranking.
 - A column that an option names has to be in the first row of numbers, even if it's the default one.
   `--pulse 2` needs a `--current`, since that's the current's column otherwise.
 - The time's unit comes from the last heading row of two or more cells whose first names a unit or

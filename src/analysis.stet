@@ -173,10 +173,9 @@ pub fn analyze(recording: Recording, cylinders: Size, spark: Spark = :once) -> A
   readings = Trace.resample(recording.times, recording.currents)
   if readings.step > coarsest_step { fail Refusal.too_coarse(readings.step) }
 
-  // A surge comes back onto the scale at its limit, so that shows the key better than the reading
-  // that was carried over it, which could pass for the sensor's rest.
+  // A reading that's carried over marks is so still that it could pass for the sensor's rest.
   off_scale = recording.off_scale()
-  sensor = Sensor.of(readings.filled_from_ends(off_scale))
+  sensor = Sensor.of(readings.without(off_scale) else fail Refusal.clipped)
   whole = sensor.currents(readings)
   steady = cranking.steady_part(whole, off_scale) else {
     // If even the troughs are off the scale, the marks hide all of the cranking.

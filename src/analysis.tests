@@ -907,6 +907,43 @@ test "one stretch of marks costs nothing until it's a tenth of the steady rows" 
   expect analyzed(changed(rows, 3, 3.6, as_mark)) fails :clipped
 }
 
+test "a scale that only covers the humps doesn't have them read upside down" {
+  engine = Engine { ..weak_four, noise: 1, idle: 1.2, surge_decay: each(0.05, 0.12, 0.3) }
+  rows = marked(engine.rows(), each(180.0, 250.0))
+    .map(row => if row.current < 100 { as_mark(row) } else { row })
+  analysis = analyzed(rows)
+  expect analysis.weak_slots() == [2] and analysis.is_sensor_guessed
+
+  // It ends before the first row after the key is let go.
+  expect analysis.steady.end < engine.idle + engine.seconds + 0.5 / F64(engine.rate)
+}
+
+test "a long surge's marks aren't taken for the wait, just after the first row" {
+  engine = Engine { ..weak_four, surge: 800, surge_decay: 0.3, noise: 1, seconds: 8 }
+  begins = each(0.495, 0.51)
+  rows = marked(engine.rows(), each(185.0, 230.0)).filter(row => row.time > begins)
+  expect analyzed(rows).weak_slots() == [2]
+}
+
+test "marks that last to the end of the file condemn nothing" {
+  set_time_limit(120s)
+  rows = with_idle(crank([1, 0.55, 1, 1], flywheel: 0.25), before: 2, after: 1)
+  first = 2.5 + 0.1 * F64(each(0..50))
+  analysis = analyzed(changed(rows, first, 99, as_mark)) catch _ {
+    expect first < 5.5
+    return
+  }
+
+  expect analysis.weak_slots() == [1] and analysis.steady.end <= first
+}
+
+test "a sensor's rest isn't judged as cranking if that's nearly all off the scale" {
+  var rows =
+    marked(Engine { ..sound_four, noise: 2, idle: 1.2 }.rows().filter(row => row.time < 7), 100)
+  rows[rows.size - 50].current = 100
+  expect analyzed(sensed(rows, rest: 2.5, gain: -0.004)) fails :clipped
+}
+
 test "no spikes that are off the scale change which cylinder is weak" (
   session: Session,
   spikes: Interference,

@@ -86,10 +86,18 @@ fn after_surge(attempt: Trace) -> Trace? {
   if first < current.size { attempt.part(first, current.size) } else { none }
 }
 
+// If the current goes off the scale for good, the reading that's carried on isn't cranking.
+fn before_last_marks(attempt: Trace, off_scale: [Span]) -> Trace? {
+  last = attempt.values.size - 1
+  marks = off_scale.first_where(span => attempt.index_of(span.end) >= last) else return attempt
+  end = min(attempt.index_of(marks.start), attempt.values.size)
+  if end > 0 { attempt.part(0, end) } else { none }
+}
+
 // The current has to rise from 0 at rest. Returns none if the starter never settles to a steady
 // load.
 pub fn steady_part(trace: Trace, off_scale: [Span] = []) -> Trace? {
-  attempt = try longest_attempt(trace)
+  attempt = try before_last_marks(try longest_attempt(trace), off_scale)
   steady = try after_surge(attempt)
 
   // The reading that's carried over a surge's marks may be from part of the way up, and so low that

@@ -156,9 +156,9 @@ pub fn is_clipped(
 // Whether a row beside the run is within `step` of either end of the scale. A hump climbs to the
 // end, but a spike leaps there.
 fn is_reached(run: Run, currents: [F64], scale: (F64, F64), step: F64) -> Bool {
-  [currents[run.first - 1], currents[run.end]].any(
-    current => current <= scale.0 + step or current >= scale.1 - step
-  )
+  // The marks have the reading of the row before them.
+  currents[run.end - 1..].first_items(2)
+    .any(current => current <= scale.0 + step or current >= scale.1 - step)
 }
 
 // Whether the humps go off the scale. That makes no pile, since each run of marks takes a reading

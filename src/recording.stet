@@ -27,10 +27,12 @@ pub fn Recording.rows_in(self, span: Span) -> (Int, Int) {
   )
 }
 
-// The runs of marks that have a row of the span on both sides.
+// As much of each run of marks as is in a span.
 pub fn Recording.runs_in(self, span: Span) -> List<Run> {
   (first, end) = @rows_in(span)
-  @marked.filter(run => first < run.first and run.end < end)
+  @marked
+    .map(run => Run { first: max(run.first, first), end: min(run.end, end) })
+    .filter(run => run.size() > 0)
 }
 
 // From the time of a run's first mark to that of its last.

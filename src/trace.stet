@@ -48,16 +48,16 @@ pub fn Trace.part(self, first: Int, end: Int) -> Trace {
   Trace { start: @time_of(first), step: @step, values: @values[first..end] }
 }
 
-// Gives each span the value that follows it, if the trace goes on.
-pub fn Trace.filled_from_ends(self, spans: [Span]) -> Trace {
-  var values = copy @values
+// Closes the trace up over these spans, which are in order. Returns none if nothing is left.
+pub fn Trace.without(self, spans: [Span]) -> Trace? {
+  var values = List<F64>(), next = 0
   for span in spans {
-    end = @index_of(span.end) + 1
-    after = @values.get(end) else continue
-    for edit value in values[@index_of(span.start)..end] { value = after }
+    for at in next..min(@index_of(span.start), @values.size) { values.push(@values[at]) }
+    next = @index_of(span.end) + 1
   }
 
-  Trace { start: @start, step: @step, values }
+  for at in next..@values.size { values.push(@values[at]) }
+  if values.is_empty() { none } else { Trace { start: @start, step: @step, values } }
 }
 
 // A moving average, `width` seconds wide. It's centered, so it doesn't move a hump, and near

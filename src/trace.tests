@@ -31,3 +31,10 @@ test "a spike is taken out, and the tip of a hump isn't" {
   spiky = Trace { start: 0, step: 1, values: [0, 1, 2, 3, 2, 1, 0, 1, 2, 50, 2, 1, 0, 1] }
   expect spiky.without_spikes().values == [0, 1, 2, 3, 2, 1, 0, 1, 2, 2, 2, 1, 0, 1]
 }
+
+test "a trace is closed up over the spans that are left out" {
+  six = Trace { start: 0, step: 1, values: [0, 1, 2, 3, 4, 5] }
+  expect six.without([]) == six
+  expect six.without([Span { start: 0, end: 1 }, Span { start: 4, end: 4 }])?.values == [2, 3, 5]
+  expect six.without([Span { start: 0, end: 5 }]) is none
+}
