@@ -5,6 +5,10 @@
 - Should marks that cut off the humps be carried over too? The ticket says to just carry the last
   reading on, but that flattens a hump, and can pass a weak cylinder or condemn a sound one. Rule 8
   outranks it, so for now such a recording is refused as cut off.
+- Should a spike's marks be bridged, and not carried? The spark comes near a hump's tip, and the
+  reading before it is from the hump's side. If a hump has about 15 rows or fewer, two or three marks
+  can make a sound cylinder read weak, against rule 13. The ticket says to carry, so for now README.md
+  says to record faster.
 
 ## Rules that must always hold
 

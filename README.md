@@ -90,9 +90,10 @@ A mark takes the nearest ordinary current above it in the file or, if there's no
 A mark for a time or a pulse makes it a bad file, as does a current that's blank, `NaN` or other text.
 
 Marks are for the surge and for spikes. If the humps themselves go off the scale, the recording is
-refused, at the same shares of its rows as for a pile. A spike's marks at a hump's tip take a few
-points off it, so a cylinder near the limit can read weak. They can take 20 points or more if they
-cover three rows, or if a hump has under 15.
+refused, at about the same shares of its rows as for a pile. Keep the resting level on the scale too,
+or the sensor won't be seen at rest. A spike's marks at a hump's tip usually take a few points off it,
+so a cylinder near the limit can read weak. They can take 20 points or more if a hump has about 15 rows
+or fewer, chiefly if they cover three, so record faster if the sparks leave marks.
 
 ## Reading the report
 
@@ -146,12 +147,14 @@ twelve with several bad leaks can also fit by chance, at half its speed and with
 
 ## What's proved, and what's tested
 
-The proofs begin at the humps that were counted and measured in each slot, and end at what's printed.
-They say nothing of a run that panics. So it's only tested that a good recording isn't refused, that a
-low hump means a leak, and that the first slot really is the pickup's.
+But for the carrying of marks, the proofs begin at the humps that were counted and measured in each
+slot, and end at what's printed. They say nothing of a run that panics. So it's only tested that a good
+recording isn't refused, that a low hump means a leak, and that the first slot really is the pickup's.
 
 Proved of the analysis:
 
+- Each mark takes the nearest ordinary current above it or, if there's none, the nearest below, and no
+  ordinary current is changed. Telling which cells are marks, however they're written, is only tested.
 - A cycle is used only if it has a slot for each cylinder, and each has one hump, or has none and
   counts as low. A cycle that's been read and found fit is always used.
 - A hump is low exactly when it reads under 80% or, from ten cylinders up, under 50%.
@@ -167,9 +170,9 @@ Proved of the analysis:
   slot is flat in more than half of them always is.
 - A cylinder's strength is its average over all of those cycles, measured against the other averages
   by the same rule as a hump. Up to five cylinders, that's its share of the best one.
-- A recording is judged only after the check for clipping has passed it. It's treated as timed only
-  if it has a pulse column, a steady pulse was found, and that was matched to a hump. Whether those
-  three checks answer rightly is only tested.
+- A recording is judged only after the checks for clipping and for humps off the scale have passed it.
+  It's treated as timed only if it has a pulse column, a steady pulse was found, and that was matched
+  to a hump. Whether those four checks answer rightly is only tested.
 - A list of numbers is accepted as a firing order exactly when it has each of two or more
   cylinders, and the pickup is one of them. It's only rotated, to begin at the pickup.
 - The oil test is matched only if both recordings are timed. A valve is suggested only for a
@@ -202,7 +205,8 @@ direction, noticing clipping, gaps, pauses and a wasted spark, removing spikes, 
 finding and measuring the humps, trusting a pulse and matching it to its hump, counting a wasted
 spark's pulses so that a cycle's halves are never swapped, and a large engine's choice of a sound hump
 when one is under half of another. So are the report's layout, its opening lines, its other warnings,
-the wording of the oil's effects, its column of changes, and the reasons for a refusal.
+the wording of the oil's effects, its column of changes, and the reasons for a refusal. That a surge or
+a spike that's off the scale changes no verdict is only tested too.
 
 The tests use made-up traces with known heights, some with a cylinder that comes and goes. They also
 use a simulation of a starter turning 2 to 12 cylinders whose sound ones differ by up to 5%, or from

@@ -43,3 +43,16 @@ expect_text 'Cylinder 5 is weak'
 expect_text 'at 200 rpm'
 expect_text 'Cylinder 3 or 2 is weak'
 [ "$(grep -c 'is weak' out)" = 1 ]
+
+# The same on a scale that suits the humps, with a mark for the surge and for each spark.
+awk -F, -v OFS=, 'NR > 3 && ($2 > 255 || $4 != 0) { $2 = "∞" } { print }' large.csv > marked.csv
+"$PROGRAM" marked.csv --order 1-8-4-3-6-5-7-2 > out
+expect_text 'Cylinder 5 is weak'
+[ "$(grep -c 'is weak' out)" = 1 ]
+
+# On one that doesn't, noise breaks the humps' marks into a great many runs.
+awk -F, -v OFS=, 'NR > 3 && $2 > 205 { $2 = "9.9E+37" } { print }' large.csv > marked.csv
+code=0
+"$PROGRAM" marked.csv --order 1-8-4-3-6-5-7-2 2> out || code=$?
+[ "$code" = 1 ] || { echo "expected exit code 1 for humps off the scale, but got $code"; exit 1; }
+expect_text 'the humps are cut off'
