@@ -147,66 +147,81 @@ twelve with several bad leaks can also fit by chance, at half its speed and with
 
 ## What's proved, and what's tested
 
-But for the carrying of marks, the proofs begin at the humps that were counted and measured in each
-slot, and end at what's printed. They say nothing of a run that panics. So it's only tested that a good
-recording isn't refused, that a low hump means a leak, and that the first slot really is the pickup's.
+The proofs begin once the humps have been found and measured, and end at what's printed. So they don't
+show that a low hump means a leak, that it's put down to the right cylinder, or that a good recording
+gets a report. Those are only tested, and REVIEWS.md has recordings that are judged wrongly or refused.
+The proofs also say nothing of a run that crashes.
 
-Proved of the analysis:
+A *slot* is one cylinder's share of a cycle, and is *flat* if it has no hump.
+
+Proved of the input:
 
 - Each mark takes the nearest ordinary current above it or, if there's none, the nearest below, and no
   ordinary current is changed. Telling which cells are marks, however they're written, is only tested.
-- A cycle is used only if it has a slot for each cylinder, and each has one hump, or has none and
-  counts as low. A cycle that's been read and found fit is always used.
-- A hump is low exactly when it reads under 80% or, from ten cylinders up, under 50%.
-- Up to five cylinders, a hump reads under 80% exactly when it's under four fifths of another. From six
-  up, it does exactly when it's under four fifths of more than a third of the humps or, up to nine,
-  under 60% of one, so long as none is under half of another.
-- In any engine, a hump within a fifth of every other is never low, one under a quarter of another
-  always is, and none is low while a shorter one isn't. From ten up, the first two shares are a half
-  and a sixth.
-- Up to nine cylinders, a hump under 60% of another is low, unless that other is over five times the
+- A list of numbers is accepted as a firing order exactly when it has two or more cylinders, each once,
+  and the pickup is one of them. It's only rotated, to begin at the pickup.
+- The pickup's number can't change a figure or a verdict, and the same options apply to both
+  recordings.
+- A recording is judged only after the checks for humps that are cut off, by a limit or by marks.
+  Cylinders are named only if a steady pulse was found and matched to a hump. An oil test is reported
+  only after the check that its rows differ from the dry test's. Whether any of those checks answers
+  rightly is only tested, so something that isn't a spark may pass for the pulse.
+
+Proved of the verdict:
+
+- A cycle is used only if it has a slot for each cylinder, and each slot has one hump, or is flat and
+  counts as low. Of the cycles that are looked at, every one that's found fit is used.
+- A hump is low exactly when it reads under 80% or, from ten cylinders up, under 50%. None is low while
+  a shorter one in its cycle isn't.
+- Up to five cylinders, a hump is low exactly when it's under 80% of the tallest.
+- From six to nine, a hump is never low if it's at least 80% of the tallest, and always is if it's under
+  a quarter of it. It's also low if it's under 60% of another, unless that other is over five times the
   hump before it.
+- From ten up, a hump is never low if it's at least half of the tallest, and always is if it's under a
+  sixth of it.
+- From six up, so long as no hump is under half of another, a hump reads under 80% if it's under 80% of
+  more than a third of the humps. Only the rule about 60% can put it there otherwise.
 - A cylinder is called weak exactly when it's low in more than half of three or more cycles. One whose
   slot is flat in more than half of them always is.
-- A cylinder's strength is its average over all of those cycles, measured against the other averages
-  by the same rule as a hump. Up to five cylinders, that's its share of the best one.
-- A recording is judged only after the checks for clipping and for humps off the scale have passed it.
-  It's treated as timed only if it has a pulse column, a steady pulse was found, and that was matched
-  to a hump. Whether those four checks answer rightly is only tested.
-- A list of numbers is accepted as a firing order exactly when it has each of two or more
-  cylinders, and the pickup is one of them. It's only rotated, to begin at the pickup.
-- The oil test is matched only if both recordings are timed. A valve is suggested only for a
-  cylinder that's weak in both, and a recovery only for one that gained 10 points and isn't weak.
-- With a wasted spark, the table's two halves are kept or swapped whole, and a weakest hump is in the
-  first. The oil test is matched within each pair, the weaker with the weaker. If both are weak dry and
-  either is weak with oil, the pair gets one finding, and no diagnosis.
-- The analysis is given only the rows that were read, the number of cylinders and whether the spark is
-  wasted, so the pickup's number can't change a figure or a verdict. The same options apply to both
-  recordings. That the right columns are read is only tested.
+- A cylinder's strength is its average over those cycles, measured against the other averages by the
+  same rule as a hump. Up to five cylinders, that's its share of the best one.
+
+Proved of the oil test:
+
+- The two tests are compared only if both name their cylinders.
+- A valve is suggested only for a row that's weak in both tests, and a recovery only for one that gained
+  10 points and is no longer weak.
+- With `--wasted-spark`, a row matches the weaker of a pair with the weaker, or the stronger with the
+  stronger. That these are the same cylinder is assumed, and not proved. If both are weak dry and either
+  is weak with oil, the pair gets one finding, and no diagnosis.
 
 Proved of the report:
 
+- It's the report on the files that were named, with the dry and the oil test the right way around. If
+  either is refused, no report is printed, and the exit code isn't 0.
 - Each slot has a row with its own strength and count of low cycles. The row is marked "weak", and a
-  sentence says so, exactly when the analysis found it weak. Each finding of the oil test is also
-  given under its own row's name, or its pair's.
-- In a timed recording, a slot's name is the cylinder at that place in the firing order. With a
-  wasted spark it's that cylinder and its partner, and never one alone. Otherwise it's letters, and
-  that recording's report is the same for any firing order of that length.
-- With no pulse, or for a twin with a wasted spark, a result with nothing weak always carries a warning
+  sentence says so, exactly when it was found weak. Each finding of the oil test is given under its own
+  row's name, or its pair's.
+- The rows are named in firing order, from the slot that's taken for the pickup's. If no cylinder is
+  named, they get letters, and the report is the same for any firing order of that length.
+- With `--wasted-spark`, no cylinder is named without its partner. The table's two halves are kept or
+  swapped whole, and a weakest hump is in the first.
+- With no pulse, or for a twin with `--wasted-spark`, a result with nothing weak always carries a warning
   about its speed. From ten cylinders up, each recording's report ends with the line about 50%.
-- If the sensor's resting level was marked as a guess, that recording's report says so.
-- What's printed is the report on the files that were named, with the dry and the oil test the right
-  way around. If either is refused, no report is printed, and the exit code isn't 0.
-- A dry and an oil test are reported only after the check that their rows differ. Whether that check
-  answers rightly is only tested.
+- If the program had to guess the sensor's resting level, the report says so. That the level is right
+  when it doesn't say so is only tested.
 
-Only tested: reading the file and the firing order's text, finding the sensor's resting level and
-direction, noticing clipping, gaps, pauses and a wasted spark, removing spikes, the surge and the sag,
-finding and measuring the humps, trusting a pulse and matching it to its hump, counting a wasted
-spark's pulses so that a cycle's halves are never swapped, and a large engine's choice of a sound hump
-when one is under half of another. So are the report's layout, its opening lines, its other warnings,
-the wording of the oil's effects, its column of changes, and the reasons for a refusal. That a surge or
-a spike that's off the scale changes no verdict is only tested too.
+Only tested:
+
+- Reading the file, the chosen columns and the firing order's text.
+- Finding the sensor's resting level and direction, and noticing gaps, pauses and a wasted spark.
+- Removing spikes, the surge and the sag, even where a spike or the surge goes off the scale.
+- Finding and measuring the humps, and choosing which cycles to look at.
+- Which slot is the pickup's, and keeping count so that a slot stays the same cylinder's, with a wasted
+  spark or with no pulse.
+- From six cylinders up, which hump counts as 100% when one is under half of another.
+- The report's layout, its opening lines, its other warnings, the wording of the oil's effects, its
+  column of changes, and the reasons for a refusal.
 
 The tests use made-up traces with known heights, some with a cylinder that comes and goes. They also
 use a simulation of a starter turning 2 to 12 cylinders whose sound ones differ by up to 5%, or from
