@@ -1,5 +1,136 @@
 # Reviews
 
+## 2027-01-08, at 22311e0
+
+This looks where the review below didn't. Its bugs still stand, and aren't repeated here. I read the
+code and the claims, and ran the built program on about 40,000 simulated recordings of 2 to 12
+cylinders. I tried oil that helps only in part, cross-talk between plug leads, sparks briefer than a
+row, coarse steps, rounded times, stalled and lost rows, a bouncing key, a dying battery, AC coupling,
+uneven firing and orders of the wrong length. I also tried some 50 ways of writing a file, and 60,000
+files that were damaged at random. Nothing panicked, and 24 million rows took 4 s and 1.8 GB. No real
+engine was tried.
+
+The inputs come from `crank`, which is at the end of this file. Each call writes t.csv.
+
+### Bugs, worst first
+
+1. **The oil test points to a valve, though oil doubled the cylinder's pressure.**
+
+       crank "1 1 .5 1 1 1 1 1" .8 11 8 1000 ''; mv t.csv oil.csv
+       crank "1 1 .25 1 1 1 1 1" .8 11 8 1000 ''
+       tmp/main t.csv --order 18436572 --oil oil.csv
+
+   Cylinder 4 should gain with oil, which points to rings, or the report should say that it can't tell.
+   A four with the same leak gains 25 points. Here it reads 0% both times, and "points to a valve, the
+   head gasket or a holed piston". So does a twelve's that goes from 35% of full pressure to 70%.
+   README.md says that large engines' figures exaggerate, but not that a gain can vanish.
+
+   A six or an eight with several worn cylinders can go wrong either way:
+
+       crank ".65 1 .75 1 .6 1" .8 11 8 1000 ''; mv t.csv oil.csv
+       crank ".4 1 .5 1 .6 1" .8 11 8 1000 ''
+       tmp/main t.csv --order 153624 --oil oil.csv
+
+   Oil did nothing for cylinder 2, but it "gains with oil", 13 points, and gets worn rings. With
+   `".4 .6 .6 .7 1 1"` dry and `"1 .85 1 1 1 1"` oiled, cylinder 5 gains only 2 and is sent to the valves.
+
+2. **With `--wasted-spark`, cross-talk from another plug lead puts the names one place out.** The pickup
+   also sees the spark before cylinder 1's, at 3 V against its own 5 V.
+
+       crank "1 1 .5 1 1 1 1 1" .8 10 8 1000 \
+         'p = c && spark % (2 * pi) < 0.2 ? 5 : 0; if (c && (spark + pi / 2) % (4 * pi) < 0.2) p = 3'
+       tmp/main t.csv --order 18436572 --wasted-spark
+
+   Cylinder 4 leaks. Rule 10 says that it's one of the weak hump's names, and README.md that with many
+   stray pulses "the humps get letters or the recording is refused". The report says "Cylinder 3 or 2 is
+   weak", with no cycle left out and no warning. That was about 4% of eights and twelves with cross-talk
+   from a lead picked at random, and no smaller engine.
+
+   Without the option, cross-talk can end as the earlier review's fifth bug does. A three, a four or a
+   five then has all but one cylinder condemned, at 700 rpm or more. A twelve's names can be one place out.
+
+3. **A thousands separator is read as a decimal comma, and the wrong cylinder is named.** The current is
+   in a logger's counts, as a spreadsheet saves them: `987`, then `"1,012"`.
+
+       crank "1 0 1 1 1 1" .5 11 8 500 \
+         'c = int(7 * c); if (c > 999) c = sprintf("\"%d,%03d\"", c / 1000, c % 1000)'
+       tmp/main t.csv --order 153624
+
+   Cylinder 5 is dead, and reads 0% if the numbers aren't grouped. The file should get that report, or be
+   refused as bad. Instead cylinder 5 passes at 84%, and sound cylinder 1 is called weak in 8 of 8 cycles.
+   It takes humps that cross 1,000, and most such files are refused, for a false reason. Tabs and no
+   quotes can give a wrong verdict too.
+
+4. **A logger's coarse steps get sound cylinders called weak.** The steps here are 8 A, as from an 8-bit
+   scope on a range of ±1,000 A, which this engine's 690 A surge would lead one to choose.
+
+       crank "1 1 1 1 1 0 1 1" 1.2 12 8 1000 'c = int(c / 8 + 0.5) * 8'
+       tmp/main t.csv --order 18436572
+
+   Only cylinder 5 should be weak, as it is with fine steps, or rule 6 should refuse the recording. Sound
+   cylinder 3 is called weak too, at 75%, and with steps of 12 A so are 8 and 4. Nothing in the report
+   mentions the steps, and README.md does only for humps that are cut off. Of eights with one leak and up
+   to 1 A of noise, none went wrong with steps of 4 A, 5% with 8 A, 20% with 12 A and 38% with 16 A.
+
+5. **A twin with a dead cylinder passes, with names and no warning, if the rows catch every second
+   spark.** That happens by chance when a spark is briefer than a row.
+
+       crank "1 0" .5 10 8 1000 'if (ms > 0.45) p = 0'
+       tmp/main t.csv --order 12
+
+   Cylinder 2 should be weak, as it is at 5% when every spark is caught. It reads 100%, at 103 rpm for a
+   true 205. The same engine gets a warning about its speed with no pulse, or with `--wasted-spark`. At 200
+   or 250 rows a second, which README.md allows, sparks of 1 to 3 ms did this in 10 of 500 simulations.
+
+6. **A dying battery can make a sound cylinder weak, if there's no pulse.** Rule 5 rules that out.
+
+       crank "1 1 0 1 1" .5 10 8 500 'volts = 10 - 1.06 * (t - 1.5)'
+       tmp/main t.csv --order 12453 --pulse none
+
+   One hump should be weak, but hump A is as well, in 2 of 3 cycles. It's rare: 2 of 2,500 simulations
+   that lost 0.4 to 1.2 V a second, both at the worst sag.
+
+7. **Two good recordings are refused, with advice that can't help.** Each should call cylinder 4 weak.
+
+       crank "1 1 .5 1" .8 11 8 1000 'if (t > 6.7) w = 0'
+       tmp/main t.csv --order 1342
+
+   The engine stalls after 5.2 s of good cranking, and the key is held for 0.8 s more. The message says
+   that "the humps are cut off", and to use a higher range. Nothing is cut off, and the recording is
+   judged rightly if the key is let go at that moment.
+
+       crank "1 1 .5 1" .8 11 8 1000 ''; sed -i '1s/.*/MGB US spec,dry test\nt,amps,pulse/' t.csv
+       tmp/main t.csv --order 1342
+
+   The "US" in the title makes the times microseconds, and the message is "Crank for at least five
+   seconds". NOTES.md's rule on headings allows it, but README.md says that only the time's own counts.
+
+### Gaps that could hurt, for the owner to decide
+
+I saw each of these. Unless it says so, the report has no warning. README.md or NOTES.md names the first
+four, and neither names the rest.
+
+- A copy of the dry test, given as the oil test with its times shifted or its last row gone, is judged,
+  and points to a valve.
+- Rule 4's exception for large engines is real. After `crank "0 1 1 1 0 1 1 1 1 .2" .2 9 30 1000 ''`, sound
+  cylinders 2 and 6 are called weak, and dead cylinder 5 reads 131%.
+- Without the pulse, an order of the wrong length can blame sound humps: a six with one leak, given as a
+  twelve, has two weak. And a six with four dead, in the pattern `"1 0 1 0 0 0"`, has only two.
+- A spark that's 90° early puts an eight's names one place out, and one that's 20° late a twelve's.
+- Oil that helps every cylinder hides its own effect. A four that goes from `".7 .7 .5 .7"` to
+  `"1 1 .75 1"` gains 4 points, and is sent to the valves. README.md says only that even wear looks sound.
+- A sensor that updates more slowly than the rows are written escapes the refusal for coarse rows. With
+  a new reading every 40 ms, a sound four and a sound six each had a cylinder called weak. Every 20 ms
+  did no harm.
+- Rows that are lost with no jump in the times, as when a sound card drops 0.3 s, can shift the count
+  with `--wasted-spark` or no pulse. A weak cylinder then passes, usually with the warning about low
+  humps in changing places, or its partner is blamed as well.
+- A load that varies once in each turn, as from a ring gear that's off center, reads as a leak. At 6% of
+  the current, it got two cylinders of a sound four called weak, at 76%. At 3% it did no harm.
+
+Rounded times, one break in the rows, a bouncing key, AC coupling and uneven firing gave a right verdict
+or a refusal.
+
 ## 2027-01-08, at 3b093da
 
 I read the code and the claims, and ran the built program on over 35,000 simulated recordings of 2 to
