@@ -950,3 +950,67 @@ test "humps that go off the scale are refused, in either recording" with scenari
     expect run_command("dry --order 1342 --oil cut") == refusal(1, "cut: {cut_off}")
   })
 }
+
+// The last part of the report on a dry test and one with oil.
+fn comparison_of(dry: [Row], oiled: [Row], order: Str) -> Text {
+  scenarios.write_file("dry", to_csv(dry))
+  scenarios.write_file("oiled", to_csv(oiled))
+  (_, compared) = run_command("dry --order {order} --oil oiled").stdout.cut_text("COMPARED\n")
+  compared else panic("both can be judged")
+}
+
+test "an eight's leak that's too bad to show a gain isn't put down to a valve" with scenarios {
+  with_recordings([], () => {
+    compared = comparison_of(samples.leaky_eight_dry(), samples.leaky_eight_oiled(), "18436572")
+    expect compared == """
+                   Dry  With oil  Change
+      Cylinder 1   99%      100%      +1
+      Cylinder 8  113%      105%      -8
+      Cylinder 4    0%        1%      +1
+      Cylinder 3  156%      146%     -10
+      Cylinder 6   97%       97%       0
+      Cylinder 5   99%       99%       0
+      Cylinder 7  100%      100%       0
+      Cylinder 2  100%      100%       0
+
+      Cylinder 4 reads too low in both tests to show a gain. Check it with a gauge, dry and with oil.
+
+      """
+  })
+}
+
+test "a six's leak still points to a valve if it reads 10% or more" with scenarios {
+  with_recordings([], () => {
+    compared = comparison_of(samples.leaky_six_dry(), samples.leaky_six_oiled(), "153624")
+    expect compared == """
+                   Dry  With oil  Change
+      Cylinder 1  103%      102%      -1
+      Cylinder 5    1%        3%      +2
+      Cylinder 3  100%      103%      +3
+      Cylinder 6  101%      100%      -1
+      Cylinder 2   13%       14%      +1
+      Cylinder 4   99%      100%      +1
+
+      Cylinder 5 reads too low in both tests to show a gain. Check it with a gauge, dry and with oil.
+      Cylinder 2 is still weak with oil, which points to a valve, the head gasket or a holed piston.
+
+      """
+  })
+}
+
+test "a five's leak still points to a valve, however low it reads" with scenarios {
+  with_recordings([], () => {
+    compared = comparison_of(samples.leaky_five_dry(), samples.leaky_five_oiled(), "12453")
+    expect compared == """
+                   Dry  With oil  Change
+      Cylinder 1   98%       99%      +1
+      Cylinder 2   96%       97%      +1
+      Cylinder 4    0%        0%       0
+      Cylinder 5  100%      100%       0
+      Cylinder 3   96%       96%       0
+
+      Cylinder 4 is still weak with oil, which points to a valve, the head gasket or a holed piston.
+
+      """
+  })
+}

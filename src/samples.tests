@@ -15,6 +15,12 @@ const surge_six_text: Str = embed "../test/recordings/surge_six.txt"
 const surge_dry_text: Str = embed "../test/recordings/surge_dry.txt"
 const surge_oiled_text: Str = embed "../test/recordings/surge_oiled.txt"
 const spikes_text: Str = embed "../test/recordings/spikes.txt"
+const leaky_eight_dry_text: Str = embed "../test/recordings/leaky_eight_dry.txt"
+const leaky_eight_oiled_text: Str = embed "../test/recordings/leaky_eight_oiled.txt"
+const leaky_six_dry_text: Str = embed "../test/recordings/leaky_six_dry.txt"
+const leaky_six_oiled_text: Str = embed "../test/recordings/leaky_six_oiled.txt"
+const leaky_five_dry_text: Str = embed "../test/recordings/leaky_five_dry.txt"
+const leaky_five_oiled_text: Str = embed "../test/recordings/leaky_five_oiled.txt"
 
 fn current_in(word: Str) -> F64 {
   word.to_float() else word.bytes.to_inf_or_nan() else panic("it's a number or a mark")
@@ -57,3 +63,11 @@ pub fn surge_oiled() -> List<Row> { unpacked(surge_oiled_text, rate: 200) }
 
 // A four in which each spark at the pickup leaves a mark.
 pub fn spikes() -> List<Row> { unpacked(spikes_text, rate: 200) }
+
+// Each has a leak so bad that it reads under 10%, dry and with oil. The six has a lesser one too.
+pub fn leaky_eight_dry() -> List<Row> { unpacked(leaky_eight_dry_text, rate: 500) }
+pub fn leaky_eight_oiled() -> List<Row> { unpacked(leaky_eight_oiled_text, rate: 500) }
+pub fn leaky_six_dry() -> List<Row> { unpacked(leaky_six_dry_text, rate: 500) }
+pub fn leaky_six_oiled() -> List<Row> { unpacked(leaky_six_oiled_text, rate: 500) }
+pub fn leaky_five_dry() -> List<Row> { unpacked(leaky_five_dry_text, rate: 500) }
+pub fn leaky_five_oiled() -> List<Row> { unpacked(leaky_five_oiled_text, rate: 500) }
