@@ -84,6 +84,13 @@ pub fn compare(dry: Analysis, oiled: Analysis) -> List<Change>? {
     }
   }
 
+  // From six cylinders up, nobody is sent to the valves by figures that are too low to show a gain.
+  claim if result is some(changes) and changes.size >= 6 {
+    every change in changes {
+      if change.effect == :unchanged { change.dry.strength >= 100 or change.oiled.strength >= 100 }
+    }
+  }
+
   if dry.timing != :timed or oiled.timing != :timed { return none }
 
   // With a wasted spark, the oil test may be half a cycle out. It's assumed that the weaker of a
