@@ -39,6 +39,8 @@
 13. A surge or a spark's spike that goes off the scale doesn't cost the report, or change which
     cylinders are called weak, apart from any that's right at the limit for low.
 14. How a mark for a current that's off the scale is written never changes the answer.
+15. From six cylinders up, nobody is sent to the valves by a figure that's too low to show a gain, which
+    is one that's under 10% in both tests.
 
 ## Other rules
 

@@ -26,6 +26,11 @@ Add a second recording, made with a little oil in each cylinder, to tell rings f
     ...
     Cylinder 4 recovers with oil, which points to worn rings or a worn bore.
 
+From six cylinders up, a bad leak reads near 0% even if oil doubles its pressure. So a row that's under
+10% in both tests, before rounding, isn't put down to a valve, and the report says to check it with a
+gauge. The figures only compare the cylinders with each other, so the comparison can still mislead if
+several cylinders are worn, or if oil helps them all.
+
 It exits with 0 after any report, 1 if a recording can't be judged, 2 for a bad file or option, and
 3 if the report couldn't be written. An oil test that has the same rows of numbers as the dry one is a
 bad file.
@@ -191,6 +196,7 @@ Proved of the oil test:
 - The two tests are compared only if both name their cylinders.
 - A valve is suggested only for a row that's weak in both tests, and a recovery only for one that gained
   10 points and is no longer weak.
+- From six cylinders up, a valve is never suggested for a row that's under 10% in both tests.
 - With `--wasted-spark`, a row matches the weaker of a pair with the weaker, or the stronger with the
   stronger. That these are the same cylinder is assumed, and not proved. If both are weak dry and either
   is weak with oil, the pair gets one finding, and no diagnosis.

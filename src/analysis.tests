@@ -763,7 +763,8 @@ test "in a simulated engine, oil tells worn rings from a valve" (rig: Rig, apart
     if has_rings and slot == rings {
       expect change.effect == Effect.recovered
     } else if has_valve and slot == valve {
-      expect change.effect == Effect.unchanged
+      is_too_low = rig.cylinders >= 6 and change.dry.strength < 100 and change.oiled.strength < 100
+      expect change.effect == if is_too_low { Effect.too_low } else { Effect.unchanged }
     } else {
       expect change.effect is none
     }

@@ -2,22 +2,32 @@
 // turns, but does nothing for a valve or a gasket.
 import ./analysis { Analysis }
 import ./pairs { in_table_order, matched_to, partner }
+import ./strength { overlapping_cylinders }
 import ./verdict { Finding }
 
 // In thousandths. A smaller gain could be just the difference between two runs.
 const min_gain = 100
 
+// In thousandths. Where the strokes overlap, a hump is gone long before its cylinder's pressure is.
+// Under this, oil can double the pressure and add nothing to the hump.
+const least_telling = 100
+
+fn hides_gain(dry: Finding, oiled: Finding, cylinders: Size) -> Bool {
+  cylinders >= overlapping_cylinders and max(dry.strength, oiled.strength) < least_telling
+}
+
 pub table Effect | meaning: Str {
   recovered      | "recovers with oil, which points to worn rings or a worn bore"
   improved       | "gains with oil but is still weak, which points to worn rings and another leak"
   unchanged      | "is still weak with oil, which points to a valve, the head gasket or a holed piston"
+  too_low        | "reads too low in both tests to show a gain. Check it with a gauge, dry and with oil"
   borderline     | "isn't weak with oil, but gains too little to say why. Repeat both tests"
   newly_weak     | "is weak only with oil. It may have had less oil than the rest, so repeat the test"
   both_weak      | "are both weak, and the oil test can't tell them apart"
 }
 
 // Returns none for a cylinder that's weak in neither test.
-fn effect_on(dry: Finding, oiled: Finding) -> Effect? {
+fn effect_on(dry: Finding, oiled: Finding, cylinders: Size) -> Effect? {
   claim (result is none) == (not dry.is_weak and not oiled.is_weak)
   claim result != :both_weak
   claim (result == :recovered or result == :improved)
@@ -28,14 +38,23 @@ fn effect_on(dry: Finding, oiled: Finding) -> Effect? {
   claim if result == :unchanged { dry.is_weak and oiled.is_weak }
   claim if result == :recovered { not oiled.is_weak }
 
+  claim (result == :too_low)
+    == (dry.is_weak
+      and oiled.is_weak
+      and cylinders >= 6
+      and dry.strength < 100
+      and oiled.strength < 100)
+
   if not dry.is_weak {
     return if oiled.is_weak { :newly_weak } else { none }
   }
 
   if oiled.strength - dry.strength >= min_gain {
     if oiled.is_weak { :improved } else { :recovered }
+  } else if oiled.is_weak {
+    if hides_gain(dry, oiled, cylinders) { :too_low } else { :unchanged }
   } else {
-    if oiled.is_weak { :unchanged } else { :borderline }
+    :borderline
   }
 }
 
@@ -48,7 +67,7 @@ fn paired_effect(dry: [Finding], oiled: [Finding], row: Size) -> Effect? {
   claim if dry[row].is_weak and dry[mate].is_weak and (oiled[row].is_weak or oiled[mate].is_weak) {
     if 2 * row < dry.size { result == :both_weak } else { result is none }
   } else {
-    result == effect_on(dry[row], oiled[row])
+    result == effect_on(dry[row], oiled[row], dry.size)
   }
 
   other = partner(row, dry.size)
@@ -56,7 +75,7 @@ fn paired_effect(dry: [Finding], oiled: [Finding], row: Size) -> Effect? {
     return if row < other { :both_weak } else { none }
   }
 
-  effect_on(dry[row], oiled[row])
+  effect_on(dry[row], oiled[row], dry.size)
 }
 
 pub data Change { dry: Finding, oiled: Finding, effect: Effect? }
@@ -70,7 +89,7 @@ pub fn compare(dry: Analysis, oiled: Analysis) -> List<Change>? {
     changes.size == dry.findings.size and every slot, change in changes {
       change.dry == dry.findings[slot]
         and change.oiled == oiled.findings[slot]
-        and change.effect == effect_on(change.dry, change.oiled)
+        and change.effect == effect_on(change.dry, change.oiled, changes.size)
     }
   }
 
@@ -103,7 +122,7 @@ pub fn compare(dry: Analysis, oiled: Analysis) -> List<Change>? {
     effect: if dry.is_paired() {
       paired_effect(before, after, row)
     } else {
-      effect_on(before[row], after[row])
+      effect_on(before[row], after[row], before.size)
     },
   })
 }

@@ -139,3 +139,12 @@ test "a pair that's weak dry gets one sentence, unless both recover" {
   expect oil_sentences(dry, List.filled(6, 1.0))
     == ["1 or 6", "5 or 2", "3 or 4", "2 or 5"].map(names => "Cylinder {names} {recovers}")
 }
+
+test "a row that's too low to show a gain keeps both names, unless its partner is weak too" {
+  expect oil_sentences([1, 0, 1, 1, 1, 1], [1, 1, 1, 1, 0.05, 1]) == [
+    "Cylinder 5 or 2 reads too low in both tests to show a gain. Check it with a gauge, dry and with oil.",
+  ]
+
+  expect oil_sentences([1, 0, 1, 1, 0.05, 1], [1, 0, 1, 1, 0.05, 1])
+    == ["Cylinders 5 and 2 are both weak, and the oil test can't tell them apart."]
+}

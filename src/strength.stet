@@ -7,7 +7,7 @@ pub const sound = 1000
 
 // From six cylinders up, compression strokes overlap. The engine gains speed through a weak one,
 // which can make a hump beside it twice as tall, so the tallest humps aren't a fair standard.
-const overlapping_cylinders = 6
+pub const overlapping_cylinders = 6
 
 // From ten up, they overlap so far that sound cylinders' humps can be nearly two to one.
 pub const many_cylinders = 10
