@@ -1014,3 +1014,47 @@ test "a five's leak still points to a valve, however low it reads" with scenario
       """
   })
 }
+
+test "a spike of 2 ms in fast rows doesn't condemn a sound six" with scenarios {
+  with_recordings([], () => {
+    scenarios.write_file("spikes.csv", with_marks(samples.fast_six(), "∞"))
+    expect run_command("spikes.csv --order 1-5-3-6-2-4") == CommandResult {
+      stdout: """
+        Steady cranking from 0.7 s to 4.6 s, at 209 rpm.
+        Averaged 5 cycles.
+
+                    Strength  Low in
+        Cylinder 1      101%  0 of 5  ####################
+        Cylinder 5      101%  0 of 5  ####################
+        Cylinder 3       95%  0 of 5  ###################
+        Cylinder 6       95%  0 of 5  ###################
+        Cylinder 2      100%  0 of 5  ####################
+        Cylinder 4       99%  0 of 5  ####################
+
+        Nothing is low in most cycles, so no cylinder is called weak.
+
+        """,
+    }
+  })
+}
+
+test "a spike that climbs and then goes off the scale doesn't hide a weak cylinder" with scenarios {
+  with_recordings([], () => {
+    scenarios.write_file("spikes.csv", with_marks(samples.fast_four(), "∞"))
+    expect run_command("spikes.csv --order 1-3-4-2") == CommandResult {
+      stdout: """
+        Steady cranking from 0.7 s to 4.6 s, at 200 rpm.
+        Averaged 5 cycles.
+
+                    Strength  Low in
+        Cylinder 1       65%  5 of 5  ############# weak
+        Cylinder 3      100%  0 of 5  ####################
+        Cylinder 4       97%  0 of 5  ###################
+        Cylinder 2       96%  0 of 5  ###################
+
+        Cylinder 1 is weak: it was low in 5 of 5 cycles.
+
+        """,
+    }
+  })
+}

@@ -21,6 +21,8 @@ const leaky_six_dry_text: Str = embed "../test/recordings/leaky_six_dry.txt"
 const leaky_six_oiled_text: Str = embed "../test/recordings/leaky_six_oiled.txt"
 const leaky_five_dry_text: Str = embed "../test/recordings/leaky_five_dry.txt"
 const leaky_five_oiled_text: Str = embed "../test/recordings/leaky_five_oiled.txt"
+const fast_six_text: Str = embed "../test/recordings/fast_six.txt"
+const fast_four_text: Str = embed "../test/recordings/fast_four.txt"
 
 fn current_in(word: Str) -> F64 {
   word.to_float() else word.bytes.to_inf_or_nan() else panic("it's a number or a mark")
@@ -71,3 +73,8 @@ pub fn leaky_six_dry() -> List<Row> { unpacked(leaky_six_dry_text, rate: 500) }
 pub fn leaky_six_oiled() -> List<Row> { unpacked(leaky_six_oiled_text, rate: 500) }
 pub fn leaky_five_dry() -> List<Row> { unpacked(leaky_five_dry_text, rate: 500) }
 pub fn leaky_five_oiled() -> List<Row> { unpacked(leaky_five_oiled_text, rate: 500) }
+
+// A sound six with a spike of 2 ms at each spark, and a four with one of 3 ms that climbs for a row
+// and then goes off the scale.
+pub fn fast_six() -> List<Row> { unpacked(fast_six_text, rate: 2000) }
+pub fn fast_four() -> List<Row> { unpacked(fast_four_text, rate: 2000) }
