@@ -981,6 +981,61 @@ test "a spike's marks don't make a pile of the broad hump after a dead cylinder"
   expect analyzed(with_marked_sparks(rows, each(2, 5, 10)), 8).weak_slots() == [7]
 }
 
+type SpikeShape = square | climbing | falling | ringing
+type SpikeMicroseconds = Int where 100 <= it <= 3000
+type Rate = Int where 200 <= it <= 5000
+
+// What a spark adds to the current, from the first row of each pulse.
+data Spike { amps: Amps, microseconds: SpikeMicroseconds, shape: SpikeShape }
+
+fn Spike.added_to(self, take rows: List<Row>) -> List<Row> {
+  var spark = -1.0
+  for at in 1..rows.size {
+    if rows[at].pulse > rows[at - 1].pulse { spark = rows[at].time }
+
+    passed = (rows[at].time - spark) / (F64(@microseconds) / 1e6)
+    if passed > 1 { continue }
+
+    rows[at].current += F64(@amps) * match @shape {
+      :square => 1.0
+      :climbing => 0.2 + 0.8 * passed
+      :falling => 1 - passed
+      :ringing => (10 * passed).cos()
+    }
+  }
+
+  rows
+}
+
+// Makes marks of the currents that are beyond either end of a scale.
+fn on_scale(rows: [Row], lowest: F64, highest: F64) -> List<Row> {
+  rows.map(row => if lowest <= row.current <= highest { row } else { as_mark(row) })
+}
+
+test "at any fit rate, a recording reads the same with a spike of up to 3 ms at the spark" (
+  session: Session,
+  spike: Spike,
+  drawn: Rate,
+  has_marks: Bool,
+) {
+  set_time_limit(120s)
+  slowest = max(200, 50 * session.cylinders)  // What README.md asks for, if there are spikes.
+  engine = Engine {
+    heights: seals_with(session.cylinders, [session.slot()], as_low(0.7, session.cylinders)),
+    rpm: F64(session.rpm),
+    noise: 0.3,
+    idle: 1,
+    rate: each(slowest, 1000, max(slowest, drawn)),
+    seed: session.seed,
+  }
+
+  (lowest, highest) = if has_marks { (-20.0, 250.0) } else { (-9999.0, 9999.0) }
+  without = analyzed(on_scale(engine.rows(), lowest, highest), session.cylinders)
+  analysis = analyzed(on_scale(spike.added_to(engine.rows()), lowest, highest), session.cylinders)
+  expect analysis.timing == :timed and analysis.weak_slots() == [session.slot()]
+  expect analysis.matches(without.findings.map(finding => F64(finding.strength) / 1000), 50)
+}
+
 // Holds the current at a level or off the scale, and the pulse at a level, for a number of rows.
 data Damage { at: u16, rows: u8, current: i16, pulse: i8, is_marked: Bool }
 
