@@ -2,13 +2,10 @@
 
 ## Open questions
 
-- Should marks that cut off the humps be carried over too? The ticket says to just carry the last
-  reading on, but that flattens a hump, and can pass a weak cylinder or condemn a sound one. Rule 8
-  outranks it, so for now such a recording is refused as cut off.
-- Should a spike's marks be bridged, and not carried? The spark comes near a hump's tip, and the
-  reading before it is from the hump's side. If a hump has about 15 rows or fewer, two or three marks
-  can make a sound cylinder read weak, against rule 13. The ticket says to carry, so for now README.md
-  says to record faster.
+- Is 50 rows a second for each cylinder still the least rate that README.md allows where there are
+  spikes? It's taken to be. At 200 rows a second, a twelve at 320 rpm has six rows to a hump. A tall
+  spike is still taken out there, but one under about a quarter of a hump's height looks like its tip,
+  and can move a figure by 20 points, against rule 16.
 
 ## Rules that must always hold
 
@@ -41,6 +38,9 @@
 14. How a mark for a current that's off the scale is written never changes the answer.
 15. From six cylinders up, nobody is sent to the valves by a figure that's too low to show a gain, which
     is one that's under 10% in both tests.
+16. A spike of up to 3 ms at the spark doesn't cost the report, or change which cylinders are called
+    weak, apart from any that's right at the limit for low. README.md gives the rate and the noise that
+    this needs.
 
 ## Other rules
 
@@ -50,8 +50,8 @@
   unless it's only for a mark in the current's column.
 - A file whose currents are all marks is a bad file.
 - Marks that span no more than 11 ms are a spike's, and don't count towards humps being cut off, unless
-  a row beside them is within a usual row's change of the file's highest or lowest current. After the
-  first second, the longest stretch of marks counts only as the second longest does.
+  a row beside them is within a usual row's change of the file's highest or lowest current, once spikes
+  are out. After the first second, the longest stretch of marks counts only as the second longest does.
 - Longer stretches of marks are left out in finding the sensor's rest and direction. Steady cranking
   begins after the surge's first stretch, and ends before one that lasts to the end of cranking.
 - A column that an option names has to be in the first row of numbers, even if it's the default one.

@@ -72,9 +72,11 @@ second. That's been tested with sensors that lag by up to 40 ms, and may not do 
 large as the humps. Prefer one that lags by 5 ms or less, since a slower one smears the humps and can
 blame a sound cylinder near a weak one.
 
-Keep the pickup's lead away from the clamp's. Spikes of a row or two, or of about 2 ms, are taken out,
-but a longer one at each spark counts as part of a hump. Each hump needs about 15 rows for that, so
-from five cylinders up, record 50 rows a second for each cylinder.
+Keep the pickup's lead away from the clamp's. Spikes of up to 3 ms, or of a row or two, are taken out,
+in either direction and as numbers or marks. A longer one at each spark counts as part of a hump. So
+does one that's within about seven times the noise, or two of the logger's steps, which matters only if
+those are large beside the humps. A small spike can't be told from the tip of a hump that has under
+about 10 rows, so from five cylinders up, record 50 rows a second for each cylinder.
 
 Choose a range that covers the humps, with a quarter of their height to spare. It's then harmless if
 the starting surge is cut off. A recording is refused if over a tenth of its steady rows are piled up
@@ -96,9 +98,8 @@ A mark for a time or a pulse makes it a bad file, as does a current that's blank
 
 Marks are for the surge and for spikes. If the humps themselves go off the scale, the recording is
 refused, at about the same shares of its rows as for a pile. Keep the resting level on the scale too,
-or the sensor won't be seen at rest. A spike's marks at a hump's tip usually take a few points off it,
-so a cylinder near the limit can read weak. They can take 20 points or more if a hump has about 15 rows
-or fewer, chiefly if they cover three, so record faster if the sparks leave marks.
+or the sensor won't be seen at rest. Before the humps are measured, a spike's marks are bridged by a
+curve through the currents on both sides, so they don't flatten a hump's tip.
 
 ## Reading the report
 

@@ -6,6 +6,8 @@ import ./pulse { Pulses, Spark }
 import ./recording { Recording }
 import ./sensor { Sensor }
 import ./slots { Ripple }
+import ./spikes
+import ./steps { Steps }
 import ./swaps
 import ./timed
 import ./trace { Span, Trace, mean, median }
@@ -170,8 +172,14 @@ pub fn analyze(recording: Recording, cylinders: Size, spark: Spark = :once) -> A
     any Sensor.of(_) returned found { result.is_sensor_guessed == found.is_guess }
   }
 
-  readings = Trace.resample(recording.times, recording.currents)
-  if readings.step > coarsest_step { fail Refusal.too_coarse(readings.step) }
+  spiky = Trace.resample(recording.times, recording.currents)
+  if spiky.step > coarsest_step { fail Refusal.too_coarse(spiky.step) }
+
+  // Spikes go first, since they could pass for the key, the surge or a cut-off top.
+  steps = Steps.of(recording.currents)
+  found_spikes = spikes.find(spiky, steps.size)
+  readings = spikes.bridged(spiky, found_spikes)
+  rows = recording.mended(found_spikes, readings, steps)
 
   // A reading that's carried over marks is so still that it could pass for the sensor's rest.
   off_scale = recording.off_scale()
@@ -183,11 +191,11 @@ pub fn analyze(recording: Recording, cylinders: Size, spark: Spark = :once) -> A
     fail if is_hidden { Refusal.clipped } else { Refusal.not_cranking }
   }
 
-  if defects.is_clipped(recording, sensor, whole, steady, cylinders) { fail Refusal.clipped }
-  if defects.is_off_scale(recording, steady.span(), cylinders) { fail Refusal.clipped }
+  if defects.is_clipped(rows, sensor, whole, steady, cylinders) { fail Refusal.clipped }
+  if defects.is_off_scale(rows, steady.span(), cylinders) { fail Refusal.clipped }
 
-  // A spark's spike comes at the same place in every cycle, so averaging wouldn't take it out.
-  clean = steady.without_spikes()
+  // The reading that's carried over a spike's marks is from the hump's side.
+  clean = spikes.bridged(steady, recording.marked_spikes()).without_spikes()
   candidates = match pulse.find(recording, steady.span(), spark) {
     some(pulses) => timed_candidates(clean, pulses, cylinders)
     none => untimed_candidates(clean, cylinders)

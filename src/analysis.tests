@@ -1036,6 +1036,41 @@ test "at any fit rate, a recording reads the same with a spike of up to 3 ms at 
   expect analysis.matches(without.findings.map(finding => F64(finding.strength) / 1000), 50)
 }
 
+test "in a simulated engine, a tall spike costs no report, whatever the sensor and its scale" (
+  rig: Rig,
+) {
+  set_time_limit(120s)
+  (rest, gain) = each((0.0, 1.0), (2.5, -0.004))
+  rows = rig.rows(rig.seals(0.5), least_wait: 0.01)
+  spike = Spike { amps: each(600, -600), microseconds: 3000, shape: :climbing }
+  top = level_exceeded_by(rows, 0) + 20
+  cut = if each(true, false) {
+    marked(spike.added_to(rows), top)
+  } else {
+    spike.added_to(limited(rows, top))
+  }
+
+  analysis = analyzed(sensed(cut, rest, gain), rig.cylinders)
+  expect rig.is_found_in(analysis) and not analysis.is_sensor_guessed
+}
+
+test "a row that catches each spark's spike at the top of the scale isn't a hump that reaches it" {
+  engine = Engine { heights: seals_with(8, [2], 0.5), rpm: 250, noise: 1, idle: 1, rate: 2000 }
+  var rows = marked(engine.rows(), 400)
+  for at in 4000..13_900 by 120 {
+    rows[at].current = 400
+    for edit row in rows[at + 1..at + 6] { row = as_mark(row) }
+  }
+
+  expect analyzed(rows, 8).weak_slots() == [2]
+}
+
+test "three marks at a hump's tip are bridged, even in slow rows" {
+  rows =
+    Engine { heights: List.filled(6, 1.0), rpm: 250, idle: 1, rate: 200, pulse_lead: 0.2 }.rows()
+  expect analyzed(with_marked_sparks(rows, 3), 6).matches(List.filled(6, 1.0), tolerance: 30)
+}
+
 // Holds the current at a level or off the scale, and the pulse at a level, for a number of rows.
 data Damage { at: u16, rows: u8, current: i16, pulse: i8, is_marked: Bool }
 

@@ -156,8 +156,8 @@ pub fn is_clipped(
 // Whether a row beside the run is within `step` of either end of the scale. A hump climbs to the
 // end, but a spike leaps there.
 fn is_reached(run: Run, currents: [F64], scale: (F64, F64), step: F64) -> Bool {
-  // The marks have the reading of the row before them.
-  currents[run.end - 1..].first_items(2)
+  [run.first - 1, run.end]
+    .filter_map(row => currents.get(row))
     .any(current => current <= scale.0 + step or current >= scale.1 - step)
 }
 

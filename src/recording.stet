@@ -3,7 +3,8 @@
 import csv
 import ./columns { Columns, usual_columns }
 import ./marks { Current, Run }
-import ./trace { Span }
+import ./steps { Steps }
+import ./trace { Span, Trace }
 
 // Times are in seconds from the first row, and never go back. `stamps` has them as the file does.
 // `pulse` is empty if no column was read for it. The currents in `marked` were carried from others.
@@ -45,9 +46,25 @@ const longest_spike = 0.011
 
 pub fn Recording.is_spike(self, run: Run) -> Bool { @span_of(run).length() <= longest_spike }
 
+pub fn Recording.marked_spikes(self) -> List<Span> {
+  @marked.filter(run => @is_spike(run)).map(run => @span_of(run))
+}
+
 // When the current was off the scale for longer than a spike.
 pub fn Recording.off_scale(self) -> List<Span> {
   @marked.filter(run => not @is_spike(run)).map(run => @span_of(run))
+}
+
+// Returns just the times, the currents and the marks, with the currents in `spans` taken from a
+// trace. They're kept to the logger's steps, since a pile is found by counting the rows at each.
+pub fn Recording.mended(self, spans: [Span], readings: Trace, steps: Steps) -> Recording {
+  var currents = copy @currents
+  for span in spans {
+    (first, end) = @rows_in(span)
+    for row in first..end { currents[row] = steps.nearest(readings.at(@times[row])) }
+  }
+
+  Recording { times: @times, currents, marked: @marked }
 }
 
 pub type Problem =

@@ -34,6 +34,12 @@ pub fn Trace.time_of(self, index: Int) -> F64 { @start + F64(index) * @step }
 
 pub fn Trace.span(self) -> Span { Span { start: @start, end: @time_of(@values.size - 1) } }
 
+// The times whose nearest step is from `first` up to `end`.
+pub fn Trace.span_of(self, first: Int, end: Int) -> Span {
+  nearly_half = 0.499 * @step
+  Span { start: @time_of(first) - nearly_half, end: @time_of(end - 1) + nearly_half }
+}
+
 // How many steps are in this many seconds, to the nearest.
 pub fn Trace.steps_in(self, seconds: F64) -> Int {
   (seconds / @step).round().to_int() else panic("a stretch of a trace has a countable size")
@@ -94,7 +100,7 @@ pub fn Trace.without_strays(self) -> Trace {
 const spike_ratio = 3.0
 
 // Takes out only the strays that are plainly spikes, so that the tips of the humps stay as they
-// are.
+// are. It's cruder than spikes.stet, but it doesn't need a smooth current on each side.
 pub fn Trace.without_spikes(self) -> Trace {
   if @values.size < 5 { return self }
 
