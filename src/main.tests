@@ -1058,3 +1058,23 @@ test "a spike that climbs and then goes off the scale doesn't hide a weak cylind
     }
   })
 }
+
+fn is_refused_for(ended: CommandResult, file: Str, words: [Str]) -> Bool {
+  ended.exit_code == 1
+    and ended.stdout == ""
+    and ended.stderr.starts_with("compression: {file}: ")
+    and words.all(word => ended.stderr.contains(word))
+}
+
+const about_steps: List<Str> = ["steps", "lower range"]
+
+test "steps of 8 A don't condemn an eight's sound cylinder" with scenarios {
+  with_recordings([], () => {
+    scenarios.write_file("eight.csv", to_csv(samples.coarse_eight()))
+    expect is_refused_for(
+      run_command("eight.csv --order 1-8-4-3-6-5-7-2"),
+      "eight.csv",
+      about_steps,
+    )
+  })
+}

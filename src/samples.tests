@@ -23,6 +23,7 @@ const leaky_five_dry_text: Str = embed "../test/recordings/leaky_five_dry.txt"
 const leaky_five_oiled_text: Str = embed "../test/recordings/leaky_five_oiled.txt"
 const fast_six_text: Str = embed "../test/recordings/fast_six.txt"
 const fast_four_text: Str = embed "../test/recordings/fast_four.txt"
+const coarse_eight_text: Str = embed "../test/recordings/coarse_eight.txt"
 
 fn current_in(word: Str) -> F64 {
   word.to_float() else word.bytes.to_inf_or_nan() else panic("it's a number or a mark")
@@ -78,3 +79,6 @@ pub fn leaky_five_oiled() -> List<Row> { unpacked(leaky_five_oiled_text, rate: 5
 // and then goes off the scale.
 pub fn fast_six() -> List<Row> { unpacked(fast_six_text, rate: 2000) }
 pub fn fast_four() -> List<Row> { unpacked(fast_four_text, rate: 2000) }
+
+// An eight whose sixth to fire leaks, in steps of 8 A.
+pub fn coarse_eight() -> List<Row> { unpacked(coarse_eight_text, rate: 500) }
