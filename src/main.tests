@@ -1078,3 +1078,50 @@ test "steps of 8 A don't condemn an eight's sound cylinder" with scenarios {
     )
   })
 }
+
+type Cylinders = Int where 2 <= it <= 12
+type StepCount = Int where 4 <= it <= 30
+
+// One hump is weak, and a sound one is 40 A and this many steps high.
+fn stepped(cylinders: Size, steps: Int, has_pulse: Bool = true) -> List<Row> {
+  engine = Engine {
+    heights: List.filled_by(cylinders, slot => if slot == 1 { 0.35 } else { 1 }),
+    sag: 0,
+    pulse_lead: if has_pulse { 0.1 } else { none },
+  }
+
+  step = 40 / F64(steps)
+  engine.rows()
+    .map(row => Row { ..row, current: 130 + step * ((row.current - 130) / step).round() })
+}
+
+fn order_of(cylinders: Size) -> Text { List.filled_by(cylinders, at => "{at + 1}").join("-") }
+
+test "a recording is refused under 6 steps a cycle, or from seven cylinders up 10, and else is right" (
+  cylinders: Cylinders,
+  drawn: StepCount,
+  has_pulse: Bool,
+  has_spikes: Bool,
+) with scenarios {
+  set_time_limit(120s)
+  needed = if cylinders < 7 { 6 } else { 10 }
+  steps = each(needed - 1, needed, drawn)
+  (rest, gain) = each((0.0, 1.0), (2.5, -0.004))
+  var rows = stepped(cylinders, steps, has_pulse)
+
+  // A spike adds nothing to the humps' steps.
+  if has_spikes {
+    for at in 700..3200 by 300 { rows[at].current += 200 }
+  }
+
+  with_recordings([], () => {
+    scenarios.write_file("dry", to_csv(sensed(rows, rest, gain)))
+    ended = run_command("dry --order {order_of(cylinders)}")
+    if steps < needed {
+      expect is_refused_for(ended, "dry", about_steps)
+    } else {
+      expect ended.stdout.count(" is weak") == 1
+      expect ended.stdout.contains("\nCylinder 2 is weak") == has_pulse
+    }
+  })
+}
