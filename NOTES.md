@@ -64,7 +64,7 @@
 - Two files are refused as the same recording if every time, current and pulse is the same number,
   however it's written. A mark counts as the current that it takes. Other columns aren't read. A copy
   with its times shifted, or in another unit, is judged. A file that's bad or can't be judged is
-  reported as that first.
+  reported as that first, but for the refusals below that come last.
 - If the key was turned more than once, only the longest attempt is used. A pause of under a tenth of a
   second may not be noticed.
 - Times in a report count from the file's first row.
@@ -97,6 +97,9 @@
   that includes one that reads from 50% to 80%.
 - From ten cylinders up, each recording's report ends with a line that gives the limit for low.
 - A recording is refused if it has under six rows to a slot.
+- A usual cycle's steps are the median over the cycles that were used, with spikes taken out.
+- The refusal for coarse steps comes after every other refusal of either file, even that they're the
+  same recording.
 - A recording with no pulse is judged. Evenly spaced dead cylinders look like a sound engine at half
   the speed there, so a result with nothing weak always carries a warning that says so.
 - Without the pulse, cranking has to be 60 rpm or faster, and only the longest stretch in which the

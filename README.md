@@ -88,6 +88,12 @@ a small one. A recording that shows no pile is judged as if it weren't cut off. 
 above its humps is sometimes refused though they're whole: if its steps are that coarse, its sensor is
 slow, or its rows keep in step with the humps.
 
+Don't choose a range that's much higher than that, since coarse steps can make a sound cylinder read
+weak. A *step* is the smallest difference between two unequal currents in the file. A recording is
+refused if a usual cycle spans fewer than 6 steps from its lowest current to its highest or, from seven
+cylinders up, fewer than 10. Large engines do best with 20 or more. On an 8-bit scope, let the surge go
+off the scale.
+
 A scope may write a *mark* for a current that's off its scale. These are marks, with or without a sign:
 
 - `∞`, in a UTF-8 file, or `inf` or `infinity` in any letter case.
@@ -172,6 +178,8 @@ Proved of the input:
   Cylinders are named only if a steady pulse was found and matched to a hump. An oil test is reported
   only after the check that its rows differ from the dry test's. Whether any of those checks answers
   rightly is only tested, so something that isn't a spark may pass for the pulse.
+- Neither recording is reported if its count of steps is under 6 or, from seven cylinders up, under 10.
+  Counting them is only tested.
 
 Proved of the verdict:
 

@@ -25,6 +25,7 @@ pub type Analysis {
   pub readonly is_sensor_guessed: Bool,
   pub readonly steady: Span,
   pub readonly rpm: F64,
+  pub readonly steps_spanned: F64,  // Of the logger's, by a usual cycle.
   pub readonly cycles: List<Cycle>,
   pub readonly left_out: List<Flaw>,
   pub readonly findings: List<Finding>,
@@ -50,6 +51,15 @@ pub type Refusal =
   | humps_do_not_fit(humps_per_pulse: F64)
   | wasted_spark
   | too_few_cycles(used: Size, left_out: List<Flaw>)
+  | too_few_steps(spanned: F64)
+
+// Why an analysis mustn't be reported. It's apart from `analyze`, since any other refusal of either
+// recording comes first.
+pub fn Analysis.refusal(self) -> Refusal? {
+  if not steps.are_enough(@steps_spanned, @findings.size) { return :too_few_steps(@steps_spanned) }
+
+  none
+}
 
 // With fewer steps than this to a slot, a hump's height depends on where the rows happen to fall.
 const min_steps_per_slot = 6.0
@@ -97,6 +107,7 @@ fn untimed_candidates(steady: Trace, cylinders: Size) -> Candidates {
 
 fn judge(
   recording: Recording,
+  logger: Steps,
   sensor: Sensor,
   candidates: Candidates,
   cylinders: Size,
@@ -112,7 +123,7 @@ fn judge(
   }
 
   ripple = candidates.ripple
-  var cycles = List<Cycle>(), lengths = List<F64>(), left_out = copy candidates.left_out
+  var cycles = List<Cycle>(), spans = List<Span>(), left_out = copy candidates.left_out
   for span in candidates.cycles {
     if not ripple.covers(span, cylinders) { continue }
     if defects.has_gap(recording, span, cylinders) {
@@ -125,7 +136,7 @@ fn judge(
       continue
     })
 
-    lengths.push(span.length())
+    spans.push(span)
   }
 
   findings =
@@ -135,7 +146,8 @@ fn judge(
     spark,
     is_sensor_guessed: sensor.is_guess,
     steady: ripple.trace.span(),
-    rpm: 2 * 60 / mean(lengths),  // A four-stroke turns twice in a cycle.
+    rpm: 2 * 60 / mean(spans.map(span => span.length())),  // A four-stroke turns twice in a cycle.
+    steps_spanned: median(spans.map(span => logger.spanned_by(recording.currents_in(span)))),
     cycles,
     left_out,
     findings,
@@ -176,10 +188,10 @@ pub fn analyze(recording: Recording, cylinders: Size, spark: Spark = :once) -> A
   if spiky.step > coarsest_step { fail Refusal.too_coarse(spiky.step) }
 
   // Spikes go first, since they could pass for the key, the surge or a cut-off top.
-  steps = Steps.of(recording.currents)
-  found_spikes = spikes.find(spiky, steps.size)
+  logger = Steps.of(recording.currents)
+  found_spikes = spikes.find(spiky, logger.size)
   readings = spikes.bridged(spiky, found_spikes)
-  rows = recording.mended(found_spikes, readings, steps)
+  rows = recording.mended(found_spikes, readings, logger)
 
   // A reading that's carried over marks is so still that it could pass for the sensor's rest.
   off_scale = recording.off_scale()
@@ -201,5 +213,5 @@ pub fn analyze(recording: Recording, cylinders: Size, spark: Spark = :once) -> A
     none => untimed_candidates(clean, cylinders)
   }
 
-  judge(recording, sensor, candidates, cylinders, spark)
+  judge(rows, logger, sensor, candidates, cylinders, spark)
 }

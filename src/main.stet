@@ -3,7 +3,7 @@
 import cli
 import io
 import system
-import ./analysis { Analysis }
+import ./analysis { Analysis, Refusal }
 import ./columns { Columns }
 import ./firing_order { FiringOrder }
 import ./pulse { Spark }
@@ -91,6 +91,13 @@ fn setup_of(options: Options) -> Setup {
 
 data Judged { recorded: Recording, analysis: Analysis }
 
+fn refused(file: cli.File, refusal: Refusal, setup: Setup) -> Failure {
+  Failure {
+    trouble: :cannot_judge,
+    message: "{file.text()}: {report.explain(refusal, setup.order, setup.spark)}",
+  }
+}
+
 fn analyze_file(file: cli.File, setup: Setup) -> Judged {
   // The columns only choose the rows, and the analysis is told nothing of the order but its length.
   claim if succeeds {
@@ -109,13 +116,17 @@ fn analyze_file(file: cli.File, setup: Setup) -> Judged {
 
   recorded = read_recording(file, setup.columns)
   analyzed = analysis.analyze(recorded, setup.order.size(), setup.spark) catch refusal {
-    fail Failure {
-      trouble: :cannot_judge,
-      message: "{file.text()}: {report.explain(refusal, setup.order, setup.spark)}",
-    }
+    fail refused(file, refusal, setup)
   }
 
   Judged { recorded, analysis: analyzed }
+}
+
+// The last check before a report.
+fn vet(file: cli.File, analyzed: Analysis, setup: Setup) {
+  claim succeeds == (analyzed.refusal() is none)
+
+  if analyzed.refusal() is some(refusal) { fail refused(file, refusal, setup) }
 }
 
 fn run(options: Options) {
@@ -137,6 +148,13 @@ fn run(options: Options) {
     }
   }
 
+  // Neither recording is reported unless its cycles span enough of the logger's steps.
+  claim if succeeds {
+    every analyze_file(_, _) returned judged {
+      judged.analysis.steps_spanned >= if judged.analysis.findings.size <= 6 { 6.0 } else { 10.0 }
+    }
+  }
+
   // No file is read until the options have passed, and they apply to both recordings.
   claim before setup_of(given) { identical(given, options) }
   claim before analyze_file(_, used) {
@@ -144,7 +162,7 @@ fn run(options: Options) {
   }
 
   // If either recording is refused, there's no report.
-  claim if analyze_file failed _ { fails and io.with_stdout never called }
+  claim if analyze_file failed _ or vet failed _ { fails and io.with_stdout never called }
 
   setup = setup_of(options)
   dry = analyze_file(options.trace, setup)
@@ -159,9 +177,14 @@ fn run(options: Options) {
         }
       }
 
+      vet(options.trace, dry.analysis, setup)
+      vet(file, oiled.analysis, setup)
       report.describe_both(dry.analysis, oiled.analysis, setup.order)
     }
-    none => report.describe(dry.analysis, setup.order)
+    none => {
+      vet(options.trace, dry.analysis, setup)
+      report.describe(dry.analysis, setup.order)
+    }
   }
 
   io.with_stdout(print => print(text)) catch e {

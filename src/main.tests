@@ -1125,3 +1125,21 @@ test "a recording is refused under 6 steps a cycle, or from seven cylinders up 1
     }
   })
 }
+
+test "either recording is refused for its steps, but any other refusal comes first" with scenarios {
+  with_recordings([("fine", weak_four), ("short", Engine { ..weak_four, seconds: 2.7 })], () => {
+    scenarios.write_file("coarse", to_csv(stepped(4, 5)))
+    too_coarse = refusal(
+      1,
+      "coarse: the current is read in steps that are too coarse: a usual cycle spans 5, and 6 are "
+        + "needed. Use a lower range on the clamp or the logger.",
+    )
+
+    expect run_command("coarse --order 1342 --oil fine") == too_coarse
+    expect run_command("fine --order 1342 --oil coarse") == too_coarse
+    expect run_command("coarse --order 153624").stderr.contains("don't fall into 6 even slots")
+    expect run_command("coarse --order 1342 --oil short") == run_command("short --order 1342")
+    expect run_command("coarse --order 1342 --oil gone") == run_command("gone --order 1342")
+    expect run_command("coarse --order 1342 --oil coarse") == same_recording("coarse", "coarse")
+  })
+}

@@ -28,6 +28,11 @@ pub fn Recording.rows_in(self, span: Span) -> (Int, Int) {
   )
 }
 
+pub fn Recording.currents_in(self, span: Span) -> [F64] {
+  (first, end) = @rows_in(span)
+  @currents[first..end]
+}
+
 // As much of each run of marks as is in a span.
 pub fn Recording.runs_in(self, span: Span) -> List<Run> {
   (first, end) = @rows_in(span)

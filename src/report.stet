@@ -7,6 +7,7 @@ import ./labels { is_name_of, label_of, pair_name }
 import ./oil { Change }
 import ./pairs { halves_swapped, in_table_order }
 import ./pulse { Spark }
+import ./steps
 import ./strength { Strength, many_cylinders, sound }
 import ./verdict { Finding, min_cycles }
 
@@ -351,6 +352,9 @@ pub fn explain(refusal: Refusal, order: FiringOrder, spark: Spark = :once) -> Te
     :wasted_spark if spark == :wasted => "only every second slot has a hump. {check_option}"
     :wasted_spark => "only every second slot has a hump, as with a wasted spark. If the engine has "
       + "one, {wasted_spark_remedy(order.size())}. If not, check the firing order's length."
+    :too_few_steps(spanned) =>
+      "the current is read in steps that are too coarse: a usual cycle spans "
+        + "{spanned.floor()}, and {steps.needed(order.size())} are needed. Use a lower range on the clamp or the logger."
     :too_few_cycles(used, left_out) => {
       // If the option is wrong, each cycle that's counted is really two, so there are few of them.
       advice = match (spark, left_out.size > used) {

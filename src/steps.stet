@@ -17,3 +17,19 @@ pub fn Steps.nearest(self, value: F64) -> F64 {
   @levels[max(above - 1, 0)..].first_items(2).min_by(level => (level - value).abs())
     else panic("it has readings")
 }
+
+// How many steps there are from the lowest of some readings to the highest.
+pub fn Steps.spanned_by(self, readings: [F64]) -> F64 {
+  highest = readings.max() else panic("there are readings")
+  lowest = readings.min() else panic("there are readings")
+
+  // Decimals aren't exact as floats, so six steps of 0.1 could come out just under six.
+  (highest - lowest) / @size + 1e-6
+}
+
+// The fewest steps that a cycle may span. A large engine's humps are a smaller part of that.
+pub fn needed(cylinders: Size) -> Int {
+  if cylinders < 7 { 6 } else { 10 }
+}
+
+pub fn are_enough(spanned: F64, cylinders: Size) -> Bool { spanned >= F64(needed(cylinders)) }
