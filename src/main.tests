@@ -1143,3 +1143,23 @@ test "either recording is refused for its steps, but any other refusal comes fir
     expect run_command("coarse --order 1342 --oil coarse") == same_recording("coarse", "coarse")
   })
 }
+
+test "a battery's voltage isn't taken for a twin's timing pulse" with scenarios {
+  with_recordings([], () => {
+    scenarios.write_file("volts.csv", to_csv(samples.twin_with_volts()))
+    expect run_command("volts.csv --order 1-2") == CommandResult {
+      stdout: """
+        Steady cranking from 0.9 s to 5.8 s, at 240 rpm.
+        Averaged 9 cycles.
+        There's no steady timing pulse, so no cylinder is named.
+
+                Strength  Low in
+        Hump A      100%  0 of 9  ####################
+        Hump B       66%  9 of 9  ############# weak
+
+        Hump B is weak: it was low in 9 of 9 cycles.
+
+        """,
+    }
+  })
+}

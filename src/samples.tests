@@ -24,6 +24,8 @@ const leaky_five_oiled_text: Str = embed "../test/recordings/leaky_five_oiled.tx
 const fast_six_text: Str = embed "../test/recordings/fast_six.txt"
 const fast_four_text: Str = embed "../test/recordings/fast_four.txt"
 const coarse_eight_text: Str = embed "../test/recordings/coarse_eight.txt"
+const battery_amps_text: Str = embed "../test/recordings/battery_amps.txt"
+const battery_volts_text: Str = embed "../test/recordings/battery_volts.txt"
 
 fn current_in(word: Str) -> F64 {
   word.to_float() else word.bytes.to_inf_or_nan() else panic("it's a number or a mark")
@@ -82,3 +84,13 @@ pub fn fast_four() -> List<Row> { unpacked(fast_four_text, rate: 2000) }
 
 // An eight whose sixth to fire leaks, in steps of 8 A.
 pub fn coarse_eight() -> List<Row> { unpacked(coarse_eight_text, rate: 500) }
+
+// A twin whose cylinder 1 leaks, with the battery's voltage where the pulse would be.
+pub fn twin_with_volts() -> List<Row> {
+  volts = battery_volts_text.words().list()
+  rows = unpacked(battery_amps_text, rate: 250)
+  List.filled_by(rows.size, at => Row {
+    ..rows[at],
+    pulse: volts[at].to_float() else panic("it's a number"),
+  })
+}
