@@ -1071,6 +1071,47 @@ test "three marks at a hump's tip are bridged, even in slow rows" {
   expect analyzed(with_marked_sparks(rows, 3), 6).matches(List.filled(6, 1.0), tolerance: 30)
 }
 
+type Millivolts = Int where 1 <= it <= 2000
+
+// A channel that follows the current up or down, as a battery's voltage does.
+data Battery { falls: Bool, step: Millivolts, offset: Percent, sag: Percent }
+
+fn Battery.volts(self, row: Row) -> F64 {
+  drop = 0.01 * row.current + 0.001 * F64(@sag) * row.time
+  step = F64(@step) / 1000
+  step * ((12 + F64(@offset) / 100 + if @falls { -drop } else { drop }) / step).round()
+}
+
+fn outcome(rows: [Row], cylinders: Size, spark: Spark) -> Text {
+  analysis = analyze(to_recording(rows), cylinders, spark) catch refusal { return "{refusal}" }
+  "{analysis.timing} {analysis.findings}"
+}
+
+test "a column that only follows the current is read as no pulse" (rig: Rig, battery: Battery) {
+  set_time_limit(120s)
+  engine = Rig { ..rig, cylinders: each(2, rig.cylinders) }
+  spark = if engine.cylinders % 2 == 0 { each(Spark.all) } else { Spark.once }
+  rows = engine.rows(engine.seals(each(0.4, 0.0)), has_pulse: false, least_wait: 0.1)
+  with_volts = rows.map(row => Row { ..row, pulse: battery.volts(row) })
+  expect outcome(with_volts, engine.cylinders, spark) == outcome(rows, engine.cylinders, spark)
+}
+
+test "a real pulse counts, with or without a battery's ripple under it" (
+  rig: Rig,
+  battery: Battery,
+  degrees: SparkDegrees,
+) {
+  set_time_limit(120s)
+
+  // The spark is often at the tip of a twin's one tall hump, just where a voltage would dip.
+  engine = Rig { ..rig, cylinders: each(2, rig.cylinders) }
+  rows = sparked(engine.seals(0.5), engine.inertia(), volts: 11, degrees: degrees)
+  height = each(4.0, -4.0)
+  rippled = rows.map(row => Row { ..row, pulse: height * row.pulse + battery.volts(row) })
+  expect analyzed(rows, engine.cylinders).timing != :no_pulse
+  expect outcome(rippled, engine.cylinders, :once) == outcome(rows, engine.cylinders, :once)
+}
+
 // Holds the current at a level or off the scale, and the pulse at a level, for a number of rows.
 data Damage { at: u16, rows: u8, current: i16, pulse: i8, is_marked: Bool }
 
