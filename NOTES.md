@@ -6,6 +6,11 @@
   spikes? It's taken to be. At 200 rows a second, a twelve at 320 rpm has six rows to a hump. A tall
   spike is still taken out there, but one under about a quarter of a hump's height looks like its tip,
   and can move a figure by 20 points, against rule 16.
+- Should a late recording's pulse be trusted? If neither the rest nor the surge was recorded, a coarse
+  voltage's brief dip at the tallest hump looks just like a spark there. It's taken for a spark if it's
+  under about 12 ms, so that late recordings keep their names. In simulation, about 1 in 20 of the
+  voltages that used to pass in such recordings still does, against rule 17, and the report says that
+  the sensor wasn't seen at rest. README.md has a rarer exception too.
 
 ## Rules that must always hold
 
@@ -41,6 +46,7 @@
 16. A spike of up to 3 ms at the spark doesn't cost the report, or change which cylinders are called
     weak, apart from any that's right at the limit for low. README.md gives the rate and the noise that
     this needs.
+17. A battery's voltage never names a cylinder.
 
 ## Other rules
 
@@ -97,6 +103,8 @@
   that includes one that reads from 50% to 80%.
 - From ten cylinders up, each recording's report ends with a line that gives the limit for low.
 - A recording is refused if it has under six rows to a slot.
+- A voltage that picks up the spark's spike counts as a pulse, unless the spike is just what the
+  current's own spike would make of it. In doubt, a pulse is taken for a voltage.
 - A usual cycle's steps are the median over the cycles that were used, with spikes taken out.
 - The refusal for coarse steps comes after every other refusal of either file, even that they're the
   same recording.

@@ -55,6 +55,14 @@ begin at that cylinder. A pulse from elsewhere, such as a cam sensor, would shif
 comes twice in each cycle, see "A wasted spark" below. The engine has to be an evenly firing
 four-stroke.
 
+A column that only follows the current, up or down, such as the battery's voltage, is read as no pulse.
+A real pulse still counts with that ripple under it, if it's about ten times the ripple's usual size,
+and four of its column's steps.
+They're told apart chiefly by what the column does at the key and in the surge, so record those. Without
+them, a voltage in coarse steps can now and then pass for a pulse, and a pulse of over 12 ms at the tip
+of the tallest hump can be taken for a voltage. Steps of 2 V or more can rarely pass even with them,
+chiefly if the clamp is slow. If you know that the column isn't a pulse, say `--pulse none`.
+
 Set the spark between 30° before the top and 5° after it, or the names can be one place out. Within
 that range they're right, or they're withheld because the pulse falls between two humps. The exception
 is an engine of ten or more with a dead cylinder, if it cranks at under about 130 rpm or has other bad
@@ -175,9 +183,10 @@ Proved of the input:
 - The pickup's number can't change a figure or a verdict, and the same options apply to both
   recordings.
 - A recording is judged only after the checks for humps that are cut off, by a limit or by marks.
-  Cylinders are named only if a steady pulse was found and matched to a hump. An oil test is reported
-  only after the check that its rows differ from the dry test's. Whether any of those checks answers
-  rightly is only tested, so something that isn't a spark may pass for the pulse.
+  Cylinders are named only if a steady pulse was found and matched to a hump, and it passed the check
+  for a column that follows the current. An oil test is reported only after the check that its rows
+  differ from the dry test's. Whether any of those checks answers rightly is only tested, so something
+  that isn't a spark may pass for the pulse.
 - Neither recording is reported if its count of steps is under 6 or, from seven cylinders up, under 10.
   Counting them is only tested.
 

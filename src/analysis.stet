@@ -1,4 +1,5 @@
 // Takes one recording all the way to a finding for each slot.
+import ./battery
 import ./cranking
 import ./cycle { Cycle, Flaw }
 import ./defects
@@ -174,6 +175,9 @@ pub fn analyze(recording: Recording, cylinders: Size, spark: Spark = :once) -> A
       and any timed.frame(_, _, _) returned some(framing) { framing.begins_at_pickup }
   }
 
+  // Pulses are never used if their column was found to follow the current.
+  claim if succeeds and result.timing != :no_pulse { battery.follows_current returned false }
+
   // Nothing is judged unless it has passed the checks for humps cut off by a limit, or by marks.
   claim if succeeds {
     defects.is_clipped returned false and defects.is_off_scale returned false
@@ -209,8 +213,9 @@ pub fn analyze(recording: Recording, cylinders: Size, spark: Spark = :once) -> A
   // The reading that's carried over a spike's marks is from the hump's side.
   clean = spikes.bridged(steady, recording.marked_spikes()).without_spikes()
   candidates = match pulse.find(recording, steady.span(), spark) {
-    some(pulses) => timed_candidates(clean, pulses, cylinders)
-    none => untimed_candidates(clean, cylinders)
+    some(pulses) if not battery.follows_current(recording, sensor, whole, steady, pulses) =>
+      timed_candidates(clean, pulses, cylinders)
+    else => untimed_candidates(clean, cylinders)
   }
 
   judge(rows, logger, sensor, candidates, cylinders, spark)

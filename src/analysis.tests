@@ -1106,10 +1106,61 @@ test "a real pulse counts, with or without a battery's ripple under it" (
   // The spark is often at the tip of a twin's one tall hump, just where a voltage would dip.
   engine = Rig { ..rig, cylinders: each(2, rig.cylinders) }
   rows = sparked(engine.seals(0.5), engine.inertia(), volts: 11, degrees: degrees)
-  height = each(4.0, -4.0)
-  rippled = rows.map(row => Row { ..row, pulse: height * row.pulse + battery.volts(row) })
-  expect analyzed(rows, engine.cylinders).timing != :no_pulse
+  plain = analyzed(rows, engine.cylinders)
+  expect plain.timing != :no_pulse
+
+  gain = each(1.0, -1.0, 6.0, -6.0)
+  rippled = rows.map(row => Row { ..row, pulse: gain * row.pulse + battery.volts(row) })
+
+  // A pulse has always had to be ten times its column's usual noise, which 5 V may not be here. Nor
+  // can it be told from a voltage's flicker unless it leaps three steps, against a step of ripple.
+  is_lost =
+    pulse.find(to_recording(rippled), plain.steady) != pulse.find(to_recording(rows), plain.steady)
+  if gain.abs() == 1 and (is_lost or battery.step > 1250) { return }
+
   expect outcome(rippled, engine.cylinders, :once) == outcome(rows, engine.cylinders, :once)
+}
+
+test "a voltage whose dips are two steps of 2 V is no pulse" {
+  rig = Rig { cylinders: 2, leaking: 0, flywheel: 1, wait: 0, has_release: false, seed: 0 }
+  battery = Battery { falls: true, step: 1994, offset: 1, sag: 0 }
+  rows = rig.rows(rig.seals(0.4), has_pulse: false, least_wait: 0.1)
+  expect analyzed(rows.map(row => Row { ..row, pulse: battery.volts(row) }), 2).timing == :no_pulse
+}
+
+const leaky_twin = Engine { heights: [0.5, 1], noise: 0.3, sag: 0, idle: 1, pulse_lead: none }
+
+test "a voltage is no pulse, even if the surge or the rest isn't shown" {
+  (start, end) = each((0.0, 9.0), (2.5, 9.0), (2.5, 6.9))
+  rows = leaky_twin.rows().filter(row => start <= row.time < end)
+
+  // The second is a single step, which only the taller hump reaches.
+  is_coarse = each(false, true)
+  with_volts = rows.map(row => {
+    steps = if is_coarse {
+      if row.current > 160 { 1.0 } else { 0.0 }
+    } else {
+      (row.current / 32).floor()
+    }
+
+    Row { ..row, pulse: 12.6 - 0.2 * steps }
+  })
+
+  expect analyzed(marked(with_volts, each(185.0, 999.0)), 2).timing == :no_pulse
+}
+
+test "a spike is a pulse only if its column leaps by more than the current says" {
+  rows = with_crosstalk(Engine { ..leaky_twin, pulse_lead: 0.1 }.rows(), 400)
+  (pulse_share, timing) = each((0.0, Timing.no_pulse), (1.0, Timing.timed))
+  with_volts =
+    rows.map(row => Row { ..row, pulse: 12.6 - 0.01 * row.current - pulse_share * row.pulse })
+  expect analyzed(with_volts, 2).timing == timing
+}
+
+test "a pickup that reads nothing until the key is turned still counts" {
+  rows = Engine { ..leaky_twin, heights: [1, 0.5], pulse_lead: 0.04 }.rows()
+  switched = rows.map(row => Row { ..row, pulse: if row.current > 50 { 5 - row.pulse } else { 0 } })
+  expect analyzed(switched, 2).timing == :timed
 }
 
 // Holds the current at a level or off the scale, and the pulse at a level, for a number of rows.
