@@ -1163,3 +1163,12 @@ test "a battery's voltage isn't taken for a twin's timing pulse" with scenarios 
     }
   })
 }
+
+const about_pickup: List<Str> = ["pickup", "only one plug's lead"]
+
+test "a pickup on the coil's lead doesn't condemn a sound eight" with scenarios {
+  with_recordings([], () => {
+    scenarios.write_file("coil.csv", to_csv(samples.coil()))
+    expect is_refused_for(run_command("coil.csv --order 1-8-4-3-6-5-7-2"), "coil.csv", about_pickup)
+  })
+}

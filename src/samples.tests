@@ -26,6 +26,7 @@ const fast_four_text: Str = embed "../test/recordings/fast_four.txt"
 const coarse_eight_text: Str = embed "../test/recordings/coarse_eight.txt"
 const battery_amps_text: Str = embed "../test/recordings/battery_amps.txt"
 const battery_volts_text: Str = embed "../test/recordings/battery_volts.txt"
+const coil_text: Str = embed "../test/recordings/coil.txt"
 
 fn current_in(word: Str) -> F64 {
   word.to_float() else word.bytes.to_inf_or_nan() else panic("it's a number or a mark")
@@ -94,3 +95,6 @@ pub fn twin_with_volts() -> List<Row> {
     pulse: volts[at].to_float() else panic("it's a number"),
   })
 }
+
+// A sound eight whose pickup is on the coil's lead, and sees every cylinder's spark.
+pub fn coil() -> List<Row> { unpacked(coil_text, rate: 1000) }
