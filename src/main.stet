@@ -155,6 +155,13 @@ fn run(options: Options) {
     }
   }
 
+  // Nor is it if a pulse makes it seem to turn faster than a starter could, to the nearest rpm.
+  claim if succeeds {
+    every analyze_file(_, _) returned judged {
+      judged.analysis.timing == :no_pulse or judged.analysis.rpm < 600.5
+    }
+  }
+
   // No file is read until the options have passed, and they apply to both recordings.
   claim before setup_of(given) { identical(given, options) }
   claim before analyze_file(_, used) {
