@@ -106,8 +106,10 @@
 - A voltage that picks up the spark's spike counts as a pulse, unless the spike is just what the
   current's own spike would make of it. In doubt, a pulse is taken for a voltage.
 - A usual cycle's steps are the median over the cycles that were used, with spikes taken out.
-- The refusal for coarse steps comes after every other refusal of either file, even that they're the
-  same recording.
+- The refusals for speed and then for coarse steps come after every other refusal of either file, even
+  that they're the same recording. The dry test's come before the oil test's.
+- The limit of 600 rpm goes by the speed as it's printed. It applies to a pulse that falls between two
+  humps too, but not without a pulse.
 - A recording with no pulse is judged. Evenly spaced dead cylinders look like a sound engine at half
   the speed there, so a result with nothing weak always carries a warning that says so.
 - Without the pulse, cranking has to be 60 rpm or faster, and only the longest stretch in which the

@@ -55,6 +55,10 @@ begin at that cylinder. A pulse from elsewhere, such as a cam sensor, would shif
 comes twice in each cycle, see "A wasted spark" below. The engine has to be an evenly firing
 four-stroke.
 
+The pickup has to see only one plug's lead, and not the coil's. A recording is refused if its pulse
+would give a report at over 600 rpm. Cross-talk from another lead can still mislead below that, so check
+that the report's speed is right.
+
 A column that only follows the current, up or down, such as the battery's voltage, is read as no pulse.
 A real pulse still counts with that ripple under it, if it's about ten times the ripple's usual size,
 and four of its column's steps.
@@ -188,7 +192,8 @@ Proved of the input:
   differ from the dry test's. Whether any of those checks answers rightly is only tested, so something
   that isn't a spark may pass for the pulse.
 - Neither recording is reported if its count of steps is under 6 or, from seven cylinders up, under 10.
-  Counting them is only tested.
+  Nor is it if it has a pulse and its speed rounds to over 600 rpm. Counting the steps and measuring the
+  speed are only tested.
 
 Proved of the verdict:
 

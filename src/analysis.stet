@@ -52,11 +52,17 @@ pub type Refusal =
   | humps_do_not_fit(humps_per_pulse: F64)
   | wasted_spark
   | too_few_cycles(used: Size, left_out: List<Flaw>)
+  | too_fast(rpm: F64)
   | too_few_steps(spanned: F64)
+
+// No starter turns an engine faster. A report rounds its speed, so up to half an rpm more passes.
+pub const fastest_rpm = 600.0
 
 // Why an analysis mustn't be reported. It's apart from `analyze`, since any other refusal of either
 // recording comes first.
 pub fn Analysis.refusal(self) -> Refusal? {
+  // If the pulse is wrong then so are the cycles, and their steps say nothing.
+  if @timing != :no_pulse and not (@rpm < fastest_rpm + 0.5) { return :too_fast(@rpm) }
   if not steps.are_enough(@steps_spanned, @findings.size) { return :too_few_steps(@steps_spanned) }
 
   none

@@ -1172,3 +1172,45 @@ test "a pickup on the coil's lead doesn't condemn a sound eight" with scenarios 
     expect is_refused_for(run_command("coil.csv --order 1-8-4-3-6-5-7-2"), "coil.csv", about_pickup)
   })
 }
+
+test "a pulse is refused over 600 rpm, even if it's wasted or between humps" with scenarios {
+  (pulse_lead, wastes_spark) = each((0.1, false), (0.1, true), (0.65, false))
+  options = "--order 1342{if wastes_spark { " --wasted-spark" } else { "" }}"
+  limit = Engine { ..weak_four, rpm: 600, sag: 0, rate: 1000, pulse_lead, wastes_spark }
+  with_recordings([("limit", limit), ("fast", Engine { ..limit, rpm: 601 })], () => {
+    expect run_command("limit {options}").stdout.contains("at 600 rpm")
+    expect run_command("fast {options}") == refusal(
+      1,
+      "fast: the timing pulse gives 601 rpm, and cranking is never over 600. Check that the pickup "
+        + "sees only one plug's lead.",
+    )
+
+    expect run_command("fast {options} --pulse none").stdout.contains("at 601 rpm")
+  })
+}
+
+test "either recording is refused for its speed, but only after the older refusals" with scenarios {
+  fast = Engine { ..weak_four, rpm: 700, rate: 1000 }
+  with_recordings([("dry", weak_four), ("fast", fast)], () => {
+    expect is_refused_for(run_command("dry --order 1342 --oil fast"), "fast", about_pickup)
+    expect is_refused_for(run_command("fast --order 1342 --oil dry"), "fast", about_pickup)
+    expect run_command("fast --order 1342 --oil gone") == run_command("gone --order 1342")
+    expect run_command("fast --order 1342 --oil fast") == same_recording("fast", "fast")
+  })
+}
+
+test "cross-talk from the other plug leads doesn't condemn a sound engine" with scenarios {
+  cylinders = each(3, 4, 6, 8)
+  rows = Engine { heights: List.filled(cylinders, 1.0), rpm: 230, noise: 1, rate: 1000 }.rows()
+
+  // The pickup sees a spark just before each hump's tip.
+  sparks = Engine { heights: [1], rpm: 230 * F64(cylinders), rate: 1000 }.rows()
+  with_recordings([], () => {
+    scenarios.write_file("coil", to_csv(List.filled_by(rows.size, at => Row {
+      ..rows[at],
+      pulse: sparks[at].pulse,
+    })))
+
+    expect not run_command("coil --order {order_of(cylinders)}").stdout.contains(" is weak")
+  })
+}

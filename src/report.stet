@@ -1,6 +1,6 @@
 // Puts an analysis, or a refusal, into words.
 import unicode
-import ./analysis { Analysis, Refusal, Timing }
+import ./analysis { Analysis, Refusal, Timing, fastest_rpm }
 import ./cycle { Flaw }
 import ./firing_order { FiringOrder }
 import ./labels { is_name_of, label_of, pair_name }
@@ -352,6 +352,9 @@ pub fn explain(refusal: Refusal, order: FiringOrder, spark: Spark = :once) -> Te
     :wasted_spark if spark == :wasted => "only every second slot has a hump. {check_option}"
     :wasted_spark => "only every second slot has a hump, as with a wasted spark. If the engine has "
       + "one, {wasted_spark_remedy(order.size())}. If not, check the firing order's length."
+    :too_fast(rpm) =>
+      "the timing pulse gives {rpm.to_fixed(0)} rpm, and cranking is never over {fastest_rpm}. "
+        + "Check that the pickup sees only one plug's lead."
     :too_few_steps(spanned) =>
       "the current is read in steps that are too coarse: a usual cycle spans "
         + "{spanned.floor()}, and {steps.needed(order.size())} are needed. Use a lower range on the clamp or the logger."
