@@ -42,6 +42,8 @@ fn usual_level(samples: [Sample]) -> F64 { median(samples.map(sample => sample.l
 
 // How far the level moves from the `count` lowest currents to the `count` highest.
 fn movement(samples: [Sample], count: Int) -> F64 {
+  if samples.is_empty() { return 0 }
+
   ranked = samples.sorted_by(sample => sample.current)
   (usual_level(ranked.last_items(count)) - usual_level(ranked.first_items(count))).abs()
 }
@@ -102,6 +104,14 @@ const flicker_steps = 2.5
 // a step.
 const slope_tolerance = 0.1
 
+// Returns the row just before the pulse that begins at `time`, and the one that it leaps to.
+fn leap_at(time: F64, recording: Recording) -> (Int, Int) {
+  (first, end) = recording.rows_in(Span { start: time - leap_time / 2, end: time + leap_time / 2 })
+  before = max(first - 1, 0)
+  distances = recording.pulse[first..end].map(level => (level - recording.pulse[before]).abs())
+  (before, first + (distances.find_max_by(distance => distance) else panic("it has the pulse")))
+}
+
 // Whether most of the pulses begin with a leap of more than `least` that isn't the current's.
 fn leaps_clear(
   recording: Recording,
@@ -112,18 +122,11 @@ fn leaps_clear(
 ) -> Bool {
   step = Steps.of(recording.pulse).size
   leaps = pulses.times.count(time => {
-    (first, end) =
-      recording.rows_in(Span { start: time - leap_time / 2, end: time + leap_time / 2 })
-    before = max(first - 1, 0)
-    from = recording.pulse[before]
-    edge = first
-      + (recording.pulse[first..end].find_max_by(level => (level - from).abs())
-        else panic("it has the pulse"))
-    leap = recording.pulse[edge] - from
-    due = slope
-      * (sensor.current(recording.currents[edge]) - sensor.current(recording.currents[before]))
+    (before, after) = leap_at(time, recording)
+    leap = recording.pulse[after] - recording.pulse[before]
+    amps = sensor.current(recording.currents[after]) - sensor.current(recording.currents[before])
     leap.abs() > max(least, flicker_steps * step)
-      and not leap.is_near(due, slope_tolerance * leap.abs() + step)
+      and not leap.is_near(slope * amps, slope_tolerance * leap.abs() + step)
   })
 
   2 * leaps > pulses.times.size
