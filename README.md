@@ -173,7 +173,8 @@ twelve with several bad leaks can also fit by chance, at half its speed and with
 
 The proofs begin once the humps have been found and measured, and end at what's printed. So they don't
 show that a low hump means a leak, that it's put down to the right cylinder, or that a good recording
-gets a report. Those are only tested, and REVIEWS.md has recordings that are judged wrongly or refused.
+gets a report. Those are only tested, and REVIEWS.md has recordings that were judged wrongly or refused,
+some of which still are.
 The proofs also say nothing of a run that crashes.
 
 A *slot* is one cylinder's share of a cycle, and is *flat* if it has no hump.
@@ -244,6 +245,7 @@ Only tested:
 
 - Reading the file, the chosen columns and the firing order's text.
 - Finding the sensor's resting level and direction, and noticing gaps, pauses and a wasted spark.
+- Telling a battery's voltage from a pulse.
 - Removing spikes, the surge and the sag, even where a spike or the surge goes off the scale.
 - Finding and measuring the humps, and choosing which cycles to look at.
 - Which slot is the pickup's, and keeping count so that a slot stays the same cylinder's, with a wasted
@@ -255,4 +257,5 @@ Only tested:
 The tests use made-up traces with known heights, some with a cylinder that comes and goes. They also
 use a simulation of a starter turning 2 to 12 cylinders whose sound ones differ by up to 5%, or from
 ten up by 12%, with the oil test, with reversed, slow and cut-off sensors, and with a plain or a wasted
-spark from 30° early to 5° late. Nothing has been tried on a recording of a real engine.
+spark from 30° early to 5° late. Spikes, coarse steps and voltages are drawn at random and added to
+these. Nothing has been tried on a recording of a real engine.

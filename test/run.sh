@@ -44,6 +44,16 @@ expect_text 'at 200 rpm'
 expect_text 'Cylinder 3 or 2 is weak'
 [ "$(grep -c 'is weak' out)" = 1 ]
 
+# The same with a spike of 3 ms at each spark, and the battery's ripple under the pulse.
+awk -F, -v OFS=, 'NR > 3 {
+  if ($3 != 0 && left <= 0) left = 300
+  $3 += 12.6 - 0.01 * $2
+  if (left-- > 0) $2 -= 400
+} { print }' large.csv > spiky.csv
+"$PROGRAM" spiky.csv --order 1-8-4-3-6-5-7-2 > out
+expect_text 'Cylinder 5 is weak'
+[ "$(grep -c 'is weak' out)" = 1 ]
+
 # The same on a scale that suits the humps, with a mark for the surge and for each spark.
 awk -F, -v OFS=, 'NR > 3 && ($2 > 255 || $4 != 0) { $2 = "∞" } { print }' large.csv > marked.csv
 "$PROGRAM" marked.csv --order 1-8-4-3-6-5-7-2 > out
