@@ -1,6 +1,8 @@
 // These tests run the real main on a simulated machine.
 import server/scenarios { CommandResult, run_command }
-import ./engines { Engine, Lapse, Row, dry_example, limited, marked, oiled_example, sensed, to_csv }
+import ./engines {
+  Engine, Lapse, Row, dry_example, limited, marked, oiled_example, sensed, to_csv, with_spikes,
+}
 import ./physics { crank, with_idle }
 import ./samples
 
@@ -1083,16 +1085,21 @@ type Cylinders = Int where 2 <= it <= 12
 type StepCount = Int where 4 <= it <= 30
 
 // One hump is weak, and a sound one is 40 A and this many steps high.
-fn stepped(cylinders: Size, steps: Int, has_pulse: Bool = true) -> List<Row> {
+fn stepped(cylinders: Size, steps: Int, has_pulse: Bool = true, spikes: F64? = none) -> List<Row> {
   engine = Engine {
     heights: List.filled_by(cylinders, slot => if slot == 1 { 0.35 } else { 1 }),
     sag: 0,
     pulse_lead: if has_pulse { 0.1 } else { none },
   }
 
+  rows = if spikes is some(spacing) {
+    with_spikes(engine.rows(), 200, 0.002, spacing)
+  } else {
+    engine.rows()
+  }
+
   step = 40 / F64(steps)
-  engine.rows()
-    .map(row => Row { ..row, current: 130 + step * ((row.current - 130) / step).round() })
+  rows.map(row => Row { ..row, current: 130 + step * ((row.current - 130) / step).round() })
 }
 
 fn order_of(cylinders: Size) -> Text { List.filled_by(cylinders, at => "{at + 1}").join("-") }
@@ -1107,13 +1114,10 @@ test "a recording is refused under 6 steps a cycle, or from seven cylinders up 1
   needed = if cylinders < 7 { 6 } else { 10 }
   steps = each(needed - 1, needed, drawn)
   (rest, gain) = each((0.0, 1.0), (2.5, -0.004))
-  var rows = stepped(cylinders, steps, has_pulse)
 
-  // A spike adds nothing to the humps' steps.
-  if has_spikes {
-    for at in 700..3200 by 300 { rows[at].current += 200 }
-  }
-
+  // A spike adds nothing to the humps' steps, wherever it comes in the cycle.
+  rows =
+    stepped(cylinders, steps, has_pulse, spikes: if has_spikes { each(0.6, 0.31) } else { none })
   with_recordings([], () => {
     scenarios.write_file("dry", to_csv(sensed(rows, rest, gain)))
     ended = run_command("dry --order {order_of(cylinders)}")
