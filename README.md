@@ -61,11 +61,11 @@ that the report's speed is right.
 
 A column that only follows the current, up or down, such as the battery's voltage, is read as no pulse.
 A real pulse still counts with that ripple under it, if it's about ten times the ripple's usual size,
-and four of its column's steps.
-They're told apart chiefly by what the column does at the key and in the surge, so record those. Without
-them, a voltage in coarse steps can now and then pass for a pulse, and a pulse of over 12 ms at the tip
-of the tallest hump can be taken for a voltage. Steps of 2 V or more can rarely pass even with them,
-chiefly if the clamp is slow. If you know that the column isn't a pulse, say `--pulse none`.
+and four of its column's steps. The two are told apart chiefly by what the column does at the key and in
+the surge, so record those. Without them, a voltage in coarse steps can now and then pass for a pulse,
+and a pulse of over 12 ms at the tip of the tallest hump can be taken for a voltage. Even with them, a
+voltage can pass if it picks up the sparks' spikes or, rarely, if its steps are 2 V or more. If you know
+that the column isn't a pulse, say `--pulse none`.
 
 Set the spark between 30° before the top and 5° after it, or the names can be one place out. Within
 that range they're right, or they're withheld because the pulse falls between two humps. The exception
@@ -174,8 +174,7 @@ twelve with several bad leaks can also fit by chance, at half its speed and with
 The proofs begin once the humps have been found and measured, and end at what's printed. So they don't
 show that a low hump means a leak, that it's put down to the right cylinder, or that a good recording
 gets a report. Those are only tested, and REVIEWS.md has recordings that were judged wrongly or refused,
-some of which still are.
-The proofs also say nothing of a run that crashes.
+some of which still are. The proofs also say nothing of a run that crashes.
 
 A *slot* is one cylinder's share of a cycle, and is *flat* if it has no hump.
 
