@@ -1,6 +1,5 @@
 // Finds the spikes that sparks put on the current, and bridges them. A spike comes at the same
 // place in every cycle, so averaging wouldn't take it out.
-import arrays
 import ./trace { Span, Trace, mean, median, quantile }
 
 // In seconds.
@@ -20,11 +19,17 @@ fn flanks(first: Int, end: Int, block: Int) -> [Int; 4] {
   [first - 2 * block, first - block, end, end + block]
 }
 
+fn levels_at(values: [F64], starts: [Int; 4], block: Int) -> [F64; 4] {
+  var levels = [0.0; 4]
+  for which, start in starts { levels[which] = level(values, start, block) }
+  levels
+}
+
 // Replaces the values from `first` to `end` with a cubic through two blocks on each side. A
 // straight line would cut the tip off a hump.
 fn bridge(edit values: [F64], first: Int, end: Int, block: Int) {
   starts = flanks(first, end, block)
-  levels = arrays.map(starts, start => level(values, start, block))
+  levels = levels_at(values, starts, block)
   for at in first..end {
     place = F64(at) - F64(block - 1) / 2
     values[at] = 0
@@ -54,8 +59,7 @@ pub fn bridged(take trace: Trace, spans: [Span]) -> Trace {
 
 // How far the block at `first` stands from a bridge across it, either way. It's near 0 on a hump.
 fn bulge(values: [F64], first: Int, block: Int) -> F64 {
-  [a, b, c, d] =
-    arrays.map(flanks(first, first + block, block), start => level(values, start, block))
+  [a, b, c, d] = levels_at(values, flanks(first, first + block, block), block)
   (level(values, first, block) - (4 * (b + c) - (a + d)) / 6).abs()
 }
 
@@ -77,7 +81,7 @@ fn least_bulge(values: [F64], block: Int, logger_step: F64) -> F64 {
 
 // Whether the values leap by over `least` and stay there, as at the key. A spike comes back.
 fn is_edge(values: [F64], first: Int, end: Int, block: Int, least: F64) -> Bool {
-  [a, b, c, d] = arrays.map(flanks(first, end, block), start => level(values, start, block))
+  [a, b, c, d] = levels_at(values, flanks(first, end, block), block)
   slope = (b - a + d - c) / F64(2 * block)
   (c - b - slope * F64(end - first + block)).abs() > least
 }
