@@ -1087,10 +1087,14 @@ fn outcome(rows: [Row], cylinders: Size, spark: Spark) -> Text {
   "{analysis.timing} {analysis.findings}"
 }
 
-test "a column that only follows the current is read as no pulse" (rig: Rig, battery: Battery) {
+test "a column that only follows the current is read as no pulse" (
+  rig: Rig,
+  battery: Battery,
+  is_wasted: Bool,
+) {
   set_time_limit(120s)
   engine = Rig { ..rig, cylinders: each(2, rig.cylinders) }
-  spark = if engine.cylinders % 2 == 0 { each(Spark.all) } else { Spark.once }
+  spark = if is_wasted and engine.cylinders % 2 == 0 { Spark.wasted } else { Spark.once }
   rows = engine.rows(engine.seals(each(0.4, 0.0)), has_pulse: false, least_wait: 0.1)
   with_volts = rows.map(row => Row { ..row, pulse: battery.volts(row) })
   expect outcome(with_volts, engine.cylinders, spark) == outcome(rows, engine.cylinders, spark)
@@ -1100,6 +1104,8 @@ test "a real pulse counts, with or without a battery's ripple under it" (
   rig: Rig,
   battery: Battery,
   degrees: SparkDegrees,
+  is_tall: Bool,
+  goes_down: Bool,
 ) {
   set_time_limit(120s)
 
@@ -1109,14 +1115,14 @@ test "a real pulse counts, with or without a battery's ripple under it" (
   plain = analyzed(rows, engine.cylinders)
   expect plain.timing != :no_pulse
 
-  gain = each(1.0, -1.0, 6.0, -6.0)
+  gain = (if is_tall { 6.0 } else { 1.0 }) * if goes_down { -1.0 } else { 1.0 }
   rippled = rows.map(row => Row { ..row, pulse: gain * row.pulse + battery.volts(row) })
 
   // A pulse has always had to be ten times its column's usual noise, which 5 V may not be here. Nor
   // can it be told from a voltage's flicker unless it leaps three steps, against a step of ripple.
   is_lost =
     pulse.find(to_recording(rippled), plain.steady) != pulse.find(to_recording(rows), plain.steady)
-  if gain.abs() == 1 and (is_lost or battery.step > 1250) { return }
+  if not is_tall and (is_lost or battery.step > 1250) { return }
 
   expect outcome(rippled, engine.cylinders, :once) == outcome(rows, engine.cylinders, :once)
 }
