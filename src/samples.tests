@@ -27,6 +27,15 @@ const coarse_eight_text: Str = embed "../test/recordings/coarse_eight.txt"
 const battery_amps_text: Str = embed "../test/recordings/battery_amps.txt"
 const battery_volts_text: Str = embed "../test/recordings/battery_volts.txt"
 const coil_text: Str = embed "../test/recordings/coil.txt"
+const on_off_dead_text: Str = embed "../test/recordings/on_off_dead.txt"
+const on_off_leaky_text: Str = embed "../test/recordings/on_off_leaky.txt"
+const on_off_dry_text: Str = embed "../test/recordings/on_off_dry.txt"
+const on_off_oiled_text: Str = embed "../test/recordings/on_off_oiled.txt"
+const on_off_wasted_text: Str = embed "../test/recordings/on_off_wasted.txt"
+const on_off_keyed_text: Str = embed "../test/recordings/on_off_keyed.txt"
+const stepped_amps_text: Str = embed "../test/recordings/stepped_amps.txt"
+const stepped_volts_text: Str = embed "../test/recordings/stepped_volts.txt"
+const late_volts_text: Str = embed "../test/recordings/late_volts.txt"
 
 fn current_in(word: Str) -> F64 {
   word.to_float() else word.bytes.to_inf_or_nan() else panic("it's a number or a mark")
@@ -86,15 +95,41 @@ pub fn fast_four() -> List<Row> { unpacked(fast_four_text, rate: 2000) }
 // An eight whose sixth to fire leaks, in steps of 8 A.
 pub fn coarse_eight() -> List<Row> { unpacked(coarse_eight_text, rate: 500) }
 
-// A twin whose cylinder 1 leaks, with the battery's voltage where the pulse would be.
-pub fn twin_with_volts() -> List<Row> {
-  volts = battery_volts_text.words().list()
-  rows = unpacked(battery_amps_text, rate: 250)
+// Puts the battery's voltage where the pulse would be.
+fn with_volts(rows: [Row], text: Str) -> List<Row> {
+  volts = text.words().list()
   List.filled_by(rows.size, at => Row {
     ..rows[at],
     pulse: volts[at].to_float() else panic("it's a number"),
   })
 }
 
+// A twin whose cylinder 1 leaks.
+pub fn twin_with_volts() -> List<Row> {
+  with_volts(unpacked(battery_amps_text, rate: 250), battery_volts_text)
+}
+
+// A leaky twin whose voltage has three values, and just its steady cranking, with one that has two.
+pub fn three_level_volts() -> List<Row> {
+  with_volts(unpacked(stepped_amps_text, rate: 500), stepped_volts_text)
+}
+
+pub fn late_two_level_volts() -> List<Row> {
+  with_volts(three_level_volts().filter(row => 2 < row.time < 7), late_volts_text)
+}
+
 // A sound eight whose pickup is on the coil's lead, and sees every cylinder's spark.
 pub fn coil() -> List<Row> { unpacked(coil_text, rate: 1000) }
+
+// These begin a second before the key, and their pulses last about 10 ms. In the twins, cylinder 2
+// is dead or leaks.
+pub fn on_off_dead() -> List<Row> { unpacked(on_off_dead_text, rate: 500) }
+pub fn on_off_leaky() -> List<Row> { unpacked(on_off_leaky_text, rate: 500) }
+
+// A four whose third to fire is weak, and recovers with oil.
+pub fn on_off_dry() -> List<Row> { unpacked(on_off_dry_text, rate: 500) }
+pub fn on_off_oiled() -> List<Row> { unpacked(on_off_oiled_text, rate: 500) }
+
+// A four with a wasted spark, and one whose pickup is on from the key, but for each spark.
+pub fn on_off_wasted() -> List<Row> { unpacked(on_off_wasted_text, rate: 500) }
+pub fn on_off_keyed() -> List<Row> { unpacked(on_off_keyed_text, rate: 500) }
