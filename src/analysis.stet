@@ -161,6 +161,14 @@ fn judge(
   }
 }
 
+spec fn has_two_values(column: [F64]) -> Bool {
+  any off in column {
+    any on in column {
+      on != off and every level in column { level == off or level == on }
+    }
+  }
+}
+
 pub fn analyze(recording: Recording, cylinders: Size, spark: Spark = :once) -> Analysis {
   require cylinders >= 2 and (spark == :once or cylinders % 2 == 0)
   claim if succeeds { result.spark == spark }
@@ -179,6 +187,14 @@ pub fn analyze(recording: Recording, cylinders: Size, spark: Spark = :once) -> A
   claim if succeeds and result.timing == :timed {
     pulse.find returned some(_)
       and any timed.frame(_, _, _) returned some(framing) { framing.begins_at_pickup }
+  }
+
+  // If the sensor was seen at rest, an on/off pickup's steady pulse is never ignored, whether that
+  // would end in a report or a refusal.
+  claim if has_two_values(recording.pulse) and pulse.find returned some(_) {
+    every Sensor.of(_) returned found {
+      found.is_guess or (untimed_candidates never called and (fails or result.timing != :no_pulse))
+    }
   }
 
   // Pulses are never used if their column was found to follow the current.

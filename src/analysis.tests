@@ -1169,6 +1169,58 @@ test "a pickup that reads nothing until the key is turned still counts" {
   expect analyzed(switched, 2).timing == :timed
 }
 
+type Wiring = rises | drops | drops_after_key
+type PulseLength = Int where 1 <= it <= 40
+
+// A pickup on a digital input, which reads `low` or 5 more.
+data Pickup { wiring: Wiring, milliseconds: PulseLength, low: i8 }
+
+// Replaces the pulses with its own, which begin at the same rows. The key is turned at `key`.
+fn Pickup.fitted_to(self, rows: [Row], key: F64) -> List<Row> {
+  var fitted = List<Row>(), spark = -1.0
+  for at, row in rows {
+    if at > 0 and row.pulse > rows[at - 1].pulse { spark = row.time }
+
+    is_spark = row.time - spark < F64(@milliseconds) / 1000
+    is_high = match @wiring {
+      :rises => is_spark
+      :drops => not is_spark
+      :drops_after_key => row.time >= key and not is_spark
+    }
+
+    fitted.push(Row { ..row, pulse: F64(@low) + if is_high { 5.0 } else { 0.0 } })
+  }
+
+  fitted
+}
+
+test "with the rest recorded, an on/off pickup counts, whatever its wiring and its pulse's length" (
+  rig: Rig,
+  pickup: Pickup,
+  drawn: SparkDegrees,
+  is_dead: Bool,
+  is_wasted: Bool,
+) {
+  set_time_limit(120s)
+  engine = Rig { ..rig, cylinders: each(2, rig.cylinders) }
+  spark = if is_wasted and engine.cylinders % 2 == 0 { Spark.wasted } else { Spark.once }
+
+  // An early spark is often at the hump's tip, where a voltage would move too.
+  cranked = crank(
+    engine.seals(if is_dead { 0 } else { 0.5 }),
+    engine.inertia(),
+    wastes_spark: spark == :wasted,
+    spark_advance: F64(each(drawn, 20, 30)).to_radians(),
+  )
+
+  rows = with_idle(cranked, before: 1, after: if engine.has_release { 0.5 } else { 0 })
+  fitted = pickup.fitted_to(rows, key: 1)
+  analysis = analyze(to_recording(fitted), engine.cylinders, spark)
+  plain = analyze(to_recording(rows), engine.cylinders, spark)
+  expect analysis.timing != :no_pulse
+  expect analysis.timing == plain.timing and analysis.findings == plain.findings
+}
+
 // Holds the current at a level or off the scale, and the pulse at a level, for a number of rows.
 data Damage { at: u16, rows: u8, current: i16, pulse: i8, is_marked: Bool }
 
