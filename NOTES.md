@@ -2,15 +2,7 @@
 
 ## Open questions
 
-- Is 50 rows a second for each cylinder still the least rate that README.md allows where there are
-  spikes? It's taken to be. At 200 rows a second, a twelve at 320 rpm has six rows to a hump. A tall
-  spike is still taken out there, but one under about a quarter of a hump's height looks like its tip,
-  and can move a figure by 20 points, against rule 16.
-- Should a late recording's pulse be trusted? If neither the rest nor the surge was recorded, a coarse
-  voltage's brief dip at the tallest hump looks just like a spark there. It's taken for a spark if it's
-  under about 12 ms, so that late recordings keep their names. In simulation, about 1 in 20 of the
-  voltages that used to pass in such recordings still does, against rule 17, and the report says that
-  the sensor wasn't seen at rest. README.md has a rarer exception too.
+None.
 
 ## Rules that must always hold
 
@@ -46,7 +38,13 @@
 16. A spike of up to 3 ms at the spark doesn't cost the report, or change which cylinders are called
     weak, apart from any that's right at the limit for low. README.md gives the rate and the noise that
     this needs.
-17. A battery's voltage never names a cylinder.
+17. A battery's voltage never names a cylinder, with these exceptions:
+    - It has just two values in the whole file, and the sensor was seen at rest.
+    - Its steps are coarse, and neither the rest nor the surge was recorded.
+    - It picks up the sparks' spikes.
+    - Rarely, its steps are 2 V or more.
+18. If the sensor was seen at rest, a pulse's column with just two values in the whole file is never
+    taken for a voltage.
 
 ## Other rules
 
@@ -104,7 +102,10 @@
 - From ten cylinders up, each recording's report ends with a line that gives the limit for low.
 - A recording is refused if it has under six rows to a slot.
 - A voltage that picks up the spark's spike counts as a pulse, unless the spike is just what the
-  current's own spike would make of it. In doubt, a pulse is taken for a voltage.
+  current's own spike would make of it. In doubt, a pulse is taken for a voltage, apart from rule 18's.
+- If neither the rest nor the surge was recorded, a dip or a rise at the tallest hump's tip is taken for
+  a spark if it's under about 12 ms, so that late recordings keep their names.
+- A pulse's values are counted as numbers, so 5 and 5.0 are one value, as are 0 and -0.
 - A usual cycle's steps are the median over the cycles that were used, with spikes taken out.
 - The refusals for speed and then for coarse steps come after every other refusal of either file, even
   that they're the same recording. The dry test's come before the oil test's.

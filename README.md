@@ -59,13 +59,20 @@ The pickup has to see only one plug's lead, and not the coil's. A recording is r
 would give a report at over 600 rpm. Cross-talk from another lead can still mislead below that, so check
 that the report's speed is right.
 
-A column that only follows the current, up or down, such as the battery's voltage, is read as no pulse.
-A real pulse still counts with that ripple under it, if it's about ten times the ripple's usual size,
-and four of its column's steps. The two are told apart chiefly by what the column does at the key and in
-the surge, so record those. Without them, a voltage in coarse steps can now and then pass for a pulse,
-and a pulse of over 12 ms at the tip of the tallest hump can be taken for a voltage. Even with them, a
-voltage can pass if it picks up the sparks' spikes or, rarely, if its steps are 2 V or more. If you know
-that the column isn't a pulse, say `--pulse none`.
+If the sensor was seen at rest, a pulse's column with just two values in the whole file, such as 0 and
+5, is an on/off pickup's, and is never taken for a voltage. It still has to be a steady pulse, and the
+other rules for a pulse apply. Each recording is decided by itself. So a voltage that's so coarse that
+it has only two values, with the key recorded, may pass for a pulse. In a late recording, whose report
+says that the sensor wasn't seen at rest, a long on/off pulse can still get letters.
+
+Any other column that only follows the current, up or down, such as the battery's voltage, is read as no
+pulse. A real pulse still counts with that ripple under it, if it's about ten times the ripple's usual
+size, and four of its column's steps. The two are told apart chiefly by what the column does at the key
+and in the surge, so record those. Without them, a voltage in coarse steps can now and then pass for a
+pulse, and a pulse of over 12 ms at the tip of the tallest hump can be taken for a voltage. Even with
+them, a pulse of under four steps can be taken for one, and a voltage can pass if it picks up the
+sparks' spikes or, rarely, if its steps are 2 V or more. If you know that the column isn't a pulse, say
+`--pulse none`.
 
 Set the spark between 30° before the top and 5° after it, or the names can be one place out. Within
 that range they're right, or they're withheld because the pulse falls between two humps. The exception
@@ -187,10 +194,13 @@ Proved of the input:
 - The pickup's number can't change a figure or a verdict, and the same options apply to both
   recordings.
 - A recording is judged only after the checks for humps that are cut off, by a limit or by marks.
-  Cylinders are named only if a steady pulse was found and matched to a hump, and it passed the check
-  for a column that follows the current. An oil test is reported only after the check that its rows
-  differ from the dry test's. Whether any of those checks answers rightly is only tested, so something
-  that isn't a spark may pass for the pulse.
+  Cylinders are named only if a steady pulse was found and matched to a hump. An oil test is reported
+  only after the check that its rows differ from the dry test's. Whether any of those checks answers
+  rightly is only tested, so something that isn't a spark may pass for the pulse.
+- If the sensor was seen at rest, and a steady pulse was found in a column with just two values, the
+  recording is never judged as if it had no pulse. Any other pulse is used only if it passed the check
+  for a column that follows the current. That check, seeing the rest and finding the pulse are only
+  tested.
 - Neither recording is reported if its count of steps is under 6 or, from seven cylinders up, under 10.
   Nor is it if it has a pulse and its speed rounds to over 600 rpm. Counting the steps and measuring the
   speed are only tested.
@@ -256,5 +266,5 @@ Only tested:
 The tests use made-up traces with known heights, some with a cylinder that comes and goes. They also
 use a simulation of a starter turning 2 to 12 cylinders whose sound ones differ by up to 5%, or from
 ten up by 12%, with the oil test, with reversed, slow and cut-off sensors, and with a plain or a wasted
-spark from 30° early to 5° late. Spikes, coarse steps and voltages are drawn at random and added to
-these. Nothing has been tried on a recording of a real engine.
+spark from 30° early to 5° late. Spikes, coarse steps, voltages and on/off pickups are drawn at random
+and added to these. Nothing has been tried on a recording of a real engine.

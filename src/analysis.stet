@@ -161,14 +161,6 @@ fn judge(
   }
 }
 
-spec fn has_two_values(column: [F64]) -> Bool {
-  any off in column {
-    any on in column {
-      on != off and every level in column { level == off or level == on }
-    }
-  }
-}
-
 pub fn analyze(recording: Recording, cylinders: Size, spark: Spark = :once) -> Analysis {
   require cylinders >= 2 and (spark == :once or cylinders % 2 == 0)
   claim if succeeds { result.spark == spark }
@@ -191,14 +183,17 @@ pub fn analyze(recording: Recording, cylinders: Size, spark: Spark = :once) -> A
 
   // If the sensor was seen at rest, an on/off pickup's steady pulse is never ignored, whether that
   // would end in a report or a refusal.
-  claim if has_two_values(recording.pulse) and pulse.find returned some(_) {
+  claim if pulse.has_two_values(recording.pulse) and pulse.find returned some(_) {
     every Sensor.of(_) returned found {
       found.is_guess or (untimed_candidates never called and (fails or result.timing != :no_pulse))
     }
   }
 
-  // Pulses are never used if their column was found to follow the current.
-  claim if succeeds and result.timing != :no_pulse { battery.follows_current returned false }
+  // Any other pulses are used only if their column was found not to follow the current.
+  claim if succeeds and result.timing != :no_pulse {
+    (pulse.has_two_values(recording.pulse) and not result.is_sensor_guessed)
+      or battery.follows_current returned false
+  }
 
   // Nothing is judged unless it has passed the checks for humps cut off by a limit, or by marks.
   claim if succeeds {
@@ -234,9 +229,13 @@ pub fn analyze(recording: Recording, cylinders: Size, spark: Spark = :once) -> A
 
   // The reading that's carried over a spike's marks is from the hump's side.
   clean = spikes.bridged(steady, recording.marked_spikes()).without_spikes()
+
+  // The key and the surge give nearly any voltage a third value, but a late recording lacks them.
+  is_pickup = not sensor.is_guess and pulse.is_on_off(recording.pulse)
   candidates = match pulse.find(recording, steady.span(), spark) {
-    some(pulses) if not battery.follows_current(recording, sensor, whole, steady, pulses) =>
-      timed_candidates(clean, pulses, cylinders)
+    some(pulses)
+      if is_pickup or not battery.follows_current(recording, sensor, whole, steady, pulses) =>
+        timed_candidates(clean, pulses, cylinders)
     else => untimed_candidates(clean, cylinders)
   }
 

@@ -1136,7 +1136,7 @@ test "a voltage whose dips are two steps of 2 V is no pulse" {
 
 const leaky_twin = Engine { heights: [0.5, 1], noise: 0.3, sag: 0, idle: 1, pulse_lead: none }
 
-test "a voltage is no pulse, even if the surge or the rest isn't shown" {
+test "a voltage is no pulse, however late it begins, unless it has two values and shows the rest" {
   (start, end) = each((0.0, 9.0), (2.5, 9.0), (2.5, 6.9))
   rows = leaky_twin.rows().filter(row => start <= row.time < end)
 
@@ -1152,7 +1152,8 @@ test "a voltage is no pulse, even if the surge or the rest isn't shown" {
     Row { ..row, pulse: 12.6 - 0.2 * steps }
   })
 
-  expect analyzed(marked(with_volts, each(185.0, 999.0)), 2).timing == :no_pulse
+  timing = if is_coarse and start == 0 { Timing.timed } else { Timing.no_pulse }
+  expect analyzed(marked(with_volts, each(185.0, 999.0)), 2).timing == timing
 }
 
 test "a spike is a pulse only if its column leaps by more than the current says" {

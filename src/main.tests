@@ -1386,3 +1386,32 @@ test "a voltage with two values is no on/off pickup in a late recording" with sc
     }
   })
 }
+
+test "a third value anywhere in the file makes a column no on/off pickup's" with scenarios {
+  var rows = samples.on_off_dry()
+  rows[each(0, rows.size / 2, rows.size - 1)].pulse = 2.5
+  with_recordings([], () => {
+    scenarios.write_file("dry", to_csv(rows))
+    expect run_command("dry --order 1342") == run_command("dry --order 1342 --pulse none")
+  })
+}
+
+test "an on/off pickup's pulse still has to be steady" with scenarios {
+  rows = samples.on_off_dry().map(row => {
+    Row { ..row, pulse: if [2.0, 2.2, 2.7, 3.9, 6.5].has(row.time) { 5 } else { 0 } }
+  })
+
+  with_recordings([], () => {
+    scenarios.write_file("dry", to_csv(rows))
+    expect run_command("dry --order 1342") == run_command("dry --order 1342 --pulse none")
+  })
+}
+
+test "one recording's on/off pickup doesn't vouch for the other's column" with scenarios {
+  with_recordings([], () => {
+    scenarios.write_file("pickup", to_csv(samples.on_off_leaky()))
+    scenarios.write_file("late", to_csv(samples.late_two_level_volts()))
+    both = run_command("{each("pickup --oil late", "late --oil pickup")} --order 12").stdout
+    expect both.contains("\nCylinder 2 is weak") and both.contains("\nHump B is weak")
+  })
+}

@@ -83,3 +83,20 @@ pub fn find(recording: Recording, span: Span, spark: Spark = :once) -> Pulses? {
   lengths = intervals(times)
   if is_steady(lengths) { Pulses { times, cycle_length: median(lengths) } } else { none }
 }
+
+pub spec fn has_two_values(column: [F64]) -> Bool {
+  any off in column {
+    any on in column {
+      on != off and every level in column { level == off or level == on }
+    }
+  }
+}
+
+// Whether a column reads as a pickup on a digital input does.
+pub fn is_on_off(column: [F64]) -> Bool {
+  claim result == has_two_values(column)
+
+  first = column.first() else return false
+  other = column.first_where(level => level != first) else return false
+  column.all(level => level == first or level == other)
+}

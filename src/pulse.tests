@@ -49,3 +49,8 @@ test "a cycle may be a quarter longer or shorter than usual" {
   expect each_second.is_one_cycle(each(0.75, 1.25))
   expect not each_second.is_one_cycle(each(0.74, 1.26))
 }
+
+test "an on/off column has exactly two values" {
+  expect is_on_off([0, 0, 5, 0]) and is_on_off([12, -3.3]) and is_on_off([0, -0.0, 5])
+  expect not is_on_off([]) and not is_on_off([5, 5]) and not is_on_off([0, 5, 0, 5.001])
+}
