@@ -121,6 +121,7 @@ fn judge(
   spark: Spark,
 ) -> Analysis {
   require if spark == :wasted { cylinders >= 2 and cylinders % 2 == 0 }
+  claim if succeeds { result.spark == spark }
 
   // No cycle is dropped without being counted, unless it wasn't all recorded.
   claim if succeeds {
