@@ -198,9 +198,9 @@ Proved of the input:
   only after the check that its rows differ from the dry test's. Whether any of those checks answers
   rightly is only tested, so something that isn't a spark may pass for the pulse.
 - If the sensor was seen at rest, and a steady pulse was found in a column with just two values, the
-  recording is never judged as if it had no pulse. Any other pulse is used only if it passed the check
-  for a column that follows the current. That check, seeing the rest and finding the pulse are only
-  tested.
+  recording is never judged as if it had no pulse. A report uses any other pulse only if it passed the
+  check for a column that follows the current. That check, seeing the rest and finding the pulse are
+  only tested.
 - Neither recording is reported if its count of steps is under 6 or, from seven cylinders up, under 10.
   Nor is it if it has a pulse and its speed rounds to over 600 rpm. Counting the steps and measuring the
   speed are only tested.
