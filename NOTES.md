@@ -127,8 +127,9 @@ A rule's exceptions are in README.md, under the heading of [Limits](README.md#li
   place, if its pulses are over 25% further apart or closer than usual, if a quarter of a slot has no
   rows, or if it has as many deep troughs as humps. The report counts these by reason. Part cycles at
   either end aren't counted.
-- From six to nine cylinders, 100% is at least three quarters of the tallest hump, leaving aside any
-  that's over five times the one before it, since a bad leak lifts the next.
+- From six cylinders up, so long as no hump is under half of another, a hump reads under 80% if it's
+  under 80% of more than a third of the humps. From six to nine, 100% is also at least three quarters
+  of the tallest, leaving aside any that's over five times the one before it.
 
 ### The report
 

@@ -11,6 +11,15 @@ expect_text() {
 expect_text 'Cylinder 4 is weak'
 expect_text 'Cylinder 4 recovers with oil'
 
+# Each command in the README prints what's shown below it, blank lines aside.
+readme=$examples/../README.md
+sed -n '/^    \$ /,/^[^ ]/s/^    //p' "$readme" > shown
+mkdir tmp
+ln -s "$PROGRAM" tmp/main
+ln -s "$examples" examples
+sed -n 's/^\$ //p' shown | sh | grep . > out
+grep -v '^\$ ' shown | diff - out
+
 cut -d, -f1,2 "$examples/dry.csv" > untimed.csv
 "$PROGRAM" untimed.csv --order 1-3-4-2 > out
 expect_text 'no cylinder is named'
