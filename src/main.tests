@@ -1415,3 +1415,182 @@ test "one recording's on/off pickup doesn't vouch for the other's column" with s
     expect both.contains("\nCylinder 2 is weak") and both.contains("\nHump B is weak")
   })
 }
+
+test "the cycles that are left out are counted, and the rest are judged" with scenarios {
+  with_recordings([], () => {
+    scenarios.write_file("dry.csv", to_csv(samples.flawed()))
+    expect run_command("dry.csv --order 1-3-4-2") == CommandResult {
+      stdout: """
+        Steady cranking from 1.6 s to 9.9 s, at 200 rpm.
+        Averaged 8 cycles. Left out 1 with an extra hump, 1 with a missed or stray pulse, 1 with a gap in the rows.
+
+                    Strength  Low in
+        Cylinder 1       99%  0 of 8  ####################
+        Cylinder 3      100%  0 of 8  ####################
+        Cylinder 4       48%  8 of 8  ########## weak
+        Cylinder 2      100%  0 of 8  ####################
+
+        Cylinder 4 is weak: it was low in 8 of 8 cycles.
+
+        """,
+    }
+  })
+}
+
+test "of two cylinders that come and go, only the one that's low in most cycles is weak"
+    with scenarios {
+  with_recordings([], () => {
+    scenarios.write_file("sticky.csv", to_csv(samples.sticky()))
+    expect run_command("sticky.csv --order 1342") == CommandResult {
+      stdout: """
+        Steady cranking from 1.6 s to 7.4 s, at 200 rpm.
+        Averaged 8 cycles.
+
+                    Strength  Low in
+        Cylinder 1      100%  0 of 8  ####################
+        Cylinder 3       50%  4 of 8  ##########
+        Cylinder 4      100%  0 of 8  ####################
+        Cylinder 2       79%  5 of 8  ################ weak
+
+        Cylinder 2 is weak: it was low in 5 of 8 cycles.
+
+        """,
+    }
+  })
+}
+
+test "an oil test whose pulse falls between two humps gets letters, and isn't compared"
+    with scenarios {
+  with_recordings([], () => {
+    scenarios.write_file("dry.csv", to_csv(samples.between_dry()))
+    scenarios.write_file("oiled.csv", to_csv(samples.between_oiled()))
+    expect run_command("dry.csv --order 4,2,1,3 --oil oiled.csv") == CommandResult {
+      stdout: """
+        DRY
+        Steady cranking from 1.6 s to 6.8 s, at 189 rpm.
+        Averaged 7 cycles.
+
+                    Strength  Low in
+        Cylinder 1      100%  0 of 7  ####################
+        Cylinder 3       58%  7 of 7  ############ weak
+        Cylinder 4       99%  0 of 7  ####################
+        Cylinder 2       98%  0 of 7  ####################
+
+        Cylinder 3 is weak: it was low in 7 of 7 cycles.
+
+        WITH OIL
+        Steady cranking from 1.6 s to 6.8 s, at 189 rpm.
+        Averaged 7 cycles.
+        The timing pulse falls between two humps, so no cylinder is named.
+
+                Strength  Low in
+        Hump A      100%  0 of 7  ####################
+        Hump B       58%  7 of 7  ############ weak
+        Hump C      100%  0 of 7  ####################
+        Hump D       99%  0 of 7  ####################
+
+        Hump B is weak: it was low in 7 of 7 cycles.
+
+        COMPARED
+        The tests can't be matched cylinder by cylinder unless both have the timing pulse.
+
+        """,
+    }
+  })
+}
+
+test "oil may help in part, help too little to say why, or seem to make a leak" with scenarios {
+  with_recordings([], () => {
+    scenarios.write_file("dry.csv", to_csv(samples.mixed_five_dry()))
+    scenarios.write_file("oiled.csv", to_csv(samples.mixed_five_oiled()))
+    expect run_command("dry.csv --order 1-2-4-5-3 --oil oiled.csv") == CommandResult {
+      stdout: """
+        DRY
+        Steady cranking from 1.6 s to 6.8 s, at 200 rpm.
+        Averaged 7 cycles.
+
+                    Strength  Low in
+        Cylinder 1      100%  0 of 7  ####################
+        Cylinder 2       38%  7 of 7  ######## weak
+        Cylinder 4       76%  7 of 7  ############### weak
+        Cylinder 5       99%  0 of 7  ####################
+        Cylinder 3       91%  0 of 7  ##################
+
+        Cylinder 2 is weak: it was low in 7 of 7 cycles.
+        Cylinder 4 is weak: it was low in 7 of 7 cycles.
+
+        WITH OIL
+        Steady cranking from 1.6 s to 6.8 s, at 200 rpm.
+        Averaged 7 cycles.
+
+                    Strength  Low in
+        Cylinder 1      100%  0 of 7  ####################
+        Cylinder 2       59%  7 of 7  ############ weak
+        Cylinder 4       83%  0 of 7  #################
+        Cylinder 5      100%  0 of 7  ####################
+        Cylinder 3       69%  7 of 7  ############## weak
+
+        Cylinder 2 is weak: it was low in 7 of 7 cycles.
+        Cylinder 3 is weak: it was low in 7 of 7 cycles.
+
+        COMPARED
+                     Dry  With oil  Change
+        Cylinder 1  100%      100%       0
+        Cylinder 2   38%       59%     +21
+        Cylinder 4   76%       83%      +7
+        Cylinder 5   99%      100%      +1
+        Cylinder 3   91%       69%     -22
+
+        Cylinder 2 gains with oil but is still weak, which points to worn rings and another leak.
+        Cylinder 4 isn't weak with oil, but gains too little to say why. Repeat both tests.
+        Cylinder 3 is weak only with oil. It may have had less oil than the rest, so repeat the test.
+
+        """,
+    }
+  })
+}
+
+test "without the pulse, an order of the wrong length gets the warning about changing places"
+    with scenarios {
+  with_recordings([], () => {
+    scenarios.write_file(
+      "four.csv",
+      samples.untimed().map(row => "{row.time},{row.current}\n").join(""),
+    )
+    expect run_command("four.csv --order 1-2-4-5-3") == CommandResult {
+      stdout: """
+        Steady cranking from 1.6 s to 7.8 s, at 152 rpm.
+        Averaged 7 cycles.
+        There's no steady timing pulse, so no cylinder is named.
+
+                Strength  Low in
+        Hump A       92%  2 of 7  ##################
+        Hump B      100%  1 of 7  ####################
+        Hump C       92%  2 of 7  ##################
+        Hump D       92%  2 of 7  ##################
+        Hump E       91%  2 of 7  ##################
+
+        Nothing is low in most cycles, so no cylinder is called weak.
+        Check that the speed above is right. Without the pulse, an engine with every second
+        cylinder dead looks like a sound one that turns at half the speed.
+        But there were many low humps, in changing places. Check the firing order's length,
+        and record again.
+
+        """,
+    }
+  })
+}
+
+test "the dry test's steps are refused after the oil test's other faults, but before its speed"
+    with scenarios {
+  with_recordings([], () => {
+    scenarios.write_file("coarse.csv", to_csv(samples.coarse_four()))
+    scenarios.write_file("short.csv", to_csv(samples.too_short()))
+    scenarios.write_file("fast.csv", to_csv(samples.too_fast()))
+    with_oil = "coarse.csv --order 1-3-4-2 --oil"
+    expect is_refused_for(run_command("{with_oil} short.csv"), "short.csv", ["usable cycle"])
+    expect run_command("{with_oil} coarse.csv") == same_recording("coarse.csv", "coarse.csv")
+    expect is_refused_for(run_command("{with_oil} fast.csv"), "coarse.csv", about_steps)
+    expect is_refused_for(run_command("fast.csv --order 1-3-4-2"), "fast.csv", about_pickup)
+  })
+}

@@ -36,6 +36,16 @@ const on_off_keyed_text: Str = embed "../test/recordings/on_off_keyed.txt"
 const stepped_amps_text: Str = embed "../test/recordings/stepped_amps.txt"
 const stepped_volts_text: Str = embed "../test/recordings/stepped_volts.txt"
 const late_volts_text: Str = embed "../test/recordings/late_volts.txt"
+const flawed_text: Str = embed "../test/recordings/flawed.txt"
+const sticky_text: Str = embed "../test/recordings/sticky.txt"
+const between_dry_text: Str = embed "../test/recordings/between_dry.txt"
+const between_oiled_text: Str = embed "../test/recordings/between_oiled.txt"
+const mixed_five_dry_text: Str = embed "../test/recordings/mixed_five_dry.txt"
+const mixed_five_oiled_text: Str = embed "../test/recordings/mixed_five_oiled.txt"
+const untimed_text: Str = embed "../test/recordings/untimed.txt"
+const coarse_four_text: Str = embed "../test/recordings/coarse_four.txt"
+const too_short_text: Str = embed "../test/recordings/too_short.txt"
+const too_fast_text: Str = embed "../test/recordings/too_fast.txt"
 
 fn current_in(word: Str) -> F64 {
   word.to_float() else word.bytes.to_inf_or_nan() else panic("it's a number or a mark")
@@ -133,3 +143,31 @@ pub fn on_off_oiled() -> List<Row> { unpacked(on_off_oiled_text, rate: 500) }
 // A four with a wasted spark, and one whose pickup is on from the key, but for each spark.
 pub fn on_off_wasted() -> List<Row> { unpacked(on_off_wasted_text, rate: 500) }
 pub fn on_off_keyed() -> List<Row> { unpacked(on_off_keyed_text, rate: 500) }
+
+// A four whose third to fire is weak. One cycle has an extra hump, one pulse is missed, and the
+// logger loses 22 rows.
+pub fn flawed() -> List<Row> {
+  unpacked(flawed_text, rate: 250)
+    .map(row => if row.time > 7.585 { Row { ..row, time: row.time + 0.088 } } else { row })
+}
+
+// A four in which the second to fire is dead in half of the cycles, and the last is a little low in
+// most.
+pub fn sticky() -> List<Row> { unpacked(sticky_text, rate: 250) }
+
+// A four whose second to fire is weak. With oil, its pulse falls between two humps.
+pub fn between_dry() -> List<Row> { unpacked(between_dry_text, rate: 250) }
+pub fn between_oiled() -> List<Row> { unpacked(between_oiled_text, rate: 250) }
+
+// A five in which oil helps one leak in part and another hardly at all, and a third seems to
+// appear.
+pub fn mixed_five_dry() -> List<Row> { unpacked(mixed_five_dry_text, rate: 250) }
+pub fn mixed_five_oiled() -> List<Row> { unpacked(mixed_five_oiled_text, rate: 250) }
+
+// A four with one weak cylinder, and no pulse.
+pub fn untimed() -> List<Row> { unpacked(untimed_text, rate: 250) }
+
+// Fours that are refused for their steps, for having too few cycles, and for their speed.
+pub fn coarse_four() -> List<Row> { unpacked(coarse_four_text, rate: 250) }
+pub fn too_short() -> List<Row> { unpacked(too_short_text, rate: 250) }
+pub fn too_fast() -> List<Row> { unpacked(too_fast_text, rate: 500) }
