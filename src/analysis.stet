@@ -45,7 +45,7 @@ pub fn Analysis.is_paired(self) -> Bool { @timing == :timed and @spark == :waste
 
 // Why a recording can't be judged.
 pub type Refusal =
-  | too_coarse(step: F64)
+  | rows_too_far_apart(interval: F64)
   | not_cranking
   | clipped
   | no_regular_humps
@@ -68,17 +68,20 @@ pub fn Analysis.refusal(self) -> Refusal? {
   none
 }
 
-// With fewer steps than this to a slot, a hump's height depends on where the rows happen to fall.
-const min_steps_per_slot = 6.0
+// With fewer samples than this to a slot, a hump's height depends on where the rows happen to fall.
+const min_samples_per_slot = 6.0
 
-// In seconds. No engine's humps can be followed in steps that are longer.
-const coarsest_step = 0.1
+// In seconds. No engine's humps can be followed in samples that are further apart.
+const longest_usable_interval = 0.1
 
 // The cycles that were found in a trace, before any is judged.
 data Candidates { timing: Timing, ripple: Ripple, cycles: List<Span>, left_out: List<Flaw> }
 
 fn ripple_of(steady: Trace, slot_length: F64) -> Ripple {
-  if slot_length < min_steps_per_slot * steady.step { fail Refusal.too_coarse(steady.step) }
+  if slot_length < min_samples_per_slot * steady.interval {
+    fail Refusal.rows_too_far_apart(steady.interval)
+  }
+
   Ripple.of(steady, slot_length)
 }
 
@@ -207,7 +210,7 @@ pub fn analyze(recording: Recording, cylinders: Size, spark: Spark = :once) -> A
   }
 
   spiky = Trace.resample(recording.times, recording.currents)
-  if spiky.step > coarsest_step { fail Refusal.too_coarse(spiky.step) }
+  if spiky.interval > longest_usable_interval { fail Refusal.rows_too_far_apart(spiky.interval) }
 
   // Spikes go first, since they could pass for the key, the surge or a cut-off top.
   logger = Steps.of(recording.currents)

@@ -105,9 +105,9 @@ test "a short, slow or rippleless recording is refused" {
 }
 
 test "a slot needs six rows" {
-  steady = Trace { start: 0, step: 1, values: List.filled(50, 1.0) }
+  steady = Trace { start: 0, interval: 1, values: List.filled(50, 1.0) }
   expect ripple_of(steady, slot_length: 6) succeeds
-  expect ripple_of(steady, slot_length: 5.9) fails :too_coarse(_)
+  expect ripple_of(steady, slot_length: 5.9) fails :rows_too_far_apart(_)
 }
 
 test "without the pulse, cranking has to be 60 rpm or faster" {

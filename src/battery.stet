@@ -10,7 +10,7 @@ import ./steps { Steps }
 import ./timed
 import ./trace { Span, Trace, mean, median, quantile, top }
 
-// The current at one step of a trace, and the column's level then. It's marked if it was off the
+// The current at one sample of a trace, and the column's level then. It's marked if it was off the
 // scale.
 data Sample { time: F64, current: F64, level: F64, is_marked: Bool }
 
@@ -18,7 +18,7 @@ fn samples_of(currents: Trace, recording: Recording) -> List<Sample> {
   var samples = List<Sample>(), row = 0
   for at, current in currents.values {
     time = currents.time_of(at)
-    while row + 1 < recording.times.size and recording.times[row] < time - currents.step / 2 {
+    while row + 1 < recording.times.size and recording.times[row] < time - currents.interval / 2 {
       row += 1
     }
 
@@ -57,7 +57,7 @@ const resting_share = 0.1
 
 // Whether the column moves by more than `least` where the current is at its highest or its lowest.
 fn moves_with_current(samples: [Sample], steady: Trace, cycles: [Span], least: F64) -> Bool {
-  count = max(steady.steps_in(least_time), 1)
+  count = max(steady.samples_in(least_time), 1)
   cranked = during(steady.span(), samples)
   (cranking, load, tops) = (usual_level(cranked), median(steady.values), top(steady.values))
 

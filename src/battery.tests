@@ -1,7 +1,7 @@
 import ./engines { Row, to_recording, to_trace }
 
-// A long break in the rows makes the trace's steps that long.
-test "a cycle may be briefer than a step of the trace" {
+// A long break in the rows makes the trace's interval that long.
+test "a cycle may be briefer than the trace's interval" {
   burst = List.filled_by(1000, ms => Row {
     time: F64(ms) / 1000,
     current: 100,

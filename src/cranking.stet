@@ -40,7 +40,7 @@ fn pauses(trace: Trace, working_load: F64) -> List<(Int, Int)> {
   for run in current.chunks_by(value => value < off) {
     end = first + run.size
     is_inside = first > 0 and end < current.size
-    if is_inside and run[0] < off and run.size >= trace.steps_in(shortest_pause) {
+    if is_inside and run[0] < off and run.size >= trace.samples_in(shortest_pause) {
       found.push((first, end))
     }
 
@@ -53,7 +53,7 @@ fn pauses(trace: Trace, working_load: F64) -> List<(Int, Int)> {
 // Returns the longest time for which the key was held.
 fn longest_attempt(trace: Trace) -> Trace? {
   var load = trace.smoothed(load_width).values
-  working_load = try load.sorted().get(load.size - 1 - trace.steps_in(longer_than_a_surge))
+  working_load = try load.sorted().get(load.size - 1 - trace.samples_in(longer_than_a_surge))
   on = on_share * working_load
 
   // Averaging bridges a short pause too, and the engine may start again at any cylinder.
@@ -67,7 +67,7 @@ fn longest_attempt(trace: Trace) -> Trace? {
 
   // Averaging carries the load on past the key's release, where the drop could pass for a flat
   // slot.
-  end = if run_end < load.size { run_end - trace.steps_in(load_width / 2) } else { run_end }
+  end = if run_end < load.size { run_end - trace.samples_in(load_width / 2) } else { run_end }
   if first < end { trace.part(first, end) } else { none }
 }
 
@@ -76,9 +76,9 @@ fn longest_attempt(trace: Trace) -> Trace? {
 fn after_surge(attempt: Trace) -> Trace? {
   current = attempt.smoothed(noise_width).values
   average = attempt.smoothed(longer_than_a_surge).values
-  ahead = attempt.steps_in(longer_than_a_surge / 2)
+  ahead = attempt.samples_in(longer_than_a_surge / 2)
 
-  peak = try current.first_items(attempt.steps_in(load_width)).find_max_by(value => value)
+  peak = try current.first_items(attempt.samples_in(load_width)).find_max_by(value => value)
   var fallen = peak
   while current[fallen] > settled_ratio * (try average.get(fallen + ahead)) { fallen += 1 }
 

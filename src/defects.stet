@@ -57,7 +57,7 @@ fn spike_level(trace: Trace, troughs: F64) -> F64 {
 fn highest_shown(whole: Trace, troughs: F64) -> F64 {
   spikes = spike_level(whole, troughs)
   currents = whole.without_strays().values.filter(current => current <= spikes)
-  quantile(currents, 1 - F64(whole.steps_in(longest_glitch)) / F64(currents.size))
+  quantile(currents, 1 - F64(whole.samples_in(longest_glitch)) / F64(currents.size))
 }
 
 // The current in each row of a span, but for those above the level of spikes.
@@ -120,7 +120,7 @@ pub fn is_clipped(
   cylinders: Size,
 ) -> Bool {
   troughs =
-    median(steady.values.chunks(steady.steps_in(trough_spacing)).map(part => quantile(part, 0)))
+    median(steady.values.chunks(steady.samples_in(trough_spacing)).map(part => quantile(part, 0)))
   spikes = spike_level(steady, troughs)
   span = steady.span()
   rows = currents_in(recording, sensor, span, spikes)
@@ -153,12 +153,12 @@ pub fn is_clipped(
     or (has_surge and is_stuck_at(rows, highest))
 }
 
-// Whether a row beside the run is within `step` of either end of the scale. A hump climbs to the
+// Whether a row beside the run is within `change` of either end of the scale. A hump climbs to the
 // end, but a spike leaps there.
-fn is_reached(run: Run, currents: [F64], scale: (F64, F64), step: F64) -> Bool {
+fn is_reached(run: Run, currents: [F64], scale: (F64, F64), change: F64) -> Bool {
   [run.first - 1, run.end]
     .filter_map(row => currents.get(row))
-    .any(current => current <= scale.0 + step or current >= scale.1 - step)
+    .any(current => current <= scale.0 + change or current >= scale.1 - change)
 }
 
 // Whether the humps go off the scale. That makes no pile, since each run of marks takes a reading
@@ -172,9 +172,9 @@ pub fn is_off_scale(recording: Recording, steady: Span, cylinders: Size) -> Bool
   changes = intervals(currents[first..end]).map(change => change.abs()).filter(change => change > 0)
   if changes.is_empty() { return true }
 
-  step = quantile(changes, 0.75)
+  usual = quantile(changes, 0.75)
   scale = (currents.min() else panic("it has rows"), currents.max() else panic("it has rows"))
-  cut = runs.filter(run => not recording.is_spike(run) or is_reached(run, currents, scale, step))
+  cut = runs.filter(run => not recording.is_spike(run) or is_reached(run, currents, scale, usual))
   if F64(cut.sum(run => run.size())) > clipped_share * F64(end - first) { return true }
 
   (settled, _) = recording.rows_in(after_first_second(steady))

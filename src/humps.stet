@@ -19,7 +19,7 @@ pub fn denoised(trace: Trace, slot_length: F64) -> Trace {
 // How far the current swings within a slot. The upper quartile still finds a hump when most
 // cylinders are dead.
 pub fn usual_ripple(trace: Trace, slot_length: F64) -> F64 {
-  swings = trace.values.chunks(max(trace.steps_in(slot_length), 1))
+  swings = trace.values.chunks(max(trace.samples_in(slot_length), 1))
     .map(chunk => { quantile(chunk, 1) - quantile(chunk, 0) })
   quantile(swings, 0.75)
 }

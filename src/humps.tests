@@ -26,9 +26,9 @@ test "a peak needs a rise before it and a fall after it" {
 test "a sloping baseline doesn't change a hump's height" {
   slope = each(0.0, -3.0, 3.0)
   values = List.filled_by(3, at => 100 + slope * F64(at) + if at == 1 { 40.0 } else { 0.0 })
-  expect height(Trace { start: 5, step: 1, values }, 6, 2) == 40
+  expect height(Trace { start: 5, interval: 1, values }, 6, 2) == 40
 }
 
 test "a dip has a negative height" {
-  expect height(Trace { start: 0, step: 1, values: [9, 1, 9] }, 1, 2) == -8
+  expect height(Trace { start: 0, interval: 1, values: [9, 1, 9] }, 1, 2) == -8
 }

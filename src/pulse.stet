@@ -70,7 +70,7 @@ fn leading_edges(times: [F64], levels: [F64]) -> List<F64> {
 }
 
 // Returns none unless the recording has a steady pulse during `span`. It reads the rows themselves,
-// since a spark can be briefer than a step of the resampled trace.
+// since a spark can be briefer than the interval of the resampled trace.
 pub fn find(recording: Recording, span: Span, spark: Spark = :once) -> Pulses? {
   claim if recording.pulse.is_empty() { result is none }
 

@@ -341,8 +341,9 @@ fn misfit(count: F64, cylinders: Size, spark: Spark) -> Text {
 
 pub fn explain(refusal: Refusal, order: FiringOrder, spark: Spark = :once) -> Text {
   match refusal {
-    :too_coarse(step) => "the rows are {step.to_fixed(3)} s apart, which is too far to follow the "
-      + "humps. Record faster or, if the times are in milliseconds, put (ms) in their heading."
+    :rows_too_far_apart(interval) =>
+      "the rows are {interval.to_fixed(3)} s apart, which is too far to follow the "
+        + "humps. Record faster or, if the times are in milliseconds, put (ms) in their heading."
     :not_cranking => "found no steady cranking. Crank for at least five seconds."
     :clipped =>
       "the current is stuck at its highest reading, so the humps are cut off. Use a higher "

@@ -24,7 +24,7 @@ test "the cycles that were left out are counted by reason" {
 
 test "a refusal says what's wrong, and what to do" {
   order = FiringOrder.parse("1342")
-  expect explain(:too_coarse(0.05), order).starts_with("the rows are 0.050 s apart")
+  expect explain(:rows_too_far_apart(0.05), order).starts_with("the rows are 0.050 s apart")
   expect explain(:not_cranking, order).starts_with("found no steady cranking.")
   expect explain(:no_regular_humps, order).ends_with("no regular humps in the current.")
   expect explain(:wasted_spark, order).contains("If the engine has one, add --wasted-spark.")

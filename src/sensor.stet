@@ -36,17 +36,17 @@ const long_wait = 0.95
 // `key`. If it really opens in the surge or among the humps, this won't look like a start.
 data Start { sensor: Sensor, trace: Trace, key: Int, steady: Trace }
 
-// How far the values move in each stretch of this many steps.
-fn changes(values: [F64], steps: Int) -> List<F64> {
-  List.filled_by(values.size, at => (values[at] - values[max(at - steps, 0)]).abs())
+// How far the values move in each stretch of this many samples.
+fn changes(values: [F64], samples: Int) -> List<F64> {
+  List.filled_by(values.size, at => (values[at] - values[max(at - samples, 0)]).abs())
 }
 
 // The side of a hump and the fall of a surge are both more gradual than the key.
 fn Start.is_sudden(self) -> Bool {
-  steps = max(@trace.steps_in(switch_time), 1)
-  least = max(switched_share * median(@steady.values), 2 * top(changes(@steady.values, steps)))
-  across_key = @trace.values.first_items(@key + steps).last_items(2 * steps)
-  changes(across_key, steps).any(change => change > least)
+  samples = max(@trace.samples_in(switch_time), 1)
+  least = max(switched_share * median(@steady.values), 2 * top(changes(@steady.values, samples)))
+  across_key = @trace.values.first_items(@key + samples).last_items(2 * samples)
+  changes(across_key, samples).any(change => change > least)
 }
 
 // How far the values range, but for this share of them at each end.
@@ -57,7 +57,7 @@ fn spread(values: [F64], ignored: F64 = 0.05) -> F64 {
 // A short wait could be a flat slot or a cut-off top, so it has to end suddenly. A long one has to
 // be stiller than what follows, or it's cranking, and the jump that ends it is the key's release.
 fn Start.waits_for_key(self) -> Bool {
-  first = @key - @trace.steps_in(long_wait)
+  first = @key - @trace.samples_in(long_wait)
   if first < 0 { return @is_sudden() }
 
   waiting = spread(@trace.values[first..@key])
@@ -87,7 +87,7 @@ fn Start.returns_to_rest(self) -> Bool {
 fn Start.is_believable(self) -> Bool {
   cranking_current = median(@steady.values)
   lowest = quantile(@trace.smoothed(noise_width).values, 0)
-  surge = quantile(@trace.values[@key..].first_items(@trace.steps_in(surge_time)), 1)
+  surge = quantile(@trace.values[@key..].first_items(@trace.samples_in(surge_time)), 1)
 
   // A starter only adds to the current. It comes on soon after the key, and not before.
   if lowest <= -cranking_current / 2 { return false }
@@ -129,14 +129,14 @@ const disturbed_share = 0.1
 // Whether the starter was switched on between a wait and the second that begins at `cranked`. A
 // surge that's cut off can be as still as a wait, but the current only creeps away from that.
 fn is_switched_on(currents: Trace, cranked: Int) -> Bool {
-  second = currents.steps_in(long_wait)
+  second = currents.samples_in(long_wait)
   tops = top(currents.values[cranked..cranked + second])
   start = currents.values[second..cranked]
   if start.any(current => current > least_surge * tops) { return true }
 
   // With no surge to show, it still has to go straight from rest to near the tops of the humps.
   reached = start.find_where(current => current > 0.9 * tops) else return false
-  earlier = currents.values[..second + reached - currents.steps_in(2 * surge_time)]
+  earlier = currents.values[..second + reached - currents.samples_in(2 * surge_time)]
   mean(earlier.last_items(second / 2)) < tops / 10
 }
 
@@ -144,7 +144,7 @@ fn is_switched_on(currents: Trace, cranked: Int) -> Bool {
 // that keeps it rippling well away from there. So no glitch, other load or later jolt matters.
 fn shown_by_wait(readings: Trace) -> Sensor? {
   lasting = readings.lasting()
-  second = lasting.steps_in(long_wait)
+  second = lasting.samples_in(long_wait)
   seconds = lasting.values.chunks(second).list()
   rest = median(seconds[0])
   stillness = spread(seconds[0], disturbed_share)

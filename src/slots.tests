@@ -6,7 +6,7 @@ fn ripple_of(heights: [F64], slot_length: F64 = 1) -> Ripple {
     100 + heights[at / 100] * (pi * F64(at) / 100).sin().powi(2)
   })
 
-  Ripple.of(Trace { start: 0, step: 0.01, values }, slot_length)
+  Ripple.of(Trace { start: 0, interval: 0.01, values }, slot_length)
 }
 
 const middle_four = Span { start: 1, end: 5 }

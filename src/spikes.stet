@@ -5,13 +5,13 @@ import ./trace { Span, Trace, mean, median, quantile }
 // In seconds.
 const longest_spike = 0.003
 
-// In seconds. In steps that are longer, a hump's own tip could pass for a spike.
-const coarsest_step = 0.006
+// In seconds. If the samples are further apart, a hump's own tip could pass for a spike.
+const longest_searched_interval = 0.006
 
-// The most steps that a spike can touch, if the rows are evenly spaced.
-fn spike_width(trace: Trace) -> Int { trace.steps_in(longest_spike + trace.step / 2 + 1e-9) }
+// The most samples that a spike can touch, if the rows are evenly spaced.
+fn spike_width(trace: Trace) -> Int { trace.samples_in(longest_spike + trace.interval / 2 + 1e-9) }
 
-// The spikes are measured against blocks of that many steps.
+// The spikes are measured against blocks of that many samples.
 fn level(values: [F64], first: Int, block: Int) -> F64 { mean(values[first..first + block]) }
 
 // Where the two blocks on each side of a gap begin.
@@ -93,7 +93,7 @@ const leftover_share = 0.05
 const reach = 5
 
 // Takes the values around a bulge, and returns the first and the end of the spike that makes it, if
-// bridging one would smooth it out. Uneven rows can spread a spike over one more step.
+// bridging one would smooth it out. Uneven rows can spread a spike over one more sample.
 fn spike_in(around: [F64], block: Int, least: F64) -> (Int, Int)? {
   peak = reach * block
   nearby = List.filled_by(2 * block + 1, at => peak - block + at)
@@ -118,12 +118,12 @@ fn spike_in(around: [F64], block: Int, least: F64) -> (Int, Int)? {
 
 // Returns the spikes in order. `logger_step` is the least that two of its readings can differ by.
 pub fn find(trace: Trace, logger_step: F64) -> List<Span> {
-  if trace.step > coarsest_step { return [] }
+  if trace.interval > longest_searched_interval { return [] }
 
   values = trace.values
   block = spike_width(trace)
   margin = reach * block
-  size = trace.steps_in(stretch)
+  size = trace.samples_in(stretch)
   var found = List<Span>(), at = margin, measured_to = 0, least = 0.0
   while at + 3 * block + margin <= values.size {
     if at >= measured_to {
@@ -140,7 +140,7 @@ pub fn find(trace: Trace, logger_step: F64) -> List<Span> {
     peak = List
         .filled_by(3 * block + 1, ahead => at + ahead)
         .max_by(next => bulge(values, next, block))
-      else panic("it has steps")
+      else panic("it has samples")
     start = peak - margin
     if spike_in(values[start..peak + margin], block, least) is some((first, end)) {
       found.push(trace.span_of(start + first, start + end))

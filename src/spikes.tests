@@ -1,12 +1,12 @@
 import math { pi }
 
 // Two seconds of humps that are 40 high and last 80 ms.
-fn humps(step: F64) -> Trace {
-  size = (2 / step).round().to_int() else panic("it's small")
+fn humps(interval: F64) -> Trace {
+  size = (2 / interval).round().to_int() else panic("it's small")
   Trace {
     start: 0,
-    step,
-    values: List.filled_by(size, at => 130 + 40 * (pi * F64(at) * step / 0.08).sin().powi(2)),
+    interval,
+    values: List.filled_by(size, at => 130 + 40 * (pi * F64(at) * interval / 0.08).sin().powi(2)),
   }
 }
 
@@ -16,8 +16,8 @@ fn raised(take trace: Trace, first: Int, end: Int, amps: F64) -> Trace {
 }
 
 test "a spike is bridged on any part of a hump, and the tip stays" {
-  (step, width) = each((0.005, 1), (0.002, 2), (0.001, 4))
-  clean = humps(step)
+  (interval, width) = each((0.005, 1), (0.002, 2), (0.001, 4))
+  clean = humps(interval)
   first = clean.index_of(1) + each(0..16) * width
   spiky = raised(clean, first, first + width, each(8.0, -8.0, 5000.0))
   found = find(spiky, logger_step: 0)

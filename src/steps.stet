@@ -1,4 +1,5 @@
-// A logger reads in steps, so only certain currents are in its file.
+// A logger reads in steps, so only certain currents are in its file. A step is always one of
+// these. The time between two samples of a trace is its interval.
 import ./trace { intervals }
 
 // `levels` has each of those once, in rising order. `size` is the least that two of them differ by,

@@ -43,7 +43,7 @@ fn spacing_at(steady: Trace, guess: F64) -> F64? { regular_spacing(Ripple.of(ste
 // spacing through one more round, and those that noise made don't.
 pub fn slot_length(steady: Trace, cylinders: Size) -> F64? {
   longest = slowest_cycle / F64(cylinders)
-  rounding = 1.01 * steady.step  // Peaks fall on steps, so two spacings can differ by one.
+  rounding = 1.01 * steady.interval  // Peaks fall on samples, so two spacings can differ by one.
   var guess = first_guess, found = spacing_at(steady, guess)
   while guess <= longest {
     smoother = spacing_at(steady, guess * guess_growth)

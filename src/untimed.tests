@@ -14,7 +14,7 @@ test "noise has no slot length" {
 }
 
 fn cycle_starts(peaks: List<F64>) -> List<F64> {
-  ripple = Ripple { trace: Trace { start: 0, step: 1, values: [0] }, peaks, least_hump: 0 }
+  ripple = Ripple { trace: Trace { start: 0, interval: 1, values: [0] }, peaks, least_hump: 0 }
   frame(ripple, 1, 3).map(span => span.start)
 }
 

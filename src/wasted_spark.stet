@@ -1,7 +1,8 @@
 // Counts the pulses of a wasted spark, which comes twice in each cycle, to find every second one.
 //
 // A dead cylinder can make one half of a cycle twice as long as the other, which looks just like a
-// missed pulse. So the count goes by whole cycles, and steps over the pulse in mid-cycle.
+// missed pulse. So the count goes by whole cycles, and skips the pulse in mid-cycle. A stride is
+// the way from one pulse that's counted to the next.
 import ./pulse { Pulses, is_steady, length_tolerance }
 import ./trace { Span, intervals, median }
 
@@ -13,7 +14,7 @@ const due_tolerance = 0.15
 const punctual_tolerance = 0.05
 
 // After this many cycles with no pulse where one is due, the count is in doubt.
-const longest_step = 3
+const longest_stride = 3
 
 // A cycle's length is looked for from one to about four times the usual gap between two pulses.
 const guesses = 30
@@ -87,7 +88,7 @@ fn phases_of(times: [F64], cycles: [Span]) -> List<F64> {
 // is -1, until the count is lost.
 fn follow(phases: [F64], from: Int, direction: Int) -> List<Int> {
   var starts: List<Int> = [from], cycles = 1
-  while cycles <= longest_step {
+  while cycles <= longest_stride {
     due = phases[starts[starts.size - 1]] + F64(direction * cycles)
     if nearest(phases, due, due_tolerance) is some(next) {
       starts.push(next)
@@ -111,7 +112,7 @@ fn is_single_cycle(phases: [F64], start: Int, end: Int) -> Bool {
   (phases[end] - phases[start]).round() == 1
 }
 
-// Returns the length of each step that's a single cycle, in seconds.
+// Returns the length of each stride that's a single cycle, in seconds.
 fn single_cycles(starts: [Int], times: [F64], phases: [F64]) -> List<F64> {
   List
     .filled_by(starts.size - 1, at => (starts[at], starts[at + 1]))
@@ -119,37 +120,38 @@ fn single_cycles(starts: [Int], times: [F64], phases: [F64]) -> List<F64> {
     .map(((start, end)) => times[end] - times[start])
 }
 
-// Returns each step but those of one cycle that have just the partner's pulse, in its usual place.
-fn bridged_steps(starts: [Int], phases: [F64]) -> List<Int> {
+// Returns each stride but those of one cycle that have just the partner's pulse, in its usual
+// place.
+fn bridged_strides(starts: [Int], phases: [F64]) -> List<Int> {
   places: List<F64?> = List.filled_by(starts.size - 1, at => {
     (start, end) = (starts[at], starts[at + 1])
     if end - start != 2 or not is_single_cycle(phases, start, end) { return none }
     (phases[start + 1] - phases[start]) / (phases[end] - phases[start])
   })
 
-  steps = List.filled_by(places.size, at => at)
+  strides = List.filled_by(places.size, at => at)
   known = places.filter_map(place => place)
-  if known.is_empty() { return steps }
+  if known.is_empty() { return strides }
 
   usual = median(known)
-  steps.filter(at => not (places[at] is some(place) and place.is_near(usual, punctual_tolerance)))
+  strides.filter(at => not (places[at] is some(place) and place.is_near(usual, punctual_tolerance)))
 }
 
 // A stray that stands in for a missed pulse is seldom just on time, so it adds nothing to this.
-fn punctual_steps(starts: [Int], phases: [F64]) -> Int {
+fn punctual_strides(starts: [Int], phases: [F64]) -> Int {
   intervals(starts.map(start => phases[start]))
     .count(cycles => cycles.is_near(cycles.round(), punctual_tolerance * cycles))
 }
 
 // A stretch can be counted from either of its first two pulses. The first is used unless it has
-// more than this many fewer punctual steps.
+// more than this many fewer punctual strides.
 const first_pulse_lead = 2
 
 fn is_better(later: [Int], earlier: [Int], phases: [F64]) -> Bool {
   last = earlier.last() else return true
   if later[0] >= last { return later.size > earlier.size }
 
-  punctual_steps(later, phases) > punctual_steps(earlier, phases) + first_pulse_lead
+  punctual_strides(later, phases) > punctual_strides(earlier, phases) + first_pulse_lead
 }
 
 // Returns the pulses that begin a cycle, in the longest stretch in which the count was never lost.
@@ -172,6 +174,6 @@ pub fn cycle_starts(times: [F64]) -> Pulses? {
   Pulses {
     times: longest.map(start => times[start]),
     cycle_length: median(single_cycles(longest, times, phases)),
-    bridged: bridged_steps(longest, phases),
+    bridged: bridged_strides(longest, phases),
   }
 }
