@@ -5,6 +5,7 @@ import ./cycle { Cycle, Flaw }
 import ./defects
 import ./pulse { Pulses, Spark }
 import ./recording { Recording }
+import ./rows { Rows }
 import ./sensor { Sensor }
 import ./slots { Ripple }
 import ./spikes
@@ -116,7 +117,7 @@ fn untimed_candidates(steady: Trace, cylinders: Size) -> Candidates {
 }
 
 fn judge(
-  recording: Recording,
+  rows: Rows,
   logger: Steps,
   sensor: Sensor,
   candidates: Candidates,
@@ -137,7 +138,7 @@ fn judge(
   var cycles = List<Cycle>(), spans = List<Span>(), left_out = copy candidates.left_out
   for span in candidates.cycles {
     if not ripple.covers(span, cylinders) { continue }
-    if defects.has_gap(recording, span, cylinders) {
+    if defects.has_gap(rows, span, cylinders) {
       left_out.push(:gap)
       continue
     }
@@ -158,7 +159,7 @@ fn judge(
     is_sensor_guessed: sensor.is_guess,
     steady: ripple.trace.span(),
     rpm: 2 * 60 / mean(spans.map(span => span.length())),  // A four-stroke turns twice in a cycle.
-    steps_spanned: median(spans.map(span => logger.spanned_by(recording.currents_in(span)))),
+    steps_spanned: median(spans.map(span => logger.spanned_by(rows.currents_in(span)))),
     cycles,
     left_out,
     findings,
@@ -209,17 +210,17 @@ pub fn analyze(recording: Recording, cylinders: Size, spark: Spark = :once) -> A
     any Sensor.of(_) returned found { result.is_sensor_guessed == found.is_guess }
   }
 
-  spiky = Trace.resample(recording.times, recording.currents)
+  spiky = Trace.resample(recording.rows.times, recording.rows.currents)
   if spiky.interval > longest_usable_interval { fail Refusal.rows_too_far_apart(spiky.interval) }
 
   // Spikes go first, since they could pass for the key, the surge or a cut-off top.
-  logger = Steps.of(recording.currents)
+  logger = Steps.of(recording.rows.currents)
   found_spikes = spikes.find(spiky, logger.size)
   readings = spikes.bridged(spiky, found_spikes)
-  rows = recording.mended(found_spikes, readings, logger)
+  rows = recording.rows.mended(found_spikes, readings, logger)
 
   // A reading that's carried over marks is so still that it could pass for the sensor's rest.
-  off_scale = recording.off_scale()
+  off_scale = recording.rows.off_scale()
   sensor = Sensor.of(readings.without(off_scale) else fail Refusal.clipped)
   whole = sensor.currents(readings)
   steady = cranking.steady_part(whole, off_scale) else {
@@ -232,7 +233,7 @@ pub fn analyze(recording: Recording, cylinders: Size, spark: Spark = :once) -> A
   if defects.is_off_scale(rows, steady.span(), cylinders) { fail Refusal.clipped }
 
   // The reading that's carried over a spike's marks is from the hump's side.
-  clean = spikes.bridged(steady, recording.marked_spikes()).without_spikes()
+  clean = spikes.bridged(steady, recording.rows.marked_spikes()).without_spikes()
 
   // The key and the surge give nearly any voltage a third value, but a late recording lacks them.
   is_pickup = not sensor.is_guess and pulse.is_on_off(recording.pulse)

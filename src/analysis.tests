@@ -6,6 +6,7 @@ import ./engines {
 import ./firing_order { FiringOrder }
 import ./oil { Effect }
 import ./physics { crank, with_idle }
+import ./reader
 import ./report
 
 const sound_four = Engine { heights: [1, 1, 1, 1] }
@@ -1240,6 +1241,6 @@ test "a damaged recording is judged or refused, and never panics" (
   }
 
   rows.truncate(rows.size - Int(cut) % rows.size)
-  parsed = recording.parse(to_csv(rows)) catch :only_marks { return }
+  parsed = reader.parse(to_csv(rows)) catch :only_marks { return }
   _ = analyze(parsed, cylinders) catch _ { return }
 }

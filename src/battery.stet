@@ -18,14 +18,15 @@ fn samples_of(currents: Trace, recording: Recording) -> List<Sample> {
   var samples = List<Sample>(), row = 0
   for at, current in currents.values {
     time = currents.time_of(at)
-    while row + 1 < recording.times.size and recording.times[row] < time - currents.interval / 2 {
+    while row + 1 < recording.rows.times.size
+        and recording.rows.times[row] < time - currents.interval / 2 {
       row += 1
     }
 
     samples.push(Sample { time, current, level: recording.pulse[row], is_marked: false })
   }
 
-  for span in recording.off_scale() {
+  for span in recording.rows.off_scale() {
     end = min(currents.index_of(span.end) + 1, samples.size)
     for at in currents.index_of(span.start)..end { samples[at].is_marked = true }
   }
@@ -106,7 +107,8 @@ const slope_tolerance = 0.1
 
 // Returns the row just before the pulse that begins at `time`, and the one that it leaps to.
 fn leap_at(time: F64, recording: Recording) -> (Int, Int) {
-  (first, end) = recording.rows_in(Span { start: time - leap_time / 2, end: time + leap_time / 2 })
+  (first, end) =
+    recording.rows.range_in(Span { start: time - leap_time / 2, end: time + leap_time / 2 })
   before = max(first - 1, 0)
   distances = recording.pulse[first..end].map(level => (level - recording.pulse[before]).abs())
   (before, first + (distances.find_max_by(distance => distance) else panic("it has the pulse")))
@@ -124,7 +126,8 @@ fn leaps_clear(
   leaps = pulses.times.count(time => {
     (before, after) = leap_at(time, recording)
     leap = recording.pulse[after] - recording.pulse[before]
-    amps = sensor.current(recording.currents[after]) - sensor.current(recording.currents[before])
+    amps = sensor.current(recording.rows.currents[after])
+      - sensor.current(recording.rows.currents[before])
     leap.abs() > max(least, flicker_steps * step)
       and not leap.is_near(slope * amps, slope_tolerance * leap.abs() + step)
   })
@@ -144,7 +147,7 @@ pub fn follows_current(
   cranking = usual_level(during(steady.span(), samples))
   cycles = timed.between_pulses(pulses)
   height = median(cycles.map(cycle => {
-    (first, end) = recording.rows_in(cycle)
+    (first, end) = recording.rows.range_in(cycle)
     recording.pulse[first..end].map(level => (level - cranking).abs()).max()
       else panic("it has a pulse")
   }))

@@ -1,7 +1,7 @@
 // Faults of the recording itself, which could pass for the engine's.
 import ./cranking { longer_than_a_surge }
 import ./marks { Run }
-import ./recording { Recording }
+import ./rows { Rows }
 import ./sensor { Sensor }
 import ./trace { Span, Trace, intervals, longest_glitch, mean, median, quantile, top }
 
@@ -61,12 +61,12 @@ fn highest_shown(whole: Trace, troughs: F64) -> F64 {
 }
 
 // The current in each row of a span, but for those above the level of spikes.
-fn currents_in(recording: Recording, sensor: Sensor, span: Span, spikes: F64) -> List<F64> {
-  (first, end) = recording.rows_in(span)
-  var rows = recording.currents[first..end].map(reading => sensor.current(reading))
+fn currents_in(recorded: Rows, sensor: Sensor, span: Span, spikes: F64) -> List<F64> {
+  (first, end) = recorded.range_in(span)
+  var rows = recorded.currents[first..end].map(reading => sensor.current(reading))
 
   // A spike's marks repeat one reading, which would add to a pile.
-  for run in recording.runs_in(span).filter(run => recording.is_spike(run)) {
+  for run in recorded.runs_in(span).filter(run => recorded.is_spike(run)) {
     for edit row in rows[run.first - first..run.end - first] { row = F64.infinity() }
   }
 
@@ -113,7 +113,7 @@ fn is_stuck_at(rows: [F64], limit: F64) -> Bool {
 // Whether the clamp or the logger was at the end of its range, which makes unequal humps look
 // equal. `whole` and its `steady` part are the sensor's currents.
 pub fn is_clipped(
-  recording: Recording,
+  recorded: Rows,
   sensor: Sensor,
   whole: Trace,
   steady: Trace,
@@ -123,7 +123,7 @@ pub fn is_clipped(
     median(steady.values.chunks(steady.samples_in(trough_spacing)).map(part => quantile(part, 0)))
   spikes = spike_level(steady, troughs)
   span = steady.span()
-  rows = currents_in(recording, sensor, span, spikes)
+  rows = currents_in(recorded, sensor, span, spikes)
   if rows.size < 2 { return false }
 
   tops = top(rows)
@@ -138,7 +138,7 @@ pub fn is_clipped(
 
   // The end of a cut-off surge can be among the first steady rows, and would make a small pile.
   settled = after_first_second(span)
-  later = currents_in(recording, sensor, settled, spikes)
+  later = currents_in(recorded, sensor, settled, spikes)
   one_hump = hump_share(cylinders)
 
   // It also lets taller spikes count as rows, so it's the later humps that have to near the limit.
@@ -163,21 +163,21 @@ fn is_reached(run: Run, currents: [F64], scale: (F64, F64), change: F64) -> Bool
 
 // Whether the humps go off the scale. That makes no pile, since each run of marks takes a reading
 // of its own, so the marks are counted against a pile's limits.
-pub fn is_off_scale(recording: Recording, steady: Span, cylinders: Size) -> Bool {
-  runs = recording.runs_in(steady)
+pub fn is_off_scale(recorded: Rows, steady: Span, cylinders: Size) -> Bool {
+  runs = recorded.runs_in(steady)
   if runs.is_empty() { return false }
 
-  currents = recording.currents
-  (first, end) = recording.rows_in(steady)
+  currents = recorded.currents
+  (first, end) = recorded.range_in(steady)
   changes = intervals(currents[first..end]).map(change => change.abs()).filter(change => change > 0)
   if changes.is_empty() { return true }
 
   usual = quantile(changes, 0.75)
   scale = (currents.min() else panic("it has rows"), currents.max() else panic("it has rows"))
-  cut = runs.filter(run => not recording.is_spike(run) or is_reached(run, currents, scale, usual))
+  cut = runs.filter(run => not recorded.is_spike(run) or is_reached(run, currents, scale, usual))
   if F64(cut.sum(run => run.size())) > clipped_share * F64(end - first) { return true }
 
-  (settled, _) = recording.rows_in(after_first_second(steady))
+  (settled, _) = recorded.range_in(after_first_second(steady))
   later = cut.filter(run => run.first > settled).map(run => run.size())
 
   // A hump is cut off in cycle after cycle, so no run counts for more than the second longest.
@@ -189,9 +189,9 @@ pub fn is_off_scale(recording: Recording, steady: Span, cylinders: Size) -> Bool
 const longest_stall = 0.25
 
 // Whether the logger stalled during a cycle, which could make a sound cylinder look flat.
-pub fn has_gap(recording: Recording, cycle: Span, cylinders: Size) -> Bool {
-  (first, end) = recording.rows_in(cycle)
-  times = [cycle.start] + recording.times[first..end] + [cycle.end]
+pub fn has_gap(recorded: Rows, cycle: Span, cylinders: Size) -> Bool {
+  (first, end) = recorded.range_in(cycle)
+  times = [cycle.start] + recorded.times[first..end] + [cycle.end]
   longest = longest_stall * cycle.length() / F64(cylinders)
   intervals(times).any(interval => interval > longest)
 }

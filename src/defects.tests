@@ -6,5 +6,5 @@ test "a stall counts as a gap from a quarter of a slot" {
     .filled_by(500, ms => ms)
     .filter(ms => not (200 < ms <= 200 + missing))
     .map(ms => Row { time: F64(ms) / 1000, current: 0, pulse: 0 })
-  expect has_gap(to_recording(rows), Span { start: 0, end: 0.4 }, 4) == is_gap
+  expect has_gap(to_recording(rows).rows, Span { start: 0, end: 0.4 }, 4) == is_gap
 }

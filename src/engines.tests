@@ -1,6 +1,7 @@
 // Made-up recordings for the tests, with humps whose true heights are known.
 import math { pi }
 import random
+import ./reader
 import ./recording { Recording }
 import ./trace { Trace }
 
@@ -73,7 +74,7 @@ pub fn to_csv(rows: [Row]) -> Text {
 }
 
 pub fn to_recording(rows: [Row]) -> Recording {
-  recording.parse(to_csv(rows)) catch e { panic("{e.message()}") }
+  reader.parse(to_csv(rows)) catch e { panic("{e.message()}") }
 }
 
 pub fn to_trace(rows: [Row]) -> Trace {
@@ -84,10 +85,10 @@ const dry_csv: Str = embed "../examples/dry.csv"
 const oiled_csv: Str = embed "../examples/oiled.csv"
 
 fn rows_of(text: Str) -> List<Row> {
-  parsed = recording.parse(text) catch e { panic("{e.message()}") }
-  List.filled_by(parsed.times.size, at => Row {
-    time: parsed.times[at],
-    current: parsed.currents[at],
+  parsed = reader.parse(text) catch e { panic("{e.message()}") }
+  List.filled_by(parsed.rows.times.size, at => Row {
+    time: parsed.rows.times[at],
+    current: parsed.rows.currents[at],
     pulse: parsed.pulse[at],
   })
 }

@@ -7,6 +7,7 @@ import ./analysis { Analysis, Refusal }
 import ./columns { Columns }
 import ./firing_order { FiringOrder }
 import ./pulse { Spark }
+import ./reader
 import ./recording { Recording }
 import ./report
 
@@ -45,7 +46,7 @@ fn read_recording(file: cli.File, columns: Columns) -> Recording {
   }
 
   // But for ∞, only a heading holds anything but ASCII, and loggers write those in many encodings.
-  recording.parse(bytes.utf8_lossy(), columns) catch problem {
+  reader.parse(bytes.utf8_lossy(), columns) catch problem {
     fail Failure { trouble: :bad_input, message: "{file.text()}: {problem.message()}" }
   }
 }

@@ -76,8 +76,8 @@ pub fn find(recording: Recording, span: Span, spark: Spark = :once) -> Pulses? {
 
   if recording.pulse.is_empty() { return none }
 
-  (first, end) = recording.rows_in(span)
-  times = leading_edges(recording.times[first..end], recording.pulse[first..end])
+  (first, end) = recording.rows.range_in(span)
+  times = leading_edges(recording.rows.times[first..end], recording.pulse[first..end])
   if spark == :wasted { return wasted_spark.cycle_starts(times) }
 
   lengths = intervals(times)

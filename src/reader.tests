@@ -1,11 +1,13 @@
 // What's read of a file, apart from how it wrote the times.
 fn measured(text: Str) -> Recording { Recording { ..parse(text), stamps: [] } }
 
+const two_rows = Recording { rows: Rows { times: [0, 0.5], currents: [1.5, 2] }, stamps: [] }
+
 test "headings are optional, and so is the pulse" {
-  expect parse("0,150\n0.5,160\n")
-    == Recording { times: [0, 0.5], stamps: [0, 0.5], currents: [150, 160] }
+  rows = Rows { times: [0, 0.5], currents: [150, 160] }
+  expect parse("0,150\n0.5,160\n") == Recording { rows, stamps: [0, 0.5] }
   expect parse("time,current,pulse\n0,150,0\n0.5,160,5")
-    == Recording { times: [0, 0.5], stamps: [0, 0.5], currents: [150, 160], pulse: [0, 5] }
+    == Recording { rows, stamps: [0, 0.5], pulse: [0, 5] }
 }
 
 test "exports from different tools read the same" {
@@ -16,16 +18,16 @@ test "exports from different tools read the same" {
     "\u{feff}0, 1.5,\n5e-1, +2,\n,,\n",
     "\"Time (µs)\",\"Current\"\n\"0\",\"1.5\"\n\"500000\",\"2\"\n",
   )
-  expect measured(text) == Recording { times: [0, 0.5], currents: [1.5, 2] }
+  expect measured(text) == two_rows
 }
 
 test "a unit in a line above the headings isn't the time's" {
-  expect parse("Timebase 500 ms/div\nTime (s),Current\n0,1.5\n0.5,2\n").times == [0, 0.5]
+  expect parse("Timebase 500 ms/div\nTime (s),Current\n0,1.5\n0.5,2\n").rows.times == [0, 0.5]
 }
 
 test "a title may have an inch mark, and a long one doesn't hide the separator" {
-  expect parse("Bore 3.16\"\n0,1.5\n0.5,2\n").currents == [1.5, 2]
-  expect parse("Setting: on\n".repeat(25) + "0;1.5\n0.5;2\n").currents == [1.5, 2]
+  expect parse("Bore 3.16\"\n0,1.5\n0.5,2\n").rows.currents == [1.5, 2]
+  expect parse("Setting: on\n".repeat(25) + "0;1.5\n0.5;2\n").rows.currents == [1.5, 2]
 }
 
 table Title | line: Str {
@@ -49,7 +51,7 @@ test "no lines above the columns' headings change what's read" (
   (heading, half_second) = each(("Time", "0.5"), ("t (s)", "0.5"), ("time-ms", "500"))
   above = titles.map(title => "{title.line}\n").join("").repeat(repeats)
   rows = "{heading},Current\n0,1.5\n{half_second},2\n".replace(",", separator)
-  expect measured(above + rows) == Recording { times: [0, 0.5], currents: [1.5, 2] }
+  expect measured(above + rows) == two_rows
 
   line = titles.size * repeats + 4
   for bad_row in ["x", "\"x"] {
@@ -80,7 +82,7 @@ test "a row that's cut short is refused" {
 }
 
 test "a rounded time may repeat, but time can't go back" {
-  expect parse("0,1\n0,2\n").currents == [1, 2]
+  expect parse("0,1\n0,2\n").rows.currents == [1, 2]
   expect parse("0,1\n2,1\n1,1\n") fails :time_goes_back(3)
 }
 
@@ -104,7 +106,7 @@ test "a column that's named has to be in the first row of numbers" {
 }
 
 test "a mark takes the nearest current above it or, failing that, below" {
-  expect parse("0,∞\n1,∞\n2,5\n3,∞\n4,-∞\n5,7\n6,∞\n").currents == [5, 5, 5, 5, 5, 7, 7]
+  expect parse("0,∞\n1,∞\n2,5\n3,∞\n4,-∞\n5,7\n6,∞\n").rows.currents == [5, 5, 5, 5, 5, 7, 7]
 }
 
 test "a mark's time and pulse count as usual, in whichever column it is" {
@@ -114,7 +116,7 @@ test "a mark's time and pulse count as usual, in whichever column it is" {
 }
 
 test "a number is a mark only beyond 1e18" {
-  expect parse("0,1\n1,1e18\n2,-1e18\n3,1.000001e18\n4,1e-999\n").currents
+  expect parse("0,1\n1,1e18\n2,-1e18\n3,1.000001e18\n4,1e-999\n").rows.currents
     == [1, 1e18, -1e18, -1e18, 0]
 }
 
@@ -156,7 +158,7 @@ test "how the marks are written never changes what's read" (above: List<Cell>, b
   }
 
   expect parse(written) == parse(plain)
-  for row, current in parse(written).currents {
+  for row, current in parse(written).rows.currents {
     ordinary = cells[..row + 1].last_where(cell => cell is :number(_))
       else cells.first_where(cell => cell is :number(_))
     expect ordinary?.text().to_float() == current
