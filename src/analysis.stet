@@ -215,12 +215,12 @@ pub fn analyze(recording: Recording, cylinders: Size, spark: Spark = :once) -> A
 
   // Spikes go first, since they could pass for the key, the surge or a cut-off top.
   logger = Steps.of(recording.rows.currents)
-  found_spikes = spikes.find(spiky, logger.size)
+  found_spikes = spikes.find_bulges(spiky, logger.size)
   readings = spikes.bridged(spiky, found_spikes)
   rows = recording.rows.mended(found_spikes, readings, logger)
 
   // A reading that's carried over marks is so still that it could pass for the sensor's rest.
-  off_scale = recording.rows.off_scale()
+  off_scale = spikes.longer_marks(recording.rows)
   sensor = Sensor.of(readings.without(off_scale) else fail Refusal.clipped)
   whole = sensor.currents(readings)
   steady = cranking.steady_part(whole, off_scale) else {
@@ -233,7 +233,7 @@ pub fn analyze(recording: Recording, cylinders: Size, spark: Spark = :once) -> A
   if defects.is_off_scale(rows, steady.span(), cylinders) { fail Refusal.clipped }
 
   // The reading that's carried over a spike's marks is from the hump's side.
-  clean = spikes.bridged(steady, recording.rows.marked_spikes()).without_spikes()
+  clean = spikes.without_leftovers(spikes.bridged(steady, spikes.find_marked(recording.rows)))
 
   // The key and the surge give nearly any voltage a third value, but a late recording lacks them.
   is_pickup = not sensor.is_guess and pulse.is_on_off(recording.pulse)

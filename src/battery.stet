@@ -6,6 +6,7 @@
 import ./pulse { Pulses }
 import ./recording { Recording }
 import ./sensor { Sensor }
+import ./spikes
 import ./steps { Steps }
 import ./timed
 import ./trace { Span, Trace, mean, median, quantile, top }
@@ -26,7 +27,7 @@ fn samples_of(currents: Trace, recording: Recording) -> List<Sample> {
     samples.push(Sample { time, current, level: recording.pulse[row], is_marked: false })
   }
 
-  for span in recording.rows.off_scale() {
+  for span in spikes.longer_marks(recording.rows) {
     end = min(currents.index_of(span.end) + 1, samples.size)
     for at in currents.index_of(span.start)..end { samples[at].is_marked = true }
   }

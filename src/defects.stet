@@ -3,6 +3,7 @@ import ./cranking { longer_than_a_surge }
 import ./marks { Run }
 import ./rows { Rows }
 import ./sensor { Sensor }
+import ./spikes
 import ./trace { Span, Trace, intervals, longest_glitch, mean, median, quantile, top }
 
 // A hump's tip is brief. If this share of the rows are at the very top, the tips were cut off.
@@ -37,40 +38,30 @@ const piled_ratio = 3.0
 const fewest_steps = 4.5
 const fewest_flickering_steps = 7.5
 
-// A row is a spike if it's this share of the swing above any current that lasts. Less is noise.
-const spike_share = 0.1
-
 // In seconds. Cranking has a trough in any stretch that's this long.
 const trough_spacing = 0.5
 
 // A current that's stuck at the limit is within this share of it, even with noise.
 const stuck_share = 0.1
 
-// The current above which there are only spikes. The logger's leads pick those up from the
-// ignition, so they say nothing of the clamp's range.
-fn spike_level(trace: Trace, troughs: F64) -> F64 {
-  lasting = quantile(trace.lasting().values, 1)
-  lasting + spike_share * (lasting - troughs).abs()
-}
-
 // The highest current that the sensor is known to be able to show.
 fn highest_shown(whole: Trace, troughs: F64) -> F64 {
-  spikes = spike_level(whole, troughs)
-  currents = whole.without_strays().values.filter(current => current <= spikes)
+  ceiling = spikes.ceiling(whole, troughs)
+  currents = whole.without_strays().values.filter(current => current <= ceiling)
   quantile(currents, 1 - F64(whole.samples_in(longest_glitch)) / F64(currents.size))
 }
 
-// The current in each row of a span, but for those above the level of spikes.
-fn currents_in(recorded: Rows, sensor: Sensor, span: Span, spikes: F64) -> List<F64> {
+// The current in each row of a span, but for those above the spikes' ceiling.
+fn currents_in(recorded: Rows, sensor: Sensor, span: Span, ceiling: F64) -> List<F64> {
   (first, end) = recorded.range_in(span)
   var rows = recorded.currents[first..end].map(reading => sensor.current(reading))
 
   // A spike's marks repeat one reading, which would add to a pile.
-  for run in recorded.runs_in(span).filter(run => recorded.is_spike(run)) {
+  for run in recorded.runs_in(span).filter(run => spikes.is_marked_spike(recorded, run)) {
     for edit row in rows[run.first - first..run.end - first] { row = F64.infinity() }
   }
 
-  rows.filter(row => row <= spikes)
+  rows.filter(row => row <= ceiling)
 }
 
 // Whether far more rows are within `width` of the tops than in the next band of that width. That
@@ -121,9 +112,9 @@ pub fn is_clipped(
 ) -> Bool {
   troughs =
     median(steady.values.chunks(steady.samples_in(trough_spacing)).map(part => quantile(part, 0)))
-  spikes = spike_level(steady, troughs)
+  ceiling = spikes.ceiling(steady, troughs)
   span = steady.span()
-  rows = currents_in(recorded, sensor, span, spikes)
+  rows = currents_in(recorded, sensor, span, ceiling)
   if rows.size < 2 { return false }
 
   tops = top(rows)
@@ -138,12 +129,12 @@ pub fn is_clipped(
 
   // The end of a cut-off surge can be among the first steady rows, and would make a small pile.
   settled = after_first_second(span)
-  later = currents_in(recorded, sensor, settled, spikes)
+  later = currents_in(recorded, sensor, settled, ceiling)
   one_hump = hump_share(cylinders)
 
   // It also lets taller spikes count as rows, so it's the later humps that have to near the limit.
   later_humps = steady.part(steady.index_of(settled.start), steady.values.size)
-  nears_limit = highest <= spike_level(later_humps, troughs) + widest_band * swing
+  nears_limit = highest <= spikes.ceiling(later_humps, troughs) + widest_band * swing
 
   bands.any(band => is_piled_up(rows, tops, band * swing, clipped_share))
     or (later.size > 0
@@ -174,7 +165,9 @@ pub fn is_off_scale(recorded: Rows, steady: Span, cylinders: Size) -> Bool {
 
   usual = quantile(changes, 0.75)
   scale = (currents.min() else panic("it has rows"), currents.max() else panic("it has rows"))
-  cut = runs.filter(run => not recorded.is_spike(run) or is_reached(run, currents, scale, usual))
+  cut = runs.filter(
+    run => not spikes.is_marked_spike(recorded, run) or is_reached(run, currents, scale, usual)
+  )
   if F64(cut.sum(run => run.size())) > clipped_share * F64(end - first) { return true }
 
   (settled, _) = recorded.range_in(after_first_second(steady))

@@ -33,20 +33,6 @@ pub fn Rows.span_of(self, run: Run) -> Span {
   Span { start: @times[run.first], end: @times[run.end - 1] }
 }
 
-// In seconds from the first mark to the last, which is three rows at 200 a second.
-const longest_spike = 0.011
-
-pub fn Rows.is_spike(self, run: Run) -> Bool { @span_of(run).length() <= longest_spike }
-
-pub fn Rows.marked_spikes(self) -> List<Span> {
-  @marked.filter(run => @is_spike(run)).map(run => @span_of(run))
-}
-
-// When the current was off the scale for longer than a spike.
-pub fn Rows.off_scale(self) -> List<Span> {
-  @marked.filter(run => not @is_spike(run)).map(run => @span_of(run))
-}
-
 // Returns the rows with the currents in `spans` taken from a trace. They're kept to the logger's
 // steps, since a pile is found by counting the rows at each.
 pub fn Rows.mended(self, spans: [Span], readings: Trace, steps: Steps) -> Rows {

@@ -1,15 +1,27 @@
-// Finds the spikes that sparks put on the current, and bridges them. A spike comes at the same
-// place in every cycle, so averaging wouldn't take it out.
-import ./trace { Span, Trace, mean, median, quantile }
+// Deals with the spikes that sparks put on the current. A spike comes at the same place in every
+// cycle, so averaging wouldn't take it out. No one pass can catch them all, so there are four:
+//
+// 1. `find_bulges` finds a spike of up to 3 ms by its shape, and `bridged` takes it out. That's
+//    exact enough to keep a hump's tip, and comes first, since a spike could pass for the key, the
+//    surge or a cut-off top. But it needs fast rows, and a smooth current on each side.
+// 2. `find_marked` finds a spike that went off the scale. Its marks repeat the reading before them,
+//    so it has no shape to go by, and would flatten a hump. It's bridged in the same way.
+// 3. `ceiling` changes nothing, but lets the check for cut-off humps ignore any spike that's left.
+//    One that stood above the sensor's limit would hide that limit.
+// 4. `without_remainders` takes a spike of a sample or two out of steady cranking, just before the
+//    humps are measured. It's cruder than the first pass, but works in slow or rough rows.
+import ./marks { Run }
+import ./rows { Rows }
+import ./trace { Span, Trace, intervals, mean, median, quantile }
 
-// In seconds.
-const longest_spike = 0.003
+// In seconds. The first pass looks for no spike that's longer.
+const longest_bulge = 0.003
 
-// In seconds. If the samples are further apart, a hump's own tip could pass for a spike.
+// In seconds. If the samples are further apart, a hump's own tip could pass for a bulge.
 const longest_searched_interval = 0.006
 
 // The most samples that a spike can touch, if the rows are evenly spaced.
-fn spike_width(trace: Trace) -> Int { trace.samples_in(longest_spike + trace.interval / 2 + 1e-9) }
+fn spike_width(trace: Trace) -> Int { trace.samples_in(longest_bulge + trace.interval / 2 + 1e-9) }
 
 // The spikes are measured against blocks of that many samples.
 fn level(values: [F64], first: Int, block: Int) -> F64 { mean(values[first..first + block]) }
@@ -87,7 +99,7 @@ fn is_edge(values: [F64], first: Int, end: Int, block: Int, least: F64) -> Bool 
 }
 
 // Once a tall spike is bridged, no more than this share of its bulge is left.
-const leftover_share = 0.05
+const remainder_share = 0.05
 
 // How many blocks on each side of a bulge are looked at.
 const reach = 5
@@ -99,15 +111,15 @@ fn spike_in(around: [F64], block: Int, least: F64) -> (Int, Int)? {
   nearby = List.filled_by(2 * block + 1, at => peak - block + at)
   height = bulge(around, peak, block)
   for width in [block, block + 1] {
-    leftovers = nearby.map(first => {
+    remainders = nearby.map(first => {
       var values = copy around
       bridge(edit values[..], first, first + width, block)
       nearby.map(at => bulge(values, at, block)).max() else panic("it has the peak")
     })
 
-    best = leftovers.find_min_by(leftover => leftover) else panic("it has the peak")
+    best = remainders.find_min_by(remainder => remainder) else panic("it has the peak")
     (first, end) = (nearby[best], nearby[best] + width)
-    if leftovers[best] <= max(least, leftover_share * height)
+    if remainders[best] <= max(least, remainder_share * height)
         and not is_edge(around, first, end, block, height) {
       return (first, end)
     }
@@ -116,8 +128,9 @@ fn spike_in(around: [F64], block: Int, least: F64) -> (Int, Int)? {
   none
 }
 
-// Returns the spikes in order. `logger_step` is the least that two of its readings can differ by.
-pub fn find(trace: Trace, logger_step: F64) -> List<Span> {
+// The first pass, which returns the spikes in order. `logger_step` is the least that two of the
+// logger's readings can differ by.
+pub fn find_bulges(trace: Trace, logger_step: F64) -> List<Span> {
   if trace.interval > longest_searched_interval { return [] }
 
   values = trace.values
@@ -150,4 +163,49 @@ pub fn find(trace: Trace, logger_step: F64) -> List<Span> {
   }
 
   found
+}
+
+// In seconds from the first mark to the last, which is three rows at 200 a second. It can be longer
+// than a bulge, since the marks say just where the spike is.
+const longest_marked_spike = 0.011
+
+pub fn is_marked_spike(rows: Rows, run: Run) -> Bool {
+  rows.span_of(run).length() <= longest_marked_spike
+}
+
+// The second pass, which returns the spikes in order.
+pub fn find_marked(rows: Rows) -> List<Span> {
+  rows.marked.filter(run => is_marked_spike(rows, run)).map(run => rows.span_of(run))
+}
+
+// When the current was off the scale for longer than a spike.
+pub fn longer_marks(rows: Rows) -> List<Span> {
+  rows.marked.filter(run => not is_marked_spike(rows, run)).map(run => rows.span_of(run))
+}
+
+// A row is a spike if it's this share of the swing above any current that lasts. Less is noise.
+const ceiling_share = 0.1
+
+// The third pass, which returns the current above which there are only spikes. The logger's leads
+// pick those up from the ignition, so they say nothing of the clamp's range.
+pub fn ceiling(trace: Trace, troughs: F64) -> F64 {
+  lasting = quantile(trace.lasting().values, 1)
+  lasting + ceiling_share * (lasting - troughs).abs()
+}
+
+// A leftover spike stands out by this many times the usual change from one sample to the next.
+const leftover_ratio = 3.0
+
+// The fourth pass. It takes out only the strays that are plainly spikes, so that the tips of the
+// humps stay as they are.
+pub fn without_leftovers(trace: Trace) -> Trace {
+  if trace.values.size < 5 { return trace }
+
+  least = leftover_ratio * quantile(intervals(trace.values).map(change => change.abs()), 0.75)
+  var values = copy trace.values
+  for at, usual in trace.without_strays().values {
+    if not values[at + 2].is_near(usual, least) { values[at + 2] = usual }
+  }
+
+  Trace { start: trace.start, interval: trace.interval, values }
 }

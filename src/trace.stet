@@ -96,23 +96,6 @@ pub fn Trace.without_strays(self) -> Trace {
   Trace { start: @time_of(2), interval: @interval, values }
 }
 
-// A spike stands out by this many times the usual change from one sample to the next.
-const spike_ratio = 3.0
-
-// Takes out only the strays that are plainly spikes, so that the tips of the humps stay as they
-// are. It's cruder than spikes.stet, but it doesn't need a smooth current on each side.
-pub fn Trace.without_spikes(self) -> Trace {
-  if @values.size < 5 { return self }
-
-  least = spike_ratio * quantile(intervals(@values).map(change => change.abs()), 0.75)
-  var values = copy @values
-  for at, usual in @without_strays().values {
-    if not values[at + 2].is_near(usual, least) { values[at + 2] = usual }
-  }
-
-  Trace { start: @start, interval: @interval, values }
-}
-
 // In seconds. A surge stays above the humps for longer than this, and a glitch doesn't.
 pub const longest_glitch = 0.02
 

@@ -27,11 +27,6 @@ test "a spike doesn't last, and nor does a part stretch at the end" {
   expect spiky.lasting() == Trace { start: 2, interval: 5, values: [0, 5] }
 }
 
-test "a spike is taken out, and the tip of a hump isn't" {
-  spiky = Trace { start: 0, interval: 1, values: [0, 1, 2, 3, 2, 1, 0, 1, 2, 50, 2, 1, 0, 1] }
-  expect spiky.without_spikes().values == [0, 1, 2, 3, 2, 1, 0, 1, 2, 2, 2, 1, 0, 1]
-}
-
 test "a trace is closed up over the spans that are left out" {
   six = Trace { start: 0, interval: 1, values: [0, 1, 2, 3, 4, 5] }
   expect six.without([]) == six
