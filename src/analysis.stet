@@ -5,6 +5,7 @@ import ./cycle { Cycle, Flaw }
 import ./defects
 import ./pulse { Pulses, Spark }
 import ./recording { Recording }
+import ./refusal { Refusal, fastest_rpm }
 import ./rows { Rows }
 import ./sensor { Sensor }
 import ./slots { Ripple }
@@ -43,21 +44,6 @@ pub fn Analysis.used(self) -> Size { @cycles.size }
 
 // Whether each hump is known to be one of two cylinders.
 pub fn Analysis.is_paired(self) -> Bool { @timing == :timed and @spark == :wasted }
-
-// Why a recording can't be judged.
-pub type Refusal =
-  | rows_too_far_apart(interval: F64)
-  | not_cranking
-  | clipped
-  | no_regular_humps
-  | humps_do_not_fit(humps_per_pulse: F64)
-  | wasted_spark
-  | too_few_cycles(used: Size, left_out: List<Flaw>)
-  | too_fast(rpm: F64)
-  | too_few_steps(spanned: F64)
-
-// No starter turns an engine faster. A report rounds its speed, so up to half an rpm more passes.
-pub const fastest_rpm = 600.0
 
 // Why an analysis mustn't be reported. It's apart from `analyze`, since any other refusal of either
 // recording comes first.

@@ -20,6 +20,15 @@ pub table Flaw | phrase: Str {
   gap          | "with a gap in the rows"
 }
 
+// Returns a sentence with a space before it, or nothing if no cycle was left out.
+pub fn left_out_text(flaws: [Flaw]) -> Text {
+  if flaws.is_empty() { return "" }
+  counts = Flaw.all
+    .filter(flaw => flaws.has(flaw))
+    .map(flaw => { "{flaws.count(other => other == flaw)} {flaw.phrase}" })
+  " Left out {counts.join(", ")}."
+}
+
 // A slot stands for one cylinder if it has one hump, or if it has none and so counts as a weak one.
 spec fn is_one_cylinder(slot: Slot, strength: Int, cylinders: Int) -> Bool {
   slot.humps == 1 or (slot.humps == 0 and strength < low_limit(cylinders))

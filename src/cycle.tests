@@ -29,3 +29,8 @@ test "a cycle of flat slots isn't used" {
   expect Cycle.of([flat(1), flat(2)]) fails :unclear_hump
   expect Cycle.of([]) fails :no_humps
 }
+
+test "the cycles that were left out are counted by reason" {
+  expect left_out_text([:gap, :extra_hump, :gap])
+    == " Left out 1 with an extra hump, 2 with a gap in the rows."
+}

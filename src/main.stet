@@ -3,12 +3,13 @@
 import cli
 import io
 import system
-import ./analysis { Analysis, Refusal }
+import ./analysis { Analysis }
 import ./columns { Columns }
 import ./firing_order { FiringOrder }
 import ./pulse { Spark }
 import ./reader
 import ./recording { Recording }
+import ./refusal { Refusal, explain }
 import ./report
 
 // Finds a weak cylinder from the starter's current while the engine is cranked.
@@ -95,7 +96,7 @@ data Judged { recorded: Recording, analysis: Analysis }
 fn refused(file: cli.File, refusal: Refusal, setup: Setup) -> Failure {
   Failure {
     trouble: :cannot_judge,
-    message: "{file.text()}: {report.explain(refusal, setup.order, setup.spark)}",
+    message: "{file.text()}: {explain(refusal, setup.order.size(), setup.spark)}",
   }
 }
 

@@ -1,15 +1,14 @@
-// Puts an analysis, or a refusal, into words.
+// Puts an analysis into words.
 import unicode
-import ./analysis { Analysis, Refusal, Timing, fastest_rpm }
-import ./cycle { Flaw }
+import ./analysis { Analysis, Timing }
+import ./cycle { left_out_text }
 import ./firing_order { FiringOrder }
 import ./labels { is_name_of, label_of, pair_name }
 import ./oil { Change }
 import ./pairs { halves_swapped, in_table_order }
 import ./pulse { Spark }
-import ./steps
 import ./strength { Strength, many_cylinders, sound }
-import ./verdict { Finding, min_cycles }
+import ./verdict { Finding }
 
 const full_bar = 20
 
@@ -22,15 +21,6 @@ const gap_limit = 300
 fn percent(strength: Strength) -> Int { (strength + 5) / 10 }
 
 fn bar(strength: Strength) -> Text { "#".repeat((strength * full_bar + sound / 2) / sound) }
-
-// Returns a sentence with a space before it, or nothing if no cycle was left out.
-fn left_out_text(flaws: [Flaw]) -> Text {
-  if flaws.is_empty() { return "" }
-  counts = Flaw.all
-    .filter(flaw => flaws.has(flaw))
-    .map(flaw => { "{flaws.count(other => other == flaw)} {flaw.phrase}" })
-  " Left out {counts.join(", ")}."
-}
 
 table timing_warning(timing: Timing, spark: Spark) -> Str {
   :timed         | :once   => ""
@@ -318,58 +308,4 @@ pub fn describe_both(dry: Analysis, oiled: Analysis, order: FiringOrder) -> Text
 
   compared = comparison(dry, oiled, order)
   "DRY\n{describe(dry, order)}\nWITH OIL\n{describe(oiled, order)}\nCOMPARED\n{compared}"
-}
-
-const check_option =
-  "Check the firing order, and --wasted-spark, which is for a pulse that comes twice in each cycle."
-
-fn wasted_spark_remedy(cylinders: Size) -> Str {
-  if cylinders % 2 == 0 { "add --wasted-spark" } else { "use --pulse none" }
-}
-
-fn misfit(count: F64, cylinders: Size, spark: Spark) -> Text {
-  found = "the humps don't fall into {cylinders} even slots, and there are about {count.to_fixed(0)} from one pulse to the next"
-  if spark == :wasted { return "{found} but one. {check_option}" }
-
-  // A wasted spark halves the count, except that noise adds peaks to a twin's long, flat troughs.
-  if cylinders > 2 and count > F64(cylinders.ceil_div(2)) {
-    return "{found}. Check the firing order."
-  }
-
-  "{found}. Check the firing order. If the engine has a wasted spark, {wasted_spark_remedy(cylinders)}."
-}
-
-pub fn explain(refusal: Refusal, order: FiringOrder, spark: Spark = :once) -> Text {
-  match refusal {
-    :rows_too_far_apart(interval) =>
-      "the rows are {interval.to_fixed(3)} s apart, which is too far to follow the "
-        + "humps. Record faster or, if the times are in milliseconds, put (ms) in their heading."
-    :not_cranking => "found no steady cranking. Crank for at least five seconds."
-    :clipped =>
-      "the current is stuck at its highest reading, so the humps are cut off. Use a higher "
-        + "range on the clamp or the logger."
-    :no_regular_humps => "found no steady timing pulse, and no regular humps in the current."
-    :humps_do_not_fit(count) => misfit(count, order.size(), spark)
-    :wasted_spark if spark == :wasted => "only every second slot has a hump. {check_option}"
-    :wasted_spark => "only every second slot has a hump, as with a wasted spark. If the engine has "
-      + "one, {wasted_spark_remedy(order.size())}. If not, check the firing order's length."
-    :too_fast(rpm) =>
-      "the timing pulse gives {rpm.to_fixed(0)} rpm, and cranking is never over {fastest_rpm}. "
-        + "Check that the pickup sees only one plug's lead."
-    :too_few_steps(spanned) =>
-      "the current is read in steps that are too coarse: a usual cycle spans "
-        + "{spanned.floor()}, and {steps.needed(order.size())} are needed. Use a lower range on the clamp or the logger."
-    :too_few_cycles(used, left_out) => {
-      // If the option is wrong, each cycle that's counted is really two, so there are few of them.
-      advice = match (spark, left_out.size > used) {
-        (:once, true) => "Check the firing order, and that the pulse comes once in each cycle."
-        (:once, false) => "Crank for longer."
-        (:wasted, true) => check_option
-        (:wasted, false) => "Crank for longer. {check_option}"
-      }
-
-      "found {used.with_noun("usable cycle", "usable cycles")}, and {min_cycles} are needed."
-        + "{left_out_text(left_out)} {advice}"
-    }
-  }
 }
