@@ -45,9 +45,8 @@ pub fn Analysis.used(self) -> Size { @cycles.size }
 // Whether each hump is known to be one of two cylinders.
 pub fn Analysis.is_paired(self) -> Bool { @timing == :timed and @spark == :wasted }
 
-// Why an analysis mustn't be reported. It's apart from `analyze`, since any other refusal of either
-// recording comes first.
-pub fn Analysis.refusal(self) -> Refusal? {
+// These two are apart from `analyze`, since any other refusal of either recording comes first.
+pub fn Analysis.speed_or_steps_refusal(self) -> Refusal? {
   // If the pulse is wrong then so are the cycles, and their steps say nothing.
   if @timing != :no_pulse and not (@rpm < fastest_rpm + 0.5) { return :too_fast(@rpm) }
   if not steps.are_enough(@steps_spanned, @findings.size) { return :too_few_steps(@steps_spanned) }

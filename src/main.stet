@@ -91,7 +91,7 @@ fn setup_of(options: Options) -> Setup {
   Setup { order, columns, spark: if options.wasted_spark { :wasted } else { :once } }
 }
 
-data Judged { recorded: Recording, analysis: Analysis }
+data Judged { file: cli.File, recorded: Recording, analysis: Analysis }
 
 fn refused(file: cli.File, refusal: Refusal, setup: Setup) -> Failure {
   Failure {
@@ -121,14 +121,33 @@ fn analyze_file(file: cli.File, setup: Setup) -> Judged {
     fail refused(file, refusal, setup)
   }
 
-  Judged { recorded, analysis: analyzed }
+  Judged { file, recorded, analysis: analyzed }
 }
 
-// The last check before a report.
-fn vet(file: cli.File, analyzed: Analysis, setup: Setup) {
-  claim succeeds == (analyzed.refusal() is none)
+fn check_speed_and_steps(judged: Judged, setup: Setup) {
+  claim succeeds == (judged.analysis.speed_or_steps_refusal() is none)
 
-  if analyzed.refusal() is some(refusal) { fail refused(file, refusal, setup) }
+  if judged.analysis.speed_or_steps_refusal() is some(refusal) {
+    fail refused(judged.file, refusal, setup)
+  }
+}
+
+// Returns the dry test, and then any oil test. Every refusal of a file comes from here, in the
+// order of these lines.
+fn judge_files(options: Options, setup: Setup) -> List<Judged> {
+  var tests: List<Judged> = [analyze_file(options.trace, setup)]
+  if options.oil is some(file) { tests.push(analyze_file(file, setup)) }
+
+  if tests is [dry, oiled] and dry.recorded.has_same_rows(oiled.recorded) {
+    fail Failure {
+      trouble: :bad_input,
+      message: "{dry.file.text()} and {oiled.file.text()} are the same recording. "
+        + "Record again with oil in the cylinders.",
+    }
+  }
+
+  for judged in tests { check_speed_and_steps(judged, setup) }
+  tests
 }
 
 fn run(options: Options) {
@@ -171,29 +190,16 @@ fn run(options: Options) {
   }
 
   // If either recording is refused, there's no report.
-  claim if analyze_file failed _ or vet failed _ { fails and io.with_stdout never called }
+  claim if analyze_file failed _ or check_speed_and_steps failed _ {
+    fails and io.with_stdout never called
+  }
 
   setup = setup_of(options)
-  dry = analyze_file(options.trace, setup)
-  text = match options.oil {
-    some(file) => {
-      oiled = analyze_file(file, setup)
-      if dry.recorded.has_same_rows(oiled.recorded) {
-        fail Failure {
-          trouble: :bad_input,
-          message: "{options.trace.text()} and {file.text()} are the same recording. "
-            + "Record again with oil in the cylinders.",
-        }
-      }
-
-      vet(options.trace, dry.analysis, setup)
-      vet(file, oiled.analysis, setup)
-      report.describe_both(dry.analysis, oiled.analysis, setup.order)
-    }
-    none => {
-      vet(options.trace, dry.analysis, setup)
-      report.describe(dry.analysis, setup.order)
-    }
+  tests = judge_files(options, setup)
+  text = if tests is [dry, oiled] {
+    report.describe_both(dry.analysis, oiled.analysis, setup.order)
+  } else {
+    report.describe(tests[0].analysis, setup.order)
   }
 
   io.with_stdout(print => print(text)) catch e {
