@@ -1,16 +1,14 @@
 // Takes one recording all the way to a finding for each slot.
 import ./battery
-import ./cranking
 import ./cycle { Cycle, Flaw }
 import ./defects
 import ./pulse { Pulses, Spark }
 import ./recording { Recording }
 import ./refusal { Refusal, fastest_rpm }
-import ./rows { Rows }
 import ./sensor { Sensor }
+import ./signal { Signal }
 import ./slots { Ripple }
-import ./spikes
-import ./steps { Steps }
+import ./steps
 import ./swaps
 import ./timed
 import ./trace { Span, Trace, mean, median }
@@ -54,11 +52,19 @@ pub fn Analysis.speed_or_steps_refusal(self) -> Refusal? {
   none
 }
 
+// Returns none if there's no steady pulse, or its column only follows the current. Nothing else
+// gets the raw recording. A spark can be briefer than a sample, and it's the spike in the raw
+// current that shows whether a leap in that column is only a voltage's.
+fn timing_pulses(recording: Recording, signal: Signal, spark: Spark) -> Pulses? {
+  pulses = try pulse.find(recording, signal.steady.span(), spark)
+
+  // The key and the surge give nearly any voltage a third value, but a late recording lacks them.
+  if not signal.sensor.is_guess and pulse.is_on_off(recording.pulse) { return pulses }
+  if battery.follows_current(recording, signal, pulses) { none } else { pulses }
+}
+
 // With fewer samples than this to a slot, a hump's height depends on where the rows happen to fall.
 const min_samples_per_slot = 6.0
-
-// In seconds. No engine's humps can be followed in samples that are further apart.
-const longest_usable_interval = 0.1
 
 // The cycles that were found in a trace, before any is judged.
 data Candidates { timing: Timing, ripple: Ripple, cycles: List<Span>, left_out: List<Flaw> }
@@ -101,14 +107,7 @@ fn untimed_candidates(steady: Trace, cylinders: Size) -> Candidates {
   }
 }
 
-fn judge(
-  rows: Rows,
-  logger: Steps,
-  sensor: Sensor,
-  candidates: Candidates,
-  cylinders: Size,
-  spark: Spark,
-) -> Analysis {
+fn judge(signal: Signal, candidates: Candidates, cylinders: Size, spark: Spark) -> Analysis {
   require if spark == :wasted { cylinders >= 2 and cylinders % 2 == 0 }
   claim if succeeds { result.spark == spark }
 
@@ -123,7 +122,7 @@ fn judge(
   var cycles = List<Cycle>(), spans = List<Span>(), left_out = copy candidates.left_out
   for span in candidates.cycles {
     if not ripple.covers(span, cylinders) { continue }
-    if defects.has_gap(rows, span, cylinders) {
+    if defects.has_gap(signal.rows, span, cylinders) {
       left_out.push(:gap)
       continue
     }
@@ -141,10 +140,12 @@ fn judge(
   Analysis {
     timing: candidates.timing,
     spark,
-    is_sensor_guessed: sensor.is_guess,
+    is_sensor_guessed: signal.sensor.is_guess,
     steady: ripple.trace.span(),
     rpm: 2 * 60 / mean(spans.map(span => span.length())),  // A four-stroke turns twice in a cycle.
-    steps_spanned: median(spans.map(span => logger.spanned_by(rows.currents_in(span)))),
+    steps_spanned: median(
+      spans.map(span => signal.logger.spanned_by(signal.rows.currents_in(span)))
+    ),
     cycles,
     left_out,
     findings,
@@ -195,39 +196,15 @@ pub fn analyze(recording: Recording, cylinders: Size, spark: Spark = :once) -> A
     any Sensor.of(_) returned found { result.is_sensor_guessed == found.is_guess }
   }
 
-  spiky = Trace.resample(recording.rows.times, recording.rows.currents)
-  if spiky.interval > longest_usable_interval { fail Refusal.rows_too_far_apart(spiky.interval) }
-
-  // Spikes go first, since they could pass for the key, the surge or a cut-off top.
-  logger = Steps.of(recording.rows.currents)
-  found_spikes = spikes.find_bulges(spiky, logger.size)
-  readings = spikes.bridged(spiky, found_spikes)
-  rows = recording.rows.mended(found_spikes, readings, logger)
-
-  // A reading that's carried over marks is so still that it could pass for the sensor's rest.
-  off_scale = spikes.longer_marks(recording.rows)
-  sensor = Sensor.of(readings.without(off_scale) else fail Refusal.clipped)
-  whole = sensor.currents(readings)
-  steady = cranking.steady_part(whole, off_scale) else {
-    // If even the troughs are off the scale, the marks hide all of the cranking.
-    is_hidden = off_scale.any(span => span.length() > cranking.longer_than_a_surge)
-    fail if is_hidden { Refusal.clipped } else { Refusal.not_cranking }
+  signal = Signal.of(recording.rows)
+  if defects.is_clipped(signal, cylinders) or defects.is_off_scale(signal, cylinders) {
+    fail Refusal.clipped
   }
 
-  if defects.is_clipped(rows, sensor, whole, steady, cylinders) { fail Refusal.clipped }
-  if defects.is_off_scale(rows, steady.span(), cylinders) { fail Refusal.clipped }
-
-  // The reading that's carried over a spike's marks is from the hump's side.
-  clean = spikes.without_leftovers(spikes.bridged(steady, spikes.find_marked(recording.rows)))
-
-  // The key and the surge give nearly any voltage a third value, but a late recording lacks them.
-  is_pickup = not sensor.is_guess and pulse.is_on_off(recording.pulse)
-  candidates = match pulse.find(recording, steady.span(), spark) {
-    some(pulses)
-      if is_pickup or not battery.follows_current(recording, sensor, whole, steady, pulses) =>
-        timed_candidates(clean, pulses, cylinders)
-    else => untimed_candidates(clean, cylinders)
+  candidates = match timing_pulses(recording, signal, spark) {
+    some(pulses) => timed_candidates(signal.humps(), pulses, cylinders)
+    none => untimed_candidates(signal.humps(), cylinders)
   }
 
-  judge(rows, logger, sensor, candidates, cylinders, spark)
+  judge(signal, candidates, cylinders, spark)
 }

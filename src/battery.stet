@@ -6,6 +6,7 @@
 import ./pulse { Pulses }
 import ./recording { Recording }
 import ./sensor { Sensor }
+import ./signal { Signal }
 import ./spikes
 import ./steps { Steps }
 import ./timed
@@ -136,16 +137,10 @@ fn leaps_clear(
   2 * leaps > pulses.times.size
 }
 
-// `whole` and its `steady` part are the sensor's currents, and `pulses` were found in that part.
-pub fn follows_current(
-  recording: Recording,
-  sensor: Sensor,
-  whole: Trace,
-  steady: Trace,
-  pulses: Pulses,
-) -> Bool {
-  samples = samples_of(whole, recording)
-  cranking = usual_level(during(steady.span(), samples))
+// The `pulses` were found in the signal's steady part.
+pub fn follows_current(recording: Recording, signal: Signal, pulses: Pulses) -> Bool {
+  samples = samples_of(signal.whole, recording)
+  cranking = usual_level(during(signal.steady.span(), samples))
   cycles = timed.between_pulses(pulses)
   height = median(cycles.map(cycle => {
     (first, end) = recording.rows.range_in(cycle)
@@ -154,8 +149,8 @@ pub fn follows_current(
   }))
 
   // A voltage's pulse may be two of its steps high, and then a move of one has to count.
-  if not moves_with_current(samples, steady, cycles, least: height / 3) { return false }
+  if not moves_with_current(samples, signal.steady, cycles, least: height / 3) { return false }
 
   slope = slope_of(samples.filter(sample => not sample.is_marked))
-  not leaps_clear(recording, sensor, slope, pulses, least: height / 2)
+  not leaps_clear(recording, signal.sensor, slope, pulses, least: height / 2)
 }

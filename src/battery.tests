@@ -11,5 +11,13 @@ test "a cycle may be briefer than the trace's interval" {
   rows = burst + [Row { time: 90, current: 100, pulse: 0 }]
   (recorded, whole) = (to_recording(rows), to_trace(rows))
   pulses = pulse.find(recorded, whole.span()) else panic("it's steady")
-  expect not follows_current(recorded, Sensor { rest: 0, is_reversed: false }, whole, whole, pulses)
+  signal = Signal {
+    rows: recorded.rows,
+    whole,
+    steady: whole,
+    sensor: Sensor { rest: 0, is_reversed: false },
+    logger: Steps.of(recorded.rows.currents),
+  }
+
+  expect not follows_current(recorded, signal, pulses)
 }

@@ -2,7 +2,7 @@
 import ./cranking { longer_than_a_surge }
 import ./marks { Run }
 import ./rows { Rows }
-import ./sensor { Sensor }
+import ./signal { Signal }
 import ./spikes
 import ./trace { Span, Trace, intervals, longest_glitch, mean, median, quantile, top }
 
@@ -52,9 +52,10 @@ fn highest_shown(whole: Trace, troughs: F64) -> F64 {
 }
 
 // The current in each row of a span, but for those above the spikes' ceiling.
-fn currents_in(recorded: Rows, sensor: Sensor, span: Span, ceiling: F64) -> List<F64> {
+fn currents_in(signal: Signal, span: Span, ceiling: F64) -> List<F64> {
+  recorded = signal.rows
   (first, end) = recorded.range_in(span)
-  var rows = recorded.currents[first..end].map(reading => sensor.current(reading))
+  var rows = recorded.currents[first..end].map(reading => signal.sensor.current(reading))
 
   // A spike's marks repeat one reading, which would add to a pile.
   for run in recorded.runs_in(span).filter(run => spikes.is_marked_spike(recorded, run)) {
@@ -102,34 +103,29 @@ fn is_stuck_at(rows: [F64], limit: F64) -> Bool {
 }
 
 // Whether the clamp or the logger was at the end of its range, which makes unequal humps look
-// equal. `whole` and its `steady` part are the sensor's currents.
-pub fn is_clipped(
-  recorded: Rows,
-  sensor: Sensor,
-  whole: Trace,
-  steady: Trace,
-  cylinders: Size,
-) -> Bool {
+// equal.
+pub fn is_clipped(signal: Signal, cylinders: Size) -> Bool {
+  steady = signal.steady
   troughs =
     median(steady.values.chunks(steady.samples_in(trough_spacing)).map(part => quantile(part, 0)))
   ceiling = spikes.ceiling(steady, troughs)
   span = steady.span()
-  rows = currents_in(recorded, sensor, span, ceiling)
+  rows = currents_in(signal, span, ceiling)
   if rows.size < 2 { return false }
 
   tops = top(rows)
   swing = tops - troughs
 
   // If the sensor showed the surge well above the humps, it had range to spare for them.
-  highest = highest_shown(whole, troughs)
+  highest = highest_shown(signal.whole, troughs)
   if highest > tops + widest_band * swing { return false }
 
   // A recording that begins at rest has a surge in it, which must have been cut off at `highest`.
-  has_surge = whole.values[0] < tops / 10
+  has_surge = signal.whole.values[0] < tops / 10
 
   // The end of a cut-off surge can be among the first steady rows, and would make a small pile.
   settled = after_first_second(span)
-  later = currents_in(recorded, sensor, settled, ceiling)
+  later = currents_in(signal, settled, ceiling)
   one_hump = hump_share(cylinders)
 
   // It also lets taller spikes count as rows, so it's the later humps that have to near the limit.
@@ -154,7 +150,9 @@ fn is_reached(run: Run, currents: [F64], scale: (F64, F64), change: F64) -> Bool
 
 // Whether the humps go off the scale. That makes no pile, since each run of marks takes a reading
 // of its own, so the marks are counted against a pile's limits.
-pub fn is_off_scale(recorded: Rows, steady: Span, cylinders: Size) -> Bool {
+pub fn is_off_scale(signal: Signal, cylinders: Size) -> Bool {
+  recorded = signal.rows
+  steady = signal.steady.span()
   runs = recorded.runs_in(steady)
   if runs.is_empty() { return false }
 
