@@ -1,16 +1,13 @@
 import random
+import ./edits { Shape, Spike, changed, in_steps, joined, lagged, limited, mark, marked, sensed }
 import ./engines {
-  Engine, Lapse, Row, dry_example, joined, lagged, limited, marked, sensed, to_csv, to_recording,
-  to_trace, with_spikes,
+  Engine, Lapse, Row, dry_example, sound_four, to_csv, to_recording, to_trace, weak_four,
 }
 import ./firing_order { FiringOrder }
 import ./oil { Effect }
 import ./physics { crank, with_idle }
 import ./reader
 import ./report
-
-const sound_four = Engine { heights: [1, 1, 1, 1] }
-const weak_four = Engine { heights: [1, 1, 0.6, 1] }
 
 fn analyzed(rows: [Row], cylinders: Size = 4) -> Analysis { analyze(to_recording(rows), cylinders) }
 
@@ -23,11 +20,6 @@ fn Analysis.matches(self, heights: [F64], tolerance: F64) -> Bool {
   List
     .filled_by(heights.size, slot => F64(@findings[slot].strength) - 1000 * heights[slot])
     .all(error => error.abs() <= tolerance)
-}
-
-// Changes the rows in a stretch of time.
-fn changed(rows: [Row], start: F64, end: F64, change: fn(Row) -> Row) -> List<Row> {
-  rows.map(row => if start <= row.time < end { change(row) } else { row })
 }
 
 test "each cylinder's strength is recovered" {
@@ -71,17 +63,9 @@ test "a cycle with an extra hump is left out" {
   expect analysis.matches(weak_four.heights, tolerance: 20)
 }
 
-// Adds to the current in the first row of each pulse, as the pickup's lead can.
-fn with_crosstalk(rows: [Row], amps: F64) -> List<Row> {
-  List.filled_by(rows.size, at => {
-    is_edge = at > 0 and rows[at].pulse > rows[at - 1].pulse
-    Row { ..rows[at], current: rows[at].current + if is_edge { amps } else { 0.0 } }
-  })
-}
-
 test "a spike from cylinder 1's spark doesn't condemn the other three" {
   rows = Engine { ..sound_four, rate: 200, noise: 1 }.rows()
-  expect analyzed(with_crosstalk(rows, 100)).weak_slots() == []
+  expect analyzed(Spike { amps: 100 }.at_pulses(rows)).weak_slots() == []
 }
 
 test "a missed or a stray pulse costs only the cycles beside it" {
@@ -215,9 +199,8 @@ test "a cycle in which the logger stalled is left out" {
 
 test "humps that were cut off are refused, but a surge that was is harmless" {
   rows = Engine { ..weak_four, sag: 0, noise: 1 }.rows()
-  expect analyzed(rows.map(row => Row { ..row, current: min(row.current, 155) })) fails :clipped
-  expect analyzed(rows.map(row => Row { ..row, current: min(row.current, 200) })).weak_slots()
-    == [2]
+  expect analyzed(limited(rows, 155, noise: 0)) fails :clipped
+  expect analyzed(limited(rows, 200, noise: 0)).weak_slots() == [2]
 }
 
 // A recording that stays at the limit for this long after the key. That's so near the small humps
@@ -262,7 +245,7 @@ test "in any engine, one weak cylinder is found and no other" (
     seed,
   }
 
-  // Without the pulse, a twin with a flat slot can't be told from a slow engine (NOTES.md).
+  // Without the pulse, a twin with a flat slot can't be told from a slow engine (README.md).
   if cylinders == 2 and not has_pulse and engine.heights[slot] < 0.3 { return }
 
   found = analyzed(engine.rows(), cylinders).weak_slots()
@@ -454,7 +437,7 @@ test "no spike at the pulse, of any size, changes which cylinder is weak" (
 
   // In fewer rows than these, a hump itself is little more than a spike.
   rate = each(max(200, 50 * session.cylinders), 1000)
-  rows = with_crosstalk(timed_session.rows(least_wait: 1, rate), F64(amps))
+  rows = Spike { amps: F64(amps) }.at_pulses(timed_session.rows(least_wait: 1, rate))
   expect timed_session.is_found_in(analyzed(rows, session.cylinders))
 }
 
@@ -488,30 +471,35 @@ test "a limit that's above the humps doesn't hide the weak cylinder" (session: S
   expect session.is_found_in(analyzed(sensed(cut, rest, gain), session.cylinders))
 }
 
-// What the logger's leads pick up from the ignition, whatever the clamp reads.
-data Interference { amps: SpikeAmps, milliseconds: SpikeLength, per_second: SpikeRate }
-
 type SpikeAmps = Int where 10 <= it <= 300
 type SpikeLength = Int where 1 <= it <= 5
 type SpikeRate = Int where 1 <= it <= 20
 
-fn Interference.added_to(self, rows: [Row]) -> List<Row> {
-  with_spikes(rows, F64(@amps), F64(@milliseconds) / 1000, spacing: 1 / F64(@per_second))
-}
-
-test "no brief spikes hide humps that are cut off" (session: Session, spikes: Interference) {
+test "no brief spikes hide humps that are cut off" (
+  session: Session,
+  amps: SpikeAmps,
+  milliseconds: SpikeLength,
+  per_second: SpikeRate,
+) {
   set_time_limit(120s)
+  spike = Spike { amps: F64(amps), seconds: F64(milliseconds) / 1000 }
   (rest, gain) = each((0.0, 1.0), (2.5, -0.004))
   rows = session.rows(least_wait: 1, rate: each(200, 1000))
-  cut = spikes.added_to(limited(rows, level_exceeded_by(rows, each(0.2, 0.6))))
+  cut = spike.repeated(limited(rows, level_exceeded_by(rows, each(0.2, 0.6))), 1 / F64(per_second))
   expect analyzed(sensed(cut, rest, gain), session.cylinders) fails :clipped
 }
 
-test "no brief spikes make whole humps look cut off" (session: Session, spikes: Interference) {
+test "no brief spikes make whole humps look cut off" (
+  session: Session,
+  amps: SpikeAmps,
+  milliseconds: SpikeLength,
+  per_second: SpikeRate,
+) {
   set_time_limit(120s)
+  spike = Spike { amps: F64(amps), seconds: F64(milliseconds) / 1000 }
   rows = session.rows(least_wait: 1)
   spared = limited(rows, level_exceeded_by(rows, 0) + 20)
-  expect not is_refused_as_clipped(spikes.added_to(spared), session.cylinders)
+  expect not is_refused_as_clipped(spike.repeated(spared, 1 / F64(per_second)), session.cylinders)
 }
 
 test "spikes that rise from the troughs to just above the humps aren't cut-off tops" {
@@ -527,9 +515,9 @@ test "spikes that rise from the troughs to just above the humps aren't cut-off t
   }
 
   rows = session.rows(least_wait: 1)
-  spikes = Interference { amps: 47, milliseconds: 3, per_second: 20 }
+  spike = Spike { amps: 47, seconds: 0.003 }
   spared = limited(rows, level_exceeded_by(rows, 0) + 20)
-  expect not is_refused_as_clipped(spikes.added_to(spared), session.cylinders)
+  expect not is_refused_as_clipped(spike.repeated(spared, spacing: 0.05), session.cylinders)
 }
 
 fn is_refused_as_clipped(rows: [Row], cylinders: Size) -> Bool {
@@ -576,10 +564,6 @@ test "without the pulse, humps that are 7 or 8 rows apart are regular" {
 
   rows = lagged(limited(engine.rows().filter(row => row.time < 9), 9999), 0.001)
   expect analyzed(rows, 10).weak_slots().size == 1
-}
-
-fn in_steps(rows: [Row], step: F64) -> List<Row> {
-  rows.map(row => Row { ..row, current: step * (row.current / step).round() })
 }
 
 test "humps that are cut off are refused even in coarse steps" {
@@ -901,18 +885,15 @@ test "troughs that go off the bottom of the scale are refused too" {
   expect analyzed(marked(upside_down, -135)) fails :clipped
 }
 
-fn as_mark(row: Row) -> Row { Row { ..row, current: F64.infinity() } }
-
 test "one stretch of marks costs nothing until it's a tenth of the steady rows" {
   rows = Engine { ..weak_four, noise: 1 }.rows()
-  expect analyzed(changed(rows, 3, 3.45, as_mark)).weak_slots() == [2]
-  expect analyzed(changed(rows, 3, 3.6, as_mark)) fails :clipped
+  expect analyzed(changed(rows, 3, 3.45, row => Row { ..row, current: mark })).weak_slots() == [2]
+  expect analyzed(changed(rows, 3, 3.6, row => Row { ..row, current: mark })) fails :clipped
 }
 
 test "a scale that only covers the humps doesn't have them read upside down" {
   engine = Engine { ..weak_four, noise: 1, idle: 1.2, surge_decay: each(0.05, 0.12, 0.3) }
-  rows = marked(engine.rows(), each(180.0, 250.0))
-    .map(row => if row.current < 100 { as_mark(row) } else { row })
+  rows = marked(engine.rows(), each(180.0, 250.0), lowest: 100)
   analysis = analyzed(rows)
   expect analysis.weak_slots() == [2] and analysis.is_sensor_guessed
 
@@ -931,7 +912,7 @@ test "marks that last to the end of the file condemn nothing" {
   set_time_limit(120s)
   rows = with_idle(crank([1, 0.55, 1, 1], flywheel: 0.25), before: 2, after: 1)
   first = 2.5 + 0.1 * F64(each(0..50))
-  analysis = analyzed(changed(rows, first, 99, as_mark)) catch _ {
+  analysis = analyzed(changed(rows, first, 99, row => Row { ..row, current: mark })) catch _ {
     expect first < 5.5
     return
   }
@@ -948,74 +929,42 @@ test "a sensor's rest isn't judged as cranking if that's nearly all off the scal
 
 test "no spikes that are off the scale change which cylinder is weak" (
   session: Session,
-  spikes: Interference,
+  milliseconds: SpikeLength,
+  per_second: SpikeRate,
 ) {
   set_time_limit(120s)
   (rest, gain) = each((0.0, 1.0), (2.5, -0.004))
   rows = session.rows(least_wait: 1, rate: each(max(200, 50 * session.cylinders), 1000))
-  spiked = Interference { ..spikes, amps: 300 }.added_to(rows)
+  spiked =
+    Spike { amps: 300, seconds: F64(milliseconds) / 1000 }.repeated(rows, 1 / F64(per_second))
   cut = marked(spiked, level_exceeded_by(rows, 0) + each(10.0, 100.0))
   expect session.is_found_in(analyzed(sensed(cut, rest, gain), session.cylinders))
-}
-
-// Makes marks of this many rows at each pulse.
-fn with_marked_sparks(take rows: List<Row>, length: Int) -> List<Row> {
-  for at in 1..rows.size - length {
-    if rows[at].pulse > rows[at - 1].pulse {
-      for edit row in rows[at..at + length] { row = as_mark(row) }
-    }
-  }
-
-  rows
 }
 
 test "marks at the pulse change no verdict, though it comes near a hump's tip" (session: Session) {
   set_time_limit(120s)
   timed_session = Session { ..session, has_pulse: true }
-  rows = timed_session.rows(least_wait: 1, rate: max(200, 50 * session.cylinders))
-  cut = marked(with_marked_sparks(rows, each(1, 2)), level_exceeded_by(rows, 0) + each(5.0, 999.0))
+  rate = max(200, 50 * session.cylinders)
+  rows = timed_session.rows(least_wait: 1, rate)
+  spike = Spike { amps: mark, seconds: each(0.5, 1.5) / F64(rate) }  // It's in one row, or two.
+  cut = marked(spike.at_pulses(rows), level_exceeded_by(rows, 0) + each(5.0, 999.0))
   expect timed_session.is_found_in(analyzed(cut, session.cylinders))
 }
 
 test "a spike's marks don't make a pile of the broad hump after a dead cylinder" {
   rows = with_idle(crank(seals_with(8, [7], 0.3), flywheel: 0.15), before: 1, after: 0)
-  expect analyzed(with_marked_sparks(rows, each(2, 5, 10)), 8).weak_slots() == [7]
+  spike = Spike { amps: mark, seconds: each(0.0015, 0.0045, 0.0095) }  // It's in 2, 5 or 10 rows.
+  expect analyzed(spike.at_pulses(rows), 8).weak_slots() == [7]
 }
 
-type SpikeShape = square | climbing | falling | ringing
 type SpikeMicroseconds = Int where 100 <= it <= 3000
 type Rate = Int where 200 <= it <= 5000
 
-// What a spark adds to the current, from the first row of each pulse.
-data Spike { amps: Amps, microseconds: SpikeMicroseconds, shape: SpikeShape }
-
-fn Spike.added_to(self, take rows: List<Row>) -> List<Row> {
-  var spark = -1.0
-  for at in 1..rows.size {
-    if rows[at].pulse > rows[at - 1].pulse { spark = rows[at].time }
-
-    passed = (rows[at].time - spark) / (F64(@microseconds) / 1e6)
-    if passed > 1 { continue }
-
-    rows[at].current += F64(@amps) * match @shape {
-      :square => 1.0
-      :climbing => 0.2 + 0.8 * passed
-      :falling => 1 - passed
-      :ringing => (10 * passed).cos()
-    }
-  }
-
-  rows
-}
-
-// Makes marks of the currents that are beyond either end of a scale.
-fn on_scale(rows: [Row], lowest: F64, highest: F64) -> List<Row> {
-  rows.map(row => if lowest <= row.current <= highest { row } else { as_mark(row) })
-}
-
 test "at any fit rate, a recording reads the same with a spike of up to 3 ms at the spark" (
   session: Session,
-  spike: Spike,
+  amps: Amps,
+  microseconds: SpikeMicroseconds,
+  shape: Shape,
   drawn: Rate,
   has_marks: Bool,
 ) {
@@ -1030,9 +979,10 @@ test "at any fit rate, a recording reads the same with a spike of up to 3 ms at 
     seed: session.seed,
   }
 
+  spike = Spike { amps: F64(amps), seconds: F64(microseconds) / 1e6, shape }
   (lowest, highest) = if has_marks { (-20.0, 250.0) } else { (-9999.0, 9999.0) }
-  without = analyzed(on_scale(engine.rows(), lowest, highest), session.cylinders)
-  analysis = analyzed(on_scale(spike.added_to(engine.rows()), lowest, highest), session.cylinders)
+  without = analyzed(marked(engine.rows(), highest, lowest), session.cylinders)
+  analysis = analyzed(marked(spike.at_pulses(engine.rows()), highest, lowest), session.cylinders)
   expect analysis.timing == :timed and analysis.weak_slots() == [session.slot()]
   expect analysis.matches(without.findings.map(finding => F64(finding.strength) / 1000), 50)
 }
@@ -1043,12 +993,12 @@ test "in a simulated engine, a tall spike costs no report, whatever the sensor a
   set_time_limit(120s)
   (rest, gain) = each((0.0, 1.0), (2.5, -0.004))
   rows = rig.rows(rig.seals(0.5), least_wait: 0.01)
-  spike = Spike { amps: each(600, -600), microseconds: 3000, shape: :climbing }
+  spike = Spike { amps: each(600.0, -600.0), seconds: 0.003, shape: :climbing }
   top = level_exceeded_by(rows, 0) + 20
   cut = if each(true, false) {
-    marked(spike.added_to(rows), top)
+    marked(spike.at_pulses(rows), top)
   } else {
-    spike.added_to(limited(rows, top))
+    spike.at_pulses(limited(rows, top))
   }
 
   analysis = analyzed(sensed(cut, rest, gain), rig.cylinders)
@@ -1060,7 +1010,7 @@ test "a row that catches each spark's spike at the top of the scale isn't a hump
   var rows = marked(engine.rows(), 400)
   for at in 4000..13_900 by 120 {
     rows[at].current = 400
-    for edit row in rows[at + 1..at + 6] { row = as_mark(row) }
+    for edit row in rows[at + 1..at + 6] { row.current = mark }
   }
 
   expect analyzed(rows, 8).weak_slots() == [2]
@@ -1069,7 +1019,8 @@ test "a row that catches each spark's spike at the top of the scale isn't a hump
 test "three marks at a hump's tip are bridged, even in slow rows" {
   rows =
     Engine { heights: List.filled(6, 1.0), rpm: 250, idle: 1, rate: 200, pulse_lead: 0.2 }.rows()
-  expect analyzed(with_marked_sparks(rows, 3), 6).matches(List.filled(6, 1.0), tolerance: 30)
+  spike = Spike { amps: mark, seconds: 0.0125 }
+  expect analyzed(spike.at_pulses(rows), 6).matches(List.filled(6, 1.0), tolerance: 30)
 }
 
 type Millivolts = Int where 1 <= it <= 2000
@@ -1119,7 +1070,7 @@ test "a real pulse counts, with or without a battery's ripple under it" (
   gain = (if is_tall { 6.0 } else { 1.0 }) * if goes_down { -1.0 } else { 1.0 }
   rippled = rows.map(row => Row { ..row, pulse: gain * row.pulse + battery.volts(row) })
 
-  // A pulse has always had to be ten times its column's usual noise, which 5 V may not be here. Nor
+  // A pulse has to be ten times its column's usual noise, which 5 V may not be here. Nor
   // can it be told from a voltage's flicker unless it leaps three steps, against a step of ripple.
   is_lost =
     pulse.find(to_recording(rippled), plain.steady) != pulse.find(to_recording(rows), plain.steady)
@@ -1158,7 +1109,7 @@ test "a voltage is no pulse, however late it begins, unless it has two values an
 }
 
 test "a spike is a pulse only if its column leaps by more than the current says" {
-  rows = with_crosstalk(Engine { ..leaky_twin, pulse_lead: 0.1 }.rows(), 400)
+  rows = Spike { amps: 400 }.at_pulses(Engine { ..leaky_twin, pulse_lead: 0.1 }.rows())
   (pulse_share, timing) = each((0.0, Timing.no_pulse), (1.0, Timing.timed))
   with_volts =
     rows.map(row => Row { ..row, pulse: 12.6 - 0.01 * row.current - pulse_share * row.pulse })
@@ -1236,7 +1187,7 @@ test "a damaged recording is judged or refused, and never panics" (
     first = Int(damage.at) % rows.size
     for edit row in rows[first..min(first + Int(damage.rows), rows.size)] {
       row = Row { ..row, current: F64(damage.current), pulse: F64(damage.pulse) }
-      if damage.is_marked { row = as_mark(row) }
+      if damage.is_marked { row.current = mark }
     }
   }
 

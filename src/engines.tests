@@ -22,6 +22,9 @@ pub data Engine {
   lapses: List<Lapse> = [],
 }
 
+pub const sound_four = Engine { heights: [1, 1, 1, 1] }
+pub const weak_four = Engine { heights: [1, 1, 0.6, 1] }
+
 // One hump that doesn't have its usual height, as when a valve sticks now and then.
 pub data Lapse { cycle: Int, slot: Int, height: F64 }
 
@@ -69,8 +72,10 @@ pub fn Engine.rows(self) -> List<Row> {
   rows
 }
 
-pub fn to_csv(rows: [Row]) -> Text {
-  "time,current,pulse\n" + rows.map(row => "{row.time},{row.current},{row.pulse}\n").join("")
+// An infinite current is written as `mark`.
+pub fn to_csv(rows: [Row], mark: Str = "inf") -> Text {
+  lines = rows.map(row => "{row.time},{row.current},{row.pulse}\n")
+  "time,current,pulse\n" + lines.join("").replace("inf", mark)
 }
 
 pub fn to_recording(rows: [Row]) -> Recording {
@@ -96,46 +101,3 @@ fn rows_of(text: Str) -> List<Row> {
 // The README's engine, in which the third to fire is weak, and recovers with oil.
 pub fn dry_example() -> List<Row> { rows_of(dry_csv) }
 pub fn oiled_example() -> List<Row> { rows_of(oiled_csv) }
-
-// What a sensor reads if it rests at `rest`, and moves by `gain` for each amp.
-pub fn sensed(rows: [Row], rest: F64, gain: F64) -> List<Row> {
-  rows.map(row => Row { ..row, current: rest + gain * row.current })
-}
-
-// What a logger that adds up to `noise` amps either way reads from a clamp that stops at `limit`.
-pub fn limited(rows: [Row], limit: F64, noise: F64 = 0.5) -> List<Row> {
-  var rng = random.new(rows.size)
-  rows.map(row => Row { ..row, current: min(row.current, limit) + noise * (2 * rng.float() - 1) })
-}
-
-// What a scope writes if its scale ends at `limit`. An infinite current is printed as a mark.
-pub fn marked(rows: [Row], limit: F64) -> List<Row> {
-  rows.map(row => if row.current > limit { Row { ..row, current: F64.infinity() } } else { row })
-}
-
-// What a slow sensor reads, if it covers 63% of a sudden change in `lag` seconds.
-pub fn lagged(take rows: List<Row>, lag: F64) -> List<Row> {
-  for at in 1..rows.size {
-    before = rows[at - 1]
-    left = ((before.time - rows[at].time) / lag).exp()
-    rows[at].current += left * (before.current - rows[at].current)
-  }
-
-  rows
-}
-
-// Adds a spike of `amps` that lasts `length` seconds, or one row, in every `spacing` seconds.
-pub fn with_spikes(take rows: List<Row>, amps: F64, length: F64, spacing: F64) -> List<Row> {
-  lasts = max(length, rows[1].time - rows[0].time)
-  for edit row in rows {
-    if row.time.floor_mod(spacing) >= spacing - lasts { row.current += amps }
-  }
-
-  rows
-}
-
-// One recording that goes on into another.
-pub fn joined(first: [Row], second: [Row]) -> List<Row> {
-  later = first[first.size - 1].time + first[1].time - first[0].time
-  first + second.map(row => Row { ..row, time: row.time + later })
-}

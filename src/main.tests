@@ -1,12 +1,12 @@
 // These tests run the real main on a simulated machine.
 import server/scenarios { CommandResult, run_command }
-import ./engines {
-  Engine, Lapse, Row, dry_example, limited, marked, oiled_example, sensed, to_csv, with_spikes,
-}
+import ./edits { Spike, in_steps, limited, marked, sensed }
+import ./engines { Engine, Lapse, Row, dry_example, oiled_example, to_csv }
 import ./physics { crank, with_idle }
 import ./samples
 
-const weak_four = Engine { heights: [1, 0.9, 0.6, 1], rate: 200 }
+// Its third to fire is weak, and its second is a little worn.
+const uneven_four = Engine { heights: [1, 0.9, 0.6, 1], rate: 200 }
 
 // Runs a test's commands on a machine that has a recording of each engine.
 fn with_recordings(files: [(Str, Engine)], scene: fn()) {
@@ -22,7 +22,7 @@ fn refusal(exit_code: u8, message: Str) -> CommandResult {
 
 // The sag shrinks these humps by 1% within each cycle, which shows in the last two rows.
 test "the weak cylinder is named by the firing order" with scenarios {
-  with_recordings([("dry", weak_four)], () => {
+  with_recordings([("dry", uneven_four)], () => {
     expect run_command("dry --order 1-3-4-2") == CommandResult {
       stdout: """
         Steady cranking from 1.1 s to 6.3 s, at 189 rpm.
@@ -45,7 +45,7 @@ test "the weak cylinder is named by the firing order" with scenarios {
 }
 
 test "a sound engine has no weak cylinder" with scenarios {
-  with_recordings([("dry", Engine { ..weak_four, heights: [1, 0.9, 0.85, 1] })], () => {
+  with_recordings([("dry", Engine { ..uneven_four, heights: [1, 0.9, 0.85, 1] })], () => {
     expect run_command("dry --order 1342").stdout
       .ends_with("\n\nNothing is low in most cycles, so no cylinder is called weak.\n")
   })
@@ -171,7 +171,7 @@ test "a sound twin with a wasted spark isn't condemned without a warning" with s
 }
 
 test "a trace that can't be judged exits with 1" with scenarios {
-  with_recordings([("dry", weak_four), ("short", Engine { ..weak_four, seconds: 2.7 })], () => {
+  with_recordings([("dry", uneven_four), ("short", Engine { ..uneven_four, seconds: 2.7 })], () => {
     expect run_command("short --order 1342")
       == refusal(1, "short: found 2 usable cycles, and 3 are needed. Crank for longer.")
     expect run_command("dry --order 153624") == refusal(
@@ -194,10 +194,10 @@ test "a bad file or firing order exits with 2" with scenarios {
   })
 }
 
-const untimed_four = Engine { ..weak_four, pulse_lead: none }
+const untimed_four = Engine { ..uneven_four, pulse_lead: none }
 
 test "without a pulse that can be trusted, no cylinder is named" with scenarios {
-  between = Engine { ..weak_four, pulse_lead: 0.65 }
+  between = Engine { ..uneven_four, pulse_lead: 0.65 }
   with_recordings([("silent", untimed_four), ("between", between)], () => {
     two_columns = untimed_four.rows().map(row => "{row.time},{row.current}\n").join("")
     scenarios.write_file("absent", two_columns)
@@ -219,7 +219,7 @@ test "without the pulse, a clean result comes with its warnings" with scenarios 
 
 // Smoothing lets each hump take about a point from each of its neighbors.
 test "the oil test tells rings from valves" with scenarios {
-  dry = Engine { ..weak_four, heights: [1, 0.5, 0.6, 1], sag: 0 }
+  dry = Engine { ..uneven_four, heights: [1, 0.5, 0.6, 1], sag: 0 }
   oiled = Engine { ..dry, heights: [1, 0.95, 0.6, 1], ripple: 50, rpm: 180 }
   with_recordings([("dry", dry), ("oiled", oiled)], () => {
     (_, compared) = run_command("dry --order 1342 --oil oiled").stdout.cut_text("COMPARED\n")
@@ -239,7 +239,7 @@ test "the oil test tells rings from valves" with scenarios {
 
 test "the tests aren't matched unless both have the pulse" with scenarios {
   again = Engine { ..untimed_four, rpm: 190 }
-  with_recordings([("timed", weak_four), ("untimed", untimed_four), ("again", again)], () => {
+  with_recordings([("timed", uneven_four), ("untimed", untimed_four), ("again", again)], () => {
     for (dry, oiled) in [("timed", "untimed"), ("untimed", "timed"), ("untimed", "again")] {
       expect run_command("{dry} --order 1342 --oil {oiled}").stdout.ends_with(
         "COMPARED\nThe tests can't be matched cylinder by cylinder unless both have the timing pulse.\n"
@@ -249,7 +249,7 @@ test "the tests aren't matched unless both have the pulse" with scenarios {
 }
 
 test "an oil test that can't be judged is refused by its name" with scenarios {
-  with_recordings([("dry", weak_four), ("short", Engine { ..weak_four, seconds: 2.7 })], () => {
+  with_recordings([("dry", uneven_four), ("short", Engine { ..uneven_four, seconds: 2.7 })], () => {
     expect run_command("dry --order 1342 --oil short")
       == refusal(1, "short: found 2 usable cycles, and 3 are needed. Crank for longer.")
   })
@@ -397,7 +397,7 @@ test "an oil test is refused exactly when its numbers are the dry test's" (
 
 test "a file that's given twice is first reported as bad, or as one that can't be judged"
     with scenarios {
-  with_recordings([("short", Engine { ..weak_four, seconds: 2.7 })], () => {
+  with_recordings([("short", Engine { ..uneven_four, seconds: 2.7 })], () => {
     scenarios.write_file("bad", "0,1\n1,x\n")
     expect run_command("bad --order 1342 --oil bad")
       == refusal(2, "bad: line 2: the current isn't a number in range")
@@ -795,12 +795,9 @@ test "a sound twin with a wasted spark gets the warning about its speed, however
   })
 }
 
-// An infinite current is printed as `inf`, which is a mark already.
-fn with_marks(rows: [Row], mark: Str) -> Text { to_csv(rows).replace("inf", mark) }
-
 test "a surge that's off the scale doesn't cost the report" with scenarios {
   with_recordings([], () => {
-    scope = with_marks(samples.surge_four(), "∞")
+    scope = to_csv(samples.surge_four(), mark: "∞")
       .replace("time,current,pulse", "Time,Channel A,Channel B\n(s),(A),(V)\n")
     scenarios.write_file("scope.csv", scope)
     expect run_command("scope.csv --order 1-3-4-2") == CommandResult {
@@ -847,8 +844,8 @@ test "a reversed clamp's marks are read from the column that's chosen" with scen
 
 test "both recordings may have marks" with scenarios {
   with_recordings([], () => {
-    scenarios.write_file("dry.csv", with_marks(samples.surge_dry(), "Infinity"))
-    scenarios.write_file("oiled.csv", with_marks(samples.surge_oiled(), "+INF"))
+    scenarios.write_file("dry.csv", to_csv(samples.surge_dry(), mark: "Infinity"))
+    scenarios.write_file("oiled.csv", to_csv(samples.surge_oiled(), mark: "+INF"))
     expect run_command("dry.csv --order 1-3-4-2 --oil oiled.csv --wasted-spark") == CommandResult {
       stdout: """
         DRY
@@ -893,7 +890,7 @@ test "both recordings may have marks" with scenarios {
 
 test "a spark's spike that's off the scale doesn't cost the report" with scenarios {
   with_recordings([], () => {
-    scenarios.write_file("spikes.csv", with_marks(samples.spikes(), "inf"))
+    scenarios.write_file("spikes.csv", to_csv(samples.spikes(), mark: "inf"))
     expect run_command("spikes.csv --order 1-3-4-2") == CommandResult {
       stdout: """
         Steady cranking from 1.8 s to 7.0 s, at 189 rpm.
@@ -914,8 +911,8 @@ test "a spark's spike that's off the scale doesn't cost the report" with scenari
 
 test "files that differ only in how their marks are written are the same recording" with scenarios {
   with_recordings([], () => {
-    scenarios.write_file("dry.csv", with_marks(samples.surge_four(), "∞"))
-    scenarios.write_file("copy.csv", with_marks(samples.surge_four(), each("9.9e37", "-∞")))
+    scenarios.write_file("dry.csv", to_csv(samples.surge_four(), mark: "∞"))
+    scenarios.write_file("copy.csv", to_csv(samples.surge_four(), mark: each("9.9e37", "-∞")))
     expect run_command("dry.csv --order 1-3-4-2 --oil copy.csv")
       == same_recording("dry.csv", "copy.csv")
   })
@@ -947,7 +944,7 @@ test "marks don't excuse a bad current, a pulse that's off the scale, or having 
 test "humps that go off the scale are refused, in either recording" with scenarios {
   with_recordings([], () => {
     scenarios.write_file("dry", to_csv(dry_example()))
-    scenarios.write_file("cut", with_marks(marked(dry_example(), each(100.0, 130.0, 140.0)), "∞"))
+    scenarios.write_file("cut", to_csv(marked(dry_example(), each(100.0, 130.0, 140.0)), mark: "∞"))
     expect run_command("cut --order 1342") == refusal(1, "cut: {cut_off}")
     expect run_command("dry --order 1342 --oil cut") == refusal(1, "cut: {cut_off}")
   })
@@ -1019,7 +1016,7 @@ test "a five's leak still points to a valve, however low it reads" with scenario
 
 test "a spike of 2 ms in fast rows doesn't condemn a sound six" with scenarios {
   with_recordings([], () => {
-    scenarios.write_file("spikes.csv", with_marks(samples.fast_six(), "∞"))
+    scenarios.write_file("spikes.csv", to_csv(samples.fast_six(), mark: "∞"))
     expect run_command("spikes.csv --order 1-5-3-6-2-4") == CommandResult {
       stdout: """
         Steady cranking from 0.7 s to 4.6 s, at 209 rpm.
@@ -1042,7 +1039,7 @@ test "a spike of 2 ms in fast rows doesn't condemn a sound six" with scenarios {
 
 test "a spike that climbs and then goes off the scale doesn't hide a weak cylinder" with scenarios {
   with_recordings([], () => {
-    scenarios.write_file("spikes.csv", with_marks(samples.fast_four(), "∞"))
+    scenarios.write_file("spikes.csv", to_csv(samples.fast_four(), mark: "∞"))
     expect run_command("spikes.csv --order 1-3-4-2") == CommandResult {
       stdout: """
         Steady cranking from 0.7 s to 4.6 s, at 200 rpm.
@@ -1084,24 +1081,6 @@ test "steps of 8 A don't condemn an eight's sound cylinder" with scenarios {
 type Cylinders = Int where 2 <= it <= 12
 type StepCount = Int where 4 <= it <= 30
 
-// One hump is weak, and a sound one is 40 A and this many steps high.
-fn stepped(cylinders: Size, steps: Int, has_pulse: Bool = true, spikes: F64? = none) -> List<Row> {
-  engine = Engine {
-    heights: List.filled_by(cylinders, slot => if slot == 1 { 0.35 } else { 1 }),
-    sag: 0,
-    pulse_lead: if has_pulse { 0.1 } else { none },
-  }
-
-  rows = if spikes is some(spacing) {
-    with_spikes(engine.rows(), 200, 0.002, spacing)
-  } else {
-    engine.rows()
-  }
-
-  step = 40 / F64(steps)
-  rows.map(row => Row { ..row, current: 130 + step * ((row.current - 130) / step).round() })
-}
-
 fn order_of(cylinders: Size) -> Text { List.filled_by(cylinders, at => "{at + 1}").join("-") }
 
 test "a recording is refused under 6 steps a cycle, or from seven cylinders up 10, and else is right" (
@@ -1115,9 +1094,19 @@ test "a recording is refused under 6 steps a cycle, or from seven cylinders up 1
   steps = each(needed - 1, needed, drawn)
   (rest, gain) = each((0.0, 1.0), (2.5, -0.004))
 
+  // One hump is weak, and a sound one rises from 130 A to 170 A.
+  var rows = Engine {
+    heights: List.filled_by(cylinders, slot => if slot == 1 { 0.35 } else { 1 }),
+    sag: 0,
+    pulse_lead: if has_pulse { 0.1 } else { none },
+  }.rows()
+
   // A spike adds nothing to the humps' steps, wherever it comes in the cycle.
-  rows =
-    stepped(cylinders, steps, has_pulse, spikes: if has_spikes { each(0.6, 0.31) } else { none })
+  if has_spikes {
+    rows = Spike { amps: 200, seconds: 0.002 }.repeated(rows, spacing: each(0.6, 0.31))
+  }
+
+  rows = in_steps(rows, 40 / F64(steps), through: 130)
   with_recordings([], () => {
     scenarios.write_file("dry", to_csv(sensed(rows, rest, gain)))
     ended = run_command("dry --order {order_of(cylinders)}")
@@ -1131,21 +1120,27 @@ test "a recording is refused under 6 steps a cycle, or from seven cylinders up 1
 }
 
 test "either recording is refused for its steps, but any other refusal comes first" with scenarios {
-  with_recordings([("fine", weak_four), ("short", Engine { ..weak_four, seconds: 2.7 })], () => {
-    scenarios.write_file("coarse", to_csv(stepped(4, 5)))
-    too_coarse = refusal(
-      1,
-      "coarse: the current is read in steps that are too coarse: a usual cycle spans 5, and 6 are "
-        + "needed. Use a lower range on the clamp or the logger.",
-    )
+  with_recordings(
+    [("fine", uneven_four), ("short", Engine { ..uneven_four, seconds: 2.7 })],
+    () => {
+      scenarios.write_file(
+        "coarse",
+        to_csv(in_steps(Engine { heights: [1, 0.35, 1, 1], sag: 0 }.rows(), 8, through: 130)),
+      )
+      too_coarse = refusal(
+        1,
+        "coarse: the current is read in steps that are too coarse: a usual cycle spans 5, and 6 are "
+          + "needed. Use a lower range on the clamp or the logger.",
+      )
 
-    expect run_command("coarse --order 1342 --oil fine") == too_coarse
-    expect run_command("fine --order 1342 --oil coarse") == too_coarse
-    expect run_command("coarse --order 153624").stderr.contains("don't fall into 6 even slots")
-    expect run_command("coarse --order 1342 --oil short") == run_command("short --order 1342")
-    expect run_command("coarse --order 1342 --oil gone") == run_command("gone --order 1342")
-    expect run_command("coarse --order 1342 --oil coarse") == same_recording("coarse", "coarse")
-  })
+      expect run_command("coarse --order 1342 --oil fine") == too_coarse
+      expect run_command("fine --order 1342 --oil coarse") == too_coarse
+      expect run_command("coarse --order 153624").stderr.contains("don't fall into 6 even slots")
+      expect run_command("coarse --order 1342 --oil short") == run_command("short --order 1342")
+      expect run_command("coarse --order 1342 --oil gone") == run_command("gone --order 1342")
+      expect run_command("coarse --order 1342 --oil coarse") == same_recording("coarse", "coarse")
+    },
+  )
 }
 
 test "a battery's voltage isn't taken for a twin's timing pulse" with scenarios {
@@ -1180,7 +1175,7 @@ test "a pickup on the coil's lead doesn't condemn a sound eight" with scenarios 
 test "a pulse is refused over 600 rpm, even if it's wasted or between humps" with scenarios {
   (pulse_lead, wastes_spark) = each((0.1, false), (0.1, true), (0.65, false))
   options = "--order 1342{if wastes_spark { " --wasted-spark" } else { "" }}"
-  limit = Engine { ..weak_four, rpm: 600, sag: 0, rate: 1000, pulse_lead, wastes_spark }
+  limit = Engine { ..uneven_four, rpm: 600, sag: 0, rate: 1000, pulse_lead, wastes_spark }
   with_recordings([("limit", limit), ("fast", Engine { ..limit, rpm: 601 })], () => {
     expect run_command("limit {options}").stdout.contains("at 600 rpm")
     expect run_command("fast {options}") == refusal(
@@ -1193,9 +1188,10 @@ test "a pulse is refused over 600 rpm, even if it's wasted or between humps" wit
   })
 }
 
-test "either recording is refused for its speed, but only after the older refusals" with scenarios {
-  fast = Engine { ..weak_four, rpm: 700, rate: 1000 }
-  with_recordings([("dry", weak_four), ("fast", fast)], () => {
+test "either recording is refused for its speed, but a bad file or a copy comes first"
+    with scenarios {
+  fast = Engine { ..uneven_four, rpm: 700, rate: 1000 }
+  with_recordings([("dry", uneven_four), ("fast", fast)], () => {
     expect is_refused_for(run_command("dry --order 1342 --oil fast"), "fast", about_pickup)
     expect is_refused_for(run_command("fast --order 1342 --oil dry"), "fast", about_pickup)
     expect run_command("fast --order 1342 --oil gone") == run_command("gone --order 1342")

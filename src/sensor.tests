@@ -1,14 +1,11 @@
-import ./engines { Engine, Row, dry_example, lagged, limited, sensed, to_trace }
+import ./edits { changed, lagged, limited, sensed }
+import ./engines { Engine, Row, dry_example, to_trace, weak_four }
 import ./physics { crank }
 
-const four = Engine { heights: [1, 1, 0.6, 1], noise: 1, rate: 200 }
+const four = Engine { ..weak_four, noise: 1, rate: 200 }
 const zeroed = Sensor { rest: 0, is_reversed: false, is_guess: true }
 
 fn sensor_of(rows: [Row]) -> Sensor { Sensor.of(to_trace(rows)) }
-
-fn with_currents(rows: [Row], current: fn(Row) -> F64) -> List<Row> {
-  rows.map(row => Row { ..row, current: current(row) })
-}
 
 // Whether a logger whose counts fall from 512 is recognized in these rows.
 fn shows_its_sensor(rows: [Row]) -> Bool {
@@ -24,15 +21,16 @@ test "a clamp that's on backwards gives the same trace" {
 
 test "one row before the key is enough, even if the surge is cut off" {
   limit = each(130.0, 250.0, 999.0)
-  rows = with_currents(dry_example(), row => min(row.current, limit))
+  rows = limited(dry_example(), limit, noise: 0)
   expect shows_its_sensor(rows[each(0, 27, 28, 29, 30)..])
 }
 
 test "a slow sensor with a cut-off surge is recognized by a long wait, or by the release" {
   (idle, end) = each((1.5, 7.0), (0.5, 9.0))
   rows = Engine { ..four, idle }.rows().filter(row => row.time < end)
-  expect shows_its_sensor(with_currents(rows, row => {
-    min(row.current, 190) * ((row.time - idle) / 0.06).clamp(0, 1)
+  expect shows_its_sensor(rows.map(row => Row {
+    ..row,
+    current: min(row.current, 190) * ((row.time - idle) / 0.06).clamp(0, 1),
   }))
 }
 
@@ -45,14 +43,15 @@ test "a wait of exactly one second is a long one" {
 test "neither the ignition, a stray first row nor a false start hides the key" {
   rows = Engine { ..four, idle: 3 }.rows()
   (start, end, amps) = each((2.5, 99.0, 8.0), (0.0, 0.007, -900.0), (1.0, 1.2, 450.0))
-  expect shows_its_sensor(with_currents(rows, row => {
-    if start <= row.time < end { row.current + amps } else { row.current }
+  expect shows_its_sensor(changed(rows, start, end, row => Row {
+    ..row,
+    current: row.current + amps,
   }))
 }
 
 test "a recording that begins after the key is taken to rest at zero" {
   limit = each(130.0, 250.0, 999.0)
-  rows = with_currents(dry_example(), row => min(row.current, limit))
+  rows = limited(dry_example(), limit, noise: 0)
   for first in 31..200 by 3 { expect sensor_of(rows[first..]) == zeroed }
 }
 

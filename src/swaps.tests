@@ -1,5 +1,6 @@
 import random
 import ./analysis { Analysis }
+import ./edits { changed }
 import ./engines { Engine, Lapse, Row, to_recording }
 import ./pairs { in_table_order }
 
@@ -11,12 +12,8 @@ fn Analysis.low_counts(self) -> List<Int> {
   in_table_order(self).map(finding => finding.low_cycles)
 }
 
-fn with_pulse(rows: [Row], start: F64, end: F64, pulse: F64) -> List<Row> {
-  rows.map(row => if start <= row.time < end { Row { ..row, pulse } } else { row })
-}
-
 // Its pulses are 0.3 s apart. Of those from 3.065 s on, the first begins a cycle.
-const weak_four = Engine {
+const wasted_four = Engine {
   heights: [1, 0.5, 1, 1],
   wastes_spark: true,
   sag: 0,
@@ -25,36 +22,37 @@ const weak_four = Engine {
 }
 
 test "a stray pulse, or a missed one in mid-cycle, costs nothing" {
-  rows = weak_four.rows()
-  expect analyzed(with_pulse(rows, 3.3, 3.5, 0)) == analyzed(rows)
+  rows = wasted_four.rows()
+  expect analyzed(changed(rows, 3.3, 3.5, row => Row { ..row, pulse: 0 })) == analyzed(rows)
 
   stray = each(3.15, 3.25, 3.45, 3.6)
-  expect analyzed(with_pulse(rows, stray, stray + 0.01, 5)) == analyzed(rows)
+  expect analyzed(changed(rows, stray, stray + 0.01, row => Row { ..row, pulse: 5 }))
+    == analyzed(rows)
 }
 
 test "a missed pulse at a cycle's start costs the two cycles beside it" {
-  rows = weak_four.rows()
-  missed = analyzed(with_pulse(rows, 3, 3.2, 0))
+  rows = wasted_four.rows()
+  missed = analyzed(changed(rows, 3, 3.2, row => Row { ..row, pulse: 0 }))
   expect missed.left_out == [:wrong_length] and missed.used() == analyzed(rows).used() - 2
   expect missed.low_counts() == [0, missed.used(), 0, 0]
 }
 
 // For `lasts` seconds from `start`, no pulse is seen, and the engine takes `delay` longer.
 fn with_labor(rows: [Row], start: F64, lasts: F64, delay: F64) -> List<Row> {
-  with_pulse(rows, start, start + lasts, 0)
+  changed(rows, start, start + lasts, row => Row { ..row, pulse: 0 })
     .map(row => Row { ..row, time: row.time + delay * ((row.time - start) / lasts).clamp(0, 1) })
 }
 
 test "an engine that loses half a cycle while its pulses are missed isn't averaged across that" {
   start = each(2.5, 2.8, 4.0, 4.3, 6.1, 6.4)
-  slowed = analyzed(with_labor(weak_four.rows(), start, lasts: each(0.5, 0.8, 1.1), delay: 0.3))
+  slowed = analyzed(with_labor(wasted_four.rows(), start, lasts: each(0.5, 0.8, 1.1), delay: 0.3))
   expect slowed.low_counts() == [0, slowed.used(), 0, 0]
 }
 
 test "a leak that moves to its partner while no pulse is missed is counted in both" {
   lapses =
     List.filled_by(14, cycle => Lapse { cycle, slot: if cycle < 7 { 1 } else { 3 }, height: 0.5 })
-  moved = analyzed(Engine { ..weak_four, heights: [1, 1, 1, 1], lapses }.rows())
+  moved = analyzed(Engine { ..wasted_four, heights: [1, 1, 1, 1], lapses }.rows())
 
   // The cycles begin at the third slot, so the one in which it moves has neither leak.
   expect moved.used() == 11 and moved.low_counts() == [0, 5, 0, 5]
@@ -65,26 +63,26 @@ fn with_faults(take rows: List<Row>, missed: Int, strays: Int, seed: Int) -> Lis
   for fault in 0..missed + strays {
     time = 0.5 + 8 * rng.float()
     (lasts, level) = if fault < missed { (0.3, 0.0) } else { (0.01, 5.0) }
-    rows = with_pulse(rows, time, time + lasts, level)
+    rows = changed(rows, time, time + lasts, row => Row { ..row, pulse: level })
   }
 
   rows
 }
 
 test "strays that stand in for missed pulses don't walk the count over to the other half" {
-  twin = Engine { ..weak_four, heights: [0.35, 1], sag: 0.2 }
+  twin = Engine { ..wasted_four, heights: [0.35, 1], sag: 0.2 }
   rows = with_faults(twin.rows(), missed: 10, strays: 9, seed: 3)
   expect analyzed(rows, 2).low_counts() == [3, 0]
 }
 
 test "three strays near the end of a sagging recording don't get it refused" {
-  rows = Engine { ..weak_four, heights: [0.35, 1, 1, 1], sag: 0.2 }.rows()
+  rows = Engine { ..wasted_four, heights: [0.35, 1, 1, 1], sag: 0.2 }.rows()
   found = analyzed(with_faults(rows, missed: 0, strays: 3, seed: 65535))
   expect found.low_counts() == analyzed(rows).low_counts()
 }
 
 test "if strays stand in for one spark's pulses, the count goes by its partner's" {
-  eight = Engine { ..weak_four, heights: [0.35, 1, 1, 1, 1, 1, 1, 1] }
+  eight = Engine { ..wasted_four, heights: [0.35, 1, 1, 1, 1, 1, 1, 1] }
   found = analyzed(with_faults(eight.rows(), missed: 10, strays: 9, seed: 48), 8)
   expect found.low_counts() == [found.used(), 0, 0, 0, 0, 0, 0, 0]
 }
@@ -104,7 +102,7 @@ test "no missed or stray pulses hide a weak cylinder or blame its partner" (
   slot = Int(weak) % cylinders
   heights = List.filled_by(cylinders, at => if at == slot { 0.35 } else { 1.0 })
   rows =
-    with_faults(Engine { ..weak_four, heights, sag: each(0.0, 0.2) }.rows(), missed, strays, seed)
+    with_faults(Engine { ..wasted_four, heights, sag: each(0.0, 0.2) }.rows(), missed, strays, seed)
 
   // With many faults, the pulse may be given up on.
   found = analyzed(rows, cylinders) catch _ {
