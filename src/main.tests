@@ -7,14 +7,17 @@ import ./samples
 
 // Its third to fire is weak, and its second is a little worn.
 const uneven_four = Engine { heights: [1, 0.9, 0.6, 1], rate: 200 }
+const short_four = Engine { ..uneven_four, seconds: 2.7 }
 
-// Runs a test's commands on a machine that has a recording of each engine.
-fn with_recordings(files: [(Str, Engine)], scene: fn()) {
+// Runs a test's commands on a machine that has these files, each a name and its text.
+fn with_files(files: [(Str, Text)], scene: fn()) {
   scenarios.run(main, autostart: false, () => {
-    for (name, engine) in files { scenarios.write_file(name, to_csv(engine.rows())) }
+    for (name, text) in files { scenarios.write_file(name, text) }
     scene()
   })
 }
+
+fn with_no_files(scene: fn()) { with_files([], scene) }
 
 fn refusal(exit_code: u8, message: Str) -> CommandResult {
   CommandResult { exit_code, stderr: "compression: {message}\n" }
@@ -22,7 +25,7 @@ fn refusal(exit_code: u8, message: Str) -> CommandResult {
 
 // The sag shrinks these humps by 1% within each cycle, which shows in the last two rows.
 test "the weak cylinder is named by the firing order" with scenarios {
-  with_recordings([("dry", uneven_four)], () => {
+  with_files([("dry", to_csv(uneven_four.rows()))], () => {
     expect run_command("dry --order 1-3-4-2") == CommandResult {
       stdout: """
         Steady cranking from 1.1 s to 6.3 s, at 189 rpm.
@@ -45,7 +48,7 @@ test "the weak cylinder is named by the firing order" with scenarios {
 }
 
 test "a sound engine has no weak cylinder" with scenarios {
-  with_recordings([("dry", Engine { ..uneven_four, heights: [1, 0.9, 0.85, 1] })], () => {
+  with_files([("dry", to_csv(Engine { ..uneven_four, heights: [1, 0.9, 0.85, 1] }.rows()))], () => {
     expect run_command("dry --order 1342").stdout
       .ends_with("\n\nNothing is low in most cycles, so no cylinder is called weak.\n")
   })
@@ -58,7 +61,8 @@ fn lapsing(cycles: Int, height: F64) -> Engine {
 }
 
 test "it's the count of low cycles that makes a cylinder weak, and not its average" with scenarios {
-  with_recordings([("half", lapsing(4, 0)), ("most", lapsing(5, 0.75))], () => {
+  files = [("half", to_csv(lapsing(4, 0).rows())), ("most", to_csv(lapsing(5, 0.75).rows()))]
+  with_files(files, () => {
     half = run_command("half --order 1342").stdout
     expect half.contains("\nCylinder 4       50%  4 of 8  ##########\n")
     expect half.ends_with("\n\nNothing is low in most cycles, so no cylinder is called weak.\n")
@@ -70,7 +74,7 @@ test "it's the count of low cycles that makes a cylinder weak, and not its avera
 }
 
 test "a large engine with one sound cylinder left isn't passed without a caution" with scenarios {
-  with_recordings([("worn", Engine { heights: [1, 0.5, 0.5, 0.5, 0.5, 0.5] })], () => {
+  with_files([("worn", to_csv(Engine { heights: [1, 0.5, 0.5, 0.5, 0.5, 0.5] }.rows()))], () => {
     expect run_command("worn --order 153624").stdout.ends_with(
       "A hump reads well over 100% if it follows a weak one, or if most of the others are worn.\n"
     )
@@ -82,7 +86,7 @@ const worn_six = Engine { heights: [1, 0.29, 0.35, 0.34, 0.34, 0.86], noise: 1, 
 
 test "a six's four worn cylinders are weak, and recover with oil" with scenarios {
   oiled = Engine { ..worn_six, heights: [0.99, 0.92, 0.95, 0.93, 0.95, 1] }
-  with_recordings([("six", worn_six), ("oiled", oiled)], () => {
+  with_files([("six", to_csv(worn_six.rows())), ("oiled", to_csv(oiled.rows()))], () => {
     expect run_command("six --order 1-5-3-6-2-4").stdout.ends_with("""
 
 
@@ -108,7 +112,7 @@ test "a six's four worn cylinders are weak, and recover with oil" with scenarios
 
 test "the tall hump after an eight's dead cylinder condemns no other" with scenarios {
   eight = Engine { ..worn_six, heights: [0.99, 1, 1.13, 0, 1.54, 0.97, 1, 1] }
-  with_recordings([("eight", eight)], () => {
+  with_files([("eight", to_csv(eight.rows()))], () => {
     printed = run_command("eight --order 1-8-4-3-6-5-7-2").stdout
     expect printed.count(" is weak") == 1 and printed.contains("Cylinder 3 is weak")
   })
@@ -126,8 +130,7 @@ fn uneven_twelve(third: F64, has_pulse: Bool = true) -> List<Row> {
 }
 
 test "a twelve that's sound but uneven has no weak cylinder" with scenarios {
-  with_recordings([], () => {
-    scenarios.write_file("twelve", to_csv(uneven_twelve(third: 0.93)))
+  with_files([("twelve", to_csv(uneven_twelve(third: 0.93)))], () => {
     printed = run_command("twelve --order {twelve_order}").stdout
     expect printed.contains("\nCylinder 7        66%  0 of 6  #############\n")
     expect printed.ends_with(
@@ -137,8 +140,7 @@ test "a twelve that's sound but uneven has no weak cylinder" with scenarios {
 }
 
 test "a twelve's one leak takes no sound cylinder with it" with scenarios {
-  with_recordings([], () => {
-    scenarios.write_file("twelve", to_csv(uneven_twelve(third: 0)))
+  with_files([("twelve", to_csv(uneven_twelve(third: 0)))], () => {
     expect run_command("twelve --order {twelve_order}").stdout.ends_with(
       "\n\nCylinder 5 is weak: it was low in 6 of 6 cycles.\n"
         + "A hump reads well over 100% if it follows a weak one, or if most of the others are worn.\n"
@@ -151,7 +153,12 @@ test "from ten cylinders up, each recording's report ends with the limit" with s
   nine = Engine { heights: List.filled(9, 1.0) }
   ten = Engine { heights: [1, 1, 0.3, 1, 1, 0.6, 1, 1, 1, 1] }
   oiled = Engine { ..ten, heights: [1, 1, 0.6, 1, 1, 0.6, 1, 1, 1, 1] }
-  with_recordings([("nine", nine), ("ten", ten), ("oiled", oiled)], () => {
+  files = [
+    ("nine", to_csv(nine.rows())),
+    ("ten", to_csv(ten.rows())),
+    ("oiled", to_csv(oiled.rows())),
+  ]
+  with_files(files, () => {
     expect run_command("nine --order 123456789").stdout.ends_with("no cylinder is called weak.\n")
 
     printed = run_command("ten --order 1-2-3-4-5-6-7-8-9-10 --oil oiled").stdout
@@ -164,14 +171,13 @@ test "from ten cylinders up, each recording's report ends with the limit" with s
 }
 
 test "a sound twin with a wasted spark isn't condemned without a warning" with scenarios {
-  with_recordings([], () => {
-    scenarios.write_file("twin", to_csv(crank([1, 1], flywheel: 0.25, wastes_spark: true)))
+  with_files([("twin", to_csv(crank([1, 1], flywheel: 0.25, wastes_spark: true)))], () => {
     expect run_command("twin --order 12").stdout.contains("wasted spark")
   })
 }
 
 test "a trace that can't be judged exits with 1" with scenarios {
-  with_recordings([("dry", uneven_four), ("short", Engine { ..uneven_four, seconds: 2.7 })], () => {
+  with_files([("dry", to_csv(uneven_four.rows())), ("short", to_csv(short_four.rows()))], () => {
     expect run_command("short --order 1342")
       == refusal(1, "short: found 2 usable cycles, and 3 are needed. Crank for longer.")
     expect run_command("dry --order 153624") == refusal(
@@ -183,8 +189,7 @@ test "a trace that can't be judged exits with 1" with scenarios {
 }
 
 test "a bad file or firing order exits with 2" with scenarios {
-  with_recordings([], () => {
-    scenarios.write_file("bad", "0,1\n1,x\n")
+  with_files([("bad", "0,1\n1,x\n")], () => {
     expect run_command("bad --order 12")
       == refusal(2, "bad: line 2: the current isn't a number in range")
     expect run_command("gone --order 12") == refusal(2, "gone: no such file or folder")
@@ -194,13 +199,18 @@ test "a bad file or firing order exits with 2" with scenarios {
   })
 }
 
+fn in_two_columns(rows: [Row]) -> Text { rows.map(row => "{row.time},{row.current}\n").join("") }
+
 const untimed_four = Engine { ..uneven_four, pulse_lead: none }
 
 test "without a pulse that can be trusted, no cylinder is named" with scenarios {
   between = Engine { ..uneven_four, pulse_lead: 0.65 }
-  with_recordings([("silent", untimed_four), ("between", between)], () => {
-    two_columns = untimed_four.rows().map(row => "{row.time},{row.current}\n").join("")
-    scenarios.write_file("absent", two_columns)
+  files = [
+    ("silent", to_csv(untimed_four.rows())),
+    ("between", to_csv(between.rows())),
+    ("absent", in_two_columns(untimed_four.rows())),
+  ]
+  with_files(files, () => {
     for name in ["silent", "between", "absent"] {
       printed = run_command("{name} --order 1342").stdout
       expect printed.contains("so no cylinder is named") and printed.count(" is weak") == 1
@@ -211,7 +221,7 @@ test "without a pulse that can be trusted, no cylinder is named" with scenarios 
 
 test "without the pulse, a clean result comes with its warnings" with scenarios {
   halved = Engine { ..untimed_four, heights: [1, 0, 1, 0], seconds: 9 }
-  with_recordings([("halved", halved), ("four", untimed_four)], () => {
+  with_files([("halved", to_csv(halved.rows())), ("four", to_csv(untimed_four.rows()))], () => {
     expect run_command("halved --order 1342").stdout.contains("at half the speed")
     expect run_command("four --order 12453").stdout.contains("in changing places")
   })
@@ -221,7 +231,7 @@ test "without the pulse, a clean result comes with its warnings" with scenarios 
 test "the oil test tells rings from valves" with scenarios {
   dry = Engine { ..uneven_four, heights: [1, 0.5, 0.6, 1], sag: 0 }
   oiled = Engine { ..dry, heights: [1, 0.95, 0.6, 1], ripple: 50, rpm: 180 }
-  with_recordings([("dry", dry), ("oiled", oiled)], () => {
+  with_files([("dry", to_csv(dry.rows())), ("oiled", to_csv(oiled.rows()))], () => {
     (_, compared) = run_command("dry --order 1342 --oil oiled").stdout.cut_text("COMPARED\n")
     expect compared == """
                    Dry  With oil  Change
@@ -239,7 +249,12 @@ test "the oil test tells rings from valves" with scenarios {
 
 test "the tests aren't matched unless both have the pulse" with scenarios {
   again = Engine { ..untimed_four, rpm: 190 }
-  with_recordings([("timed", uneven_four), ("untimed", untimed_four), ("again", again)], () => {
+  files = [
+    ("timed", to_csv(uneven_four.rows())),
+    ("untimed", to_csv(untimed_four.rows())),
+    ("again", to_csv(again.rows())),
+  ]
+  with_files(files, () => {
     for (dry, oiled) in [("timed", "untimed"), ("untimed", "timed"), ("untimed", "again")] {
       expect run_command("{dry} --order 1342 --oil {oiled}").stdout.ends_with(
         "COMPARED\nThe tests can't be matched cylinder by cylinder unless both have the timing pulse.\n"
@@ -249,7 +264,7 @@ test "the tests aren't matched unless both have the pulse" with scenarios {
 }
 
 test "an oil test that can't be judged is refused by its name" with scenarios {
-  with_recordings([("dry", uneven_four), ("short", Engine { ..uneven_four, seconds: 2.7 })], () => {
+  with_files([("dry", to_csv(uneven_four.rows())), ("short", to_csv(short_four.rows()))], () => {
     expect run_command("dry --order 1342 --oil short")
       == refusal(1, "short: found 2 usable cycles, and 3 are needed. Crank for longer.")
   })
@@ -270,17 +285,18 @@ const example_report = """
   """
 
 test "a reversed sensor that doesn't rest at zero gives the same report" with scenarios {
-  with_recordings([], () => {
-    scenarios.write_file("volts", to_csv(sensed(dry_example(), rest: 2.5, gain: -0.004)))
+  with_files([("volts", to_csv(sensed(dry_example(), rest: 2.5, gain: -0.004)))], () => {
     expect run_command("volts --order 1342") == CommandResult { stdout: example_report }
   })
 }
 
 test "the dry and the oil test may come from different sensors" with scenarios {
-  with_recordings([], () => {
-    scenarios.write_file("amps", to_csv(dry_example()))
-    scenarios.write_file("counts", to_csv(sensed(dry_example(), rest: 512, gain: -1)))
-    scenarios.write_file("oiled", to_csv(oiled_example()))
+  files = [
+    ("amps", to_csv(dry_example())),
+    ("counts", to_csv(sensed(dry_example(), rest: 512, gain: -1))),
+    ("oiled", to_csv(oiled_example())),
+  ]
+  with_files(files, () => {
     compared = run_command("counts --order 1342 --oil oiled")
     expect compared == run_command("amps --order 1342 --oil oiled")
     expect compared.stdout.ends_with(
@@ -306,9 +322,7 @@ const late_report =
     """
 
 test "a recording that begins after the key says that its sensor is a guess" with scenarios {
-  with_recordings([], () => {
-    scenarios.write_file("late", to_csv(dry_example()[100..]))
-    scenarios.write_file("dry", to_csv(dry_example()))
+  with_files([("late", to_csv(dry_example()[100..])), ("dry", to_csv(dry_example()))], () => {
     expect run_command("late --order 1342") == CommandResult { stdout: late_report }
 
     // With an oil test, it's only said of that recording.
@@ -321,8 +335,7 @@ test "a recording that begins after the key says that its sensor is a guess" wit
 
 test "the guess comes after the line about the pulse, and a twelve's limit after its cautions"
     with scenarios {
-  with_recordings([], () => {
-    scenarios.write_file("late", to_csv(uneven_twelve(third: 0.93, has_pulse: false)[1800..]))
+  with_files([("late", to_csv(uneven_twelve(third: 0.93, has_pulse: false)[1800..]))], () => {
     printed = run_command("late --order {twelve_order}").stdout
     expect printed.contains(
       " cycles.\nThere's no steady timing pulse, so no cylinder is named.\n{guess_line}\n"
@@ -338,9 +351,8 @@ fn same_recording(dry: Str, oiled: Str) -> CommandResult {
 }
 
 test "the dry recording is refused as the oil test" with scenarios {
-  with_recordings([], () => {
-    scenarios.write_file("dry.csv", to_csv(dry_example()))
-    scenarios.write_file("copy.csv", "With oil\n" + to_csv(dry_example()))
+  files = [("dry.csv", to_csv(dry_example())), ("copy.csv", "With oil\n" + to_csv(dry_example()))]
+  with_files(files, () => {
     for oiled in ["copy.csv", "dry.csv"] {
       expect run_command("dry.csv --order 1-3-4-2 --oil {oiled}")
         == same_recording("dry.csv", oiled)
@@ -383,9 +395,7 @@ test "an oil test is refused exactly when its numbers are the dry test's" (
     :every_time => for edit row in oiled { row.time += 10 }
   }
 
-  with_recordings([], () => {
-    scenarios.write_file("dry", to_csv(dry))
-    scenarios.write_file("oiled", export.of(oiled))
+  with_files([("dry", to_csv(dry)), ("oiled", export.of(oiled))], () => {
     ended = run_command("dry --order 1342 --oil oiled")
     if difference is :nothing | :sign_of_zero {
       expect ended == same_recording("dry", "oiled")
@@ -397,17 +407,20 @@ test "an oil test is refused exactly when its numbers are the dry test's" (
 
 test "a file that's given twice is first reported as bad, or as one that can't be judged"
     with scenarios {
-  with_recordings([("short", Engine { ..uneven_four, seconds: 2.7 })], () => {
-    scenarios.write_file("bad", "0,1\n1,x\n")
+  files = [
+    ("short", to_csv(short_four.rows())),
+    ("bad", "0,1\n1,x\n"),
+    ("dry", to_csv(dry_example())),
+    ("ms", to_csv(dry_example()).replace("time", "time (ms)")),
+  ]
+  with_files(files, () => {
     expect run_command("bad --order 1342 --oil bad")
       == refusal(2, "bad: line 2: the current isn't a number in range")
     expect run_command("short --order 1342 --oil short")
       == refusal(1, "short: found 2 usable cycles, and 3 are needed. Crank for longer.")
     expect run_command("short --order 1342 --oil bad").exit_code == 1
 
-    // It's the same rows, but this heading makes them too brief to judge.
-    scenarios.write_file("dry", to_csv(dry_example()))
-    scenarios.write_file("ms", to_csv(dry_example()).replace("time", "time (ms)"))
+    // It's the same rows, but its heading makes them too brief to judge.
     expect run_command("dry --order 1342 --oil ms")
       == refusal(1, "ms: found no steady cranking. Crank for at least five seconds.")
   })
@@ -418,9 +431,11 @@ const cut_off = "the current is stuck at its highest reading, so the humps are c
 
 test "a clamp at the end of its range is refused, in spite of noise" with scenarios {
   (limit, rest, gain) = each((130.0, 0.0, 1.0), (100.0, 0.0, 1.0), (130.0, 2.5, -0.004))
-  with_recordings([], () => {
-    scenarios.write_file("dry", to_csv(dry_example()))
-    scenarios.write_file("cut", to_csv(sensed(limited(dry_example(), limit), rest, gain)))
+  files = [
+    ("dry", to_csv(dry_example())),
+    ("cut", to_csv(sensed(limited(dry_example(), limit), rest, gain))),
+  ]
+  with_files(files, () => {
     expect run_command("cut --order 1342") == refusal(1, "cut: {cut_off}")
     expect run_command("dry --order 1342 --oil cut") == refusal(1, "cut: {cut_off}")
   })
@@ -431,15 +446,13 @@ test "the sparks' interference doesn't let an overloaded clamp pass a weak cylin
   var rows = limited(dry_example(), each(130.0, 140.0))
   for at in 78..rows.size by 26 { rows[at].current += 40 }  // One row for each spark.
 
-  with_recordings([], () => {
-    scenarios.write_file("cut", to_csv(rows))
+  with_files([("cut", to_csv(rows))], () => {
     expect run_command("cut --order 1342") == refusal(1, "cut: {cut_off}")
   })
 }
 
 test "a recording is still judged if only its surge is cut off" with scenarios {
-  with_recordings([], () => {
-    scenarios.write_file("cut", to_csv(limited(dry_example(), 250)))
+  with_files([("cut", to_csv(limited(dry_example(), 250)))], () => {
     expect run_command("cut --order 1342") == CommandResult { stdout: example_report }
   })
 }
@@ -458,9 +471,8 @@ fn in_columns(rows: [Row], current: Int, pulse: Int, filler: Str) -> Text {
 }
 
 test "a scope's columns are read where they are" with scenarios {
-  with_recordings([], () => {
-    rows = in_columns(samples.four(), current: 3, pulse: 4, filler: "12.6")
-    scenarios.write_file("scope.csv", "Time,Battery,Clamp,Pickup\n(s),(V),(A),(V)\n\n{rows}")
+  rows = in_columns(samples.four(), current: 3, pulse: 4, filler: "12.6")
+  with_files([("scope.csv", "Time,Battery,Clamp,Pickup\n(s),(V),(A),(V)\n\n{rows}")], () => {
     expect run_command("scope.csv --order 1-3-4-2 --current 3 --pulse 4") == CommandResult {
       stdout: """
         Steady cranking from 1.8 s to 7.0 s, at 189 rpm.
@@ -480,9 +492,8 @@ test "a scope's columns are read where they are" with scenarios {
 }
 
 test "with the current in column 3, no pulse is read unless it's named" with scenarios {
-  with_recordings([], () => {
-    rows = samples.four().map(row => "{row.time},{row.pulse},{row.current}\n").join("")
-    scenarios.write_file("swapped.csv", "Time,Pickup,Clamp\n{rows}")
+  rows = samples.four().map(row => "{row.time},{row.pulse},{row.current}\n").join("")
+  with_files([("swapped.csv", "Time,Pickup,Clamp\n{rows}")], () => {
     expect run_command("swapped.csv --order 1-3-4-2 --current 3") == CommandResult {
       stdout: """
         Steady cranking from 1.8 s to 7.0 s, at 190 rpm.
@@ -511,17 +522,18 @@ test "no choice of columns changes a report" (current: ColumnNumber, pulse: Colu
     with scenarios {
   set_time_limit(120s)
   filler = each("", "12.6", "over")
-  with_recordings([], () => {
+  files = [
+    ("dry", to_csv(dry_example())),
+    ("oiled", to_csv(oiled_example())),
+    ("dry_moved", in_columns(dry_example(), current, pulse, filler)),
+    ("oiled_moved", in_columns(oiled_example(), current, pulse, filler)),
+  ]
+  with_files(files, () => {
     moved = "--order 1342 --current {current} --pulse {pulse}"
     if current == pulse {
       expect run_command("gone {moved}")
         == refusal(2, "--current and --pulse can't be the same column. By default they're 2 and 3")
       return
-    }
-
-    for (name, rows) in [("dry", dry_example()), ("oiled", oiled_example())] {
-      scenarios.write_file(name, to_csv(rows))
-      scenarios.write_file("{name}_moved", in_columns(rows, current, pulse, filler))
     }
 
     usual = run_command("dry --oil oiled --order 1342")
@@ -530,11 +542,13 @@ test "no choice of columns changes a report" (current: ColumnNumber, pulse: Colu
 }
 
 test "columns that aren't read don't make a recording another one" with scenarios {
-  with_recordings([], () => {
-    rows = dry_example()
-    scenarios.write_file("dry", in_columns(rows, current: 4, pulse: 2, filler: "12.6"))
-    scenarios.write_file("volts", in_columns(rows, current: 4, pulse: 2, filler: "11.9"))
-    scenarios.write_file("pulse", in_columns(rows, current: 4, pulse: 3, filler: "0"))
+  rows = dry_example()
+  files = [
+    ("dry", in_columns(rows, current: 4, pulse: 2, filler: "12.6")),
+    ("volts", in_columns(rows, current: 4, pulse: 2, filler: "11.9")),
+    ("pulse", in_columns(rows, current: 4, pulse: 3, filler: "0")),
+  ]
+  with_files(files, () => {
     expect run_command("dry --order 1342 --oil volts --current 4 --pulse 2")
       == same_recording("dry", "volts")
     expect run_command("dry --order 1342 --oil pulse --current 4 --pulse none")
@@ -544,7 +558,7 @@ test "columns that aren't read don't make a recording another one" with scenario
 
 test "a bad column is refused before any file is read" with scenarios {
   column = each("1", "-3", "2.5", "B")
-  with_recordings([], () => {
+  with_no_files(() => {
     expect run_command("gone --order 1342 --current {column}")
       == refusal(2, "--current should be a whole number from 2 up")
     expect run_command("gone --order 1342 --pulse {column}")
@@ -553,8 +567,7 @@ test "a bad column is refused before any file is read" with scenarios {
 }
 
 test "the table begins at the pickup's cylinder" with scenarios {
-  with_recordings([], () => {
-    scenarios.write_file("six.csv", to_csv(samples.six()))
+  with_files([("six.csv", to_csv(samples.six()))], () => {
     expect run_command("six.csv --order 1-5-3-6-2-4 --pickup 6") == CommandResult {
       stdout: """
         Steady cranking from 1.7 s to 7.0 s, at 189 rpm.
@@ -577,10 +590,7 @@ test "the table begins at the pickup's cylinder" with scenarios {
 
 test "the pickup's number changes only the names, in both recordings" with scenarios {
   (pickup, names) = each((1, "1342"), (3, "3421"), (4, "4213"), (2, "2134"))
-  with_recordings([], () => {
-    scenarios.write_file("dry", to_csv(dry_example()))
-    scenarios.write_file("oiled", to_csv(oiled_example()))
-
+  with_files([("dry", to_csv(dry_example())), ("oiled", to_csv(oiled_example()))], () => {
     // With the order 1234, each cylinder is named for its place after the pulse.
     var renamed = run_command("dry --order 1234 --oil oiled").stdout.replace("Cylinder ", "Place ")
     for at, name in names.char_list() {
@@ -594,7 +604,7 @@ test "the pickup's number changes only the names, in both recordings" with scena
 }
 
 test "a pickup that isn't in the firing order is refused before any file is read" with scenarios {
-  with_recordings([], () => {
+  with_no_files(() => {
     expect run_command("gone --order 1342 --pickup {each(0, 5)}")
       == refusal(2, "--pickup should be a cylinder in the firing order")
 
@@ -604,8 +614,7 @@ test "a pickup that isn't in the firing order is refused before any file is read
 }
 
 test "with a wasted spark, each hump has two names" with scenarios {
-  with_recordings([], () => {
-    scenarios.write_file("wasted.csv", to_csv(samples.wasted()))
+  with_files([("wasted.csv", to_csv(samples.wasted()))], () => {
     expect run_command("wasted.csv --order 1-3-4-2 --wasted-spark") == CommandResult {
       stdout: """
         Steady cranking from 1.8 s to 7.0 s, at 213 rpm.
@@ -626,9 +635,8 @@ test "with a wasted spark, each hump has two names" with scenarios {
 }
 
 test "with a wasted spark, the comparison keeps the dry table's names and order" with scenarios {
-  with_recordings([], () => {
-    scenarios.write_file("dry", to_csv(samples.two_leaks_dry()))
-    scenarios.write_file("oiled", to_csv(samples.two_leaks_oiled()))
+  files = [("dry", to_csv(samples.two_leaks_dry())), ("oiled", to_csv(samples.two_leaks_oiled()))]
+  with_files(files, () => {
     expect run_command("dry --order 1-3-4-2 --oil oiled --pickup 3 --wasted-spark")
       == CommandResult {
         stdout: """
@@ -675,9 +683,8 @@ test "with a wasted spark, the comparison keeps the dry table's names and order"
 }
 
 test "the oil test can't tell a weak pair apart" with scenarios {
-  with_recordings([], () => {
-    scenarios.write_file("dry", to_csv(samples.weak_pair_dry()))
-    scenarios.write_file("oiled", to_csv(samples.weak_pair_oiled()))
+  files = [("dry", to_csv(samples.weak_pair_dry())), ("oiled", to_csv(samples.weak_pair_oiled()))]
+  with_files(files, () => {
     expect run_command("dry --order 1-3-4-2 --oil oiled --wasted-spark") == CommandResult {
       stdout: """
         DRY
@@ -722,9 +729,8 @@ test "the oil test can't tell a weak pair apart" with scenarios {
 }
 
 test "with no pulse read, a wasted spark changes nothing" with scenarios {
-  with_recordings([], () => {
-    scenarios.write_file("dry", to_csv(samples.two_leaks_dry()))
-    scenarios.write_file("oiled", to_csv(samples.two_leaks_oiled()))
+  files = [("dry", to_csv(samples.two_leaks_dry())), ("oiled", to_csv(samples.two_leaks_oiled()))]
+  with_files(files, () => {
     lettered = run_command("dry --order 1342 --oil oiled --pulse none")
     expect lettered.stdout.contains("\nHump A") and lettered.stdout.contains("can't be matched")
     expect run_command("dry --order 1342 --oil oiled --pulse none --wasted-spark") == lettered
@@ -732,15 +738,14 @@ test "with no pulse read, a wasted spark changes nothing" with scenarios {
 }
 
 test "an odd number of cylinders can't have a wasted spark, whatever the file" with scenarios {
-  with_recordings([], () => {
+  with_no_files(() => {
     expect run_command("gone --order {each("132", "12453")} --wasted-spark")
       == refusal(2, "--wasted-spark needs an even number of cylinders")
   })
 }
 
 test "a pulse that comes once in each cycle is refused with --wasted-spark" with scenarios {
-  with_recordings([], () => {
-    scenarios.write_file("once.csv", to_csv(samples.four()))
+  with_files([("once.csv", to_csv(samples.four()))], () => {
     expect run_command("once.csv --order 1-3-4-2 --wasted-spark") == refusal(
       1,
       "once.csv: the humps don't fall into 4 even slots, and there are about 8 from one pulse to "
@@ -751,8 +756,7 @@ test "a pulse that comes once in each cycle is refused with --wasted-spark" with
 }
 
 test "a wasted spark is still refused without the option, which is offered" with scenarios {
-  with_recordings([], () => {
-    scenarios.write_file("wasted", to_csv(samples.wasted()))
+  with_files([("wasted", to_csv(samples.wasted()))], () => {
     expect run_command("wasted --order 1342") == refusal(
       1,
       "wasted: only every second slot has a hump, as with a wasted spark. If the engine has one, "
@@ -764,7 +768,7 @@ test "a wasted spark is still refused without the option, which is offered" with
 test "with the option, flat slots in every second place only cast doubt on the order's length"
     with scenarios {
   heights: List<F64> = each([1, 0], [0, 1], [1, 0, 1, 0], [1, 0, 1, 0, 1, 0], [0, 1, 0, 1, 0, 1])
-  with_recordings([("flat", Engine { heights, wastes_spark: true })], () => {
+  with_files([("flat", to_csv(Engine { heights, wastes_spark: true }.rows()))], () => {
     printed = run_command("flat --order {"123456"[..heights.size]} --wasted-spark").stdout
     expect printed.ends_with(
       " cycles.\nBut a sound engine can read like this if the firing order is too long. Check its length.\n"
@@ -774,8 +778,7 @@ test "with the option, flat slots in every second place only cast doubt on the o
 
 test "a sound twin with a wasted spark gets the warning about its speed, however fast it is"
     with scenarios {
-  with_recordings([], () => {
-    scenarios.write_file("twin.csv", to_csv(samples.twin()))
+  with_files([("twin.csv", to_csv(samples.twin()))], () => {
     expect run_command("twin.csv --order 1-2 --wasted-spark") == CommandResult {
       stdout: """
         Steady cranking from 1.8 s to 7.0 s, at 340 rpm.
@@ -796,10 +799,9 @@ test "a sound twin with a wasted spark gets the warning about its speed, however
 }
 
 test "a surge that's off the scale doesn't cost the report" with scenarios {
-  with_recordings([], () => {
-    scope = to_csv(samples.surge_four(), mark: "∞")
-      .replace("time,current,pulse", "Time,Channel A,Channel B\n(s),(A),(V)\n")
-    scenarios.write_file("scope.csv", scope)
+  scope = to_csv(samples.surge_four(), mark: "∞")
+    .replace("time,current,pulse", "Time,Channel A,Channel B\n(s),(A),(V)\n")
+  with_files([("scope.csv", scope)], () => {
     expect run_command("scope.csv --order 1-3-4-2") == CommandResult {
       stdout: """
         Steady cranking from 1.7 s to 7.0 s, at 189 rpm.
@@ -819,9 +821,8 @@ test "a surge that's off the scale doesn't cost the report" with scenarios {
 }
 
 test "a reversed clamp's marks are read from the column that's chosen" with scenarios {
-  with_recordings([], () => {
-    rows = in_columns(samples.surge_six(), current: 3, pulse: 4, filler: "11.2")
-    scenarios.write_file("reversed.csv", rows.replace("inf", "-9.9E+37"))
+  rows = in_columns(samples.surge_six(), current: 3, pulse: 4, filler: "11.2")
+  with_files([("reversed.csv", rows.replace("inf", "-9.9E+37"))], () => {
     expect run_command("reversed.csv --order 1-5-3-6-2-4 --current 3 --pulse 4") == CommandResult {
       stdout: """
         Steady cranking from 1.7 s to 7.0 s, at 160 rpm.
@@ -843,9 +844,11 @@ test "a reversed clamp's marks are read from the column that's chosen" with scen
 }
 
 test "both recordings may have marks" with scenarios {
-  with_recordings([], () => {
-    scenarios.write_file("dry.csv", to_csv(samples.surge_dry(), mark: "Infinity"))
-    scenarios.write_file("oiled.csv", to_csv(samples.surge_oiled(), mark: "+INF"))
+  files = [
+    ("dry.csv", to_csv(samples.surge_dry(), mark: "Infinity")),
+    ("oiled.csv", to_csv(samples.surge_oiled(), mark: "+INF")),
+  ]
+  with_files(files, () => {
     expect run_command("dry.csv --order 1-3-4-2 --oil oiled.csv --wasted-spark") == CommandResult {
       stdout: """
         DRY
@@ -889,8 +892,7 @@ test "both recordings may have marks" with scenarios {
 }
 
 test "a spark's spike that's off the scale doesn't cost the report" with scenarios {
-  with_recordings([], () => {
-    scenarios.write_file("spikes.csv", to_csv(samples.spikes(), mark: "inf"))
+  with_files([("spikes.csv", to_csv(samples.spikes(), mark: "inf"))], () => {
     expect run_command("spikes.csv --order 1-3-4-2") == CommandResult {
       stdout: """
         Steady cranking from 1.8 s to 7.0 s, at 189 rpm.
@@ -910,9 +912,11 @@ test "a spark's spike that's off the scale doesn't cost the report" with scenari
 }
 
 test "files that differ only in how their marks are written are the same recording" with scenarios {
-  with_recordings([], () => {
-    scenarios.write_file("dry.csv", to_csv(samples.surge_four(), mark: "∞"))
-    scenarios.write_file("copy.csv", to_csv(samples.surge_four(), mark: each("9.9e37", "-∞")))
+  files = [
+    ("dry.csv", to_csv(samples.surge_four(), mark: "∞")),
+    ("copy.csv", to_csv(samples.surge_four(), mark: each("9.9e37", "-∞"))),
+  ]
+  with_files(files, () => {
     expect run_command("dry.csv --order 1-3-4-2 --oil copy.csv")
       == same_recording("dry.csv", "copy.csv")
   })
@@ -920,31 +924,32 @@ test "files that differ only in how their marks are written are the same recordi
 
 test "marks don't excuse a bad current, a pulse that's off the scale, or having no current"
     with scenarios {
-  with_recordings([], () => {
-    for (rows, problem) in [
-      (
-        "0.000,∞,0\n0.005,∞,0\n0.010,240.5,0\n0.015,NaN,0\n0.020,221.0,0\n",
-        "line 5: the current isn't a number in range",
-      ),
-      (
-        "0.000,0.1,0\n0.005,∞,0\n0.010,240.5,∞\n0.015,230.2,0\n",
-        "line 4: the pulse isn't a number in range",
-      ),
-      (
-        "0.000,∞,0\n0.005,∞,0\n",
-        "every current is off the scale. Use a higher range on the clamp or the logger.",
-      ),
-    ] {
-      scenarios.write_file("bad", "time,current,pulse\n{rows}")
-      expect run_command("bad --order 1-3-4-2") == refusal(2, "bad: {problem}")
-    }
+  (rows, problem) = each(
+    (
+      "0.000,∞,0\n0.005,∞,0\n0.010,240.5,0\n0.015,NaN,0\n0.020,221.0,0\n",
+      "line 5: the current isn't a number in range",
+    ),
+    (
+      "0.000,0.1,0\n0.005,∞,0\n0.010,240.5,∞\n0.015,230.2,0\n",
+      "line 4: the pulse isn't a number in range",
+    ),
+    (
+      "0.000,∞,0\n0.005,∞,0\n",
+      "every current is off the scale. Use a higher range on the clamp or the logger.",
+    ),
+  )
+
+  with_files([("bad", "time,current,pulse\n{rows}")], () => {
+    expect run_command("bad --order 1-3-4-2") == refusal(2, "bad: {problem}")
   })
 }
 
 test "humps that go off the scale are refused, in either recording" with scenarios {
-  with_recordings([], () => {
-    scenarios.write_file("dry", to_csv(dry_example()))
-    scenarios.write_file("cut", to_csv(marked(dry_example(), each(100.0, 130.0, 140.0)), mark: "∞"))
+  files = [
+    ("dry", to_csv(dry_example())),
+    ("cut", to_csv(marked(dry_example(), each(100.0, 130.0, 140.0)), mark: "∞")),
+  ]
+  with_files(files, () => {
     expect run_command("cut --order 1342") == refusal(1, "cut: {cut_off}")
     expect run_command("dry --order 1342 --oil cut") == refusal(1, "cut: {cut_off}")
   })
@@ -952,71 +957,67 @@ test "humps that go off the scale are refused, in either recording" with scenari
 
 // The last part of the report on a dry test and one with oil.
 fn comparison_of(dry: [Row], oiled: [Row], order: Str) -> Text {
-  scenarios.write_file("dry", to_csv(dry))
-  scenarios.write_file("oiled", to_csv(oiled))
-  (_, compared) = run_command("dry --order {order} --oil oiled").stdout.cut_text("COMPARED\n")
+  var printed = ""
+  with_files([("dry", to_csv(dry)), ("oiled", to_csv(oiled))], () => {
+    printed = run_command("dry --order {order} --oil oiled").stdout
+  })
+
+  (_, compared) = printed.cut_text("COMPARED\n")
   compared else panic("both can be judged")
 }
 
 test "an eight's leak that's too bad to show a gain isn't put down to a valve" with scenarios {
-  with_recordings([], () => {
-    compared = comparison_of(samples.leaky_eight_dry(), samples.leaky_eight_oiled(), "18436572")
-    expect compared == """
-                   Dry  With oil  Change
-      Cylinder 1   99%      100%      +1
-      Cylinder 8  113%      105%      -8
-      Cylinder 4    0%        1%      +1
-      Cylinder 3  156%      146%     -10
-      Cylinder 6   97%       97%       0
-      Cylinder 5   99%       99%       0
-      Cylinder 7  100%      100%       0
-      Cylinder 2  100%      100%       0
+  compared = comparison_of(samples.leaky_eight_dry(), samples.leaky_eight_oiled(), "18436572")
+  expect compared == """
+                 Dry  With oil  Change
+    Cylinder 1   99%      100%      +1
+    Cylinder 8  113%      105%      -8
+    Cylinder 4    0%        1%      +1
+    Cylinder 3  156%      146%     -10
+    Cylinder 6   97%       97%       0
+    Cylinder 5   99%       99%       0
+    Cylinder 7  100%      100%       0
+    Cylinder 2  100%      100%       0
 
-      Cylinder 4 reads too low in both tests to show a gain. Check it with a gauge, dry and with oil.
+    Cylinder 4 reads too low in both tests to show a gain. Check it with a gauge, dry and with oil.
 
-      """
-  })
+    """
 }
 
 test "a six's leak still points to a valve if it reads 10% or more" with scenarios {
-  with_recordings([], () => {
-    compared = comparison_of(samples.leaky_six_dry(), samples.leaky_six_oiled(), "153624")
-    expect compared == """
-                   Dry  With oil  Change
-      Cylinder 1  103%      102%      -1
-      Cylinder 5    1%        3%      +2
-      Cylinder 3  100%      103%      +3
-      Cylinder 6  101%      100%      -1
-      Cylinder 2   13%       14%      +1
-      Cylinder 4   99%      100%      +1
+  compared = comparison_of(samples.leaky_six_dry(), samples.leaky_six_oiled(), "153624")
+  expect compared == """
+                 Dry  With oil  Change
+    Cylinder 1  103%      102%      -1
+    Cylinder 5    1%        3%      +2
+    Cylinder 3  100%      103%      +3
+    Cylinder 6  101%      100%      -1
+    Cylinder 2   13%       14%      +1
+    Cylinder 4   99%      100%      +1
 
-      Cylinder 5 reads too low in both tests to show a gain. Check it with a gauge, dry and with oil.
-      Cylinder 2 is still weak with oil, which points to a valve, the head gasket or a holed piston.
+    Cylinder 5 reads too low in both tests to show a gain. Check it with a gauge, dry and with oil.
+    Cylinder 2 is still weak with oil, which points to a valve, the head gasket or a holed piston.
 
-      """
-  })
+    """
 }
 
 test "a five's leak still points to a valve, however low it reads" with scenarios {
-  with_recordings([], () => {
-    compared = comparison_of(samples.leaky_five_dry(), samples.leaky_five_oiled(), "12453")
-    expect compared == """
-                   Dry  With oil  Change
-      Cylinder 1   98%       99%      +1
-      Cylinder 2   96%       97%      +1
-      Cylinder 4    0%        0%       0
-      Cylinder 5  100%      100%       0
-      Cylinder 3   96%       96%       0
+  compared = comparison_of(samples.leaky_five_dry(), samples.leaky_five_oiled(), "12453")
+  expect compared == """
+                 Dry  With oil  Change
+    Cylinder 1   98%       99%      +1
+    Cylinder 2   96%       97%      +1
+    Cylinder 4    0%        0%       0
+    Cylinder 5  100%      100%       0
+    Cylinder 3   96%       96%       0
 
-      Cylinder 4 is still weak with oil, which points to a valve, the head gasket or a holed piston.
+    Cylinder 4 is still weak with oil, which points to a valve, the head gasket or a holed piston.
 
-      """
-  })
+    """
 }
 
 test "a spike of 2 ms in fast rows doesn't condemn a sound six" with scenarios {
-  with_recordings([], () => {
-    scenarios.write_file("spikes.csv", to_csv(samples.fast_six(), mark: "∞"))
+  with_files([("spikes.csv", to_csv(samples.fast_six(), mark: "∞"))], () => {
     expect run_command("spikes.csv --order 1-5-3-6-2-4") == CommandResult {
       stdout: """
         Steady cranking from 0.7 s to 4.6 s, at 209 rpm.
@@ -1038,8 +1039,7 @@ test "a spike of 2 ms in fast rows doesn't condemn a sound six" with scenarios {
 }
 
 test "a spike that climbs and then goes off the scale doesn't hide a weak cylinder" with scenarios {
-  with_recordings([], () => {
-    scenarios.write_file("spikes.csv", to_csv(samples.fast_four(), mark: "∞"))
+  with_files([("spikes.csv", to_csv(samples.fast_four(), mark: "∞"))], () => {
     expect run_command("spikes.csv --order 1-3-4-2") == CommandResult {
       stdout: """
         Steady cranking from 0.7 s to 4.6 s, at 200 rpm.
@@ -1068,8 +1068,7 @@ fn is_refused_for(ended: CommandResult, file: Str, words: [Str]) -> Bool {
 const about_steps: List<Str> = ["steps", "lower range"]
 
 test "steps of 8 A don't condemn an eight's sound cylinder" with scenarios {
-  with_recordings([], () => {
-    scenarios.write_file("eight.csv", to_csv(samples.coarse_eight()))
+  with_files([("eight.csv", to_csv(samples.coarse_eight()))], () => {
     expect is_refused_for(
       run_command("eight.csv --order 1-8-4-3-6-5-7-2"),
       "eight.csv",
@@ -1107,8 +1106,7 @@ test "a recording is refused under 6 steps a cycle, or from seven cylinders up 1
   }
 
   rows = in_steps(rows, 40 / F64(steps), through: 130)
-  with_recordings([], () => {
-    scenarios.write_file("dry", to_csv(sensed(rows, rest, gain)))
+  with_files([("dry", to_csv(sensed(rows, rest, gain)))], () => {
     ended = run_command("dry --order {order_of(cylinders)}")
     if steps < needed {
       expect is_refused_for(ended, "dry", about_steps)
@@ -1120,32 +1118,30 @@ test "a recording is refused under 6 steps a cycle, or from seven cylinders up 1
 }
 
 test "either recording is refused for its steps, but any other refusal comes first" with scenarios {
-  with_recordings(
-    [("fine", uneven_four), ("short", Engine { ..uneven_four, seconds: 2.7 })],
-    () => {
-      scenarios.write_file(
-        "coarse",
-        to_csv(in_steps(Engine { heights: [1, 0.35, 1, 1], sag: 0 }.rows(), 8, through: 130)),
-      )
-      too_coarse = refusal(
-        1,
-        "coarse: the current is read in steps that are too coarse: a usual cycle spans 5, and 6 are "
-          + "needed. Use a lower range on the clamp or the logger.",
-      )
+  coarse = in_steps(Engine { heights: [1, 0.35, 1, 1], sag: 0 }.rows(), 8, through: 130)
+  files = [
+    ("fine", to_csv(uneven_four.rows())),
+    ("short", to_csv(short_four.rows())),
+    ("coarse", to_csv(coarse)),
+  ]
+  with_files(files, () => {
+    too_coarse = refusal(
+      1,
+      "coarse: the current is read in steps that are too coarse: a usual cycle spans 5, and 6 are "
+        + "needed. Use a lower range on the clamp or the logger.",
+    )
 
-      expect run_command("coarse --order 1342 --oil fine") == too_coarse
-      expect run_command("fine --order 1342 --oil coarse") == too_coarse
-      expect run_command("coarse --order 153624").stderr.contains("don't fall into 6 even slots")
-      expect run_command("coarse --order 1342 --oil short") == run_command("short --order 1342")
-      expect run_command("coarse --order 1342 --oil gone") == run_command("gone --order 1342")
-      expect run_command("coarse --order 1342 --oil coarse") == same_recording("coarse", "coarse")
-    },
-  )
+    expect run_command("coarse --order 1342 --oil fine") == too_coarse
+    expect run_command("fine --order 1342 --oil coarse") == too_coarse
+    expect run_command("coarse --order 153624").stderr.contains("don't fall into 6 even slots")
+    expect run_command("coarse --order 1342 --oil short") == run_command("short --order 1342")
+    expect run_command("coarse --order 1342 --oil gone") == run_command("gone --order 1342")
+    expect run_command("coarse --order 1342 --oil coarse") == same_recording("coarse", "coarse")
+  })
 }
 
 test "a battery's voltage isn't taken for a twin's timing pulse" with scenarios {
-  with_recordings([], () => {
-    scenarios.write_file("volts.csv", to_csv(samples.twin_with_volts()))
+  with_files([("volts.csv", to_csv(samples.twin_with_volts()))], () => {
     expect run_command("volts.csv --order 1-2") == CommandResult {
       stdout: """
         Steady cranking from 0.9 s to 5.8 s, at 240 rpm.
@@ -1166,8 +1162,7 @@ test "a battery's voltage isn't taken for a twin's timing pulse" with scenarios 
 const about_pickup: List<Str> = ["pickup", "only one plug's lead"]
 
 test "a pickup on the coil's lead doesn't condemn a sound eight" with scenarios {
-  with_recordings([], () => {
-    scenarios.write_file("coil.csv", to_csv(samples.coil()))
+  with_files([("coil.csv", to_csv(samples.coil()))], () => {
     expect is_refused_for(run_command("coil.csv --order 1-8-4-3-6-5-7-2"), "coil.csv", about_pickup)
   })
 }
@@ -1176,7 +1171,8 @@ test "a pulse is refused over 600 rpm, even if it's wasted or between humps" wit
   (pulse_lead, wastes_spark) = each((0.1, false), (0.1, true), (0.65, false))
   options = "--order 1342{if wastes_spark { " --wasted-spark" } else { "" }}"
   limit = Engine { ..uneven_four, rpm: 600, sag: 0, rate: 1000, pulse_lead, wastes_spark }
-  with_recordings([("limit", limit), ("fast", Engine { ..limit, rpm: 601 })], () => {
+  files = [("limit", to_csv(limit.rows())), ("fast", to_csv(Engine { ..limit, rpm: 601 }.rows()))]
+  with_files(files, () => {
     expect run_command("limit {options}").stdout.contains("at 600 rpm")
     expect run_command("fast {options}") == refusal(
       1,
@@ -1191,7 +1187,7 @@ test "a pulse is refused over 600 rpm, even if it's wasted or between humps" wit
 test "either recording is refused for its speed, but a bad file or a copy comes first"
     with scenarios {
   fast = Engine { ..uneven_four, rpm: 700, rate: 1000 }
-  with_recordings([("dry", uneven_four), ("fast", fast)], () => {
+  with_files([("dry", to_csv(uneven_four.rows())), ("fast", to_csv(fast.rows()))], () => {
     expect is_refused_for(run_command("dry --order 1342 --oil fast"), "fast", about_pickup)
     expect is_refused_for(run_command("fast --order 1342 --oil dry"), "fast", about_pickup)
     expect run_command("fast --order 1342 --oil gone") == run_command("gone --order 1342")
@@ -1205,19 +1201,14 @@ test "cross-talk from the other plug leads doesn't condemn a sound engine" with 
 
   // The pickup sees a spark just before each hump's tip.
   sparks = Engine { heights: [1], rpm: 230 * F64(cylinders), rate: 1000 }.rows()
-  with_recordings([], () => {
-    scenarios.write_file("coil", to_csv(List.filled_by(rows.size, at => Row {
-      ..rows[at],
-      pulse: sparks[at].pulse,
-    })))
-
+  coil = List.filled_by(rows.size, at => Row { ..rows[at], pulse: sparks[at].pulse })
+  with_files([("coil", to_csv(coil))], () => {
     expect not run_command("coil --order {order_of(cylinders)}").stdout.contains(" is weak")
   })
 }
 
 test "an on/off pickup names a twin's dead cylinder" with scenarios {
-  with_recordings([], () => {
-    scenarios.write_file("dead.csv", to_csv(samples.on_off_dead()))
+  with_files([("dead.csv", to_csv(samples.on_off_dead()))], () => {
     expect run_command("dead.csv --order 1-2") == CommandResult {
       stdout: """
         Steady cranking from 1.2 s to 7.0 s, at 237 rpm.
@@ -1237,8 +1228,7 @@ test "an on/off pickup names a twin's dead cylinder" with scenarios {
 }
 
 test "an on/off pickup names a twin's lesser leak" with scenarios {
-  with_recordings([], () => {
-    scenarios.write_file("leaky.csv", to_csv(samples.on_off_leaky()))
+  with_files([("leaky.csv", to_csv(samples.on_off_leaky()))], () => {
     expect run_command("leaky.csv --order 1-2") == CommandResult {
       stdout: """
         Steady cranking from 1.2 s to 6.9 s, at 227 rpm.
@@ -1256,9 +1246,8 @@ test "an on/off pickup names a twin's lesser leak" with scenarios {
 }
 
 test "an on/off pickup's oil test is compared" with scenarios {
-  with_recordings([], () => {
-    scenarios.write_file("dry.csv", to_csv(samples.on_off_dry()))
-    scenarios.write_file("oiled.csv", to_csv(samples.on_off_oiled()))
+  files = [("dry.csv", to_csv(samples.on_off_dry())), ("oiled.csv", to_csv(samples.on_off_oiled()))]
+  with_files(files, () => {
     expect run_command("dry.csv --order 1-3-4-2 --oil oiled.csv") == CommandResult {
       stdout: """
         DRY
@@ -1300,8 +1289,7 @@ test "an on/off pickup's oil test is compared" with scenarios {
 }
 
 test "an on/off pickup's wasted spark names the pairs" with scenarios {
-  with_recordings([], () => {
-    scenarios.write_file("wasted.csv", to_csv(samples.on_off_wasted()))
+  with_files([("wasted.csv", to_csv(samples.on_off_wasted()))], () => {
     expect run_command("wasted.csv --order 1-3-4-2 --wasted-spark") == CommandResult {
       stdout: """
         Steady cranking from 1.2 s to 7.0 s, at 221 rpm.
@@ -1322,8 +1310,7 @@ test "an on/off pickup's wasted spark names the pairs" with scenarios {
 }
 
 test "an on/off pickup may come on with the key, and drop for each spark" with scenarios {
-  with_recordings([], () => {
-    scenarios.write_file("keyed.csv", to_csv(samples.on_off_keyed()))
+  with_files([("keyed.csv", to_csv(samples.on_off_keyed()))], () => {
     expect run_command("keyed.csv --order 1-3-4-2") == CommandResult {
       stdout: """
         Steady cranking from 1.1 s to 7.0 s, at 230 rpm.
@@ -1343,8 +1330,7 @@ test "an on/off pickup may come on with the key, and drop for each spark" with s
 }
 
 test "a voltage with three values is no on/off pickup" with scenarios {
-  with_recordings([], () => {
-    scenarios.write_file("volts.csv", to_csv(samples.three_level_volts()))
+  with_files([("volts.csv", to_csv(samples.three_level_volts()))], () => {
     expect run_command("volts.csv --order 1-2") == CommandResult {
       stdout: """
         Steady cranking from 1.4 s to 6.9 s, at 233 rpm.
@@ -1363,8 +1349,7 @@ test "a voltage with three values is no on/off pickup" with scenarios {
 }
 
 test "a voltage with two values is no on/off pickup in a late recording" with scenarios {
-  with_recordings([], () => {
-    scenarios.write_file("late.csv", to_csv(samples.late_two_level_volts()))
+  with_files([("late.csv", to_csv(samples.late_two_level_volts()))], () => {
     expect run_command("late.csv --order 1-2") == CommandResult {
       stdout: """
         Steady cranking from 0.3 s to 5.0 s, at 232 rpm.
@@ -1386,8 +1371,7 @@ test "a voltage with two values is no on/off pickup in a late recording" with sc
 test "a third value anywhere in the file makes a column no on/off pickup's" with scenarios {
   var rows = samples.on_off_dry()
   rows[each(0, rows.size / 2, rows.size - 1)].pulse = 2.5
-  with_recordings([], () => {
-    scenarios.write_file("dry", to_csv(rows))
+  with_files([("dry", to_csv(rows))], () => {
     expect run_command("dry --order 1342") == run_command("dry --order 1342 --pulse none")
   })
 }
@@ -1397,24 +1381,24 @@ test "an on/off pickup's pulse still has to be steady" with scenarios {
     Row { ..row, pulse: if [2.0, 2.2, 2.7, 3.9, 6.5].has(row.time) { 5 } else { 0 } }
   })
 
-  with_recordings([], () => {
-    scenarios.write_file("dry", to_csv(rows))
+  with_files([("dry", to_csv(rows))], () => {
     expect run_command("dry --order 1342") == run_command("dry --order 1342 --pulse none")
   })
 }
 
 test "one recording's on/off pickup doesn't vouch for the other's column" with scenarios {
-  with_recordings([], () => {
-    scenarios.write_file("pickup", to_csv(samples.on_off_leaky()))
-    scenarios.write_file("late", to_csv(samples.late_two_level_volts()))
+  files = [
+    ("pickup", to_csv(samples.on_off_leaky())),
+    ("late", to_csv(samples.late_two_level_volts())),
+  ]
+  with_files(files, () => {
     both = run_command("{each("pickup --oil late", "late --oil pickup")} --order 12").stdout
     expect both.contains("\nCylinder 2 is weak") and both.contains("\nHump B is weak")
   })
 }
 
 test "the cycles that are left out are counted, and the rest are judged" with scenarios {
-  with_recordings([], () => {
-    scenarios.write_file("dry.csv", to_csv(samples.flawed()))
+  with_files([("dry.csv", to_csv(samples.flawed()))], () => {
     expect run_command("dry.csv --order 1-3-4-2") == CommandResult {
       stdout: """
         Steady cranking from 1.6 s to 9.9 s, at 200 rpm.
@@ -1435,8 +1419,7 @@ test "the cycles that are left out are counted, and the rest are judged" with sc
 
 test "of two cylinders that come and go, only the one that's low in most cycles is weak"
     with scenarios {
-  with_recordings([], () => {
-    scenarios.write_file("sticky.csv", to_csv(samples.sticky()))
+  with_files([("sticky.csv", to_csv(samples.sticky()))], () => {
     expect run_command("sticky.csv --order 1342") == CommandResult {
       stdout: """
         Steady cranking from 1.6 s to 7.4 s, at 200 rpm.
@@ -1457,9 +1440,11 @@ test "of two cylinders that come and go, only the one that's low in most cycles 
 
 test "an oil test whose pulse falls between two humps gets letters, and isn't compared"
     with scenarios {
-  with_recordings([], () => {
-    scenarios.write_file("dry.csv", to_csv(samples.between_dry()))
-    scenarios.write_file("oiled.csv", to_csv(samples.between_oiled()))
+  files = [
+    ("dry.csv", to_csv(samples.between_dry())),
+    ("oiled.csv", to_csv(samples.between_oiled())),
+  ]
+  with_files(files, () => {
     expect run_command("dry.csv --order 4,2,1,3 --oil oiled.csv") == CommandResult {
       stdout: """
         DRY
@@ -1496,9 +1481,11 @@ test "an oil test whose pulse falls between two humps gets letters, and isn't co
 }
 
 test "oil may help in part, help too little to say why, or seem to make a leak" with scenarios {
-  with_recordings([], () => {
-    scenarios.write_file("dry.csv", to_csv(samples.mixed_five_dry()))
-    scenarios.write_file("oiled.csv", to_csv(samples.mixed_five_oiled()))
+  files = [
+    ("dry.csv", to_csv(samples.mixed_five_dry())),
+    ("oiled.csv", to_csv(samples.mixed_five_oiled())),
+  ]
+  with_files(files, () => {
     expect run_command("dry.csv --order 1-2-4-5-3 --oil oiled.csv") == CommandResult {
       stdout: """
         DRY
@@ -1548,11 +1535,7 @@ test "oil may help in part, help too little to say why, or seem to make a leak" 
 
 test "without the pulse, an order of the wrong length gets the warning about changing places"
     with scenarios {
-  with_recordings([], () => {
-    scenarios.write_file(
-      "four.csv",
-      samples.untimed().map(row => "{row.time},{row.current}\n").join(""),
-    )
+  with_files([("four.csv", in_two_columns(samples.untimed()))], () => {
     expect run_command("four.csv --order 1-2-4-5-3") == CommandResult {
       stdout: """
         Steady cranking from 1.6 s to 7.8 s, at 152 rpm.
@@ -1579,10 +1562,12 @@ test "without the pulse, an order of the wrong length gets the warning about cha
 
 test "the dry test's steps are refused after the oil test's other faults, but before its speed"
     with scenarios {
-  with_recordings([], () => {
-    scenarios.write_file("coarse.csv", to_csv(samples.coarse_four()))
-    scenarios.write_file("short.csv", to_csv(samples.too_short()))
-    scenarios.write_file("fast.csv", to_csv(samples.too_fast()))
+  files = [
+    ("coarse.csv", to_csv(samples.coarse_four())),
+    ("short.csv", to_csv(samples.too_short())),
+    ("fast.csv", to_csv(samples.too_fast())),
+  ]
+  with_files(files, () => {
     with_oil = "coarse.csv --order 1-3-4-2 --oil"
     expect is_refused_for(run_command("{with_oil} short.csv"), "short.csv", ["usable cycle"])
     expect run_command("{with_oil} coarse.csv") == same_recording("coarse.csv", "coarse.csv")
