@@ -1,32 +1,47 @@
 import random
-import ./edits { Shape, Spike, changed, in_steps, joined, lagged, limited, mark, marked, sensed }
+import ./drawn {
+  Amps, CutPercent, Cylinders, Percent, Rig, Rpm, Session, SparkDegrees, SpikeLength, SpikeRate,
+  as_low,
+}
+import ./edits {
+  Shape, Spike, changed, in_steps, joined, lagged, level_exceeded_by, limited, mark, marked, sensed,
+}
 import ./engines {
   Engine, Lapse, Row, dry_example, sound_four, to_csv, to_recording, to_trace, weak_four,
 }
 import ./firing_order { FiringOrder }
 import ./oil { Effect }
-import ./physics { crank, with_idle }
+import ./physics { crank, seals_with, sparked, with_idle }
 import ./reader
 import ./report
 
-fn analyzed(rows: [Row], cylinders: Size = 4) -> Analysis { analyze(to_recording(rows), cylinders) }
+pub fn analyzed(rows: [Row], cylinders: Size = 4) -> Analysis {
+  analyze(to_recording(rows), cylinders)
+}
 
-fn Analysis.weak_slots(self) -> List<Int> {
-  List.filled_by(@findings.size, slot => slot).filter(slot => @findings[slot].is_weak)
+pub fn weak_slots(analysis: Analysis) -> List<Int> {
+  List
+    .filled_by(analysis.findings.size, slot => slot)
+    .filter(slot => analysis.findings[slot].is_weak)
 }
 
 // The tolerance is in thousandths.
-fn Analysis.matches(self, heights: [F64], tolerance: F64) -> Bool {
+pub fn has_heights(analysis: Analysis, heights: [F64], tolerance: F64) -> Bool {
   List
-    .filled_by(heights.size, slot => F64(@findings[slot].strength) - 1000 * heights[slot])
+    .filled_by(heights.size, slot => F64(analysis.findings[slot].strength) - 1000 * heights[slot])
     .all(error => error.abs() <= tolerance)
+}
+
+pub fn is_refused_as_clipped(rows: [Row], cylinders: Size) -> Bool {
+  _ = analyzed(rows, cylinders) catch refusal { return refusal is :clipped }
+  false
 }
 
 test "each cylinder's strength is recovered" {
   heights: List<F64> = each([1, 0.5], [0, 1, 0.9], [1, 0.7, 0.85, 0], [1, 1, 1, 0.3, 1, 1, 0.9, 1])
   analysis = analyzed(Engine { heights, noise: 1 }.rows(), heights.size)
   expect analysis.timing == :timed and analysis.left_out == []
-  expect analysis.matches(heights, tolerance: 30)
+  expect has_heights(analysis, heights, tolerance: 30)
   expect analysis.rpm.is_near(190, 3)
 }
 
@@ -41,13 +56,13 @@ test "neither the surge nor the sag makes a sound cylinder look weak" {
 
   analysis = analyzed(engine.rows())
   expect analysis.findings.all(finding => finding.low_cycles == 0)
-  expect analysis.matches(engine.heights, tolerance: 40)
+  expect has_heights(analysis, engine.heights, tolerance: 40)
 }
 
 test "the pulse may come a little before or after cylinder 1's peak" {
   analysis =
     analyzed(Engine { ..weak_four, pulse_lead: each(-0.28, -0.25, 0.0, 0.3, 0.5, 0.58) }.rows())
-  expect analysis.timing == :timed and analysis.weak_slots() == [2]
+  expect analysis.timing == :timed and weak_slots(analysis) == [2]
 }
 
 test "a pulse that could belong to either of two humps isn't trusted" {
@@ -60,20 +75,20 @@ test "a cycle with an extra hump is left out" {
   analysis = analyzed(rows)
   expect analysis.left_out == [:extra_hump]
   expect analysis.used() == analyzed(weak_four.rows()).used() - 1
-  expect analysis.matches(weak_four.heights, tolerance: 20)
+  expect has_heights(analysis, weak_four.heights, tolerance: 20)
 }
 
 test "a spike from cylinder 1's spark doesn't condemn the other three" {
   rows = Engine { ..sound_four, rate: 200, noise: 1 }.rows()
-  expect analyzed(Spike { amps: 100 }.at_pulses(rows)).weak_slots() == []
+  expect weak_slots(analyzed(Spike { amps: 100 }.at_pulses(rows))) == []
 }
 
 test "a missed or a stray pulse costs only the cycles beside it" {
   missed = analyzed(changed(weak_four.rows(), 2.5, 3.1, row => Row { ..row, pulse: 0 }))
-  expect missed.left_out == [:wrong_length] and missed.weak_slots() == [2]
+  expect missed.left_out == [:wrong_length] and weak_slots(missed) == [2]
 
   stray = analyzed(changed(weak_four.rows(), 3.1, 3.11, row => Row { ..row, pulse: 5 }))
-  expect stray.left_out == [:wrong_length, :wrong_length] and stray.weak_slots() == [2]
+  expect stray.left_out == [:wrong_length, :wrong_length] and weak_slots(stray) == [2]
 }
 
 test "the wrong number of cylinders is refused" {
@@ -97,7 +112,7 @@ test "a slot needs six rows" {
 
 test "without the pulse, cranking has to be 60 rpm or faster" {
   slow = Engine { ..weak_four, rpm: 62, sag: 0, seconds: 14, pulse_lead: none }
-  expect analyzed(slow.rows()).weak_slots().size == 1
+  expect weak_slots(analyzed(slow.rows())).size == 1
   expect analyzed(Engine { ..slow, rpm: 58 }.rows()) fails :no_regular_humps
 }
 
@@ -108,7 +123,7 @@ test "without the pulse, the same strengths are found from some starting place" 
   expect analysis.timing == :no_pulse and analysis.left_out == []
 
   rotations = List.filled_by(heights.size, first => heights[first..] + heights[..first])
-  expect rotations.any(rotated => analysis.matches(rotated, tolerance: 30))
+  expect rotations.any(rotated => has_heights(analysis, rotated, tolerance: 30))
 }
 
 test "without the pulse, an extra hump doesn't shift the cycles after it" {
@@ -129,12 +144,8 @@ test "without the pulse, an extra hump doesn't shift the cycles after it" {
 test "without the pulse, a quick second try doesn't share the weak hump between two slots" {
   first = Engine { ..weak_four, sag: 0, seconds: 4.2, idle: 0.1, pulse_lead: none }
   analysis = analyzed(joined(first.rows(), first.rows()))
-  expect analysis.weak_slots().size == 1
+  expect weak_slots(analysis).size == 1
   expect analysis.findings.map(finding => finding.low_cycles).sorted() == [0, 0, 0, analysis.used()]
-}
-
-fn seals_with(cylinders: Size, leaking: [Int], seal: F64) -> List<F64> {
-  List.filled_by(cylinders, slot => if leaking.has(slot) { seal } else { 1 })
 }
 
 test "in a simulated engine, the leaking cylinder is found and no other" {
@@ -143,14 +154,14 @@ test "in a simulated engine, the leaking cylinder is found and no other" {
   rows = crank(seals_with(cylinders, [1], seal), flywheel: each(0.15, 0.4))
   analysis = analyzed(rows, cylinders)
   expect analysis.timing == :timed
-  expect analysis.weak_slots() == if seal < 1 { [1] } else { [] }
+  expect weak_slots(analysis) == if seal < 1 { [1] } else { [] }
 }
 
 test "in a simulated engine, several dead cylinders are found and no other" {
   cylinders = each(4, 6, 8)
   dead: List<Int> = each([1, 2], [1, 3], [1, 2, 3])
   rows = crank(seals_with(cylinders, dead, 0), flywheel: each(0.15, 0.4))
-  expect analyzed(rows, cylinders).weak_slots() == dead
+  expect weak_slots(analyzed(rows, cylinders)) == dead
 }
 
 test "in a simulated engine with no pulse, as many humps are weak as cylinders are dead" {
@@ -158,7 +169,7 @@ test "in a simulated engine with no pulse, as many humps are weak as cylinders a
   dead: List<Int> = each([], [1], [1, 2])
   if dead.size == cylinders - 1 { return }  // One hump a cycle can't be told from a slow engine.
   rows = crank(seals_with(cylinders, dead, 0), flywheel: each(0.15, 0.4), has_pulse: false)
-  expect analyzed(rows, cylinders).weak_slots().size == dead.size
+  expect weak_slots(analyzed(rows, cylinders)).size == dead.size
 }
 
 test "a wasted spark isn't taken for dead cylinders" {
@@ -200,7 +211,7 @@ test "a cycle in which the logger stalled is left out" {
 test "humps that were cut off are refused, but a surge that was is harmless" {
   rows = Engine { ..weak_four, sag: 0, noise: 1 }.rows()
   expect analyzed(limited(rows, 155, noise: 0)) fails :clipped
-  expect analyzed(limited(rows, 200, noise: 0)).weak_slots() == [2]
+  expect weak_slots(analyzed(limited(rows, 200, noise: 0))) == [2]
 }
 
 // A recording that stays at the limit for this long after the key. That's so near the small humps
@@ -211,19 +222,9 @@ fn stuck_for(seconds: F64) -> List<Row> {
 }
 
 test "a cut-off surge is harmless until it's a tenth of the steady rows" {
-  expect analyzed(stuck_for(0.7)).weak_slots() == [2]
+  expect weak_slots(analyzed(stuck_for(0.7))) == [2]
   expect analyzed(stuck_for(0.85)) fails :clipped
 }
-
-// Takes a hump's height that's low up to nine cylinders, and gives one that's as low for any
-// number.
-fn as_low(height: F64, cylinders: Size) -> F64 {
-  if cylinders < 10 { height } else { height * 50 / 80 }
-}
-
-type Cylinders = Int where 2 <= it <= 12
-type Rpm = Int where 120 <= it <= 320
-type Percent = Int where 0 <= it <= 100
 
 test "in any engine, one weak cylinder is found and no other" (
   cylinders: Cylinders,
@@ -248,7 +249,7 @@ test "in any engine, one weak cylinder is found and no other" (
   // Without the pulse, a twin with a flat slot can't be told from a slow engine (README.md).
   if cylinders == 2 and not has_pulse and engine.heights[slot] < 0.3 { return }
 
-  found = analyzed(engine.rows(), cylinders).weak_slots()
+  found = weak_slots(analyzed(engine.rows(), cylinders))
   if has_pulse { expect found == [slot] } else { expect found.size == 1 }
 }
 
@@ -272,7 +273,7 @@ test "up to nine cylinders, the worn ones are found however many they are" (
 
   rng.shuffle(edit heights)
   engine = Engine { heights, noise: 1, seconds: 8, pulse_lead: if has_pulse { 0.1 } else { none } }
-  found = analyzed(engine.rows(), cylinders).weak_slots()
+  found = weak_slots(analyzed(engine.rows(), cylinders))
   worn = List.filled_by(cylinders, slot => slot).filter(slot => heights[slot] < 0.6)
   if has_pulse { expect found == worn } else { expect found.size == worn.size }
 }
@@ -316,41 +317,7 @@ test "a cylinder that comes and goes is weak only if it's low in over half of th
   low = List.filled_by(cylinders, at => at).filter(at => analysis.findings[at].low_cycles > 0)
   expect low.size == 1 and (low == [slot] or not has_pulse)
   expect analysis.findings[low[0]].low_cycles == times_low
-  expect analysis.weak_slots() == if 2 * times_low > analysis.used() { low } else { [] }
-}
-
-// Any engine with one weak cylinder, recorded from before the key is turned.
-data Session {
-  cylinders: Cylinders,
-  rpm: Rpm,
-  weak: u8,
-  sag: Percent,
-  wait: Percent,
-  has_pulse: Bool,
-  has_release: Bool,
-  seed: u16,
-}
-
-fn Session.slot(self) -> Int { Int(@weak) % @cylinders }
-
-fn Session.rows(self, least_wait: F64 = 0.01, rate: Int = 500) -> List<Row> {
-  engine = Engine {
-    heights: seals_with(@cylinders, [@slot()], as_low(0.5, @cylinders)),
-    rpm: F64(@rpm),
-    sag: 0.15 * F64(@sag) / 100,
-    noise: 1,
-    seconds: 8,
-    idle: least_wait + 12 * (F64(@wait) / 100).powi(3),
-    pulse_lead: if @has_pulse { 0.1 } else { none },
-    seed: @seed,
-    rate,
-  }
-
-  engine.rows().filter(row => @has_release or row.time < engine.idle + engine.seconds)
-}
-
-fn Session.is_found_in(self, analysis: Analysis) -> Bool {
-  if @has_pulse { analysis.weak_slots() == [@slot()] } else { analysis.weak_slots().size == 1 }
+  expect weak_slots(analysis) == if 2 * times_low > analysis.used() { low } else { [] }
 }
 
 test "no sensor's resting level, unit or direction changes the findings" (session: Session) {
@@ -364,7 +331,7 @@ test "no sensor's resting level, unit or direction changes the findings" (sessio
 
   // The resting level is measured in noise, which can gain or lose the cycle at the very end.
   heights = in_amps.findings.map(finding => F64(finding.strength) / 1000)
-  expect analysis.matches(heights, tolerance: 10)
+  expect has_heights(analysis, heights, tolerance: 10)
 }
 
 fn Analysis.warns_of_guess(self) -> Bool {
@@ -399,13 +366,11 @@ test "moving a reversed clamp after the key is let go doesn't blame a sound cyli
   // With the lighter flywheel, the troughs reach zero.
   rows = with_idle(crank([1, 1, 0.5, 1], flywheel: each(0.25, 0.1)), before: 2, after: 0.5)
   moved = changed(rows, 8.3, 8.5, row => Row { ..row, current: row.current - 100 })
-  expect analyzed(sensed(moved, rest: 2.5, gain: -0.004)).weak_slots() == [2]
+  expect weak_slots(analyzed(sensed(moved, rest: 2.5, gain: -0.004))) == [2]
 }
 
 // Something other than the starter that moves the reading.
 type Disturbance = glitch_in_wait | load_before_key | jolt_after_release
-
-type Amps = Int where -600 <= it <= 600
 
 test "after a second's wait, nothing else that moves the reading makes the sensor matter" (
   session: Session,
@@ -441,12 +406,6 @@ test "no spike at the pulse, of any size, changes which cylinder is weak" (
   expect timed_session.is_found_in(analyzed(rows, session.cylinders))
 }
 
-// The current that this share of a session's rows are above, once the surge is over.
-fn level_exceeded_by(rows: [Row], share: F64) -> F64 {
-  cranked = rows.map(row => row.current).filter(current => current > 50)
-  trace.quantile(cranked[cranked.size / 8..], 1 - share)
-}
-
 // Puts up to two rows, side by side, far above any limit.
 fn Session.with_strays(self, take rows: List<Row>) -> List<Row> {
   first = Int(@seed) * 7919 % (rows.size - 2)
@@ -472,8 +431,6 @@ test "a limit that's above the humps doesn't hide the weak cylinder" (session: S
 }
 
 type SpikeAmps = Int where 10 <= it <= 300
-type SpikeLength = Int where 1 <= it <= 5
-type SpikeRate = Int where 1 <= it <= 20
 
 test "no brief spikes hide humps that are cut off" (
   session: Session,
@@ -520,11 +477,6 @@ test "spikes that rise from the troughs to just above the humps aren't cut-off t
   expect not is_refused_as_clipped(spike.repeated(spared, spacing: 0.05), session.cylinders)
 }
 
-fn is_refused_as_clipped(rows: [Row], cylinders: Size) -> Bool {
-  _ = analyzed(rows, cylinders) catch refusal { return refusal is :clipped }
-  false
-}
-
 // In milliseconds. Beyond this, little is left of a large engine's humps.
 type Lag = Int where 1 <= it <= 40
 
@@ -563,7 +515,7 @@ test "without the pulse, humps that are 7 or 8 rows apart are regular" {
   }
 
   rows = lagged(limited(engine.rows().filter(row => row.time < 9), 9999), 0.001)
-  expect analyzed(rows, 10).weak_slots().size == 1
+  expect weak_slots(analyzed(rows, 10)).size == 1
 }
 
 test "humps that are cut off are refused even in coarse steps" {
@@ -593,46 +545,12 @@ test "flat slots, a small ripple and coarse steps aren't taken for clipping" {
   // With the whole surge, with its top cut off, and with none of it.
   (limit, start) = each((999.0, 0.0), (200.0, 0.0), (999.0, 2.0))
   rows = limited(engine.rows(), limit, noise: 0).filter(row => row.time >= start)
-  expect analyzed(in_steps(rows, step)).weak_slots() == weak
-}
-
-// Any simulated engine. As in a real one, its sound cylinders aren't all alike.
-data Rig {
-  cylinders: Cylinders,
-  leaking: u8,
-  flywheel: Percent,
-  wait: Percent,
-  has_release: Bool,
-  seed: u16,
-}
-
-fn Rig.slot(self) -> Int { Int(@leaking) % @cylinders }
-
-// The leaking cylinder holds `seal` of its pressure, and each other has lost up to `wear` of it.
-fn Rig.seals(self, seal: F64, wear: F64 = 0.05) -> List<F64> {
-  var rng = random.new(@seed)
-  var seals = List.filled_by(@cylinders, _ => 1 - wear * rng.float())
-  seals[@slot()] = min(seals[@slot()], seal)
-  seals
-}
-
-fn Rig.inertia(self) -> F64 { 0.15 + 0.25 * F64(@flywheel) / 100 }
-
-fn Rig.rows(self, seals: [F64], has_pulse: Bool = true, least_wait: F64 = 0) -> List<Row> {
-  with_idle(
-    crank(seals, @inertia(), has_pulse),
-    before: least_wait + F64(@wait) / 100,
-    after: if @has_release { 0.5 } else { 0 },
-  )
-}
-
-fn Rig.is_found_in(self, analysis: Analysis) -> Bool {
-  analysis.timing == :timed and analysis.weak_slots() == [@slot()]
+  expect weak_slots(analyzed(in_steps(rows, step))) == weak
 }
 
 test "in a simulated engine that's sound but uneven, nothing is weak" (rig: Rig, has_pulse: Bool) {
   set_time_limit(120s)
-  expect analyzed(rig.rows(rig.seals(1), has_pulse), rig.cylinders).weak_slots() == []
+  expect weak_slots(analyzed(rig.rows(rig.seals(1), has_pulse), rig.cylinders)) == []
 }
 
 test "in an uneven simulated engine, the leaking cylinder is found" (rig: Rig) {
@@ -645,13 +563,7 @@ test "from ten cylinders up, none that holds 88% of its pressure is called weak"
   large = Rig { ..rig, cylinders: 10 + rig.cylinders % 3 }
   seal = each(1.0, 0.6, 0.0)
   analysis = analyzed(large.rows(large.seals(seal, wear: 0.12)), large.cylinders)
-  expect analysis.weak_slots() == if seal < 1 { [large.slot()] } else { [] }
-}
-
-// The spark comes `degrees` before the top of the stroke.
-fn sparked(seals: [F64], flywheel: F64, volts: F64, degrees: Int) -> List<Row> {
-  rows = crank(seals, flywheel, spark_advance: F64(degrees).to_radians(), volts: volts)
-  with_idle(rows, before: 1, after: 0)
+  expect weak_slots(analysis) == if seal < 1 { [large.slot()] } else { [] }
 }
 
 test "a spark 5° late doesn't put a lurching six's leak on the cylinder before" {
@@ -663,8 +575,6 @@ test "a spark 30° early doesn't put a twelve's dead last cylinder on cylinder 1
   rows = sparked(seals_with(12, [11], 0), flywheel: 0.2, volts: 11, degrees: 30)
   expect analyzed(lagged(rows, 0.005), 12).timing == :between_humps
 }
-
-type SparkDegrees = Int where -5 <= it <= 30
 
 test "with the spark from 30° early to 5° late, names are right or withheld" (
   rig: Rig,
@@ -681,7 +591,7 @@ test "at either end of the spark's range, an ordinary engine of any size is name
   cylinders = each(2..=12)
   rows = sparked(seals_with(cylinders, [1], 0.6), each(0.15, 0.4), volts: 11, degrees: each(-5, 30))
   analysis = analyzed(rows, cylinders)
-  expect analysis.timing == :timed and analysis.weak_slots() == [1]
+  expect analysis.timing == :timed and weak_slots(analysis) == [1]
 }
 
 test "at either end of the spark's range, a slow or lurching engine's leak is never misnamed" {
@@ -718,14 +628,14 @@ test "dead cylinders aren't taken for a wasted spark" {
   )
 
   dead = List.filled_by(seals.size, slot => slot).filter(slot => seals[slot] == 0)
-  expect analyzed(crank(seals, flywheel: each(0.15, 0.4)), seals.size).weak_slots() == dead
+  expect weak_slots(analyzed(crank(seals, flywheel: each(0.15, 0.4)), seals.size)) == dead
 }
 
 test "in a simulated twelve, a dead cylinder takes no nearly sound one with it" {
   var seals = List.filled(12, 1.0)
   seals[1] = 0
   seals[3] = 0.95
-  expect analyzed(crank(seals, flywheel: 0.25), 12).weak_slots() == [1]
+  expect weak_slots(analyzed(crank(seals, flywheel: 0.25), 12)) == [1]
 }
 
 test "in a simulated engine, oil tells worn rings from a valve" (rig: Rig, apart: u8) {
@@ -782,7 +692,7 @@ test "in a simulated engine, a second before the key is enough for a slow, cut-o
   expect analysis.findings[rig.slot()].is_weak
 
   // A slow sensor smears the humps, so it's the same sensor in amps that says what to expect.
-  expect analysis.matches(in_amps.findings.map(finding => F64(finding.strength) / 1000), 30)
+  expect has_heights(analysis, in_amps.findings.map(finding => F64(finding.strength) / 1000), 30)
 }
 
 test "a simulated engine's cut-off humps are refused, but not its cut-off surge" (rig: Rig) {
@@ -795,8 +705,6 @@ test "a simulated engine's cut-off humps are refused, but not its cut-off surge"
   spared = limited(rows, level_exceeded_by(rows, 0) + 5)
   expect rig.is_found_in(analyzed(sensed(spared, rest, gain), rig.cylinders))
 }
-
-type CutPercent = Int where 1 <= it <= 15
 
 test "a limit that's too slight to be refused changes no verdict" (rig: Rig, cut: CutPercent) {
   set_time_limit(120s)
@@ -823,7 +731,7 @@ test "whatever reading is carried over a surge's marks, they change no verdict" 
   rows[key].current = 10 * F64(each(0..=19))
 
   analysis = analyzed(sensed(rows, rest, gain))
-  expect analysis.weak_slots() == [2] and not analysis.is_sensor_guessed
+  expect weak_slots(analysis) == [2] and not analysis.is_sensor_guessed
 
   // The surge is wholly off the scale for this long.
   expect analysis.steady.start > engine.idle + 0.55
@@ -848,7 +756,7 @@ test "in a simulated engine, a surge that's off the scale doesn't hide the leak"
 
 test "a recording may begin among the surge's marks" {
   rows = marked(Engine { ..weak_four, noise: 1, idle: 0 }.rows(), each(180.0, 300.0))
-  expect analyzed(rows[each(0, 20, 40)..]).weak_slots() == [2]
+  expect weak_slots(analyzed(rows[each(0, 20, 40)..])) == [2]
 }
 
 test "humps that go off the scale are refused, whatever the limit and the sensor" (
@@ -887,7 +795,7 @@ test "troughs that go off the bottom of the scale are refused too" {
 
 test "one stretch of marks costs nothing until it's a tenth of the steady rows" {
   rows = Engine { ..weak_four, noise: 1 }.rows()
-  expect analyzed(changed(rows, 3, 3.45, row => Row { ..row, current: mark })).weak_slots() == [2]
+  expect weak_slots(analyzed(changed(rows, 3, 3.45, row => Row { ..row, current: mark }))) == [2]
   expect analyzed(changed(rows, 3, 3.6, row => Row { ..row, current: mark })) fails :clipped
 }
 
@@ -895,7 +803,7 @@ test "a scale that only covers the humps doesn't have them read upside down" {
   engine = Engine { ..weak_four, noise: 1, idle: 1.2, surge_decay: each(0.05, 0.12, 0.3) }
   rows = marked(engine.rows(), each(180.0, 250.0), lowest: 100)
   analysis = analyzed(rows)
-  expect analysis.weak_slots() == [2] and analysis.is_sensor_guessed
+  expect weak_slots(analysis) == [2] and analysis.is_sensor_guessed
 
   // It ends before the first row after the key is let go.
   expect analysis.steady.end < engine.idle + engine.seconds + 0.5 / F64(engine.rate)
@@ -905,7 +813,7 @@ test "a long surge's marks aren't taken for the wait, just after the first row" 
   engine = Engine { ..weak_four, surge: 800, surge_decay: 0.3, noise: 1, seconds: 8 }
   begins = each(0.495, 0.51)
   rows = marked(engine.rows(), each(185.0, 230.0)).filter(row => row.time > begins)
-  expect analyzed(rows).weak_slots() == [2]
+  expect weak_slots(analyzed(rows)) == [2]
 }
 
 test "marks that last to the end of the file condemn nothing" {
@@ -917,7 +825,7 @@ test "marks that last to the end of the file condemn nothing" {
     return
   }
 
-  expect analysis.weak_slots() == [1] and analysis.steady.end <= first
+  expect weak_slots(analysis) == [1] and analysis.steady.end <= first
 }
 
 test "a sensor's rest isn't judged as cranking if that's nearly all off the scale" {
@@ -954,7 +862,7 @@ test "marks at the pulse change no verdict, though it comes near a hump's tip" (
 test "a spike's marks don't make a pile of the broad hump after a dead cylinder" {
   rows = with_idle(crank(seals_with(8, [7], 0.3), flywheel: 0.15), before: 1, after: 0)
   spike = Spike { amps: mark, seconds: each(0.0015, 0.0045, 0.0095) }  // It's in 2, 5 or 10 rows.
-  expect analyzed(spike.at_pulses(rows), 8).weak_slots() == [7]
+  expect weak_slots(analyzed(spike.at_pulses(rows), 8)) == [7]
 }
 
 type SpikeMicroseconds = Int where 100 <= it <= 3000
@@ -983,8 +891,8 @@ test "at any fit rate, a recording reads the same with a spike of up to 3 ms at 
   (lowest, highest) = if has_marks { (-20.0, 250.0) } else { (-9999.0, 9999.0) }
   without = analyzed(marked(engine.rows(), highest, lowest), session.cylinders)
   analysis = analyzed(marked(spike.at_pulses(engine.rows()), highest, lowest), session.cylinders)
-  expect analysis.timing == :timed and analysis.weak_slots() == [session.slot()]
-  expect analysis.matches(without.findings.map(finding => F64(finding.strength) / 1000), 50)
+  expect analysis.timing == :timed and weak_slots(analysis) == [session.slot()]
+  expect has_heights(analysis, without.findings.map(finding => F64(finding.strength) / 1000), 50)
 }
 
 test "in a simulated engine, a tall spike costs no report, whatever the sensor and its scale" (
@@ -1013,14 +921,14 @@ test "a row that catches each spark's spike at the top of the scale isn't a hump
     for edit row in rows[at + 1..at + 6] { row.current = mark }
   }
 
-  expect analyzed(rows, 8).weak_slots() == [2]
+  expect weak_slots(analyzed(rows, 8)) == [2]
 }
 
 test "three marks at a hump's tip are bridged, even in slow rows" {
   rows =
     Engine { heights: List.filled(6, 1.0), rpm: 250, idle: 1, rate: 200, pulse_lead: 0.2 }.rows()
   spike = Spike { amps: mark, seconds: 0.0125 }
-  expect analyzed(spike.at_pulses(rows), 6).matches(List.filled(6, 1.0), tolerance: 30)
+  expect has_heights(analyzed(spike.at_pulses(rows), 6), List.filled(6, 1.0), tolerance: 30)
 }
 
 type Millivolts = Int where 1 <= it <= 2000

@@ -1,6 +1,7 @@
 // What sensors, loggers and the ignition do to a recording's rows.
 import random
 import ./engines { Row }
+import ./trace
 
 // Changes the rows in a stretch of time.
 pub fn changed(rows: [Row], start: F64, end: F64, change: fn(Row) -> Row) -> List<Row> {
@@ -87,4 +88,10 @@ pub fn Spike.repeated(self, take rows: List<Row>, spacing: F64) -> List<Row> {
 pub fn joined(first: [Row], second: [Row]) -> List<Row> {
   later = first[first.size - 1].time + first[1].time - first[0].time
   first + second.map(row => Row { ..row, time: row.time + later })
+}
+
+// The current that this share of a recording's rows are above, once the surge is over.
+pub fn level_exceeded_by(rows: [Row], share: F64) -> F64 {
+  cranked = rows.map(row => row.current).filter(current => current > 50)
+  trace.quantile(cranked[cranked.size / 8..], 1 - share)
 }

@@ -1,27 +1,86 @@
 // These tests run the real main on a simulated machine.
 import server/scenarios { CommandResult, run_command }
-import ./edits { Spike, in_steps, limited, marked, sensed }
+import ./drawn { Cylinders }
+import ./edits { Spike, changed, in_steps, limited, marked, sensed }
 import ./engines { Engine, Lapse, Row, dry_example, oiled_example, to_csv }
-import ./physics { crank, with_idle }
+import ./physics { crank, uneven_twelve }
 import ./samples
 
 // Its third to fire is weak, and its second is a little worn.
-const uneven_four = Engine { heights: [1, 0.9, 0.6, 1], rate: 200 }
-const short_four = Engine { ..uneven_four, seconds: 2.7 }
+pub const uneven_four = Engine { heights: [1, 0.9, 0.6, 1], rate: 200 }
+pub const short_four = Engine { ..uneven_four, seconds: 2.7 }
 
 // Runs a test's commands on a machine that has these files, each a name and its text.
-fn with_files(files: [(Str, Text)], scene: fn()) {
+pub fn with_files(files: [(Str, Text)], scene: fn()) {
   scenarios.run(main, autostart: false, () => {
     for (name, text) in files { scenarios.write_file(name, text) }
     scene()
   })
 }
 
-fn with_no_files(scene: fn()) { with_files([], scene) }
+pub fn with_no_files(scene: fn()) { with_files([], scene) }
 
-fn refusal(exit_code: u8, message: Str) -> CommandResult {
+pub fn refusal(exit_code: u8, message: Str) -> CommandResult {
   CommandResult { exit_code, stderr: "compression: {message}\n" }
 }
+
+pub const twelve_order = "1-7-5-11-3-9-6-12-2-8-4-10"
+
+pub const limit_line =
+  "With this many cylinders the figures exaggerate, so a hump is low only under 50%.\n"
+
+pub fn in_two_columns(rows: [Row]) -> Text {
+  rows.map(row => "{row.time},{row.current}\n").join("")
+}
+
+pub const untimed_four = Engine { ..uneven_four, pulse_lead: none }
+
+pub const example_report = """
+  Steady cranking from 0.4 s to 5.3 s, at 228 rpm.
+  Averaged 8 cycles.
+
+              Strength  Low in
+  Cylinder 1       98%  0 of 8  ####################
+  Cylinder 3       95%  0 of 8  ###################
+  Cylinder 4       52%  8 of 8  ########## weak
+  Cylinder 2      100%  0 of 8  ####################
+
+  Cylinder 4 is weak: it was low in 8 of 8 cycles.
+
+  """
+
+pub fn same_recording(dry: Str, oiled: Str) -> CommandResult {
+  refusal(2, "{dry} and {oiled} are the same recording. Record again with oil in the cylinders.")
+}
+
+pub const cut_off = "the current is stuck at its highest reading, so the humps are cut off. Use a "
+  + "higher range on the clamp or the logger."
+
+// Writes the time first, the current and the pulse in their columns, and `filler` in all the rest.
+pub fn in_columns(rows: [Row], current: Int, pulse: Int, filler: Str) -> Text {
+  rows
+    .map(row => {
+      var cells = List.filled_by(max(current, pulse) + 1, _ => "{filler}")
+      cells[0] = "{row.time}"
+      cells[current - 1] = "{row.current}"
+      cells[pulse - 1] = "{row.pulse}"
+      "{cells.join(",")}\n"
+    })
+    .join("")
+}
+
+pub fn is_refused_for(ended: CommandResult, file: Str, words: [Str]) -> Bool {
+  ended.exit_code == 1
+    and ended.stdout == ""
+    and ended.stderr.starts_with("compression: {file}: ")
+    and words.all(word => ended.stderr.contains(word))
+}
+
+pub const about_steps: List<Str> = ["steps", "lower range"]
+
+pub fn order_of(cylinders: Size) -> Text { List.filled_by(cylinders, at => "{at + 1}").join("-") }
+
+pub const about_pickup: List<Str> = ["pickup", "only one plug's lead"]
 
 // The sag shrinks these humps by 1% within each cycle, which shows in the last two rows.
 test "the weak cylinder is named by the firing order" with scenarios {
@@ -118,17 +177,6 @@ test "the tall hump after an eight's dead cylinder condemns no other" with scena
   })
 }
 
-const twelve_order = "1-7-5-11-3-9-6-12-2-8-4-10"
-
-const limit_line =
-  "With this many cylinders the figures exaggerate, so a hump is low only under 50%.\n"
-
-// A simulated twelve in which each cylinder holds 88% or more, but for the third to fire.
-fn uneven_twelve(third: F64, has_pulse: Bool = true) -> List<Row> {
-  seals = [1, 0.88, third, 1, 0.95, 0.97, 0.94, 0.93, 1, 0.98, 0.88, 0.96]
-  with_idle(crank(seals, flywheel: 0.25, has_pulse), before: 1, after: 0.5)
-}
-
 test "a twelve that's sound but uneven has no weak cylinder" with scenarios {
   with_files([("twelve", to_csv(uneven_twelve(third: 0.93)))], () => {
     printed = run_command("twelve --order {twelve_order}").stdout
@@ -199,10 +247,6 @@ test "a bad file or firing order exits with 2" with scenarios {
   })
 }
 
-fn in_two_columns(rows: [Row]) -> Text { rows.map(row => "{row.time},{row.current}\n").join("") }
-
-const untimed_four = Engine { ..uneven_four, pulse_lead: none }
-
 test "without a pulse that can be trusted, no cylinder is named" with scenarios {
   between = Engine { ..uneven_four, pulse_lead: 0.65 }
   files = [
@@ -270,20 +314,6 @@ test "an oil test that can't be judged is refused by its name" with scenarios {
   })
 }
 
-const example_report = """
-  Steady cranking from 0.4 s to 5.3 s, at 228 rpm.
-  Averaged 8 cycles.
-
-              Strength  Low in
-  Cylinder 1       98%  0 of 8  ####################
-  Cylinder 3       95%  0 of 8  ###################
-  Cylinder 4       52%  8 of 8  ########## weak
-  Cylinder 2      100%  0 of 8  ####################
-
-  Cylinder 4 is weak: it was low in 8 of 8 cycles.
-
-  """
-
 test "a reversed sensor that doesn't rest at zero gives the same report" with scenarios {
   with_files([("volts", to_csv(sensed(dry_example(), rest: 2.5, gain: -0.004)))], () => {
     expect run_command("volts --order 1342") == CommandResult { stdout: example_report }
@@ -344,10 +374,6 @@ test "the guess comes after the line about the pulse, and a twelve's limit after
     expect printed.contains("\nNothing is low in most cycles, so no cylinder is called weak.\n")
     expect printed.ends_with("turns at half the speed.\n{limit_line}")
   })
-}
-
-fn same_recording(dry: Str, oiled: Str) -> CommandResult {
-  refusal(2, "{dry} and {oiled} are the same recording. Record again with oil in the cylinders.")
 }
 
 test "the dry recording is refused as the oil test" with scenarios {
@@ -426,9 +452,6 @@ test "a file that's given twice is first reported as bad, or as one that can't b
   })
 }
 
-const cut_off = "the current is stuck at its highest reading, so the humps are cut off. Use a "
-  + "higher range on the clamp or the logger."
-
 test "a clamp at the end of its range is refused, in spite of noise" with scenarios {
   (limit, rest, gain) = each((130.0, 0.0, 1.0), (100.0, 0.0, 1.0), (130.0, 2.5, -0.004))
   files = [
@@ -455,19 +478,6 @@ test "a recording is still judged if only its surge is cut off" with scenarios {
   with_files([("cut", to_csv(limited(dry_example(), 250)))], () => {
     expect run_command("cut --order 1342") == CommandResult { stdout: example_report }
   })
-}
-
-// Writes the time first, the current and the pulse in their columns, and `filler` in all the rest.
-fn in_columns(rows: [Row], current: Int, pulse: Int, filler: Str) -> Text {
-  rows
-    .map(row => {
-      var cells = List.filled_by(max(current, pulse) + 1, _ => "{filler}")
-      cells[0] = "{row.time}"
-      cells[current - 1] = "{row.current}"
-      cells[pulse - 1] = "{row.pulse}"
-      "{cells.join(",")}\n"
-    })
-    .join("")
 }
 
 test "a scope's columns are read where they are" with scenarios {
@@ -1058,15 +1068,6 @@ test "a spike that climbs and then goes off the scale doesn't hide a weak cylind
   })
 }
 
-fn is_refused_for(ended: CommandResult, file: Str, words: [Str]) -> Bool {
-  ended.exit_code == 1
-    and ended.stdout == ""
-    and ended.stderr.starts_with("compression: {file}: ")
-    and words.all(word => ended.stderr.contains(word))
-}
-
-const about_steps: List<Str> = ["steps", "lower range"]
-
 test "steps of 8 A don't condemn an eight's sound cylinder" with scenarios {
   with_files([("eight.csv", to_csv(samples.coarse_eight()))], () => {
     expect is_refused_for(
@@ -1077,10 +1078,7 @@ test "steps of 8 A don't condemn an eight's sound cylinder" with scenarios {
   })
 }
 
-type Cylinders = Int where 2 <= it <= 12
 type StepCount = Int where 4 <= it <= 30
-
-fn order_of(cylinders: Size) -> Text { List.filled_by(cylinders, at => "{at + 1}").join("-") }
 
 test "a recording is refused under 6 steps a cycle, or from seven cylinders up 10, and else is right" (
   cylinders: Cylinders,
@@ -1158,8 +1156,6 @@ test "a battery's voltage isn't taken for a twin's timing pulse" with scenarios 
     }
   })
 }
-
-const about_pickup: List<Str> = ["pickup", "only one plug's lead"]
 
 test "a pickup on the coil's lead doesn't condemn a sound eight" with scenarios {
   with_files([("coil.csv", to_csv(samples.coil()))], () => {

@@ -1,3 +1,4 @@
+import ./drawn { Pairs, SparkDegrees }
 import ./engines { Engine, to_recording }
 import ./firing_order { FiringOrder }
 import ./physics { crank, with_idle }
@@ -45,9 +46,6 @@ test "where names are withheld, humps get letters, and aren't moved" {
   expect printed.contains("so no cylinder is named.\n") and printed.contains("\nHump D")
   expect not printed.contains("Cylinder") and not printed.contains("wasted")
 }
-
-type Pairs = Int where 1 <= it <= 6
-type SparkDegrees = Int where -5 <= it <= 30
 
 test "in a simulated engine, the leaking cylinder is one of the weak hump's two names" (
   pair_count: Pairs,

@@ -80,3 +80,20 @@ pub fn with_idle(rows: [Row], before: F64, after: F64) -> List<Row> {
 
   all
 }
+
+// The cylinders in the `leaking` slots hold `seal` of their pressure, and the rest hold all of it.
+pub fn seals_with(cylinders: Size, leaking: [Int], seal: F64) -> List<F64> {
+  List.filled_by(cylinders, slot => if leaking.has(slot) { seal } else { 1 })
+}
+
+// The spark comes `degrees` before the top of the stroke.
+pub fn sparked(seals: [F64], flywheel: F64, volts: F64, degrees: Int) -> List<Row> {
+  rows = crank(seals, flywheel, spark_advance: F64(degrees).to_radians(), volts: volts)
+  with_idle(rows, before: 1, after: 0)
+}
+
+// A simulated twelve in which each cylinder holds 88% or more, but for the third to fire.
+pub fn uneven_twelve(third: F64, has_pulse: Bool = true) -> List<Row> {
+  seals = [1, 0.88, third, 1, 0.95, 0.97, 0.94, 0.93, 1, 0.98, 0.88, 0.96]
+  with_idle(crank(seals, flywheel: 0.25, has_pulse), before: 1, after: 0.5)
+}

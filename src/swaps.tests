@@ -1,5 +1,6 @@
 import random
 import ./analysis { Analysis }
+import ./drawn { Pairs }
 import ./edits { changed }
 import ./engines { Engine, Lapse, Row, to_recording }
 import ./pairs { in_table_order }
@@ -87,7 +88,6 @@ test "if strays stand in for one spark's pulses, the count goes by its partner's
   expect found.low_counts() == [found.used(), 0, 0, 0, 0, 0, 0, 0]
 }
 
-type Pairs = Int where 1 <= it <= 6
 type Faults = Int where 0 <= it <= 10
 
 test "no missed or stray pulses hide a weak cylinder or blame its partner" (
