@@ -1,14 +1,11 @@
-import random
+// The tests of `analyze` are in end_to_end/, by subject, and use the helpers here.
 import ./drawn {
-  Amps, CutPercent, Cylinders, Percent, Rig, Rpm, Session, SparkDegrees, SpikeLength, SpikeRate,
-  as_low,
+  Amps, CutPercent, Cylinders, Percent, Rig, Session, SparkDegrees, SpikeLength, SpikeRate, as_low,
 }
 import ./edits {
   Shape, Spike, changed, in_steps, joined, lagged, level_exceeded_by, limited, mark, marked, sensed,
 }
-import ./engines {
-  Engine, Lapse, Row, dry_example, sound_four, to_csv, to_recording, to_trace, weak_four,
-}
+import ./engines { Engine, Row, dry_example, sound_four, to_csv, to_recording, to_trace, weak_four }
 import ./firing_order { FiringOrder }
 import ./oil { Effect }
 import ./physics { crank, seals_with, sparked, with_idle }
@@ -35,28 +32,6 @@ pub fn has_heights(analysis: Analysis, heights: [F64], tolerance: F64) -> Bool {
 pub fn is_refused_as_clipped(rows: [Row], cylinders: Size) -> Bool {
   _ = analyzed(rows, cylinders) catch refusal { return refusal is :clipped }
   false
-}
-
-test "each cylinder's strength is recovered" {
-  heights: List<F64> = each([1, 0.5], [0, 1, 0.9], [1, 0.7, 0.85, 0], [1, 1, 1, 0.3, 1, 1, 0.9, 1])
-  analysis = analyzed(Engine { heights, noise: 1 }.rows(), heights.size)
-  expect analysis.timing == :timed and analysis.left_out == []
-  expect has_heights(analysis, heights, tolerance: 30)
-  expect analysis.rpm.is_near(190, 3)
-}
-
-test "neither the surge nor the sag makes a sound cylinder look weak" {
-  engine = Engine {
-    ..sound_four,
-    surge: each(0.0, 800.0),
-    surge_decay: each(0.05, 0.3),
-    sag: each(0.0, 0.3),
-    ripple: each(10.0, 100.0),
-  }
-
-  analysis = analyzed(engine.rows())
-  expect analysis.findings.all(finding => finding.low_cycles == 0)
-  expect has_heights(analysis, engine.heights, tolerance: 40)
 }
 
 test "the pulse may come a little before or after cylinder 1's peak" {
@@ -148,22 +123,6 @@ test "without the pulse, a quick second try doesn't share the weak hump between 
   expect analysis.findings.map(finding => finding.low_cycles).sorted() == [0, 0, 0, analysis.used()]
 }
 
-test "in a simulated engine, the leaking cylinder is found and no other" {
-  cylinders = each(2, 3, 4, 6, 8, 12)
-  seal = each(1.0, 0.6, 0.0)
-  rows = crank(seals_with(cylinders, [1], seal), flywheel: each(0.15, 0.4))
-  analysis = analyzed(rows, cylinders)
-  expect analysis.timing == :timed
-  expect weak_slots(analysis) == if seal < 1 { [1] } else { [] }
-}
-
-test "in a simulated engine, several dead cylinders are found and no other" {
-  cylinders = each(4, 6, 8)
-  dead: List<Int> = each([1, 2], [1, 3], [1, 2, 3])
-  rows = crank(seals_with(cylinders, dead, 0), flywheel: each(0.15, 0.4))
-  expect weak_slots(analyzed(rows, cylinders)) == dead
-}
-
 test "in a simulated engine with no pulse, as many humps are weak as cylinders are dead" {
   cylinders = each(3, 4, 6, 8)
   dead: List<Int> = each([], [1], [1, 2])
@@ -224,100 +183,6 @@ fn stuck_for(seconds: F64) -> List<Row> {
 test "a cut-off surge is harmless until it's a tenth of the steady rows" {
   expect weak_slots(analyzed(stuck_for(0.7))) == [2]
   expect analyzed(stuck_for(0.85)) fails :clipped
-}
-
-test "in any engine, one weak cylinder is found and no other" (
-  cylinders: Cylinders,
-  rpm: Rpm,
-  weak: u8,
-  depth: Percent,
-  sag: Percent,
-  has_pulse: Bool,
-  seed: u16,
-) {
-  slot = Int(weak) % cylinders
-  engine = Engine {
-    heights: seals_with(cylinders, [slot], as_low(0.7 * F64(depth) / 100, cylinders)),
-    rpm: F64(rpm),
-    sag: 0.25 * F64(sag) / 100,
-    noise: 1,
-    seconds: 8,
-    pulse_lead: if has_pulse { 0.1 } else { none },
-    seed,
-  }
-
-  // Without the pulse, a twin with a flat slot can't be told from a slow engine (README.md).
-  if cylinders == 2 and not has_pulse and engine.heights[slot] < 0.3 { return }
-
-  found = weak_slots(analyzed(engine.rows(), cylinders))
-  if has_pulse { expect found == [slot] } else { expect found.size == 1 }
-}
-
-type UpToNine = Int where 2 <= it <= 9
-
-test "up to nine cylinders, the worn ones are found however many they are" (
-  cylinders: UpToNine,
-  sound_count: u8,
-  has_pulse: Bool,
-  seed: u16,
-) {
-  set_time_limit(120s)
-  var rng = random.new(seed)
-  var heights = List.filled_by(cylinders, at => {
-    if at <= Int(sound_count) % cylinders {
-      1 - 0.05 * rng.float()
-    } else {
-      0.3 + 0.2 * rng.float()
-    }
-  })
-
-  rng.shuffle(edit heights)
-  engine = Engine { heights, noise: 1, seconds: 8, pulse_lead: if has_pulse { 0.1 } else { none } }
-  found = weak_slots(analyzed(engine.rows(), cylinders))
-  worn = List.filled_by(cylinders, slot => slot).filter(slot => heights[slot] < 0.6)
-  if has_pulse { expect found == worn } else { expect found.size == worn.size }
-}
-
-test "a cylinder that comes and goes is weak only if it's low in over half of the cycles" (
-  cylinders: Cylinders,
-  rpm: Rpm,
-  weak: u8,
-  depth: Percent,
-  has_pulse: Bool,
-  seed: u16,
-) {
-  set_time_limit(120s)
-  slot = Int(weak) % cylinders
-  sound = Engine {
-    heights: List.filled(cylinders, 1.0),
-    rpm: F64(rpm),
-    noise: 1,
-    seconds: 12,
-    pulse_lead: if has_pulse { 0.1 } else { none },
-    seed,
-  }
-
-  // The lapses are put in any of the cycles that are sure to be used. One in the first second
-  // could move the end of the surge.
-  usual = analyzed(sound.rows(), cylinders)
-  first = sound.cycle_at(usual.steady.start + 1) + 1
-  var cycles = List.filled_by(sound.cycle_at(usual.steady.end) - 1 - first, at => first + at)
-  var rng = random.new(seed)
-  rng.shuffle(edit cycles)
-
-  times_low = usual.used() / 2 + each(0, 1)
-  height = as_low(0.7 * F64(depth) / 100, cylinders)
-  lapses = cycles[..times_low].map(cycle => Lapse { cycle, slot, height })
-  analysis = analyzed(Engine { ..sound, lapses }.rows(), cylinders)
-
-  // Without the pulse, the count may begin at another hump, and so fit in one cycle more or fewer.
-  expect analysis.left_out == []
-    and (analysis.used() - usual.used()).abs() <= if has_pulse { 0 } else { 1 }
-
-  low = List.filled_by(cylinders, at => at).filter(at => analysis.findings[at].low_cycles > 0)
-  expect low.size == 1 and (low == [slot] or not has_pulse)
-  expect analysis.findings[low[0]].low_cycles == times_low
-  expect weak_slots(analysis) == if 2 * times_low > analysis.used() { low } else { [] }
 }
 
 test "no sensor's resting level, unit or direction changes the findings" (session: Session) {
@@ -548,24 +413,6 @@ test "flat slots, a small ripple and coarse steps aren't taken for clipping" {
   expect weak_slots(analyzed(in_steps(rows, step))) == weak
 }
 
-test "in a simulated engine that's sound but uneven, nothing is weak" (rig: Rig, has_pulse: Bool) {
-  set_time_limit(120s)
-  expect weak_slots(analyzed(rig.rows(rig.seals(1), has_pulse), rig.cylinders)) == []
-}
-
-test "in an uneven simulated engine, the leaking cylinder is found" (rig: Rig) {
-  set_time_limit(120s)
-  expect rig.is_found_in(analyzed(rig.rows(rig.seals(each(0.6, 0.3, 0.0))), rig.cylinders))
-}
-
-test "from ten cylinders up, none that holds 88% of its pressure is called weak" (rig: Rig) {
-  set_time_limit(120s)
-  large = Rig { ..rig, cylinders: 10 + rig.cylinders % 3 }
-  seal = each(1.0, 0.6, 0.0)
-  analysis = analyzed(large.rows(large.seals(seal, wear: 0.12)), large.cylinders)
-  expect weak_slots(analysis) == if seal < 1 { [large.slot()] } else { [] }
-}
-
 test "a spark 5° late doesn't put a lurching six's leak on the cylinder before" {
   rows = sparked(seals_with(6, [1], 0.6), flywheel: 0.03, volts: 9.5, degrees: -5)
   expect analyzed(rows, 6).timing == :between_humps
@@ -629,13 +476,6 @@ test "dead cylinders aren't taken for a wasted spark" {
 
   dead = List.filled_by(seals.size, slot => slot).filter(slot => seals[slot] == 0)
   expect weak_slots(analyzed(crank(seals, flywheel: each(0.15, 0.4)), seals.size)) == dead
-}
-
-test "in a simulated twelve, a dead cylinder takes no nearly sound one with it" {
-  var seals = List.filled(12, 1.0)
-  seals[1] = 0
-  seals[3] = 0.95
-  expect weak_slots(analyzed(crank(seals, flywheel: 0.25), 12)) == [1]
 }
 
 test "in a simulated engine, oil tells worn rings from a valve" (rig: Rig, apart: u8) {

@@ -1,8 +1,8 @@
-// These tests run the real main on a simulated machine.
+// These tests run the real main on a simulated machine. Those in end_to_end/ use the same helpers.
 import server/scenarios { CommandResult, run_command }
 import ./drawn { Cylinders }
 import ./edits { Spike, changed, in_steps, limited, marked, sensed }
-import ./engines { Engine, Lapse, Row, dry_example, oiled_example, to_csv }
+import ./engines { Engine, Row, dry_example, oiled_example, to_csv }
 import ./physics { crank, uneven_twelve }
 import ./samples
 
@@ -103,118 +103,6 @@ test "the weak cylinder is named by the firing order" with scenarios {
 
     expect run_command("dry --order 2-4-3-1").stdout.contains("Cylinder 4 is weak")
     expect run_command("dry --order 1-4-3-2").stdout.contains("Cylinder 3 is weak")
-  })
-}
-
-test "a sound engine has no weak cylinder" with scenarios {
-  with_files([("dry", to_csv(Engine { ..uneven_four, heights: [1, 0.9, 0.85, 1] }.rows()))], () => {
-    expect run_command("dry --order 1342").stdout
-      .ends_with("\n\nNothing is low in most cycles, so no cylinder is called weak.\n")
-  })
-}
-
-// Cylinder 4 has this height in some of the 8 cycles that are used, and is sound in the rest.
-fn lapsing(cycles: Int, height: F64) -> Engine {
-  lapses = List.filled_by(cycles, at => Lapse { cycle: 3 + at, slot: 2, height })
-  Engine { heights: [1, 1, 1, 1], rate: 200, sag: 0, seconds: 6.6, lapses }
-}
-
-test "it's the count of low cycles that makes a cylinder weak, and not its average" with scenarios {
-  files = [("half", to_csv(lapsing(4, 0).rows())), ("most", to_csv(lapsing(5, 0.75).rows()))]
-  with_files(files, () => {
-    half = run_command("half --order 1342").stdout
-    expect half.contains("\nCylinder 4       50%  4 of 8  ##########\n")
-    expect half.ends_with("\n\nNothing is low in most cycles, so no cylinder is called weak.\n")
-
-    most = run_command("most --order 1342").stdout
-    expect most.contains("\nCylinder 4       84%  5 of 8  ################# weak\n")
-    expect most.ends_with("\n\nCylinder 4 is weak: it was low in 5 of 8 cycles.\n")
-  })
-}
-
-test "a large engine with one sound cylinder left isn't passed without a caution" with scenarios {
-  with_files([("worn", to_csv(Engine { heights: [1, 0.5, 0.5, 0.5, 0.5, 0.5] }.rows()))], () => {
-    expect run_command("worn --order 153624").stdout.ends_with(
-      "A hump reads well over 100% if it follows a weak one, or if most of the others are worn.\n"
-    )
-  })
-}
-
-// The humps of a six in which four cylinders hold about a quarter of their pressure.
-const worn_six = Engine { heights: [1, 0.29, 0.35, 0.34, 0.34, 0.86], noise: 1, idle: 1 }
-
-test "a six's four worn cylinders are weak, and recover with oil" with scenarios {
-  oiled = Engine { ..worn_six, heights: [0.99, 0.92, 0.95, 0.93, 0.95, 1] }
-  with_files([("six", to_csv(worn_six.rows())), ("oiled", to_csv(oiled.rows()))], () => {
-    expect run_command("six --order 1-5-3-6-2-4").stdout.ends_with("""
-
-
-      Cylinder 5 is weak: it was low in 7 of 7 cycles.
-      Cylinder 3 is weak: it was low in 7 of 7 cycles.
-      Cylinder 6 is weak: it was low in 7 of 7 cycles.
-      Cylinder 2 is weak: it was low in 7 of 7 cycles.
-      A hump reads well over 100% if it follows a weak one, or if most of the others are worn.
-
-      """)
-
-    expect run_command("six --order 1-5-3-6-2-4 --oil oiled").stdout.ends_with("""
-
-
-      Cylinder 5 recovers with oil, which points to worn rings or a worn bore.
-      Cylinder 3 recovers with oil, which points to worn rings or a worn bore.
-      Cylinder 6 recovers with oil, which points to worn rings or a worn bore.
-      Cylinder 2 recovers with oil, which points to worn rings or a worn bore.
-
-      """)
-  })
-}
-
-test "the tall hump after an eight's dead cylinder condemns no other" with scenarios {
-  eight = Engine { ..worn_six, heights: [0.99, 1, 1.13, 0, 1.54, 0.97, 1, 1] }
-  with_files([("eight", to_csv(eight.rows()))], () => {
-    printed = run_command("eight --order 1-8-4-3-6-5-7-2").stdout
-    expect printed.count(" is weak") == 1 and printed.contains("Cylinder 3 is weak")
-  })
-}
-
-test "a twelve that's sound but uneven has no weak cylinder" with scenarios {
-  with_files([("twelve", to_csv(uneven_twelve(third: 0.93)))], () => {
-    printed = run_command("twelve --order {twelve_order}").stdout
-    expect printed.contains("\nCylinder 7        66%  0 of 6  #############\n")
-    expect printed.ends_with(
-      "\n\nNothing is low in most cycles, so no cylinder is called weak.\n{limit_line}"
-    )
-  })
-}
-
-test "a twelve's one leak takes no sound cylinder with it" with scenarios {
-  with_files([("twelve", to_csv(uneven_twelve(third: 0)))], () => {
-    expect run_command("twelve --order {twelve_order}").stdout.ends_with(
-      "\n\nCylinder 5 is weak: it was low in 6 of 6 cycles.\n"
-        + "A hump reads well over 100% if it follows a weak one, or if most of the others are worn.\n"
-        + limit_line
-    )
-  })
-}
-
-test "from ten cylinders up, each recording's report ends with the limit" with scenarios {
-  nine = Engine { heights: List.filled(9, 1.0) }
-  ten = Engine { heights: [1, 1, 0.3, 1, 1, 0.6, 1, 1, 1, 1] }
-  oiled = Engine { ..ten, heights: [1, 1, 0.6, 1, 1, 0.6, 1, 1, 1, 1] }
-  files = [
-    ("nine", to_csv(nine.rows())),
-    ("ten", to_csv(ten.rows())),
-    ("oiled", to_csv(oiled.rows())),
-  ]
-  with_files(files, () => {
-    expect run_command("nine --order 123456789").stdout.ends_with("no cylinder is called weak.\n")
-
-    printed = run_command("ten --order 1-2-3-4-5-6-7-8-9-10 --oil oiled").stdout
-    expect printed.contains("{limit_line}\nWITH OIL\n")
-    expect printed.contains("{limit_line}\nCOMPARED\n")
-    expect printed.ends_with(
-      "\n\nCylinder 3 recovers with oil, which points to worn rings or a worn bore.\n"
-    )
   })
 }
 
@@ -1407,27 +1295,6 @@ test "the cycles that are left out are counted, and the rest are judged" with sc
         Cylinder 2      100%  0 of 8  ####################
 
         Cylinder 4 is weak: it was low in 8 of 8 cycles.
-
-        """,
-    }
-  })
-}
-
-test "of two cylinders that come and go, only the one that's low in most cycles is weak"
-    with scenarios {
-  with_files([("sticky.csv", to_csv(samples.sticky()))], () => {
-    expect run_command("sticky.csv --order 1342") == CommandResult {
-      stdout: """
-        Steady cranking from 1.6 s to 7.4 s, at 200 rpm.
-        Averaged 8 cycles.
-
-                    Strength  Low in
-        Cylinder 1      100%  0 of 8  ####################
-        Cylinder 3       50%  4 of 8  ##########
-        Cylinder 4      100%  0 of 8  ####################
-        Cylinder 2       79%  5 of 8  ################ weak
-
-        Cylinder 2 is weak: it was low in 5 of 8 cycles.
 
         """,
     }
