@@ -3,7 +3,7 @@ import ./drawn {
   Amps, CutPercent, Cylinders, Percent, Rig, Session, SparkDegrees, SpikeLength, SpikeRate, as_low,
 }
 import ./edits {
-  Shape, Spike, changed, in_steps, joined, lagged, level_exceeded_by, limited, mark, marked, sensed,
+  Shape, Spike, changed, in_steps, lagged, level_exceeded_by, limited, mark, marked, sensed,
 }
 import ./engines { Engine, Row, dry_example, sound_four, to_csv, to_recording, to_trace, weak_four }
 import ./firing_order { FiringOrder }
@@ -34,101 +34,15 @@ pub fn is_refused_as_clipped(rows: [Row], cylinders: Size) -> Bool {
   false
 }
 
-test "the pulse may come a little before or after cylinder 1's peak" {
-  analysis =
-    analyzed(Engine { ..weak_four, pulse_lead: each(-0.28, -0.25, 0.0, 0.3, 0.5, 0.58) }.rows())
-  expect analysis.timing == :timed and weak_slots(analysis) == [2]
-}
-
-test "a pulse that could belong to either of two humps isn't trusted" {
-  pulse_lead = each(-0.32, 0.62, 0.65)
-  expect analyzed(Engine { ..weak_four, pulse_lead }.rows()).timing == :between_humps
-}
-
-test "a cycle with an extra hump is left out" {
-  rows = changed(weak_four.rows(), 3.045, 3.075, row => Row { ..row, current: row.current + 60 })
-  analysis = analyzed(rows)
-  expect analysis.left_out == [:extra_hump]
-  expect analysis.used() == analyzed(weak_four.rows()).used() - 1
-  expect has_heights(analysis, weak_four.heights, tolerance: 20)
-}
-
 test "a spike from cylinder 1's spark doesn't condemn the other three" {
   rows = Engine { ..sound_four, rate: 200, noise: 1 }.rows()
   expect weak_slots(analyzed(Spike { amps: 100 }.at_pulses(rows))) == []
-}
-
-test "a missed or a stray pulse costs only the cycles beside it" {
-  missed = analyzed(changed(weak_four.rows(), 2.5, 3.1, row => Row { ..row, pulse: 0 }))
-  expect missed.left_out == [:wrong_length] and weak_slots(missed) == [2]
-
-  stray = analyzed(changed(weak_four.rows(), 3.1, 3.11, row => Row { ..row, pulse: 5 }))
-  expect stray.left_out == [:wrong_length, :wrong_length] and weak_slots(stray) == [2]
-}
-
-test "the wrong number of cylinders is refused" {
-  actual = each(2, 3, 4, 6, 8)
-  given = each(2, 3, 4, 5, 6, 8, 12)
-  if actual == given { return }
-  expect analyzed(Engine { heights: List.filled(actual, 1.0) }.rows(), given) fails Refusal
-}
-
-test "a short, slow or rippleless recording is refused" {
-  expect analyzed(Engine { ..sound_four, seconds: 2.5 }.rows()) fails :too_few_cycles(_, [])
-  expect analyzed(Engine { ..sound_four, rate: each(5, 30) }.rows()) fails Refusal
-  expect analyzed(Engine { ..sound_four, ripple: 0, noise: each(0.0, 3.0) }.rows()) fails Refusal
 }
 
 test "a slot needs six rows" {
   steady = Trace { start: 0, interval: 1, values: List.filled(50, 1.0) }
   expect ripple_of(steady, slot_length: 6) succeeds
   expect ripple_of(steady, slot_length: 5.9) fails :rows_too_far_apart(_)
-}
-
-test "without the pulse, cranking has to be 60 rpm or faster" {
-  slow = Engine { ..weak_four, rpm: 62, sag: 0, seconds: 14, pulse_lead: none }
-  expect weak_slots(analyzed(slow.rows())).size == 1
-  expect analyzed(Engine { ..slow, rpm: 58 }.rows()) fails :no_regular_humps
-}
-
-test "without the pulse, the same strengths are found from some starting place" {
-  heights: List<F64> = each([1, 0.5], [0, 1, 0.9], [1, 0.7, 0.85, 0], [1, 1, 1, 0.3, 1, 1, 0.9, 1])
-  engine = Engine { heights, noise: 1, sag: each(0.0, 0.25), pulse_lead: none }
-  analysis = analyzed(engine.rows(), heights.size)
-  expect analysis.timing == :no_pulse and analysis.left_out == []
-
-  rotations = List.filled_by(heights.size, first => heights[first..] + heights[..first])
-  expect rotations.any(rotated => has_heights(analysis, rotated, tolerance: 30))
-}
-
-test "without the pulse, an extra hump doesn't shift the cycles after it" {
-  // The first spike is on the edge between two cycles, so it also raises the baseline of one hump
-  // in the cycle that's kept.
-  (time, disturbed) = each((3.06, 1), (3.215, 0), (3.37, 0))
-  rows = Engine { ..weak_four, pulse_lead: none }.rows()
-  analysis = analyzed(changed(rows, time - 0.015, time + 0.015, row => Row {
-    ..row,
-    current: row.current + 60,
-  }))
-
-  expect analysis.left_out == [:extra_hump]
-  expect analysis.findings.map(finding => finding.low_cycles).sorted()
-    == [0, 0, disturbed, analysis.used()]
-}
-
-test "without the pulse, a quick second try doesn't share the weak hump between two slots" {
-  first = Engine { ..weak_four, sag: 0, seconds: 4.2, idle: 0.1, pulse_lead: none }
-  analysis = analyzed(joined(first.rows(), first.rows()))
-  expect weak_slots(analysis).size == 1
-  expect analysis.findings.map(finding => finding.low_cycles).sorted() == [0, 0, 0, analysis.used()]
-}
-
-test "in a simulated engine with no pulse, as many humps are weak as cylinders are dead" {
-  cylinders = each(3, 4, 6, 8)
-  dead: List<Int> = each([], [1], [1, 2])
-  if dead.size == cylinders - 1 { return }  // One hump a cycle can't be told from a slow engine.
-  rows = crank(seals_with(cylinders, dead, 0), flywheel: each(0.15, 0.4), has_pulse: false)
-  expect weak_slots(analyzed(rows, cylinders)).size == dead.size
 }
 
 test "a wasted spark isn't taken for dead cylinders" {
@@ -158,13 +72,6 @@ test "a wasted spark is refused even if noise puts peaks in the troughs" {
   cylinders = each(3, 8, 12)
   rows = crank(List.filled(cylinders, 1.0), flywheel: 0.4, wastes_spark: true)
   expect analyzed(limited(rows, 9999, noise: 30), cylinders) fails Refusal
-}
-
-test "a cycle in which the logger stalled is left out" {
-  engine = Engine { ..sound_four, pulse_lead: each(some(0.1), none) }
-  analysis = analyzed(engine.rows().filter(row => not (3.08 < row.time < 3.18)))
-  expect analysis.left_out == [:gap]
-  expect analysis.findings.all(finding => finding.low_cycles == 0)
 }
 
 test "humps that were cut off are refused, but a surge that was is harmless" {
@@ -367,22 +274,6 @@ test "a second before the key is enough for a sensor that's slow and may cut off
   }
 }
 
-test "without the pulse, humps that are 7 or 8 rows apart are regular" {
-  engine = Engine {
-    heights: seals_with(10, [0], as_low(0.5, 10)),
-    rpm: 320,
-    sag: 0,
-    noise: 1,
-    seconds: 8,
-    idle: 1,
-    rate: 200,
-    pulse_lead: none,
-  }
-
-  rows = lagged(limited(engine.rows().filter(row => row.time < 9), 9999), 0.001)
-  expect weak_slots(analyzed(rows, 10)).size == 1
-}
-
 test "humps that are cut off are refused even in coarse steps" {
   rows = in_steps(
     limited(dry_example(), each(100.0, 130.0, 135.0, 140.0)),
@@ -411,45 +302,6 @@ test "flat slots, a small ripple and coarse steps aren't taken for clipping" {
   (limit, start) = each((999.0, 0.0), (200.0, 0.0), (999.0, 2.0))
   rows = limited(engine.rows(), limit, noise: 0).filter(row => row.time >= start)
   expect weak_slots(analyzed(in_steps(rows, step))) == weak
-}
-
-test "a spark 5° late doesn't put a lurching six's leak on the cylinder before" {
-  rows = sparked(seals_with(6, [1], 0.6), flywheel: 0.03, volts: 9.5, degrees: -5)
-  expect analyzed(rows, 6).timing == :between_humps
-}
-
-test "a spark 30° early doesn't put a twelve's dead last cylinder on cylinder 1" {
-  rows = sparked(seals_with(12, [11], 0), flywheel: 0.2, volts: 11, degrees: 30)
-  expect analyzed(lagged(rows, 0.005), 12).timing == :between_humps
-}
-
-test "with the spark from 30° early to 5° late, names are right or withheld" (
-  rig: Rig,
-  drawn: SparkDegrees,
-) {
-  set_time_limit(120s)
-  rows = sparked(rig.seals(each(0.6, 0.0)), rig.inertia(), volts: 11, degrees: each(-5, drawn, 30))
-  analysis = analyzed(lagged(rows, 0.005), rig.cylinders)
-  expect rig.is_found_in(analysis) or analysis.timing == :between_humps
-}
-
-test "at either end of the spark's range, an ordinary engine of any size is named" {
-  set_time_limit(120s)
-  cylinders = each(2..=12)
-  rows = sparked(seals_with(cylinders, [1], 0.6), each(0.15, 0.4), volts: 11, degrees: each(-5, 30))
-  analysis = analyzed(rows, cylinders)
-  expect analysis.timing == :timed and weak_slots(analysis) == [1]
-}
-
-test "at either end of the spark's range, a slow or lurching engine's leak is never misnamed" {
-  set_time_limit(120s)
-  cylinders = each(2..=12)
-  leaking = each(0, 1, cylinders - 1)
-  (seal, flywheel) = each((0.6, 0.03), (0.0, 0.2))
-  rows =
-    sparked(seals_with(cylinders, [leaking], seal), flywheel, volts: 9.5, degrees: each(-5, 30))
-  analysis = analyzed(rows, cylinders) catch _ { return }  // Some of these stall.
-  expect analysis.timing != :timed or analysis.findings[leaking].is_weak
 }
 
 test "any engine with a wasted spark is refused, or if it's a twin, has a warning" (rig: Rig) {

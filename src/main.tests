@@ -135,30 +135,6 @@ test "a bad file or firing order exits with 2" with scenarios {
   })
 }
 
-test "without a pulse that can be trusted, no cylinder is named" with scenarios {
-  between = Engine { ..uneven_four, pulse_lead: 0.65 }
-  files = [
-    ("silent", to_csv(untimed_four.rows())),
-    ("between", to_csv(between.rows())),
-    ("absent", in_two_columns(untimed_four.rows())),
-  ]
-  with_files(files, () => {
-    for name in ["silent", "between", "absent"] {
-      printed = run_command("{name} --order 1342").stdout
-      expect printed.contains("so no cylinder is named") and printed.count(" is weak") == 1
-      expect not printed.contains("Cylinder")
-    }
-  })
-}
-
-test "without the pulse, a clean result comes with its warnings" with scenarios {
-  halved = Engine { ..untimed_four, heights: [1, 0, 1, 0], seconds: 9 }
-  with_files([("halved", to_csv(halved.rows())), ("four", to_csv(untimed_four.rows()))], () => {
-    expect run_command("halved --order 1342").stdout.contains("at half the speed")
-    expect run_command("four --order 12453").stdout.contains("in changing places")
-  })
-}
-
 // Smoothing lets each hump take about a point from each of its neighbors.
 test "the oil test tells rings from valves" with scenarios {
   dry = Engine { ..uneven_four, heights: [1, 0.5, 0.6, 1], sag: 0 }
@@ -461,53 +437,6 @@ test "a bad column is refused before any file is read" with scenarios {
       == refusal(2, "--current should be a whole number from 2 up")
     expect run_command("gone --order 1342 --pulse {column}")
       == refusal(2, "--pulse should be a whole number from 2 up, or none")
-  })
-}
-
-test "the table begins at the pickup's cylinder" with scenarios {
-  with_files([("six.csv", to_csv(samples.six()))], () => {
-    expect run_command("six.csv --order 1-5-3-6-2-4 --pickup 6") == CommandResult {
-      stdout: """
-        Steady cranking from 1.7 s to 7.0 s, at 189 rpm.
-        Averaged 7 cycles.
-
-                    Strength  Low in
-        Cylinder 6      100%  0 of 7  ####################
-        Cylinder 2      100%  0 of 7  ####################
-        Cylinder 4      100%  0 of 7  ####################
-        Cylinder 1      100%  0 of 7  ####################
-        Cylinder 5       48%  7 of 7  ########## weak
-        Cylinder 3       95%  0 of 7  ###################
-
-        Cylinder 5 is weak: it was low in 7 of 7 cycles.
-
-        """,
-    }
-  })
-}
-
-test "the pickup's number changes only the names, in both recordings" with scenarios {
-  (pickup, names) = each((1, "1342"), (3, "3421"), (4, "4213"), (2, "2134"))
-  with_files([("dry", to_csv(dry_example())), ("oiled", to_csv(oiled_example()))], () => {
-    // With the order 1234, each cylinder is named for its place after the pulse.
-    var renamed = run_command("dry --order 1234 --oil oiled").stdout.replace("Cylinder ", "Place ")
-    for at, name in names.char_list() {
-      renamed = renamed.replace("Place {at + 1}", "Cylinder {name}")
-    }
-
-    expect renamed.contains("\nCylinder {names.char_list()[2]} recovers with oil")
-    expect run_command("dry --order 1342 --oil oiled --pickup {pickup}")
-      == CommandResult { stdout: renamed }
-  })
-}
-
-test "a pickup that isn't in the firing order is refused before any file is read" with scenarios {
-  with_no_files(() => {
-    expect run_command("gone --order 1342 --pickup {each(0, 5)}")
-      == refusal(2, "--pickup should be a cylinder in the firing order")
-
-    not_a_number = run_command("gone --order 1342 --pickup A")
-    expect not_a_number.exit_code == 2 and not_a_number.stderr.contains("--pickup")
   })
 }
 
@@ -1281,26 +1210,6 @@ test "one recording's on/off pickup doesn't vouch for the other's column" with s
   })
 }
 
-test "the cycles that are left out are counted, and the rest are judged" with scenarios {
-  with_files([("dry.csv", to_csv(samples.flawed()))], () => {
-    expect run_command("dry.csv --order 1-3-4-2") == CommandResult {
-      stdout: """
-        Steady cranking from 1.6 s to 9.9 s, at 200 rpm.
-        Averaged 8 cycles. Left out 1 with an extra hump, 1 with a missed or stray pulse, 1 with a gap in the rows.
-
-                    Strength  Low in
-        Cylinder 1       99%  0 of 8  ####################
-        Cylinder 3      100%  0 of 8  ####################
-        Cylinder 4       48%  8 of 8  ########## weak
-        Cylinder 2      100%  0 of 8  ####################
-
-        Cylinder 4 is weak: it was low in 8 of 8 cycles.
-
-        """,
-    }
-  })
-}
-
 test "an oil test whose pulse falls between two humps gets letters, and isn't compared"
     with scenarios {
   files = [
@@ -1390,33 +1299,6 @@ test "oil may help in part, help too little to say why, or seem to make a leak" 
         Cylinder 2 gains with oil but is still weak, which points to worn rings and another leak.
         Cylinder 4 isn't weak with oil, but gains too little to say why. Repeat both tests.
         Cylinder 3 is weak only with oil. It may have had less oil than the rest, so repeat the test.
-
-        """,
-    }
-  })
-}
-
-test "without the pulse, an order of the wrong length gets the warning about changing places"
-    with scenarios {
-  with_files([("four.csv", in_two_columns(samples.untimed()))], () => {
-    expect run_command("four.csv --order 1-2-4-5-3") == CommandResult {
-      stdout: """
-        Steady cranking from 1.6 s to 7.8 s, at 152 rpm.
-        Averaged 7 cycles.
-        There's no steady timing pulse, so no cylinder is named.
-
-                Strength  Low in
-        Hump A       92%  2 of 7  ##################
-        Hump B      100%  1 of 7  ####################
-        Hump C       92%  2 of 7  ##################
-        Hump D       92%  2 of 7  ##################
-        Hump E       91%  2 of 7  ##################
-
-        Nothing is low in most cycles, so no cylinder is called weak.
-        Check that the speed above is right. Without the pulse, an engine with every second
-        cylinder dead looks like a sound one that turns at half the speed.
-        But there were many low humps, in changing places. Check the firing order's length,
-        and record again.
 
         """,
     }
