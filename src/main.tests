@@ -20,7 +20,7 @@ pub fn with_files(files: [(Str, Text)], scene: fn()) {
 
 pub fn with_no_files(scene: fn()) { with_files([], scene) }
 
-pub fn refusal(exit_code: u8, message: Str) -> CommandResult {
+pub fn error_exit(exit_code: u8, message: Str) -> CommandResult {
   CommandResult { exit_code, stderr: "compression: {message}\n" }
 }
 
@@ -50,7 +50,7 @@ pub const example_report = """
   """
 
 pub fn same_recording(dry: Str, oiled: Str) -> CommandResult {
-  refusal(2, "{dry} and {oiled} are the same recording. Record again with oil in the cylinders.")
+  error_exit(2, "{dry} and {oiled} are the same recording. Record again with oil in the cylinders.")
 }
 
 pub const cut_off = "the current is stuck at its highest reading, so the humps are cut off. Use a "
@@ -115,8 +115,8 @@ test "a sound twin with a wasted spark isn't condemned without a warning" with s
 test "a trace that can't be judged exits with 1" with scenarios {
   with_files([("dry", to_csv(uneven_four.rows())), ("short", to_csv(short_four.rows()))], () => {
     expect run_command("short --order 1342")
-      == refusal(1, "short: found 2 usable cycles, and 3 are needed. Crank for longer.")
-    expect run_command("dry --order 153624") == refusal(
+      == error_exit(1, "short: found 2 usable cycles, and 3 are needed. Crank for longer.")
+    expect run_command("dry --order 153624") == error_exit(
       1,
       "dry: the humps don't fall into 6 even slots, and there are about 4 from one pulse to the "
         + "next. Check the firing order.",
@@ -127,10 +127,10 @@ test "a trace that can't be judged exits with 1" with scenarios {
 test "a bad file or firing order exits with 2" with scenarios {
   with_files([("bad", "0,1\n1,x\n")], () => {
     expect run_command("bad --order 12")
-      == refusal(2, "bad: line 2: the current isn't a number in range")
-    expect run_command("gone --order 12") == refusal(2, "gone: no such file or folder")
+      == error_exit(2, "bad: line 2: the current isn't a number in range")
+    expect run_command("gone --order 12") == error_exit(2, "gone: no such file or folder")
     expect run_command("bad --order 1")
-      == refusal(2, "--order needs at least two cylinders to compare")
+      == error_exit(2, "--order needs at least two cylinders to compare")
     expect run_command("bad").exit_code == 2
   })
 }
@@ -174,7 +174,7 @@ test "the tests aren't matched unless both have the pulse" with scenarios {
 test "an oil test that can't be judged is refused by its name" with scenarios {
   with_files([("dry", to_csv(uneven_four.rows())), ("short", to_csv(short_four.rows()))], () => {
     expect run_command("dry --order 1342 --oil short")
-      == refusal(1, "short: found 2 usable cycles, and 3 are needed. Crank for longer.")
+      == error_exit(1, "short: found 2 usable cycles, and 3 are needed. Crank for longer.")
   })
 }
 
@@ -305,14 +305,14 @@ test "a file that's given twice is first reported as bad, or as one that can't b
   ]
   with_files(files, () => {
     expect run_command("bad --order 1342 --oil bad")
-      == refusal(2, "bad: line 2: the current isn't a number in range")
+      == error_exit(2, "bad: line 2: the current isn't a number in range")
     expect run_command("short --order 1342 --oil short")
-      == refusal(1, "short: found 2 usable cycles, and 3 are needed. Crank for longer.")
+      == error_exit(1, "short: found 2 usable cycles, and 3 are needed. Crank for longer.")
     expect run_command("short --order 1342 --oil bad").exit_code == 1
 
     // It's the same rows, but its heading makes them too brief to judge.
     expect run_command("dry --order 1342 --oil ms")
-      == refusal(1, "ms: found no steady cranking. Crank for at least five seconds.")
+      == error_exit(1, "ms: found no steady cranking. Crank for at least five seconds.")
   })
 }
 
@@ -323,8 +323,8 @@ test "a clamp at the end of its range is refused, in spite of noise" with scenar
     ("cut", to_csv(sensed(limited(dry_example(), limit), rest, gain))),
   ]
   with_files(files, () => {
-    expect run_command("cut --order 1342") == refusal(1, "cut: {cut_off}")
-    expect run_command("dry --order 1342 --oil cut") == refusal(1, "cut: {cut_off}")
+    expect run_command("cut --order 1342") == error_exit(1, "cut: {cut_off}")
+    expect run_command("dry --order 1342 --oil cut") == error_exit(1, "cut: {cut_off}")
   })
 }
 
@@ -334,7 +334,7 @@ test "the sparks' interference doesn't let an overloaded clamp pass a weak cylin
   for at in 78..rows.size by 26 { rows[at].current += 40 }  // One row for each spark.
 
   with_files([("cut", to_csv(rows))], () => {
-    expect run_command("cut --order 1342") == refusal(1, "cut: {cut_off}")
+    expect run_command("cut --order 1342") == error_exit(1, "cut: {cut_off}")
   })
 }
 
@@ -386,7 +386,7 @@ test "with the current in column 3, no pulse is read unless it's named" with sce
     }
 
     expect run_command("swapped.csv --order 1-3-4-2 --current 3 --pulse 4")
-      == refusal(2, "swapped.csv: line 2: column 4 is missing or blank")
+      == error_exit(2, "swapped.csv: line 2: column 4 is missing or blank")
   })
 }
 
@@ -405,8 +405,10 @@ test "no choice of columns changes a report" (current: ColumnNumber, pulse: Colu
   with_files(files, () => {
     moved = "--order 1342 --current {current} --pulse {pulse}"
     if current == pulse {
-      expect run_command("gone {moved}")
-        == refusal(2, "--current and --pulse can't be the same column. By default they're 2 and 3")
+      expect run_command("gone {moved}") == error_exit(
+        2,
+        "--current and --pulse can't be the same column. By default they're 2 and 3",
+      )
       return
     }
 
@@ -434,9 +436,9 @@ test "a bad column is refused before any file is read" with scenarios {
   column = each("1", "-3", "2.5", "B")
   with_no_files(() => {
     expect run_command("gone --order 1342 --current {column}")
-      == refusal(2, "--current should be a whole number from 2 up")
+      == error_exit(2, "--current should be a whole number from 2 up")
     expect run_command("gone --order 1342 --pulse {column}")
-      == refusal(2, "--pulse should be a whole number from 2 up, or none")
+      == error_exit(2, "--pulse should be a whole number from 2 up, or none")
   })
 }
 
@@ -567,13 +569,13 @@ test "with no pulse read, a wasted spark changes nothing" with scenarios {
 test "an odd number of cylinders can't have a wasted spark, whatever the file" with scenarios {
   with_no_files(() => {
     expect run_command("gone --order {each("132", "12453")} --wasted-spark")
-      == refusal(2, "--wasted-spark needs an even number of cylinders")
+      == error_exit(2, "--wasted-spark needs an even number of cylinders")
   })
 }
 
 test "a pulse that comes once in each cycle is refused with --wasted-spark" with scenarios {
   with_files([("once.csv", to_csv(samples.four()))], () => {
-    expect run_command("once.csv --order 1-3-4-2 --wasted-spark") == refusal(
+    expect run_command("once.csv --order 1-3-4-2 --wasted-spark") == error_exit(
       1,
       "once.csv: the humps don't fall into 4 even slots, and there are about 8 from one pulse to "
         + "the next but one. Check the firing order, and --wasted-spark, which is for a pulse that "
@@ -584,7 +586,7 @@ test "a pulse that comes once in each cycle is refused with --wasted-spark" with
 
 test "a wasted spark is still refused without the option, which is offered" with scenarios {
   with_files([("wasted", to_csv(samples.wasted()))], () => {
-    expect run_command("wasted --order 1342") == refusal(
+    expect run_command("wasted --order 1342") == error_exit(
       1,
       "wasted: only every second slot has a hump, as with a wasted spark. If the engine has one, "
         + "add --wasted-spark. If not, check the firing order's length.",
@@ -767,7 +769,7 @@ test "marks don't excuse a bad current, a pulse that's off the scale, or having 
   )
 
   with_files([("bad", "time,current,pulse\n{rows}")], () => {
-    expect run_command("bad --order 1-3-4-2") == refusal(2, "bad: {problem}")
+    expect run_command("bad --order 1-3-4-2") == error_exit(2, "bad: {problem}")
   })
 }
 
@@ -777,8 +779,8 @@ test "humps that go off the scale are refused, in either recording" with scenari
     ("cut", to_csv(marked(dry_example(), each(100.0, 130.0, 140.0)), mark: "∞")),
   ]
   with_files(files, () => {
-    expect run_command("cut --order 1342") == refusal(1, "cut: {cut_off}")
-    expect run_command("dry --order 1342 --oil cut") == refusal(1, "cut: {cut_off}")
+    expect run_command("cut --order 1342") == error_exit(1, "cut: {cut_off}")
+    expect run_command("dry --order 1342 --oil cut") == error_exit(1, "cut: {cut_off}")
   })
 }
 
@@ -940,7 +942,7 @@ test "either recording is refused for its steps, but any other refusal comes fir
     ("coarse", to_csv(coarse)),
   ]
   with_files(files, () => {
-    too_coarse = refusal(
+    too_coarse = error_exit(
       1,
       "coarse: the current is read in steps that are too coarse: a usual cycle spans 5, and 6 are "
         + "needed. Use a lower range on the clamp or the logger.",
@@ -987,7 +989,7 @@ test "a pulse is refused over 600 rpm, even if it's wasted or between humps" wit
   files = [("limit", to_csv(limit.rows())), ("fast", to_csv(Engine { ..limit, rpm: 601 }.rows()))]
   with_files(files, () => {
     expect run_command("limit {options}").stdout.contains("at 600 rpm")
-    expect run_command("fast {options}") == refusal(
+    expect run_command("fast {options}") == error_exit(
       1,
       "fast: the timing pulse gives 601 rpm, and cranking is never over 600. Check that the pickup "
         + "sees only one plug's lead.",

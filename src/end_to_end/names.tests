@@ -4,7 +4,7 @@ import ../analysis { analyzed, weak_slots }
 import ../drawn { Rig, SparkDegrees }
 import ../edits { lagged }
 import ../engines { Engine, dry_example, oiled_example, to_csv, weak_four }
-import ../main { refusal, with_files, with_no_files }
+import ../main { error_exit, with_files, with_no_files }
 import ../physics { seals_with, sparked }
 import ../samples
 
@@ -48,7 +48,7 @@ test "the pickup's number changes only the names, in both recordings" with scena
 test "a pickup that isn't in the firing order is refused before any file is read" with scenarios {
   with_no_files(() => {
     expect run_command("gone --order 1342 --pickup {each(0, 5)}")
-      == refusal(2, "--pickup should be a cylinder in the firing order")
+      == error_exit(2, "--pickup should be a cylinder in the firing order")
 
     not_a_number = run_command("gone --order 1342 --pickup A")
     expect not_a_number.exit_code == 2 and not_a_number.stderr.contains("--pickup")
