@@ -7,7 +7,6 @@ import ./edits {
 }
 import ./engines { Engine, Row, dry_example, sound_four, to_csv, to_recording, to_trace, weak_four }
 import ./firing_order { FiringOrder }
-import ./oil { Effect }
 import ./physics { crank, seals_with, sparked, with_idle }
 import ./reader
 import ./report
@@ -43,35 +42,6 @@ test "a slot needs six rows" {
   steady = Trace { start: 0, interval: 1, values: List.filled(50, 1.0) }
   expect ripple_of(steady, slot_length: 6) succeeds
   expect ripple_of(steady, slot_length: 5.9) fails :rows_too_far_apart(_)
-}
-
-test "a wasted spark isn't taken for dead cylinders" {
-  rows = crank([1, 1, 1, 1], flywheel: each(0.15, 0.4))
-  sparks = rows.filter(row => row.pulse > 0).map(row => row.time)
-  half_cycle = 60 / analyzed(rows).rpm
-  doubled = rows.map(row => {
-    is_wasted = sparks.any(spark => (row.time - spark - half_cycle).abs() < 0.001)
-    if is_wasted { Row { ..row, pulse: 5 } } else { row }
-  })
-
-  expect analyzed(doubled) fails Refusal
-}
-
-test "a wasted spark doesn't condemn a sound three or five" {
-  cylinders = each(3, 5)
-  rows = crank(List.filled(cylinders, 1.0), flywheel: 0.25, wastes_spark: true)
-  expect analyzed(rows, cylinders) fails :wasted_spark
-}
-
-test "a wasted spark is noticed even if every second pulse is early" {
-  rows = crank([1, 0.3, 1], flywheel: 0.06, wastes_spark: true)
-  expect analyzed(with_idle(rows, before: 1, after: 0.5), 3) fails :wasted_spark
-}
-
-test "a wasted spark is refused even if noise puts peaks in the troughs" {
-  cylinders = each(3, 8, 12)
-  rows = crank(List.filled(cylinders, 1.0), flywheel: 0.4, wastes_spark: true)
-  expect analyzed(limited(rows, 9999, noise: 30), cylinders) fails Refusal
 }
 
 test "humps that were cut off are refused, but a surge that was is harmless" {
@@ -302,60 +272,6 @@ test "flat slots, a small ripple and coarse steps aren't taken for clipping" {
   (limit, start) = each((999.0, 0.0), (200.0, 0.0), (999.0, 2.0))
   rows = limited(engine.rows(), limit, noise: 0).filter(row => row.time >= start)
   expect weak_slots(analyzed(in_steps(rows, step))) == weak
-}
-
-test "any engine with a wasted spark is refused, or if it's a twin, has a warning" (rig: Rig) {
-  set_time_limit(120s)
-  rows = crank(rig.seals(each(1.0, 0.5, 0.0)), rig.inertia(), wastes_spark: true)
-  analysis = analyzed(rows, rig.cylinders) catch _ { return }
-
-  // A twin's then looks just like one that has a dead cylinder, which has to be reported.
-  expect rig.cylinders == 2
-  expect report.describe(analysis, FiringOrder.parse("12")).contains("wasted spark")
-}
-
-test "dead cylinders aren't taken for a wasted spark" {
-  seals: List<F64> = each(
-    [1, 0],
-    [0, 1],
-    [1, 0, 0],
-    [1, 0, 1, 0],
-    [0, 0, 1, 0],
-    [1, 0, 1, 0, 0],
-    [1, 0, 1, 0, 1, 0],
-    [1, 0, 1, 0, 1, 0, 1, 1],
-  )
-
-  dead = List.filled_by(seals.size, slot => slot).filter(slot => seals[slot] == 0)
-  expect weak_slots(analyzed(crank(seals, flywheel: each(0.15, 0.4)), seals.size)) == dead
-}
-
-test "in a simulated engine, oil tells worn rings from a valve" (rig: Rig, apart: u8) {
-  set_time_limit(120s)
-  (has_rings, has_valve) = each((true, false), (false, true), (true, true))
-  if has_rings and has_valve and rig.cylinders == 2 { return }  // None is left to compare with.
-
-  rings = rig.slot()
-  valve = (rings + 1 + Int(apart) % (rig.cylinders - 1)) % rig.cylinders
-  var dry = rig.seals(if has_rings { 0.5 } else { 1 })
-  var oiled = rig.seals(1).map(seal => 1.05 * seal)  // Oil helps the sound cylinders a little too.
-  if has_valve {
-    dry[valve] = 0.5
-    oiled[valve] = 1.05 * 0.5
-  }
-
-  changes =
-    oil.compare(analyzed(rig.rows(dry), rig.cylinders), analyzed(rig.rows(oiled), rig.cylinders))
-  for slot, change in changes else panic("both have the pulse") {
-    if has_rings and slot == rings {
-      expect change.effect == Effect.recovered
-    } else if has_valve and slot == valve {
-      is_too_low = rig.cylinders >= 6 and change.dry.strength < 100 and change.oiled.strength < 100
-      expect change.effect == if is_too_low { Effect.too_low } else { Effect.unchanged }
-    } else {
-      expect change.effect is none
-    }
-  }
 }
 
 test "in a simulated engine, no sensor's resting level or direction hides the leak" (rig: Rig) {

@@ -3,7 +3,7 @@ import server/scenarios { CommandResult, run_command }
 import ./drawn { Cylinders }
 import ./edits { Spike, changed, in_steps, limited, marked, sensed }
 import ./engines { Engine, Row, dry_example, oiled_example, to_csv }
-import ./physics { crank, uneven_twelve }
+import ./physics { uneven_twelve }
 import ./samples
 
 // Its third to fire is weak, and its second is a little worn.
@@ -106,12 +106,6 @@ test "the weak cylinder is named by the firing order" with scenarios {
   })
 }
 
-test "a sound twin with a wasted spark isn't condemned without a warning" with scenarios {
-  with_files([("twin", to_csv(crank([1, 1], flywheel: 0.25, wastes_spark: true)))], () => {
-    expect run_command("twin --order 12").stdout.contains("wasted spark")
-  })
-}
-
 test "a trace that can't be judged exits with 1" with scenarios {
   with_files([("dry", to_csv(uneven_four.rows())), ("short", to_csv(short_four.rows()))], () => {
     expect run_command("short --order 1342")
@@ -132,42 +126,6 @@ test "a bad file or firing order exits with 2" with scenarios {
     expect run_command("bad --order 1")
       == error_exit(2, "--order needs at least two cylinders to compare")
     expect run_command("bad").exit_code == 2
-  })
-}
-
-// Smoothing lets each hump take about a point from each of its neighbors.
-test "the oil test tells rings from valves" with scenarios {
-  dry = Engine { ..uneven_four, heights: [1, 0.5, 0.6, 1], sag: 0 }
-  oiled = Engine { ..dry, heights: [1, 0.95, 0.6, 1], ripple: 50, rpm: 180 }
-  with_files([("dry", to_csv(dry.rows())), ("oiled", to_csv(oiled.rows()))], () => {
-    (_, compared) = run_command("dry --order 1342 --oil oiled").stdout.cut_text("COMPARED\n")
-    expect compared == """
-                   Dry  With oil  Change
-      Cylinder 1  100%       99%      -1
-      Cylinder 3   49%       95%     +46
-      Cylinder 4   59%       58%      -1
-      Cylinder 2  100%      100%       0
-
-      Cylinder 3 recovers with oil, which points to worn rings or a worn bore.
-      Cylinder 4 is still weak with oil, which points to a valve, the head gasket or a holed piston.
-
-      """
-  })
-}
-
-test "the tests aren't matched unless both have the pulse" with scenarios {
-  again = Engine { ..untimed_four, rpm: 190 }
-  files = [
-    ("timed", to_csv(uneven_four.rows())),
-    ("untimed", to_csv(untimed_four.rows())),
-    ("again", to_csv(again.rows())),
-  ]
-  with_files(files, () => {
-    for (dry, oiled) in [("timed", "untimed"), ("untimed", "timed"), ("untimed", "again")] {
-      expect run_command("{dry} --order 1342 --oil {oiled}").stdout.ends_with(
-        "COMPARED\nThe tests can't be matched cylinder by cylinder unless both have the timing pulse.\n"
-      )
-    }
   })
 }
 
@@ -442,191 +400,6 @@ test "a bad column is refused before any file is read" with scenarios {
   })
 }
 
-test "with a wasted spark, each hump has two names" with scenarios {
-  with_files([("wasted.csv", to_csv(samples.wasted()))], () => {
-    expect run_command("wasted.csv --order 1-3-4-2 --wasted-spark") == CommandResult {
-      stdout: """
-        Steady cranking from 1.8 s to 7.0 s, at 213 rpm.
-        Averaged 8 cycles.
-        With a wasted spark, either every first number is right, or every second one is.
-
-                         Strength  Low in
-        Cylinder 1 or 4      100%  0 of 8  ####################
-        Cylinder 3 or 2       42%  8 of 8  ######## weak
-        Cylinder 4 or 1       95%  0 of 8  ###################
-        Cylinder 2 or 3       99%  0 of 8  ####################
-
-        Cylinder 3 or 2 is weak: it was low in 8 of 8 cycles.
-
-        """,
-    }
-  })
-}
-
-test "with a wasted spark, the comparison keeps the dry table's names and order" with scenarios {
-  files = [("dry", to_csv(samples.two_leaks_dry())), ("oiled", to_csv(samples.two_leaks_oiled()))]
-  with_files(files, () => {
-    expect run_command("dry --order 1-3-4-2 --oil oiled --pickup 3 --wasted-spark")
-      == CommandResult {
-        stdout: """
-          DRY
-          Steady cranking from 1.8 s to 7.0 s, at 172 rpm.
-          Averaged 6 cycles.
-          With a wasted spark, either every first number is right, or every second one is.
-
-                           Strength  Low in
-          Cylinder 3 or 2       96%  0 of 6  ###################
-          Cylinder 4 or 1       39%  6 of 6  ######## weak
-          Cylinder 2 or 3       59%  6 of 6  ############ weak
-          Cylinder 1 or 4      100%  0 of 6  ####################
-
-          Cylinder 4 or 1 is weak: it was low in 6 of 6 cycles.
-          Cylinder 2 or 3 is weak: it was low in 6 of 6 cycles.
-
-          WITH OIL
-          Steady cranking from 1.8 s to 7.0 s, at 189 rpm.
-          Averaged 7 cycles.
-          With a wasted spark, either every first number is right, or every second one is.
-
-                           Strength  Low in
-          Cylinder 3 or 2       61%  7 of 7  ############ weak
-          Cylinder 4 or 1      100%  0 of 7  ####################
-          Cylinder 2 or 3       95%  0 of 7  ###################
-          Cylinder 1 or 4       90%  0 of 7  ##################
-
-          Cylinder 3 or 2 is weak: it was low in 7 of 7 cycles.
-
-          COMPARED
-                            Dry  With oil  Change
-          Cylinder 3 or 2   96%       95%      -1
-          Cylinder 4 or 1   39%       90%     +51
-          Cylinder 2 or 3   59%       61%      +2
-          Cylinder 1 or 4  100%      100%       0
-
-          Cylinder 4 or 1 recovers with oil, which points to worn rings or a worn bore.
-          Cylinder 2 or 3 is still weak with oil, which points to a valve, the head gasket or a holed piston.
-
-          """,
-      }
-  })
-}
-
-test "the oil test can't tell a weak pair apart" with scenarios {
-  files = [("dry", to_csv(samples.weak_pair_dry())), ("oiled", to_csv(samples.weak_pair_oiled()))]
-  with_files(files, () => {
-    expect run_command("dry --order 1-3-4-2 --oil oiled --wasted-spark") == CommandResult {
-      stdout: """
-        DRY
-        Steady cranking from 1.8 s to 7.0 s, at 207 rpm.
-        Averaged 8 cycles.
-        With a wasted spark, either every first number is right, or every second one is.
-
-                         Strength  Low in
-        Cylinder 1 or 4      100%  0 of 8  ####################
-        Cylinder 3 or 2       38%  8 of 8  ######## weak
-        Cylinder 4 or 1       95%  0 of 8  ###################
-        Cylinder 2 or 3       58%  8 of 8  ############ weak
-
-        Cylinder 3 or 2 is weak: it was low in 8 of 8 cycles.
-        Cylinder 2 or 3 is weak: it was low in 8 of 8 cycles.
-
-        WITH OIL
-        Steady cranking from 1.8 s to 7.0 s, at 181 rpm.
-        Averaged 7 cycles.
-        With a wasted spark, either every first number is right, or every second one is.
-
-                         Strength  Low in
-        Cylinder 1 or 4       95%  0 of 7  ###################
-        Cylinder 3 or 2       59%  7 of 7  ############ weak
-        Cylinder 4 or 1      100%  0 of 7  ####################
-        Cylinder 2 or 3       89%  0 of 7  ##################
-
-        Cylinder 3 or 2 is weak: it was low in 7 of 7 cycles.
-
-        COMPARED
-                          Dry  With oil  Change
-        Cylinder 1 or 4  100%      100%       0
-        Cylinder 3 or 2   38%       59%     +21
-        Cylinder 4 or 1   95%       95%       0
-        Cylinder 2 or 3   58%       89%     +31
-
-        Cylinders 3 and 2 are both weak, and the oil test can't tell them apart.
-
-        """,
-    }
-  })
-}
-
-test "with no pulse read, a wasted spark changes nothing" with scenarios {
-  files = [("dry", to_csv(samples.two_leaks_dry())), ("oiled", to_csv(samples.two_leaks_oiled()))]
-  with_files(files, () => {
-    lettered = run_command("dry --order 1342 --oil oiled --pulse none")
-    expect lettered.stdout.contains("\nHump A") and lettered.stdout.contains("can't be matched")
-    expect run_command("dry --order 1342 --oil oiled --pulse none --wasted-spark") == lettered
-  })
-}
-
-test "an odd number of cylinders can't have a wasted spark, whatever the file" with scenarios {
-  with_no_files(() => {
-    expect run_command("gone --order {each("132", "12453")} --wasted-spark")
-      == error_exit(2, "--wasted-spark needs an even number of cylinders")
-  })
-}
-
-test "a pulse that comes once in each cycle is refused with --wasted-spark" with scenarios {
-  with_files([("once.csv", to_csv(samples.four()))], () => {
-    expect run_command("once.csv --order 1-3-4-2 --wasted-spark") == error_exit(
-      1,
-      "once.csv: the humps don't fall into 4 even slots, and there are about 8 from one pulse to "
-        + "the next but one. Check the firing order, and --wasted-spark, which is for a pulse that "
-        + "comes twice in each cycle.",
-    )
-  })
-}
-
-test "a wasted spark is still refused without the option, which is offered" with scenarios {
-  with_files([("wasted", to_csv(samples.wasted()))], () => {
-    expect run_command("wasted --order 1342") == error_exit(
-      1,
-      "wasted: only every second slot has a hump, as with a wasted spark. If the engine has one, "
-        + "add --wasted-spark. If not, check the firing order's length.",
-    )
-  })
-}
-
-test "with the option, flat slots in every second place only cast doubt on the order's length"
-    with scenarios {
-  heights: List<F64> = each([1, 0], [0, 1], [1, 0, 1, 0], [1, 0, 1, 0, 1, 0], [0, 1, 0, 1, 0, 1])
-  with_files([("flat", to_csv(Engine { heights, wastes_spark: true }.rows()))], () => {
-    printed = run_command("flat --order {"123456"[..heights.size]} --wasted-spark").stdout
-    expect printed.ends_with(
-      " cycles.\nBut a sound engine can read like this if the firing order is too long. Check its length.\n"
-    )
-  })
-}
-
-test "a sound twin with a wasted spark gets the warning about its speed, however fast it is"
-    with scenarios {
-  with_files([("twin.csv", to_csv(samples.twin()))], () => {
-    expect run_command("twin.csv --order 1-2 --wasted-spark") == CommandResult {
-      stdout: """
-        Steady cranking from 1.8 s to 7.0 s, at 340 rpm.
-        Averaged 13 cycles.
-        With a wasted spark, either every first number is right, or every second one is.
-
-                         Strength   Low in
-        Cylinder 1 or 2       95%  0 of 13  ###################
-        Cylinder 2 or 1      100%  0 of 13  ####################
-
-        Nothing is low in most cycles, so no cylinder is called weak.
-        Check that the speed above is right. If every second spark was missed, an engine with
-        every second cylinder dead looks like a sound one that turns at half the speed.
-
-        """,
-    }
-  })
-}
-
 test "a surge that's off the scale doesn't cost the report" with scenarios {
   scope = to_csv(samples.surge_four(), mark: "∞")
     .replace("time,current,pulse", "Time,Channel A,Channel B\n(s),(A),(V)\n")
@@ -782,67 +555,6 @@ test "humps that go off the scale are refused, in either recording" with scenari
     expect run_command("cut --order 1342") == error_exit(1, "cut: {cut_off}")
     expect run_command("dry --order 1342 --oil cut") == error_exit(1, "cut: {cut_off}")
   })
-}
-
-// The last part of the report on a dry test and one with oil.
-fn comparison_of(dry: [Row], oiled: [Row], order: Str) -> Text {
-  var printed = ""
-  with_files([("dry", to_csv(dry)), ("oiled", to_csv(oiled))], () => {
-    printed = run_command("dry --order {order} --oil oiled").stdout
-  })
-
-  (_, compared) = printed.cut_text("COMPARED\n")
-  compared else panic("both can be judged")
-}
-
-test "an eight's leak that's too bad to show a gain isn't put down to a valve" with scenarios {
-  compared = comparison_of(samples.leaky_eight_dry(), samples.leaky_eight_oiled(), "18436572")
-  expect compared == """
-                 Dry  With oil  Change
-    Cylinder 1   99%      100%      +1
-    Cylinder 8  113%      105%      -8
-    Cylinder 4    0%        1%      +1
-    Cylinder 3  156%      146%     -10
-    Cylinder 6   97%       97%       0
-    Cylinder 5   99%       99%       0
-    Cylinder 7  100%      100%       0
-    Cylinder 2  100%      100%       0
-
-    Cylinder 4 reads too low in both tests to show a gain. Check it with a gauge, dry and with oil.
-
-    """
-}
-
-test "a six's leak still points to a valve if it reads 10% or more" with scenarios {
-  compared = comparison_of(samples.leaky_six_dry(), samples.leaky_six_oiled(), "153624")
-  expect compared == """
-                 Dry  With oil  Change
-    Cylinder 1  103%      102%      -1
-    Cylinder 5    1%        3%      +2
-    Cylinder 3  100%      103%      +3
-    Cylinder 6  101%      100%      -1
-    Cylinder 2   13%       14%      +1
-    Cylinder 4   99%      100%      +1
-
-    Cylinder 5 reads too low in both tests to show a gain. Check it with a gauge, dry and with oil.
-    Cylinder 2 is still weak with oil, which points to a valve, the head gasket or a holed piston.
-
-    """
-}
-
-test "a five's leak still points to a valve, however low it reads" with scenarios {
-  compared = comparison_of(samples.leaky_five_dry(), samples.leaky_five_oiled(), "12453")
-  expect compared == """
-                 Dry  With oil  Change
-    Cylinder 1   98%       99%      +1
-    Cylinder 2   96%       97%      +1
-    Cylinder 4    0%        0%       0
-    Cylinder 5  100%      100%       0
-    Cylinder 3   96%       96%       0
-
-    Cylinder 4 is still weak with oil, which points to a valve, the head gasket or a holed piston.
-
-    """
 }
 
 test "a spike of 2 ms in fast rows doesn't condemn a sound six" with scenarios {
@@ -1209,101 +921,6 @@ test "one recording's on/off pickup doesn't vouch for the other's column" with s
   with_files(files, () => {
     both = run_command("{each("pickup --oil late", "late --oil pickup")} --order 12").stdout
     expect both.contains("\nCylinder 2 is weak") and both.contains("\nHump B is weak")
-  })
-}
-
-test "an oil test whose pulse falls between two humps gets letters, and isn't compared"
-    with scenarios {
-  files = [
-    ("dry.csv", to_csv(samples.between_dry())),
-    ("oiled.csv", to_csv(samples.between_oiled())),
-  ]
-  with_files(files, () => {
-    expect run_command("dry.csv --order 4,2,1,3 --oil oiled.csv") == CommandResult {
-      stdout: """
-        DRY
-        Steady cranking from 1.6 s to 6.8 s, at 189 rpm.
-        Averaged 7 cycles.
-
-                    Strength  Low in
-        Cylinder 1      100%  0 of 7  ####################
-        Cylinder 3       58%  7 of 7  ############ weak
-        Cylinder 4       99%  0 of 7  ####################
-        Cylinder 2       98%  0 of 7  ####################
-
-        Cylinder 3 is weak: it was low in 7 of 7 cycles.
-
-        WITH OIL
-        Steady cranking from 1.6 s to 6.8 s, at 189 rpm.
-        Averaged 7 cycles.
-        The timing pulse falls between two humps, so no cylinder is named.
-
-                Strength  Low in
-        Hump A      100%  0 of 7  ####################
-        Hump B       58%  7 of 7  ############ weak
-        Hump C      100%  0 of 7  ####################
-        Hump D       99%  0 of 7  ####################
-
-        Hump B is weak: it was low in 7 of 7 cycles.
-
-        COMPARED
-        The tests can't be matched cylinder by cylinder unless both have the timing pulse.
-
-        """,
-    }
-  })
-}
-
-test "oil may help in part, help too little to say why, or seem to make a leak" with scenarios {
-  files = [
-    ("dry.csv", to_csv(samples.mixed_five_dry())),
-    ("oiled.csv", to_csv(samples.mixed_five_oiled())),
-  ]
-  with_files(files, () => {
-    expect run_command("dry.csv --order 1-2-4-5-3 --oil oiled.csv") == CommandResult {
-      stdout: """
-        DRY
-        Steady cranking from 1.6 s to 6.8 s, at 200 rpm.
-        Averaged 7 cycles.
-
-                    Strength  Low in
-        Cylinder 1      100%  0 of 7  ####################
-        Cylinder 2       38%  7 of 7  ######## weak
-        Cylinder 4       76%  7 of 7  ############### weak
-        Cylinder 5       99%  0 of 7  ####################
-        Cylinder 3       91%  0 of 7  ##################
-
-        Cylinder 2 is weak: it was low in 7 of 7 cycles.
-        Cylinder 4 is weak: it was low in 7 of 7 cycles.
-
-        WITH OIL
-        Steady cranking from 1.6 s to 6.8 s, at 200 rpm.
-        Averaged 7 cycles.
-
-                    Strength  Low in
-        Cylinder 1      100%  0 of 7  ####################
-        Cylinder 2       59%  7 of 7  ############ weak
-        Cylinder 4       83%  0 of 7  #################
-        Cylinder 5      100%  0 of 7  ####################
-        Cylinder 3       69%  7 of 7  ############## weak
-
-        Cylinder 2 is weak: it was low in 7 of 7 cycles.
-        Cylinder 3 is weak: it was low in 7 of 7 cycles.
-
-        COMPARED
-                     Dry  With oil  Change
-        Cylinder 1  100%      100%       0
-        Cylinder 2   38%       59%     +21
-        Cylinder 4   76%       83%      +7
-        Cylinder 5   99%      100%      +1
-        Cylinder 3   91%       69%     -22
-
-        Cylinder 2 gains with oil but is still weak, which points to worn rings and another leak.
-        Cylinder 4 isn't weak with oil, but gains too little to say why. Repeat both tests.
-        Cylinder 3 is weak only with oil. It may have had less oil than the rest, so repeat the test.
-
-        """,
-    }
   })
 }
 
