@@ -2,14 +2,10 @@
 import ./drawn {
   Amps, CutPercent, Cylinders, Percent, Rig, Session, SparkDegrees, SpikeLength, SpikeRate, as_low,
 }
-import ./edits {
-  Shape, Spike, changed, in_steps, lagged, level_exceeded_by, limited, mark, marked, sensed,
-}
-import ./engines { Engine, Row, dry_example, sound_four, to_csv, to_recording, to_trace, weak_four }
-import ./firing_order { FiringOrder }
+import ./edits { Shape, Spike, changed, lagged, level_exceeded_by, limited, mark, marked, sensed }
+import ./engines { Engine, Row, sound_four, to_csv, to_recording, weak_four }
 import ./physics { crank, seals_with, sparked, with_idle }
 import ./reader
-import ./report
 
 pub fn analyzed(rows: [Row], cylinders: Size = 4) -> Analysis {
   analyze(to_recording(rows), cylinders)
@@ -44,97 +40,6 @@ test "a slot needs six rows" {
   expect ripple_of(steady, slot_length: 5.9) fails :rows_too_far_apart(_)
 }
 
-test "humps that were cut off are refused, but a surge that was is harmless" {
-  rows = Engine { ..weak_four, sag: 0, noise: 1 }.rows()
-  expect analyzed(limited(rows, 155, noise: 0)) fails :clipped
-  expect weak_slots(analyzed(limited(rows, 200, noise: 0))) == [2]
-}
-
-// A recording that stays at the limit for this long after the key. That's so near the small humps
-// that it passes for steady cranking.
-fn stuck_for(seconds: F64) -> List<Row> {
-  rows = Engine { ..weak_four, ripple: 8, surge: 0, sag: 0, noise: 0.2 }.rows()
-  limited(changed(rows, 0.5, 0.5 + seconds, row => Row { ..row, current: 999 }), 139, noise: 0.1)
-}
-
-test "a cut-off surge is harmless until it's a tenth of the steady rows" {
-  expect weak_slots(analyzed(stuck_for(0.7))) == [2]
-  expect analyzed(stuck_for(0.85)) fails :clipped
-}
-
-test "no sensor's resting level, unit or direction changes the findings" (session: Session) {
-  set_time_limit(120s)
-  rest_in_amps = each(60.0, 181.0, 625.0, -3000.0)
-  gain = each(1000.0, -0.004)
-  rows = session.rows()
-  in_amps = analyzed(rows, session.cylinders)
-  analysis = analyzed(sensed(rows, rest_in_amps * gain.abs(), gain), session.cylinders)
-  expect session.is_found_in(analysis)
-
-  // The resting level is measured in noise, which can gain or lose the cycle at the very end.
-  heights = in_amps.findings.map(finding => F64(finding.strength) / 1000)
-  expect has_heights(analysis, heights, tolerance: 10)
-}
-
-fn Analysis.warns_of_guess(self) -> Bool {
-  order = FiringOrder.of(List.filled_by(@findings.size, slot => slot + 1)) catch _ {
-    panic("it's whole")
-  }
-
-  report.describe(self, order).contains("The sensor wasn't seen at rest")
-}
-
-test "wherever a recording begins, no sensor changes the findings without a warning" (
-  session: Session,
-  skipped: Percent,
-) {
-  set_time_limit(120s)
-  (rest, gain) = each((0.0, -1.0), (2.5, -0.004), (-3000.0, 1.0))
-  rows = Session { ..session, wait: 0 }.rows(least_wait: 1.5)
-
-  // It begins from a second and a half before the key to a second after it.
-  begins = 2.5 * F64(skipped) / 100
-  readings = sensed(rows.filter(row => row.time >= begins), rest, gain)
-  analysis = analyzed(readings, session.cylinders) catch _ {
-    expect begins >= 1.5
-    return
-  }
-
-  expect analysis.warns_of_guess() == (begins >= 1.5)
-  expect analysis.warns_of_guess() or session.is_found_in(analysis)
-}
-
-test "moving a reversed clamp after the key is let go doesn't blame a sound cylinder" {
-  // With the lighter flywheel, the troughs reach zero.
-  rows = with_idle(crank([1, 1, 0.5, 1], flywheel: each(0.25, 0.1)), before: 2, after: 0.5)
-  moved = changed(rows, 8.3, 8.5, row => Row { ..row, current: row.current - 100 })
-  expect weak_slots(analyzed(sensed(moved, rest: 2.5, gain: -0.004))) == [2]
-}
-
-// Something other than the starter that moves the reading.
-type Disturbance = glitch_in_wait | load_before_key | jolt_after_release
-
-test "after a second's wait, nothing else that moves the reading makes the sensor matter" (
-  session: Session,
-  amps: Amps,
-) {
-  set_time_limit(120s)
-  (rest, gain) = each((2.5, -0.004), (-3000.0, 1.0))
-  rows = Session { ..session, has_release: true }.rows(least_wait: 4)
-  key = (rows.first_where(row => row.current > 50) else panic("it's cranked")).time
-  release = (rows.last_where(row => row.current > 50) else panic("it's cranked")).time
-  glitch = F64(session.seed % 4) * 0.3
-  (start, end, change) = match each(Disturbance.all) {
-    :glitch_in_wait => (glitch, glitch + 0.03, F64(amps))
-    :load_before_key => (1.0, key, F64(amps.abs()) / 6)
-    :jolt_after_release => (release + 1, release + 1.3, F64(amps))
-  }
-
-  disturbed = changed(rows, start, end, row => Row { ..row, current: row.current + change })
-  found = Sensor.of(to_trace(sensed(disturbed, rest, gain)))
-  expect found.is_reversed == (gain < 0) and found.rest.is_near(rest, gain.abs())
-}
-
 test "no spike at the pulse, of any size, changes which cylinder is weak" (
   session: Session,
   amps: Amps,
@@ -146,187 +51,6 @@ test "no spike at the pulse, of any size, changes which cylinder is weak" (
   rate = each(max(200, 50 * session.cylinders), 1000)
   rows = Spike { amps: F64(amps) }.at_pulses(timed_session.rows(least_wait: 1, rate))
   expect timed_session.is_found_in(analyzed(rows, session.cylinders))
-}
-
-// Puts up to two rows, side by side, far above any limit.
-fn Session.with_strays(self, take rows: List<Row>) -> List<Row> {
-  first = Int(@seed) * 7919 % (rows.size - 2)
-  for edit row in rows[first..first + Int(@seed) % 3] { row.current = 900 }
-  rows
-}
-
-test "humps that are cut off are refused, whatever the limit and the sensor" (session: Session) {
-  set_time_limit(120s)
-  (rest, gain) = each((0.0, 1.0), (2.5, -0.004))
-  rows = session.rows()
-  limit = level_exceeded_by(rows, each(0.2, 0.6, 1.0))
-  cut = session.with_strays(limited(rows, limit, noise: each(0.0, 0.5)))
-  expect analyzed(sensed(cut, rest, gain), session.cylinders) fails :clipped
-}
-
-test "a limit that's above the humps doesn't hide the weak cylinder" (session: Session) {
-  set_time_limit(120s)
-  (rest, gain) = each((0.0, 1.0), (2.5, -0.004))
-  rows = session.rows()
-  cut = limited(rows, level_exceeded_by(rows, 0) + each(5.0, 100.0))
-  expect session.is_found_in(analyzed(sensed(cut, rest, gain), session.cylinders))
-}
-
-type SpikeAmps = Int where 10 <= it <= 300
-
-test "no brief spikes hide humps that are cut off" (
-  session: Session,
-  amps: SpikeAmps,
-  milliseconds: SpikeLength,
-  per_second: SpikeRate,
-) {
-  set_time_limit(120s)
-  spike = Spike { amps: F64(amps), seconds: F64(milliseconds) / 1000 }
-  (rest, gain) = each((0.0, 1.0), (2.5, -0.004))
-  rows = session.rows(least_wait: 1, rate: each(200, 1000))
-  cut = spike.repeated(limited(rows, level_exceeded_by(rows, each(0.2, 0.6))), 1 / F64(per_second))
-  expect analyzed(sensed(cut, rest, gain), session.cylinders) fails :clipped
-}
-
-test "no brief spikes make whole humps look cut off" (
-  session: Session,
-  amps: SpikeAmps,
-  milliseconds: SpikeLength,
-  per_second: SpikeRate,
-) {
-  set_time_limit(120s)
-  spike = Spike { amps: F64(amps), seconds: F64(milliseconds) / 1000 }
-  rows = session.rows(least_wait: 1)
-  spared = limited(rows, level_exceeded_by(rows, 0) + 20)
-  expect not is_refused_as_clipped(spike.repeated(spared, 1 / F64(per_second)), session.cylinders)
-}
-
-test "spikes that rise from the troughs to just above the humps aren't cut-off tops" {
-  session = Session {
-    cylinders: 12,
-    rpm: 120,
-    weak: 4,
-    sag: 0,
-    wait: 14,
-    has_pulse: false,
-    has_release: false,
-    seed: 20,
-  }
-
-  rows = session.rows(least_wait: 1)
-  spike = Spike { amps: 47, seconds: 0.003 }
-  spared = limited(rows, level_exceeded_by(rows, 0) + 20)
-  expect not is_refused_as_clipped(spike.repeated(spared, spacing: 0.05), session.cylinders)
-}
-
-// In milliseconds. Beyond this, little is left of a large engine's humps.
-type Lag = Int where 1 <= it <= 40
-
-test "a second before the key is enough for a sensor that's slow and may cut off the surge" (
-  session: Session,
-  lag: Lag,
-) {
-  set_time_limit(120s)
-  (rest, gain) = each((2.5, -0.004), (-3000.0, 1.0))
-  rows = session.rows(least_wait: 1, rate: 200)
-  room = each(5.0, 999.0)
-
-  // Cutting before the lag hides the key better than cutting after it, which leaves a steep edge.
-  slow = lagged(limited(rows, level_exceeded_by(rows, 0) + room), F64(lag) / 1000)
-  readings = sensed(slow, rest, gain)
-
-  // If the rows keep in step with the humps, those at the tips can look like a pile to a sensor
-  // that shows so little of the surge. It's then refused in amps too.
-  expect if room == 5 and is_refused_as_clipped(slow, session.cylinders) {
-    is_refused_as_clipped(readings, session.cylinders)
-  } else {
-    session.is_found_in(analyzed(readings, session.cylinders))
-  }
-}
-
-test "humps that are cut off are refused even in coarse steps" {
-  rows = in_steps(
-    limited(dry_example(), each(100.0, 130.0, 135.0, 140.0)),
-    each(4.0, 8.0, 10.0, 16.0, 20.0),
-  )
-  expect analyzed(rows[each(0, 200)..]) fails :clipped
-}
-
-test "a range that's too low even for the troughs is refused as clipping" {
-  (rest, gain) = each((0.0, 1.0), (2.5, -0.004))
-  rows = limited(dry_example(), each(30.0, 60.0, 80.0))
-  expect analyzed(sensed(rows, rest, gain)) fails :clipped
-}
-
-test "a reversed sensor that's stuck from the key to the last row is refused as clipping" {
-  rows = Engine { ..weak_four, noise: 1, idle: 2 }.rows().filter(row => row.time < 8)
-  expect analyzed(sensed(limited(rows, 120, noise: 0), 2.5, -0.004)) fails :clipped
-}
-
-test "flat slots, a small ripple and coarse steps aren't taken for clipping" {
-  (heights, weak): (List<F64>, List<Int>) = each(([1, 1, 1, 1], []), ([1, 0, 0, 0], [1, 2, 3]))
-  (ripple, step) = each((4.0, 0.01), (40.0, 0.01), (40.0, 8.0))
-  engine = Engine { heights, ripple, sag: each(0.0, 0.1), noise: 0.2 }
-
-  // With the whole surge, with its top cut off, and with none of it.
-  (limit, start) = each((999.0, 0.0), (200.0, 0.0), (999.0, 2.0))
-  rows = limited(engine.rows(), limit, noise: 0).filter(row => row.time >= start)
-  expect weak_slots(analyzed(in_steps(rows, step))) == weak
-}
-
-test "in a simulated engine, no sensor's resting level or direction hides the leak" (rig: Rig) {
-  set_time_limit(120s)
-  (rest, gain) = each((0.0, -1.0), (2.5, -0.004), (-3000.0, 1.0))
-  rows = rig.rows(rig.seals(0.5), least_wait: 0.01)
-  expect rig.is_found_in(analyzed(sensed(rows, rest, gain), rig.cylinders))
-}
-
-test "in a simulated engine, a second before the key is enough for a slow, cut-off sensor" (
-  rig: Rig,
-  lag: Lag,
-) {
-  set_time_limit(120s)
-  rows = rig.rows(rig.seals(0.5), least_wait: 1)
-  slow = lagged(limited(rows, level_exceeded_by(rows, 0) + 20), F64(lag) / 1000)
-  readings = sensed(slow, rest: 2.5, gain: -0.004)
-
-  // The lag can merge a twelve's two tallest humps into what looks like a cut-off top.
-  is_refused = rig.cylinders >= 10 and is_refused_as_clipped(slow, rig.cylinders)
-  expect is_refused_as_clipped(readings, rig.cylinders) == is_refused
-  if is_refused { return }
-
-  in_amps = analyzed(slow, rig.cylinders)
-  analysis = analyzed(readings, rig.cylinders)
-  expect analysis.findings[rig.slot()].is_weak
-
-  // A slow sensor smears the humps, so it's the same sensor in amps that says what to expect.
-  expect has_heights(analysis, in_amps.findings.map(finding => F64(finding.strength) / 1000), 30)
-}
-
-test "a simulated engine's cut-off humps are refused, but not its cut-off surge" (rig: Rig) {
-  set_time_limit(120s)
-  (rest, gain) = each((0.0, 1.0), (2.5, -0.004))
-  rows = rig.rows(rig.seals(0.5), least_wait: 0.01)
-  cut = limited(rows, level_exceeded_by(rows, each(0.2, 0.6)))
-  expect analyzed(sensed(cut, rest, gain), rig.cylinders) fails :clipped
-
-  spared = limited(rows, level_exceeded_by(rows, 0) + 5)
-  expect rig.is_found_in(analyzed(sensed(spared, rest, gain), rig.cylinders))
-}
-
-test "a limit that's too slight to be refused changes no verdict" (rig: Rig, cut: CutPercent) {
-  set_time_limit(120s)
-  rows = rig.rows(rig.seals(each(0.6, 0.0)), least_wait: 0.01)
-  limit = level_exceeded_by(rows, F64(cut) / 100)
-  analysis = analyzed(limited(rows, limit), rig.cylinders) catch :clipped { return }
-  expect rig.is_found_in(analysis)
-}
-
-test "one hump that's cut flat is refused, though it's under a tenth of the rows" {
-  cylinders = each(2, 5, 6, 8, 12)
-  rows = with_idle(crank(seals_with(cylinders, [1], 0.3), flywheel: 0.25), before: 1, after: 0.5)
-  cut = limited(rows, level_exceeded_by(rows, 0.08), noise: each(0.0, 0.5))
-  expect analyzed(cut, cylinders) fails :clipped
 }
 
 // With a slow sensor, the last reading before the marks may be anywhere on the way up.

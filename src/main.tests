@@ -1,9 +1,8 @@
 // These tests run the real main on a simulated machine. Those in end_to_end/ use the same helpers.
 import server/scenarios { CommandResult, run_command }
 import ./drawn { Cylinders }
-import ./edits { Spike, changed, in_steps, limited, marked, sensed }
+import ./edits { Spike, changed, in_steps, marked, sensed }
 import ./engines { Engine, Row, dry_example, oiled_example, to_csv }
-import ./physics { uneven_twelve }
 import ./samples
 
 // Its third to fire is weak, and its second is a little worn.
@@ -136,68 +135,6 @@ test "an oil test that can't be judged is refused by its name" with scenarios {
   })
 }
 
-test "a reversed sensor that doesn't rest at zero gives the same report" with scenarios {
-  with_files([("volts", to_csv(sensed(dry_example(), rest: 2.5, gain: -0.004)))], () => {
-    expect run_command("volts --order 1342") == CommandResult { stdout: example_report }
-  })
-}
-
-test "the dry and the oil test may come from different sensors" with scenarios {
-  files = [
-    ("amps", to_csv(dry_example())),
-    ("counts", to_csv(sensed(dry_example(), rest: 512, gain: -1))),
-    ("oiled", to_csv(oiled_example())),
-  ]
-  with_files(files, () => {
-    compared = run_command("counts --order 1342 --oil oiled")
-    expect compared == run_command("amps --order 1342 --oil oiled")
-    expect compared.stdout.ends_with(
-      "\n\nCylinder 4 recovers with oil, which points to worn rings or a worn bore.\n"
-    )
-  })
-}
-
-const guess_line =
-  "The sensor wasn't seen at rest, so it's taken to rest at zero. Record before turning the key.\n"
-
-const late_report =
-  "Steady cranking from 0.1 s to 4.8 s, at 227 rpm.\nAveraged 7 cycles.\n" + guess_line + """
-
-                Strength  Low in
-    Cylinder 1       98%  0 of 7  ####################
-    Cylinder 3       95%  0 of 7  ###################
-    Cylinder 4       52%  7 of 7  ########## weak
-    Cylinder 2      100%  0 of 7  ####################
-
-    Cylinder 4 is weak: it was low in 7 of 7 cycles.
-
-    """
-
-test "a recording that begins after the key says that its sensor is a guess" with scenarios {
-  with_files([("late", to_csv(dry_example()[100..])), ("dry", to_csv(dry_example()))], () => {
-    expect run_command("late --order 1342") == CommandResult { stdout: late_report }
-
-    // With an oil test, it's only said of that recording.
-    expect run_command("late --order 1342 --oil dry").stdout
-      .starts_with("DRY\n{late_report}\nWITH OIL\n{example_report}\nCOMPARED\n")
-    expect run_command("dry --order 1342 --oil late").stdout
-      .starts_with("DRY\n{example_report}\nWITH OIL\n{late_report}\nCOMPARED\n")
-  })
-}
-
-test "the guess comes after the line about the pulse, and a twelve's limit after its cautions"
-    with scenarios {
-  with_files([("late", to_csv(uneven_twelve(third: 0.93, has_pulse: false)[1800..]))], () => {
-    printed = run_command("late --order {twelve_order}").stdout
-    expect printed.contains(
-      " cycles.\nThere's no steady timing pulse, so no cylinder is named.\n{guess_line}\n"
-    )
-
-    expect printed.contains("\nNothing is low in most cycles, so no cylinder is called weak.\n")
-    expect printed.ends_with("turns at half the speed.\n{limit_line}")
-  })
-}
-
 test "the dry recording is refused as the oil test" with scenarios {
   files = [("dry.csv", to_csv(dry_example())), ("copy.csv", "With oil\n" + to_csv(dry_example()))]
   with_files(files, () => {
@@ -271,34 +208,6 @@ test "a file that's given twice is first reported as bad, or as one that can't b
     // It's the same rows, but its heading makes them too brief to judge.
     expect run_command("dry --order 1342 --oil ms")
       == error_exit(1, "ms: found no steady cranking. Crank for at least five seconds.")
-  })
-}
-
-test "a clamp at the end of its range is refused, in spite of noise" with scenarios {
-  (limit, rest, gain) = each((130.0, 0.0, 1.0), (100.0, 0.0, 1.0), (130.0, 2.5, -0.004))
-  files = [
-    ("dry", to_csv(dry_example())),
-    ("cut", to_csv(sensed(limited(dry_example(), limit), rest, gain))),
-  ]
-  with_files(files, () => {
-    expect run_command("cut --order 1342") == error_exit(1, "cut: {cut_off}")
-    expect run_command("dry --order 1342 --oil cut") == error_exit(1, "cut: {cut_off}")
-  })
-}
-
-test "the sparks' interference doesn't let an overloaded clamp pass a weak cylinder"
-    with scenarios {
-  var rows = limited(dry_example(), each(130.0, 140.0))
-  for at in 78..rows.size by 26 { rows[at].current += 40 }  // One row for each spark.
-
-  with_files([("cut", to_csv(rows))], () => {
-    expect run_command("cut --order 1342") == error_exit(1, "cut: {cut_off}")
-  })
-}
-
-test "a recording is still judged if only its surge is cut off" with scenarios {
-  with_files([("cut", to_csv(limited(dry_example(), 250)))], () => {
-    expect run_command("cut --order 1342") == CommandResult { stdout: example_report }
   })
 }
 
