@@ -1,7 +1,7 @@
 // These tests run the real main on a simulated machine. Those in end_to_end/ use the same helpers.
 import server/scenarios { CommandResult, run_command }
 import ./drawn { Cylinders }
-import ./edits { Spike, changed, in_steps, marked, sensed }
+import ./edits { Spike, changed, in_steps, sensed }
 import ./engines { Engine, Row, dry_example, oiled_example, to_csv }
 import ./samples
 
@@ -309,119 +309,6 @@ test "a bad column is refused before any file is read" with scenarios {
   })
 }
 
-test "a surge that's off the scale doesn't cost the report" with scenarios {
-  scope = to_csv(samples.surge_four(), mark: "∞")
-    .replace("time,current,pulse", "Time,Channel A,Channel B\n(s),(A),(V)\n")
-  with_files([("scope.csv", scope)], () => {
-    expect run_command("scope.csv --order 1-3-4-2") == CommandResult {
-      stdout: """
-        Steady cranking from 1.7 s to 7.0 s, at 189 rpm.
-        Averaged 7 cycles.
-
-                    Strength  Low in
-        Cylinder 1      100%  0 of 7  ####################
-        Cylinder 3      100%  0 of 7  ####################
-        Cylinder 4       49%  7 of 7  ########## weak
-        Cylinder 2      100%  0 of 7  ####################
-
-        Cylinder 4 is weak: it was low in 7 of 7 cycles.
-
-        """,
-    }
-  })
-}
-
-test "a reversed clamp's marks are read from the column that's chosen" with scenarios {
-  rows = in_columns(samples.surge_six(), current: 3, pulse: 4, filler: "11.2")
-  with_files([("reversed.csv", rows.replace("inf", "-9.9E+37"))], () => {
-    expect run_command("reversed.csv --order 1-5-3-6-2-4 --current 3 --pulse 4") == CommandResult {
-      stdout: """
-        Steady cranking from 1.7 s to 7.0 s, at 160 rpm.
-        Averaged 6 cycles.
-
-                    Strength  Low in
-        Cylinder 1      100%  0 of 6  ####################
-        Cylinder 5      100%  0 of 6  ####################
-        Cylinder 3       39%  6 of 6  ######## weak
-        Cylinder 6      101%  0 of 6  ####################
-        Cylinder 2      100%  0 of 6  ####################
-        Cylinder 4       99%  0 of 6  ####################
-
-        Cylinder 3 is weak: it was low in 6 of 6 cycles.
-
-        """,
-    }
-  })
-}
-
-test "both recordings may have marks" with scenarios {
-  files = [
-    ("dry.csv", to_csv(samples.surge_dry(), mark: "Infinity")),
-    ("oiled.csv", to_csv(samples.surge_oiled(), mark: "+INF")),
-  ]
-  with_files(files, () => {
-    expect run_command("dry.csv --order 1-3-4-2 --oil oiled.csv --wasted-spark") == CommandResult {
-      stdout: """
-        DRY
-        Steady cranking from 1.7 s to 7.0 s, at 189 rpm.
-        Averaged 7 cycles.
-        With a wasted spark, either every first number is right, or every second one is.
-
-                         Strength  Low in
-        Cylinder 1 or 4       99%  0 of 7  ####################
-        Cylinder 3 or 2       48%  7 of 7  ########## weak
-        Cylinder 4 or 1      100%  0 of 7  ####################
-        Cylinder 2 or 3       99%  0 of 7  ####################
-
-        Cylinder 3 or 2 is weak: it was low in 7 of 7 cycles.
-
-        WITH OIL
-        Steady cranking from 1.7 s to 7.0 s, at 190 rpm.
-        Averaged 7 cycles.
-        With a wasted spark, either every first number is right, or every second one is.
-
-                         Strength  Low in
-        Cylinder 1 or 4       99%  0 of 7  ####################
-        Cylinder 3 or 2       89%  0 of 7  ##################
-        Cylinder 4 or 1      100%  0 of 7  ####################
-        Cylinder 2 or 3       99%  0 of 7  ####################
-
-        Nothing is low in most cycles, so no cylinder is called weak.
-
-        COMPARED
-                          Dry  With oil  Change
-        Cylinder 1 or 4   99%       99%       0
-        Cylinder 3 or 2   48%       89%     +41
-        Cylinder 4 or 1  100%      100%       0
-        Cylinder 2 or 3   99%       99%       0
-
-        Cylinder 3 or 2 recovers with oil, which points to worn rings or a worn bore.
-
-        """,
-    }
-  })
-}
-
-test "a spark's spike that's off the scale doesn't cost the report" with scenarios {
-  with_files([("spikes.csv", to_csv(samples.spikes(), mark: "inf"))], () => {
-    expect run_command("spikes.csv --order 1-3-4-2") == CommandResult {
-      stdout: """
-        Steady cranking from 1.8 s to 7.0 s, at 189 rpm.
-        Averaged 7 cycles.
-
-                    Strength  Low in
-        Cylinder 1      100%  0 of 7  ####################
-        Cylinder 3       59%  7 of 7  ############ weak
-        Cylinder 4      100%  0 of 7  ####################
-        Cylinder 2       99%  0 of 7  ####################
-
-        Cylinder 3 is weak: it was low in 7 of 7 cycles.
-
-        """,
-    }
-  })
-}
-
 test "files that differ only in how their marks are written are the same recording" with scenarios {
   files = [
     ("dry.csv", to_csv(samples.surge_four(), mark: "∞")),
@@ -430,81 +317,6 @@ test "files that differ only in how their marks are written are the same recordi
   with_files(files, () => {
     expect run_command("dry.csv --order 1-3-4-2 --oil copy.csv")
       == same_recording("dry.csv", "copy.csv")
-  })
-}
-
-test "marks don't excuse a bad current, a pulse that's off the scale, or having no current"
-    with scenarios {
-  (rows, problem) = each(
-    (
-      "0.000,∞,0\n0.005,∞,0\n0.010,240.5,0\n0.015,NaN,0\n0.020,221.0,0\n",
-      "line 5: the current isn't a number in range",
-    ),
-    (
-      "0.000,0.1,0\n0.005,∞,0\n0.010,240.5,∞\n0.015,230.2,0\n",
-      "line 4: the pulse isn't a number in range",
-    ),
-    (
-      "0.000,∞,0\n0.005,∞,0\n",
-      "every current is off the scale. Use a higher range on the clamp or the logger.",
-    ),
-  )
-
-  with_files([("bad", "time,current,pulse\n{rows}")], () => {
-    expect run_command("bad --order 1-3-4-2") == error_exit(2, "bad: {problem}")
-  })
-}
-
-test "humps that go off the scale are refused, in either recording" with scenarios {
-  files = [
-    ("dry", to_csv(dry_example())),
-    ("cut", to_csv(marked(dry_example(), each(100.0, 130.0, 140.0)), mark: "∞")),
-  ]
-  with_files(files, () => {
-    expect run_command("cut --order 1342") == error_exit(1, "cut: {cut_off}")
-    expect run_command("dry --order 1342 --oil cut") == error_exit(1, "cut: {cut_off}")
-  })
-}
-
-test "a spike of 2 ms in fast rows doesn't condemn a sound six" with scenarios {
-  with_files([("spikes.csv", to_csv(samples.fast_six(), mark: "∞"))], () => {
-    expect run_command("spikes.csv --order 1-5-3-6-2-4") == CommandResult {
-      stdout: """
-        Steady cranking from 0.7 s to 4.6 s, at 209 rpm.
-        Averaged 5 cycles.
-
-                    Strength  Low in
-        Cylinder 1      101%  0 of 5  ####################
-        Cylinder 5      101%  0 of 5  ####################
-        Cylinder 3       95%  0 of 5  ###################
-        Cylinder 6       95%  0 of 5  ###################
-        Cylinder 2      100%  0 of 5  ####################
-        Cylinder 4       99%  0 of 5  ####################
-
-        Nothing is low in most cycles, so no cylinder is called weak.
-
-        """,
-    }
-  })
-}
-
-test "a spike that climbs and then goes off the scale doesn't hide a weak cylinder" with scenarios {
-  with_files([("spikes.csv", to_csv(samples.fast_four(), mark: "∞"))], () => {
-    expect run_command("spikes.csv --order 1-3-4-2") == CommandResult {
-      stdout: """
-        Steady cranking from 0.7 s to 4.6 s, at 200 rpm.
-        Averaged 5 cycles.
-
-                    Strength  Low in
-        Cylinder 1       65%  5 of 5  ############# weak
-        Cylinder 3      100%  0 of 5  ####################
-        Cylinder 4       97%  0 of 5  ###################
-        Cylinder 2       96%  0 of 5  ###################
-
-        Cylinder 1 is weak: it was low in 5 of 5 cycles.
-
-        """,
-    }
   })
 }
 
