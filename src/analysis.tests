@@ -1,4 +1,4 @@
-// The tests of `analyze` are in end_to_end/, by subject, and use the helpers here.
+// Most tests of `analyze` are in end_to_end/, by subject, and use the helpers here.
 import ./drawn { Cylinders }
 import ./edits { mark }
 import ./engines { Engine, Row, to_csv, to_recording, weak_four }

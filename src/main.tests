@@ -1,10 +1,12 @@
-// These tests run the real main on a simulated machine. Those in end_to_end/ use the same helpers.
+// These tests run the real main on a simulated machine. Most are in end_to_end/, by subject, and
+// use the helpers here.
 import server/scenarios { CommandResult, run_command }
 import ./engines { Engine, Row, to_csv }
 
 // Its third to fire is weak, and its second is a little worn.
 pub const uneven_four = Engine { heights: [1, 0.9, 0.6, 1], rate: 200 }
 pub const short_four = Engine { ..uneven_four, seconds: 2.7 }
+pub const untimed_four = Engine { ..uneven_four, pulse_lead: none }
 
 // Runs a test's commands on a machine that has these files, each a name and its text.
 pub fn with_files(files: [(Str, Text)], scene: fn()) {
@@ -24,12 +26,6 @@ pub const twelve_order = "1-7-5-11-3-9-6-12-2-8-4-10"
 
 pub const limit_line =
   "With this many cylinders the figures exaggerate, so a hump is low only under 50%.\n"
-
-pub fn in_two_columns(rows: [Row]) -> Text {
-  rows.map(row => "{row.time},{row.current}\n").join("")
-}
-
-pub const untimed_four = Engine { ..uneven_four, pulse_lead: none }
 
 pub const example_report = """
   Steady cranking from 0.4 s to 5.3 s, at 228 rpm.
@@ -64,19 +60,6 @@ pub fn in_columns(rows: [Row], current: Int, pulse: Int, filler: Str) -> Text {
     })
     .join("")
 }
-
-pub fn is_refused_for(ended: CommandResult, file: Str, words: [Str]) -> Bool {
-  ended.exit_code == 1
-    and ended.stdout == ""
-    and ended.stderr.starts_with("compression: {file}: ")
-    and words.all(word => ended.stderr.contains(word))
-}
-
-pub const about_steps: List<Str> = ["steps", "lower range"]
-
-pub fn order_of(cylinders: Size) -> Text { List.filled_by(cylinders, at => "{at + 1}").join("-") }
-
-pub const about_pickup: List<Str> = ["pickup", "only one plug's lead"]
 
 // The sag shrinks these humps by 1% within each cycle, which shows in the last two rows.
 test "the weak cylinder is named by the firing order" with scenarios {

@@ -1,13 +1,22 @@
 // The refusals for speed and for coarse steps, and which refusal comes first.
-import server/scenarios { run_command }
+import server/scenarios { CommandResult, run_command }
 import ../drawn { Cylinders }
 import ../edits { Spike, in_steps, sensed }
 import ../engines { Engine, Row, dry_example, to_csv }
-import ../main {
-  about_pickup, about_steps, error_exit, is_refused_for, order_of, same_recording, short_four,
-  uneven_four, with_files,
-}
+import ../main { error_exit, same_recording, short_four, uneven_four, with_files }
 import ../samples
+
+fn is_refused_for(ended: CommandResult, file: Str, words: [Str]) -> Bool {
+  ended.exit_code == 1
+    and ended.stdout == ""
+    and ended.stderr.starts_with("compression: {file}: ")
+    and words.all(word => ended.stderr.contains(word))
+}
+
+const about_steps: List<Str> = ["steps", "lower range"]
+const about_pickup: List<Str> = ["pickup", "only one plug's lead"]
+
+fn order_of(cylinders: Size) -> Text { List.filled_by(cylinders, at => "{at + 1}").join("-") }
 
 test "a pickup on the coil's lead doesn't condemn a sound eight" with scenarios {
   with_files([("coil.csv", to_csv(samples.coil()))], () => {

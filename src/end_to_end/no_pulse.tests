@@ -3,10 +3,12 @@ import server/scenarios { CommandResult, run_command }
 import ../analysis { analyzed, has_heights, weak_slots }
 import ../drawn { as_low }
 import ../edits { changed, joined, lagged, limited }
-import ../engines { Engine, Row, to_csv, weak_four }
-import ../main { in_two_columns, uneven_four, untimed_four, with_files }
+import ../engines { Engine, Row, Row, to_csv, weak_four }
+import ../main { uneven_four, untimed_four, with_files }
 import ../physics { crank, seals_with }
 import ../samples
+
+fn in_two_columns(rows: [Row]) -> Text { rows.map(row => "{row.time},{row.current}\n").join("") }
 
 test "without a pulse that can be trusted, no cylinder is named" with scenarios {
   between = Engine { ..uneven_four, pulse_lead: 0.65 }

@@ -167,7 +167,7 @@ test "an eight's leak that's too bad to show a gain isn't put down to a valve" w
     """
 }
 
-test "a six's leak still points to a valve if it reads 10% or more" with scenarios {
+test "a six's leak points to a valve if it reads 10% or more" with scenarios {
   compared = comparison_of(samples.leaky_six_dry(), samples.leaky_six_oiled(), "153624")
   expect compared == """
                  Dry  With oil  Change
@@ -184,7 +184,7 @@ test "a six's leak still points to a valve if it reads 10% or more" with scenari
     """
 }
 
-test "a five's leak still points to a valve, however low it reads" with scenarios {
+test "a five's leak points to a valve, however low it reads" with scenarios {
   compared = comparison_of(samples.leaky_five_dry(), samples.leaky_five_oiled(), "12453")
   expect compared == """
                  Dry  With oil  Change

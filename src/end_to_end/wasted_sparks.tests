@@ -186,7 +186,7 @@ test "a sound twin with a wasted spark gets the warning about its speed, however
   })
 }
 
-test "a wasted spark is still refused without the option, which is offered" with scenarios {
+test "a wasted spark is refused without the option, which is offered" with scenarios {
   with_files([("wasted", to_csv(samples.wasted()))], () => {
     expect run_command("wasted --order 1342") == error_exit(
       1,
