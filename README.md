@@ -47,8 +47,8 @@ if the report couldn't be written. An oil test that's a copy of the dry one is a
 3. Put a pickup on cylinder 1's plug lead, where it sees no other lead, and keep its cable away from the
    clamp's. Set the spark between 30° before the top and 5° after it, or near 10° for a large engine.
 4. Choose a range that covers the resting level and the humps, with a quarter of their height to spare.
-   The starting surge may go off the scale. A much higher range makes the logger's steps too coarse:
-   large engines do best if a cycle spans 20 steps or more.
+   The starting surge may go off the scale. A recording is refused if its humps are cut off, or if a
+   much higher range makes the logger's steps too coarse. Large engines do best with 20 steps or more.
 5. Record at least 200 rows a second or, from five cylinders up, 50 for each cylinder.
 6. Start recording, and touch nothing for a second or two, so that the sensor is seen at rest. Then
    crank for five seconds or more, and stop recording after you let go.
@@ -184,8 +184,8 @@ This is proved of the report:
   `--wasted-spark`, no cylinder is named without its partner. A report with letters is the same for any
   firing order of that length.
 - With no pulse, or for a twin with `--wasted-spark`, a result with nothing weak has a warning about its
-  speed. A report also says if the sensor's resting level was guessed and, from ten cylinders up, ends
-  with the limit for low.
+  speed. Each recording's report also says if the sensor's resting level was guessed and, from ten
+  cylinders up, ends with the limit for low.
 
 It's only tested that the program:
 

@@ -52,9 +52,9 @@ pub fn Analysis.speed_or_steps_refusal(self) -> Refusal? {
   none
 }
 
-// Returns none if there's no steady pulse, or its column only follows the current. Nothing else
-// gets the raw recording. A spark can be briefer than a sample, and it's the spike in the raw
-// current that shows whether a leap in that column is only a voltage's.
+// Returns none if there's no steady pulse, or its column only follows the current. Once the signal
+// is made, only this reads the raw recording. A spark can be briefer than a sample, and it's the
+// spike in the raw current that shows whether a leap in that column is only a voltage's.
 fn timing_pulses(recording: Recording, signal: Signal, spark: Spark) -> Pulses? {
   pulses = try pulse.find(recording, signal.steady.span(), spark)
 
